@@ -1,0 +1,48 @@
+// What the buyer's notebook says, and what it means for a purchase to fit it.
+//
+// Every figure here is a whole number. Prices share one scale with the amount paid, and unit
+// weights share another with the total weight.
+
+pub type Amount = Int where it >= 0
+
+pub data Grade {
+  name: Text,
+  price: Amount,
+  unit_weight: Amount,
+  low: Amount,  // The plausible quantities, including both ends.
+  high: Amount,
+} where low <= high
+
+// If there's no total weight, `weight` and every unit weight are 0, which any purchase satisfies.
+pub data Notebook { grades: List<Grade>, paid: Amount, weight: Amount } where grades.size > 0
+
+// A purchase has one quantity for each grade, in the notebook's order.
+pub spec fn fits(notebook: Notebook, purchase: [Int]) -> Bool {
+  grades = notebook.grades
+  purchase.size == grades.size
+    and (every i, grade in grades { grade.low <= purchase[i] <= grade.high })
+    and range_list(0, grades.size).sum(i => grades[i].price * purchase[i]) == notebook.paid
+    and range_list(0, grades.size).sum(i => grades[i].unit_weight * purchase[i]) == notebook.weight
+}
+
+pub fn Notebook.allows(self, purchase: [Int]) -> Bool {
+  claim result == fits(self, purchase)
+  claim never panics
+
+  if purchase.size != @grades.size { return false }
+  var paid = i128(0), weight = i128(0)
+  for i, grade in @grades {
+    invariant paid == range_list(0, i).sum(k => @grades[k].price * purchase[k])
+    invariant weight == range_list(0, i).sum(k => @grades[k].unit_weight * purchase[k])
+
+    quantity = purchase[i]
+    if quantity < grade.low or quantity > grade.high { return false }
+    paid += i128(grade.price) * quantity
+    weight += i128(grade.unit_weight) * quantity
+
+    // Stopping here keeps the sums within 128 bits.
+    if paid > @paid or weight > @weight { return false }
+  }
+
+  paid == @paid and weight == @weight
+}
