@@ -1,0 +1,33 @@
+type Natural = Int where it >= 0
+
+test "Bezout's identity holds for any two numbers" (a: Natural, b: Natural) {
+  found = bezout(a, b)
+  expect found.divisor == a.gcd(b)
+  expect i128(a) * found.x + i128(b) * found.y == found.divisor
+}
+
+test "the largest Fibonacci numbers, which take the most steps, don't overflow" {
+  expect bezout(7_540_113_804_746_346_429, 4_660_046_610_375_530_309).divisor == 1
+  expect bezout(Int.max_value(), each(1, 2, Int.max_value() - 1)).divisor == 1
+}
+
+test "every small congruence has the solutions that counting finds" {
+  for modulus in 1..=16 {
+    for factor in -20..=20 {
+      congruence = Congruence(factor, modulus)
+      for target in -20..=20 {
+        first = congruence.solve(target)
+        for n in 0..40 {
+          is_solution = (factor * n - target) % modulus == 0
+          expect is_solution == (first == n % congruence.period)
+        }
+      }
+    }
+  }
+}
+
+test "a large congruence gives back its solution" (factor: Int, n: Natural, modulus: Modulus) {
+  congruence = Congruence(factor, modulus)
+  target = Int((i128(factor) * n) % modulus)
+  expect congruence.solve(target) == n % congruence.period
+}
