@@ -1,0 +1,132 @@
+import random
+import ./notebook { Amount, Grade }
+
+data Run { purchases: List<List<Int>>, ending: Progress, steps: Int }
+
+fn run(notebook: Notebook, limit: Steps = 1_000_000) -> Run {
+  var search = Search(notebook, limit), purchases = List<List<Int>>()
+  loop {
+    ending = search.advance()
+    if ending is not :found {
+      return Run { purchases, ending, steps: limit - search.steps_left }
+    }
+
+    purchases.push(search.purchase)
+  }
+}
+
+// The plain version tries every combination, and shares no code with the search.
+fn every_purchase(grades: [Grade], paid: i128, weight: i128) -> List<List<Int>> {
+  if paid < 0 or weight < 0 { return [] }
+  grade = grades.first() else return if paid == 0 and weight == 0 { [[]] } else { [] }
+  var purchases = List<List<Int>>()
+  for quantity in grade.low..=grade.high {
+    paid_left = paid - i128(grade.price) * quantity
+    weight_left = weight - i128(grade.unit_weight) * quantity
+    for rest in every_purchase(grades[1..], paid_left, weight_left) {
+      purchases.push([quantity] + rest)
+    }
+  }
+
+  purchases
+}
+
+fn expect_plain_answer(notebook: Notebook) {
+  found = run(notebook)
+  expect found.ending == :finished
+  expect found.purchases.sorted() == every_purchase(notebook.grades, notebook.paid, notebook.weight)
+}
+
+fn grade(price: Amount, low: Amount, high: Amount, unit_weight: Amount = 0) -> Grade {
+  Grade { name: "", price, unit_weight, low, high }
+}
+
+type Weighing = unweighed | by_the_kilo | by_the_bale
+
+// Small figures give ties, zeros and shared divisors. Huge ones come close to overflow.
+table Scale | most: Int {
+  tiny      | 3
+  small     | 30
+  large     | 3000
+  huge      | 1 << 55
+}
+
+// Takes the totals from a real purchase, since random ones seldom fit anything, and sometimes
+// nudges them.
+fn random_notebook(
+  edit rng: random.Rng,
+  weighing: Weighing,
+  scale: Scale,
+  size: Int,
+  span: Int,
+) -> Notebook {
+  var grades = List<Grade>(), paid = 0, weight = 0
+  for _ in 0..size {
+    price = rng.below(scale.most + 1) * rng.between(1, 3)
+    unit_weight = match weighing {
+      :unweighed => 0
+      :by_the_kilo => 1
+      :by_the_bale => rng.below(scale.most + 1)
+    }
+
+    low = rng.below(3)
+    high = low + rng.below(span + 1)
+    quantity = rng.between(low, high)
+    grades.push(grade(price, low, high, unit_weight))
+    paid += price * quantity
+    weight += unit_weight * quantity
+  }
+
+  if rng.chance(0.15) { paid += 1 }
+  if rng.chance(0.15) { weight += 1 }
+  Notebook { grades, paid, weight }
+}
+
+test "finds just what the plain version does" (seed: u32, weighing: Weighing, scale: Scale) {
+  var rng = random.new(seed)
+  for (size, span) in [(1, 9), (2, 30), (3, 15), (4, 6), (6, 2)] {
+    expect_plain_answer(random_notebook(edit rng, weighing, scale, size, span))
+  }
+}
+
+test "so it does with more grades than have measures of their own" {
+  var rng = random.new(each(0..4))
+  expect_plain_answer(random_notebook(edit rng, each(Weighing.all), :small, 20, 1))
+}
+
+type Few = Int where 0 <= it <= 3
+
+test "so it does with any figures at all" (figures: [(Amount, Amount, Few); 4]) {
+  var grades = List<Grade>(), paid = 0, weight = 0
+  for (price, unit_weight, quantity) in figures {
+    grades.push(grade(price, 0, 3, unit_weight))
+    if paid.checked_add(price.saturating_mul(quantity)) is some(sum) { paid = sum }
+    if weight.checked_add(unit_weight.saturating_mul(quantity)) is some(sum) { weight = sum }
+  }
+
+  expect_plain_answer(Notebook { grades, paid, weight })
+}
+
+test "a limit cuts the list short, and says so, until it's enough" (seed: u32, weighing: Weighing) {
+  var rng = random.new(seed)
+  notebook = random_notebook(edit rng, weighing, :small, 4, 4)
+  whole = run(notebook)
+  expect run(notebook, whole.steps) == whole
+  for limit in 0..whole.steps {
+    part = run(notebook, limit)
+    expect part.ending == :out_of_steps and part.steps == limit
+    expect part.purchases == whole.purchases[..part.purchases.size]
+  }
+}
+
+test "a quantity can be the largest number" {
+  top = Int.max_value()
+  expect run(Notebook { grades: [grade(1, 0, top)], paid: top, weight: 0 }).purchases == [[top]]
+  expect run(Notebook { grades: [grade(0, top - 1, top)], paid: 0, weight: 0 }).purchases
+    == [[top - 1], [top]]
+}
+
+test "low ends that cost more than any number leave no purchase" {
+  notebook = Notebook { grades: [grade(1 << 62, 4, 5)], paid: 0, weight: 0 }
+  expect run(notebook) == Run { purchases: [], ending: :finished, steps: 0 }
+}
