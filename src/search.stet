@@ -41,7 +41,7 @@ pub fn Search.advance(edit self) -> Progress {
     @steps_left -= 1
 
     Branch { depth, remainder, candidates } = @untried[@untried.size - 1]
-    if candidates.rest() is some(rest) {
+    if candidates.skip(1) is some(rest) {
       @untried[@untried.size - 1].candidates = rest
     } else {
       _ = @untried.pop()

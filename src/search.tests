@@ -130,3 +130,26 @@ test "low ends that cost more than any number leave no purchase" {
   notebook = Notebook { grades: [grade(1 << 62, 4, 5)], paid: 0, weight: 0 }
   expect run(notebook) == Run { purchases: [], ending: :finished, steps: 0 }
 }
+
+test "two unknown quantities take no wasted step, however wide their ranges" {
+  grades = [grade(1_000_000_007, 0, 1_000_000_000), grade(998_244_353, 0, 1_000_000_000)]
+  paid = 1_000_000_007 * 123_456_789 + 998_244_353 * 987_654_321
+  expect run(Notebook { grades, paid, weight: 0 })
+    == Run { purchases: [[123_456_789, 987_654_321]], ending: :finished, steps: 2 }
+}
+
+test "with a total weight, nor do three" (seed: u32) {
+  var rng = random.new(seed)
+  found = run(random_notebook(edit rng, each(:by_the_kilo, :by_the_bale), :large, 3, 1000))
+  expect found.steps <= 3 * found.purchases.size
+}
+
+test "an odd total of even prices is ruled out without a step" {
+  notebook = Notebook {
+    grades: List.filled_by(30, i => grade(2 * i + 2, 0, 99)),
+    paid: 9999,
+    weight: 0,
+  }
+
+  expect run(notebook) == Run { purchases: [], ending: :finished, steps: 0 }
+}
