@@ -1,0 +1,73 @@
+const sample = "paid 100.5\nweight 7\ngrade white 42.50 1..2 2.5\ngrade grey 0.125 ? 1\n"
+
+fn range_of(text: Str) -> (Int, Int) {
+  grade = read_notebook("paid 1\ngrade a 1 {text}").grades[0]
+  (grade.low, grade.high)
+}
+
+fn unit_weights(text: Str) -> List<Int> {
+  read_notebook(text).grades.map(grade => Int(grade.unit_weight))
+}
+
+test "money and weight each get their own scale" {
+  white = Grade { name: "white", price: 42_500, unit_weight: 25, low: 1, high: 2 }
+  grey = Grade { name: "grey", price: 125, unit_weight: 10, low: 0, high: Int.max_value() }
+  expect read_notebook(sample) == Notebook { grades: [white, grey], paid: 100_500, weight: 70 }
+}
+
+test "each way to write a quantity" {
+  top = Int.max_value()
+  expect range_of("57") == (57, 57) and range_of("40..60") == (40, 60)
+  expect range_of("40..") == (40, top) and range_of("..60") == (0, 60) and range_of("?") == (0, top)
+}
+
+test "a unit weighs 1 unless the notebook says, and nothing if there's no total weight" {
+  expect unit_weights("paid 1\nweight 3.5\ngrade a 1 ?\ngrade b 1 ?") == [10, 10]
+  expect unit_weights("paid 1\ngrade a 1 ? 25\ngrade b 1 ?") == [0, 0]
+}
+
+test "comments, blank lines, CR LF, a byte-order mark and the lines' order change nothing" {
+  expect read_notebook("\u{feff}# May\r\n\r\n\tgrade  a 2 ? # smudged\r\npaid 4\r\n")
+    == read_notebook("paid 4\ngrade a 2 ?")
+}
+
+fn expect_mistake(third_line: [u8], problem: Problem) {
+  expect read_notebook(concat(["paid 0.5\ngrade a 1 ?\n", third_line])) fails Mistake {
+    line: 3,
+    problem,
+  }
+}
+
+test "a mistake is reported with its line" {
+  expect_mistake([0xff], :not_utf8)
+  expect_mistake("wieght 4", :unknown_line)
+  expect_mistake(each("weight", "weight 4 kg"), :bad_total)
+  expect_mistake(each("grade b 1", "grade b 1 2 3 4"), :bad_grade)
+  expect_mistake("grade \u{1b}[2J 1 ?", :bad_name)
+  expect_mistake(each("weight 1,200", "grade b -1 ?", "grade b 1 ? x"), :bad_number)
+  expect_mistake("grade b 1 {each("1.5", "..", "1...3", "1-3", "-1..3", "1..2..3")}", :bad_quantity)
+  expect_mistake("grade b 1 5..4", :backward_range)
+  expect_mistake(each("weight 9223372036854775808", "grade b 1 ..9223372036854775808"), :too_large)
+  expect_mistake("grade b 922337203685477581 ?", :too_large_to_scale)
+  expect_mistake("paid 0.5", :repeated_total)
+  expect_mistake(each("grade a 2 ?", "grade A 2 ?"), :repeated_grade)
+  expect_mistake("grade b 0 3..", :unbounded)
+}
+
+test "unit weights are given for every grade or for none" {
+  expect read_notebook("paid 1\nweight 1\ngrade a 1 ?\ngrade b 1 ? 25") fails Mistake {
+    line: 3,
+    problem: :missing_unit_weight,
+  }
+}
+
+test "a notebook needs an amount paid and a grade" {
+  expect read_notebook(each("", "grade a 1 ?")) fails Mistake { line: none, problem: :no_paid }
+  expect read_notebook("paid 1") fails Mistake { line: none, problem: :no_grades }
+}
+
+test "a damaged notebook is read or refused, with no panic" (position: u8, byte: u8) {
+  var input = copy sample.bytes
+  input[position % input.size] = byte
+  _ = read_notebook(input) catch Mistake(_) {}
+}
