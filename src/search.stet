@@ -28,7 +28,8 @@ pub fn Search.new(take notebook: Notebook, limit: Steps) -> Search {
   search
 }
 
-pub spec fn Search.is_finished(self) -> Bool { @untried.is_empty() }
+// Whether nothing is left to try.
+pub fn Search.is_finished(self) -> Bool { @untried.is_empty() }
 
 // Runs until the next purchase. A search that ends on its last allowed step has finished.
 pub fn Search.advance(edit self) -> Progress {
