@@ -13,6 +13,12 @@ pub data Grade {
   high: Amount,
 } where low <= high
 
+// Returns the most units that cost and weigh no more than this, whatever the range says.
+pub fn Grade.most_within(self, paid: Amount, weight: Amount) -> Amount {
+  by_price = if @price > 0 { paid / @price } else { Int.max_value() }
+  if @unit_weight > 0 { min(by_price, weight / @unit_weight) } else { by_price }
+}
+
 // If there's no total weight, `weight` and every unit weight are 0, which any purchase satisfies.
 pub data Notebook { grades: List<Grade>, paid: Amount, weight: Amount } where grades.size > 0
 

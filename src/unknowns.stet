@@ -26,9 +26,7 @@ pub fn remainder_of(notebook: Notebook) -> Remainder? {
 pub fn unknowns_of(notebook: Notebook, remainder: Remainder) -> List<Unknown> {
   var unknowns = List<Unknown>()
   for index, grade in notebook.grades {
-    var span = grade.high - grade.low
-    if grade.price > 0 { span = min(span, remainder.paid / grade.price) }
-    if grade.unit_weight > 0 { span = min(span, remainder.weight / grade.unit_weight) }
+    span = min(grade.high - grade.low, grade.most_within(remainder.paid, remainder.weight))
     unknowns.push(Unknown {
       grade: index,
       price: grade.price,
