@@ -3,6 +3,7 @@ import ./bounds { Bound, Interval }
 import ./euclid { Modulus }
 import ./lattice { Lattice, Sieve }
 import ./notebook { Amount, Notebook }
+import ./order
 import ./unknowns { Remainder, Unknown }
 
 pub type Level { pub readonly unknown: Unknown, sieve: Sieve, bounds: List<Bound> }
@@ -17,10 +18,11 @@ pub fn Candidates.skip(self, count: Amount) -> Candidates? {
 }
 
 pub fn levels_of(notebook: Notebook, remainder: Remainder) -> List<Level> {
-  order = unknowns.unknowns_of(notebook, remainder)
-  all_bounds = bounds.bounds_of(order, remainder)
+  var sequence = unknowns.unknowns_of(notebook, remainder)
+  order.arrange(edit sequence)
+  all_bounds = bounds.bounds_of(sequence, remainder)
   var levels = List<Level>(), later = Lattice.empty()
-  for depth, unknown in reverse order {
+  for depth, unknown in reverse sequence {
     levels.push(Level { unknown, sieve: Sieve(unknown, later), bounds: all_bounds[depth] })
     later = later.including(unknown)
   }

@@ -1,0 +1,28 @@
+// Chooses the order in which the search takes the grades. Any order finds the same purchases.
+//
+// The last two grades, or three with a total weight, are solved with no wasted step. The work is
+// roughly the product of the candidates for the others, so those with the fewest go first.
+import ./bounds { inner_grades }
+import ./unknowns { Unknown }
+
+pub fn arrange(edit unknowns: [Unknown]) {
+  unknowns.sort_by(unknown => unknown.span)
+  for start in max(unknowns.size - inner_grades, 0)..unknowns.size {
+    edit rest = unknowns[start..]
+    counts = List.filled_by(rest.size, index => further_candidates(rest, index))
+    rest.swap(0, counts.find_min_by(count => count) else panic("there's a grade at `start`"))
+  }
+}
+
+// Estimates the candidates after the first, if this grade is taken before the others. A wide range
+// has few if the other prices share a divisor that its own price lacks. Only a known quantity gets
+// 0, so those come first, and their prices don't spoil the others' divisor.
+fn further_candidates(unknowns: [Unknown], index: Size) -> Int {
+  var divisor = 0
+  for other, unknown in unknowns {
+    if other != index { divisor = divisor.gcd(unknown.price) }
+  }
+
+  stride = if divisor == 0 { 1 } else { divisor / divisor.gcd(unknowns[index].price) }
+  unknowns[index].span.ceil_div(stride)
+}

@@ -1,0 +1,26 @@
+import ./notebook { Amount }
+
+// Takes each grade as (price, span), and returns their positions in the order chosen.
+fn order_of(grades: [(Amount, Amount)]) -> List<Int> {
+  var unknowns = List.filled_by(grades.size, grade => Unknown {
+    grade,
+    price: grades[grade].0,
+    unit_weight: 0,
+    span: grades[grade].1,
+  })
+
+  arrange(edit unknowns)
+  unknowns.map(unknown => Int(unknown.grade))
+}
+
+test "known quantities come first, and the widest ranges last" {
+  expect order_of([(7, 500), (11, 3), (13, 0), (17, 40)]) == [2, 1, 3, 0]
+}
+
+test "a wide range comes early if the other prices leave it few candidates" {
+  expect order_of([(4250, 50), (3750, 100), (3100, 40), (2837, 200)])[0] == 3
+}
+
+test "every grade is taken once" (grades: List<(Amount, Amount)>) {
+  expect order_of(grades).sorted() == List.filled_by(grades.size, index => index)
+}
