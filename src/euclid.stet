@@ -53,3 +53,25 @@ pub fn Congruence.solve(self, target: Int) -> Int? {
 pub fn wide_mod(n: i128, modulus: Modulus) -> Int {
   if Int.of(n) is some(narrow) { narrow.floor_mod(modulus) } else { Int(n.floor_mod(modulus)) }
 }
+
+// Returns the least n from 0 to `last` for which (start + n * step) % modulus <= window.
+//
+// The sequence can only enter the window as it wraps past the modulus. The points where it lands
+// after each wrap form a sequence of the same kind, modulo `step`. So as in Euclid's algorithm, the
+// modulus is at least halved by every second call.
+pub fn first_hit(start: Int, step: Int, modulus: Modulus, window: Int, last: Int) -> Int? {
+  require 0 <= start < modulus, 0 <= step < modulus, window >= 0, last >= 0
+
+  if start <= window { return 0 }
+
+  // Reflecting the sequence about the window's middle turns a long step into a short one.
+  if step > modulus / 2 {
+    return first_hit(modulus - start + window, modulus - step, modulus, window, last)
+  }
+
+  wraps = Int((start + i128(step) * last) / modulus)
+  if wraps == 0 { return none }
+  first_landing = (start - modulus).floor_mod(step)
+  wrap = 1 + try first_hit(first_landing, (-modulus).floor_mod(step), step, window, wraps - 1)
+  Int((i128(wrap) * modulus - start - 1) / step + 1)
+}

@@ -31,3 +31,41 @@ test "a large congruence gives back its solution" (factor: Int, n: Natural, modu
   target = Int((i128(factor) * n) % modulus)
   expect congruence.solve(target) == n % congruence.period
 }
+
+fn first_hit_by_counting(start: Int, step: Int, modulus: Int, window: Int, last: Int) -> Int? {
+  for n in 0..=last {
+    if (start + i128(n) * step) % modulus <= window { return n }
+  }
+
+  none
+}
+
+test "the first hit is the one that counting finds, for every small sequence" {
+  for modulus in 1..=21 {
+    for start in 0..modulus {
+      for step in 0..modulus {
+        for window in [0, 1, 2, 7, modulus] {
+          for last in [0, 1, 4, 30] {
+            expect first_hit(start, step, modulus, window, last)
+              == first_hit_by_counting(start, step, modulus, window, last)
+          }
+        }
+      }
+    }
+  }
+}
+
+test "and for large ones" (a: Natural, b: Natural, modulus: Modulus, share: u8, last: u8) {
+  window = modulus / (Int(share) + 2)
+  expect first_hit(a % modulus, b % modulus, modulus, window, last)
+    == first_hit_by_counting(a % modulus, b % modulus, modulus, window, last)
+}
+
+test "a hit that's too far to count to solves a congruence" (
+  a: Natural,
+  b: Natural,
+  modulus: Modulus,
+) {
+  expect first_hit(a % modulus, b % modulus, modulus, 0, Int.max_value())
+    == Congruence(b, modulus).solve(-a)
+}

@@ -42,7 +42,7 @@ pub fn Search.advance(edit self) -> Progress {
     @steps_left -= 1
 
     Branch { depth, remainder, candidates } = @untried[@untried.size - 1]
-    if candidates.skip(1) is some(rest) {
+    if @levels[depth].after_first(candidates, remainder) is some(rest) {
       @untried[@untried.size - 1].candidates = rest
     } else {
       _ = @untried.pop()

@@ -48,6 +48,7 @@ table Scale | most: Int {
   tiny      | 3
   small     | 30
   large     | 3000
+  vast      | 1 << 31
   huge      | 1 << 55
 }
 
@@ -152,4 +153,26 @@ test "an odd total of even prices is ruled out without a step" {
   }
 
   expect run(notebook) == Run { purchases: [], ending: :finished, steps: 0 }
+}
+
+test "it jumps over the quantities that would put the next grade out of range" {
+  grades = [10_000_000_019, 17_320_508_077, 14_142_135_623].map(price => grade(price, 0, 100_000))
+  paid = 10_000_000_019 * 31_415 + 17_320_508_077 * 92_653 + 14_142_135_623 * 58_979
+  found = run(Notebook { grades, paid, weight: 0 })
+  expect found.ending == :finished and found.purchases.has([31_415, 92_653, 58_979])
+  expect found.steps < 20
+}
+
+test "a stride beyond 64 bits loses no purchase" {
+  price = 1 << 40
+  unit_weight = 3.pow(25)
+  grades = [
+    grade(1, 0, 1, 1),
+    grade(2, 0, 1, 2),
+    grade(3, 0, 1, 3),
+    grade(price, 0, 9),
+    grade(0, 0, 9, unit_weight),
+  ]
+  notebook = Notebook { grades, paid: 3 + 4 * price, weight: 3 + 5 * unit_weight }
+  expect run(notebook).purchases.sorted() == [[0, 0, 1, 4, 5], [1, 1, 0, 4, 5]]
 }
