@@ -30,7 +30,7 @@ fn Candidates.skip(self, count: Amount) -> Candidates? {
 pub fn levels_of(notebook: Notebook, remainder: Remainder) -> List<Level> {
   var sequence = unknowns.unknowns_of(notebook, remainder)
   order.arrange(edit sequence)
-  all_bounds = bounds.bounds_of(sequence, remainder)
+  var all_bounds = bounds.bounds_of(sequence, remainder)
   var levels = List<Level>(), later = Lattice.empty()
   for depth, unknown in reverse sequence {
     sieve = Sieve(unknown, later)
@@ -40,7 +40,7 @@ pub fn levels_of(notebook: Notebook, remainder: Remainder) -> List<Level> {
       none
     }
 
-    levels.push(Level { unknown, sieve, bounds: all_bounds[depth], lookahead })
+    levels.push(Level { unknown, sieve, bounds: replace(edit all_bounds[depth], []), lookahead })
     later = later.including(unknown)
   }
 
