@@ -1,0 +1,34 @@
+#!/bin/sh
+# Runs large searches through the built program, $PROGRAM, and checks their output with awk.
+set -eu
+
+# There are famously 73,682 ways to make two pounds from British coins.
+echo 'paid 2' > coins
+for price in 0.01 0.02 0.05 0.10 0.20 0.50 1 2; do echo "grade p$price $price ?" >> coins; done
+"$PROGRAM" coins > out
+grep -qx 'Complete: the search finished, and 73682 purchases fit.' out
+awk 'NR == 1 { next } NF == 0 { exit }
+  $1 + 2*$2 + 5*$3 + 10*$4 + 20*$5 + 50*$6 + 100*$7 + 200*$8 == 200 { print }' out > rows
+test "$(sort -u rows | wc -l)" -eq 73682
+
+# Millions of rows reach the default work limit. Each one fits, and the stated count is right.
+printf 'paid 1000000\ngrade a 1 ?\ngrade b 2 ?\ngrade c 3 ?\ngrade d 5 ?\n' > flood
+{ "$PROGRAM" flood || echo "exit code $?"; } | awk '
+  NR == 1 { next }
+  NF == 0 { is_past_rows = 1 }
+  is_past_rows { gsub(",", ""); print; next }
+  $1 + 2*$2 + 3*$3 + 5*$4 == 1000000 { fitting++; next }
+  { wrong++ }
+  END { print "fitting", fitting, "wrong", wrong + 0 }' > out
+grep -q '^PARTIAL LIST' out
+grep -qx 'exit code 3' out
+grep -qx "fitting $(awk '/^It had found/ { print $4 }' out) wrong 0" out
+
+# The search is as deep as the notebook is long.
+awk 'BEGIN {
+  for (i = 1; i <= 50000; i++) print "grade g" i, i, "0..1"
+  print "paid 1250025000\nweight 50000"
+}' > long
+"$PROGRAM" long > out
+grep -q '^Unique' out
+test "$(grep -c ' 1  certain$' out)" -eq 50000
