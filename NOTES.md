@@ -11,3 +11,13 @@
 4. If the work limit stops the search, the list is clearly marked as partial.
 5. A quantity is called certain only if it's the same in every possible purchase.
 6. My figures are never rounded. One that can't be held exactly is refused.
+
+## Other rules that a user would notice
+- Rows are printed as they're found, in an order that repeats from run to run but isn't sorted. The columns keep the notebook's order.
+- A search that ends on its last allowed step has finished, and isn't partial. A legible quantity takes a step too.
+- A number is digits with an optional point between them. Signs and commas are refused, since 1,200 means different things in different places.
+- The prices and the amount paid are scaled by one power of ten, and the weights by another. A figure that then passes 2^63 - 1 is refused, with its line.
+- A price or a unit weight may be 0. A grade that adds to neither total needs an upper end to its range, or there would be endless purchases.
+- Unit weights are ignored if there's no total weight.
+- Two grades can't have the same name, even in different case, and a name can't have control characters.
+- A range such as 89..119 in the summary gives the least and greatest values found. Not every number between them need be possible.
