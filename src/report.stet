@@ -26,7 +26,8 @@ fn verdict_text(verdict: Verdict, count: Int, limit: Steps) -> Text {
     :unique => "Unique: the search finished, and only one purchase fits.\n"
     :several => "Complete: the search finished, and {count} purchases fit.\n"
     :partial => "PARTIAL LIST: the search stopped at its work limit of {limit.with_noun("step")}.\n"
-      + "It had found {count.with_noun("purchase")}, and others may fit. Narrow the ranges, or raise --limit.\n"
+      + "It had found {count.with_noun("purchase")}, and others may fit. "
+      + "Narrow the ranges, or raise --limit.\n"
   }
 }
 
