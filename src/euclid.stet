@@ -13,6 +13,7 @@ pub fn bezout(a: Int, b: Int) -> Bezout {
 
   var current = Bezout { divisor: a, x: 1, y: 0 }, next = Bezout { divisor: b, x: 0, y: 1 }
   while next.divisor != 0 {
+    // Each remainder is carried along with the multipliers that make it from a and b.
     invariant a * current.x + b * current.y == current.divisor
     invariant a * next.x + b * next.y == next.divisor
 
