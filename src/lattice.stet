@@ -76,3 +76,10 @@ pub fn Sieve.first(self, remainder: Remainder) -> Amount? {
   surplus = remainder.weight - i128(@unknown.unit_weight) * units - paid_steps * @skew
   units + @by_price.period * try @by_weight.solve(wide_mod(surplus, @weight_step))
 }
+
+// Two sums of money and weight have the same residue just if they differ by a point of the later
+// grades' lattice. So from any one remainder, all the sums that pass have the same residue.
+pub fn Sieve.residue(self, sum: Remainder) -> (Int, Int) {
+  surplus = sum.weight - i128(sum.paid / @paid_step) * @skew
+  (sum.paid % @paid_step, wide_mod(surplus, @weight_step))
+}

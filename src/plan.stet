@@ -8,10 +8,12 @@ import ./unknowns { Remainder, Unknown }
 
 pub type Level {
   pub readonly unknown: Unknown,
-  sieve: Sieve,
+  pub readonly sieve: Sieve,
   bounds: List<Bound>,
   lookahead: Lookahead?,
 }
+
+pub fn Level.looks_ahead(self) -> Bool { @lookahead is not none }
 
 // When the next level's stride is longer than its span, the first quantity that passes its sieve is
 // usually out of range. That quantity moves by a fixed drift, modulo the stride, from each of this

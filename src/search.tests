@@ -1,5 +1,6 @@
 import random
 import ./notebook { Amount, Grade }
+import ./samples { Scale, Weighing, grade, random_notebook }
 
 data Run { purchases: List<List<Int>>, ending: Progress, steps: Int }
 
@@ -35,52 +36,6 @@ fn expect_plain_answer(notebook: Notebook) {
   found = run(notebook)
   expect found.ending == :finished
   expect found.purchases.sorted() == every_purchase(notebook.grades, notebook.paid, notebook.weight)
-}
-
-fn grade(price: Amount, low: Amount, high: Amount, unit_weight: Amount = 0) -> Grade {
-  Grade { name: "", price, unit_weight, low, high }
-}
-
-type Weighing = unweighed | by_the_kilo | by_the_bale
-
-// Small figures give ties, zeros and shared divisors. Huge ones come close to overflow.
-table Scale | most: Int {
-  tiny      | 3
-  small     | 30
-  large     | 3000
-  vast      | 1 << 31
-  huge      | 1 << 55
-}
-
-// Takes the totals from a real purchase, since random ones seldom fit anything, and sometimes
-// nudges them.
-fn random_notebook(
-  edit rng: random.Rng,
-  weighing: Weighing,
-  scale: Scale,
-  size: Int,
-  span: Int,
-) -> Notebook {
-  var grades = List<Grade>(), paid = 0, weight = 0
-  for _ in 0..size {
-    price = rng.below(scale.most + 1) * rng.between(1, 3)
-    unit_weight = match weighing {
-      :unweighed => 0
-      :by_the_kilo => 1
-      :by_the_bale => rng.below(scale.most + 1)
-    }
-
-    low = rng.below(3)
-    high = low + rng.below(span + 1)
-    quantity = rng.between(low, high)
-    grades.push(grade(price, low, high, unit_weight))
-    paid += price * quantity
-    weight += unit_weight * quantity
-  }
-
-  if rng.chance(0.15) { paid += 1 }
-  if rng.chance(0.15) { weight += 1 }
-  Notebook { grades, paid, weight }
 }
 
 test "finds just what the plain version does" (seed: u32, weighing: Weighing, scale: Scale) {

@@ -41,3 +41,44 @@ pub fn unknowns_of(notebook: Notebook, remainder: Remainder) -> List<Unknown> {
 pub fn Remainder.after(self, unknown: Unknown, units: Int) -> Remainder {
   Remainder { paid: @paid - unknown.price * units, weight: @weight - unknown.unit_weight * units }
 }
+
+// Returns the most that these can cost and weigh together, if the figures are modest. That means
+// that there are fewer than 2^63 pairs of a cost and a weight up to those.
+pub fn modest_reach(unknowns: [Unknown]) -> Remainder? {
+  var paid = i128(0), weight = i128(0)
+  for unknown in unknowns {
+    paid += unknown.price * unknown.span
+    weight += unknown.unit_weight * unknown.span
+  }
+
+  _ = try (try Int.of(paid + 1)).checked_mul(try Int.of(weight + 1))
+  Remainder { paid: Int(paid), weight: Int(weight) }
+}
+
+// Returns where the longest run at the end starts that has at most this many combinations.
+pub fn start_of_last_run(unknowns: [Unknown], most: Int) -> Size {
+  var count = 1
+  for index, unknown in reverse unknowns {
+    if unknown.span >= most / count { return index + 1 }
+    count *= unknown.span + 1
+  }
+
+  0
+}
+
+// Returns a value for every combination of extra units, in the order that a walk would try them.
+// `add_unit` gives the value for one more unit of an unknown.
+pub fn combinations<T: Plain>(
+  unknowns: [Unknown],
+  nothing: T,
+  add_unit: fn(T, Unknown) -> T,
+) -> List<T> {
+  var values: List<T> = [nothing]
+  for unknown in reverse unknowns {
+    later = values.size
+    values.reserve(later * unknown.span)
+    for index in 0..later * unknown.span { values.push(add_unit(values[index], unknown)) }
+  }
+
+  values
+}

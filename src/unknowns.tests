@@ -16,3 +16,28 @@ test "a span is cut to what the tighter total leaves room for" {
   unknowns = unknowns_of(two_grades(50, 20), Remainder { paid: 35, weight: 15 })
   expect unknowns.map(unknown => unknown.span) == [5, 5]
 }
+
+fn with_spans(spans: [Amount]) -> List<Unknown> {
+  List.filled_by(spans.size, grade => Unknown {
+    grade,
+    price: 10.pow(spans.size - 1 - grade),
+    unit_weight: 1,
+    span: spans[grade],
+  })
+}
+
+test "the first unknown changes most slowly from one combination to the next" {
+  expect combinations(with_spans([1, 0, 2]), 0, (paid, unknown) => paid + unknown.price)
+    == [0, 1, 2, 100, 101, 102]
+}
+
+test "a run may have just as many combinations as are allowed" {
+  unknowns = with_spans([Int.max_value(), 0, 2, 4])
+  expect [4, 5, 14, 15, 1000].map(most => Int(start_of_last_run(unknowns, most))) == [4, 3, 3, 1, 1]
+}
+
+test "figures are modest until cost and weight together pass 64 bits" {
+  expect modest_reach(with_spans([2, 3])) == Remainder { paid: 23, weight: 5 }
+  expect modest_reach(with_spans([3_037_000_498])) is not none
+  expect modest_reach(with_spans([each(3_037_000_499, Int.max_value())])) is none
+}

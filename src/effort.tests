@@ -1,0 +1,32 @@
+import random
+import ./notebook { Notebook }
+import ./samples { Scale, Weighing, grade, random_notebook }
+import ./search { Search }
+
+fn expect_enough_steps(notebook: Notebook) {
+  var search = Search(notebook, Int.max_value())
+  while search.advance() is :found {}
+  steps = Int.max_value() - search.steps_left
+  for sample in [1, 100, 10_000] { expect steps <= most_steps(search.walk.levels, sample) }
+}
+
+test "no search takes more steps than its bound" (seed: u32, weighing: Weighing, scale: Scale) {
+  var rng = random.new(seed)
+  for (size, span) in [(1, 9), (2, 30), (3, 80), (4, 12), (6, 4), (10, 1)] {
+    expect_enough_steps(random_notebook(edit rng, weighing, scale, size, span))
+  }
+}
+
+test "the bound allows for jumps, so it's far below the number of combinations" {
+  prices = [3751, 11861, 5387, 2520, 11059, 4918, 10806, 6051, 9318, 6099, 10815, 8483]
+  grades = prices.map(price => grade(price, 0, 10, 1))
+  levels = Search(Notebook { grades, paid: 5 * prices.sum(), weight: 60 }, 0).walk.levels
+  expect surely_finishes(levels, 3 * 11.pow(8)) and not surely_finishes(levels, 11.pow(8))
+  expect F64(11.pow(8)) < likely_steps(levels).sum() < F64(2 * 11.pow(8))
+}
+
+test "a bound that's too large for an Int stops at the largest" {
+  grades = List.filled(70, grade(0, 0, each(1, Int.max_value())))
+  expect most_steps(Search(Notebook { grades, paid: 0, weight: 0 }, 0).walk.levels, 1)
+    == Int.max_value()
+}

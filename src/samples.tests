@@ -1,0 +1,52 @@
+// Notebooks for other modules' tests.
+import random
+import ./notebook { Amount, Grade, Notebook }
+
+pub fn grade(price: Amount, low: Amount, high: Amount, unit_weight: Amount = 0) -> Grade {
+  Grade { name: "", price, unit_weight, low, high }
+}
+
+pub type Weighing = unweighed | by_the_kilo | by_the_bale
+
+// Small figures give ties, zeros and shared divisors. Huge ones come close to overflow.
+pub table Scale | most: Int {
+  tiny          | 3
+  small         | 30
+  large         | 3000
+  vast          | 1 << 31
+  huge          | 1 << 55
+}
+
+// Takes the totals from a real purchase, since random ones seldom fit anything, and sometimes
+// nudges them.
+pub fn random_notebook(
+  edit rng: random.Rng,
+  weighing: Weighing,
+  scale: Scale,
+  size: Int,
+  span: Int,
+) -> Notebook {
+  var grades = List<Grade>(), paid = i128(0), weight = i128(0)
+  for _ in 0..size {
+    price = rng.below(scale.most + 1) * rng.between(1, 3)
+    unit_weight = match weighing {
+      :unweighed => 0
+      :by_the_kilo => 1
+      :by_the_bale => rng.below(scale.most + 1)
+    }
+
+    low = rng.below(3)
+    high = low + rng.below(span + 1)
+    quantity = rng.between(low, high)
+    grades.push(grade(price, low, high, unit_weight))
+    paid += price * quantity
+    weight += unit_weight * quantity
+  }
+
+  if rng.chance(0.15) { paid += 1 }
+  if rng.chance(0.15) { weight += 1 }
+
+  // A notebook can't hold a larger total than this.
+  top = Int.max_value()
+  Notebook { grades, paid: Int(min(paid, top)), weight: Int(min(weight, top)) }
+}
