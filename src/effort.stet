@@ -46,7 +46,7 @@ fn most_passing(levels: [Level], entries: [Int], sample: Int) -> Int {
   sums = combinations(
     unknowns[start..],
     Remainder { paid: 0, weight: 0 },
-    (sum, unknown) => sum.after(unknown, -1),
+    (sum, index) => sum.after(unknowns[start + index], -1),
   )
 
   // Residues that share a slot are counted together, which can only raise the bound.

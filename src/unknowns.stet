@@ -67,17 +67,17 @@ pub fn start_of_last_run(unknowns: [Unknown], most: Int) -> Size {
 }
 
 // Returns a value for every combination of extra units, in the order that a walk would try them.
-// `add_unit` gives the value for one more unit of an unknown.
+// `add_unit` gives the value for one more unit of the unknown at a position.
 pub fn combinations<T: Plain>(
   unknowns: [Unknown],
   nothing: T,
-  add_unit: fn(T, Unknown) -> T,
+  add_unit: fn(T, Size) -> T,
 ) -> List<T> {
   var values: List<T> = [nothing]
-  for unknown in reverse unknowns {
+  for position, unknown in reverse unknowns {
     later = values.size
     values.reserve(later * unknown.span)
-    for index in 0..later * unknown.span { values.push(add_unit(values[index], unknown)) }
+    for index in 0..later * unknown.span { values.push(add_unit(values[index], position)) }
   }
 
   values

@@ -27,7 +27,8 @@ fn with_spans(spans: [Amount]) -> List<Unknown> {
 }
 
 test "the first unknown changes most slowly from one combination to the next" {
-  expect combinations(with_spans([1, 0, 2]), 0, (paid, unknown) => paid + unknown.price)
+  unknowns = with_spans([1, 0, 2])
+  expect combinations(unknowns, 0, (paid, index) => paid + unknowns[index].price)
     == [0, 1, 2, 100, 101, 102]
 }
 
