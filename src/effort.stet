@@ -1,6 +1,6 @@
 // Says how many steps a walk will take, without taking them.
 import ./plan { Level }
-import ./unknowns { Remainder, combinations, modest_reach, start_of_last_run }
+import ./unknowns { modest_reach, start_of_last_run, sums_of }
 
 // A tighter bound takes longer to find, so it's only sought if a looser one won't do, and if that
 // takes far less time than the steps would.
@@ -43,11 +43,7 @@ fn most_passing(levels: [Level], entries: [Int], sample: Int) -> Int {
   start = start_of_last_run(unknowns, sample)
   if start >= entries.size { return Int.max_value() }
 
-  sums = combinations(
-    unknowns[start..],
-    Remainder { paid: 0, weight: 0 },
-    (sum, index) => sum.after(unknowns[start + index], -1),
-  )
+  sums = sums_of(unknowns[start..])
 
   // Residues that share a slot are counted together, which can only raise the bound.
   var counts = List.filled(1 << sums.size.bit_width(), u32(0)), commonest = 0

@@ -1,7 +1,7 @@
 // Decides what may be said about the purchases that a search has found.
 import ./search { Search }
 
-data Spread { least: Int, most: Int } where least <= most
+pub data Spread { least: Int, most: Int } where least <= most
 
 // Sums up the purchases without storing them, since there may be millions.
 pub type Tally {

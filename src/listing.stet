@@ -25,7 +25,20 @@ pub fn Listing.new(notebook: Notebook) -> Listing {
   Listing { heading: names.join(" ".repeat(gap)) + "\n", columns, row }
 }
 
-// Every row comes from here, so a purchase that doesn't fit can't be listed.
+// The bytes in a row, with its newline.
+pub fn Listing.row_size(self) -> Size { @row.size }
+
+pub fn Listing.clear(self, edit row: [u8]) {
+  row.fill(' ')
+  row[@row.size - 1] = '\n'
+}
+
+pub fn Listing.write_cell(self, edit row: [u8], grade: Size, quantity: Int) {
+  column = @columns[grade]
+  write_right_aligned(edit row[column.end - column.width..column.end], quantity)
+}
+
+// A purchase that doesn't fit can't be printed here.
 pub fn Listing.print_row<E>(
   edit self,
   notebook: Notebook,

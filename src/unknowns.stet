@@ -82,3 +82,9 @@ pub fn combinations<T: Plain>(
 
   values
 }
+
+// Returns what each combination costs and weighs.
+pub fn sums_of(unknowns: [Unknown]) -> List<Remainder> {
+  nothing = Remainder { paid: 0, weight: 0 }
+  combinations(unknowns, nothing, (sum, position) => sum.after(unknowns[position], -1))
+}
