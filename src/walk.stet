@@ -13,11 +13,17 @@ pub type Walk { pub readonly levels: List<Level> = [], untried: List<Branch> = [
 
 pub fn Walk.empty() -> Walk { Walk {} }
 
-// The levels may be just the first few of a plan.
 pub fn Walk.new(take levels: List<Level>, remainder: Remainder) -> Walk {
   var walk = Walk { levels }
   walk.enter(0, remainder)
   walk
+}
+
+// Returns a walk that goes no deeper than this many levels. This one mustn't have gone deeper yet.
+pub fn Walk.first_levels(self, count: Size) -> Walk {
+  require @untried.all(branch => branch.depth < count)
+
+  Walk { levels: @levels[..count], untried: @untried }
 }
 
 // Whether nothing is left to try.
