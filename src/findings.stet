@@ -50,8 +50,11 @@ pub fn Tally.verdict(self, search: Search) -> Verdict {
   claim (result is :unique) == (search.is_finished() and @purchases.size == 1)
   claim (result is :impossible) == (search.is_finished() and @purchases.size == 0)
 
-  if not search.is_finished() { return :partial }
-  match @count {
+  if search.is_finished() { final_verdict(@count) } else { :partial }
+}
+
+fn final_verdict(count: Int) -> Verdict {
+  match count {
     0 => :impossible
     1 => :unique
     else => :several
@@ -69,7 +72,24 @@ pub fn Tally.quantity(self, grade: Size, search: Search) -> Quantity {
     :varies(least, most) => least < most and is_spread(@purchases, grade, least, most)
   }
 
-  Spread { least, most } = @spreads[grade]
-  if least < most { return :varies(least, most) }
-  if search.is_finished() { :certain(least) } else { :same_so_far(least) }
+  @spreads[grade].quantity(search.is_finished())
+}
+
+fn Spread.quantity(self, is_finished: Bool) -> Quantity {
+  if @least < @most { return :varies(@least, @most) }
+  if is_finished { :certain(@least) } else { :same_so_far(@least) }
+}
+
+// There's a quantity for each grade, unless nothing was found.
+pub data Findings { verdict: Verdict, count: Int, quantities: List<Quantity> }
+
+pub fn Tally.findings(self, search: Search) -> Findings {
+  quantities = List.filled_by(@spreads.size, grade => @quantity(grade, search))
+  Findings { verdict: @verdict(search), count: @count, quantities }
+}
+
+// For a lookup, which always runs to its end.
+pub fn Findings.of_whole_list(count: Int, spreads: [Spread]) -> Findings {
+  quantities = spreads.map(spread => spread.quantity(is_finished: true))
+  Findings { verdict: final_verdict(count), count, quantities }
 }

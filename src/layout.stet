@@ -37,7 +37,7 @@ pub fn Layout.at(unknowns: [Unknown], pivots: Size) -> Layout? {
 fn larger_count(a: [Unknown], b: [Unknown]) -> F64 { max(count_of(a), count_of(b)) }
 
 // The number of combinations, which may be far too large for an Int.
-fn count_of(unknowns: [Unknown]) -> F64 {
+pub fn count_of(unknowns: [Unknown]) -> F64 {
   var count = 1.0
   for unknown in unknowns { count *= F64(unknown.span) + 1.0 }
   count

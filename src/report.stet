@@ -1,23 +1,61 @@
 // Runs a search and words its outcome: the purchases, then the verdict, then each grade's quantity.
 import unicode
-import ./findings { Quantity, Tally, Verdict }
+import ./findings { Findings, Quantity, Tally, Verdict }
 import ./listing { Listing }
-import ./notebook { Notebook }
+import ./lookup { Lookup }
+import ./notebook { Grade, Notebook }
 import ./search { Search, Steps }
+import ./shortcut
+
+const batch_bytes = 256 * 1024
 
 pub fn write<E>(take notebook: Notebook, limit: Steps, print: fn([u8]) fails E) -> Verdict {
-  var listing = Listing(notebook), search = Search(notebook, limit), tally = Tally.empty()
+  var listing = Listing(notebook), search = Search(notebook, limit)
+  findings = if shortcut.for_search(search, listing) is some(lookup) {
+    list_by_lookup(lookup, search, listing, print)
+  } else {
+    list_by_steps(edit search, edit listing, print)
+  }
+
+  if findings.count > 0 { print("\n") }
+  print(verdict_text(findings.verdict, findings.count, limit))
+  if findings.count > 0 {
+    print("\n" + quantities_text(findings, search.notebook.grades))
+  }
+
+  findings.verdict
+}
+
+fn list_by_steps<E>(
+  edit search: Search,
+  edit listing: Listing,
+  print: fn([u8]) fails E,
+) -> Findings {
+  var tally = Tally.empty()
   while search.advance() is :found {
     if tally.count == 0 { print(listing.heading) }
     listing.print_row(search.notebook, search.purchase, print)
     tally.add(search.purchase)
   }
 
-  verdict = tally.verdict(search)
-  if tally.count > 0 { print("\n") }
-  print(verdict_text(verdict, tally.count, limit))
-  if tally.count > 0 { print("\n" + quantities_text(tally, search)) }
-  verdict
+  tally.findings(search)
+}
+
+fn list_by_lookup<E>(
+  lookup: Lookup,
+  search: Search,
+  listing: Listing,
+  print: fn([u8]) fails E,
+) -> Findings {
+  var batches = lookup.batches(search.walk), found = lookup.nothing_found()
+  while batches.next(lookup, batch_bytes / listing.row_size()) is some(batch) {
+    is_first = found.count == 0
+    rows = lookup.rows(batch, edit found)
+    if is_first and found.count > 0 { print(listing.heading) }
+    print(rows)
+  }
+
+  Findings.of_whole_list(found.count, lookup.spreads(found))
 }
 
 fn verdict_text(verdict: Verdict, count: Int, limit: Steps) -> Text {
@@ -31,10 +69,10 @@ fn verdict_text(verdict: Verdict, count: Int, limit: Steps) -> Text {
   }
 }
 
-fn quantities_text(tally: Tally, search: Search) -> Text {
+fn quantities_text(findings: Findings, grades: [Grade]) -> Text {
   var rows = List<List<Text>>()
-  for index, grade in search.notebook.grades {
-    (amount, remark) = describe(tally.quantity(index, search), search.is_finished())
+  for index, grade in grades {
+    (amount, remark) = describe(findings.quantities[index], findings.verdict is not :partial)
     rows.push([grade.name, amount, remark])
   }
 

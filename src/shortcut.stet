@@ -1,0 +1,76 @@
+// Decides whether a lookup stands in for the step-by-step search, and with which layout.
+//
+// It only does if the search would surely have finished within its work limit. So the choice
+// changes how long an answer takes, and never the answer.
+import ./effort
+import ./keys { Keying, Pivots }
+import ./layout { Layout, count_of }
+import ./listing { Listing }
+import ./lookup { Lookup }
+import ./pieces { blocks_in_row }
+import ./search { Search }
+import ./unknowns { Unknown }
+
+// These keep a lookup's memory to a few tens of megabytes.
+const most_pairs = 1 << 20
+const most_row_size = 1024
+
+// Roughly how many nanoseconds each kind of work takes.
+table Work  | time: F64 {
+  step      | 90.0
+  start     | 200_000.0
+  block     | 60.0  // Making one block of a piece.
+  pair      | 15.0  // Putting a pair in the table.
+  window    | 8.0
+  candidate | 1.0  // Looking at a pair in a window.
+}
+
+data Plan { layout: Layout, time: F64 }
+
+// The search mustn't have taken a step yet.
+pub fn for_search(search: Search, listing: Listing) -> Lookup? {
+  if search.is_finished() or listing.row_size() > most_row_size { return none }
+  levels = search.walk.levels
+  steps = effort.likely_steps(levels)
+  search_time = steps.sum() * Work.step.time
+  if search_time < Work.start.time { return none }
+
+  order = levels.map(level => level.unknown)
+  var plans = List<Plan>()
+  for pivots in reverse 0..order.size {
+    if count_of(order[min(pivots + 2, order.size)..]) > F64(most_pairs) { break }
+    layout = Layout.at(order, pivots) else continue
+    time = lookup_time(order, layout, steps, blocks_in_row(listing)) else continue
+    plans.push(Plan { layout, time })
+  }
+
+  best = try plans.min_by(plan => plan.time)
+  if best.time > search_time or not effort.surely_finishes(levels, search.steps_left) {
+    return none
+  }
+
+  Lookup.new(search.notebook.grades, listing, order, best.layout)
+}
+
+// Returns none if there can't be a lookup with this layout.
+fn lookup_time(order: [Unknown], layout: Layout, steps: [F64], blocks: Size) -> F64? {
+  Layout { middle, pivots, upper, lower } = layout
+  pairs = count_of(order[upper..])
+  if pairs > F64(most_pairs) { return none }
+  keying = try Keying.new(Pivots.of(order[pivots..upper]), order[middle..])
+
+  middles = count_of(order[middle..pivots])
+  windows = steps[middle - 1] * middles
+  candidates = windows * pairs * F64(keying.widest + 1) / F64(keying.modulus)
+  pieces = middles
+    + count_of(order[upper..lower])
+    + count_of(order[lower..])
+    + order[pivots..upper].sum(unknown => F64(unknown.span))
+
+  Work.start.time
+    + Work.step.time * steps[..middle].sum()
+    + Work.block.time * pieces * F64(blocks)
+    + Work.pair.time * pairs
+    + Work.window.time * windows
+    + Work.candidate.time * candidates
+}

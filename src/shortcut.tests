@@ -1,0 +1,35 @@
+import ./notebook { Amount, Notebook }
+import ./samples { grade }
+
+// Every grade is bought by the kilo, in the middle of its range.
+fn has_shortcut(prices: [Amount], span: Amount, limit: Int = Int.max_value()) -> Bool {
+  notebook = Notebook {
+    grades: prices.map(price => grade(price, 0, span, 1)),
+    paid: prices.sum() * (span / 2),
+    weight: prices.size * (span / 2),
+  }
+
+  for_search(Search(notebook, limit), Listing(notebook)) is not none
+}
+
+const cashmere: List<Amount> = [3751, 11861, 5387, 2520, 11059, 4918, 10806, 6051]
+
+test "a long search has a shortcut, unless it might reach its limit" {
+  expect has_shortcut(cashmere, 10)
+  expect not has_shortcut(cashmere, 10, limit: 11.pow(4))
+}
+
+test "a short search has none" { expect not has_shortcut(cashmere[..4], 10) }
+
+test "nor does one whose figures or ranges are too large for a table" {
+  expect not has_shortcut(cashmere.map(price => Amount(price << 42) + 1), 10)
+  expect not has_shortcut(cashmere, 5000)
+}
+
+test "two grades at one price aren't both taken as pivots" {
+  for first in 0..cashmere.size - 1 {
+    var repeated = cashmere
+    repeated[first + 1] = repeated[first]
+    expect has_shortcut(repeated, 30)
+  }
+}
