@@ -8,11 +8,11 @@ import ./euclid { Congruence, Modulus, wide_mod }
 import ./notebook { Amount }
 import ./unknowns { Remainder, Unknown, combinations, modest_reach }
 
-pub const key_bits = 39
+pub const key_bits = 38
 pub const most_shift = 16
 
 pub type Key = Int where 0 <= it < 1 << key_bits
-type Shift = Int where 0 <= it <= most_shift
+pub type Shift = Int where 0 <= it <= most_shift
 
 // The grades whose quantities are read from a key. With no total weight, only one can be.
 pub data Pivots { first: Unknown, second: Unknown }
@@ -44,12 +44,14 @@ fn Pivots.common_divisor(self, shift: Shift, unknowns: [Unknown]) -> Modulus {
 }
 
 // Leaves room for all that the second quantity could come out as, or it would spill into the first.
-// Of the next few shifts, it takes the one that keeps the most sums apart.
+// It also leaves a spare bit above the second's span. Of the next few shifts, it takes the one that
+// keeps the most sums apart.
 fn Pivots.best_shift(self, unknowns: [Unknown], reach: Remainder) -> Shift {
   if @second.span == 0 { return 0 }
   by_price = if @second.price > 0 { reach.paid / @second.price } else { Int.max_value() }
   by_weight = if @second.unit_weight > 0 { reach.weight / @second.unit_weight } else { by_price }
-  least = min(min(by_price, by_weight).bit_width(), most_shift)
+  bits = max(min(by_price, by_weight).bit_width(), @second.span.bit_width() + 1)
+  least = min(bits, most_shift)
   shifts = List.filled_by(min(5, most_shift + 1 - least), extra => least + extra)
   shifts.min_by(shift => @common_divisor(shift, unknowns)) else panic("there's at least one")
 }
@@ -67,7 +69,7 @@ pub type Keying {
 // aren't modest, or if the totals can't tell the pivots apart.
 pub fn Keying.new(pivots: Pivots, unknowns: [Unknown]) -> Keying? {
   require unknowns.all(unknown => unknown.span > 0)
-  require pivots.first.span < 1 << most_shift, pivots.second.span < 1 << most_shift
+  require pivots.first.span < 1 << most_shift, pivots.second.span < 1 << (most_shift - 1)
 
   reach = try modest_reach(unknowns)
   if pivots.determinant() == 0 { return none }

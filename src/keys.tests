@@ -17,7 +17,7 @@ test "a key is the pivots' quantities side by side, and keys add up" (seed: u32,
     return
   }
 
-  expect pivots.second.span < 1 << keying.shift and keying.widest < keying.modulus
+  expect 2 * pivots.second.span < 1 << keying.shift and keying.widest < keying.modulus
   others = unknowns[2..]
   first = rng.between(0, pivots.first.span)
   second = rng.between(0, pivots.second.span)
@@ -45,7 +45,7 @@ test "grades with the same price for their weight can't be pivots" {
 }
 
 test "the largest modest figures don't overflow" {
-  unknowns = [unknown(1 << 41, 1, 1), unknown(1, 1, 65_535), unknown(1 << 45, 1, 1)]
+  unknowns = [unknown(1 << 41, 1, 1), unknown(1, 1, 32_767), unknown(1 << 43, 1, 1)]
   keying = Keying.new(Pivots.of(unknowns), unknowns) else panic("they're modest")
-  expect keying.key((1 << 41) + 65_535, 65_536) == keying.widest
+  expect keying.key((1 << 41) + 32_767, 32_768) == keying.widest
 }

@@ -9,11 +9,13 @@ pub const most_items = 1 << position_bits
 // are in the order of the lists.
 pub const key_shift = 2 * position_bits
 
+type Pair = Int where 0 <= it < 1 << (keys.key_bits + key_shift)
+
 // An insertion sort is quicker for a bucket that has no more pairs than this.
 const small_bucket = 48
 
 pub type Pairs {
-  pub readonly sorted: List<Int>,
+  pub readonly sorted: List<Pair>,
   bucket_starts: List<u32>,
   bucket_shift: Int where 0 <= it < 64,  // A key's bucket is its higher bits.
 }
@@ -39,7 +41,7 @@ pub fn Pairs.new(upper: [Key], lower: [Key], modulus: Modulus) -> Pairs {
     start = total
   }
 
-  var sorted = List.filled(count, 0)
+  var sorted = List<Pair>.filled(count, 0)
   for i, high in upper {
     for j, low in lower {
       key = keys.add(high, low, modulus)
@@ -60,7 +62,7 @@ pub fn Pairs.new(upper: [Key], lower: [Key], modulus: Modulus) -> Pairs {
   Pairs { sorted, bucket_starts, bucket_shift }
 }
 
-fn insertion_sort(edit items: [Int]) {
+fn insertion_sort(edit items: [Pair]) {
   for next in 1..items.size {
     item = items[next]
     var at = next

@@ -1,12 +1,12 @@
 import random
 
-fn plain_sorted(upper: [Key], lower: [Key], modulus: Modulus) -> List<Int> {
+fn plain_sorted(upper: [Key], lower: [Key], modulus: Modulus) -> List<Pair> {
   var triples = List<(Int, Int, Int)>()
   for i, high in upper {
     for j, low in lower { triples.push(((high + low) % modulus, i, j)) }
   }
 
-  triples.sorted().map(((key, i, j)) => (key * 4096 + i) * 4096 + j)
+  triples.sorted().map(((key, i, j)) => Pair((key * 4096 + i) * 4096 + j))
 }
 
 // The keys may be crowded into a small part of their range, which makes some buckets large.

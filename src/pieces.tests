@@ -1,29 +1,38 @@
-import ./notebook { Notebook }
 import ./reader { read_notebook }
 
 const reach = Remainder { paid: 999, weight: 99 }
 
-// The pieces are for the last grade and the first, whose columns are in different blocks.
-fn sample() -> (Notebook, Pieces) {
-  notebook = read_notebook(
-    "paid 999\nweight 99\ngrade a 5 9..11\ngrade {"b".repeat(60)} 1 ?\ngrade c 7 0..1"
-  )
-
-  all = unknowns.unknowns_of(notebook, reach)
-  (notebook, Pieces([all[2], all[0]], notebook.grades, Listing(notebook), reach))
+// The lower grades are c and then a, whose columns are in different blocks. The middle is d.
+fn sample() -> (Listing, Pieces) {
+  grades = "grade a 5 9..11\ngrade {"b".repeat(60)} 1 ?\ngrade c 7 0..1\ngrade d 3 4..5"
+  notebook = read_notebook("paid 999\nweight 99\n{grades}")
+  [a, _, c, d] = unknowns.unknowns_of(notebook, reach) else panic("there are four")
+  listing = Listing(notebook)
+  (listing, Pieces([[d], [], [], [], [c, a]], notebook.grades, listing, reach))
 }
 
-test "each piece is a row with only its own grades filled in" {
-  (notebook, pieces) = sample()
-  for piece, (c, a) in [(0, 9), (0, 10), (0, 11), (1, 9), (1, 10), (1, 11)] {
-    row = concat([pieces.blocks[piece], pieces.blocks[6 + piece]])
-    expect row[..Listing(notebook).row_size()].utf8() == "{"{a}".pad_start(2)}{" ".repeat(64)}{c}\n"
-    expect pieces.totals[piece] == (5 * (a - 9) + 7 * c) * 100 + (a - 9) + c
-  }
+fn hit(middle: u64, lower: u64) -> Hit { (middle << middle_shift) | lower }
+
+test "a row has the stem's quantities, and those of each piece" {
+  (listing, pieces) = sample()
+  var stem_row = [u8(0); 2 * block_size], rows = List.filled(3 * listing.row_size(), u8(0))
+  listing.clear(edit stem_row)
+  listing.write_cell(edit stem_row, 1, 8)
+  pieces.write_rows([hit(0, 5), hit(1, 0)], 0, stem_row, edit rows)
+  gap = " ".repeat(61)
+  expect rows[..2 * listing.row_size()].utf8() == "11{gap}8  1  4\n 9{gap}8  0  5\n"
 }
 
-test "the spreads cover just the pieces that were used" {
-  var spreads: List<Spread?> = [none, none, none]
-  sample().1.widen(edit spreads, [false, false, false, false, true, true])
-  expect spreads == [Spread { least: 1, most: 2 }, none, Spread { least: 1, most: 1 }]
+test "only a hit that matches both totals is kept, and counts toward the spreads" {
+  (_, pieces) = sample()
+  var hits = [hit(0, 0), hit(0, 2), hit(1, 3), hit(1, 1)], used = Used.nothing()
+  total = total_of(Remainder { paid: 10, weight: 2 }, reach)
+  expect pieces.keep_fitting(edit hits, 0, total, edit used) == 2
+  expect hits[..2] == [hit(0, 2), hit(1, 3)]
+  expect pieces.keep_fitting(edit hits, 0, total + each(-100, -1, 1, 100), edit used) == 0
+
+  var spreads = List<Spread?>.filled(4, none)
+  pieces.widen(edit spreads, used)
+  either = Spread { least: 0, most: 1 }
+  expect spreads == [Spread { least: 0, most: 2 }, none, either, either]
 }

@@ -42,8 +42,10 @@ pub fn Remainder.after(self, unknown: Unknown, units: Int) -> Remainder {
   Remainder { paid: @paid - unknown.price * units, weight: @weight - unknown.unit_weight * units }
 }
 
+pub const modest_bits = 60
+
 // Returns the most that these can cost and weigh together, if the figures are modest. That means
-// that there are fewer than 2^63 pairs of a cost and a weight up to those.
+// that there are no more than 2^60 pairs of a cost and a weight up to those.
 pub fn modest_reach(unknowns: [Unknown]) -> Remainder? {
   var paid = i128(0), weight = i128(0)
   for unknown in unknowns {
@@ -51,7 +53,10 @@ pub fn modest_reach(unknowns: [Unknown]) -> Remainder? {
     weight += unknown.unit_weight * unknown.span
   }
 
-  _ = try (try Int.of(paid + 1)).checked_mul(try Int.of(weight + 1))
+  if max(paid, weight) >= 1 << modest_bits or (paid + 1) * (weight + 1) > 1 << modest_bits {
+    return none
+  }
+
   Remainder { paid: Int(paid), weight: Int(weight) }
 }
 

@@ -37,8 +37,8 @@ test "a run may have just as many combinations as are allowed" {
   expect [4, 5, 14, 15, 1000].map(most => Int(start_of_last_run(unknowns, most))) == [4, 3, 3, 1, 1]
 }
 
-test "figures are modest until cost and weight together pass 64 bits" {
+test "figures are modest until cost and weight together pass 60 bits" {
   expect modest_reach(with_spans([2, 3])) == Remainder { paid: 23, weight: 5 }
-  expect modest_reach(with_spans([3_037_000_498])) is not none
-  expect modest_reach(with_spans([each(3_037_000_499, Int.max_value())])) is none
+  expect modest_reach(with_spans([(1 << 30) - 1])) is not none
+  expect modest_reach(with_spans([each(1 << 30, Int.max_value())])) is none
 }
