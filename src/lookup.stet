@@ -5,7 +5,7 @@
 // table, and if the pivots can make up the rest, their quantities are left. So the pairs that can
 // complete a purchase lie together in the table, in a window as wide as the pivots' ranges.
 import hint
-import ./findings { Spread }
+import ./findings { Findings, Spread }
 import ./keys { Key, Keying, Pivots }
 import ./layout { Layout }
 import ./listing { Listing }
@@ -93,139 +93,117 @@ fn Lookup.add_windows(self, edit windows: List<Window>, remainder: Remainder) {
   }
 }
 
-// A share of the work, with a bounded number of pairs in its windows.
-pub type Batch {
-  stems: List<Stem> = [],
-  extras: List<Int> = [],  // The extra units of each stem's grades.
-  windows: List<Window> = [],
-  pairs: Size = 0,
-}
+// The purchases that have been listed. There's a spread for each grade in the notebook's order.
+pub data Found { count: Int, spreads: List<Spread?> }
 
-// `total` is what the stem leaves. Its windows follow the last stem's.
-data Stem { total: Total, windows_end: Size }
+// Pairs are looked at, and rows made, this many at a time, so that they stay in the nearest cache.
+const most_hits = 512
 
-// Walks the stems, and cuts their windows into batches.
-pub type Batches {
+// Walks the stems, and makes the rows for the ones that it's asked to. Each core has its own.
+pub type Lister {
   walk: Walk,
-  extras: List<Int>,  // For each grade, in the notebook's order.
-  total: Total = 0,
+  pub readonly stems_walked: Int = 0,
+  pub readonly work: Int = 0,  // In bytes of rows, or the time that those would take.
+  extras: List<Int>,           // The current stem's extra units, in the notebook's order.
+  stem_row: List<u8>,
   windows: List<Window> = [],
-  next_window: Size = 0,
-}
-
-// The walk is a search's, which hasn't taken a step yet.
-pub fn Lookup.batches(self, walk: Walk) -> Batches {
-  Batches { walk: walk.first_levels(@stem.size), extras: List.filled(@grades.size, 0) }
-}
-
-pub fn Batches.next(edit self, lookup: Lookup, most_pairs: Size) -> Batch? {
-  require most_pairs > 0
-
-  var batch = Batch {}
-  while batch.pairs < most_pairs and batch.windows.size < most_pairs {
-    if @next_window < @windows.size {
-      @add_stem(edit batch, lookup, most_pairs)
-    } else if @walk.is_finished() {
-      break
-    } else {
-      @take_step(lookup)
-    }
-  }
-
-  if batch.stems.is_empty() { none } else { batch }
-}
-
-fn Batches.take_step(edit self, lookup: Lookup) {
-  step = @walk.step()
-  @extras[step.grade] = step.extra
-  if not step.is_last_level { return }
-  @total = total_of(step.remainder, lookup.reach)
-  @windows.clear()
-  @next_window = 0
-  lookup.add_windows(edit @windows, step.remainder)
-}
-
-// Moves as much of the current stem to the batch as there's room for.
-fn Batches.add_stem(edit self, edit batch: Batch, lookup: Lookup, most_pairs: Size) {
-  var end = @next_window, room = most_pairs - batch.pairs
-  while end < @windows.size and @windows[end].end - @windows[end].start <= room {
-    room -= @windows[end].end - @windows[end].start
-    end += 1
-  }
-
-  batch.windows.extend(@windows[@next_window..end])
-  if end < @windows.size {
-    cut = @windows[end].start + u32(room)
-    batch.windows.push(Window { ..@windows[end], end: cut })
-    @windows[end].start = cut
-    room = 0
-  }
-
-  @next_window = end
-  batch.pairs = most_pairs - room
-  batch.stems.push(Stem { total: @total, windows_end: batch.windows.size })
-  for unknown in lookup.stem { batch.extras.push(@extras[unknown.grade]) }
-}
-
-// Which quantities have been in a purchase.
-pub type Found {
-  pub readonly count: Int = 0,
-  stem_spreads: List<Spread?>,  // Of extra units, for each grade in the notebook's order.
+  hits: List<Hit>,
+  rows: List<u8>,
+  rows_size: Size = 0,
+  found: Found,  // Its spreads leave out the pieces, which `used` has.
   used: Used,
 }
 
-pub fn Lookup.nothing_found(self) -> Found {
-  Found { stem_spreads: List<Spread?>.filled(@grades.size, none), used: Used.nothing() }
+// The walk is a search's, which hasn't taken a step yet. The lister holds back this many bytes of
+// rows, or a little more.
+pub fn Lister.new(lookup: Lookup, walk: Walk, buffer_size: Size) -> Lister {
+  var stem_row = List.filled(blocks_in_row(lookup.listing) * block_size, u8(0))
+  lookup.listing.clear(edit stem_row)
+  Lister {
+    walk: walk.first_levels(lookup.stem.size),
+    extras: List.filled(lookup.grades.size, 0),
+    stem_row,
+    hits: List.filled(most_hits, u64(0)),
+    rows: List.filled(buffer_size + most_hits * lookup.listing.row_size() + block_size, u8(0)),
+    found: Found { count: 0, spreads: List<Spread?>.filled(lookup.grades.size, none) },
+    used: Used.nothing(),
+  }
 }
 
-// Returns each grade's least and greatest quantity, or nothing if no purchase was found.
-pub fn Lookup.spreads(self, found: Found) -> List<Spread> {
-  var spreads = found.stem_spreads
-  @pieces.widen(edit spreads, found.used)
-  var quantities = List<Spread>()
-  for index, grade in @grades {
-    extra = spreads[index] else return []
-    quantities.push(Spread { least: grade.low + extra.least, most: grade.low + extra.most })
+pub fn Lister.is_finished(self) -> Bool { @walk.is_finished() }
+
+// Lists the purchases for the stems from `start` up to `end`, which count from the walk's first.
+pub fn Lister.list<E>(edit self, lookup: Lookup, start: Int, end: Int, write: fn([u8]) fails E) {
+  require start >= @stems_walked
+
+  while @stems_walked < end and not @walk.is_finished() {
+    step = @walk.step()
+    @extras[step.grade] = step.extra
+    if not step.is_last_level { continue }
+    if @stems_walked >= start { @list_stem(lookup, step.remainder, write) }
+    @stems_walked += 1
   }
 
-  quantities
+  @flush(write)
 }
 
-// Returns the rows for the purchases in a batch, and adds them to what's been found.
-pub fn Lookup.rows(self, batch: Batch, edit found: Found) -> List<u8> {
-  var hits = List.filled(batch.pairs, u64(0)), ends = List<Size>(), count = 0, first_window = 0
-  for stem in batch.stems {
-    edit room = hits[count..]
-    in_range = @find_hits(batch.windows[first_window..stem.windows_end], edit room)
-    count += @pieces.keep_fitting(edit room[..in_range], @keying.shift, stem.total, edit found.used)
-    ends.push(count)
-    first_window = stem.windows_end
-  }
+fn Lister.flush<E>(edit self, write: fn([u8]) fails E) {
+  if @rows_size > 0 { write(@rows[..@rows_size]) }
+  @work += @rows_size
+  @rows_size = 0
+}
 
-  row_size = @listing.row_size()
-  var rows = List.filled(count * row_size + block_size, u8(0)), start = 0
-  var stem_row = List.filled(blocks_in_row(@listing) * block_size, u8(0))
-  @listing.clear(edit stem_row)
-  for index, end in ends {
-    if end == start { continue }
-    for position, extra in batch.extras.chunk(index, @stem.size) {
-      grade = @stem[position].grade
-      @listing.write_cell(edit stem_row, grade, @grades[grade].low + extra)
-      include(edit found.stem_spreads[grade], extra)
+fn Lister.list_stem<E>(edit self, lookup: Lookup, remainder: Remainder, write: fn([u8]) fails E) {
+  total = total_of(remainder, lookup.reach)
+  row_size = lookup.listing.row_size()
+  shift = lookup.keying.shift
+  @windows.clear()
+  lookup.add_windows(edit @windows, remainder)
+  @work += 32 * (@windows.size + 1)
+
+  var next = 0
+  while next < @windows.size {
+    (in_range, finished) = lookup.find_hits(edit @windows[next..], edit @hits)
+    next += finished
+    count = lookup.pieces.keep_fitting(edit @hits[..in_range], shift, total, edit @used)
+    if count == 0 { continue }
+
+    for unknown in lookup.stem {
+      quantity = lookup.grades[unknown.grade].low + @extras[unknown.grade]
+      lookup.listing.write_cell(edit @stem_row, unknown.grade, quantity)
+      include(edit @found.spreads[unknown.grade], @extras[unknown.grade])
     }
 
-    @pieces.write_rows(hits[start..end], @keying.shift, stem_row, edit rows[start * row_size..])
-    start = end
+    if @rows_size + count * row_size + block_size > @rows.size { @flush(write) }
+    lookup.pieces.write_rows(@hits[..count], shift, @stem_row, edit @rows[@rows_size..])
+    @rows_size += count * row_size
+    @found.count += count
   }
-
-  found.count += count
-  rows.truncate(count * row_size)
-  rows
 }
 
-// Keeps the pairs that put both pivots in range, and returns how many there are. Taking the base
-// from a pair's key leaves the pivots' quantities in its place.
-fn Lookup.find_hits(self, windows: [Window], edit hits: [Hit]) -> Size {
+pub fn Lister.share(self, lookup: Lookup) -> Found {
+  var found = @found
+  lookup.pieces.widen(edit found.spreads, @used)
+  found
+}
+
+// Adds up what some listers found, which between them listed every stem.
+pub fn Lookup.findings(self, shares: [Found]) -> Findings {
+  count = shares.sum(share => share.count)
+  var spreads = List<Spread>()
+  for index, grade in @grades {
+    extras = shares.filter_map(share => share.spreads[index])
+    least = extras.map(extra => extra.least).min() else break
+    most = extras.map(extra => extra.most).max() else break
+    spreads.push(Spread { least: grade.low + least, most: grade.low + most })
+  }
+
+  Findings.of_whole_list(count, spreads)
+}
+
+// Keeps the pairs that put both pivots in range, until `hits` may be full. Returns how many it kept
+// and how many windows it finished, and leaves the next one with the pairs that it didn't reach.
+fn Lookup.find_hits(self, edit windows: [Window], edit hits: [Hit]) -> (Size, Size) {
   hint.no_inline()
 
   // A quantity that's out of range sets the top bit of its field, in a hit or in `last` less the
@@ -234,16 +212,23 @@ fn Lookup.find_hits(self, windows: [Window], edit hits: [Hit]) -> Size {
   top_bits = Int.min_value() | ((1 << @keying.shift >> 1) << key_shift)
   sorted = @table.sorted[..]
   var count: Size = 0
-  for window in windows {
+  for index, edit window in windows {
+    end = min(window.end, window.start + (hits.size - count))
     base = window.base << key_shift
     middle = u64(window.middle) << middle_shift
-    for pair in sorted[window.start..window.end] {
-      // Whether a pair is kept is too random for a branch.
+    for pair in sorted[window.start..end] {
+      // This leaves the pivots' quantities in place of the key. Whether a pair is kept is too
+      // random for a branch.
       hit = pair - base
       hits[count] = u64.wrap(hit) | middle
       count += Int((hit | (last - hit)) & top_bits == 0)
     }
+
+    if end < window.end {
+      window.start = u32(end)
+      return (count, index)
+    }
   }
 
-  count
+  (count, windows.size)
 }

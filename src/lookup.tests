@@ -1,47 +1,45 @@
 import random
+import ./findings { Tally }
 import ./notebook { Notebook }
 import ./reader
 import ./samples { Scale, Weighing, random_notebook }
 import ./search { Search }
 
-data Outcome { rows: List<u8> = [], count: Int = 0, spreads: List<Spread> = [] }
+data Outcome { rows: List<u8>, findings: Findings }
 
 // The plain version is the step-by-step search.
 fn by_steps(notebook: Notebook) -> Outcome {
-  var search = Search(notebook, Int.max_value()), listing = Listing(notebook), outcome = Outcome {}
+  var search = Search(notebook, Int.max_value()), listing = Listing(notebook)
+  var rows = List<u8>(), tally = Tally.empty()
   while search.advance() is :found {
-    listing.print_row(search.notebook, search.purchase, row => outcome.rows.extend(row))
-    outcome.count += 1
-    outcome.spreads = List.filled_by(notebook.grades.size, grade => {
-      quantity = search.purchase[grade]
-      so_far = outcome.spreads.get(grade) else Spread { least: quantity, most: quantity }
-      Spread { least: min(so_far.least, quantity), most: max(so_far.most, quantity) }
-    })
+    listing.print_row(search.notebook, search.purchase, row => rows.extend(row))
+    tally.add(search.purchase)
   }
 
-  outcome
+  Outcome { rows, findings: tally.findings(search) }
 }
 
-fn by_lookup(notebook: Notebook, pivots: Size, most_pairs: Size) -> Outcome? {
+// Two listers take turns at `stems` each.
+fn by_lookup(notebook: Notebook, pivots: Size, stems: Size) -> Outcome? {
   walk = Search(notebook, 0).walk
   order = walk.levels.map(level => level.unknown)
   if walk.is_finished() { return none }
   lookup = try Lookup.new(notebook.grades, Listing(notebook), order, try Layout.at(order, pivots))
-  var batches = lookup.batches(walk), found = lookup.nothing_found(), rows = List<u8>()
-  while batches.next(lookup, most_pairs) is some(batch) {
-    expect batch.pairs <= most_pairs
-    rows.extend(lookup.rows(batch, edit found))
+  var listers = List.filled(2, Lister(lookup, walk, 0)), rows = List<u8>(), turn = 0
+  while listers.all(lister => not lister.is_finished()) {
+    listers[turn % 2].list(lookup, turn * stems, (turn + 1) * stems, part => rows.extend(part))
+    turn += 1
   }
 
-  Outcome { rows, count: found.count, spreads: lookup.spreads(found) }
+  Outcome { rows, findings: lookup.findings(listers.map(lister => lister.share(lookup))) }
 }
 
 // Returns how many layouts there were to compare.
-fn expect_plain_outcome(notebook: Notebook, most_pairs: Size) -> Int {
+fn expect_plain_outcome(notebook: Notebook, stems: Size) -> Int {
   expected = by_steps(notebook)
   var layouts = 0
   for pivots in 0..notebook.grades.size {
-    outcome = by_lookup(notebook, pivots, most_pairs) else continue
+    outcome = by_lookup(notebook, pivots, stems) else continue
     expect outcome == expected
     layouts += 1
   }
@@ -69,6 +67,6 @@ test "so it does for prices of cashmere, where every layout can be used" {
     grade cream 110.59 46..55
     grade black 109.66 49..58
     """)
-  expect by_steps(notebook).count > 0
-  expect expect_plain_outcome(notebook, 100) == if notebook.weight > 0 { 4 } else { 5 }
+  expect by_steps(notebook).findings.count > 0
+  expect expect_plain_outcome(notebook, 3) == if notebook.weight > 0 { 4 } else { 5 }
 }

@@ -18,6 +18,7 @@ data Options {
 Options is cli.Cli { notebook as "NOTEBOOK", limit as "--limit STEPS" }
 
 const bad_input = 2
+const closed_pipe = 141  // As if by SIGPIPE, which is how a C program ends after `| head`.
 
 table exit_code(verdict: Verdict) -> u8 {
   :unique or :several => 0
@@ -42,6 +43,7 @@ fn main() -> u8 {
 
   var verdict = Verdict.partial
   io.with_stdout(print => { verdict = report.write(notebook, options.limit, print) }) catch e {
+    if e.reason is :closed { return closed_pipe }
     return io.report(101, "quantities: the output is incomplete: {e}")
   }
 

@@ -1,18 +1,17 @@
 // Runs a search and words its outcome: the purchases, then the verdict, then each grade's quantity.
+import io
 import unicode
 import ./findings { Findings, Quantity, Tally, Verdict }
 import ./listing { Listing }
-import ./lookup { Lookup }
 import ./notebook { Grade, Notebook }
+import ./output
 import ./search { Search, Steps }
 import ./shortcut
 
-const batch_bytes = 256 * 1024
-
-pub fn write<E>(take notebook: Notebook, limit: Steps, print: fn([u8]) fails E) -> Verdict {
+pub fn write(take notebook: Notebook, limit: Steps, print: fn([u8]) fails io.Error) -> Verdict {
   var listing = Listing(notebook), search = Search(notebook, limit)
   findings = if shortcut.for_search(search, listing) is some(lookup) {
-    list_by_lookup(lookup, search, listing, print)
+    output.list(lookup, search.walk, listing.heading)
   } else {
     list_by_steps(edit search, edit listing, print)
   }
@@ -39,23 +38,6 @@ fn list_by_steps<E>(
   }
 
   tally.findings(search)
-}
-
-fn list_by_lookup<E>(
-  lookup: Lookup,
-  search: Search,
-  listing: Listing,
-  print: fn([u8]) fails E,
-) -> Findings {
-  var batches = lookup.batches(search.walk), found = lookup.nothing_found()
-  while batches.next(lookup, batch_bytes / listing.row_size()) is some(batch) {
-    is_first = found.count == 0
-    rows = lookup.rows(batch, edit found)
-    if is_first and found.count > 0 { print(listing.heading) }
-    print(rows)
-  }
-
-  Findings.of_whole_list(found.count, lookup.spreads(found))
 }
 
 fn verdict_text(verdict: Verdict, count: Int, limit: Steps) -> Text {

@@ -40,3 +40,17 @@ expect_checksum 1000000 '732306347 267607' 'paid 188721.80,weight 2630' \
   '37.51 355..365' '118.61 148..158' '53.87 64..74' '25.20 394..404' '110.59 379..389' \
   '49.18 147..157' '108.06 80..90' '60.51 128..138' '93.18 212..222' '60.99 270..280' \
   '108.15 232..242' '84.83 171..181'
+
+# While several cores take turns to write, a slow reader loses nothing, and one that stops or a full
+# disk ends the program as it would with one core.
+printf 'paid 9000\ngrade a 1 ..300\ngrade b 2 ..300\ngrade c 3 ..300\ngrade d 30 ..300\n' > flood
+list() { "$PROGRAM" --limit 1000000000 flood 2> err && echo 0 > code || echo $? > code; }
+whole=$(STET_CORES=1 list | cksum)
+test "$(list | { sleep 1; cksum; })" = "$whole"
+list | head -n 1 > out
+test "$(cat code)" = 141 -a ! -s err
+if [ -e /dev/full ]; then
+  list > /dev/full
+  test "$(cat code)" = 101
+  grep -q 'the output is incomplete' err
+fi

@@ -1,0 +1,88 @@
+// Runs a lookup on several cores, and writes its rows to standard output in order.
+//
+// Each core claims the next few stems, makes their rows, and writes them when all the earlier stems
+// have been written. Rows never pass between cores, so they're written from the cache they were
+// made in.
+import cores
+import io
+import net { ProcessCounters }
+import serving
+import tasks
+import ./findings { Findings }
+import ./lookup { Found, Lister, Lookup }
+import ./walk { Walk }
+
+// With more, they would only wait longer for their turns to write.
+const most_cores = 3
+
+pub data Pace {
+  // A core claims as many stems as are likely to make this many bytes, and has room for twice that.
+  turn_bytes: Size = 256 * 1024,
+  // Waking a core takes about as long as a turn, so it looks this many times before it sleeps.
+  looks: Size = 100_000,
+}
+
+// Counts the turns that have ended. It has no lock, so cores that look don't hold up one that
+// writes.
+const ended_turns = serving.Counters.new(1).id(0)
+const turn_ended = tasks.Notify.new()
+
+data Turn { number: Int, first_stem: Int }
+
+type Progress { next: Turn, has_rows: Bool = false, shares: List<Found> = [] }
+
+fn Progress.claim_stems(edit self, count: Int) -> Turn {
+  replace(edit @next, Turn { number: @next.number + 1, first_stem: @next.first_stem + count })
+}
+
+fn Progress.is_first_row(edit self) -> Bool { not replace(edit @has_rows, true) }
+
+fn Progress.hand_in(edit self, take share: Found) { @shares.push(share) }
+
+fn Progress.all_shares(self) -> List<Found> { @shares }
+
+locked port Turns = Progress { claim_stems, is_first_row, hand_in, all_shares }
+
+// The walk is a search's, which hasn't taken a step yet.
+pub fn list(lookup: Lookup, walk: Walk, heading: Str, pace: Pace = Pace {}) -> Findings {
+  first = Turn { number: ProcessCounters.count(ended_turns), first_stem: 0 }
+  with Turns = Progress { next: first } {
+    cores.each(min(cores.count(), most_cores), _ => take_turns(lookup, walk, heading, pace))
+    lookup.findings(Turns.all_shares())
+  }
+}
+
+fn take_turns(lookup: Lookup, walk: Walk, heading: Str, pace: Pace) {
+  var lister = Lister(lookup, walk, 2 * pace.turn_bytes), count = 1, has_written = false
+  while not lister.is_finished() {
+    turn = Turns.claim_stems(count)
+    work_before = lister.work
+    lister.list(lookup, turn.first_stem, turn.first_stem + count, rows => {
+      if not wait_for(turn, pace) { return }
+      if not has_written and Turns.is_first_row() { io.write_stdout(heading) }
+      has_written = true
+      io.write_stdout(rows)
+    })
+
+    if lister.stems_walked <= turn.first_stem or not wait_for(turn, pace) { break }
+    end_turn()
+    count = (count * pace.turn_bytes / max(lister.work - work_before, 1)).clamp(1, 2 * count)
+  }
+
+  Turns.hand_in(lister.share(lookup))
+}
+
+// Returns false if another core has failed.
+fn wait_for(turn: Turn, pace: Pace) -> Bool {
+  for _ in 0..pace.looks {
+    if ProcessCounters.count(ended_turns) == turn.number { return true }
+  }
+
+  turn_ended.wait_until(forever, () => ProcessCounters.count(ended_turns) == turn.number)
+}
+
+fn end_turn() {
+  if not ProcessCounters.take(ended_turns, 1, Int.max_value()) { panic("there's only one counter") }
+  ProcessCounters.keep(ended_turns, 1)
+  turn_ended.wake_all()
+}
