@@ -14,8 +14,9 @@ test "the pairs are sorted, and a run has every key that's asked for" (seed: u32
   var rng = random.new(seed)
   modulus = 1 + rng.below(1 << rng.below(keys.key_bits + 1))
   crowd = max(modulus >> rng.below(12), 1)
-  upper = List<Key>.filled_by(rng.between(1, 20), _ => rng.below(crowd))
-  lower = List<Key>.filled_by(rng.between(1, 40), _ => modulus - 1 - rng.below(crowd))
+  upper = List<Key>.filled_by(rng.between(1, 60), _ => rng.below(crowd))
+  lower =
+    List<Key>.filled_by(rng.between(1, 1 << rng.below(9)), _ => modulus - 1 - rng.below(crowd))
   pairs = Pairs(upper, lower, modulus)
   expect pairs.sorted == plain_sorted(upper, lower, modulus)
 
