@@ -85,7 +85,7 @@ pub fn Keying.new(pivots: Pivots, unknowns: [Unknown]) -> Keying? {
   }
 
   unit = pivots.determinant() / divisor
-  var modulus = max(Int(min(spread, 1 << (key_bits - 1))), widest) + 1
+  var modulus = max(Int(min(spread, 1 << (key_bits - 2))), widest) + 1
   while modulus.gcd(unit) != 1 { modulus += 1 }
   inverse = Congruence(unit, modulus).solve(1) else panic("they have no common divisor")
   Keying { pivots, divisor, inverse, shift, modulus, widest }

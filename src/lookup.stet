@@ -4,40 +4,33 @@
 // What a stem and a middle leave of the totals has a key. Take away the key of a pair from the
 // table, and if the pivots can make up the rest, their quantities are left. So the pairs that can
 // complete a purchase lie together in the table, in a window as wide as the pivots' ranges.
-import hint
 import ./findings { Findings, Spread }
 import ./keys { Key, Keying, Pivots }
 import ./layout { Layout }
 import ./listing { Listing }
 import ./notebook { Grade }
-import ./pairs { Pairs, key_shift }
-import ./pieces {
-  Hit, Pieces, Total, Used, block_size, blocks_in_row, include, middle_shift, total_of,
-}
-import ./unknowns { Remainder, Unknown, modest_reach, sums_of }
+import ./pairs { Pairs }
+import ./pieces { Hit, Pieces, Total, Used, block_size, blocks_in_row, include, total_of }
+import ./unknowns { Remainder, Unknown, modest_reach }
 import ./walk { Walk }
+import ./windows { Windows }
 
 pub type Lookup {
   grades: List<Grade>,
   listing: Listing,
   stem: List<Unknown>,
-  reach: Remainder,        // The most that the grades after the stem can cost and weigh.
-  inner_reach: Remainder,  // The same for those after the middle.
+  reach: Remainder,  // The most that the grades after the stem can cost and weigh.
   keying: Keying,
-  middles: List<Middle>,
+  middle_keys: List<Key>,
   table: Pairs,  // Its keys are negated, so that the pivots' quantities rise along it.
   pieces: Pieces,
 }
-
-data Middle { sum: Remainder, key: Key }
 
 // Returns none if the grades can't be given keys.
 pub fn Lookup.new(grades: [Grade], listing: Listing, order: [Unknown], layout: Layout) -> Lookup? {
   Layout { middle, pivots, upper, lower } = layout
   reach = try modest_reach(order[middle..])
   keying = try Keying.new(Pivots.of(order[pivots..upper]), order[middle..])
-  middle_keys = keying.keys(order[middle..pivots])
-  middle_sums = sums_of(order[middle..pivots])
   runs: [List<Unknown>; 5] = [
     order[middle..pivots],
     order[pivots..pivots + 1],
@@ -46,18 +39,16 @@ pub fn Lookup.new(grades: [Grade], listing: Listing, order: [Unknown], layout: L
     order[lower..],
   ]
 
+  upper_keys = negated_keys(keying, runs[3])
+  lower_keys = negated_keys(keying, runs[4])
   Lookup {
     grades,
     listing,
     stem: order[..middle],
     reach,
-    inner_reach: try modest_reach(order[pivots..]),
     keying,
-    middles: List.filled_by(middle_keys.size, i => Middle {
-      sum: middle_sums[i],
-      key: middle_keys[i],
-    }),
-    table: Pairs(negated_keys(keying, runs[3]), negated_keys(keying, runs[4]), keying.modulus),
+    middle_keys: keying.keys(runs[0]),
+    table: Pairs(upper_keys, lower_keys, keying.modulus, keying.widest),
     pieces: Pieces(runs, grades, listing, reach),
   }
 }
@@ -66,38 +57,14 @@ fn negated_keys(keying: Keying, run: [Unknown]) -> List<Key> {
   keying.keys(run).map(key => keys.subtract(0, key, keying.modulus))
 }
 
-type Base = Int where -(1 << keys.key_bits) <= it < 1 << keys.key_bits
-
-// The pairs from `start` to `end` in the table may complete this middle. A pair's key, less `base`,
-// would then be the pivots' quantities.
-data Window { base: Base, middle: u16, start: u32, end: u32 }
-
-// Adds the windows for each middle that could follow a stem.
-fn Lookup.add_windows(self, edit windows: List<Window>, remainder: Remainder) {
-  key = @keying.key(remainder.paid, remainder.weight) else return
-  modulus = @keying.modulus
-  for index, middle in @middles {
-    paid = remainder.paid - middle.sum.paid
-    weight = remainder.weight - middle.sum.weight
-    if not (0 <= paid <= @inner_reach.paid and 0 <= weight <= @inner_reach.weight) { continue }
-
-    low = keys.subtract(middle.key, key, modulus)
-    high = low + @keying.widest
-    (start, end) = @table.around(low, min(high, modulus - 1))
-    windows.push(Window { base: low, middle: u16(index), start, end })
-    if high >= modulus {
-      // The keys wrap around, so the window goes on at the start of the table.
-      (_, wrapped_end) = @table.around(0, high - modulus)
-      windows.push(Window { base: low - modulus, middle: u16(index), start: 0, end: wrapped_end })
-    }
-  }
-}
-
 // The purchases that have been listed. There's a spread for each grade in the notebook's order.
 pub data Found { count: Int, spreads: List<Spread?> }
 
 // Pairs are looked at, and rows made, this many at a time, so that they stay in the nearest cache.
 const most_hits = 512
+
+// Looking through a window takes about as long as making this many bytes of rows.
+const window_work = 32
 
 // Walks the stems, and makes the rows for the ones that it's asked to. Each core has its own.
 pub type Lister {
@@ -106,7 +73,7 @@ pub type Lister {
   pub readonly work: Int = 0,  // In bytes of rows, or the time that those would take.
   extras: List<Int>,           // The current stem's extra units, in the notebook's order.
   stem_row: List<u8>,
-  windows: List<Window> = [],
+  windows: Windows,
   hits: List<Hit>,
   rows: List<u8>,
   rows_size: Size = 0,
@@ -123,6 +90,7 @@ pub fn Lister.new(lookup: Lookup, walk: Walk, buffer_size: Size) -> Lister {
     walk: walk.first_levels(lookup.stem.size),
     extras: List.filled(lookup.grades.size, 0),
     stem_row,
+    windows: Windows(lookup.middle_keys.size),
     hits: List.filled(most_hits, u64(0)),
     rows: List.filled(buffer_size + most_hits * lookup.listing.row_size() + block_size, u8(0)),
     found: Found { count: 0, spreads: List<Spread?>.filled(lookup.grades.size, none) },
@@ -157,14 +125,11 @@ fn Lister.list_stem<E>(edit self, lookup: Lookup, remainder: Remainder, write: f
   total = total_of(remainder, lookup.reach)
   row_size = lookup.listing.row_size()
   shift = lookup.keying.shift
-  @windows.clear()
-  lookup.add_windows(edit @windows, remainder)
-  @work += 32 * (@windows.size + 1)
-
-  var next = 0
-  while next < @windows.size {
-    (in_range, finished) = lookup.find_hits(edit @windows[next..], edit @hits)
-    next += finished
+  @work += window_work * (lookup.middle_keys.size + 1)
+  key = lookup.keying.key(remainder.paid, remainder.weight) else return
+  @windows.open(key, lookup.middle_keys, lookup.keying, lookup.table)
+  while not @windows.is_finished() {
+    in_range = @windows.find_hits(lookup.keying, lookup.table, edit @hits)
     count = lookup.pieces.keep_fitting(edit @hits[..in_range], shift, total, edit @used)
     if count == 0 { continue }
 
@@ -199,36 +164,4 @@ pub fn Lookup.findings(self, shares: [Found]) -> Findings {
   }
 
   Findings.of_whole_list(count, spreads)
-}
-
-// Keeps the pairs that put both pivots in range, until `hits` may be full. Returns how many it kept
-// and how many windows it finished, and leaves the next one with the pairs that it didn't reach.
-fn Lookup.find_hits(self, edit windows: [Window], edit hits: [Hit]) -> (Size, Size) {
-  hint.no_inline()
-
-  // A quantity that's out of range sets the top bit of its field, in a hit or in `last` less the
-  // hit.
-  last = ((@keying.widest + 1) << key_shift) - 1
-  top_bits = Int.min_value() | ((1 << @keying.shift >> 1) << key_shift)
-  sorted = @table.sorted[..]
-  var count: Size = 0
-  for index, edit window in windows {
-    end = min(window.end, window.start + (hits.size - count))
-    base = window.base << key_shift
-    middle = u64(window.middle) << middle_shift
-    for pair in sorted[window.start..end] {
-      // This leaves the pivots' quantities in place of the key. Whether a pair is kept is too
-      // random for a branch.
-      hit = pair - base
-      hits[count] = u64.wrap(hit) | middle
-      count += Int((hit | (last - hit)) & top_bits == 0)
-    }
-
-    if end < window.end {
-      window.start = u32(end)
-      return (count, index)
-    }
-  }
-
-  (count, windows.size)
 }

@@ -70,3 +70,8 @@ test "so it does for prices of cashmere, where every layout can be used" {
   expect by_steps(notebook).findings.count > 0
   expect expect_plain_outcome(notebook, 3) == if notebook.weight > 0 { 4 } else { 5 }
 }
+
+test "so it does where one window has more hits than are taken at a time" {
+  grades = List.filled(5, samples.grade(1, 0, 9))
+  expect expect_plain_outcome(Notebook { grades, paid: 20, weight: 0 }, 1) == 4
+}

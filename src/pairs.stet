@@ -12,6 +12,10 @@ pub const key_shift = 2 * position_bits
 
 type Pair = Int where 0 <= it < 1 << (keys.key_bits + key_shift)
 
+// The table is read this many pairs at a time, so it ends with that many whose keys are too large.
+pub const lanes = 8
+const padding = (1 << (keys.key_bits + key_shift)) - 1
+
 // The keys are cut into buckets of a few pairs each. A slice is this many buckets, whose pairs are
 // sorted together while they're in the nearest cache.
 const bucket_bits = 10
@@ -31,51 +35,60 @@ pub type Pairs {
   bucket_shift: BucketShift,  // A key's bucket is its higher bits.
 }
 
-pub fn Pairs.new(upper: [Key], lower: [Key], modulus: Modulus) -> Pairs {
+// The keys wrap around at the modulus. So that a run needn't, the pairs whose keys are below
+// `overlap` come again at the end, with the modulus added.
+pub fn Pairs.new(upper: [Key], lower: [Key], modulus: Modulus, overlap: Key) -> Pairs {
   require upper.size <= most_items, lower.size <= most_items
+  require overlap < modulus < 1 << (keys.key_bits - 1)
 
-  count = upper.size * lower.size
-  bucket_shift = (2 * modulus / count).bit_width()
-  slices = ((modulus - 1) >> bucket_shift) / slice_buckets + 1
-  var sorted = List<Pair>.filled(count, 0), starts = List.filled(slices * slice_buckets + 1, u32(0))
-  var source = Source(upper, lower, modulus)
-  var gathered = List<Pair>()
-  var spare = List<Pair>()
-  var size = 0
+  keys_end = modulus + overlap
+  var source = Source(upper, lower, modulus, keys_end)
+  count = source.count_below(keys_end)
+  bucket_shift = (2 * keys_end / count).bit_width()
+  slices = ((keys_end - 1) >> bucket_shift) / slice_buckets + 1
+
+  var sorted = List<Pair>.filled(count + lanes, 0), size = 0
+  var bucket_starts = List.filled(slices * slice_buckets + 1, u32(0))
+  var gathered = List<Pair>(), spare = List<Pair>()
   for slice in 0..slices {
-    source.take_below(min((slice + 1) << (bucket_bits + bucket_shift), modulus), edit gathered)
+    source.take_below(min((slice + 1) << (bucket_bits + bucket_shift), keys_end), edit gathered)
     spare.grow_to(gathered.size, 0)
-    edit ends = starts[1..].chunk(slice, slice_buckets)
-    sort_slice(
-      gathered,
-      bucket_shift,
-      edit spare,
-      edit sorted[size..size + gathered.size],
-      edit ends,
-    )
+    edit ends = bucket_starts[1..].chunk(slice, slice_buckets)
+    edit part = sorted[size..size + gathered.size]
+    sort_slice(gathered, bucket_shift, edit spare, edit part, edit ends)
     for edit end in ends { end += u32(size) }
     size += gathered.size
   }
 
-  Pairs { sorted, bucket_starts: starts, bucket_shift }
+  sorted[count..].fill(padding)
+  Pairs { sorted, bucket_starts, bucket_shift }
 }
 
 // Gives the pairs a range of keys at a time. With the lower items sorted, the ones that put an
 // upper item's pairs in a range lie together.
 type Source {
   uppers: List<Int>,    // An upper item and a lower one add up to their pair.
-  lowers: List<Int>,    // They're here twice, the first time with the modulus taken off their keys.
+  lowers: List<Int>,    // They repeat, with keys that start a modulus below 0.
   cursors: List<Size>,  // For each upper item, the first lower one that hasn't been taken.
 }
 
-fn Source.new(upper: [Key], lower: [Key], modulus: Modulus) -> Source {
+fn Source.new(upper: [Key], lower: [Key], modulus: Modulus, keys_end: Int) -> Source {
   var lowers = List.filled_by(lower.size, j => ((lower[j] - modulus) << key_shift) + j)
   lowers.sort_by_int(item => item)
-  lowers.append(lowers.map(item => item + (modulus << key_shift)))
-  lowers.push(modulus << key_shift)  // This ends every range.
+
+  // The last one is beyond every range.
+  while lowers[lowers.size - 1] >> key_shift < keys_end {
+    lowers.push(lowers[lowers.size - lower.size] + (modulus << key_shift))
+  }
+
   uppers = List.filled_by(upper.size, i => (upper[i] << key_shift) + (i << position_bits))
   cursors = uppers.map(high => Size(lowers.partition_point(low => high + low < 0)))
   Source { uppers, lowers, cursors }
+}
+
+fn Source.count_below(self, end: Int) -> Int {
+  ends = @uppers.sum(high => @lowers.partition_point(low => low < (end << key_shift) - high))
+  ends - @cursors.sum()
 }
 
 // Replaces `pairs` with those that are left whose keys are below `end`.
@@ -150,6 +163,6 @@ fn insertion_sort(edit items: [Pair]) {
 
 // Returns the start and end of a run of `sorted` that has every key from `low` to `high`, and
 // usually only a few others.
-pub fn Pairs.around(self, low: Key, high: Key) -> (u32, u32) {
+pub inline fn Pairs.around(self, low: Int, high: Int) -> (u32, u32) {
   (@bucket_starts[low >> @bucket_shift], @bucket_starts[(high >> @bucket_shift) + 1])
 }
