@@ -75,8 +75,9 @@ pub type Lister {
   stem_row: List<u8>,
   windows: Windows,
   hits: List<Hit>,
-  rows: List<u8>,
+  rows: List<u8>,  // It only grows as it's needed, and the rows are its first `rows_size` bytes.
   rows_size: Size = 0,
+  buffer_size: Size,
   found: Found,  // Its spreads leave out the pieces, which `used` has.
   used: Used,
 }
@@ -86,13 +87,16 @@ pub type Lister {
 pub fn Lister.new(lookup: Lookup, walk: Walk, buffer_size: Size) -> Lister {
   var stem_row = List.filled(blocks_in_row(lookup.listing) * block_size, u8(0))
   lookup.listing.clear(edit stem_row)
+  var rows = List<u8>()
+  rows.reserve(buffer_size + most_hits * lookup.listing.row_size() + block_size)
   Lister {
     walk: walk.first_levels(lookup.stem.size),
     extras: List.filled(lookup.grades.size, 0),
     stem_row,
     windows: Windows(lookup.middle_keys.size),
     hits: List.filled(most_hits, u64(0)),
-    rows: List.filled(buffer_size + most_hits * lookup.listing.row_size() + block_size, u8(0)),
+    rows,
+    buffer_size,
     found: Found { count: 0, spreads: List<Spread?>.filled(lookup.grades.size, none) },
     used: Used.nothing(),
   }
@@ -139,7 +143,8 @@ fn Lister.list_stem<E>(edit self, lookup: Lookup, remainder: Remainder, write: f
       include(edit @found.spreads[unknown.grade], @extras[unknown.grade])
     }
 
-    if @rows_size + count * row_size + block_size > @rows.size { @flush(write) }
+    if @rows_size > @buffer_size { @flush(write) }
+    @rows.grow_to(@rows_size + count * row_size + block_size, 0)
     lookup.pieces.write_rows(@hits[..count], shift, @stem_row, edit @rows[@rows_size..])
     @rows_size += count * row_size
     @found.count += count
