@@ -1,5 +1,6 @@
 // Every pair of an item from one list and an item from another, sorted by the sum of their keys.
 import hint
+import parallel
 import ./euclid { Modulus }
 import ./keys { Key }
 
@@ -18,14 +19,18 @@ const padding = (1 << (keys.key_bits + key_shift)) - 1
 
 // The keys are cut into buckets of a few pairs each. A slice is this many buckets, whose pairs are
 // sorted together while they're in the nearest cache.
-const bucket_bits = 10
+const bucket_bits = 9
 const slice_buckets = 1 << bucket_bits
 
 // The radix sort also looks at this many bits below a key's bucket.
-const fine_bits = 8
+const fine_bits = 9
 
 // An insertion sort finishes the job, unless a bucket has more pairs than this.
 const small_bucket = 64
+
+// The slices are shared among this many cores, if each gets enough to be worth starting.
+const most_parts = 3
+const part_slices = 4
 
 type BucketShift = Int where 0 <= it <= keys.key_bits + 2
 
@@ -42,35 +47,32 @@ pub fn Pairs.new(upper: [Key], lower: [Key], modulus: Modulus, overlap: Key) -> 
   require overlap < modulus < 1 << (keys.key_bits - 1)
 
   keys_end = modulus + overlap
-  var source = Source(upper, lower, modulus, keys_end)
+  source = Source(upper, lower, modulus, keys_end)
   count = source.count_below(keys_end)
-  bucket_shift = (2 * keys_end / count).bit_width()
-  slices = ((keys_end - 1) >> bucket_shift) / slice_buckets + 1
+  bucket_shift = (4 * keys_end / count).bit_width()
+  slice_keys = slice_buckets << bucket_shift
+  slices = keys_end.ceil_div(slice_keys)
+  parts = (slices / part_slices).clamp(1, most_parts)
+  cuts = List.filled_by(parts + 1, part => min(slices * part / parts * slice_keys, keys_end))
 
-  var sorted = List<Pair>.filled(count + lanes, 0), size = 0
-  var bucket_starts = List.filled(slices * slice_buckets + 1, u32(0))
-  var gathered = List<Pair>(), spare = List<Pair>()
-  for slice in 0..slices {
-    source.take_below(min((slice + 1) << (bucket_bits + bucket_shift), keys_end), edit gathered)
-    spare.grow_to(gathered.size, 0)
-    edit ends = bucket_starts[1..].chunk(slice, slice_buckets)
-    edit part = sorted[size..size + gathered.size]
-    sort_slice(gathered, bucket_shift, edit spare, edit part, edit ends)
-    for edit end in ends { end += u32(size) }
-    size += gathered.size
+  var sorted = List<Pair>.filled(count + lanes, 0), bucket_starts: List<u32> = [0]
+  bounds = cuts.map(key => source.count_below(key))
+  bucket_ends = parallel.map_parts(edit sorted, bounds, (part, edit pairs) => {
+    source.sort_range(cuts[part], cuts[part + 1], bucket_shift, edit pairs)
+  })
+
+  bucket_starts.reserve(slices * slice_buckets)
+  for part, ends in bucket_ends {
+    for end in ends { bucket_starts.push(u32(bounds[part] + end)) }
   }
 
   sorted[count..].fill(padding)
   Pairs { sorted, bucket_starts, bucket_shift }
 }
 
-// Gives the pairs a range of keys at a time. With the lower items sorted, the ones that put an
-// upper item's pairs in a range lie together.
-type Source {
-  uppers: List<Int>,    // An upper item and a lower one add up to their pair.
-  lowers: List<Int>,    // They repeat, with keys that start a modulus below 0.
-  cursors: List<Size>,  // For each upper item, the first lower one that hasn't been taken.
-}
+// An upper item and a lower one add up to their pair. The lower ones are sorted, so those that put
+// an upper item's pairs in a range of keys lie together. They repeat, from a modulus below 0.
+type Source { uppers: List<Int>, lowers: List<Int> }
 
 fn Source.new(upper: [Key], lower: [Key], modulus: Modulus, keys_end: Int) -> Source {
   var lowers = List.filled_by(lower.size, j => ((lower[j] - modulus) << key_shift) + j)
@@ -82,39 +84,64 @@ fn Source.new(upper: [Key], lower: [Key], modulus: Modulus, keys_end: Int) -> So
   }
 
   uppers = List.filled_by(upper.size, i => (upper[i] << key_shift) + (i << position_bits))
-  cursors = uppers.map(high => Size(lowers.partition_point(low => high + low < 0)))
-  Source { uppers, lowers, cursors }
+  Source { uppers, lowers }
 }
 
-fn Source.count_below(self, end: Int) -> Int {
-  ends = @uppers.sum(high => @lowers.partition_point(low => low < (end << key_shift) - high))
-  ends - @cursors.sum()
+// For each upper item, returns the first lower one that makes this key or more.
+fn Source.cursors_at(self, key: Int) -> List<Size> {
+  @uppers.map(high => Size(@lowers.partition_point(low => low < (key << key_shift) - high)))
 }
 
-// Replaces `pairs` with those that are left whose keys are below `end`.
-fn Source.take_below(edit self, end: Int, edit pairs: List<Pair>) {
+fn Source.count_below(self, key: Int) -> Int { @cursors_at(key).sum() - @cursors_at(0).sum() }
+
+// Fills `sorted` with the pairs whose keys are from `start`, which begins a slice, up to `end`.
+// Returns where each bucket ends there.
+fn Source.sort_range(
+  self,
+  start: Int,
+  end: Int,
+  bucket_shift: BucketShift,
+  edit sorted: [Pair],
+) -> List<u32> {
+  slice_keys = slice_buckets << bucket_shift
+  slices = (end - start).ceil_div(slice_keys)
+  var bucket_ends = List.filled(slices * slice_buckets, u32(0))
+  var cursors = @cursors_at(start), spare = List<Pair>(), size = 0
+  for slice in 0..slices {
+    slice_end = min(start + (slice + 1) * slice_keys, end)
+    count = @gather(edit cursors, slice_end, edit sorted[size..])
+    spare.grow_to(count, 0)
+    edit ends = bucket_ends.chunk(slice, slice_buckets)
+    sort_slice(edit sorted[size..size + count], bucket_shift, edit spare[..count], edit ends)
+    for edit bucket_end in ends { bucket_end += u32(size) }
+    size += count
+  }
+
+  bucket_ends
+}
+
+// Moves the cursors up to the key `end`, stores the pairs that they pass, and returns how many.
+fn Source.gather(self, edit cursors: [Size], end: Int, edit pairs: [Pair]) -> Size {
   hint.no_inline()
-  pairs.clear()
+  lowers = @lowers[..]
+  var count: Size = 0
   for i, high in @uppers {
-    var cursor = @cursors[i]
+    var cursor = cursors[i]
     limit = (end << key_shift) - high
-    while @lowers[cursor] < limit {
-      pairs.push(high + @lowers[cursor])
+    while lowers[cursor] < limit {
+      pairs[count] = high + lowers[cursor]
+      count += 1
       cursor += 1
     }
 
-    @cursors[i] = cursor
+    cursors[i] = cursor
   }
+
+  count
 }
 
-// Sorts one slice's pairs into `sorted`, and notes where each bucket ends there.
-fn sort_slice(
-  pairs: [Pair],
-  bucket_shift: BucketShift,
-  edit spare: [Pair],
-  edit sorted: [Pair],
-  edit ends: [u32],
-) {
+// Sorts one slice's pairs, and notes where each bucket ends.
+fn sort_slice(edit pairs: [Pair], bucket_shift: BucketShift, edit spare: [Pair], edit ends: [u32]) {
   require ends.size == slice_buckets
 
   hint.no_inline()
@@ -129,9 +156,9 @@ fn sort_slice(
 
   fullest = ends.max() else 0
   scatter<fine_bits>(pairs, fine_shift, edit fine_ends, edit spare)
-  scatter<bucket_bits>(spare[..pairs.size], coarse_shift, edit ends, edit sorted)
+  scatter<bucket_bits>(spare, coarse_shift, edit ends, edit pairs)
   if bucket_shift <= fine_bits { return }
-  if fullest > small_bucket { sorted.sort() } else { insertion_sort(edit sorted) }
+  if fullest > small_bucket { pairs.sort() } else { insertion_sort(edit pairs) }
 }
 
 // One pass of a radix sort. `places` comes with each digit's count, and is left with its end.

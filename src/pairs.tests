@@ -33,3 +33,17 @@ test "the pairs are sorted, and a run has every key that's asked for" (seed: u32
     if low <= pair >> key_shift <= high { expect start <= at < end }
   }
 }
+
+test "so they are in a table that's large enough to be sorted in parts" {
+  var rng = random.new(1)
+  modulus = each(5000, 1 << 30)
+  upper = List<Key>.filled_by(100, _ => rng.below(modulus))
+  lower = List<Key>.filled_by(500, _ => rng.below(modulus))
+  pairs = Pairs(upper, lower, modulus, 99)
+  expect pairs.bucket_starts.size > 2 * part_slices * slice_buckets
+  expect pairs.sorted[..pairs.sorted.size - lanes] == plain_sorted(upper, lower, modulus, 99)
+  for at, pair in pairs.sorted[..pairs.sorted.size - lanes] {
+    (start, end) = pairs.around(pair >> key_shift, pair >> key_shift)
+    expect start <= at < end
+  }
+}
