@@ -18,7 +18,7 @@ const most_row_size = 1024
 // Roughly how many nanoseconds each kind of work takes.
 table Work  | time: F64 {
   step      | 90.0
-  start     | 200_000.0
+  start     | 700_000.0
   block     | 60.0  // Making one block of a piece.
   pair      | 15.0  // Putting a pair in the table.
   window    | 8.0
