@@ -18,7 +18,8 @@ const most_cores = 3
 pub data Pace {
   // A core claims as many stems as are likely to make this many bytes, and has room for twice that.
   turn_bytes: Size = 256 * 1024,
-  // Waking a core takes about as long as a turn, so it looks this many times before it sleeps.
+  // Waking a core takes about as long as a turn, so it looks up to this many times before it
+  // sleeps.
   looks: Size = 100_000,
 }
 
@@ -28,6 +29,8 @@ const ended_turns = serving.Counters.new(1).id(0)
 const turn_ended = tasks.Notify.new()
 
 data Turn { number: Int, first_stem: Int }
+
+fn Turn.has_come(self) -> Bool { ProcessCounters.count(ended_turns) == @number }
 
 type Progress { next: Turn, has_rows: Bool = false, shares: List<Found> = [] }
 
@@ -54,17 +57,18 @@ pub fn list(lookup: Lookup, walk: Walk, heading: Str, pace: Pace = Pace {}) -> F
 
 fn take_turns(lookup: Lookup, walk: Walk, heading: Str, pace: Pace) {
   var lister = Lister(lookup, walk, 2 * pace.turn_bytes), count = 1, has_written = false
+  var waiter = Waiter { looks: pace.looks, most_looks: pace.looks }
   while not lister.is_finished() {
     turn = Turns.claim_stems(count)
     work_before = lister.work
     lister.list(lookup, turn.first_stem, turn.first_stem + count, rows => {
-      if not wait_for(turn, pace) { return }
+      if not waiter.wait_for(turn) { return }
       if not has_written and Turns.is_first_row() { io.write_stdout(heading) }
       has_written = true
       io.write_stdout(rows)
     })
 
-    if lister.stems_walked <= turn.first_stem or not wait_for(turn, pace) { break }
+    if lister.stems_walked <= turn.first_stem or not waiter.wait_for(turn) { break }
     end_turn()
     count = (count * pace.turn_bytes / max(lister.work - work_before, 1)).clamp(1, 2 * count)
   }
@@ -72,13 +76,20 @@ fn take_turns(lookup: Lookup, walk: Walk, heading: Str, pace: Pace) {
   Turns.hand_in(lister.share(lookup))
 }
 
+// Looking keeps other work off a CPU. If it's often in vain, the reader is slow or the CPUs are all
+// busy, so a core then goes to sleep sooner.
+type Waiter { looks: Size, most_looks: Size }
+
 // Returns false if another core has failed.
-fn wait_for(turn: Turn, pace: Pace) -> Bool {
-  for _ in 0..pace.looks {
-    if ProcessCounters.count(ended_turns) == turn.number { return true }
+fn Waiter.wait_for(edit self, turn: Turn) -> Bool {
+  for look in 0..=@looks {
+    if not turn.has_come() { continue }
+    if look > 0 { @looks = min(2 * @looks, @most_looks) }
+    return true
   }
 
-  turn_ended.wait_until(forever, () => ProcessCounters.count(ended_turns) == turn.number)
+  @looks = max(@looks / 2, @most_looks / 16)
+  turn_ended.wait_until(forever, () => turn.has_come())
 }
 
 fn end_turn() {
