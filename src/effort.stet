@@ -1,33 +1,64 @@
 // Says how many steps a walk will take, without taking them.
+import ./keys { Pivots, pivot_count }
 import ./plan { Level }
 import ./unknowns { modest_reach, start_of_last_run, sums_of }
 
-// A tighter bound takes longer to find, so it's only sought if a looser one won't do, and if that
-// takes far less time than the steps would.
-pub fn surely_finishes(levels: [Level], limit: Int) -> Bool {
-  [1, 3000, 200_000].any(sample => sample <= limit / 100 and most_steps(levels, sample) <= limit)
+pub type Finish = surely | if_purchases_at_most(Int) | perhaps_not
+
+// Says whether a walk will finish within this many steps.
+pub fn finish_within(levels: [Level], limit: Int) -> Finish {
+  // A tighter bound takes longer to find, so it's only sought if a looser one won't do, and if that
+  // takes far less time than the steps would.
+  var tried = most_tried(levels, 1)
+  for sample in [3000, 200_000] {
+    if total(tried) > limit and sample <= limit / 100 { tried = most_tried(levels, sample) }
+  }
+
+  if total(tried) <= limit { return :surely }
+  exact = exact_levels(levels)
+  room = limit - total(tried[..tried.size - exact])
+  if exact == 0 or room < 0 { :perhaps_not } else { :if_purchases_at_most(room / exact) }
 }
 
-// Returns a number that the steps can't exceed, by looking at up to `sample` combinations. It stops
-// at the largest Int, which stands for more steps than anyone could wait for.
-fn most_steps(levels: [Level], sample: Int) -> Int {
-  // With larger figures, a lattice may have been given extra points, and a jump may not be made.
-  always_jumps = modest_reach(levels.map(level => level.unknown)) is not none
+// A bound stops at the largest Int, which stands for more steps than anyone could wait for.
+fn total(counts: [Int]) -> Int {
+  var sum = 0
+  for count in counts { sum = sum.saturating_add(count) }
+  sum
+}
+
+// With larger figures, a lattice may have been given extra points, and a jump may not be made.
+fn has_exact_lattices(levels: [Level]) -> Bool {
+  modest_reach(levels.map(level => level.unknown)) is not none
+}
+
+// Bounds the quantities that are tried at each level, by looking at up to `sample` combinations.
+fn most_tried(levels: [Level], sample: Int) -> List<Int> {
+  always_jumps = has_exact_lattices(levels)
 
   // Each level is entered at most once for each quantity that's tried at the one before.
-  var entries: List<Int> = [1], steps = 0
+  var entries: List<Int> = [1]
   for depth, level in levels {
-    candidates = if is_settled(levels, depth) { 0 } else { level.unknown.span / level.sieve.stride }
-    var tried = entries[depth].saturating_mul(candidates.saturating_add(1))
-    if level.looks_ahead() and always_jumps {
-      tried = min(tried, most_passing(levels[..depth + 2], entries, sample))
+    others = if is_settled(levels, depth) { 0 } else { level.unknown.span / level.sieve.stride }
+    var tried = entries[depth].saturating_mul(others.saturating_add(1))
+    if always_jumps and (level.looks_ahead() or level.sieve.stride > 1) {
+      sieved = depth + 1 + Int(level.looks_ahead())
+      tried = min(tried, most_passing(levels[..sieved], entries, sample))
     }
 
     entries.push(tried)
-    steps = steps.saturating_add(tried)
   }
 
-  steps
+  entries[1..]
+}
+
+// Returns how many of the last levels take just one step for each purchase, or fewer. If the totals
+// settle the last grades, then the sieve and the bounds before them leave no dead end.
+fn exact_levels(levels: [Level]) -> Size {
+  unknowns = levels.map(level => level.unknown).filter(unknown => unknown.span > 0)
+  settled = pivot_count(unknowns)
+  if unknowns.size <= settled or not has_exact_lattices(levels) { return 0 }
+  if Pivots.of(unknowns.last_items(settled)).determinant() == 0 { 0 } else { settled + 1 }
 }
 
 // The last quantity has to use up both totals, so there's only one, unless it adds to neither.

@@ -4,10 +4,19 @@ import ./samples { Scale, Weighing, grade, random_notebook }
 import ./search { Search }
 
 fn expect_enough_steps(notebook: Notebook) {
-  var search = Search(notebook, Int.max_value())
-  while search.advance() is :found {}
+  var search = Search(notebook, Int.max_value()), purchases = 0
+  while search.advance() is :found { purchases += 1 }
+  levels = search.walk.levels
   steps = Int.max_value() - search.steps_left
-  for sample in [1, 100, 10_000] { expect steps <= most_steps(search.walk.levels, sample) }
+  for sample in [1, 100, 10_000] { expect steps <= total(most_tried(levels, sample)) }
+  if steps == 0 { return }
+
+  // The harm would be to promise a finish where the search's list would be partial.
+  match finish_within(levels, steps - 1) {
+    :surely => expect false
+    :if_purchases_at_most(most) => expect purchases > most
+    :perhaps_not => {}
+  }
 }
 
 test "no search takes more steps than its bound" (seed: u32, weighing: Weighing, scale: Scale) {
@@ -21,12 +30,13 @@ test "the bound allows for jumps, so it's far below the number of combinations" 
   prices = [3751, 11861, 5387, 2520, 11059, 4918, 10806, 6051, 9318, 6099, 10815, 8483]
   grades = prices.map(price => grade(price, 0, 10, 1))
   levels = Search(Notebook { grades, paid: 5 * prices.sum(), weight: 60 }, 0).walk.levels
-  expect surely_finishes(levels, 3 * 11.pow(8)) and not surely_finishes(levels, 11.pow(8))
+  expect finish_within(levels, 3 * 11.pow(8)) is :surely
+  expect finish_within(levels, 11.pow(8)) is :perhaps_not
   expect F64(11.pow(8)) < likely_steps(levels).sum() < F64(2 * 11.pow(8))
 }
 
 test "a bound that's too large for an Int stops at the largest" {
   grades = List.filled(70, grade(0, 0, each(1, Int.max_value())))
-  expect most_steps(Search(Notebook { grades, paid: 0, weight: 0 }, 0).walk.levels, 1)
+  expect total(most_tried(Search(Notebook { grades, paid: 0, weight: 0 }, 0).walk.levels, 1))
     == Int.max_value()
 }

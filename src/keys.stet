@@ -17,13 +17,18 @@ pub type Shift = Int where 0 <= it <= most_shift
 // The grades whose quantities are read from a key. With no total weight, only one can be.
 pub data Pivots { first: Unknown, second: Unknown }
 
+pub fn pivot_count(unknowns: [Unknown]) -> Size {
+  if unknowns.any(unknown => unknown.span > 0 and unknown.unit_weight > 0) { 2 } else { 1 }
+}
+
 pub fn Pivots.of(unknowns: [Unknown]) -> Pivots {
   // The stand-in has a weight so that it differs from the first grade, but none of it is bought.
   second = unknowns.get(1) else Unknown { grade: 0, price: 0, unit_weight: 1, span: 0 }
   Pivots { first: unknowns[0], second }
 }
 
-fn Pivots.determinant(self) -> Int {
+// It's 0 if the totals can't tell the pivots apart.
+pub fn Pivots.determinant(self) -> Int {
   @first.price * @second.unit_weight - @second.price * @first.unit_weight
 }
 

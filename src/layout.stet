@@ -5,6 +5,7 @@
 //   pivots   one grade, or two with a total weight, whose quantities are read from a key
 //   upper    every combination of these and the lower grades is in a table, sorted by its key
 //   lower
+import ./keys { pivot_count }
 import ./pairs { most_items }
 import ./unknowns { Unknown, start_of_last_run }
 
@@ -19,7 +20,7 @@ pub data Layout { middle: Size, pivots: Size, upper: Size, lower: Size }
 pub fn Layout.at(unknowns: [Unknown], pivots: Size) -> Layout? {
   // Known quantities come first in a search's order, and stay in the stem.
   earliest = max(unknowns.count(unknown => unknown.span == 0), 1)
-  upper = pivots + if unknowns[earliest..].any(unknown => unknown.unit_weight > 0) { 2 } else { 1 }
+  upper = pivots + pivot_count(unknowns[earliest..])
   if pivots < earliest or upper > unknowns.size { return none }
   if unknowns[pivots..upper].any(unknown => unknown.span >= most_items) { return none }
 

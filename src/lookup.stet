@@ -157,6 +157,21 @@ pub fn Lister.share(self, lookup: Lookup) -> Found {
   found
 }
 
+type TooMany {}
+
+// Whether there are no more purchases than this. It stops as soon as it has found more.
+pub fn Lookup.has_at_most(self, most: Int, walk: Walk) -> Bool {
+  var lister = Lister(self, walk, 0), count = 0
+  lister.list(self, 0, Int.max_value(), rows => {
+    count += rows.size / @listing.row_size()
+    if count > most { fail TooMany {} }
+  }) catch TooMany(_) {
+    return false
+  }
+
+  true
+}
+
 // Adds up what some listers found, which between them listed every stem.
 pub fn Lookup.findings(self, shares: [Found]) -> Findings {
   count = shares.sum(share => share.count)

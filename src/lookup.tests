@@ -31,7 +31,10 @@ fn by_lookup(notebook: Notebook, pivots: Size, stems: Size) -> Outcome? {
     turn += 1
   }
 
-  Outcome { rows, findings: lookup.findings(listers.map(lister => lister.share(lookup))) }
+  findings = lookup.findings(listers.map(lister => lister.share(lookup)))
+  expect lookup.has_at_most(findings.count, walk)
+  expect findings.count == 0 or not lookup.has_at_most(findings.count - 1, walk)
+  Outcome { rows, findings }
 }
 
 // Returns how many layouts there were to compare.

@@ -45,11 +45,16 @@ pub fn for_search(search: Search, listing: Listing) -> Lookup? {
   }
 
   best = try plans.min_by(plan => plan.time)
-  if best.time > search_time or not effort.surely_finishes(levels, search.steps_left) {
-    return none
+  if best.time > search_time { return none }
+  finish = effort.finish_within(levels, search.steps_left)
+  if finish is :perhaps_not { return none }
+  lookup = try Lookup.new(search.notebook.grades, listing, order, best.layout)
+  if finish is :if_purchases_at_most(most) {
+    // If there are too many, the time spent counting is lost, so it's kept far below the search's.
+    if not lookup.has_at_most(min(most, search.steps_left / 30), search.walk) { return none }
   }
 
-  Lookup.new(search.notebook.grades, listing, order, best.layout)
+  lookup
 }
 
 // Returns none if there can't be a lookup with this layout.

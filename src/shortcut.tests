@@ -2,13 +2,16 @@ import ./notebook { Amount, Notebook }
 import ./samples { grade }
 
 // Every grade is bought by the kilo, in the middle of its range.
-fn has_shortcut(prices: [Amount], span: Amount, limit: Int = Int.max_value()) -> Bool {
-  notebook = Notebook {
+fn by_the_kilo(prices: [Amount], span: Amount) -> Notebook {
+  Notebook {
     grades: prices.map(price => grade(price, 0, span, 1)),
     paid: prices.sum() * (span / 2),
     weight: prices.size * (span / 2),
   }
+}
 
+fn has_shortcut(prices: [Amount], span: Amount, limit: Int = Int.max_value()) -> Bool {
+  notebook = by_the_kilo(prices, span)
   for_search(Search(notebook, limit), Listing(notebook)) is not none
 }
 
@@ -32,4 +35,19 @@ test "two grades at one price aren't both taken as pivots" {
     repeated[first + 1] = repeated[first]
     expect has_shortcut(repeated, 30)
   }
+}
+
+test "where the bound alone would pass the limit, counting the purchases can settle it" {
+  prices = cashmere[..6] + [6000, 6100]
+  notebook = by_the_kilo(prices, 10)
+  expect effort.finish_within(Search(notebook, 0).walk.levels, 50_000) is :if_purchases_at_most(_)
+  expect has_shortcut(prices, 10, limit: 50_000)
+}
+
+test "a list that would be partial has no shortcut, however close it comes" {
+  notebook = by_the_kilo(each(cashmere, cashmere[..6] + [6000, 6100]), 10)
+  var search = Search(notebook, Int.max_value())
+  while search.advance() is :found {}
+  steps = Int.max_value() - search.steps_left
+  expect for_search(Search(notebook, steps - 1), Listing(notebook)) is none
 }
