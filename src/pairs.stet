@@ -1,5 +1,4 @@
 // Every pair of an item from one list and an item from another, sorted by the sum of their keys.
-import hint
 import parallel
 import ./euclid { Modulus }
 import ./keys { Key }
@@ -122,7 +121,6 @@ fn Source.sort_range(
 
 // Moves the cursors up to the key `end`, stores the pairs that they pass, and returns how many.
 fn Source.gather(self, edit cursors: [Size], end: Int, edit pairs: [Pair]) -> Size {
-  hint.no_inline()
   lowers = @lowers[..]
   var count: Size = 0
   for i, high in @uppers {
@@ -143,8 +141,6 @@ fn Source.gather(self, edit cursors: [Size], end: Int, edit pairs: [Pair]) -> Si
 // Sorts one slice's pairs, and notes where each bucket ends.
 fn sort_slice(edit pairs: [Pair], bucket_shift: BucketShift, edit spare: [Pair], edit ends: [u32]) {
   require ends.size == slice_buckets
-
-  hint.no_inline()
 
   coarse_shift = key_shift + bucket_shift
   fine_shift = max(coarse_shift - fine_bits, key_shift)

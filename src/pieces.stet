@@ -2,7 +2,6 @@
 //
 // A piece is a row with only those grades filled in. Every digit has the one bit that a space has,
 // so the bitwise or of some pieces is a row with all of their quantities.
-import hint
 import ./findings { Spread }
 import ./keys { Shift, most_shift }
 import ./listing { Listing }
@@ -117,7 +116,6 @@ pub fn Pieces.keep_fitting(
   total: Total,
   edit used: Used,
 ) -> Size {
-  hint.no_inline()
   totals = @totals[..room]
   edit flags = used.flags[..room]
   var count: Size = 0
