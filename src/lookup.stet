@@ -57,8 +57,8 @@ fn negated_keys(keying: Keying, run: [Unknown]) -> List<Key> {
   keying.keys(run).map(key => keys.subtract(0, key, keying.modulus))
 }
 
-// The purchases that have been listed. There's a spread for each grade in the notebook's order.
-pub data Found { count: Int, spreads: List<Spread?> }
+// What one lister has listed. There's a spread of extra units for each grade in the notebook.
+pub data Found { count: Int, spreads: List<Spread?>, has_walked_all: Bool = false }
 
 // Pairs are looked at, and rows made, this many at a time, so that they stay in the nearest cache.
 const most_hits = 512
@@ -152,7 +152,7 @@ fn Lister.list_stem<E>(edit self, lookup: Lookup, remainder: Remainder, write: f
 }
 
 pub fn Lister.share(self, lookup: Lookup) -> Found {
-  var found = @found
+  var found = Found { ..@found, has_walked_all: @is_finished() }
   lookup.pieces.widen(edit found.spreads, @used)
   found
 }
@@ -174,6 +174,8 @@ pub fn Lookup.has_at_most(self, most: Int, walk: Walk) -> Bool {
 
 // Adds up what some listers found, which between them listed every stem.
 pub fn Lookup.findings(self, shares: [Found]) -> Findings {
+  require shares.any(share => share.has_walked_all)
+
   count = shares.sum(share => share.count)
   var spreads = List<Spread>()
   for index, grade in @grades {

@@ -1,5 +1,8 @@
 // These tests run the real main on a simulated machine.
 import server/scenarios { CommandResult, run_command }
+import ./listing { Listing }
+import ./search { Search }
+import ./shortcut
 
 const may = """
   paid 9205.35
@@ -102,4 +105,24 @@ test "bad input is refused with a reason" with scenarios {
   }
 
   expect run("may --limit -1").exit_code == 2
+}
+
+// It has twenty grades, each bought once or not at all, and is long enough to get a lookup.
+fn twenty_lots(paid: Int) -> Text {
+  grades = List.filled_by(20, lot => "grade g{lot} {1_000_000_000 + 3.pow(lot)} 0..1")
+  "paid {paid}\n{grades.join("\n")}"
+}
+
+test "a lookup's answer can be unique, or none" with scenarios {
+  paid = 10_000_000_000 + (3.pow(10) - 1) / 2
+  notebook = reader.read_notebook(twenty_lots(paid))
+  expect shortcut.for_search(Search(notebook, 10_000_000), Listing(notebook)) is not none
+
+  outcome = run("", twenty_lots(paid))
+  [heading, row, "", verdict, "", ..] = outcome.stdout.lines() else panic("it has these lines")
+  expect heading.words().count() == 20 and row.replace(" ", "") == "1".repeat(10) + "0".repeat(10)
+  expect verdict.starts_with("Unique") and outcome.stdout.count("certain") == 20
+  expect outcome.exit_code == 0
+  expect run("", twenty_lots(paid + 1))
+    == CommandResult { exit_code: 1, stdout: "None: the search finished, and no purchase fits.\n" }
 }
