@@ -11,7 +11,9 @@ pub fn finish_within(levels: [Level], limit: Int) -> Finish {
   // takes far less time than the steps would.
   var tried = most_tried(levels, 1)
   for sample in [3000, 200_000] {
-    if total(tried) > limit and sample <= limit / 100 { tried = most_tried(levels, sample) }
+    if total(tried) > limit and sample * levels.size <= limit / 100 {
+      tried = most_tried(levels, sample)
+    }
   }
 
   if total(tried) <= limit { return :surely }

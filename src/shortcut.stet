@@ -25,6 +25,9 @@ table Work  | time: F64 {
   candidate | 1.0  // Looking at a pair in a window.
 }
 
+// The search's estimate leaves out its bounds, so a lookup has to seem this many times quicker.
+const margin = 8.0
+
 data Plan { layout: Layout, time: F64 }
 
 // The search mustn't have taken a step yet.
@@ -45,7 +48,7 @@ pub fn for_search(search: Search, listing: Listing) -> Lookup? {
   }
 
   best = try plans.min_by(plan => plan.time)
-  if best.time > search_time { return none }
+  if Work.start.time + margin * best.time > search_time { return none }
   finish = effort.finish_within(levels, search.steps_left)
   if finish is :perhaps_not { return none }
   lookup = try Lookup.new(search.notebook.grades, listing, order, best.layout)
@@ -57,7 +60,7 @@ pub fn for_search(search: Search, listing: Listing) -> Lookup? {
   lookup
 }
 
-// Returns none if there can't be a lookup with this layout.
+// Leaves out the time to start. Returns none if there can't be a lookup with this layout.
 fn lookup_time(order: [Unknown], layout: Layout, steps: [F64], blocks: Size) -> F64? {
   Layout { middle, pivots, upper, lower } = layout
   pairs = count_of(order[upper..])
@@ -72,8 +75,7 @@ fn lookup_time(order: [Unknown], layout: Layout, steps: [F64], blocks: Size) -> 
     + count_of(order[lower..])
     + order[pivots..upper].sum(unknown => F64(unknown.span))
 
-  Work.start.time
-    + Work.step.time * steps[..middle].sum()
+  Work.step.time * steps[..middle].sum()
     + Work.block.time * pieces * F64(blocks)
     + Work.pair.time * pairs
     + Work.window.time * windows

@@ -30,10 +30,11 @@ test "nor does one whose figures or ranges are too large for a table" {
 }
 
 test "two grades at one price aren't both taken as pivots" {
-  for first in 0..cashmere.size - 1 {
-    var repeated = cashmere
+  prices = cashmere + [9318, 6099, 10815]
+  for first in 0..prices.size - 1 {
+    var repeated = copy prices
     repeated[first + 1] = repeated[first]
-    expect has_shortcut(repeated, 30)
+    expect has_shortcut(repeated, 10)
   }
 }
 
