@@ -60,7 +60,7 @@ If a search would be long, and is sure to finish within its limit (src/effort.st
 - The entries that can complete a purchase then lie together, and their keys give the quantities of one more grade, or two with a total weight (src/windows.stet).
 - A row is joined from pieces of text that were made ahead of time (src/pieces.stet), and the cores take turns to write (src/output.stet).
 
-A search that might reach its limit goes step by step. So does one whose last ranges are over about 4,000 wide, whose figures are near 64 bits, or whose rows are over 1,024 bytes.
+A search that might reach its limit goes step by step. So does one whose last ranges are over about 4,000 wide, whose greatest scaled cost times its greatest weight, if any, passes 2^60, or whose rows are over 1,024 bytes.
 
 `bench/load.py PROGRAM…` times builds on twenty notebooks of 7 to 12 unknown grades, and compares their output. Their 11 million purchases take about 0.3 s and at most 6 MB with lookups, and 45 s step by step.
 
