@@ -1,4 +1,9 @@
 // The extended Euclidean algorithm, and the congruences that it solves.
+import ./multiples {
+  as_product, by_remainder, combine, divides, is_multiple, least_remainder, quotient, through,
+}
+
+part proofs/euclid
 
 pub type Modulus = Int where it >= 1
 
@@ -9,15 +14,32 @@ pub data Bezout { divisor: Int, x: Int, y: Int }
 pub fn bezout(a: Int, b: Int) -> Bezout {
   require a >= 0, b >= 0
   claim a * result.x + b * result.y == result.divisor
-  tested claim result.divisor == a.gcd(b)
+  claim result.divisor == a.gcd(b)
+  claim never panics
+  claim terminates
 
   var current = Bezout { divisor: a, x: 1, y: 0 }, next = Bezout { divisor: b, x: 0, y: 1 }
+  spec var sign = 1
   while next.divisor != 0 {
     // Each remainder is carried along with the multipliers that make it from a and b.
     invariant a * current.x + b * current.y == current.divisor
     invariant a * next.x + b * next.y == next.divisor
+    invariant current.divisor >= 0 and next.divisor >= 0
+
+    // The multipliers alternate in sign, and their sizes make a and b back from the remainders.
+    invariant sign == 1 or sign == -1
+    invariant if sign == 1 {
+      current.x >= 0 and next.x <= 0 and current.y <= 0 and next.y >= 0
+    } else {
+      current.x <= 0 and next.x >= 0 and current.y >= 0 and next.y <= 0
+    }
+
+    invariant current.divisor * next.y - next.divisor * current.y == sign * a
+    invariant next.divisor * current.x - current.divisor * next.x == sign * b
 
     quotient = current.divisor / next.divisor
+    proof multiplier_is_small(current.divisor, next.divisor, sign * current.x, -sign * next.x, b)
+    proof multiplier_is_small(current.divisor, next.divisor, -sign * current.y, sign * next.y, a)
     remainder = Bezout {
       divisor: current.divisor - quotient * next.divisor,
       x: current.x - quotient * next.x,
@@ -25,7 +47,10 @@ pub fn bezout(a: Int, b: Int) -> Bezout {
     }
 
     (current, next) = (next, remainder)
+    spec sign = -sign
   }
+
+  proof is_greatest(a, b, current, sign * next.y, -sign * next.x)
 
   current
 }
@@ -36,43 +61,114 @@ pub type Congruence {
   divisor: Modulus,  // Only a multiple of this can be a target.
   inverse: Int,
   pub readonly period: Modulus,  // The distance from one solution to the next.
+  pub readonly factor: ProofOnly<Int>,
+  pub readonly modulus: ProofOnly<Int>,
+}
+  claim @modulus == @divisor * @period and divides(@divisor, @factor)
+  claim divides(@modulus, @factor * @inverse - @divisor)
+
+pub spec fn Congruence.is_solved_by(self, target: Int, n: Int) -> Bool {
+  divides(@modulus, @factor * n - target)
 }
 
 pub fn Congruence.new(factor: Int, modulus: Modulus) -> Congruence {
-  Bezout { divisor, x, .. } = bezout(factor.floor_mod(modulus), modulus)
-  period = modulus / divisor
-  Congruence { divisor, inverse: x.floor_mod(period), period }
+  claim result.factor == factor and result.modulus == modulus and result.period <= modulus
+  claim never panics
+
+  reduced = wide_mod(factor, modulus)
+  found = bezout(reduced, modulus)
+  period = modulus / found.divisor
+  inverse = wide_mod(found.x, period)
+  proof is_inverse(factor, modulus, reduced, found, inverse)
+  Congruence {
+    divisor: found.divisor,
+    inverse,
+    period,
+    factor: proof_only(factor),
+    modulus: proof_only(modulus),
+  }
 }
 
 // Returns the least solution that isn't negative, if there's a solution.
 pub fn Congruence.solve(self, target: Int) -> Int? {
+  claim if result is some(n) { 0 <= n < @period and @is_solved_by(target, n) }
+  claim every n: Int {
+    if @is_solved_by(target, n) { result is not none }
+  } by {
+    if @is_solved_by(target, n) { @divides_target(target, n) }
+  }
+
+  claim never panics
+
+  proof by_remainder(target, @divisor)
   if target % @divisor != 0 { return none }
-  wide_mod(i128(target / @divisor) * @inverse, @period)
+  n = wide_mod(i128(target / @divisor) * @inverse, @period)
+  proof @inverse_solves(target, n)
+  n
 }
 
 // Returns the remainder that isn't negative. Most numbers fit the much quicker 64-bit division.
 pub fn wide_mod(n: i128, modulus: Modulus) -> Int {
+  claim 0 <= result < modulus
+  claim divides(modulus, n - result) by { by_remainder(n - result, modulus) }
+
   if Int.of(n) is some(narrow) { narrow.floor_mod(modulus) } else { Int(n.floor_mod(modulus)) }
 }
 
-// Returns the least n from 0 to `last` for which (start + n * step) % modulus <= window.
+pub spec fn is_hit(start: Int, step: Int, modulus: Int, window: Int, n: Int) -> Bool {
+  opaque
+  modulus > 0 and (start + n * step) % modulus <= window
+}
+
+// Returns the least n from 0 to `last` that's a hit.
 //
 // The sequence can only enter the window as it wraps past the modulus. The points where it lands
 // after each wrap form a sequence of the same kind, modulo `step`. So as in Euclid's algorithm, the
 // modulus is at least halved by every second call.
 pub fn first_hit(start: Int, step: Int, modulus: Modulus, window: Int, last: Int) -> Int? {
   require 0 <= start < modulus, 0 <= step < modulus, window >= 0, last >= 0
+  decreases (modulus, step)
+  claim if result is some(first) { 0 <= first <= last }
+  claim every n in 0..=last {
+    if is_hit(start, step, modulus, window, n) { result is some(first) and first <= n }
+  }
+
+  claim never panics except ["deep recursion"]
 
   if start <= window { return 0 }
 
   // Reflecting the sequence about the window's middle turns a long step into a short one.
   if step > modulus / 2 {
+    prove every n in 0..=last {
+      if is_hit(start, step, modulus, window, n) {
+        is_hit(modulus - start + window, modulus - step, modulus, window, n)
+      }
+    } by {
+      reflection_keeps_hits(start, step, modulus, window, n)
+    }
+
     return first_hit(modulus - start + window, modulus - step, modulus, window, last)
   }
 
   wraps = Int((start + i128(step) * last) / modulus)
+  prove every n in 0..=last {
+    if is_hit(start, step, modulus, window, n) { wraps > 0 }
+  } by {
+    hit_follows_wrap(start, step, modulus, window, n, last)
+  }
+
   if wraps == 0 { return none }
   first_landing = (start - modulus).floor_mod(step)
-  wrap = 1 + try first_hit(first_landing, (-modulus).floor_mod(step), step, window, wraps - 1)
+  earlier_wraps = first_hit(first_landing, (-modulus).floor_mod(step), step, window, wraps - 1)
+  prove every n in 0..=last {
+    if is_hit(start, step, modulus, window, n) {
+      earlier_wraps is some(earlier) and ((1 + earlier) * modulus - start - 1) / step + 1 <= n
+    }
+  } by {
+    hit_follows_wrap(start, step, modulus, window, n, last)
+  }
+
+  wrap = 1 + try earlier_wraps
+  prove wrap * modulus <= wraps * modulus <= start + step * last
   Int((i128(wrap) * modulus - start - 1) / step + 1)
 }
