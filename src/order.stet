@@ -6,11 +6,17 @@ import ./bounds { inner_grades }
 import ./unknowns { Unknown }
 
 pub fn arrange(edit unknowns: [Unknown]) {
+  claim is_permutation(unknowns, old unknowns)
+  claim never panics
+
   unknowns.sort_by(unknown => unknown.span)
   for start in max(unknowns.size - inner_grades, 0)..unknowns.size {
-    edit rest = unknowns[start..]
+    invariant is_permutation(unknowns, old unknowns)
+
+    rest = unknowns[start..]
     counts = List.filled_by(rest.size, index => further_candidates(rest, index))
-    rest.swap(0, counts.find_min_by(count => count) else panic("there's a grade at `start`"))
+    fewest = counts.find_min_by(count => count) else panic("there's a grade at `start`")
+    unknowns.swap(start, start + fewest)
   }
 }
 

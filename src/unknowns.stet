@@ -1,6 +1,8 @@
 // Restates a notebook for the search. The low end of each range is taken as already bought, so what
 // is unknown is how many extra units of each grade there were, counting from 0.
-import ./notebook { Amount, Notebook }
+import ./notebook { Amount, Grade, Notebook, fits }
+
+part proofs/unknowns
 
 // The parts of the two totals that haven't been accounted for yet.
 pub data Remainder { paid: Amount, weight: Amount }
@@ -9,13 +11,86 @@ pub data Unknown {
   grade: Size,  // Its position in the notebook.
   price: Amount,
   unit_weight: Amount,
+  low: Amount = 0,
   span: Amount,  // The most extra units, which never cost or weigh more than the whole remainder.
+}
+
+pub spec fn Unknown.extra(self, purchase: [Int]) -> Int { (purchase.get(@grade) else 0) - @low }
+
+pub spec fn are_in_range(unknowns: [Unknown], purchase: [Int]) -> Bool {
+  every unknown in unknowns { 0 <= unknown.extra(purchase) <= unknown.span }
+}
+
+pub spec fn cost_of(unknowns: [Unknown], purchase: [Int]) -> Int {
+  unknowns.sum(unknown => unknown.price * unknown.extra(purchase))
+}
+
+pub spec fn weight_of(unknowns: [Unknown], purchase: [Int]) -> Int {
+  unknowns.sum(unknown => unknown.unit_weight * unknown.extra(purchase))
+}
+
+// The purchase's extra units of these grades are in range, and cost and weigh just this much.
+pub spec fn makes_up(unknowns: [Unknown], purchase: [Int], paid: Int, weight: Int) -> Bool {
+  are_in_range(unknowns, purchase)
+    and cost_of(unknowns, purchase) == paid
+    and weight_of(unknowns, purchase) == weight
+}
+
+// There's one unknown for each grade, and a purchase fits just if they make up the total.
+pub spec fn restates(notebook: Notebook, unknowns: [Unknown], total: Remainder) -> Bool {
+  opaque
+  size = notebook.grades.size
+  unknowns.size == size
+    and unknowns.all_distinct(unknown => unknown.grade)
+    and (every unknown in unknowns { unknown.grade < size and unknown.is_within(total) })
+    and (every grade in 0..size {
+      any unknown in unknowns { unknown.grade == grade }
+    })
+    and every purchase: List<Int> {
+      fits(notebook, purchase)
+        == (purchase.size == size and makes_up(unknowns, purchase, total.paid, total.weight))
+    }
+}
+
+pub spec fn Unknown.is_within(self, total: Remainder) -> Bool {
+  @low + @span <= Int.max_value()
+    and @price * @span <= total.paid
+    and @unit_weight * @span <= total.weight
+}
+
+spec fn cost_of_lows(grades: [Grade]) -> Int { grades.sum(grade => grade.price * grade.low) }
+
+spec fn weight_of_lows(grades: [Grade]) -> Int {
+  grades.sum(grade => grade.unit_weight * grade.low)
+}
+
+pub spec fn is_remainder_of(notebook: Notebook, total: Remainder) -> Bool {
+  total.paid == notebook.paid - cost_of_lows(notebook.grades)
+    and total.weight == notebook.weight - weight_of_lows(notebook.grades)
 }
 
 // Returns none if the low ends alone cost or weigh too much.
 pub fn remainder_of(notebook: Notebook) -> Remainder? {
+  claim if result is some(total) { is_remainder_of(notebook, total) }
+  claim every purchase: List<Int> {
+    if fits(notebook, purchase) { result is not none }
+  }
+
+  claim never panics
+
   var paid = notebook.paid, weight = notebook.weight
-  for grade in notebook.grades {
+  for at, grade in notebook.grades {
+    invariant paid == notebook.paid - cost_of_lows(notebook.grades[..at])
+    invariant weight == notebook.weight - weight_of_lows(notebook.grades[..at])
+
+    prove every purchase: List<Int> {
+      if fits(notebook, purchase) {
+        grade.price * grade.low <= paid and grade.unit_weight * grade.low <= weight
+      }
+    } by {
+      low_ends_leave_room(notebook, purchase, at + 1)
+    }
+
     paid = try Amount.of(paid - try grade.price.checked_mul(grade.low))
     weight = try Amount.of(weight - try grade.unit_weight.checked_mul(grade.low))
   }
@@ -24,17 +99,37 @@ pub fn remainder_of(notebook: Notebook) -> Remainder? {
 }
 
 pub fn unknowns_of(notebook: Notebook, remainder: Remainder) -> List<Unknown> {
+  claim if is_remainder_of(notebook, remainder) { restates(notebook, result, remainder) }
+  claim never panics
+
   var unknowns = List<Unknown>()
   for index, grade in notebook.grades {
+    invariant unknowns.size == index
+    invariant every i, unknown in unknowns {
+      unknown.grade == i
+        and unknown.stands_for(notebook.grades[i], remainder)
+        and unknown.is_within(remainder)
+    }
+
     span = min(grade.high - grade.low, grade.most_within(remainder.paid, remainder.weight))
     unknowns.push(Unknown {
       grade: index,
       price: grade.price,
       unit_weight: grade.unit_weight,
+      low: grade.low,
       span,
     })
   }
 
+  prove every purchase: List<Int> {
+    if is_remainder_of(notebook, remainder) and purchase.size == unknowns.size {
+      fits(notebook, purchase) == makes_up(unknowns, purchase, remainder.paid, remainder.weight)
+    }
+  } by {
+    in_grade_order(notebook, unknowns, remainder, purchase)
+  }
+
+  prove every grade in 0..unknowns.size { unknowns[grade].grade == grade }
   unknowns
 }
 

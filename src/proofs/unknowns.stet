@@ -1,0 +1,114 @@
+part of unknowns
+
+proof fn low_ends_leave_room(notebook: Notebook, purchase: [Int], count: Int) {
+  require fits(notebook, purchase), 0 <= count <= purchase.size
+  claim cost_of_lows(notebook.grades[..count]) <= notebook.paid
+  claim weight_of_lows(notebook.grades[..count]) <= notebook.weight
+
+  grades = notebook.grades
+  lows_are_least(grades, purchase, count, grades.size)
+}
+
+proof fn lows_are_least(grades: [Grade], purchase: [Int], count: Int, size: Int) {
+  require 0 <= count <= size <= grades.size, purchase.size == grades.size
+  require every i, grade in grades { grade.low <= purchase[i] }
+  decreases size
+  claim cost_of_lows(grades[..count]) <= range_list(0, size).sum(i => grades[i].price * purchase[i])
+  claim weight_of_lows(grades[..count])
+    <= range_list(0, size).sum(i => grades[i].unit_weight * purchase[i])
+
+  if size > 0 {
+    lows_are_least(grades, purchase, min(count, size - 1), size - 1)
+    last = grades[size - 1]
+    prove 0 <= last.price * last.low <= last.price * purchase[size - 1]
+    prove 0 <= last.unit_weight * last.low <= last.unit_weight * purchase[size - 1]
+  }
+}
+
+spec fn Unknown.stands_for(self, grade: Grade, total: Remainder) -> Bool {
+  @price == grade.price
+    and @unit_weight == grade.unit_weight
+    and @low == grade.low
+    and @span == min(grade.high - grade.low, grade.most_within(total.paid, total.weight))
+}
+
+// A purchase is its low ends and its extra units.
+proof fn sums_split(
+  grades: [Grade],
+  unknowns: [Unknown],
+  total: Remainder,
+  purchase: [Int],
+  size: Int,
+) {
+  require 0 <= size <= grades.size, unknowns.size == grades.size, purchase.size == grades.size
+  require every i, unknown in unknowns {
+    unknown.grade == i and unknown.stands_for(grades[i], total)
+  }
+
+  decreases size
+  claim range_list(0, size).sum(i => grades[i].price * purchase[i])
+    == cost_of_lows(grades[..size]) + cost_of(unknowns[..size], purchase)
+  claim range_list(0, size).sum(i => grades[i].unit_weight * purchase[i])
+    == weight_of_lows(grades[..size]) + weight_of(unknowns[..size], purchase)
+
+  if size > 0 { sums_split(grades, unknowns, total, purchase, size - 1) }
+}
+
+proof fn one_is_within_sums(unknowns: [Unknown], purchase: [Int], at: Int) {
+  require 0 <= at < unknowns.size, every unknown in unknowns { unknown.extra(purchase) >= 0 }
+  claim unknowns[at].price * unknowns[at].extra(purchase) <= cost_of(unknowns, purchase)
+  claim unknowns[at].unit_weight * unknowns[at].extra(purchase) <= weight_of(unknowns, purchase)
+}
+
+proof fn in_grade_order(
+  notebook: Notebook,
+  unknowns: [Unknown],
+  total: Remainder,
+  purchase: [Int],
+) {
+  spec grades = notebook.grades
+
+  require is_remainder_of(notebook, total), unknowns.size == grades.size
+  require every i, unknown in unknowns {
+    unknown.grade == i and unknown.stands_for(grades[i], total)
+  }
+
+  require purchase.size == grades.size, every quantity in purchase { quantity <= Int.max_value() }
+
+  claim fits(notebook, purchase) == makes_up(unknowns, purchase, total.paid, total.weight)
+
+  sums_split(grades, unknowns, total, purchase, grades.size)
+  if fits(notebook, purchase) {
+    prove every at, unknown in unknowns { 0 <= unknown.extra(purchase) <= unknown.span } by {
+      one_is_within_sums(unknowns, purchase, at)
+    }
+  }
+
+  if makes_up(unknowns, purchase, total.paid, total.weight) {
+    prove every i, grade in grades { grade.low <= purchase[i] <= grade.high } by {
+      prove 0 <= unknowns[i].extra(purchase) <= unknowns[i].span
+    }
+  }
+}
+
+// The order of the unknowns makes no difference.
+pub proof fn still_restates(
+  notebook: Notebook,
+  before: [Unknown],
+  after: [Unknown],
+  total: Remainder,
+) {
+  require restates(notebook, before, total), is_permutation(after, before)
+  claim restates(notebook, after, total)
+
+  permutation_size(after, before)
+  permutation_has_same_items(after, before)
+  permutation_distinct(after, before, unknown => unknown.grade)
+  prove every purchase: List<Int> {
+    makes_up(after, purchase, total.paid, total.weight)
+      == makes_up(before, purchase, total.paid, total.weight)
+  } by {
+    permutation_sum(after, before, unknown => unknown.price * unknown.extra(purchase))
+    permutation_sum(after, before, unknown => unknown.unit_weight * unknown.extra(purchase))
+  }
+}
