@@ -71,7 +71,6 @@ pub type Lister {
   walk: Walk,
   pub readonly stems_walked: Int = 0,
   pub readonly work: Int = 0,  // In bytes of rows, or the time that those would take.
-  extras: List<Int>,           // The current stem's extra units, in the notebook's order.
   stem_row: List<u8>,
   windows: Windows,
   hits: List<Hit>,
@@ -91,7 +90,6 @@ pub fn Lister.new(lookup: Lookup, walk: Walk, buffer_size: Size) -> Lister {
   rows.reserve(buffer_size + most_hits * lookup.listing.row_size() + block_size)
   Lister {
     walk: walk.first_levels(lookup.stem.size),
-    extras: List.filled(lookup.grades.size, 0),
     stem_row,
     windows: Windows(lookup.middle_keys.size),
     hits: List.filled(most_hits, u64(0)),
@@ -110,7 +108,6 @@ pub fn Lister.list<E>(edit self, lookup: Lookup, start: Int, end: Int, write: fn
 
   while @stems_walked < end and not @walk.is_finished() {
     step = @walk.step()
-    @extras[step.grade] = step.extra
     if not step.is_last_level { continue }
     if @stems_walked >= start { @list_stem(lookup, step.remainder, write) }
     @stems_walked += 1
@@ -138,9 +135,9 @@ fn Lister.list_stem<E>(edit self, lookup: Lookup, remainder: Remainder, write: f
     if count == 0 { continue }
 
     for unknown in lookup.stem {
-      quantity = lookup.grades[unknown.grade].low + @extras[unknown.grade]
+      quantity = @walk.place.purchase[unknown.grade]
       lookup.listing.write_cell(edit @stem_row, unknown.grade, quantity)
-      include(edit @found.spreads[unknown.grade], @extras[unknown.grade])
+      include(edit @found.spreads[unknown.grade], quantity - unknown.low)
     }
 
     if @rows_size > @buffer_size { @flush(write) }

@@ -12,8 +12,8 @@ fn by_steps(notebook: Notebook) -> Outcome {
   var search = Search(notebook, Int.max_value()), listing = Listing(notebook)
   var rows = List<u8>(), tally = Tally.empty()
   while search.advance() is :found {
-    listing.print_row(search.notebook, search.purchase, row => rows.extend(row))
-    tally.add(search.purchase)
+    listing.print_row(search.notebook, search.purchase(), row => rows.extend(row))
+    tally.add(search.purchase())
   }
 
   Outcome { rows, findings: tally.findings(search) }

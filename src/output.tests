@@ -14,8 +14,8 @@ test "cores that take turns write just what the search would" with Stdout = Fake
   walk = copy search.walk
   var expected = copy listing.heading.bytes
   while search.advance() is :found {
-    listing.print_row(search.notebook, search.purchase, row => expected.extend(row))
-    tally.add(search.purchase)
+    listing.print_row(search.notebook, search.purchase(), row => expected.extend(row))
+    tally.add(search.purchase())
   }
 
   order = walk.levels.map(level => level.unknown)

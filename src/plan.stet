@@ -1,16 +1,52 @@
 // Works out, before the search starts, all that each of its levels needs to rule quantities out.
-import ./bounds { Bound, Interval }
-import ./euclid { Modulus }
+import ./bounds { Bound, Interval, are_bounds_for, stays_within_totals }
+import ./euclid { Modulus, is_hit, wide_mod }
+import ./multiples { as_product, combine, divides, is_multiple, least_remainder, quotient }
 import ./lattice { Lattice, Sieve }
 import ./notebook { Amount, Notebook }
 import ./order
-import ./unknowns { Remainder, Unknown }
+import ./unknowns {
+  Remainder, Unknown, first_and_rest, is_remainder_of, makes_up, restates, still_restates,
+}
+
+part proofs/plan
 
 pub type Level {
   pub readonly unknown: Unknown,
   pub readonly sieve: Sieve,
   bounds: List<Bound>,
   lookahead: Lookahead?,
+  pub readonly later: ProofOnly<List<Unknown>>,
+  pub readonly total: ProofOnly<Remainder>,  // What the whole search has to make up.
+}
+  claim @sieve.unknown == @unknown and @sieve.later.spans(@later)
+  claim are_bounds_for(@bounds, @unknown, @later, @total)
+  claim if @lookahead is some(next) { next.is_for(@unknown, @sieve.stride, @later) }
+
+// The purchase's extra units of this grade and the later ones make up the remainder.
+pub spec fn Level.can_complete(self, remainder: Remainder, purchase: [Int]) -> Bool {
+  extra = @unknown.extra(purchase)
+  paid_left = remainder.paid - @unknown.price * extra
+  weight_left = remainder.weight - @unknown.unit_weight * extra
+  0 <= extra <= @unknown.span and makes_up(@later, purchase, paid_left, weight_left)
+}
+
+// No candidate is out of range or overspends a total, and at the last level each uses up both.
+pub spec fn Level.can_afford(self, candidates: Candidates, remainder: Remainder) -> Bool {
+  opaque
+  candidates.stride == @sieve.stride
+    and candidates.most <= @unknown.span
+    and every n in candidates.first..=candidates.most { @leaves_enough(remainder, n) }
+}
+
+pub spec fn Level.leaves_enough(self, remainder: Remainder, units: Int) -> Bool {
+  paid_left = remainder.paid - @unknown.price * units
+  weight_left = remainder.weight - @unknown.unit_weight * units
+  if @later.size == 0 {
+    paid_left == 0 and weight_left == 0
+  } else {
+    paid_left >= 0 and weight_left >= 0
+  }
 }
 
 pub fn Level.looks_ahead(self) -> Bool { @lookahead is not none }
@@ -18,23 +54,97 @@ pub fn Level.looks_ahead(self) -> Bool { @lookahead is not none }
 // When the next level's stride is longer than its span, the first quantity that passes its sieve is
 // usually out of range. That quantity moves by a fixed drift, modulo the stride, from each of this
 // level's candidates to the next, so Euclid steps can find the next time that it's in range.
-data Lookahead { sieve: Sieve, span: Amount, drift: Amount }
+data Lookahead { sieve: Sieve, span: Amount, drift: Amount, displaced: ProofOnly<Int> }
+
+spec fn Lookahead.is_for(self, unknown: Unknown, stride: Int, later: [Unknown]) -> Bool {
+  later.size > 0
+    and @sieve.unknown == later[0]
+    and @span == later[0].span
+    and @sieve.later.spans(later[1..])
+    and @sieve.passes(unknown.price * stride, unknown.unit_weight * stride, @displaced)
+    and @drift < @sieve.stride
+    and divides(@sieve.stride, @displaced + @drift)
+}
 
 // The numbers of extra units that are worth trying: `first`, and each stride from it up to `most`.
 pub data Candidates { first: Amount, most: Amount, stride: Modulus } where first <= most
 
+pub spec fn Candidates.has(self, n: Int) -> Bool {
+  @first <= n <= @most and divides(@stride, n - @first)
+}
+
+spec fn Candidates.strides_to(self, n: Int) -> Int { quotient(n - @first, @stride) }
+
+// Every one of these is one of the others.
+pub spec fn Candidates.are_among(self, others: Candidates) -> Bool {
+  @most == others.most and @stride == others.stride and others.has(@first) and every n: Int {
+    if @has(n) { others.has(n) }
+  }
+}
+
 // Leaves out the first `count` of them.
 fn Candidates.skip(self, count: Amount) -> Candidates? {
+  claim if result is some(rest) {
+    rest.are_among(self) and rest.first == @first + count * @stride
+  }
+
+  claim every n: Int {
+    if @has(n) and count <= @strides_to(n) { result is some(rest) and rest.has(n) }
+  } by {
+    if @has(n) { @counts_strides(n, count) }
+  }
+
+  proof is_multiple(count * @stride, @stride, count)
+  prove every n: Int {
+    if divides(@stride, n - (@first + count * @stride)) { divides(@stride, n - @first) }
+  } by {
+    combine(@stride, n - (@first + count * @stride), 1, count * @stride, 1)
+  }
+
   first = @first + i128(count) * @stride
   if first > @most { none } else { Candidates { ..self, first: Int(first) } }
 }
 
-pub fn levels_of(notebook: Notebook, remainder: Remainder) -> List<Level> {
+// These are levels for the first of the unknowns, in order.
+pub spec fn are_levels_for(levels: [Level], order: [Unknown], total: Remainder) -> Bool {
+  levels.size <= order.size and every depth, level in levels {
+    level.unknown == order[depth] and level.later == order[depth + 1..] and level.total == total
+  }
+}
+
+// Returns the notebook's unknowns, in the order that a search takes them.
+pub fn order_of(notebook: Notebook, remainder: Remainder) -> List<Unknown> {
+  proved require is_remainder_of(notebook, remainder)
+  claim restates(notebook, result, remainder)
+
   var sequence = unknowns.unknowns_of(notebook, remainder)
+  spec as_written = sequence
   order.arrange(edit sequence)
+  proof still_restates(notebook, as_written, sequence, remainder)
+  sequence
+}
+
+pub fn levels_of(sequence: [Unknown], remainder: Remainder) -> List<Level> {
+  proved require every unknown in sequence { unknown.is_within(remainder) }
+  claim result.size == sequence.size and are_levels_for(result, sequence, remainder)
+  claim never panics except ["deep recursion"]
+
   var all_bounds = bounds.bounds_of(sequence, remainder)
   var levels = List<Level>(), later = Lattice.empty()
   for depth, unknown in reverse sequence {
+    invariant later.spans(sequence[depth..])
+    invariant levels.size == sequence.size - depth and all_bounds.size == sequence.size
+    invariant every at in 0..depth {
+      are_bounds_for(all_bounds[at], sequence[at], sequence[at + 1..], remainder)
+    }
+
+    invariant every back, level in levels {
+      at = sequence.size - 1 - back
+      level.unknown == sequence[at]
+        and level.later == sequence[at + 1..]
+        and level.total == remainder
+    }
+
     sieve = Sieve(unknown, later)
     lookahead = if levels.last() is some(next) {
       lookahead_to(next, unknown, sieve.stride)
@@ -42,7 +152,15 @@ pub fn levels_of(notebook: Notebook, remainder: Remainder) -> List<Level> {
       none
     }
 
-    levels.push(Level { unknown, sieve, bounds: replace(edit all_bounds[depth], []), lookahead })
+    levels.push(Level {
+      unknown,
+      sieve,
+      bounds: replace(edit all_bounds[depth], []),
+      lookahead,
+      later: proof_only(sequence[depth + 1..]),
+      total: proof_only(remainder),
+    })
+
     later = later.including(unknown)
   }
 
@@ -52,38 +170,126 @@ pub fn levels_of(notebook: Notebook, remainder: Remainder) -> List<Level> {
 
 // Returns none if there are too few dead ends for a jump to save time.
 fn lookahead_to(next: Level, unknown: Unknown, stride: Modulus) -> Lookahead? {
+  proved require unknown.is_within(next.total)
+  claim if result is some(lookahead) {
+    lookahead.is_for(unknown, stride, [next.unknown] + next.later)
+  }
+
   if stride > unknown.span or next.unknown.span >= next.sieve.stride / 4 { return none }
 
   // One stride of this grade stands in for this many units of the next, modulo that one's stride.
   one_stride = Remainder { paid: unknown.price * stride, weight: unknown.unit_weight * stride }
   displaced = try next.sieve.first(one_stride)
-  Lookahead {
-    sieve: next.sieve,
-    span: next.unknown.span,
-    drift: (-displaced).floor_mod(next.sieve.stride),
-  }
+  drift = wide_mod(-displaced, next.sieve.stride)
+  proof combine(next.sieve.stride, -displaced - drift, -1, -displaced - drift, 0)
+  Lookahead { sieve: next.sieve, span: next.unknown.span, drift, displaced: proof_only(displaced) }
 }
 
 // Includes every quantity that can lead to a purchase, and usually few others.
 pub fn Level.candidates(self, remainder: Remainder) -> Candidates? {
+  proved require remainder.weight <= @total.weight
+  claim every purchase: List<Int> {
+    if @can_complete(remainder, purchase) {
+      result is some(found) and found.has(@unknown.extra(purchase))
+    }
+  }
+
+  claim if result is some(found) { @can_afford(found, remainder) }
+  claim never panics except ["deep recursion"]
+
+  prove every purchase: List<Int> {
+    if @can_complete(remainder, purchase) {
+      extra = @unknown.extra(purchase)
+      @sieve.passes(remainder.paid, remainder.weight, extra)
+        and every bound in @bounds { bound.admits(remainder, extra) }
+    }
+  } by {
+    @is_not_ruled_out(remainder, purchase)
+  }
+
   first = try @sieve.first(remainder)
+  prove every purchase: List<Int> {
+    if @can_complete(remainder, purchase) {
+      first <= @unknown.extra(purchase) and divides(@sieve.stride, @unknown.extra(purchase) - first)
+    }
+  } by {
+    @strides_to(remainder, purchase, first)
+  }
+
   if first > @unknown.span { return none }
   interval = try bounds.narrow(Interval { low: first, high: @unknown.span }, @bounds, remainder)
+  prove every n in interval.low..=interval.high { @leaves_enough(remainder, n) } by {
+    stays_within_totals(@bounds, @unknown, @later, @total, remainder, n)
+  }
+
   candidates = Candidates { first, most: interval.high, stride: @sieve.stride }
   too_few = if interval.low == first { 0 } else { (interval.low - first).ceil_div(@sieve.stride) }
+  prove every purchase: List<Int> {
+    if @can_complete(remainder, purchase) {
+      candidates.has(@unknown.extra(purchase))
+        and too_few <= candidates.strides_to(@unknown.extra(purchase))
+    }
+  } by {
+    prove interval.low <= @unknown.extra(purchase) <= interval.high
+    candidates.counts_strides(@unknown.extra(purchase), 0)
+  }
+
   @skip_dead_ends(try candidates.skip(too_few), remainder)
 }
 
 // Returns the candidates that are left once the first has been tried.
 pub fn Level.after_first(self, candidates: Candidates, remainder: Remainder) -> Candidates? {
+  proved require @can_afford(candidates, remainder)
+  claim every purchase: List<Int> {
+    extra = @unknown.extra(purchase)
+    if @can_complete(remainder, purchase) and candidates.has(extra) and extra != candidates.first {
+      result is some(rest) and rest.has(extra)
+    }
+  }
+
+  claim if result is some(rest) {
+    rest.first > candidates.first and rest.are_among(candidates) and @can_afford(rest, remainder)
+  }
+
+  claim never panics except ["deep recursion"]
+
+  prove every n: Int {
+    if candidates.has(n) and n != candidates.first { candidates.strides_to(n) >= 1 }
+  } by {
+    candidates.counts_strides(n, 0)
+  }
+
   @skip_dead_ends(try candidates.skip(1), remainder)
 }
 
 fn Level.skip_dead_ends(self, candidates: Candidates, remainder: Remainder) -> Candidates? {
+  proved require @can_afford(candidates, remainder)
+  claim every purchase: List<Int> {
+    extra = @unknown.extra(purchase)
+    if @can_complete(remainder, purchase) and candidates.has(extra) {
+      result is some(rest) and rest.has(extra)
+    }
+  }
+
+  claim if result is some(rest) { rest.are_among(candidates) and @can_afford(rest, remainder) }
+
+  proof is_multiple(0, candidates.stride, 0)
   next = @lookahead else return candidates
+  prove @leaves_enough(remainder, candidates.first)
 
   // This is only none where a lattice outgrew 64 bits. The candidates are then tried one by one.
   start = next.sieve.first(remainder.after(@unknown, candidates.first)) else return candidates
   last = (candidates.most - candidates.first) / candidates.stride
+  prove every purchase: List<Int> {
+    extra = @unknown.extra(purchase)
+    if @can_complete(remainder, purchase) and candidates.has(extra) {
+      0 <= candidates.strides_to(extra) <= last
+        and is_hit(start, next.drift, next.sieve.stride, next.span, candidates.strides_to(extra))
+    }
+  } by {
+    candidates.counts_strides(@unknown.extra(purchase), 0)
+    @is_not_dead_end(next, candidates, remainder, start, purchase)
+  }
+
   candidates.skip(try euclid.first_hit(start, next.drift, next.sieve.stride, next.span, last))
 }

@@ -33,8 +33,8 @@ fn list_by_steps<E>(
   var tally = Tally.empty()
   while search.advance() is :found {
     if tally.count == 0 { print(listing.heading) }
-    listing.print_row(search.notebook, search.purchase, print)
-    tally.add(search.purchase)
+    listing.print_row(search.notebook, search.purchase(), print)
+    tally.add(search.purchase())
   }
 
   tally.findings(search)

@@ -1,7 +1,7 @@
 // Searches for purchases one step at a time, with a level for each grade.
-import ./notebook { Notebook, fits }
+import ./notebook { Notebook, fits, is_whole_list }
 import ./plan
-import ./unknowns
+import ./unknowns { restates, same_purchase }
 import ./walk { Walk }
 
 // Trying one quantity of one grade is a step.
@@ -11,38 +11,61 @@ pub type Progress = found | finished | out_of_steps
 
 pub type Search {
   pub readonly notebook: Notebook,
-  pub readonly purchase: List<Int>,  // Only meaningful just after `advance` has found one.
   pub readonly steps_left: Steps,
   pub readonly walk: Walk = Walk.empty(),
+  pub readonly found: ProofOnly<List<List<Int>>> = proof_only([]),
 }
+  // Each purchase that fits has been found once, or else is still ahead. No other has been found.
+  claim every purchase: List<Int> {
+    @found.count_of(purchase)
+      == Int(fits(@notebook, purchase) and not @walk.place.is_before(purchase))
+  }
+  claim @is_finished()
+    or (restates(@notebook, @walk.place.order, @walk.place.total)
+      and @walk.levels.size == @notebook.grades.size)
 
 pub fn Search.new(take notebook: Notebook, limit: Steps) -> Search {
-  purchase = List.filled(notebook.grades.size, 0)
-  var search = Search { notebook, purchase, steps_left: limit }
-  remainder = unknowns.remainder_of(search.notebook) else return search
-  search.walk = Walk(plan.levels_of(search.notebook, remainder), remainder)
-  search
+  claim result.notebook == notebook and result.steps_left == limit and result.found == []
+  claim result.is_finished() or result.walk.is_at_start()
+  claim never panics except ["deep recursion"]
+
+  total = unknowns.remainder_of(notebook) else return Search { notebook, steps_left: limit }
+  walk = Walk(plan.order_of(notebook, total), total)
+  Search { notebook, steps_left: limit, walk }
 }
+
+// It's only meaningful just after `advance` has found one.
+pub fn Search.purchase(self) -> [Int] { @walk.place.purchase }
 
 pub fn Search.is_finished(self) -> Bool { @walk.is_finished() }
 
 // Runs until the next purchase. A search that ends on its last allowed step has finished.
 pub fn Search.advance(edit self) -> Progress {
-  claim if result is :found { fits(@notebook, @purchase) }
-  claim if result is :finished { @is_finished() }
+  claim @notebook == old @notebook
+  claim if result is :found { fits(@notebook, @purchase()) }
+  claim @found == if result is :found { old @found + [@purchase()] } else { old @found }
+  claim if result is :finished { @is_finished() and is_whole_list(@notebook, @found) }
   claim if result is :out_of_steps { @steps_left == 0 and not @is_finished() }
+  claim never panics except ["deep recursion"]
 
   while not @is_finished() {
     if @steps_left == 0 { return :out_of_steps }
     @steps_left -= 1
 
-    step = @walk.step()
-    @purchase[step.grade] = @notebook.grades[step.grade].low + step.extra
-    if step.is_last_level {
-      if not @notebook.allows(@purchase) {
+    if @walk.step().is_last_level {
+      spec place = @walk.place
+      prove every purchase: List<Int> {
+        if place.is_at(place.order.size, purchase) { purchase == place.purchase }
+      } by {
+        same_purchase(place.order, place.total, purchase, place.purchase)
+      }
+
+      prove place.is_at(place.order.size, place.purchase)
+      if not @notebook.allows(@walk.place.purchase) {
         panic("the last level only offers a quantity that fits")
       }
 
+      @found = proof_only(@found + [@walk.place.purchase])
       return :found
     }
   }

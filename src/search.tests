@@ -12,7 +12,7 @@ fn run(notebook: Notebook, limit: Steps = 1_000_000) -> Run {
       return Run { purchases, ending, steps: limit - search.steps_left }
     }
 
-    purchases.push(search.purchase)
+    purchases.push(search.purchase())
   }
 }
 

@@ -36,20 +36,28 @@ pub spec fn makes_up(unknowns: [Unknown], purchase: [Int], paid: Int, weight: In
     and weight_of(unknowns, purchase) == weight
 }
 
-// There's one unknown for each grade, and a purchase fits just if they make up the total.
-pub spec fn restates(notebook: Notebook, unknowns: [Unknown], total: Remainder) -> Bool {
+pub spec fn agree(unknowns: [Unknown], a: [Int], b: [Int]) -> Bool {
+  every unknown in unknowns { unknown.extra(a) == unknown.extra(b) }
+}
+
+pub spec fn solves(order: [Unknown], total: Remainder, purchase: [Int]) -> Bool {
+  purchase.size == order.size and makes_up(order, purchase, total.paid, total.weight)
+}
+
+// There's one unknown for each grade.
+pub spec fn is_order(order: [Unknown], total: Remainder) -> Bool {
   opaque
-  size = notebook.grades.size
-  unknowns.size == size
-    and unknowns.all_distinct(unknown => unknown.grade)
-    and (every unknown in unknowns { unknown.grade < size and unknown.is_within(total) })
-    and (every grade in 0..size {
-      any unknown in unknowns { unknown.grade == grade }
-    })
-    and every purchase: List<Int> {
-      fits(notebook, purchase)
-        == (purchase.size == size and makes_up(unknowns, purchase, total.paid, total.weight))
+  order.all_distinct(unknown => unknown.grade)
+    and (every unknown in order { unknown.grade < order.size and unknown.is_within(total) })
+    and every grade in 0..order.size {
+      any unknown in order { unknown.grade == grade }
     }
+}
+
+pub spec fn restates(notebook: Notebook, order: [Unknown], total: Remainder) -> Bool {
+  order.size == notebook.grades.size
+    and is_order(order, total)
+    and every purchase: List<Int> { fits(notebook, purchase) == solves(order, total, purchase) }
 }
 
 pub spec fn Unknown.is_within(self, total: Remainder) -> Bool {

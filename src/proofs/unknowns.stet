@@ -112,3 +112,49 @@ pub proof fn still_restates(
     permutation_sum(after, before, unknown => unknown.unit_weight * unknown.extra(purchase))
   }
 }
+
+pub proof fn sums_are_amounts(unknowns: [Unknown], purchase: [Int]) {
+  require are_in_range(unknowns, purchase)
+  claim cost_of(unknowns, purchase) >= 0 and weight_of(unknowns, purchase) >= 0
+}
+
+pub proof fn first_and_rest(unknowns: [Unknown], purchase: [Int], paid: Int, weight: Int) {
+  require unknowns.size > 0
+
+  spec first = unknowns[0]
+  spec extra = first.extra(purchase)
+  claim makes_up(unknowns, purchase, paid, weight)
+    == (0 <= extra <= first.span
+      and makes_up(
+        unknowns[1..],
+        purchase,
+        paid - first.price * extra,
+        weight - first.unit_weight * extra,
+      ))
+}
+
+pub proof fn splits(unknowns: [Unknown], at: Int, purchase: [Int]) {
+  require 0 <= at <= unknowns.size
+
+  spec (front, back) = (unknowns[..at], unknowns[at..])
+  claim cost_of(unknowns, purchase) == cost_of(front, purchase) + cost_of(back, purchase)
+  claim weight_of(unknowns, purchase) == weight_of(front, purchase) + weight_of(back, purchase)
+  claim are_in_range(unknowns, purchase)
+    == (are_in_range(front, purchase) and are_in_range(back, purchase))
+}
+
+pub proof fn same_sums(unknowns: [Unknown], a: [Int], b: [Int]) {
+  require agree(unknowns, a, b)
+  claim cost_of(unknowns, a) == cost_of(unknowns, b)
+    and weight_of(unknowns, a) == weight_of(unknowns, b)
+  claim are_in_range(unknowns, a) == are_in_range(unknowns, b)
+}
+
+pub proof fn same_purchase(order: [Unknown], total: Remainder, a: [Int], b: [Int]) {
+  require is_order(order, total), a.size == order.size, b.size == order.size, agree(order, a, b)
+  claim a == b
+
+  prove every grade in 0..order.size { a[grade] == b[grade] } by {
+    prove any unknown in order { unknown.grade == grade }
+  }
+}
