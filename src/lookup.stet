@@ -87,7 +87,7 @@ pub fn Lister.new(lookup: Lookup, walk: Walk, buffer_size: Size) -> Lister {
   var stem_row = List.filled(blocks_in_row(lookup.listing) * block_size, u8(0))
   lookup.listing.clear(edit stem_row)
   var rows = List<u8>()
-  rows.reserve(buffer_size + most_hits * lookup.listing.row_size() + block_size)
+  rows.reserve(buffer_size + most_hits * lookup.listing.row_size + block_size)
   Lister {
     walk: walk.first_levels(lookup.stem.size),
     stem_row,
@@ -124,7 +124,7 @@ fn Lister.flush<E>(edit self, write: fn([u8]) fails E) {
 
 fn Lister.list_stem<E>(edit self, lookup: Lookup, remainder: Remainder, write: fn([u8]) fails E) {
   total = total_of(remainder, lookup.reach)
-  row_size = lookup.listing.row_size()
+  row_size = lookup.listing.row_size
   shift = lookup.keying.shift
   @work += window_work * (lookup.middle_keys.size + 1)
   key = lookup.keying.key(remainder.paid, remainder.weight) else return
@@ -160,7 +160,7 @@ type TooMany {}
 pub fn Lookup.has_at_most(self, most: Int, walk: Walk) -> Bool {
   var lister = Lister(self, walk, 0), count = 0
   lister.list(self, 0, Int.max_value(), rows => {
-    count += rows.size / @listing.row_size()
+    count += rows.size / @listing.row_size
     if count > most { fail TooMany {} }
   }) catch TooMany(_) {
     return false

@@ -9,10 +9,12 @@ data Outcome { rows: List<u8>, findings: Findings }
 
 // The plain version is the step-by-step search.
 fn by_steps(notebook: Notebook) -> Outcome {
-  var search = Search(notebook, Int.max_value()), listing = Listing(notebook)
+  listing = Listing(notebook)
+  var search = Search(notebook, Int.max_value()), row = listing.blank_row()
   var rows = List<u8>(), tally = Tally.empty()
   while search.advance() is :found {
-    listing.print_row(search.notebook, search.purchase(), row => rows.extend(row))
+    listing.write_row(edit row, search.notebook, search.purchase())
+    rows.extend(row)
     tally.add(search.purchase())
   }
 

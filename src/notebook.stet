@@ -59,3 +59,11 @@ pub fn Notebook.allows(self, purchase: [Int]) -> Bool {
 
   paid == @paid and weight == @weight
 }
+
+pub proof fn no_quantity_passes_its_totals(notebook: Notebook, purchase: List<Int>, at: Int) {
+  require fits(notebook, purchase), 0 <= at < purchase.size
+  claim purchase[at] <= notebook.grades[at].most_within(notebook.paid, notebook.weight)
+
+  prove notebook.grades[at].price * purchase[at] <= notebook.paid
+  prove notebook.grades[at].unit_weight * purchase[at] <= notebook.weight
+}

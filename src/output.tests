@@ -10,11 +10,13 @@ test "cores that take turns write just what the search would" with Stdout = Fake
     "paid 150\ngrade a 3 ..4\ngrade b 5 ..5\ngrade c 7 ..6\ngrade d 11 ..7\ngrade e 13 ..8"
   )
 
-  var listing = Listing(notebook), search = Search(notebook, 1_000_000), tally = Tally.empty()
+  listing = Listing(notebook)
+  var search = Search(notebook, 1_000_000), tally = Tally.empty(), row = listing.blank_row()
   walk = copy search.walk
   var expected = copy listing.heading.bytes
   while search.advance() is :found {
-    listing.print_row(search.notebook, search.purchase(), row => expected.extend(row))
+    listing.write_row(edit row, search.notebook, search.purchase())
+    expected.extend(row)
     tally.add(search.purchase())
   }
 

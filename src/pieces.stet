@@ -13,7 +13,7 @@ import ./unknowns { Remainder, Unknown, modest_bits, sums_of }
 pub const block_size = 64
 type Block = [u8; block_size]
 
-pub fn blocks_in_row(listing: Listing) -> Size { listing.row_size().ceil_div(block_size) }
+pub fn blocks_in_row(listing: Listing) -> Size { listing.row_size.ceil_div(block_size) }
 
 // There are pieces for the middle, each pivot, the upper grades and the lower ones.
 const run_count = 5
@@ -70,7 +70,7 @@ pub fn Pieces.new(
     }
   }
 
-  Pieces { runs, sizes, totals, blocks, row_size: listing.row_size() }
+  Pieces { runs, sizes, totals, blocks, row_size: listing.row_size }
 }
 
 // Moves to the next combination, as an odometer does, and returns the first position that changed.

@@ -15,12 +15,12 @@ fn hit(middle: u64, lower: u64) -> Hit { (middle << middle_shift) | lower }
 
 test "a row has the stem's quantities, and those of each piece" {
   (listing, pieces) = sample()
-  var stem_row = [u8(0); 2 * block_size], rows = List.filled(3 * listing.row_size(), u8(0))
+  var stem_row = [u8(0); 2 * block_size], rows = List.filled(3 * listing.row_size, u8(0))
   listing.clear(edit stem_row)
   listing.write_cell(edit stem_row, 1, 8)
   pieces.write_rows([hit(0, 5), hit(1, 0)], 0, stem_row, edit rows)
   gap = " ".repeat(61)
-  expect rows[..2 * listing.row_size()].utf8() == "11{gap}8  1  4\n 9{gap}8  0  5\n"
+  expect rows[..2 * listing.row_size].utf8() == "11{gap}8  1  4\n 9{gap}8  0  5\n"
 }
 
 test "only a hit that matches both totals is kept, and counts toward the spreads" {

@@ -9,11 +9,12 @@ import ./search { Search, Steps }
 import ./shortcut
 
 pub fn write(take notebook: Notebook, limit: Steps, print: fn([u8]) fails io.Error) -> Verdict {
-  var listing = Listing(notebook), search = Search(notebook, limit)
+  listing = Listing(notebook)
+  var search = Search(notebook, limit)
   findings = if shortcut.for_search(search, listing) is some(lookup) {
     output.list(lookup, search.walk, listing.heading)
   } else {
-    list_by_steps(edit search, edit listing, print)
+    list_by_steps(edit search, listing, print)
   }
 
   if findings.count > 0 { print("\n") }
@@ -25,15 +26,14 @@ pub fn write(take notebook: Notebook, limit: Steps, print: fn([u8]) fails io.Err
   findings.verdict
 }
 
-fn list_by_steps<E>(
-  edit search: Search,
-  edit listing: Listing,
-  print: fn([u8]) fails E,
-) -> Findings {
-  var tally = Tally.empty()
+fn list_by_steps<E>(edit search: Search, listing: Listing, print: fn([u8]) fails E) -> Findings {
+  proved require listing.is_for(search.notebook)
+
+  var tally = Tally.empty(), row = listing.blank_row()
   while search.advance() is :found {
     if tally.count == 0 { print(listing.heading) }
-    listing.print_row(search.notebook, search.purchase(), print)
+    listing.write_row(edit row, search.notebook, search.purchase())
+    print(row)
     tally.add(search.purchase())
   }
 

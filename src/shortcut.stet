@@ -32,7 +32,7 @@ data Plan { layout: Layout, time: F64 }
 
 // The search mustn't have taken a step yet.
 pub fn for_search(search: Search, listing: Listing) -> Lookup? {
-  if search.is_finished() or listing.row_size() > most_row_size { return none }
+  if search.is_finished() or listing.row_size > most_row_size { return none }
   levels = search.walk.levels
   steps = effort.likely_steps(levels)
   search_time = steps.sum() * Work.step.time
