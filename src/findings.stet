@@ -1,5 +1,4 @@
 // Decides what may be said about the purchases that a search has found.
-import ./search { Search }
 
 pub data Spread { least: Int, most: Int } where least <= most
 
@@ -7,7 +6,7 @@ pub data Spread { least: Int, most: Int } where least <= most
 pub type Tally {
   pub readonly count: Int = 0,
   spreads: List<Spread> = [],  // One for each grade, once there's a purchase.
-  purchases: ProofOnly<List<List<Int>>> = proof_only([]),
+  pub readonly purchases: ProofOnly<List<List<Int>>> = proof_only([]),
 }
   claim @count == @purchases.size
   claim if @count == 0 { @spreads.is_empty() }
@@ -45,12 +44,16 @@ pub fn Tally.add(edit self, purchase: [Int]) {
 
 pub type Verdict = impossible | unique | several | partial
 
-pub fn Tally.verdict(self, search: Search) -> Verdict {
-  claim (result is :partial) == (not search.is_finished())
-  claim (result is :unique) == (search.is_finished() and @purchases.size == 1)
-  claim (result is :impossible) == (search.is_finished() and @purchases.size == 0)
+spec fn Verdict.sums_up(self, count: Int, is_finished: Bool) -> Bool {
+  (self is :partial) == (not is_finished)
+    and (self is :unique) == (is_finished and count == 1)
+    and (self is :impossible) == (is_finished and count == 0)
+}
 
-  if search.is_finished() { final_verdict(@count) } else { :partial }
+pub fn Tally.verdict(self, is_finished: Bool) -> Verdict {
+  claim result.sums_up(@purchases.size, is_finished)
+
+  if is_finished { final_verdict(@count) } else { :partial }
 }
 
 fn final_verdict(count: Int) -> Verdict {
@@ -63,16 +66,19 @@ fn final_verdict(count: Int) -> Verdict {
 
 pub type Quantity = certain(Int) | same_so_far(Int) | varies(least: Int, most: Int)
 
-pub fn Tally.quantity(self, grade: Size, search: Search) -> Quantity {
-  require grade < @spreads.size
-  claim match result {
-    :certain(n) => search.is_finished() and every purchase in @purchases { purchase[grade] == n }
-    :same_so_far(n) => not search.is_finished()
-      and every purchase in @purchases { purchase[grade] == n }
-    :varies(least, most) => least < most and is_spread(@purchases, grade, least, most)
+spec fn Quantity.sums_up(self, purchases: [List<Int>], grade: Int, is_finished: Bool) -> Bool {
+  match self {
+    :certain(n) => is_finished and is_spread(purchases, grade, n, n)
+    :same_so_far(n) => not is_finished and is_spread(purchases, grade, n, n)
+    :varies(least, most) => least < most and is_spread(purchases, grade, least, most)
   }
+}
 
-  @spreads[grade].quantity(search.is_finished())
+pub fn Tally.quantity(self, grade: Size, is_finished: Bool) -> Quantity {
+  require grade < @spreads.size
+  claim result.sums_up(@purchases, grade, is_finished)
+
+  @spreads[grade].quantity(is_finished)
 }
 
 fn Spread.quantity(self, is_finished: Bool) -> Quantity {
@@ -83,9 +89,18 @@ fn Spread.quantity(self, is_finished: Bool) -> Quantity {
 // There's a quantity for each grade, unless nothing was found.
 pub data Findings { verdict: Verdict, count: Int, quantities: List<Quantity> }
 
-pub fn Tally.findings(self, search: Search) -> Findings {
-  quantities = List.filled_by(@spreads.size, grade => @quantity(grade, search))
-  Findings { verdict: @verdict(search), count: @count, quantities }
+pub spec fn Findings.sum_up(self, purchases: [List<Int>], is_finished: Bool) -> Bool {
+  @count == purchases.size
+    and @verdict.sums_up(@count, is_finished)
+    and (every purchase in purchases { purchase.size == @quantities.size })
+    and every grade, quantity in @quantities { quantity.sums_up(purchases, grade, is_finished) }
+}
+
+pub fn Tally.findings(self, is_finished: Bool) -> Findings {
+  claim result.sum_up(@purchases, is_finished)
+
+  quantities = List.filled_by(@spreads.size, grade => @quantity(grade, is_finished))
+  Findings { verdict: @verdict(is_finished), count: @count, quantities }
 }
 
 // For a lookup, which always runs to its end.

@@ -69,6 +69,11 @@ pub spec fn Listing.rows_of(self, purchases: [List<Int>]) -> [u8] {
   purchases.flat_map(purchase => @row_of(purchase))
 }
 
+// There's no heading unless there's a row.
+pub spec fn Listing.table_of(self, purchases: [List<Int>]) -> [u8] {
+  if purchases.size == 0 { [] } else { @heading.bytes + @rows_of(purchases) }
+}
+
 spec fn Listing.start_of(self, grade: Int) -> Int {
   if 0 < grade <= @columns.size { @columns[grade - 1].end } else { 0 }
 }

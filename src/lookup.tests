@@ -18,7 +18,7 @@ fn by_steps(notebook: Notebook) -> Outcome {
     tally.add(search.purchase())
   }
 
-  Outcome { rows, findings: tally.findings(search) }
+  Outcome { rows, findings: tally.findings(search.is_finished()) }
 }
 
 // Two listers take turns at `stems` each.

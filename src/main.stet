@@ -41,8 +41,7 @@ fn main() -> u8 {
     return io.report(bad_input, "quantities: {system.unquoted_line(describe(mistake))}")
   }
 
-  var verdict = Verdict.partial
-  io.with_stdout(print => { verdict = report.write(notebook, options.limit, print) }) catch e {
+  verdict = report.write(notebook, options.limit) catch e {
     if e.reason is :closed { return closed_pipe }
     return io.report(101, "quantities: the output is incomplete: {e}")
   }

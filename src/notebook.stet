@@ -31,6 +31,13 @@ pub spec fn fits(notebook: Notebook, purchase: [Int]) -> Bool {
     and range_list(0, grades.size).sum(i => grades[i].unit_weight * purchase[i]) == notebook.weight
 }
 
+// Every purchase in the list fits, and none is there twice.
+pub spec fn is_part_of_list(notebook: Notebook, purchases: [List<Int>]) -> Bool {
+  every purchase: List<Int> {
+    purchases.count_of(purchase) <= Int(fits(notebook, purchase))
+  }
+}
+
 // The list has each purchase that fits just once, and has no other.
 pub spec fn is_whole_list(notebook: Notebook, purchases: [List<Int>]) -> Bool {
   every purchase: List<Int> {

@@ -25,7 +25,7 @@ test "cores that take turns write just what the search would" with Stdout = Fake
   lookup = Lookup.new(notebook.grades, listing, order, layout) else panic("the figures are modest")
   simulate(only: [], () => {
     expect list(lookup, walk, listing.heading, Pace { turn_bytes: each(1, 300), looks: 2 })
-      == tally.findings(search)
+      == tally.findings(search.is_finished())
   })
 
   expect Stdout.out == expected

@@ -1,46 +1,84 @@
 // Runs a search and words its outcome: the purchases, then the verdict, then each grade's quantity.
 import io
+import system { Stdout }
 import unicode
 import ./findings { Findings, Quantity, Tally, Verdict }
 import ./listing { Listing }
-import ./notebook { Grade, Notebook }
+import ./notebook { Grade, Notebook, is_part_of_list, is_whole_list }
 import ./output
 import ./search { Search, Steps }
 import ./shortcut
 
-pub fn write(take notebook: Notebook, limit: Steps, print: fn([u8]) fails io.Error) -> Verdict {
+// A search stops within this many rows of losing its output.
+const rows_between_flushes = 4096
+
+pub fn write(take notebook: Notebook, limit: Steps) -> Verdict fails io.Error {
   listing = Listing(notebook)
   var search = Search(notebook, limit)
   findings = if shortcut.for_search(search, listing) is some(lookup) {
     output.list(lookup, search.walk, listing.heading)
   } else {
-    list_by_steps(edit search, listing, print)
+    list_by_steps(edit search, listing).findings(search.is_finished())
   }
 
-  if findings.count > 0 { print("\n") }
-  print(verdict_text(findings.verdict, findings.count, limit))
-  if findings.count > 0 {
-    print("\n" + quantities_text(findings, search.notebook.grades))
-  }
-
+  print_summary(findings, search.notebook, limit)
   findings.verdict
 }
 
-fn list_by_steps<E>(edit search: Search, listing: Listing, print: fn([u8]) fails E) -> Findings {
-  proved require listing.is_for(search.notebook)
+fn list_by_steps(edit search: Search, listing: Listing) -> Tally fails io.Error {
+  proved require listing.is_for(search.notebook), search.found == []
+  claim search.notebook == old search.notebook
+
+  // What's tallied is just what was printed.
+  claim if succeeds { io.printed() == listing.table_of(result.purchases) }
+  claim if succeeds { is_part_of_list(search.notebook, result.purchases) }
+  claim if succeeds {
+    if search.is_finished() {
+      is_whole_list(search.notebook, result.purchases)
+    } else {
+      search.steps_left == 0
+    }
+  }
 
   var tally = Tally.empty(), row = listing.blank_row()
   while search.advance() is :found {
-    if tally.count == 0 { print(listing.heading) }
+    invariant search.notebook == old search.notebook and listing.has_blank_gaps(row)
+    invariant tally.purchases == search.found
+    invariant io.printed() == listing.table_of(tally.purchases)
+
+    if tally.count == 0 { Stdout.write(listing.heading) }
     listing.write_row(edit row, search.notebook, search.purchase())
-    print(row)
+    Stdout.write(row)
     tally.add(search.purchase())
+    if tally.count % rows_between_flushes == 0 { flush() }
   }
 
-  tally.findings(search)
+  tally
+}
+
+fn flush() fails io.Error {
+  if Stdout.flush() is :failed(reason) { fail io.Error { path: "standard output", reason } }
+}
+
+fn print_summary(findings: Findings, notebook: Notebook, limit: Steps) fails io.Error {
+  claim if succeeds { io.printed() == summary(findings, notebook.grades, limit) }
+
+  Stdout.write(summary(findings, notebook.grades, limit))
+  flush()
+}
+
+fn summary(findings: Findings, grades: [Grade], limit: Steps) -> Text {
+  verdict = verdict_text(findings.verdict, findings.count, limit)
+  if findings.count == 0 { return verdict }
+  "\n{verdict}\n{unicode.format_table(quantity_rows(findings, grades), [:left, :right])}"
 }
 
 fn verdict_text(verdict: Verdict, count: Int, limit: Steps) -> Text {
+  claim result.starts_with("None") == (verdict is :impossible)
+  claim result.starts_with("Unique") == (verdict is :unique)
+  claim result.starts_with("Complete: the search finished, and {count} ") == (verdict is :several)
+  claim result.starts_with("PARTIAL LIST") == (verdict is :partial)
+
   match verdict {
     :impossible => "None: the search finished, and no purchase fits.\n"
     :unique => "Unique: the search finished, and only one purchase fits.\n"
@@ -51,14 +89,26 @@ fn verdict_text(verdict: Verdict, count: Int, limit: Steps) -> Text {
   }
 }
 
-fn quantities_text(findings: Findings, grades: [Grade]) -> Text {
+fn quantity_rows(findings: Findings, grades: [Grade]) -> List<List<Text>> {
+  require findings.quantities.size == grades.size
+  claim result.size == grades.size
+  claim every at, row in result {
+    row.size == 3 and row[0] == grades[at].name and match findings.quantities[at] {
+      :certain(n) => row[1] == "{n}" and row[2] == "certain"
+      :same_so_far(n) => row[1] == "{n}" and row[2].ends_with("may vary")
+      :varies(least, most) => row[1] == "{least}..{most}"
+        and row[2].starts_with("varies")
+        and (row[2] == "varies") == (findings.verdict is not :partial)
+    }
+  }
+
   var rows = List<List<Text>>()
   for index, grade in grades {
     (amount, remark) = describe(findings.quantities[index], findings.verdict is not :partial)
     rows.push([grade.name, amount, remark])
   }
 
-  unicode.format_table(rows, [:left, :right])
+  rows
 }
 
 fn describe(quantity: Quantity, is_finished: Bool) -> (Text, Text) {
