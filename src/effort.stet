@@ -1,7 +1,8 @@
 // Says how many steps a walk will take, without taking them.
+import ./combinations { sums_of }
 import ./keys { Pivots, pivot_count }
 import ./plan { Level }
-import ./unknowns { modest_reach, start_of_last_run, sums_of }
+import ./unknowns { modest_reach, start_of_last_run }
 
 pub type Finish = surely | if_purchases_at_most(Int) | perhaps_not
 

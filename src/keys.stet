@@ -4,9 +4,13 @@
 // up as their sums do. Extended Euclid picks the multiples so that a unit of the second grade has
 // the key 1, and a unit of the first has 2^shift. If those two grades make up a sum, its key is
 // then their quantities side by side. Other sums can have such a key too, but few do.
+import ./combinations { extras_in, is_combination, values_of, ways, worth }
 import ./euclid { Congruence, Modulus, wide_mod }
+import ./multiples { as_product, by_remainder, combine, divides, is_multiple, quotient, through }
 import ./notebook { Amount }
-import ./unknowns { Remainder, Unknown, combinations, modest_reach }
+import ./unknowns { Remainder, Unknown, cost_of, modest_reach, weight_of }
+
+part proofs/keys
 
 pub const key_bits = 38
 pub const most_shift = 16
@@ -32,6 +36,16 @@ pub fn Pivots.determinant(self) -> Int {
   @first.price * @second.unit_weight - @second.price * @first.unit_weight
 }
 
+spec fn Pivots.exact_determinant(self) -> Int {
+  @first.price * @second.unit_weight - @second.price * @first.unit_weight
+}
+
+spec fn Pivots.exact_mix(self, shift: Shift, paid: Int, weight: Int) -> Int {
+  first = paid * @second.unit_weight - weight * @second.price
+  second = weight * @first.price - paid * @first.unit_weight
+  first * (1 << shift) + second
+}
+
 // By Cramer's rule, this is the determinant times the key, before that's reduced.
 fn Pivots.mix(self, shift: Shift, paid: Amount, weight: Amount) -> i128 {
   first = i128(paid) * @second.unit_weight - i128(weight) * @second.price
@@ -40,9 +54,17 @@ fn Pivots.mix(self, shift: Shift, paid: Amount, weight: Amount) -> i128 {
 }
 
 fn Pivots.common_divisor(self, shift: Shift, unknowns: [Unknown]) -> Modulus {
+  claim divides(result, @exact_determinant())
+
   var divisor: Modulus = @determinant().abs()
+  proof is_multiple(@exact_determinant(), divisor, @exact_determinant().sign())
   for unknown in unknowns {
-    divisor = divisor.gcd(wide_mod(@mix(shift, unknown.price, unknown.unit_weight), divisor))
+    invariant divides(divisor, @exact_determinant())
+
+    common = divisor.gcd(wide_mod(@mix(shift, unknown.price, unknown.unit_weight), divisor))
+    proof by_remainder(divisor, common)
+    proof through(common, divisor, @exact_determinant())
+    divisor = common
   }
 
   divisor
@@ -52,6 +74,9 @@ fn Pivots.common_divisor(self, shift: Shift, unknowns: [Unknown]) -> Modulus {
 // It also leaves a spare bit above the second's span. Of the next few shifts, it takes the one that
 // keeps the most sums apart.
 fn Pivots.best_shift(self, unknowns: [Unknown], reach: Remainder) -> Shift {
+  proved require @second.span < 1 << (most_shift - 1)
+  claim 2 * @second.span < 1 << result
+
   if @second.span == 0 { return 0 }
   by_price = if @second.price > 0 { reach.paid / @second.price } else { Int.max_value() }
   by_weight = if @second.unit_weight > 0 { reach.weight / @second.unit_weight } else { by_price }
@@ -62,12 +87,36 @@ fn Pivots.best_shift(self, unknowns: [Unknown], reach: Remainder) -> Shift {
 }
 
 pub type Keying {
-  pivots: Pivots,
-  divisor: Modulus,  // The mix of any sum of the grades is a multiple of this.
+  pub readonly pivots: Pivots,
+  unit: ProofOnly<Int>,  // The mix of a unit of the second pivot, in divisors.
+  divisor: Modulus,      // The mix of any sum of the grades is a multiple of this.
   inverse: Int,
   pub readonly shift: Shift,
   pub readonly modulus: Modulus,
   pub readonly widest: Key,  // The key of both pivots' whole spans.
+}
+  claim @unit * @divisor == @pivots.exact_determinant() and divides(@modulus, @unit * @inverse - 1)
+  claim 2 * @pivots.second.span < 1 << @shift
+  claim @widest == @pivots.first.span * (1 << @shift) + @pivots.second.span and @widest < @modulus
+
+// The sum has this key, give or take a multiple of the modulus.
+pub spec fn Keying.is_key(self, key: Int, paid: Int, weight: Int) -> Bool {
+  opaque
+  divides(@modulus * @divisor, key * @unit * @divisor - @pivots.exact_mix(@shift, paid, weight))
+}
+
+// There's a key for each combination of the unknowns, or with a sign of -1, for taking it away.
+pub spec fn Keying.are_keys(self, keys: [Key], unknowns: [Unknown], sign: Int) -> Bool {
+  opaque
+  keys.size == ways(unknowns)
+    and (every key in keys { key < @modulus })
+    and every number, key in keys {
+      every purchase: List<Int> {
+        if is_combination(unknowns, number, purchase) {
+          @is_key(key, sign * cost_of(unknowns, purchase), sign * weight_of(unknowns, purchase))
+        }
+      }
+    }
 }
 
 // Makes keys for sums of these unknowns, which include the pivots. Returns none if the figures
@@ -75,6 +124,7 @@ pub type Keying {
 pub fn Keying.new(pivots: Pivots, unknowns: [Unknown]) -> Keying? {
   require unknowns.all(unknown => unknown.span > 0)
   require pivots.first.span < 1 << most_shift, pivots.second.span < 1 << (most_shift - 1)
+  claim if result is some(keying) { keying.pivots == pivots }
 
   reach = try modest_reach(unknowns)
   if pivots.determinant() == 0 { return none }
@@ -93,28 +143,70 @@ pub fn Keying.new(pivots: Pivots, unknowns: [Unknown]) -> Keying? {
   var modulus = max(Int(min(spread, 1 << (key_bits - 2))), widest) + 1
   while modulus.gcd(unit) != 1 { modulus += 1 }
   inverse = Congruence(unit, modulus).solve(1) else panic("they have no common divisor")
-  Keying { pivots, divisor, inverse, shift, modulus, widest }
+  proof by_remainder(pivots.exact_determinant(), divisor)
+  Keying { pivots, unit: proof_only(unit), divisor, inverse, shift, modulus, widest }
 }
 
 // Returns none if the common divisor shows that the grades can't make up this sum.
 pub fn Keying.key(self, paid: Amount, weight: Amount) -> Key? {
+  claim if result is some(key) { key < @modulus and @is_key(key, paid, weight) }
+  claim every key: Int {
+    if @is_key(key, paid, weight) { result is not none }
+  } by {
+    if @is_key(key, paid, weight) { @has_key_only_if_divisible(key, paid, weight) }
+  }
+
   mix = @pivots.mix(@shift, paid, weight)
   reduced = if @divisor == 1 { mix } else { mix / @divisor }
   if reduced * @divisor != mix { return none }
-  wide_mod(i128(wide_mod(reduced, @modulus)) * @inverse, @modulus)
+  residue = wide_mod(reduced, @modulus)
+  key = wide_mod(i128(residue) * @inverse, @modulus)
+  proof @undoes_unit(paid, weight, reduced, residue, key)
+  key
 }
 
 // Returns the key of each combination of the unknowns.
 pub fn Keying.keys(self, unknowns: [Unknown]) -> List<Key> {
+  claim @are_keys(result, unknowns, 1)
+
   unit_keys = unknowns.map(unknown => {
-    @key(unknown.price, unknown.unit_weight) else panic("the keys were made for this grade")
+    Int(@key(unknown.price, unknown.unit_weight) else panic("the keys were made for this grade"))
   })
 
-  combinations(unknowns, Key(0), (key, index) => add(key, unit_keys[index], @modulus))
+  sums = values_of(unknowns, unit_keys)
+  prove every number, sum in sums {
+    every purchase: List<Int> {
+      if is_combination(unknowns, number, purchase) {
+        @is_key(sum % @modulus, cost_of(unknowns, purchase), weight_of(unknowns, purchase))
+      }
+    }
+  } by {
+    @adds_units(unknowns, unit_keys, extras_in(unknowns, number), purchase)
+    @wraps(sum, cost_of(unknowns, purchase), weight_of(unknowns, purchase), -(sum / @modulus))
+  }
+
+  sums.map(sum => Key(sum % @modulus))
 }
 
-pub fn add(a: Key, b: Key, modulus: Modulus) -> Key {
-  if a + b >= modulus { a + b - modulus } else { a + b }
+pub fn Keying.negated_keys(self, unknowns: [Unknown]) -> List<Key> {
+  claim @are_keys(result, unknowns, -1)
+
+  keys = @keys(unknowns)
+  prove every number, key in keys {
+    every purchase: List<Int> {
+      if is_combination(unknowns, number, purchase) {
+        @is_key(
+          subtract(0, key, @modulus),
+          -cost_of(unknowns, purchase),
+          -weight_of(unknowns, purchase),
+        )
+      }
+    }
+  } by {
+    @negates(key, cost_of(unknowns, purchase), weight_of(unknowns, purchase))
+  }
+
+  keys.map(key => subtract(0, key, @modulus))
 }
 
 pub fn subtract(a: Key, b: Key, modulus: Modulus) -> Key {

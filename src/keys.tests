@@ -1,5 +1,7 @@
 import random
 
+fn add(a: Key, b: Key, modulus: Modulus) -> Key { (a + b) % modulus }
+
 fn unknown(price: Amount, unit_weight: Amount, span: Amount) -> Unknown {
   Unknown { grade: 0, price, unit_weight, span }
 }

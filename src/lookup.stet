@@ -39,8 +39,8 @@ pub fn Lookup.new(grades: [Grade], listing: Listing, order: [Unknown], layout: L
     order[lower..],
   ]
 
-  upper_keys = negated_keys(keying, runs[3])
-  lower_keys = negated_keys(keying, runs[4])
+  upper_keys = keying.negated_keys(runs[3])
+  lower_keys = keying.negated_keys(runs[4])
   Lookup {
     grades,
     listing,
@@ -51,10 +51,6 @@ pub fn Lookup.new(grades: [Grade], listing: Listing, order: [Unknown], layout: L
     table: Pairs(upper_keys, lower_keys, keying.modulus, keying.widest),
     pieces: Pieces(runs, grades, listing, reach),
   }
-}
-
-fn negated_keys(keying: Keying, run: [Unknown]) -> List<Key> {
-  keying.keys(run).map(key => keys.subtract(0, key, keying.modulus))
 }
 
 // What one lister has listed. There's a spread of extra units for each grade in the notebook.

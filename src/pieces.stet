@@ -2,12 +2,13 @@
 //
 // A piece is a row with only those grades filled in. Every digit has the one bit that a space has,
 // so the bitwise or of some pieces is a row with all of their quantities.
+import ./combinations { sums_of }
 import ./findings { Spread }
 import ./keys { Shift, most_shift }
 import ./listing { Listing }
 import ./notebook { Grade }
 import ./pairs { key_shift, most_items, position_bits }
-import ./unknowns { Remainder, Unknown, modest_bits, sums_of }
+import ./unknowns { Remainder, Unknown, modest_bits }
 
 // Rows are padded to whole blocks, and joined a block at a time.
 pub const block_size = 64

@@ -173,26 +173,3 @@ pub fn start_of_last_run(unknowns: [Unknown], most: Int) -> Size {
 
   0
 }
-
-// Returns a value for every combination of extra units, in the order that a walk would try them.
-// `add_unit` gives the value for one more unit of the unknown at a position.
-pub fn combinations<T: Plain>(
-  unknowns: [Unknown],
-  nothing: T,
-  add_unit: fn(T, Size) -> T,
-) -> List<T> {
-  var values: List<T> = [nothing]
-  for position, unknown in reverse unknowns {
-    later = values.size
-    values.reserve(later * unknown.span)
-    for index in 0..later * unknown.span { values.push(add_unit(values[index], position)) }
-  }
-
-  values
-}
-
-// Returns what each combination costs and weighs.
-pub fn sums_of(unknowns: [Unknown]) -> List<Remainder> {
-  nothing = Remainder { paid: 0, weight: 0 }
-  combinations(unknowns, nothing, (sum, position) => sum.after(unknowns[position], -1))
-}

@@ -26,12 +26,6 @@ fn with_spans(spans: [Amount]) -> List<Unknown> {
   })
 }
 
-test "the first unknown changes most slowly from one combination to the next" {
-  unknowns = with_spans([1, 0, 2])
-  expect combinations(unknowns, 0, (paid, index) => paid + unknowns[index].price)
-    == [0, 1, 2, 100, 101, 102]
-}
-
 test "a run may have just as many combinations as are allowed" {
   unknowns = with_spans([Int.max_value(), 0, 2, 4])
   expect [4, 5, 14, 15, 1000].map(most => Int(start_of_last_run(unknowns, most))) == [4, 3, 3, 1, 1]
