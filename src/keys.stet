@@ -99,6 +99,11 @@ pub type Keying {
   claim 2 * @pivots.second.span < 1 << @shift
   claim @widest == @pivots.first.span * (1 << @shift) + @pivots.second.span and @widest < @modulus
 
+// Read as the pivots' quantities side by side, the key has both in range.
+pub spec fn Keying.has_in_range(self, key: Int) -> Bool {
+  key >> @shift <= @pivots.first.span and key & ((1 << @shift) - 1) <= @pivots.second.span
+}
+
 // The sum has this key, give or take a multiple of the modulus.
 pub spec fn Keying.is_key(self, key: Int, paid: Int, weight: Int) -> Bool {
   opaque

@@ -14,7 +14,7 @@ pub const most_items = 1 << position_bits
 // are in the order of the lists.
 pub const key_shift = 2 * position_bits
 
-type Pair = Int where 0 <= it < 1 << (keys.key_bits + key_shift)
+pub type Pair = Int where 0 <= it < 1 << (keys.key_bits + key_shift)
 
 pub spec fn key_of(pair: Int) -> Int { pair >> key_shift }
 
