@@ -5,7 +5,7 @@ pub data Spread { least: Int, most: Int } where least <= most
 // Sums up the purchases without storing them, since there may be millions.
 pub type Tally {
   pub readonly count: Int = 0,
-  spreads: List<Spread> = [],  // One for each grade, once there's a purchase.
+  pub readonly spreads: List<Spread> = [],  // One for each grade, once there's a purchase.
   pub readonly purchases: ProofOnly<List<List<Int>>> = proof_only([]),
 }
   claim @count == @purchases.size
@@ -14,13 +14,30 @@ pub type Tally {
   claim every grade, spread in @spreads { is_spread(@purchases, grade, spread.least, spread.most) }
 
 // The grade's quantity is from `least` to `most` in every purchase, and reaches both.
-spec fn is_spread(purchases: [List<Int>], grade: Int, least: Int, most: Int) -> Bool {
+pub spec fn is_spread(purchases: [List<Int>], grade: Int, least: Int, most: Int) -> Bool {
   (every purchase in purchases { purchase.get(grade) is some(n) and least <= n <= most })
     and (any purchase in purchases { purchase.get(grade) == least })
     and (any purchase in purchases { purchase.get(grade) == most })
 }
 
 pub fn Tally.empty() -> Tally { Tally {} }
+
+// For purchases that were summed up in some other way.
+pub fn Tally.of(
+  count: Int,
+  take spreads: List<Spread>,
+  purchases: ProofOnly<List<List<Int>>>,
+) -> Tally {
+  proved require count == purchases.size, count > 0
+  proved require every purchase in purchases { purchase.size == spreads.size }
+  proved require every grade, spread in spreads {
+    is_spread(purchases, grade, spread.least, spread.most)
+  }
+
+  claim result.purchases == purchases
+
+  Tally { count, spreads, purchases }
+}
 
 pub fn Tally.add(edit self, purchase: [Int]) {
   require @count == 0 or purchase.size == @spreads.size
@@ -40,6 +57,26 @@ pub fn Tally.add(edit self, purchase: [Int]) {
 
   @count += 1
   @purchases = proof_only(@purchases + [purchase])
+}
+
+// Adds the purchases of another tally.
+pub fn Tally.join(edit self, take other: Tally) {
+  require @count == 0 or other.count == 0 or other.spreads.size == @spreads.size
+  claim @purchases == old @purchases + other.purchases
+
+  if other.count == 0 { return }
+  if @count == 0 {
+    self = other
+    return
+  }
+
+  @spreads = List.filled_by(@spreads.size, grade => Spread {
+    least: min(@spreads[grade].least, other.spreads[grade].least),
+    most: max(@spreads[grade].most, other.spreads[grade].most),
+  })
+
+  @count += other.count
+  @purchases = proof_only(@purchases + other.purchases)
 }
 
 pub type Verdict = impossible | unique | several | partial
@@ -101,10 +138,4 @@ pub fn Tally.findings(self, is_finished: Bool) -> Findings {
 
   quantities = List.filled_by(@spreads.size, grade => @quantity(grade, is_finished))
   Findings { verdict: @verdict(is_finished), count: @count, quantities }
-}
-
-// For a lookup, which always runs to its end.
-pub fn Findings.of_whole_list(count: Int, spreads: [Spread]) -> Findings {
-  quantities = spreads.map(spread => spread.quantity(is_finished: true))
-  Findings { verdict: final_verdict(count), count, quantities }
 }

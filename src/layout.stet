@@ -14,7 +14,7 @@ const most_middles = 256
 
 // Where each run after the stem starts.
 pub data Layout { middle: Size, pivots: Size, upper: Size, lower: Size }
-  where 1 <= middle <= pivots < upper <= lower
+  where 1 <= middle <= pivots < upper <= lower and upper <= pivots + 2
 
 // Returns the layout with its pivots here, unless a run would have too many combinations.
 pub fn Layout.at(unknowns: [Unknown], pivots: Size) -> Layout? {

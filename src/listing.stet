@@ -3,6 +3,8 @@
 import unicode
 import ./notebook { Amount, Grade, Notebook, fits, no_quantity_passes_its_totals }
 
+import ./unknowns { Unknown, agree }
+
 part proofs/listing
 
 const gap = 2
@@ -118,6 +120,8 @@ pub fn Listing.new(notebook: Notebook) -> Listing {
   Listing { heading: names.join(" ".repeat(gap)) + "\n", columns, row_size: start - gap + 1 }
 }
 
+pub fn Listing.grade_count(self) -> Size { @columns.size }
+
 pub fn Listing.clear(self, edit row: [u8]) {
   claim every at in 0..@row_size { row[at] == @blank_at(at) }
 
@@ -125,7 +129,7 @@ pub fn Listing.clear(self, edit row: [u8]) {
   row[@row_size - 1] = '\n'
 }
 
-pub fn Listing.write_cell(self, edit row: [u8], grade: Size, quantity: Amount) {
+fn Listing.write_cell(self, edit row: [u8], grade: Size, quantity: Amount) {
   require row.size >= @row_size
   claim every at in 0..@row_size {
     row[at] == if @grade_at(at) == grade { @byte_for(quantity, at) } else { (old row)[at] }
@@ -164,6 +168,40 @@ pub fn Listing.blank_row(self) -> List<u8> {
   var row = List.filled(@row_size, u8(0))
   @clear(edit row)
   row
+}
+
+// The byte at this place in a row that only has these grades filled in.
+pub spec fn Listing.byte_of_part(self, unknowns: [Unknown], purchase: [Int], at: Int) -> u8 {
+  if @is_among(unknowns, at) { @byte_of(purchase, at) } else { @blank_at(at) }
+}
+
+spec fn Listing.is_among(self, unknowns: [Unknown], at: Int) -> Bool {
+  @grade_at(at) is some(grade) and any unknown in unknowns { unknown.grade == grade }
+}
+
+pub spec fn Listing.shows_part(self, row: [u8], unknowns: [Unknown], purchase: [Int]) -> Bool {
+  row.size >= @row_size
+    and every at in 0..@row_size { row[at] == @byte_of_part(unknowns, purchase, at) }
+}
+
+pub spec fn Listing.is_blank_outside(self, row: [u8], unknowns: [Unknown]) -> Bool {
+  row.size >= @row_size
+    and every at in 0..@row_size { @is_among(unknowns, at) or row[at] == @blank_at(at) }
+}
+
+// Rewrites just these grades' quantities, in a row that has no others.
+pub fn Listing.write_part(self, edit row: [u8], unknowns: [Unknown], purchase: [Int]) {
+  proved require @is_blank_outside(row, unknowns)
+  claim @is_blank_outside(row, unknowns) and @shows_part(row, unknowns, purchase)
+
+  for position, unknown in unknowns {
+    invariant @is_blank_outside(row, unknowns)
+    invariant every at in 0..@row_size {
+      if @is_among(unknowns[..position], at) { row[at] == @byte_of(purchase, at) }
+    }
+
+    @write_cell(edit row, unknown.grade, purchase[unknown.grade])
+  }
 }
 
 fn write_right_aligned(edit cell: [u8], quantity: Amount) {

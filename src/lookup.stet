@@ -4,34 +4,65 @@
 // What a stem and a middle leave of the totals has a key. Take away the key of a pair from the
 // table, and if the pivots can make up the rest, their quantities are left. So the pairs that can
 // complete a purchase lie together in the table, in a window as wide as the pivots' ranges.
-import ./findings { Findings, Spread }
+import ./combinations {
+  extras_are_in_range, extras_in, has_one_combination, is_combination, number_of, ways,
+}
+import ./findings { Tally, is_spread }
 import ./keys { Key, Keying, Pivots }
 import ./layout { Layout }
 import ./listing { Listing }
-import ./notebook { Grade }
-import ./pairs { Pairs }
-import ./pieces { Hit, Pieces, Total, Used, block_size, blocks_in_row, include, total_of }
-import ./unknowns { Remainder, Unknown, modest_reach }
-import ./walk { Walk }
-import ./windows { Windows }
+import ./multiples { divides }
+import ./pairs { Pairs, is_sum, key_of, key_shift, lower_of, most_items, position_bits, upper_of }
+import ./pieces {
+  Hit, Pieces, Total, Used, blank_blocks, block_size, middle_shift, pick, run_count, total_for,
+  total_of,
+}
+import ./row_buffer { RowBuffer }
+import ./share { Share, lie_between }
+import ./unknowns {
+  Remainder, Unknown, agree, are_in_range, cost_of, is_order, makes_up, modest_reach, same_purchase,
+  same_sums, splits, sums_are_amounts, weighs_at_most_spans, weight_of,
+}
+import ./walk { Place, Walk }
+import ./windows {
+  Windows, base_for, has_narrow_pivots, has_pivots_in_range, middle_of, pair_for, times_in_table,
+}
+
+part proofs/lookup
 
 pub type Lookup {
-  grades: List<Grade>,
-  listing: Listing,
   stem: List<Unknown>,
-  reach: Remainder,  // The most that the grades after the stem can cost and weigh.
   keying: Keying,
   middle_keys: List<Key>,
   table: Pairs,  // Its keys are negated, so that the pivots' quantities rise along it.
-  pieces: Pieces,
+  pub readonly pieces: Pieces,
+  upper_keys: ProofOnly<List<Key>>,
+  lower_keys: ProofOnly<List<Key>>,
+}
+  claim @stem.size > 0 and @pieces.shift == @keying.shift
+  claim @pieces.reach.weight == @pieces.grades().sum(unknown => unknown.unit_weight * unknown.span)
+  claim are_pivots(@keying.pivots, @pieces.runs[1], @pieces.runs[2])
+  claim @keying.are_keys(@middle_keys, @pieces.runs[0], 1)
+  claim @keying.are_keys(@upper_keys, @pieces.runs[3], -1)
+  claim @keying.are_keys(@lower_keys, @pieces.runs[4], -1)
+  claim @table.is_of(@upper_keys, @lower_keys, @keying.modulus)
+  claim @table.keys_end == @keying.modulus + @keying.widest
+
+// It takes the grades in the same order as the walk at this place.
+pub spec fn Lookup.is_for(self, place: Place) -> Bool {
+  place.order == @stem + @pieces.grades() and @pieces.listing.grade_count() == place.order.size
 }
 
 // Returns none if the grades can't be given keys.
-pub fn Lookup.new(grades: [Grade], listing: Listing, order: [Unknown], layout: Layout) -> Lookup? {
+pub fn Lookup.new(listing: Listing, place: Place, layout: Layout) -> Lookup? {
+  require listing.grade_count() == place.order.size
+  claim if result is some(lookup) { lookup.is_for(place) and lookup.pieces.listing == listing }
+
+  order = place.order
   Layout { middle, pivots, upper, lower } = layout
   reach = try modest_reach(order[middle..])
   keying = try Keying.new(Pivots.of(order[pivots..upper]), order[middle..])
-  runs: [List<Unknown>; 5] = [
+  runs: [List<Unknown>; run_count] = [
     order[middle..pivots],
     order[pivots..pivots + 1],
     order[pivots + 1..upper],
@@ -39,22 +70,19 @@ pub fn Lookup.new(grades: [Grade], listing: Listing, order: [Unknown], layout: L
     order[lower..],
   ]
 
+  prove runs[0] + runs[1] + runs[2] + runs[3] + runs[4] == order[middle..]
   upper_keys = keying.negated_keys(runs[3])
   lower_keys = keying.negated_keys(runs[4])
   Lookup {
-    grades,
-    listing,
     stem: order[..middle],
-    reach,
     keying,
     middle_keys: keying.keys(runs[0]),
     table: Pairs(upper_keys, lower_keys, keying.modulus, keying.widest),
-    pieces: Pieces(runs, grades, listing, reach),
+    pieces: Pieces(runs, listing, reach, keying.shift),
+    upper_keys: proof_only(upper_keys),
+    lower_keys: proof_only(lower_keys),
   }
 }
-
-// What one lister has listed. There's a spread of extra units for each grade in the notebook.
-pub data Found { count: Int, spreads: List<Spread?>, has_walked_all: Bool = false }
 
 // Pairs are looked at, and rows made, this many at a time, so that they stay in the nearest cache.
 const most_hits = 512
@@ -66,117 +94,285 @@ const window_work = 32
 pub type Lister {
   walk: Walk,
   pub readonly stems_walked: Int = 0,
-  pub readonly work: Int = 0,  // In bytes of rows, or the time that those would take.
+  stems_listed: Int = 0,
   stem_row: List<u8>,
   windows: Windows,
   hits: List<Hit>,
-  rows: List<u8>,  // It only grows as it's needed, and the rows are its first `rows_size` bytes.
-  rows_size: Size = 0,
-  buffer_size: Size,
-  found: Found,  // Its spreads leave out the pieces, which `used` has.
-  used: Used,
+  pub readonly rows: RowBuffer,
+}
+
+pub spec fn Lister.is_for(self, lookup: Lookup) -> Bool {
+  lookup.is_for(@walk.place)
+    and @walk.levels.size == lookup.stem.size
+    and lookup.pieces.listing.is_blank_outside(@stem_row, lookup.stem)
 }
 
 // The walk is a search's, which hasn't taken a step yet. The lister holds back this many bytes of
 // rows, or a little more.
 pub fn Lister.new(lookup: Lookup, walk: Walk, buffer_size: Size) -> Lister {
-  var stem_row = List.filled(blocks_in_row(lookup.listing) * block_size, u8(0))
-  lookup.listing.clear(edit stem_row)
-  var rows = List<u8>()
-  rows.reserve(buffer_size + most_hits * lookup.listing.row_size + block_size)
+  proved require lookup.is_for(walk.place)
+  claim result.is_for(lookup)
+
   Lister {
     walk: walk.first_levels(lookup.stem.size),
-    stem_row,
+    stem_row: blank_blocks(lookup.pieces.listing),
     windows: Windows(lookup.middle_keys.size),
     hits: List.filled(most_hits, u64(0)),
-    rows,
-    buffer_size,
-    found: Found { count: 0, spreads: List<Spread?>.filled(lookup.grades.size, none) },
-    used: Used.nothing(),
+    rows: RowBuffer(buffer_size, most_hits * lookup.pieces.listing.row_size + block_size),
   }
 }
 
 pub fn Lister.is_finished(self) -> Bool { @walk.is_finished() }
 
-// Lists the purchases for the stems from `start` up to `end`, which count from the walk's first.
-pub fn Lister.list<E>(edit self, lookup: Lookup, start: Int, end: Int, write: fn([u8]) fails E) {
-  require start >= @stems_walked
+// In bytes of rows, or the time that those would take.
+pub fn Lister.work(self, lookup: Lookup) -> Int {
+  @rows.written_size + @stems_listed * window_work * (lookup.middle_keys.size + 1)
+}
 
+// What's known so far of the purchases in one share.
+type Listed {
+  count: Int = 0,
+  stems: Tally = Tally.empty(),  // Its spreads are only meaningful for the stem's grades.
+  used: Used = Used.nothing(),
+  purchases: ProofOnly<List<List<Int>>> = proof_only([]),
+}
+
+// Lists the purchases for the stems from `start` up to `end`, which count from the walk's first.
+pub fn Lister.list<E>(
+  edit self,
+  lookup: Lookup,
+  start: Int,
+  end: Int,
+  write: fn([u8]) fails E,
+) -> Share {
+  require start >= @stems_walked
+  proved require @is_for(lookup)
+  claim if succeeds { @is_for(lookup) }
+
+  // What's tallied is just what was written.
+  claim if succeeds {
+    @rows.written == (old @rows).added() + lookup.pieces.listing.rows_of(result.tally.purchases)
+      and @rows.added() == @rows.written
+  }
+
+  while @stems_walked < start and not @walk.is_finished() {
+    invariant @is_for(lookup)
+
+    if @walk.step().is_last_level { @stems_walked += 1 }
+  }
+
+  from = copy @walk.place
+  var listed = Listed {}
   while @stems_walked < end and not @walk.is_finished() {
+    invariant @is_for(lookup) and listed.is_true_for(lookup)
+    invariant lie_between(listed.purchases, from, @walk.place)
+    invariant @rows.added() == (old @rows).added() + lookup.pieces.listing.rows_of(listed.purchases)
+
     step = @walk.step()
     if not step.is_last_level { continue }
-    if @stems_walked >= start { @list_stem(lookup, step.remainder, write) }
+    @list_stem(lookup, step.remainder, edit listed, write)
     @stems_walked += 1
+    @stems_listed += 1
   }
 
-  @flush(write)
+  proof @walk.has_order()
+  share = Share(from, @walk.place, listed.tally(lookup, proof_only(@walk.place)))
+  @rows.flush(write)
+  share
 }
 
-fn Lister.flush<E>(edit self, write: fn([u8]) fails E) {
-  if @rows_size > 0 { write(@rows[..@rows_size]) }
-  @work += @rows_size
-  @rows_size = 0
-}
+fn Lister.list_stem<E>(
+  edit self,
+  lookup: Lookup,
+  remainder: Remainder,
+  edit listed: Listed,
+  write: fn([u8]) fails E,
+) {
+  spec place = old @walk.place
+  spec listing = lookup.pieces.listing
+  proved require @is_for(lookup),
+    listed.is_true_for(lookup),
+    place.leaves(lookup.stem.size, remainder)
+  claim @walk == old @walk and @is_for(lookup)
+  claim if succeeds { listed.is_true_for(lookup) }
+  claim if succeeds {
+    every purchase: List<Int> {
+      listed.purchases.count_of(purchase)
+        == (old listed).purchases.count_of(purchase) + Int(place.is_at(lookup.stem.size, purchase))
+    }
+  }
 
-fn Lister.list_stem<E>(edit self, lookup: Lookup, remainder: Remainder, write: fn([u8]) fails E) {
-  total = total_of(remainder, lookup.reach)
-  row_size = lookup.listing.row_size
-  shift = lookup.keying.shift
-  @work += window_work * (lookup.middle_keys.size + 1)
-  key = lookup.keying.key(remainder.paid, remainder.weight) else return
+  claim if succeeds {
+    grow_together(
+      listing,
+      (old @rows).added(),
+      @rows.added(),
+      (old listed).purchases,
+      listed.purchases,
+    )
+  }
+
+  total = total_of(remainder, lookup.pieces.reach)
+  proof @walk.has_order()
+  found_key = lookup.keying.key(remainder.paid, remainder.weight)
+  prove every purchase: List<Int> {
+    if place.is_at(lookup.stem.size, purchase) { found_key is not none }
+  } by {
+    lookup.has_key(place, remainder, purchase)
+  }
+
+  key = found_key else return
+  proof lookup.can_open_windows()
   @windows.open(key, lookup.middle_keys, lookup.keying, lookup.table)
+  spec stem = Stem { place, remainder, key, total }
+  prove lookup.is_at(stem)
+  proof lookup.starts_stem(stem, @windows)
   while not @windows.is_finished() {
-    in_range = @windows.find_hits(lookup.keying, lookup.table, edit @hits)
-    count = lookup.pieces.keep_fitting(edit @hits[..in_range], shift, total, edit @used)
-    if count == 0 { continue }
-
-    for unknown in lookup.stem {
-      quantity = @walk.place.purchase[unknown.grade]
-      lookup.listing.write_cell(edit @stem_row, unknown.grade, quantity)
-      include(edit @found.spreads[unknown.grade], quantity - unknown.low)
+    invariant @walk == old @walk and @is_for(lookup) and listed.is_true_for(lookup)
+    invariant lookup.are_open(stem, @windows)
+    invariant every purchase: List<Int> {
+      listed.purchases.count_of(purchase) + lookup.times_left(stem, @windows, purchase)
+        == (old listed).purchases.count_of(purchase) + Int(place.is_at(lookup.stem.size, purchase))
     }
 
-    if @rows_size > @buffer_size { @flush(write) }
-    @rows.grow_to(@rows_size + count * row_size + block_size, 0)
-    lookup.pieces.write_rows(@hits[..count], shift, @stem_row, edit @rows[@rows_size..])
-    @rows_size += count * row_size
-    @found.count += count
+    invariant grow_together(
+      listing,
+      (old @rows).added(),
+      @rows.added(),
+      (old listed).purchases,
+      listed.purchases,
+    )
+
+    spec (used_before, purchases_before, rows_before) =
+      (listed.used, listed.purchases, @rows.added())
+    count =
+      find_purchases(edit @windows, edit @hits, edit listed.used, lookup, total, proof_only(stem))
+    spec added = lookup.purchases_of(place, @hits[..count])
+    proof lookup.pieces.use_more(listed.used, used_before, @hits[..count], purchases_before, added)
+    if count == 0 { continue }
+
+    lookup.pieces.listing.write_part(edit @stem_row, lookup.stem, @walk.place.purchase)
+    @rows.flush_if_full(write)
+    add_rows(edit @rows, lookup, @hits[..count], @stem_row, proof_only(stem))
+    proof still_together(
+      listing,
+      (old @rows).added(),
+      rows_before,
+      @rows.added(),
+      (old listed).purchases,
+      purchases_before,
+      added,
+    )
+    listed.add(@walk.place, count, proof_only(added), proof_only(lookup))
   }
+
+  proof lookup.ends_stem(stem, @windows)
 }
 
-pub fn Lister.share(self, lookup: Lookup) -> Found {
-  var found = Found { ..@found, has_walked_all: @is_finished() }
-  lookup.pieces.widen(edit found.spreads, @used)
-  found
+// Goes on through a stem's windows, and returns how many purchases' hits it has put first in
+// `hits`.
+inline fn find_purchases(
+  edit windows: Windows,
+  edit hits: [Hit],
+  edit used: Used,
+  lookup: Lookup,
+  total: Total,
+  stem: ProofOnly<Stem>,
+) -> Size {
+  proved require lookup.is_at(stem), total == stem.total, lookup.are_open(stem, windows)
+  claim result <= hits.size and lookup.are_open(stem, windows)
+  claim lookup.are_purchases(stem, hits[..result])
+    and lookup.pieces.adds_to_used(used, old used, hits[..result])
+  claim every purchase: List<Int> {
+    lookup.purchases_of(stem.place, hits[..result]).count_of(purchase)
+        + lookup.times_left(stem, windows, purchase)
+      == lookup.times_left(stem, old windows, purchase)
+  }
+
+  proof lookup.can_open_windows()
+  in_range = windows.find_hits(lookup.keying, lookup.table, edit hits)
+  spec found = hits[..in_range]
+  count = lookup.pieces.keep_fitting(edit hits[..in_range], total, edit used)
+  prove hits[..in_range][..count] == hits[..count]
+  proof lookup.lists_more(stem, old windows, windows, found, hits[..count])
+  count
+}
+
+inline fn add_rows(
+  edit rows: RowBuffer,
+  lookup: Lookup,
+  hits: [Hit],
+  stem_row: [u8],
+  stem: ProofOnly<Stem>,
+) {
+  spec listing = lookup.pieces.listing
+  proved require lookup.is_at(stem), lookup.are_purchases(stem, hits)
+  proved require listing.shows_part(stem_row, lookup.stem, stem.place.purchase)
+  claim rows.added() == (old rows).added() + listing.rows_of(lookup.purchases_of(stem.place, hits))
+
+  spec start = rows.added().size
+  rows.add_rows(lookup.pieces, hits, stem_row)
+  proof lookup.makes_rows(
+    stem,
+    hits,
+    lookup.purchases_of(stem.place, hits),
+    stem_row,
+    rows.added()[start..],
+  )
+}
+
+// Adds some purchases that have the stem at this place.
+fn Listed.add(
+  edit self,
+  place: Place,
+  count: Size,
+  added: ProofOnly<List<List<Int>>>,
+  lookup: ProofOnly<Lookup>,
+) {
+  proved require lookup.is_for(place),
+    place.purchase.size == place.order.size,
+    @has_stems_for(lookup)
+  proved require count == added.size,
+    count > 0,
+    every purchase in added { place.is_at(lookup.stem.size, purchase) }
+  claim @has_stems_for(lookup) and @purchases == old @purchases + added and @used == old @used
+
+  @stems.add(place.purchase)
+  @count += count
+  @purchases = proof_only(@purchases + added)
+  proof lookup.keeps_stems(place, old self, self, added)
+}
+
+fn Listed.tally(self, lookup: Lookup, place: ProofOnly<Place>) -> Tally {
+  proved require @is_true_for(lookup), lookup.is_for(place), is_order(place.order, place.total)
+  claim result.purchases == @purchases
+
+  if @count == 0 { return Tally.empty() }
+  var spreads = copy @stems.spreads
+  proof @has_stem_spreads(lookup, place)
+  lookup.pieces.set_spreads(edit spreads, @used, @purchases)
+  prove every grade, spread in spreads {
+    is_spread(@purchases, grade, spread.least, spread.most)
+  } by {
+    prove any unknown in place.order { unknown.grade == grade }
+  }
+
+  Tally.of(@count, spreads, @purchases)
 }
 
 type TooMany {}
 
 // Whether there are no more purchases than this. It stops as soon as it has found more.
 pub fn Lookup.has_at_most(self, most: Int, walk: Walk) -> Bool {
+  proved require @is_for(walk.place)
+
   var lister = Lister(self, walk, 0), count = 0
-  lister.list(self, 0, Int.max_value(), rows => {
-    count += rows.size / @listing.row_size
+  _ = lister.list(self, 0, Int.max_value(), rows => {
+    count += rows.size / @pieces.listing.row_size
     if count > most { fail TooMany {} }
   }) catch TooMany(_) {
     return false
   }
 
   true
-}
-
-// Adds up what some listers found, which between them listed every stem.
-pub fn Lookup.findings(self, shares: [Found]) -> Findings {
-  require shares.any(share => share.has_walked_all)
-
-  count = shares.sum(share => share.count)
-  var spreads = List<Spread>()
-  for index, grade in @grades {
-    extras = shares.filter_map(share => share.spreads[index])
-    least = extras.map(extra => extra.least).min() else break
-    most = extras.map(extra => extra.most).max() else break
-    spreads.push(Spread { least: grade.low + least, most: grade.low + most })
-  }
-
-  Findings.of_whole_list(count, spreads)
 }

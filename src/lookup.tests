@@ -1,5 +1,5 @@
 import random
-import ./findings { Tally }
+import ./findings { Findings }
 import ./notebook { Notebook }
 import ./reader
 import ./samples { Scale, Weighing, random_notebook }
@@ -24,16 +24,17 @@ fn by_steps(notebook: Notebook) -> Outcome {
 // Two listers take turns at `stems` each.
 fn by_lookup(notebook: Notebook, pivots: Size, stems: Size) -> Outcome? {
   walk = Search(notebook, 0).walk
-  order = walk.levels.map(level => level.unknown)
   if walk.is_finished() { return none }
-  lookup = try Lookup.new(notebook.grades, Listing(notebook), order, try Layout.at(order, pivots))
+  lookup = try Lookup.new(Listing(notebook), walk.place, try Layout.at(walk.place.order, pivots))
+  var so_far = Share.empty_at(walk.place)
   var listers = List.filled(2, Lister(lookup, walk, 0)), rows = List<u8>(), turn = 0
   while listers.all(lister => not lister.is_finished()) {
-    listers[turn % 2].list(lookup, turn * stems, (turn + 1) * stems, part => rows.extend(part))
+    edit lister = listers[turn % 2]
+    so_far.extend(lister.list(lookup, turn * stems, (turn + 1) * stems, part => rows.extend(part)))
     turn += 1
   }
 
-  findings = lookup.findings(listers.map(lister => lister.share(lookup)))
+  findings = so_far.whole(walk.place).findings(is_finished: true)
   expect lookup.has_at_most(findings.count, walk)
   expect findings.count == 0 or not lookup.has_at_most(findings.count - 1, walk)
   Outcome { rows, findings }

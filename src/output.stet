@@ -8,8 +8,9 @@ import io
 import net { ProcessCounters }
 import serving
 import tasks
-import ./findings { Findings }
-import ./lookup { Found, Lister, Lookup }
+import ./findings { Tally }
+import ./lookup { Lister, Lookup }
+import ./share { Share }
 import ./walk { Walk }
 
 // With more, they would only wait longer for their turns to write.
@@ -32,7 +33,7 @@ data Turn { number: Int, first_stem: Int }
 
 fn Turn.has_come(self) -> Bool { ProcessCounters.count(ended_turns) == @number }
 
-type Progress { next: Turn, has_rows: Bool = false, shares: List<Found> = [] }
+type Progress { next: Turn, has_rows: Bool = false, so_far: Share }
 
 fn Progress.claim_stems(edit self, count: Int) -> Turn {
   replace(edit @next, Turn { number: @next.number + 1, first_stem: @next.first_stem + count })
@@ -40,40 +41,52 @@ fn Progress.claim_stems(edit self, count: Int) -> Turn {
 
 fn Progress.is_first_row(edit self) -> Bool { not replace(edit @has_rows, true) }
 
-fn Progress.hand_in(edit self, take share: Found) { @shares.push(share) }
+fn Progress.hand_in(edit self, take share: Share) { @so_far.extend(share) }
 
-fn Progress.all_shares(self) -> List<Found> { @shares }
+fn Progress.all_shares(self) -> Share { @so_far }
 
 locked port Turns = Progress { claim_stems, is_first_row, hand_in, all_shares }
 
 // The walk is a search's, which hasn't taken a step yet.
-pub fn list(lookup: Lookup, walk: Walk, heading: Str, pace: Pace = Pace {}) -> Findings {
+pub fn list(lookup: Lookup, walk: Walk, heading: Str, pace: Pace = Pace {}) -> Tally {
+  proved require lookup.is_for(walk.place)
+  claim every purchase: List<Int> {
+    if succeeds {
+      result.purchases.count_of(purchase) == Int(walk.place.is_before(purchase))
+    }
+  }
+
   first = Turn { number: ProcessCounters.count(ended_turns), first_stem: 0 }
-  with Turns = Progress { next: first } {
+  with Turns = Progress { next: first, so_far: Share.empty_at(walk.place) } {
     cores.each(min(cores.count(), most_cores), _ => take_turns(lookup, walk, heading, pace))
-    lookup.findings(Turns.all_shares())
+    Turns.all_shares().whole(walk.place)
   }
 }
 
 fn take_turns(lookup: Lookup, walk: Walk, heading: Str, pace: Pace) {
+  proved require lookup.is_for(walk.place)
+
   var lister = Lister(lookup, walk, 2 * pace.turn_bytes), count = 1, has_written = false
   var waiter = Waiter { looks: pace.looks, most_looks: pace.looks }
   while not lister.is_finished() {
+    invariant lister.is_for(lookup)
+
     turn = Turns.claim_stems(count)
-    work_before = lister.work
-    lister.list(lookup, turn.first_stem, turn.first_stem + count, rows => {
+    work_before = lister.work(lookup)
+    share = lister.list(lookup, turn.first_stem, turn.first_stem + count, rows => {
       if not waiter.wait_for(turn) { return }
       if not has_written and Turns.is_first_row() { io.write_stdout(heading) }
       has_written = true
       io.write_stdout(rows)
     })
 
-    if lister.stems_walked <= turn.first_stem or not waiter.wait_for(turn) { break }
+    // A turn that starts just after the last stem has none, but its share reaches the walk's end.
+    if lister.stems_walked < turn.first_stem or not waiter.wait_for(turn) { break }
+    Turns.hand_in(share)
     end_turn()
-    count = (count * pace.turn_bytes / max(lister.work - work_before, 1)).clamp(1, 2 * count)
+    count =
+      (count * pace.turn_bytes / max(lister.work(lookup) - work_before, 1)).clamp(1, 2 * count)
   }
-
-  Turns.hand_in(lister.share(lookup))
 }
 
 // Looking keeps other work off a CPU. If it's often in vain, the reader is slow or the CPUs are all

@@ -1,5 +1,4 @@
 import system { FakeStdout }
-import ./findings { Tally }
 import ./layout { Layout }
 import ./listing { Listing }
 import ./reader
@@ -20,11 +19,11 @@ test "cores that take turns write just what the search would" with Stdout = Fake
     tally.add(search.purchase())
   }
 
-  order = walk.levels.map(level => level.unknown)
   layout = Layout { middle: 2, pivots: 3, upper: 4, lower: 4 }
-  lookup = Lookup.new(notebook.grades, listing, order, layout) else panic("the figures are modest")
+  lookup = Lookup.new(listing, walk.place, layout) else panic("the figures are modest")
   simulate(only: [], () => {
     expect list(lookup, walk, listing.heading, Pace { turn_bytes: each(1, 300), looks: 2 })
+        .findings(is_finished: true)
       == tally.findings(search.is_finished())
   })
 

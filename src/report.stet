@@ -16,7 +16,7 @@ pub fn write(take notebook: Notebook, limit: Steps) -> Verdict fails io.Error {
   listing = Listing(notebook)
   var search = Search(notebook, limit)
   findings = if shortcut.for_search(search, listing) is some(lookup) {
-    output.list(lookup, search.walk, listing.heading)
+    output.list(lookup, search.walk, listing.heading).findings(is_finished: true)
   } else {
     list_by_steps(edit search, listing).findings(search.is_finished())
   }

@@ -32,13 +32,19 @@ data Plan { layout: Layout, time: F64 }
 
 // The search mustn't have taken a step yet.
 pub fn for_search(search: Search, listing: Listing) -> Lookup? {
+  claim if result is some(lookup) {
+    lookup.is_for(search.walk.place)
+      and lookup.pieces.listing == listing
+      and not search.is_finished()
+  }
+
   if search.is_finished() or listing.row_size > most_row_size { return none }
   levels = search.walk.levels
   steps = effort.likely_steps(levels)
   search_time = steps.sum() * Work.step.time
   if search_time < Work.start.time { return none }
 
-  order = levels.map(level => level.unknown)
+  order = search.walk.place.order
   var plans = List<Plan>()
   for pivots in reverse 0..order.size {
     if count_of(order[min(pivots + 2, order.size)..]) > F64(most_pairs) { break }
@@ -51,7 +57,7 @@ pub fn for_search(search: Search, listing: Listing) -> Lookup? {
   if Work.start.time + margin * best.time > search_time { return none }
   finish = effort.finish_within(levels, search.steps_left)
   if finish is :perhaps_not { return none }
-  lookup = try Lookup.new(search.notebook.grades, listing, order, best.layout)
+  lookup = try Lookup.new(listing, search.walk.place, best.layout)
   if finish is :if_purchases_at_most(most) {
     // If there are too many, the time spent counting is lost, so it's kept far below the search's.
     if not lookup.has_at_most(min(most, search.steps_left / 30), search.walk) { return none }

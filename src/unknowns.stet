@@ -150,6 +150,10 @@ pub const modest_bits = 60
 // Returns the most that these can cost and weigh together, if the figures are modest. That means
 // that there are no more than 2^60 pairs of a cost and a weight up to those.
 pub fn modest_reach(unknowns: [Unknown]) -> Remainder? {
+  claim if result is some(reach) {
+    reach.weight == unknowns.sum(unknown => unknown.unit_weight * unknown.span)
+  }
+
   var paid = i128(0), weight = i128(0)
   for unknown in unknowns {
     paid += unknown.price * unknown.span

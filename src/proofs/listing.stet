@@ -60,3 +60,30 @@ proof fn Listing.reads_as_decimal(self, notebook: Notebook, purchase: List<Int>,
     digits_are_decimal(purchase[grade], column.end - 1 - at)
   }
 }
+
+pub proof fn Listing.shows_same_part(self, row: [u8], unknowns: [Unknown], a: [Int], b: [Int]) {
+  require @shows_part(row, unknowns, a), agree(unknowns, a, b)
+  claim @shows_part(row, unknowns, b)
+}
+
+// Rows that lie one after another.
+pub proof fn Listing.are_rows(self, bytes: [u8], purchases: [List<Int>]) {
+  require bytes.size == purchases.size * @row_size
+  require every number, purchase in purchases {
+    every at in 0..@row_size { bytes.get(number * @row_size + at) == @byte_of(purchase, at) }
+  }
+
+  decreases purchases.size
+  claim bytes == @rows_of(purchases)
+
+  if purchases.last() is some(last) {
+    count = purchases.size - 1
+    prove every number in 0..count { (number + 1) * @row_size <= count * @row_size }
+    @are_rows(bytes[..count * @row_size], purchases[..count])
+    prove every at in 0..@row_size { bytes[count * @row_size..][at] == @byte_of(last, at) } by {
+      prove bytes.get(count * @row_size + at) == @byte_of(purchases[count], at)
+    }
+
+    prove bytes[count * @row_size..] == @row_of(last)
+  }
+}

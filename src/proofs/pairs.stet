@@ -544,3 +544,9 @@ spec fn is_sorted(pairs: [Pair]) -> Bool {
     every i in 0..j { pairs[i] <= pair }
   }
 }
+
+pub proof fn Pairs.has_pair(self, upper: [Key], lower: [Key], modulus: Int, pair: Int) {
+  require @is_of(upper, lower, modulus), pair >= 0, key_of(pair) < @keys_end
+  claim Int(is_sum(upper, lower, modulus, pair)) <= @count_from(0, pair)
+  claim @count_from(0, pair) <= Int(upper_of(pair) < upper.size and lower_of(pair) < lower.size)
+}

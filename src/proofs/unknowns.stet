@@ -158,3 +158,14 @@ pub proof fn same_purchase(order: [Unknown], total: Remainder, a: [Int], b: [Int
     prove any unknown in order { unknown.grade == grade }
   }
 }
+
+pub proof fn weighs_at_most_spans(unknowns: [Unknown], purchase: [Int]) {
+  require are_in_range(unknowns, purchase)
+  claim weight_of(unknowns, purchase) <= unknowns.sum(unknown => unknown.unit_weight * unknown.span)
+
+  sum_le(
+    unknowns,
+    unknown => unknown.unit_weight * unknown.extra(purchase),
+    unknown => unknown.unit_weight * unknown.span,
+  )
+}

@@ -140,3 +140,7 @@ proof fn passes_only_the_tried(before: Place, after: Place, levels: [Level], pur
       == (after.untried.size == count and after.untried[count - 1].candidates.has(extra))
   }
 }
+
+pub proof fn Walk.has_order(self) {
+  claim is_order(@place.order, @place.total) and @place.purchase.size == @place.order.size
+}
