@@ -1,4 +1,5 @@
 // Decides what may be said about the purchases that a search has found.
+import ./notebook { Notebook, fits, is_whole_list }
 
 pub data Spread { least: Int, most: Int } where least <= most
 
@@ -138,4 +139,74 @@ pub fn Tally.findings(self, is_finished: Bool) -> Findings {
 
   quantities = List.filled_by(@spreads.size, grade => @quantity(grade, is_finished))
   Findings { verdict: @verdict(is_finished), count: @count, quantities }
+}
+
+// What the buyer is told holds of all possible purchases, and not just of those that were found.
+pub spec fn Findings.are_true_of(self, notebook: Notebook) -> Bool {
+  @verdict.is_true_of(notebook) and every grade, quantity in @quantities {
+    if @verdict is :partial {
+      quantity is not :certain(_)
+    } else {
+      quantity.is_true_of(notebook, grade)
+    }
+  }
+}
+
+pub spec fn Verdict.is_true_of(self, notebook: Notebook) -> Bool {
+  has_one = any purchase: List<Int> { fits(notebook, purchase) }
+  has_two = any a: List<Int>, b: List<Int> { fits(notebook, a) and fits(notebook, b) and a != b }
+  match self {
+    :impossible => not has_one
+    :unique => has_one and not has_two
+    :several => has_two
+    :partial => true
+  }
+}
+
+spec fn Quantity.is_true_of(self, notebook: Notebook, grade: Int) -> Bool {
+  match self {
+    :certain(n) => every purchase: List<Int> {
+      if fits(notebook, purchase) { purchase.get(grade) == n }
+    }
+    :same_so_far(_) => false
+    :varies(least, most) => least < most
+      and (every purchase: List<Int> {
+        if fits(notebook, purchase) { purchase.get(grade) is some(n) and least <= n <= most }
+      })
+      and (any purchase: List<Int> { fits(notebook, purchase) and purchase.get(grade) == least })
+      and (any purchase: List<Int> { fits(notebook, purchase) and purchase.get(grade) == most })
+  }
+}
+
+pub proof fn only_a_whole_list_settles_it(
+  findings: Findings,
+  tally: Tally,
+  notebook: Notebook,
+  is_finished: Bool,
+) {
+  spec purchases = tally.purchases
+
+  require findings.sum_up(purchases, is_finished),
+    not is_finished or is_whole_list(notebook, purchases)
+
+  claim findings.are_true_of(notebook)
+
+  if is_finished {
+    prove every purchase in purchases {
+      fits(notebook, purchase) and purchases.count_of(purchase) == 1
+    } by {
+      prove purchases.count_of(purchase) > 0
+    }
+
+    prove every purchase: List<Int> {
+      if fits(notebook, purchase) { purchases.has(purchase) }
+    }
+
+    if purchases.size > 1 {
+      prove purchases[..2].count_of(purchases[0]) <= 1
+      prove purchases[0] != purchases[1]
+    }
+
+    prove findings.verdict.is_true_of(notebook)
+  }
 }

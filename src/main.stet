@@ -3,6 +3,7 @@ import cli
 import io
 import system
 import ./findings { Verdict }
+import ./notebook { fits }
 import ./reader { Mistake }
 import ./report
 import ./search { Steps }
@@ -32,6 +33,23 @@ fn describe(mistake: Mistake) -> Text {
 }
 
 fn main() -> u8 {
+  // The report is on the notebook that was read, under the limit that was asked for.
+  claim report.write.calls.size <= 1
+  claim before report.write(notebook, limit) {
+    (any reader.read_notebook returned read { read == notebook })
+      and any cli.read<Options>(_, _, _, _, _) returned options { options.limit == limit }
+  }
+
+  // The exit code follows the verdict, and only a whole report gets one of these.
+  claim every report.write(notebook, _) returned verdict {
+    (result == 3) == (verdict is :partial)
+      and (verdict is :partial
+        or result == if any purchase: List<Int> { fits(notebook, purchase) } { 0 } else { 1 })
+  }
+
+  claim if report.write failed _ { result == 101 or result == closed_pipe }
+  claim if reader.read_notebook failed _ { result == bad_input and report.write never called }
+
   options = cli.read<Options>("quantities") catch e { return cli.report(e) }
   input = io.reader_or_stdin(options.notebook?.path()).read_all() catch e {
     return io.report(bad_input, "quantities: {e}")

@@ -74,10 +74,7 @@ fn take_turns(lookup: Lookup, walk: Walk, heading: Str, pace: Pace) {
     turn = Turns.claim_stems(count)
     work_before = lister.work(lookup)
     share = lister.list(lookup, turn.first_stem, turn.first_stem + count, rows => {
-      if not waiter.wait_for(turn) { return }
-      if not has_written and Turns.is_first_row() { io.write_stdout(heading) }
-      has_written = true
-      io.write_stdout(rows)
+      if waiter.wait_for(turn) { print_rows(rows, heading, edit has_written) }
     })
 
     // A turn that starts just after the last stem has none, but its share reaches the walk's end.
@@ -87,6 +84,16 @@ fn take_turns(lookup: Lookup, walk: Walk, heading: Str, pace: Pace) {
     count =
       (count * pace.turn_bytes / max(lister.work(lookup) - work_before, 1)).clamp(1, 2 * count)
   }
+}
+
+fn print_rows(rows: [u8], heading: Str, edit has_written: Bool) {
+  claim if succeeds {
+    io.printed() == if Turns.is_first_row returned true { heading.bytes + rows } else { rows }
+  }
+
+  if not has_written and Turns.is_first_row() { io.write_stdout(heading) }
+  has_written = true
+  io.write_stdout(rows)
 }
 
 // Looking keeps other work off a CPU. If it's often in vain, the reader is slow or the CPUs are all

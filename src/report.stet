@@ -2,7 +2,7 @@
 import io
 import system { Stdout }
 import unicode
-import ./findings { Findings, Quantity, Tally, Verdict }
+import ./findings { Findings, Quantity, Tally, Verdict, only_a_whole_list_settles_it }
 import ./listing { Listing }
 import ./notebook { Grade, Notebook, is_part_of_list, is_whole_list }
 import ./output
@@ -12,17 +12,57 @@ import ./shortcut
 // A search stops within this many rows of losing its output.
 const rows_between_flushes = 4096
 
-pub fn write(take notebook: Notebook, limit: Steps) -> Verdict fails io.Error {
-  listing = Listing(notebook)
-  var search = Search(notebook, limit)
-  findings = if shortcut.for_search(search, listing) is some(lookup) {
-    output.list(lookup, search.walk, listing.heading).findings(is_finished: true)
-  } else {
-    list_by_steps(edit search, listing).findings(search.is_finished())
+pub fn write(notebook: Notebook, limit: Steps) -> Verdict fails io.Error {
+  claim if succeeds { result.is_true_of(notebook) }
+
+  // One list is printed, and then one summary, which is of that list.
+  claim never uses Stdout except [list_by_steps, output.list, print_summary]
+  claim if succeeds {
+    list_purchases.calls.size == 1 and print_summary.calls.size == 1
   }
 
-  print_summary(findings, search.notebook, limit)
+  claim before print_summary(findings, summed_up, stated_limit) {
+    summed_up == notebook
+      and stated_limit == limit
+      and findings.are_true_of(notebook)
+      and any list_purchases returned listed {
+        findings.sum_up(listed.tally.purchases, listed.is_finished)
+      }
+  }
+
+  claim if succeeds {
+    every print_summary(findings, _, _) returned _ { findings.verdict == result }
+  }
+
+  listed = list_purchases(notebook, limit)
+  findings = listed.tally.findings(listed.is_finished)
+  proof only_a_whole_list_settles_it(findings, listed.tally, notebook, listed.is_finished)
+  print_summary(findings, notebook, limit)
   findings.verdict
+}
+
+data Listed { tally: Tally, is_finished: Bool }
+
+fn list_purchases(notebook: Notebook, limit: Steps) -> Listed fails io.Error {
+  claim if succeeds { is_part_of_list(notebook, result.tally.purchases) }
+  claim if succeeds and result.is_finished { is_whole_list(notebook, result.tally.purchases) }
+
+  // The list is only partial if the search took every step that it was allowed.
+  claim before list_by_steps(search, _) { search.steps_left == limit }
+  claim if succeeds and not result.is_finished {
+    any list_by_steps(search, _) returned _ { search.steps_left == 0 }
+  }
+
+  claim if succeeds { list_by_steps.calls.size + output.list.calls.size == 1 }
+
+  listing = Listing(notebook)
+  var search = Search(notebook, limit)
+  if shortcut.for_search(search, listing) is some(lookup) {
+    return Listed { tally: output.list(lookup, search.walk, listing.heading), is_finished: true }
+  }
+
+  tally = list_by_steps(edit search, listing)
+  Listed { tally, is_finished: search.is_finished() }
 }
 
 fn list_by_steps(edit search: Search, listing: Listing) -> Tally fails io.Error {
@@ -68,9 +108,18 @@ fn print_summary(findings: Findings, notebook: Notebook, limit: Steps) fails io.
 }
 
 fn summary(findings: Findings, grades: [Grade], limit: Steps) -> Text {
+  claim result[Int(findings.count > 0)..].starts_with(
+    verdict_text(findings.verdict, findings.count, limit)
+  )
+  claim if findings.count > 0 { result.ends_with(quantities_text(findings, grades)) }
+
   verdict = verdict_text(findings.verdict, findings.count, limit)
-  if findings.count == 0 { return verdict }
-  "\n{verdict}\n{unicode.format_table(quantity_rows(findings, grades), [:left, :right])}"
+  if findings.count <= 0 { return verdict }
+  "\n{verdict}\n{quantities_text(findings, grades)}"
+}
+
+fn quantities_text(findings: Findings, grades: [Grade]) -> Text {
+  unicode.format_table(quantity_rows(findings, grades), [:left, :right])
 }
 
 fn verdict_text(verdict: Verdict, count: Int, limit: Steps) -> Text {
