@@ -4,7 +4,7 @@
 //   weight AMOUNT                              (optional)
 //   grade NAME PRICE QUANTITY [UNIT-WEIGHT]    (one or more)
 import unicode
-import ./figure { BadFigure, Figure, parse_whole }
+import ./figure { BadFigure, Figure, are_digits, is_worth, parse_whole }
 import ./notebook { Amount, Grade, Notebook }
 
 pub table Problem     | message: Str {
@@ -52,6 +52,8 @@ pub fn read_notebook(input: [u8]) -> Notebook {
 }
 
 fn Draft.add_line(edit self, line: Int, bytes: [u8]) {
+  claim if succeeds { @has_added(old self, bytes.cut('#').0.word_list()) }
+
   text = bytes.cut('#').0.utf8() else fail Problem.not_utf8
   match text.words().list() {
     [] => {}
@@ -65,12 +67,66 @@ fn Draft.add_line(edit self, line: Int, bytes: [u8]) {
   }
 }
 
+// It has taken in just what a line with these words says.
+spec fn Draft.has_added(self, before: Draft, words: [List<u8>]) -> Bool {
+  is_paid = words.size == 2 and words[0] == "paid"
+  is_weight = words.size == 2 and words[0] == "weight"
+  is_grade = 4 <= words.size <= 5 and words[0] == "grade"
+  (words.size == 0 or is_paid or is_weight or is_grade)
+    and (if is_paid {
+      before.paid is none and @paid is some(paid) and is_written(words[1], paid.figure)
+    } else {
+      @paid == before.paid
+    })
+    and (if is_weight {
+      before.weight is none and @weight is some(weight) and is_written(words[1], weight.figure)
+    } else {
+      @weight == before.weight
+    })
+    and if is_grade {
+      @entries.last() is some(entry)
+        and @entries == before.entries + [entry]
+        and entry.is_written(words)
+    } else {
+      @entries == before.entries
+    }
+}
+
+spec fn Entry.is_written(self, words: [List<u8>]) -> Bool {
+  words.size == 4 + Int(@unit_weight is not none)
+    and @name == words[1]
+    and is_written(words[2], @price)
+    and @range.is_written(words[3])
+    and if @unit_weight is some(figure) { is_written(words[4], figure) }
+}
+
+spec fn is_written(text: [u8], figure: Figure) -> Bool {
+  is_worth(text, figure.digits, figure.places)
+}
+
 fn set_total(edit total: Total?, line: Int, amount: Str) {
+  claim if succeeds {
+    old total is none and total is some(given) and is_written(amount, given.figure)
+  }
+
   if total is not none { fail Problem.repeated_total }
   total = Total { line, figure: read_figure(amount) }
 }
 
 fn Draft.add_grade(edit self, line: Int, name: Str, price: Str, range: Str, unit_weight: Str?) {
+  claim @paid == old @paid and @weight == old @weight
+  claim if succeeds {
+    @entries.last() is some(entry)
+      and @entries == old @entries + [entry]
+      and entry.name == name
+      and is_written(price, entry.price)
+      and entry.range.is_written(range)
+      and match unit_weight {
+        some(text) => entry.unit_weight is some(figure) and is_written(text, figure)
+        none => entry.unit_weight is none
+      }
+  }
+
   if name.chars.any(char => char.is_unsafe_to_print()) { fail Problem.bad_name }
   key = unicode.name_key(name)
   if @name_keys.has(key) { fail Problem.repeated_grade }
@@ -96,9 +152,23 @@ fn read_quantity(text: Str) -> Amount {
   }
 }
 
+spec fn is_number(text: [u8], n: Int) -> Bool {
+  are_digits(text) and value_of_digits(text, 10) == n
+}
+
+spec fn Range.is_written(self, text: [u8]) -> Bool {
+  if text == "?" { return @low == 0 and @high is none }
+  dots = text.find_bytes("..") else return is_number(text, @low) and @high == @low
+  (start, end) = (text[..dots], text[dots + 2..])
+  (if start.size == 0 { @low == 0 } else { is_number(start, @low) })
+    and if @high is some(high) { is_number(end, high) } else { end.size == 0 }
+}
+
 fn read_range(text: Str) -> Range {
+  claim if succeeds { result.is_written(text) }
+
   if text == "?" { return Range { low: 0, high: none } }
-  if text == ".." { fail Problem.bad_quantity }
+  if text == "" or text == ".." { fail Problem.bad_quantity }
   (start, after_dots) = text.cut_text("..")
   end = after_dots else start
   low = if start.is_empty() { 0 } else { read_quantity(start) }
@@ -109,6 +179,15 @@ fn read_range(text: Str) -> Range {
 }
 
 fn Draft.scaled(self) -> Notebook {
+  claim if succeeds { @has_ranges_of(result) }
+  claim if succeeds {
+    any places: Size { @has_money_of(result, places) }
+  }
+
+  claim if succeeds {
+    any places: Size { @has_weights_of(result, places) }
+  }
+
   paid = @paid else fail Mistake { line: none, problem: :no_paid }
   if @entries.is_empty() { fail Mistake { line: none, problem: :no_grades } }
   money = common_scale(paid, @entries, entry => entry.price)
@@ -116,6 +195,13 @@ fn Draft.scaled(self) -> Notebook {
 
   var grades = List<Grade>()
   for index, entry in @entries {
+    invariant grades.size == index
+    invariant every at, grade in grades {
+      @entries[at].has_range_of(grade)
+        and grade.price == money.per_unit[at]
+        and grade.unit_weight == weights.per_unit[at]
+    }
+
     price = money.per_unit[index]
     unit_weight = weights.per_unit[index]
     if price == 0 and unit_weight == 0 and entry.range.high is none {
@@ -127,11 +213,46 @@ fn Draft.scaled(self) -> Notebook {
     grades.push(Grade { name: entry.name, price, unit_weight, low: entry.range.low, high })
   }
 
-  Notebook { grades, paid: money.total, weight: weights.total }
+  notebook = Notebook { grades, paid: money.total, weight: weights.total }
+  prove @has_money_of(notebook, money.places) and @has_weights_of(notebook, weights.places)
+  notebook
 }
 
-// A total, and what one unit of each grade adds to it.
-data Scaled { total: Amount, per_unit: List<Amount> }
+spec fn Draft.has_ranges_of(self, notebook: Notebook) -> Bool {
+  notebook.grades.size == @entries.size
+    and every at, entry in @entries { entry.has_range_of(notebook.grades[at]) }
+}
+
+spec fn Entry.has_range_of(self, grade: Grade) -> Bool {
+  grade.name == @name
+    and grade.low == @range.low
+    and grade.high == (@range.high else Int.max_value())
+}
+
+// The amount paid and every price are exactly what was written, in units of 10^-places.
+spec fn Draft.has_money_of(self, notebook: Notebook, places: Int) -> Bool {
+  @paid is some(paid)
+    and paid.figure.scales_to(notebook.paid, places)
+    and every at, entry in @entries {
+      notebook.grades.get(at) is some(grade) and entry.price.scales_to(grade.price, places)
+    }
+}
+
+spec fn Draft.has_weights_of(self, notebook: Notebook, places: Int) -> Bool {
+  weight = @weight
+    else return notebook.weight == 0 and every grade in notebook.grades { grade.unit_weight == 0 }
+  weight.figure.scales_to(notebook.weight, places) and every at, entry in @entries {
+    notebook.grades.get(at) is some(grade)
+      and if entry.unit_weight is some(figure) {
+        figure.scales_to(grade.unit_weight, places)
+      } else {
+        grade.unit_weight == 10.power(places)
+      }
+  }
+}
+
+// A total, and what one unit of each grade adds to it, in units of 10^-places.
+data Scaled { total: Amount, per_unit: List<Amount>, places: Size = 0 }
 
 fn Draft.scaled_weights(self) -> Scaled {
   weight = @weight else return Scaled { total: 0, per_unit: List<Amount>.filled(@entries.size, 0) }
@@ -146,11 +267,20 @@ fn Draft.scaled_weights(self) -> Scaled {
 
 // Scales by the least power of ten that makes the total and every entry's figure whole.
 fn common_scale(total: Total, entries: [Entry], figure_of: fn(Entry) -> Figure) -> Scaled {
+  claim if succeeds {
+    total.figure.scales_to(result.total, result.places)
+      and result.per_unit.size == entries.size
+      and every at, entry in entries {
+        figure_of(entry).scales_to(result.per_unit[at], result.places)
+      }
+  }
+
   var places = total.figure.places
   for entry in entries { places = max(places, figure_of(entry).places) }
   Scaled {
     total: scale(total.figure, places, total.line),
     per_unit: entries.map(entry => scale(figure_of(entry), places, entry.line)),
+    places,
   }
 }
 
