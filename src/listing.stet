@@ -145,6 +145,7 @@ fn Listing.write_cell(self, edit row: [u8], grade: Size, quantity: Amount) {
 pub fn Listing.write_row(self, edit row: [u8], notebook: Notebook, purchase: [Int]) {
   proved require fits(notebook, purchase), @is_for(notebook), @has_blank_gaps(row)
   claim row == @row_of(purchase) and @has_blank_gaps(row)
+  claim never panics
 
   for grade in 0..@columns.size {
     invariant @has_blank_gaps(row)
@@ -152,6 +153,7 @@ pub fn Listing.write_row(self, edit row: [u8], notebook: Notebook, purchase: [In
       if @grade_at(at) is some(done) and done < grade { byte == @byte_of(purchase, at) }
     }
 
+    proof @has_room_for(notebook, purchase, grade)
     @write_cell(edit row, grade, purchase[grade])
   }
 }
@@ -210,6 +212,7 @@ fn write_right_aligned(edit cell: [u8], quantity: Amount) {
   var rest = quantity, at = cell.size
   loop {
     invariant rest >= 0 and at <= cell.size
+    invariant decimal(quantity).size == decimal(rest).size + cell.size - at
     invariant every done in at..cell.size { cell[done] == digit_at(quantity, cell.size - 1 - done) }
     invariant every left in 0..at {
       digit_at(rest, at - 1 - left) == digit_at(quantity, cell.size - 1 - left)

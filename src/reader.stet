@@ -31,7 +31,7 @@ pub data Mistake { line: Int?, problem: Problem }
 
 data Total { line: Int, figure: Figure }
 data Entry { line: Int, name: Text, price: Figure, range: Range, unit_weight: Figure? }
-data Range { low: Amount, high: Amount? }
+data Range { low: Amount, high: Amount? } where low <= (high else low)
 
 // The notebook as it was written. It can't be scaled until every figure has been seen.
 type Draft {
@@ -42,6 +42,8 @@ type Draft {
 }
 
 pub fn read_notebook(input: [u8]) -> Notebook {
+  claim never panics
+
   var draft = Draft {}, line = 0
   for bytes in (input.strip_prefix("\u{feff}") else input).split('\n') {
     line += 1
@@ -276,7 +278,13 @@ fn common_scale(total: Total, entries: [Entry], figure_of: fn(Entry) -> Figure) 
   }
 
   var places = total.figure.places
-  for entry in entries { places = max(places, figure_of(entry).places) }
+  for at, entry in entries {
+    invariant places >= total.figure.places
+      and every done in entries[..at] { figure_of(done).places <= places }
+
+    places = max(places, figure_of(entry).places)
+  }
+
   Scaled {
     total: scale(total.figure, places, total.line),
     per_unit: entries.map(entry => scale(figure_of(entry), places, entry.line)),

@@ -47,6 +47,7 @@ pub fn Search.advance(edit self) -> Progress {
   claim if result is :finished { @is_finished() and is_whole_list(@notebook, @found) }
   claim if result is :out_of_steps { @steps_left == 0 and not @is_finished() }
   claim never panics except ["deep recursion"]
+  claim terminates
 
   while not @is_finished() {
     if @steps_left == 0 { return :out_of_steps }

@@ -41,6 +41,14 @@ proof fn Listing.finds_column(self, grade: Int) {
   }
 }
 
+proof fn Listing.has_room_for(self, notebook: Notebook, purchase: List<Int>, grade: Int) {
+  require @is_for(notebook), fits(notebook, purchase), 0 <= grade < purchase.size
+  claim decimal(purchase[grade]).size <= @columns[grade].width
+
+  no_quantity_passes_its_totals(notebook, purchase, grade)
+  smaller_is_no_longer(purchase[grade], largest_quantity(notebook, notebook.grades[grade]))
+}
+
 proof fn Listing.reads_as_decimal(self, notebook: Notebook, purchase: List<Int>, grade: Int) {
   require @is_for(notebook), fits(notebook, purchase), 0 <= grade < purchase.size
 
@@ -51,8 +59,7 @@ proof fn Listing.reads_as_decimal(self, notebook: Notebook, purchase: List<Int>,
     == repeated_byte(' ', spaces) + digits
 
   column = @columns[grade]
-  no_quantity_passes_its_totals(notebook, purchase, grade)
-  smaller_is_no_longer(purchase[grade], largest_quantity(notebook, notebook.grades[grade]))
+  @has_room_for(notebook, purchase, grade)
   @finds_column(grade)
   prove every at in @start_of(grade)..column.end {
     @byte_of(purchase, at) == (repeated_byte(' ', spaces) + digits)[at - @start_of(grade)]
