@@ -20,3 +20,14 @@ test "a shared quantity is only certain once the search has finished" {
   expect tally.quantity(0, is_finished: false) == :same_so_far(4)
   expect tally.quantity(1, is_finished: each(true, false)) == :varies(2, 9)
 }
+
+test "joined tallies say what one tally of all their purchases would" (
+  pairs: List<(u8, u8)>,
+  cut: u8,
+) {
+  purchases = pairs.map(((a, b)) => List<Int>.filled_by(2, at => if at == 0 { a } else { b }))
+  middle = cut % (purchases.size + 1)
+  var tally = tally_of(purchases[..middle])
+  tally.join(tally_of(purchases[middle..]))
+  expect tally.findings(is_finished: true) == tally_of(purchases).findings(is_finished: true)
+}

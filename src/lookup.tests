@@ -1,6 +1,6 @@
 import random
 import ./findings { Findings }
-import ./notebook { Notebook }
+import ./notebook { Amount, Notebook }
 import ./reader
 import ./samples { Scale, Weighing, random_notebook }
 import ./search { Search }
@@ -80,4 +80,46 @@ test "so it does for prices of cashmere, where every layout can be used" {
 test "so it does where one window has more hits than are taken at a time" {
   grades = List.filled(5, samples.grade(1, 0, 9))
   expect expect_plain_outcome(Notebook { grades, paid: 20, weight: 0 }, 1) == 4
+}
+
+// Every grade is bought up to `span` times, and the totals are those of one such purchase.
+fn notebook_of(edit rng: random.Rng, figures: [(Amount, Amount)], span: Amount) -> Notebook {
+  var paid = 0, weight = 0
+  for (price, unit_weight) in figures {
+    quantity = rng.choice([0, span, rng.between(0, span)]) else panic("there are 3")
+    paid += price * quantity
+    weight += unit_weight * quantity
+  }
+
+  grades = figures.map(((price, unit_weight)) => samples.grade(price, 0, span, unit_weight))
+  Notebook { grades, paid, weight }
+}
+
+// A lookup's arithmetic isn't proved to fit, so this tries it where it has the least room.
+test "so it does where cost times weight is close to a lookup's limit" (seed: u32) {
+  var rng = random.new(seed)
+  weight_bits = rng.choice([0, rng.between(5, 55)]) else panic("there are 2")
+
+  // Five grades follow the first, with up to three units each, which takes four bits.
+  most_price = (1 << (unknowns.modest_bits - weight_bits - 4)) - 1
+  most_weight = max((1 << weight_bits >> 4) - 1, 0)
+  figures = List<(Amount, Amount)>.filled_by(6, _ => {
+    (most_price - rng.below(1 + (most_price >> rng.below(60))), rng.between(0, most_weight))
+  })
+
+  notebook = notebook_of(edit rng, figures, 3)
+  layouts = expect_plain_outcome(notebook, 1)
+
+  // With no weight, one unknown quantity is enough for a lookup.
+  if weight_bits == 0 and notebook.paid > 0 { expect layouts > 0 }
+}
+
+test "so it does where ranges are as wide as a hit has room for" {
+  weight = each("", "weight 12284")
+  ranges = "grade b 5003 ..4095\ngrade c 7001 ..4095\ngrade d 9001 ..4095"
+  notebook = reader.read_notebook(
+    "paid {4095 * (5003 + 7001 + 9001) - 5003}\n{weight}\ngrade a 5003 ..1\n{ranges}"
+  )
+  expect by_steps(notebook).findings.count == 2
+  expect expect_plain_outcome(notebook, 1) > 0
 }

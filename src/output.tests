@@ -1,31 +1,45 @@
 import system { FakeStdout }
 import ./layout { Layout }
 import ./listing { Listing }
+import ./notebook { Notebook }
 import ./reader
 import ./search { Search }
 
-test "cores that take turns write just what the search would" with Stdout = FakeStdout.new() {
-  notebook = reader.read_notebook(
-    "paid 150\ngrade a 3 ..4\ngrade b 5 ..5\ngrade c 7 ..6\ngrade d 11 ..7\ngrade e 13 ..8"
-  )
-
+fn expect_plain_output(notebook: Notebook, layout: Layout, turn_bytes: Size) {
   listing = Listing(notebook)
   var search = Search(notebook, 1_000_000), tally = Tally.empty(), row = listing.blank_row()
   walk = copy search.walk
-  var expected = copy listing.heading.bytes
+  var expected = List<u8>()
   while search.advance() is :found {
+    if tally.count == 0 { expected.extend(listing.heading) }
     listing.write_row(edit row, search.notebook, search.purchase())
     expected.extend(row)
     tally.add(search.purchase())
   }
 
-  layout = Layout { middle: 2, pivots: 3, upper: 4, lower: 4 }
   lookup = Lookup.new(listing, walk.place, layout) else panic("the figures are modest")
   simulate(only: [], () => {
-    expect list(lookup, walk, listing.heading, Pace { turn_bytes: each(1, 300), looks: 2 })
-        .findings(is_finished: true)
-      == tally.findings(search.is_finished())
+    listed = list(lookup, walk, listing.heading, Pace { turn_bytes, looks: 2 })
+    expect listed.findings(is_finished: true) == tally.findings(search.is_finished())
   })
 
   expect Stdout.out == expected
+}
+
+with Stdout = FakeStdout.new()
+
+test "cores that take turns write just what the search would" {
+  notebook = reader.read_notebook(
+    "paid 150\ngrade a 3 ..4\ngrade b 5 ..5\ngrade c 7 ..6\ngrade d 11 ..7\ngrade e 13 ..8"
+  )
+
+  expect_plain_output(notebook, Layout { middle: 2, pivots: 3, upper: 4, lower: 4 }, each(1, 300))
+}
+
+// The walk's last steps then lead to no stem, so they fall to a turn that has no stem of its own.
+test "so they do where the walk ends in dead ends" {
+  notebook = reader.read_notebook(
+    "paid 266\ngrade a 2 0..2\ngrade b 21 1..5\ngrade c 81 1..4\ngrade d 40 2..6"
+  )
+  expect_plain_output(notebook, Layout { middle: 2, pivots: 2, upper: 3, lower: 3 }, 1)
 }

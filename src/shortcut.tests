@@ -1,5 +1,6 @@
+import random
 import ./notebook { Amount, Notebook }
-import ./samples { grade }
+import ./samples { Scale, Weighing, grade, random_notebook }
 
 // Every grade is bought by the kilo, in the middle of its range.
 fn by_the_kilo(prices: [Amount], span: Amount) -> Notebook {
@@ -51,4 +52,16 @@ test "a list that would be partial has no shortcut, however close it comes" {
   while search.advance() is :found {}
   steps = Int.max_value() - search.steps_left
   expect for_search(Search(notebook, steps - 1), Listing(notebook)) is none
+}
+
+// The estimates' arithmetic isn't proved to fit, and they see every notebook.
+test "it decides on any notebook without a panic" (seed: u32, weighing: Weighing, scale: Scale) {
+  var rng = random.new(seed)
+  span = 1 << rng.below(7)
+  var notebook = random_notebook(edit rng, weighing, scale, rng.between(1, 12), span)
+  for edit grade in notebook.grades {
+    if rng.chance(0.2) { grade.high = Int.max_value() >> rng.below(56) }
+  }
+
+  _ = for_search(Search(notebook, Int.max_value() >> rng.between(43, 63)), Listing(notebook))
 }

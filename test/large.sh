@@ -32,3 +32,13 @@ awk 'BEGIN {
 "$PROGRAM" long > out
 grep -q '^Unique' out
 test "$(grep -c ' 1  certain$' out)" -eq 50000
+
+# A search that would take hours stops soon after its output is lost.
+list() { timeout 60 "$PROGRAM" --limit 1000000000000 flood 2> err && echo 0 > code || echo $? > code; }
+list | head -n 1 > out
+test "$(cat code)" = 141 -a ! -s err
+if [ -e /dev/full ]; then
+  list > /dev/full
+  test "$(cat code)" = 101
+  grep -q 'the output is incomplete' err
+fi

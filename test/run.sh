@@ -30,6 +30,11 @@ echo 'weight 246' >> may
 expect_exit 1 "$PROGRAM" < may
 expect_text out 'None'
 
+if [ -e /dev/full ]; then
+  expect_exit 101 sh -c '"$PROGRAM" may > /dev/full'
+  expect_text err 'the output is incomplete: "standard output": the disk is full'
+fi
+
 expect_exit 2 "$PROGRAM" missing
 expect_text err 'no such file or folder'
 
