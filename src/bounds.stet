@@ -27,7 +27,7 @@ const by_money = Measure { per_paid: 1, per_weight: 0 }
 const by_weight = Measure { per_paid: 0, per_weight: 1 }
 
 fn Measure.of(self, paid: Amount, weight: Amount) -> i128 {
-  claim -beyond_any_remainder < result < beyond_any_remainder by { @is_small(paid, weight) }
+  claim -beyond_any_remainder < result < beyond_any_remainder
 
   i128(@per_paid) * paid + i128(@per_weight) * weight
 }
@@ -97,7 +97,6 @@ pub fn bounds_of(unknowns: [Unknown], remainder: Remainder) -> List<List<Bound>>
 
   add_bounds(edit bounds, unknowns.size, unknowns, by_weight, proof_only(remainder))
   for index in max(unknowns.size - inner_grades, 0)..unknowns.size {
-    invariant bounds.size == unknowns.size
     invariant every at, unknown in unknowns {
       bounds[at].size > 1 and are_bounds_for(bounds[at], unknown, unknowns[at + 1..], remainder)
     }
@@ -176,7 +175,6 @@ pub fn narrow(interval: Interval, bounds: [Bound], remainder: Remainder) -> Inte
           and every met in bounds[..at] { met.admits(remainder, n) })
     }
 
-    prove bound.per_unit * narrowed.high <= bound.per_unit * interval.high
     measured = bound.measure.of(remainder.paid, remainder.weight)
     narrowed =
       try narrowed.with_product_in(bound.per_unit, measured - bound.most, measured - bound.least)

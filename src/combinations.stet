@@ -1,6 +1,5 @@
 // Numbers the combinations of some unknowns' extra units, in the order that a walk would try them.
-import ./notebook { Amount }
-import ./unknowns { Remainder, Unknown, agree, are_in_range, cost_of, weight_of }
+import ./unknowns { Remainder, Unknown, are_in_range, cost_of, weight_of }
 
 part proofs/combinations
 
@@ -56,9 +55,6 @@ pub fn values_of(unknowns: [Unknown], rates: [Int]) -> List<Int> {
     proof starts_with_none(unknowns[position..], rates[position..])
     for index in 0..later * unknown.span {
       invariant values.size == later + index
-      invariant every number, value in values {
-        value == worth(rates[position..], extras_in(unknowns[position..], number))
-      }
 
       proof one_more_unit(unknowns[position..], rates[position..], index)
       values.push(values[index] + rates[position])

@@ -1,7 +1,5 @@
 // The extended Euclidean algorithm, and the congruences that it solves.
-import ./multiples {
-  as_product, by_remainder, combine, divides, is_multiple, least_remainder, quotient, through,
-}
+import ./multiples { combine, divides, is_multiple, least_remainder, quotient }
 
 part proofs/euclid
 
@@ -100,7 +98,6 @@ pub fn Congruence.solve(self, target: Int) -> Int? {
 
   claim never panics
 
-  proof by_remainder(target, @divisor)
   if target % @divisor != 0 { return none }
   n = wide_mod(i128(target / @divisor) * @inverse, @period)
   proof @inverse_solves(target, n)
@@ -110,7 +107,7 @@ pub fn Congruence.solve(self, target: Int) -> Int? {
 // Returns the remainder that isn't negative. Most numbers fit the much quicker 64-bit division.
 pub fn wide_mod(n: i128, modulus: Modulus) -> Int {
   claim 0 <= result < modulus
-  claim divides(modulus, n - result) by { by_remainder(n - result, modulus) }
+  claim divides(modulus, n - result)
 
   if Int.of(n) is some(narrow) { narrow.floor_mod(modulus) } else { Int(n.floor_mod(modulus)) }
 }
@@ -139,23 +136,10 @@ pub fn first_hit(start: Int, step: Int, modulus: Modulus, window: Int, last: Int
 
   // Reflecting the sequence about the window's middle turns a long step into a short one.
   if step > modulus / 2 {
-    prove every n in 0..=last {
-      if is_hit(start, step, modulus, window, n) {
-        is_hit(modulus - start + window, modulus - step, modulus, window, n)
-      }
-    } by {
-      reflection_keeps_hits(start, step, modulus, window, n)
-    }
-
     return first_hit(modulus - start + window, modulus - step, modulus, window, last)
   }
 
   wraps = Int((start + i128(step) * last) / modulus)
-  prove every n in 0..=last {
-    if is_hit(start, step, modulus, window, n) { wraps > 0 }
-  } by {
-    hit_follows_wrap(start, step, modulus, window, n, last)
-  }
 
   if wraps == 0 { return none }
   first_landing = (start - modulus).floor_mod(step)
@@ -169,6 +153,5 @@ pub fn first_hit(start: Int, step: Int, modulus: Modulus, window: Int, last: Int
   }
 
   wrap = 1 + try earlier_wraps
-  prove wrap * modulus <= wraps * modulus <= start + step * last
   Int((i128(wrap) * modulus - start - 1) / step + 1)
 }

@@ -51,19 +51,17 @@ pub fn Figure.parse(text: Str) -> Figure {
     fail BadFigure.malformed
   }
 
-  prove whole == whole_of(text) and fraction == fraction_of(text)
   while fraction.strip_suffix("0") is some(shorter) {
+    // Dropping a zero leaves the value as it was.
     invariant is_worth(text, value_of_digits(whole + fraction, 10), fraction.size)
     invariant whole.size + fraction.size <= text.size
       and every byte in fraction.bytes { '0' <= byte <= '9' }
 
     proof zero_at_end(whole + fraction)
-    prove (whole + fraction)[..whole.size + fraction.size - 1] == whole + shorter
     fraction = shorter
   }
 
   spec value = value_of_digits(whole + fraction, 10)
-  prove fraction.size == 0 or value % 10 != 0
   prove every digits: Amount, places: Size {
     if is_worth(text, digits, places) { digits >= value }
   } by {
@@ -99,4 +97,12 @@ pub fn Figure.scaled(self, places: Size) -> Amount? {
 
   if @digits == 0 { return 0 }
   @digits.checked_mul(try 10.checked_pow(places - @places))
+}
+
+// Scaling a figure leaves it worth just what was written.
+pub proof fn scaling_is_exact(text: [u8], figure: Figure, units: Int, places: Int) {
+  require is_worth(text, figure.digits, figure.places), figure.scales_to(units, places)
+  claim is_worth(text, units, places)
+
+  power_of_sum(10, figure.places, places - figure.places)
 }

@@ -194,18 +194,13 @@ pub proof fn only_a_whole_list_settles_it(
   if is_finished {
     prove every purchase in purchases {
       fits(notebook, purchase) and purchases.count_of(purchase) == 1
-    } by {
-      prove purchases.count_of(purchase) > 0
     }
 
     prove every purchase: List<Int> {
       if fits(notebook, purchase) { purchases.has(purchase) }
     }
 
-    if purchases.size > 1 {
-      prove purchases[..2].count_of(purchases[0]) <= 1
-      prove purchases[0] != purchases[1]
-    }
+    if purchases.size > 1 { prove purchases[..2].count_of(purchases[0]) <= 1 }
 
     prove findings.verdict.is_true_of(notebook)
   }

@@ -6,7 +6,7 @@
 // then their quantities side by side. Other sums can have such a key too, but few do.
 import ./combinations { extras_in, is_combination, values_of, ways, worth }
 import ./euclid { Congruence, Modulus, wide_mod }
-import ./multiples { as_product, by_remainder, combine, divides, is_multiple, quotient, through }
+import ./multiples { by_remainder, combine, divides, is_multiple, quotient, through }
 import ./notebook { Amount }
 import ./unknowns { Remainder, Unknown, cost_of, modest_reach, weight_of }
 
@@ -57,10 +57,7 @@ fn Pivots.common_divisor(self, shift: Shift, unknowns: [Unknown]) -> Modulus {
   claim divides(result, @exact_determinant())
 
   var divisor: Modulus = @determinant().abs()
-  proof is_multiple(@exact_determinant(), divisor, @exact_determinant().sign())
   for unknown in unknowns {
-    invariant divides(divisor, @exact_determinant())
-
     common = divisor.gcd(wide_mod(@mix(shift, unknown.price, unknown.unit_weight), divisor))
     proof by_remainder(divisor, common)
     proof through(common, divisor, @exact_determinant())
@@ -148,7 +145,6 @@ pub fn Keying.new(pivots: Pivots, unknowns: [Unknown]) -> Keying? {
   var modulus = max(Int(min(spread, 1 << (key_bits - 2))), widest) + 1
   while modulus.gcd(unit) != 1 { modulus += 1 }
   inverse = Congruence(unit, modulus).solve(1) else panic("they have no common divisor")
-  proof by_remainder(pivots.exact_determinant(), divisor)
   Keying { pivots, unit: proof_only(unit), divisor, inverse, shift, modulus, widest }
 }
 
@@ -157,8 +153,6 @@ pub fn Keying.key(self, paid: Amount, weight: Amount) -> Key? {
   claim if result is some(key) { key < @modulus and @is_key(key, paid, weight) }
   claim every key: Int {
     if @is_key(key, paid, weight) { result is not none }
-  } by {
-    if @is_key(key, paid, weight) { @has_key_only_if_divisible(key, paid, weight) }
   }
 
   mix = @pivots.mix(@shift, paid, weight)

@@ -4,7 +4,7 @@
 // If the later prices are all multiples of 25, then so is the money that's left for them. That only
 // holds for one in every so many quantities of this grade, so the search can stride between those.
 import ./euclid { Bezout, Congruence, Modulus, bezout, wide_mod }
-import ./multiples { as_product, by_remainder, combine, divides, is_multiple, quotient, through }
+import ./multiples { as_product, combine, divides, is_multiple, quotient }
 import ./notebook { Amount }
 import ./unknowns { Remainder, Unknown, cost_of, makes_up, weight_of }
 
@@ -41,7 +41,6 @@ pub fn Lattice.including(self, unknown: Unknown) -> Lattice {
   Bezout { divisor, x, y } = found
   if divisor == 0 {
     wider = Lattice { weight_step: @weight_step.gcd(unknown.unit_weight) }
-    proof widens_by_weight(self, unknown, wider)
     return wider
   }
 
@@ -58,7 +57,6 @@ pub fn Lattice.including(self, unknown: Unknown) -> Lattice {
     weight_step,
   }
 
-  proof is_multiple(0, weight_step, 0)
   proof widens_by_price(self, unknown, found, wider)
   wider
 }
@@ -72,7 +70,6 @@ fn common_step(step: Amount, swap_weight: i128) -> Amount {
     reduced = wide_mod(swap_weight, step)
     proof {
       gcd_divides(step, reduced)
-      through(step.gcd(reduced), step, swap_weight - reduced)
       combine(step.gcd(reduced), swap_weight - reduced, 1, reduced, 1)
     }
 
@@ -81,12 +78,6 @@ fn common_step(step: Amount, swap_weight: i128) -> Amount {
 
   // A step beyond 64 bits is replaced by 1. Extra points only mean that more quantities are tried.
   common = Int.of(swap_weight.abs()) else 1
-  proof is_multiple(0, common, 0)
-  proof is_multiple(
-    swap_weight,
-    common,
-    if common == 1 { swap_weight } else if swap_weight < 0 { -1 } else { 1 },
-  )
   common
 }
 
@@ -126,7 +117,6 @@ pub fn Sieve.new(unknown: Unknown, later: Lattice) -> Sieve {
 
   by_price = Congruence(unknown.price, paid_step)
   period = i128(by_price.period)
-  prove unknown.price * period / paid_step <= unknown.price
   shift = unknown.unit_weight * period - unknown.price * period / paid_step * later.skew
   by_weight = Congruence(wide_mod(shift, weight_step), weight_step)
 
@@ -138,7 +128,6 @@ pub fn Sieve.new(unknown: Unknown, later: Lattice) -> Sieve {
   }
 
   points = Lattice { paid_step, skew: later.skew, weight_step }
-  proof points.coarsens(later)
   Sieve { unknown, later: points, by_price, by_weight, stride }
 }
 
@@ -166,7 +155,6 @@ pub fn Sieve.first(self, remainder: Remainder) -> Amount? {
   if @later.weight_step == 1 {
     proof {
       is_multiple(@surplus(paid, weight, units), 1, @surplus(paid, weight, units))
-      is_multiple(0, 1, 0)
       @after_periods(paid, weight, units, 0, 0)
     }
 
@@ -177,18 +165,15 @@ pub fn Sieve.first(self, remainder: Remainder) -> Amount? {
   prove -@unknown.price <= paid_steps <= paid
   surplus = weight - i128(@unknown.unit_weight) * units - paid_steps * @later.skew
   target = wide_mod(surplus, @later.weight_step)
-  proof by_remainder(paid - @unknown.price * units, @later.paid_step)
   solved = @by_weight.solve(target)
   prove every n: Amount {
     if @passes(paid, weight, n) { solved is not none }
   } by {
     @counts_periods(paid, weight, units, n, target)
-    prove Int.min_value() <= quotient(n - units, @by_price.period) <= Int.max_value()
   }
 
   periods = try solved
   proof @after_periods(paid, weight, units, periods, target)
-  prove @by_price.period * periods <= @by_price.period * (@by_weight.period - 1)
   units + @by_price.period * periods
 }
 

@@ -107,9 +107,6 @@ pub fn Listing.new(notebook: Notebook) -> Listing {
   for at, grade in notebook.grades {
     invariant columns.size == at and are_side_by_side(columns)
     invariant start == if at == 0 { 0 } else { columns[at - 1].end + gap }
-    invariant every done, column in columns {
-      decimal(largest_quantity(notebook, notebook.grades[done])).size <= column.width
-    }
 
     width = max(unicode.display_width(grade.name), "{largest_quantity(notebook, grade)}".size)
     names.push(unicode.pad_start(grade.name, width))
@@ -136,7 +133,6 @@ fn Listing.write_cell(self, edit row: [u8], grade: Size, quantity: Amount) {
   }
 
   column = @columns[grade]
-  proof @finds_column(grade)
   write_right_aligned(edit row[column.end - column.width..column.end], quantity)
 }
 
@@ -148,11 +144,6 @@ pub fn Listing.write_row(self, edit row: [u8], notebook: Notebook, purchase: [In
   claim never panics
 
   for grade in 0..@columns.size {
-    invariant @has_blank_gaps(row)
-    invariant every at, byte in row {
-      if @grade_at(at) is some(done) and done < grade { byte == @byte_of(purchase, at) }
-    }
-
     proof @has_room_for(notebook, purchase, grade)
     @write_cell(edit row, grade, purchase[grade])
   }
@@ -197,7 +188,6 @@ pub fn Listing.write_part(self, edit row: [u8], unknowns: [Unknown], purchase: [
   claim @is_blank_outside(row, unknowns) and @shows_part(row, unknowns, purchase)
 
   for position, unknown in unknowns {
-    invariant @is_blank_outside(row, unknowns)
     invariant every at in 0..@row_size {
       if @is_among(unknowns[..position], at) { row[at] == @byte_of(purchase, at) }
     }
@@ -213,7 +203,6 @@ fn write_right_aligned(edit cell: [u8], quantity: Amount) {
   loop {
     invariant rest >= 0 and at <= cell.size
     invariant decimal(quantity).size == decimal(rest).size + cell.size - at
-    invariant every done in at..cell.size { cell[done] == digit_at(quantity, cell.size - 1 - done) }
     invariant every left in 0..at {
       digit_at(rest, at - 1 - left) == digit_at(quantity, cell.size - 1 - left)
     }

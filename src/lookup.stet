@@ -11,11 +11,9 @@ import ./findings { Tally, is_spread }
 import ./keys { Key, Keying, Pivots }
 import ./layout { Layout }
 import ./listing { Listing }
-import ./multiples { divides }
 import ./pairs { Pairs, is_sum, key_of, key_shift, lower_of, most_items, position_bits, upper_of }
 import ./pieces {
-  Hit, Pieces, Total, Used, blank_blocks, block_size, middle_shift, pick, run_count, total_for,
-  total_of,
+  Hit, Pieces, Total, Used, blank_blocks, block_size, middle_shift, pick, run_count, total_of,
 }
 import ./row_buffer { RowBuffer }
 import ./share { Share, lie_between }
@@ -70,7 +68,6 @@ pub fn Lookup.new(listing: Listing, place: Place, layout: Layout) -> Lookup? {
     order[lower..],
   ]
 
-  prove runs[0] + runs[1] + runs[2] + runs[3] + runs[4] == order[middle..]
   upper_keys = keying.negated_keys(runs[3])
   lower_keys = keying.negated_keys(runs[4])
   Lookup {
@@ -156,16 +153,15 @@ pub fn Lister.list<E>(
   }
 
   while @stems_walked < start and not @walk.is_finished() {
-    invariant @is_for(lookup)
-
     if @walk.step().is_last_level { @stems_walked += 1 }
   }
 
   from = copy @walk.place
   var listed = Listed {}
   while @stems_walked < end and not @walk.is_finished() {
-    invariant @is_for(lookup) and listed.is_true_for(lookup)
+    // It has listed just the purchases that the walk has passed since the share began.
     invariant lie_between(listed.purchases, from, @walk.place)
+    invariant @is_for(lookup) and listed.is_true_for(lookup)
     invariant @rows.added() == (old @rows).added() + lookup.pieces.listing.rows_of(listed.purchases)
 
     step = @walk.step()
@@ -175,7 +171,6 @@ pub fn Lister.list<E>(
     @stems_listed += 1
   }
 
-  proof @walk.has_order()
   share = Share(from, @walk.place, listed.tally(lookup, proof_only(@walk.place)))
   @rows.flush(write)
   share
@@ -213,7 +208,6 @@ fn Lister.list_stem<E>(
   }
 
   total = total_of(remainder, lookup.pieces.reach)
-  proof @walk.has_order()
   found_key = lookup.keying.key(remainder.paid, remainder.weight)
   prove every purchase: List<Int> {
     if place.is_at(lookup.stem.size, purchase) { found_key is not none }
@@ -222,14 +216,11 @@ fn Lister.list_stem<E>(
   }
 
   key = found_key else return
-  proof lookup.can_open_windows()
   @windows.open(key, lookup.middle_keys, lookup.keying, lookup.table)
   spec stem = Stem { place, remainder, key, total }
-  prove lookup.is_at(stem)
   proof lookup.starts_stem(stem, @windows)
   while not @windows.is_finished() {
-    invariant @walk == old @walk and @is_for(lookup) and listed.is_true_for(lookup)
-    invariant lookup.are_open(stem, @windows)
+    // Each of the stem's purchases has been listed once, or else its hit is still in a window.
     invariant every purchase: List<Int> {
       listed.purchases.count_of(purchase) + lookup.times_left(stem, @windows, purchase)
         == (old listed).purchases.count_of(purchase) + Int(place.is_at(lookup.stem.size, purchase))
@@ -289,11 +280,9 @@ inline fn find_purchases(
       == lookup.times_left(stem, old windows, purchase)
   }
 
-  proof lookup.can_open_windows()
   in_range = windows.find_hits(lookup.keying, lookup.table, edit hits)
   spec found = hits[..in_range]
   count = lookup.pieces.keep_fitting(edit hits[..in_range], total, edit used)
-  prove hits[..in_range][..count] == hits[..count]
   proof lookup.lists_more(stem, old windows, windows, found, hits[..count])
   count
 }
@@ -351,11 +340,6 @@ fn Listed.tally(self, lookup: Lookup, place: ProofOnly<Place>) -> Tally {
   var spreads = copy @stems.spreads
   proof @has_stem_spreads(lookup, place)
   lookup.pieces.set_spreads(edit spreads, @used, @purchases)
-  prove every grade, spread in spreads {
-    is_spread(@purchases, grade, spread.least, spread.most)
-  } by {
-    prove any unknown in place.order { unknown.grade == grade }
-  }
 
   Tally.of(@count, spreads, @purchases)
 }

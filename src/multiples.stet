@@ -33,8 +33,6 @@ pub proof fn combine(divisor: Int, a: Int, a_times: Int, b: Int, b_times: Int) {
   require divisor >= 0, divides(divisor, a), divides(divisor, b)
   claim divides(divisor, a * a_times + b * b_times)
 
-  as_product(a, divisor)
-  as_product(b, divisor)
   times = quotient(a, divisor) * a_times + quotient(b, divisor) * b_times
   is_multiple(a * a_times + b * b_times, divisor, times)
 }
@@ -42,15 +40,10 @@ pub proof fn combine(divisor: Int, a: Int, a_times: Int, b: Int, b_times: Int) {
 pub proof fn through(divisor: Int, between: Int, n: Int) {
   require divisor >= 0, divides(divisor, between), divides(between, n)
   claim divides(divisor, n)
-
-  as_product(n, between)
-  combine(divisor, between, quotient(n, between), between, 0)
 }
 
 // A remainder is the least number, from 0 up, that differs from n by a multiple.
 pub proof fn least_remainder(n: Int, remainder: Int, divisor: Int) {
   require n >= 0, 0 <= remainder < divisor, divides(divisor, n - remainder)
   claim n % divisor == remainder and remainder <= n and quotient(n - remainder, divisor) >= 0
-
-  as_product(n - remainder, divisor)
 }

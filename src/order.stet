@@ -11,8 +11,6 @@ pub fn arrange(edit unknowns: [Unknown]) {
 
   unknowns.sort_by(unknown => unknown.span)
   for start in max(unknowns.size - inner_grades, 0)..unknowns.size {
-    invariant is_permutation(unknowns, old unknowns)
-
     rest = unknowns[start..]
     counts = List.filled_by(rest.size, index => further_candidates(rest, index))
     fewest = counts.find_min_by(count => count) else panic("there's a grade at `start`")

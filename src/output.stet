@@ -69,8 +69,6 @@ fn take_turns(lookup: Lookup, walk: Walk, heading: Str, pace: Pace) {
   var lister = Lister(lookup, walk, 2 * pace.turn_bytes), count = 1, has_written = false
   var waiter = Waiter { looks: pace.looks, most_looks: pace.looks }
   while not lister.is_finished() {
-    invariant lister.is_for(lookup)
-
     turn = Turns.claim_stems(count)
     work_before = lister.work(lookup)
     share = lister.list(lookup, turn.first_stem, turn.first_stem + count, rows => {

@@ -163,15 +163,7 @@ fn Source.new(upper: [Key], lower: [Key], modulus: Modulus, keys_end: Int) -> So
   claim result.keys_end == keys_end and result.is_of(upper, lower, modulus)
 
   var lowers = List.filled_by(lower.size, j => ((lower[j] - modulus) << key_shift) + j)
-  spec unsorted = lowers
-  prove unsorted.all_distinct(item => item)
   lowers.sort_by_int(item => item)
-  proof permutation_distinct(lowers, unsorted, item => item)
-  proof permutation_has_same_items(lowers, unsorted)
-  prove every low in lowers { -(modulus << key_shift) <= low < 0 }
-  prove every j, key in lower { lowers.has(((key - modulus) << key_shift) + j) } by {
-    prove lowers.has(unsorted[j])
-  }
 
   // The last one is beyond every range.
   while lowers[lowers.size - 1] >> key_shift < keys_end {
@@ -179,7 +171,6 @@ fn Source.new(upper: [Key], lower: [Key], modulus: Modulus, keys_end: Int) -> So
       and (lower.size == 0 or repeats(lowers, lower.size, modulus << key_shift))
     invariant (lower.size > 0 or lowers.size == 0)
       and every low in lowers { has_position_below(low, lower.size) }
-    invariant every j, key in lower { lowers.has(((key - modulus) << key_shift) + j) }
 
     lowers.push(lowers[lowers.size - lower.size] + (modulus << key_shift))
   }
@@ -215,11 +206,7 @@ fn Source.count_below(self, key: Int) -> Int {
   claim result == @rank(key) - @rank(0)
 
   (cursors, first) = (@cursors_at(key), @cursors_at(0))
-  proof {
-    @cursors_rank(cursors, key)
-    @cursors_rank(first, 0)
-  }
-
+  proof @cursors_rank(cursors, key)
   cursors.sum() - first.sum()
 }
 
@@ -242,18 +229,12 @@ fn Source.sort_range(
   var cursors = @cursors_at(@slice_start(start, bucket_shift))
   bucket_ends.reserve((end - start) * slice_buckets)
   for slice in start..end {
-    invariant @are_cursors(cursors, @start_of(slice, bucket_shift))
     invariant size == @rank(@start_of(slice, bucket_shift)) - @rank(@start_of(start, bucket_shift))
     invariant size <= sorted.size
       and @is_sorted_range(sorted[..size], bucket_ends, start, slice, bucket_shift)
 
-    spec (before, ends_before) = (sorted[..size], bucket_ends)
     spec slice_start = @start_of(slice, bucket_shift)
     slice_end = @slice_start(slice + 1, bucket_shift)
-    proof {
-      @cursors_rank(cursors, slice_start)
-      @starts_rise(slice, slice + 1, bucket_shift)
-    }
 
     count = @gather(edit cursors, proof_only(slice_start), slice_end, edit sorted[size..])
     spec gathered = sorted[size..size + count]
@@ -271,7 +252,6 @@ fn Source.sort_range(
     )
     proof @holds_in_any_order(gathered, sorted[size..size + count], slice_start, slice_end)
     bucket_ends.extend(arrays.map(ends, bucket_end => bucket_end + u32(size)))
-    prove sorted[..size] == before and bucket_ends[..ends_before.size] == ends_before
     proof @sorted_ranges_join(
       sorted[..size + count],
       bucket_ends,
@@ -301,31 +281,19 @@ fn Source.gather(
   lowers = @lowers[..]
   var count: Size = 0
   for i, high in @uppers {
-    invariant count == cursors.sum() - (old cursors).sum() and count <= pairs.size
-    invariant every k, other in @uppers {
-      @is_cursor(cursors[k], other, if k < i { end } else { start })
-    }
-
-    invariant @has_gathered(pairs[..count], start, end, i, 0)
-
     var cursor = cursors[i]
     spec count_before = count
-    proof @starts_item(pairs[..count], start, end, i, cursor)
     limit = (end << key_shift) - high
     while lowers[cursor] < limit {
       invariant count == count_before + cursor - cursors[i] and count <= pairs.size
       invariant cursors[i] <= cursor <= lowers.size and every at in 0..cursor { lowers[at] < limit }
       invariant @has_gathered(pairs[..count], start, end, i, cursor)
 
-      spec before = pairs[..count]
       pairs[count] = high + lowers[cursor]
-      proof @gathers_one_more(before, pairs[count], start, end, i, cursor)
-      prove pairs[..count + 1] == before + [pairs[count]]
       count += 1
       cursor += 1
     }
 
-    proof @ends_item(pairs[..count], start, end, i, cursor)
     cursors[i] = cursor
   }
 
@@ -357,7 +325,6 @@ fn sort_slice(
   fullest = ends.max() else 0
   scatter(pairs, fine_shift, edit fine_ends, edit spare)
   spec counted = spare
-  prove is_slice(counted, bucket_shift, slice)
   scatter(spare, coarse_shift, edit ends, edit pairs)
   if bucket_shift > radix_bits {
     if fullest > small_bucket { pairs.sort() } else { insertion_sort(edit pairs) }
@@ -386,7 +353,6 @@ inline fn scatter(from: [Pair], shift: Int, edit places: [u32], edit to: [Pair])
         }
     }
 
-    proof counts_add_up(from, shift, digit, radix)
     total += replace(edit place, total)
   }
 
@@ -402,9 +368,6 @@ inline fn scatter(from: [Pair], shift: Int, edit places: [u32], edit to: [Pair])
 
   proof scattering_sorts(from, shift, places, to, radix)
   prove count_before(from, shift, radix) == from.size
-  prove every digit, end in places { end == count_before(from, shift, digit + 1) } by {
-    counts_add_up(from, shift, digit, radix)
-  }
 }
 
 fn insertion_sort(edit items: [Pair]) {
@@ -418,11 +381,6 @@ fn insertion_sort(edit items: [Pair]) {
     var at = next
     while at > 0 and items[at - 1] > item {
       invariant 0 <= at <= next and is_permutation(items.with_item_at(at, item), old items)
-      invariant every j in 0..=next {
-        every i in 0..j { i == at or j == at or items[i] <= items[j] }
-      }
-
-      invariant every j in at + 1..=next { items[j] > item }
 
       items[at] = items[at - 1]
       at -= 1
@@ -438,14 +396,6 @@ pub inline fn Pairs.around(self, low: Int, high: Int) -> (u32, u32) {
   claim result.1 <= @sorted.size - lanes
   claim every at, pair in @sorted {
     if low <= key_of(pair) <= high < @keys_end { result.0 <= at < result.1 }
-  }
-
-  prove every pair in @sorted {
-    if low <= key_of(pair) <= high {
-      low >> @bucket_shift <= bucket_of(pair, @bucket_shift) <= high >> @bucket_shift
-    }
-  } by {
-    cases @bucket_shift
   }
 
   (@bucket_starts[low >> @bucket_shift], @bucket_starts[(high >> @bucket_shift) + 1])

@@ -84,7 +84,6 @@ pub fn Pieces.new(
   var totals = List<Total>.filled(room, 0)
   var blocks = List.filled_by(blocks_in_row(listing), _ => List.filled(room, [u8(0); block_size]))
   for run, unknowns in runs {
-    invariant has_room(totals, blocks, listing)
     invariant every done in 0..run {
       ways(runs[done]) <= most_items
         and are_made(totals, blocks, done, ways(runs[done]), runs[done], listing, reach)
@@ -120,11 +119,6 @@ fn make_run(
   if sums.size > most_items { panic("a layout's runs have no more combinations than this") }
   var row = blank_blocks(listing), quantities = List.filled(listing.grade_count(), 0)
   for piece, sum in sums {
-    invariant has_room(totals, blocks, listing) and row.size == blocks.size * block_size
-    invariant listing.is_blank_outside(row, unknowns)
-    invariant are_made(totals, blocks, run, piece, unknowns, listing, reach)
-    invariant are_same_below(run * run_room, totals, blocks, old totals, old blocks)
-
     fill_in(edit quantities, unknowns, extras, piece)
     listing.write_part(edit row, unknowns, quantities)
     prove every purchase: List<Int> {
@@ -149,12 +143,6 @@ fn fill_in(edit quantities: [Int], unknowns: [Unknown], extras: [List<u16>], pie
   }
 
   for position, unknown in unknowns {
-    invariant every purchase: List<Int> {
-      if is_combination(unknowns, piece, purchase) {
-        agree(unknowns[..position], quantities, purchase)
-      }
-    }
-
     quantities[unknown.grade] = unknown.low + extras[position][piece]
   }
 }
@@ -167,16 +155,7 @@ fn store(edit totals: [Total], edit blocks: [List<Block>], index: Size, total: T
   claim are_same_below(index, totals, blocks, old totals, old blocks)
 
   totals[index] = total
-  for block in 0..blocks.size {
-    invariant every number, pieces in blocks {
-      pieces.size == room
-        and (every other in 0..index { pieces[other] == (old blocks)[number][other] })
-        and (number >= block
-          or every k in 0..block_size { pieces[index][k] == row[number * block_size + k] })
-    }
-
-    blocks[block][index].copy_from(row.chunk(block, block_size))
-  }
+  for block in 0..blocks.size { blocks[block][index].copy_from(row.chunk(block, block_size)) }
 }
 
 // A hit picks a piece from each run. From its top bits down, it has the middle, the first pivot,
@@ -260,20 +239,19 @@ pub fn Pieces.keep_fitting(self, edit hits: [Hit], total: Total, edit used: Used
         == if @total_of_hit(hit) == total { (old hits)[..index].count_of(hit) } else { 0 }
     }
 
+    // The flags that it has set are those of the hits that it has kept.
     invariant are_flagged(flags, (old used).flags, hits[..count], shift)
 
     hit = hits[index]
     picked = picks(hit, shift)
     var sum = 0
     for run in 0..run_count { sum += totals[picked[run]] }
-    prove sum == @total_of_hit(hit)
     if sum != total { continue }
 
-    spec (flags_before, kept) = (flags, hits[..count])
+    spec kept = hits[..count]
     for run in 0..run_count { flags[picked[run]] = 1 }
     hits[count] = hit
     prove hits[..count + 1] == kept + [hit]
-    proof flags_one_more(flags, flags_before, (old used).flags, kept, hit, shift)
     count += 1
   }
 
@@ -315,9 +293,7 @@ simd fn Pieces.write_blocks(self, hits: [Hit], block: Size, stem_row: [u8], edit
 
     text = joined(start, pieces, picks(hit, shift))
     prove every k, byte in text { byte == @joined_byte(hit, stem_row, offset + k) }
-    spec before = rows
     rows[at..at + block_size].copy_from(text)
-    proof @writes_one_more(rows, before, old rows, hits, number, stem_row, offset)
     at += row_size
   }
 }
@@ -376,13 +352,6 @@ pub fn Pieces.set_spreads(
   }
 
   for run, unknowns in @runs {
-    invariant every grade, spread in spreads {
-      is_spread(purchases, grade, spread.least, spread.most)
-        or (spread == (old spreads)[grade] and every done in 0..run {
-          every unknown in @runs[done] { unknown.grade != grade }
-        })
-    }
-
     for position, unknown in unknowns {
       invariant every grade, spread in spreads {
         is_spread(purchases, grade, spread.least, spread.most)
@@ -407,8 +376,6 @@ simd fn spread_of_flagged(extras: [u16], flags: [u8]) -> (u16, u16) {
 
   var least = u16.max_value(), most = u16(0)
   for piece, extra in extras {
-    invariant is_spread_of_flagged(extras, flags, piece, least, most)
-
     least = min(least, if flags[piece] == 1 { extra } else { u16.max_value() })
     most = max(most, if flags[piece] == 1 { extra } else { 0 })
   }

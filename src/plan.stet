@@ -1,13 +1,11 @@
 // Works out, before the search starts, all that each of its levels needs to rule quantities out.
 import ./bounds { Bound, Interval, are_bounds_for, stays_within_totals }
 import ./euclid { Modulus, is_hit, wide_mod }
-import ./multiples { as_product, combine, divides, is_multiple, least_remainder, quotient }
+import ./multiples { combine, divides, is_multiple, quotient }
 import ./lattice { Lattice, Sieve }
 import ./notebook { Amount, Notebook }
 import ./order
-import ./unknowns {
-  Remainder, Unknown, first_and_rest, is_remainder_of, makes_up, restates, still_restates,
-}
+import ./unknowns { Remainder, Unknown, is_remainder_of, makes_up, restates, still_restates }
 
 part proofs/plan
 
@@ -90,15 +88,6 @@ fn Candidates.skip(self, count: Amount) -> Candidates? {
 
   claim every n: Int {
     if @has(n) and count <= @strides_to(n) { result is some(rest) and rest.has(n) }
-  } by {
-    if @has(n) { @counts_strides(n, count) }
-  }
-
-  proof is_multiple(count * @stride, @stride, count)
-  prove every n: Int {
-    if divides(@stride, n - (@first + count * @stride)) { divides(@stride, n - @first) }
-  } by {
-    combine(@stride, n - (@first + count * @stride), 1, count * @stride, 1)
   }
 
   first = @first + i128(count) * @stride
@@ -132,11 +121,9 @@ pub fn levels_of(sequence: [Unknown], remainder: Remainder) -> List<Level> {
   var all_bounds = bounds.bounds_of(sequence, remainder)
   var levels = List<Level>(), later = Lattice.empty()
   for depth, unknown in reverse sequence {
+    // The lattice has every sum of the grades that come later.
     invariant later.spans(sequence[depth..])
     invariant levels.size == sequence.size - depth and all_bounds.size == sequence.size
-    invariant every at in 0..depth {
-      are_bounds_for(all_bounds[at], sequence[at], sequence[at + 1..], remainder)
-    }
 
     invariant every back, level in levels {
       at = sequence.size - 1 - back
@@ -231,7 +218,6 @@ pub fn Level.candidates(self, remainder: Remainder) -> Candidates? {
     }
   } by {
     prove interval.low <= @unknown.extra(purchase) <= interval.high
-    candidates.counts_strides(@unknown.extra(purchase), 0)
   }
 
   @skip_dead_ends(try candidates.skip(too_few), remainder)
@@ -252,12 +238,6 @@ pub fn Level.after_first(self, candidates: Candidates, remainder: Remainder) -> 
   }
 
   claim never panics except ["deep recursion"]
-
-  prove every n: Int {
-    if candidates.has(n) and n != candidates.first { candidates.strides_to(n) >= 1 }
-  } by {
-    candidates.counts_strides(n, 0)
-  }
 
   @skip_dead_ends(try candidates.skip(1), remainder)
 }
@@ -287,7 +267,6 @@ fn Level.skip_dead_ends(self, candidates: Candidates, remainder: Remainder) -> C
         and is_hit(start, next.drift, next.sieve.stride, next.span, candidates.strides_to(extra))
     }
   } by {
-    candidates.counts_strides(@unknown.extra(purchase), 0)
     @is_not_dead_end(next, candidates, remainder, start, purchase)
   }
 

@@ -4,7 +4,7 @@
 //   weight AMOUNT                              (optional)
 //   grade NAME PRICE QUANTITY [UNIT-WEIGHT]    (one or more)
 import unicode
-import ./figure { BadFigure, Figure, are_digits, is_worth, parse_whole }
+import ./figure { Figure, are_digits, is_worth, parse_whole }
 import ./notebook { Amount, Grade, Notebook }
 
 pub table Problem     | message: Str {
@@ -198,11 +198,6 @@ fn Draft.scaled(self) -> Notebook {
   var grades = List<Grade>()
   for index, entry in @entries {
     invariant grades.size == index
-    invariant every at, grade in grades {
-      @entries[at].has_range_of(grade)
-        and grade.price == money.per_unit[at]
-        and grade.unit_weight == weights.per_unit[at]
-    }
 
     price = money.per_unit[index]
     unit_weight = weights.per_unit[index]
@@ -216,7 +211,6 @@ fn Draft.scaled(self) -> Notebook {
   }
 
   notebook = Notebook { grades, paid: money.total, weight: weights.total }
-  prove @has_money_of(notebook, money.places) and @has_weights_of(notebook, weights.places)
   notebook
 }
 

@@ -33,12 +33,8 @@ pub fn RowBuffer.add_rows(edit self, pieces: Pieces, hits: [Hit], stem_row: [u8]
   end = @size + hits.size * pieces.listing.row_size
   @bytes.grow_to(end + block_size, 0)
   pieces.write_rows(hits, stem_row, edit @bytes[@size..])
-  prove every number in 0..hits.size {
-    0 <= number * row_size and (number + 1) * row_size <= hits.size * row_size
-  }
 
   @size = end
-  prove @added()[before.size..] == @bytes[old @size..end]
 }
 
 pub fn RowBuffer.flush_if_full<E>(edit self, write: fn([u8]) fails E) {

@@ -61,7 +61,6 @@ pub fn Search.advance(edit self) -> Progress {
         same_purchase(place.order, place.total, purchase, place.purchase)
       }
 
-      prove place.is_at(place.order.size, place.purchase)
       if not @notebook.allows(@walk.place.purchase) {
         panic("the last level only offers a quantity that fits")
       }

@@ -88,9 +88,6 @@ pub fn remainder_of(notebook: Notebook) -> Remainder? {
 
   var paid = notebook.paid, weight = notebook.weight
   for at, grade in notebook.grades {
-    invariant paid == notebook.paid - cost_of_lows(notebook.grades[..at])
-    invariant weight == notebook.weight - weight_of_lows(notebook.grades[..at])
-
     prove every purchase: List<Int> {
       if fits(notebook, purchase) {
         grade.price * grade.low <= paid and grade.unit_weight * grade.low <= weight
@@ -112,7 +109,6 @@ pub fn unknowns_of(notebook: Notebook, remainder: Remainder) -> List<Unknown> {
 
   var unknowns = List<Unknown>()
   for index, grade in notebook.grades {
-    invariant unknowns.size == index
     invariant every i, unknown in unknowns {
       unknown.grade == i
         and unknown.stands_for(notebook.grades[i], remainder)
@@ -137,7 +133,6 @@ pub fn unknowns_of(notebook: Notebook, remainder: Remainder) -> List<Unknown> {
     in_grade_order(notebook, unknowns, remainder, purchase)
   }
 
-  prove every grade in 0..unknowns.size { unknowns[grade].grade == grade }
   unknowns
 }
 

@@ -2,8 +2,7 @@
 import ./multiples { is_multiple }
 import ./plan { Candidates, Level, are_levels_for }
 import ./unknowns {
-  Remainder, Unknown, agree, are_in_range, cost_of, first_and_rest, is_order, makes_up, same_sums,
-  solves, splits, weight_of,
+  Remainder, Unknown, agree, first_and_rest, is_order, makes_up, same_sums, solves, splits,
 }
 
 part proofs/walk
@@ -159,7 +158,6 @@ inline fn Place.try_next(edit self, levels: [Level]) -> (Size, Remainder) {
   unknown = levels[depth].unknown
   @purchase[unknown.grade] = unknown.low + candidates.first
   left = remainder.after(unknown, candidates.first)
-  prove @follows(before, levels)
   proof stays_sound(before, self, levels, left)
   prove every purchase: List<Int> {
     if @is_at(depth + 1, purchase) {
@@ -190,8 +188,6 @@ fn Place.enter(edit self, levels: [Level], depth: Size, remainder: Remainder) {
     before.completes(levels, depth, remainder, purchase)
   }
 
-  proof unknowns.sums_are_amounts(@order[..depth], @purchase)
   candidates = levels[depth].candidates(remainder) else return
   @untried.push(Branch { depth, remainder, candidates })
-  prove @untried[@untried.size - 1].candidates == candidates
 }

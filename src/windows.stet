@@ -82,10 +82,6 @@ pub fn Windows.open(edit self, key: Key, middle_keys: [Key], keying: Keying, tab
   modulus = keying.modulus
   widest = keying.widest
   for middle, edit window in @all {
-    invariant every done in 0..middle {
-      @all[done].is_around(base_for(middle_keys[done], key, modulus), table, keying)
-    }
-
     base = keys.subtract(middle_keys[middle], key, modulus)
     (start, end) = table.around(base, base + widest)
     window = Window { base, start, end }
@@ -140,20 +136,12 @@ pub simd fn Windows.find_hits(edit self, keying: Keying, table: Pairs, edit hits
   edit windows = @all[..]
   var count: Size = 0
   for middle in @next..windows.size {
-    invariant windows == all and count <= hits.size
-    invariant every hit: Hit {
-      hits[..count].count_of(hit)
-          + left_from(all, table, keying, middle, all.get(middle)?.start else 0, hit)
-        == (old self).times_left(keying, table, hit)
-    }
-
     later = windows[min(middle + prefetch_distance, windows.size - 1)].start
     for line in 0..3 { sorted.prefetch(later + line * lanes) }
 
     Window { base, start, end } = windows[middle]
     var at = Int(start)
     while at < end {
-      invariant windows == all and count <= hits.size and at >= 0
       invariant every hit: Hit {
         hits[..count].count_of(hit) + left_from(all, table, keying, middle, at, hit)
           == (old self).times_left(keying, table, hit)
@@ -242,13 +230,9 @@ inline fn sift(
     }
   } by {
     lanes_are_listed(mask, lane)
-    counts_lanes(mask, lane)
     sets_middle(found[lane], middle)
-    prove order[lanes_below(mask, lane)] == lane
-    prove kept[lanes_below(mask, lane)] == u64.wrap(found[lane]) | middle_bits
   }
 
-  prove lanes_below(mask, lanes) == mask.count_ones()
   prove every hit: Hit {
     kept[..mask.count_ones()].count_of(hit) == hits_among(pairs, keying, base, middle, hit)
   } by {

@@ -22,11 +22,6 @@ proof fn within_reach(per_paid: Int, per_weight: Int, unknowns: [Unknown], purch
   }
 }
 
-proof fn Measure.is_small(self, paid: Int, weight: Int) {
-  require 0 <= paid <= Int.max_value(), 0 <= weight <= Int.max_value()
-  claim -beyond_any_remainder < @per_paid * paid + @per_weight * weight < beyond_any_remainder
-}
-
 // A bound admits the quantity of any purchase whose later grades make up what it leaves.
 pub proof fn Bound.admits_purchase(
   self,
@@ -46,17 +41,6 @@ pub proof fn Bound.admits_purchase(
   within_reach(@measure.per_paid, @measure.per_weight, later, purchase)
   within_reach(-@measure.per_paid, -@measure.per_weight, later, purchase)
   sums_are_amounts(later, purchase)
-  @measure.is_small(paid, weight)
-}
-
-proof fn reach_of_weightless(per_weight: Int, unknowns: [Unknown]) {
-  require per_weight <= 0
-  claim reach_of(0, per_weight, unknowns) == 0
-}
-
-proof fn reach_of_priceless(per_paid: Int, unknowns: [Unknown]) {
-  require per_paid <= 0
-  claim reach_of(per_paid, 0, unknowns) == 0
 }
 
 // A quantity that meets all its bounds overspends neither total, and the last leaves nothing.
@@ -75,13 +59,6 @@ pub proof fn stays_within_totals(
   spec weight = remainder.weight - unknown.unit_weight * extra
   claim paid >= 0 and weight >= 0
   claim if later.size == 0 { paid == 0 and weight == 0 }
-
-  reach_of_priceless(-1, later)
-  reach_of_weightless(-1, later)
-  prove bounds[0].admits(remainder, extra) and bounds[0].is_for(unknown, later)
-  if bounds.size > 1 {
-    prove bounds[1].admits(remainder, extra) and bounds[1].is_for(unknown, later)
-  }
 }
 
 proof fn span_measures_little(measure: Measure, unknown: Unknown, total: Remainder) {
@@ -89,8 +66,6 @@ proof fn span_measures_little(measure: Measure, unknown: Unknown, total: Remaind
 
   spec per_unit = measure.per_paid * unknown.price + measure.per_weight * unknown.unit_weight
   claim -beyond_any_remainder < per_unit * unknown.span < beyond_any_remainder
-
-  measure.is_small(unknown.price * unknown.span, unknown.unit_weight * unknown.span)
 }
 
 spec fn has_one_more(

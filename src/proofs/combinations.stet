@@ -13,9 +13,6 @@ proof fn one_more_unit(unknowns: [Unknown], rates: [Int], number: Int) {
   spec later = ways(unknowns[1..])
   claim worth(rates, extras_in(unknowns, later + number))
     == worth(rates, extras_in(unknowns, number)) + rates[0]
-
-  prove (later + number) / later == number / later + 1
-    and (later + number) % later == number % later
 }
 
 proof fn worth_is_sum(
@@ -61,7 +58,6 @@ pub proof fn extras_are_in_range(unknowns: [Unknown], number: Int) {
 
   if unknowns.size > 0 {
     extras_are_in_range(unknowns[1..], number % ways(unknowns[1..]))
-    prove number / ways(unknowns[1..]) <= unknowns[0].span
   }
 }
 
@@ -76,16 +72,5 @@ pub proof fn has_one_combination(unknowns: [Unknown], number: Int, purchase: [In
     rest = number_of(unknowns[1..], purchase)
     has_one_combination(unknowns[1..], number % later, purchase)
     has_one_combination(unknowns[1..], rest, purchase)
-    if is_combination(unknowns, number, purchase) {
-      extras_are_in_range(unknowns, number)
-      prove is_combination(unknowns[1..], number % later, purchase)
-      prove first.extra(purchase) == number / later
-    }
-
-    if are_in_range(unknowns, purchase) and number == number_of(unknowns, purchase) {
-      prove are_in_range(unknowns[1..], purchase) and 0 <= rest < later
-      prove 0 <= first.extra(purchase) * later <= first.span * later
-      prove number / later == first.extra(purchase) and number % later == rest
-    }
   }
 }

@@ -5,8 +5,6 @@ proof fn multiplier_is_small(larger: Int, smaller: Int, earlier: Int, later: Int
   require larger >= 0, smaller > 0, earlier >= 0, later >= 0
   require smaller * earlier + larger * later == whole
   claim 0 <= larger / smaller * later and earlier + larger / smaller * later <= whole
-
-  prove smaller * (earlier + larger / smaller * later) + larger % smaller * later == whole
 }
 
 // A common divisor that's also a sum of multiples of the two numbers is their greatest.
@@ -17,16 +15,8 @@ proof fn is_greatest(a: Int, b: Int, found: Bezout, a_times: Int, b_times: Int) 
 
   greatest = a.gcd(b)
   if a > 0 or b > 0 {
-    prove found.divisor > 0
     is_multiple(a, found.divisor, a_times)
-    is_multiple(b, found.divisor, b_times)
-    by_remainder(a, found.divisor)
-    by_remainder(b, found.divisor)
-    prove greatest % found.divisor == 0
-    by_remainder(a, greatest)
-    by_remainder(b, greatest)
     combine(greatest, a, found.x, b, found.y)
-    by_remainder(found.divisor, greatest)
   }
 }
 
@@ -36,7 +26,6 @@ proof fn Congruence.divides_target(self, target: Int, n: Int) {
   claim divides(@divisor, target)
 
   is_multiple(@modulus, @divisor, @period)
-  through(@divisor, @modulus, @factor * n - target)
   combine(@divisor, @factor, n, @factor * n - target, -1)
 }
 
@@ -45,7 +34,6 @@ proof fn Congruence.inverse_solves(self, target: Int, n: Int) {
   claim @is_solved_by(target, n)
 
   times = quotient(target, @divisor)
-  as_product(target, @divisor)
   @repeats(times * @inverse - n)
   combine(@modulus, @factor * @inverse - @divisor, times, @factor * (times * @inverse - n), -1)
 }
@@ -54,18 +42,14 @@ proof fn Congruence.inverse_solves(self, target: Int, n: Int) {
 pub proof fn Congruence.repeats(self, n: Int) {
   claim divides(@modulus, @factor * n) == divides(@period, n)
 
-  as_product(@factor, @divisor)
   if divides(@period, n) {
-    as_product(n, @period)
     is_multiple(@factor * n, @modulus, quotient(@factor, @divisor) * quotient(n, @period))
   }
 
   if divides(@modulus, @factor * n) {
     combine(@modulus, @factor * n, @inverse, @factor * @inverse - @divisor, -n)
-    as_product(@divisor * n, @modulus)
     times = quotient(@divisor * n, @modulus)
     prove @divisor * (n - @period * times) == 0
-    is_multiple(n, @period, times)
   }
 }
 
@@ -78,28 +62,10 @@ proof fn is_inverse(factor: Int, modulus: Int, reduced: Int, found: Bezout, inve
 
   divisor = found.divisor
   period = modulus / divisor
-  by_remainder(reduced, divisor)
-  by_remainder(modulus, divisor)
-  through(divisor, modulus, factor - reduced)
   combine(divisor, factor - reduced, 1, reduced, 1)
-  as_product(reduced, divisor)
-  as_product(modulus, divisor)
-  as_product(found.x - inverse, period)
   periods = quotient(found.x - inverse, period)
-  prove reduced * (found.x - inverse) == modulus * (quotient(reduced, divisor) * periods)
   is_multiple(reduced * inverse - divisor, modulus, -found.y - quotient(reduced, divisor) * periods)
   combine(modulus, factor - reduced, inverse, reduced * inverse - divisor, 1)
-}
-
-proof fn reflection_keeps_hits(start: Int, step: Int, modulus: Int, window: Int, n: Int) {
-  require 0 <= window < start < modulus, 0 <= step < modulus, n >= 0
-  require is_hit(start, step, modulus, window, n)
-  claim is_hit(modulus - start + window, modulus - step, modulus, window, n)
-
-  value = start + n * step
-  reflected = modulus - start + window + n * (modulus - step)
-  is_multiple(reflected - (window - value % modulus), modulus, 1 + n - value / modulus)
-  least_remainder(reflected, window - value % modulus, modulus)
 }
 
 // A hit comes after some wrap, whose landing is then a hit of the smaller sequence.
@@ -119,26 +85,8 @@ proof fn hit_follows_wrap(start: Int, step: Int, modulus: Int, window: Int, n: I
   )
 
   landing = (start + n * step) % modulus
-  prove start + n * step == wraps * modulus + landing
-  prove wraps >= 1 and step > 0
-  prove n * step <= step * last
-  prove every wrap in 1..=wraps { (wrap * modulus - start - 1) / step + 1 <= n } by {
-    prove wrap * modulus <= wraps * modulus
-    prove wrap * modulus - start - 1 < n * step
-  }
 
   first = (start - modulus).floor_mod(step)
   drift = (-modulus).floor_mod(step)
-  is_multiple(first - (start - modulus), step, -(start - modulus).floor_div(step))
-  is_multiple(drift + modulus, step, -(-modulus).floor_div(step))
-  combine(step, first - (start - modulus), 1, drift + modulus, wraps - 1)
-  is_multiple(landing - landing % step - n * step, step, landing / step - n)
-  combine(
-    step,
-    first - (start - modulus) + (drift + modulus) * (wraps - 1),
-    1,
-    landing - landing % step - n * step,
-    1,
-  )
   least_remainder(first + (wraps - 1) * drift, landing % step, step)
 }

@@ -17,26 +17,10 @@ proof fn no_shorter_way(
   require is_worth(text, digits, places), is_worth(text, other_digits, other_places)
   claim other_digits >= digits and other_places >= places
 
-  (written, size) = (written_digits(text), fraction_of(text).size)
-  prove digits * 10.power(other_places) * 10.power(size)
-    == written * 10.power(places) * 10.power(other_places)
-  prove other_digits * 10.power(places) * 10.power(size)
-    == written * 10.power(places) * 10.power(other_places)
-  prove digits * 10.power(other_places) == other_digits * 10.power(places)
   if other_places < places {
     power_of_sum(10, other_places, places - other_places)
     prove digits == other_digits * 10.power(places - other_places)
-    prove digits == 10 * (other_digits * 10.power(places - other_places - 1))
   } else {
     power_of_sum(10, places, other_places - places)
-    prove other_digits == digits * 10.power(other_places - places)
   }
-}
-
-// Scaling a figure leaves it worth just what was written.
-pub proof fn scaling_is_exact(text: [u8], figure: Figure, units: Int, places: Int) {
-  require is_worth(text, figure.digits, figure.places), figure.scales_to(units, places)
-  claim is_worth(text, units, places)
-
-  power_of_sum(10, figure.places, places - figure.places)
 }

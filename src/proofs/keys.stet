@@ -1,19 +1,5 @@
 part of keys
 
-proof fn Keying.has_key_only_if_divisible(self, key: Int, paid: Int, weight: Int) {
-  require @is_key(key, paid, weight)
-  claim @pivots.exact_mix(@shift, paid, weight) % @divisor == 0
-
-  mix = @pivots.exact_mix(@shift, paid, weight)
-  as_product(key * @unit * @divisor - mix, @modulus * @divisor)
-  is_multiple(
-    mix,
-    @divisor,
-    key * @unit - @modulus * quotient(key * @unit * @divisor - mix, @modulus * @divisor),
-  )
-  by_remainder(mix, @divisor)
-}
-
 proof fn Keying.undoes_unit(self, paid: Int, weight: Int, reduced: Int, residue: Int, key: Int) {
   require reduced * @divisor == @pivots.exact_mix(@shift, paid, weight)
   require divides(@modulus, reduced - residue), divides(@modulus, residue * @inverse - key)
@@ -21,7 +7,6 @@ proof fn Keying.undoes_unit(self, paid: Int, weight: Int, reduced: Int, residue:
 
   combine(@modulus, @unit * @inverse - 1, residue, residue * @inverse - key, -@unit)
   combine(@modulus, key * @unit - residue, 1, reduced - residue, -1)
-  as_product(key * @unit - reduced, @modulus)
   times = quotient(key * @unit - reduced, @modulus)
   is_multiple(key * @unit * @divisor - reduced * @divisor, @modulus * @divisor, times)
 }
@@ -33,8 +18,6 @@ pub proof fn Keying.adds(self, a: (Int, Int, Int), b: (Int, Int, Int), b_times: 
 
   mix_a = @pivots.exact_mix(@shift, a.1, a.2)
   mix_b = @pivots.exact_mix(@shift, b.1, b.2)
-  prove @pivots.exact_mix(@shift, a.1 + b.1 * b_times, a.2 + b.2 * b_times)
-    == mix_a + mix_b * b_times
   combine(
     @modulus * @divisor,
     a.0 * @unit * @divisor - mix_a,
@@ -49,15 +32,10 @@ pub proof fn Keying.of_nothing(self, key: Int) {
   claim @is_key(key, 0, 0) == divides(@modulus, key)
 
   if divides(@modulus, key) {
-    as_product(key, @modulus)
     is_multiple(key * @unit * @divisor, @modulus * @divisor, quotient(key, @modulus) * @unit)
   }
 
   if @is_key(key, 0, 0) {
-    as_product(key * @unit * @divisor, @modulus * @divisor)
-    times = quotient(key * @unit * @divisor, @modulus * @divisor)
-    prove @divisor * (key * @unit - @modulus * times) == 0
-    is_multiple(key * @unit, @modulus, times)
     combine(@modulus, key * @unit, @inverse, @unit * @inverse - 1, -key)
   }
 }
@@ -66,8 +44,6 @@ pub proof fn Keying.wraps(self, key: Int, paid: Int, weight: Int, times: Int) {
   require @is_key(key, paid, weight)
   claim @is_key(key + @modulus * times, paid, weight)
 
-  is_multiple(@modulus, @modulus, 1)
-  @of_nothing(@modulus)
   @adds((key, paid, weight), (Int(@modulus), 0, 0), times)
 }
 
@@ -86,10 +62,7 @@ proof fn Keying.adds_units(
   decreases unknowns.size
   claim @is_key(worth(rates, extras), cost_of(unknowns, purchase), weight_of(unknowns, purchase))
 
-  if unknowns.size == 0 {
-    is_multiple(0, @modulus, 0)
-    @of_nothing(0)
-  } else {
+  if unknowns.size == 0 {} else {
     (first, rest) = (unknowns[0], unknowns[1..])
     @adds_units(rest, rates[1..], extras[1..], purchase)
     sum = (worth(rates[1..], extras[1..]), cost_of(rest, purchase), weight_of(rest, purchase))
@@ -110,8 +83,4 @@ pub proof fn Keying.of_pivots(self, first: Int, second: Int) {
   spec paid = @pivots.first.price * first + @pivots.second.price * second
   spec weight = @pivots.first.unit_weight * first + @pivots.second.unit_weight * second
   claim @is_key(first * (1 << @shift) + second, paid, weight)
-
-  prove @pivots.exact_mix(@shift, paid, weight)
-    == (first * (1 << @shift) + second) * @pivots.exact_determinant()
-  is_multiple(0, @modulus * @divisor, 0)
 }

@@ -4,8 +4,6 @@ proof fn has_point(lattice: Lattice, i: Int, weight: Int) {
   require lattice.paid_step > 0 or lattice.skew == 0
   claim lattice.has(i * lattice.paid_step, weight)
     == divides(lattice.weight_step, weight - i * lattice.skew)
-
-  is_multiple(i * lattice.paid_step, lattice.paid_step, i)
 }
 
 // A sum of multiples of points is a point.
@@ -13,8 +11,6 @@ proof fn Lattice.adds(self, a: (Int, Int), a_times: Int, b: (Int, Int), b_times:
   require @has(a.0, a.1), @has(b.0, b.1)
   claim @has(a.0 * a_times + b.0 * b_times, a.1 * a_times + b.1 * b_times)
 
-  as_product(a.0, @paid_step)
-  as_product(b.0, @paid_step)
   i = quotient(a.0, @paid_step)
   j = quotient(b.0, @paid_step)
   combine(@weight_step, a.1 - i * @skew, a_times, b.1 - j * @skew, b_times)
@@ -30,42 +26,14 @@ proof fn Lattice.takes_in(self, other: Lattice) {
     if other.has(paid, weight) { @has(paid, weight) }
   } by {
     i = quotient(paid, other.paid_step)
-    as_product(paid, other.paid_step)
-    as_product(weight - i * other.skew, other.weight_step)
     j = quotient(weight - i * other.skew, other.weight_step)
     @adds((other.paid_step, other.skew), i, (0, other.weight_step), j)
   }
 }
 
-proof fn Lattice.has_origin(self) {
-  claim @has(0, 0)
-
-  has_point(self, 0, 0)
-  is_multiple(0, @weight_step, 0)
-}
-
 proof fn gcd_divides(a: Int, b: Int) {
   require a >= 0, b >= 0
   claim divides(a.gcd(b), a) and divides(a.gcd(b), b)
-
-  if a == 0 and b == 0 {
-    is_multiple(0, 0, 0)
-  } else {
-    by_remainder(a, a.gcd(b))
-    by_remainder(b, a.gcd(b))
-  }
-}
-
-proof fn widens_by_weight(before: Lattice, unknown: Unknown, after: Lattice) {
-  require before.paid_step == 0, unknown.price == 0, after.paid_step == 0
-  require after.weight_step == before.weight_step.gcd(unknown.unit_weight)
-  claim after.covers(before) and after.has(unknown.price, unknown.unit_weight)
-
-  gcd_divides(before.weight_step, unknown.unit_weight)
-  has_point(after, 0, unknown.unit_weight)
-  has_point(after, 0, before.weight_step)
-  after.has_origin()
-  after.takes_in(before)
 }
 
 // The old step and the new grade each differ from a multiple of the new step by some swaps.
@@ -82,12 +50,7 @@ proof fn swaps_make_up(before: Lattice, unknown: Unknown, found: Bezout) {
     and before.skew - a * skew == -found.y * swap
   claim if swap == 0 { 0 <= skew <= max(before.skew, unknown.unit_weight) }
 
-  prove before.paid_step == a * found.divisor and unknown.price == b * found.divisor
   prove found.divisor * (a * found.x + b * found.y - 1) == 0
-  prove a * found.x + b * found.y == 1
-  prove unknown.unit_weight - b * skew == found.x * swap
-    and before.skew - a * skew == -found.y * swap
-  prove a >= 0 and b >= 0 and (a > 0 or b > 0)
 }
 
 proof fn widens_by_price(before: Lattice, unknown: Unknown, found: Bezout, after: Lattice) {
@@ -106,10 +69,7 @@ proof fn widens_by_price(before: Lattice, unknown: Unknown, found: Bezout, after
 
   swaps_make_up(before, unknown, found)
   combine(after.weight_step, swap, found.x, skew - after.skew, b)
-  has_point(after, b, unknown.unit_weight)
   combine(after.weight_step, swap, -found.y, skew - after.skew, a)
-  has_point(after, a, before.skew)
-  has_point(after, 0, before.weight_step)
   after.takes_in(before)
 }
 
@@ -118,17 +78,6 @@ proof fn Lattice.coarsens(self, other: Lattice) {
   require @paid_step == max(other.paid_step, 1)
   require @weight_step == 1 or (@weight_step == other.weight_step and @skew == other.skew)
   claim @covers(other)
-
-  is_multiple(0, @weight_step, 0)
-  is_multiple(
-    other.weight_step,
-    @weight_step,
-    if @weight_step == 1 { other.weight_step } else { 1 },
-  )
-  if @weight_step == 1 { is_multiple(other.skew - @skew, 1, other.skew - @skew) }
-  has_point(self, Int(other.paid_step > 0), other.skew)
-  has_point(self, 0, other.weight_step)
-  @takes_in(other)
 }
 
 proof fn Lattice.has_sums(self, unknowns: [Unknown], purchase: [Int]) {
@@ -141,8 +90,6 @@ proof fn Lattice.has_sums(self, unknowns: [Unknown], purchase: [Int]) {
     @has_sums(rest, purchase)
     sum = (cost_of(rest, purchase), weight_of(rest, purchase))
     @adds(sum, 1, (last.price, last.unit_weight), last.extra(purchase))
-  } else {
-    @has_origin()
   }
 }
 
@@ -161,19 +108,14 @@ proof fn Sieve.after_periods(self, paid: Int, weight: Int, units: Int, periods: 
 
   (price, period, paid_step) = (@unknown.price, @by_price.period, @later.paid_step)
   combine(paid_step, price * units - paid, -1, price * units - paid, 0)
-  as_product(paid - price * units, paid_step)
-  is_multiple(period, period, 1)
   @by_price.repeats(period)
   as_product(price * period, paid_step)
-  by_remainder(price * period, paid_step)
 
   shift = weight_shift(@unknown, @later, period)
   surplus = @surplus(paid, weight, units)
   steps = quotient(paid - price * units, paid_step) - quotient(price * period, paid_step) * periods
   n = units + period * periods
-  prove paid - price * n == steps * paid_step
   has_point(@later, steps, weight - @unknown.unit_weight * n)
-  prove @passes(paid, weight, n) == divides(@later.weight_step, surplus - shift * periods)
 
   combine(@later.weight_step, surplus - target, 1, shift - @by_weight.factor, -periods)
   opposite(@later.weight_step, surplus - shift * periods, @by_weight.factor * periods - target)
@@ -184,7 +126,6 @@ proof fn opposite(divisor: Int, a: Int, b: Int) {
   require divisor >= 0, divides(divisor, a + b)
   claim divides(divisor, a) == divides(divisor, b)
 
-  if divides(divisor, a) { combine(divisor, a + b, 1, a, -1) }
   if divides(divisor, b) { combine(divisor, a + b, 1, b, -1) }
 }
 
@@ -206,7 +147,6 @@ proof fn Sieve.counts_periods(self, paid: Int, weight: Int, units: Int, n: Int, 
   @puts_money_right(paid, weight, n)
   combine(@later.paid_step, @unknown.price * n - paid, 1, @unknown.price * units - paid, -1)
   @by_price.repeats(n - units)
-  as_product(n - units, @by_price.period)
   @after_periods(paid, weight, units, periods, target)
 }
 
@@ -216,13 +156,11 @@ pub proof fn Sieve.strides_between(self, paid: Int, weight: Int, a: Int, b: Int)
 
   @puts_money_right(paid, weight, a)
   target = @surplus(paid, weight, a)
-  is_multiple(0, @later.weight_step, 0)
   @after_periods(paid, weight, a, 0, target)
   @counts_periods(paid, weight, a, b, target)
   periods = quotient(b - a, @by_price.period)
   combine(@later.weight_step, @by_weight.factor * periods - target, 1, -target, -1)
   @by_weight.repeats(periods)
-  as_product(periods, @by_weight.period)
   is_multiple(b - a, @stride, quotient(periods, @by_weight.period))
 }
 

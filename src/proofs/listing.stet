@@ -28,19 +28,6 @@ proof fn smaller_is_no_longer(smaller: Int, larger: Int) {
   if smaller >= 10 { smaller_is_no_longer(smaller / 10, larger / 10) }
 }
 
-proof fn Listing.finds_column(self, grade: Int) {
-  require 0 <= grade < @columns.size
-
-  spec column = @columns[grade]
-  claim every at in 0..@row_size {
-    (@grade_at(at) == grade) == (column.end - column.width <= at < column.end)
-  }
-
-  claim every at in max(column.end - column.width - gap, 0)..column.end - column.width {
-    @grade_at(at) is none
-  }
-}
-
 proof fn Listing.has_room_for(self, notebook: Notebook, purchase: List<Int>, grade: Int) {
   require @is_for(notebook), fits(notebook, purchase), 0 <= grade < purchase.size
   claim decimal(purchase[grade]).size <= @columns[grade].width
@@ -60,7 +47,6 @@ proof fn Listing.reads_as_decimal(self, notebook: Notebook, purchase: List<Int>,
 
   column = @columns[grade]
   @has_room_for(notebook, purchase, grade)
-  @finds_column(grade)
   prove every at in @start_of(grade)..column.end {
     @byte_of(purchase, at) == (repeated_byte(' ', spaces) + digits)[at - @start_of(grade)]
   } by {
@@ -85,12 +71,6 @@ pub proof fn Listing.are_rows(self, bytes: [u8], purchases: [List<Int>]) {
 
   if purchases.last() is some(last) {
     count = purchases.size - 1
-    prove every number in 0..count { (number + 1) * @row_size <= count * @row_size }
     @are_rows(bytes[..count * @row_size], purchases[..count])
-    prove every at in 0..@row_size { bytes[count * @row_size..][at] == @byte_of(last, at) } by {
-      prove bytes.get(count * @row_size + at) == @byte_of(purchases[count], at)
-    }
-
-    prove bytes[count * @row_size..] == @row_of(last)
   }
 }

@@ -83,9 +83,6 @@ proof fn has_its_extras(order: [Unknown], total: Remainder, extras: [Int]) {
   require every depth, extra in extras { 0 <= extra <= order[depth].span }
   claim every depth, unknown in order {
     unknown.extra(purchase_with(order, extras)) == extras[depth]
-  } by {
-    prove order.find_where(other => other.grade == unknown.grade) == depth
-    prove quantity_with(order, extras, unknown.grade) == unknown.low + extras[depth]
   }
 }
 
@@ -106,8 +103,6 @@ proof fn Lookup.can_open_windows(self) {
   claim ways(@pieces.runs[1]) == @keying.pivots.first.span + 1
   claim ways(@pieces.runs[2]) == @keying.pivots.second.span + 1
   claim every unknowns in @pieces.runs { ways(unknowns) <= most_items }
-
-  @pieces.runs_are_short()
 }
 
 // A purchase has this stem just if the runs make up what the stem leaves.
@@ -117,8 +112,6 @@ proof fn Lookup.splits_at_stem(self, place: Place, remainder: Remainder, purchas
     == (purchase.size == place.order.size
       and agree(@stem, purchase, place.purchase)
       and makes_up(@pieces.grades(), purchase, remainder.paid, remainder.weight))
-
-  prove place.order[..@stem.size] == @stem and place.order[@stem.size..] == @pieces.grades()
 
   splits(place.order, @stem.size, purchase)
   if agree(@stem, purchase, place.purchase) { same_sums(@stem, purchase, place.purchase) }
@@ -136,7 +129,6 @@ proof fn Lookup.has_pieces(self, purchase: [Int]) {
   claim every run, unknowns in @pieces.runs {
     is_combination(unknowns, @piece_of(run, purchase), purchase)
   } by {
-    @pieces.sums_of_runs(purchase)
     has_one_combination(unknowns, @piece_of(run, purchase), purchase)
   }
 }
@@ -214,9 +206,9 @@ proof fn unpacks(
     and pick(hit, keying.shift, 3) == upper
     and pick(hit, keying.shift, 4) == lower
   claim pick(hit, keying.shift, 1) == first by { cases keying.shift }
-  claim pick(hit, keying.shift, 2) == second by { cases keying.shift }
+  claim pick(hit, keying.shift, 2) == second
 
-  prove 0 <= key < 1 << 28 and keying.has_in_range(key) by { cases keying.shift }
+  prove 0 <= key < 1 << 28 and keying.has_in_range(key)
   prove hit == (middle << middle_shift) + (key << key_shift) + (upper << position_bits) + lower
 }
 
@@ -236,9 +228,8 @@ proof fn repacks(keying: Keying, hit: Hit, base: Int) {
 
   whole_key = (Int(hit) >> key_shift) % (1 << 28)
   prove keying.has_in_range(whole_key)
-  prove first == whole_key >> keying.shift by { cases keying.shift }
-  prove second == whole_key & ((1 << keying.shift) - 1) by { cases keying.shift }
-  prove key == whole_key by { cases keying.shift }
+  prove first == whole_key >> keying.shift
+  prove second == whole_key & ((1 << keying.shift) - 1)
 }
 
 // The hit for a purchase is in the table, and passes the check of its total.
@@ -257,7 +248,6 @@ proof fn Lookup.finds(self, stem: Stem, purchase: List<Int>) {
   base = base_for(@middle_keys[middle], stem.key, @keying.modulus)
   unpacks(@keying, middle, @piece_of(1, purchase), @piece_of(2, purchase), upper, lower, base)
   prove every run in 0..run_count { pick(hit, @pieces.shift, run) == @piece_of(run, purchase) }
-  prove @pieces.are_picked(hit, purchase)
   @pieces.add_up(hit, purchase)
 
   @has_key(stem.place, stem.remainder, purchase)
@@ -265,7 +255,6 @@ proof fn Lookup.finds(self, stem: Stem, purchase: List<Int>) {
   @keying.adds((@key_for(purchase), paid, weight), (Int(stem.key), paid, weight), -1)
   @keying.wraps(@key_for(purchase) - stem.key, 0, 0, Int(@middle_keys[middle] < stem.key))
   @keying.of_nothing(base + @pivots_key(purchase) - @upper_keys[upper] - @lower_keys[lower])
-  prove 0 <= @pivots_key(purchase) <= @keying.widest
   pair = pair_for(hit, base)
   prove key_of(pair) == base + @pivots_key(purchase)
     and upper_of(pair) == upper
@@ -296,11 +285,9 @@ proof fn Lookup.picks_pieces(self, stem: Stem, hit: Hit) {
     base,
   )
   key = pick(hit, shift, 1) * (1 << shift) + pick(hit, shift, 2)
-  prove 0 <= key <= @keying.widest
   pair = pair_for(hit, base)
   prove key_of(pair) == base + key and upper_of(pair) == upper and lower_of(pair) == lower
   @table.has_pair(@upper_keys, @lower_keys, @keying.modulus, pair)
-  prove upper < ways(@pieces.runs[3]) and lower < ways(@pieces.runs[4])
 }
 
 // Where a run starts in the walk's order.
@@ -314,8 +301,8 @@ proof fn Lookup.lies_in_order(self, place: Place, hit: Hit, run: Int, position: 
   require @is_for(place), 0 <= run < run_count, 0 <= position < @pieces.runs[run].size
 
   spec depth = @start_of(run) + position
-  claim place.order.get(depth) == @pieces.runs[run][position] by { cases run }
-  claim @extras_of(place, hit).get(depth) == @extras_picked(hit, run)[position] by { cases run }
+  claim place.order.get(depth) == @pieces.runs[run][position]
+  claim @extras_of(place, hit).get(depth) == @extras_picked(hit, run)[position]
 }
 
 proof fn Lookup.makes_purchase(self, stem: Stem, hit: Hit) {
@@ -366,9 +353,7 @@ proof fn Lookup.is_right(self, stem: Stem, hit: Hit) {
     has_one_combination(unknowns, pick(hit, @pieces.shift, run), purchase)
   }
 
-  @can_open_windows()
   repacks(@keying, hit, 0)
-  @pieces.sums_of_runs(purchase)
   @pieces.add_up(hit, purchase)
   sums_are_amounts(@pieces.grades(), purchase)
   weighs_at_most_spans(@pieces.grades(), purchase)
@@ -396,10 +381,7 @@ proof fn Lookup.one_purchase_for_each_hit(self, stem: Stem, a: List<Int>, b: Lis
 
   @finds(stem, a)
   @finds(stem, b)
-  @splits_at_stem(stem.place, stem.remainder, a)
-  @splits_at_stem(stem.place, stem.remainder, b)
   prove every unknowns in @pieces.runs { agree(unknowns, a, b) }
-  prove agree(@pieces.grades(), a, b)
   same_purchase(stem.place.order, stem.place.total, a, b)
 }
 
@@ -493,7 +475,6 @@ proof fn Lookup.lists_more(
   prove every hit in kept {
     @times_found(stem, hit) > 0 and @pieces.total_of_hit(hit) == stem.total
   } by {
-    prove kept.count_of(hit) > 0
     windows.leave_nothing(@keying, @table, hit)
   }
 
@@ -506,9 +487,7 @@ proof fn Lookup.lists_more(
 
 proof fn Lookup.ends_stem(self, stem: Stem, windows: Windows) {
   require windows.is_finished()
-  claim every purchase: List<Int> { @times_left(stem, windows, purchase) == 0 } by {
-    windows.leave_nothing(@keying, @table, @hit_of(purchase))
-  }
+  claim every purchase: List<Int> { @times_left(stem, windows, purchase) == 0 }
 }
 
 proof fn Lookup.makes_rows(
@@ -542,8 +521,6 @@ proof fn Lookup.makes_rows(
       rows.get(number * listing.row_size + at) == listing.byte_of(purchase, at)
     }
   } by {
-    prove @pieces.are_picked(hits[number], purchase) and stem.place.is_at(@stem.size, purchase)
-    @splits_at_stem(stem.place, stem.remainder, purchase)
     listing.shows_same_part(stem_row, @stem, stem.place.purchase, purchase)
     @pieces.join_into_row(hits[number], purchase, @stem, stem_row, at)
   }
@@ -612,8 +589,6 @@ proof fn Lookup.keeps_stems(self, place: Place, before: Listed, now: Listed, add
     now.stems.purchases == before.stems.purchases + [place.purchase]
   claim are_stems_of(now.stems.purchases, now.purchases, @stem, place.order.size)
 
-  prove place.order[..@stem.size] == @stem
-  prove now.stems.purchases[before.stems.purchases.size] == place.purchase
   prove agree(@stem, now.purchases[before.purchases.size], place.purchase)
 }
 

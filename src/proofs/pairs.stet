@@ -15,45 +15,6 @@ spec fn are_bucketed(pairs: [Pair], ends: [u32], bucket_shift: BucketShift, firs
   }
 }
 
-proof fn buckets_join(
-  pairs: [Pair],
-  ends: [u32],
-  cut: Int,
-  later_ends: [u32],
-  bucket_shift: BucketShift,
-  first: Int,
-) {
-  spec earlier = ends.size - later_ends.size
-
-  require 0 <= cut <= pairs.size, earlier >= 0
-  require are_bucketed(pairs[..cut], ends[..earlier], bucket_shift, first)
-  require are_bucketed(pairs[cut..], later_ends, bucket_shift, first + earlier)
-  require every bucket in earlier..ends.size { ends[bucket] == later_ends[bucket - earlier] + cut }
-
-  claim are_bucketed(pairs, ends, bucket_shift, first)
-
-  prove every at, pair in pairs {
-    first <= bucket_of(pair, bucket_shift) < first + ends.size and every bucket, end in ends {
-      (at < end) == (bucket_of(pair, bucket_shift) <= first + bucket)
-    }
-  } by {
-    if at < cut { prove pairs[..cut][at] == pair } else { prove pairs[cut..][at - cut] == pair }
-  }
-}
-
-proof fn slices_hold_buckets(pair: Int, slice: Int, bucket_shift: BucketShift) {
-  require pair >= 0, slice >= 0
-  claim (pair < (slice * (slice_buckets << bucket_shift)) << key_shift)
-      == (bucket_of(pair, bucket_shift) < slice * slice_buckets) by {
-    cases bucket_shift
-  }
-}
-
-proof fn buckets_rise(a: Int, b: Int, bucket_shift: BucketShift) {
-  require 0 <= a <= b
-  claim bucket_of(a, bucket_shift) <= bucket_of(b, bucket_shift) by { cases bucket_shift }
-}
-
 spec fn upper_item(upper: [Key], i: Int) -> Int {
   ((upper.get(i) else 0) << key_shift) + (i << position_bits)
 }
@@ -71,37 +32,15 @@ spec fn Source.holds(self, pairs: [Pair], start: Int, end: Int) -> Bool {
   }
 }
 
-proof fn Source.ranges_join(self, pairs: [Pair], cut: Int, start: Int, middle: Int, end: Int) {
-  require 0 <= cut <= pairs.size, start <= middle <= end
-  require @holds(pairs[..cut], start, middle), @holds(pairs[cut..], middle, end)
-  claim @holds(pairs, start, end)
-
-  prove every pair: Pair {
-    pairs.count_of(pair) == pairs[..cut].count_of(pair) + pairs[cut..].count_of(pair)
-  }
-}
-
 proof fn Source.holds_in_any_order(self, before: [Pair], after: [Pair], start: Int, end: Int) {
   require @holds(before, start, end), is_permutation(after, before)
   claim @holds(after, start, end)
-
-  prove every pair: Pair { after.count_of(pair) == before.count_of(pair) } by {
-    permutation_count_of(after, before, pair)
-  }
 }
 
 proof fn Source.stays_in_slice(self, pairs: [Pair], slice: Int, bucket_shift: BucketShift) {
   require slice >= 0
   require @holds(pairs, @start_of(slice, bucket_shift), @start_of(slice + 1, bucket_shift))
   claim is_slice(pairs, bucket_shift, slice)
-
-  prove every pair in pairs {
-    slice * slice_buckets <= bucket_of(pair, bucket_shift) < (slice + 1) * slice_buckets
-  } by {
-    prove pairs.count_of(pair) > 0
-    slices_hold_buckets(pair, slice, bucket_shift)
-    slices_hold_buckets(pair, slice + 1, bucket_shift)
-  }
 }
 
 spec fn is_slice(pairs: [Pair], bucket_shift: BucketShift, slice: Int) -> Bool {
@@ -134,7 +73,6 @@ proof fn Source.cursors_rank(self, cursors: [Size], key: Int) {
     cursors[i] == @lowers.count(low => high + low < key << key_shift)
   } by {
     prove @lowers[..cursors[i]].count(low => high + low < key << key_shift) == cursors[i]
-    prove @lowers[cursors[i]..].count(low => high + low < key << key_shift) == 0
   }
 }
 
@@ -162,56 +100,8 @@ spec fn Source.is_passed(self, pair: Int, i: Int, cursor: Int) -> Bool {
       and pair <= @uppers[i] + @lowers[cursor - 1])
 }
 
-proof fn Source.starts_item(self, pairs: [Pair], start: Int, end: Int, i: Int, cursor: Int) {
-  require 0 <= i < @uppers.size,
-    @has_gathered(pairs, start, end, i, 0),
-    @is_cursor(cursor, @uppers[i], start)
-  claim @has_gathered(pairs, start, end, i, cursor)
-}
-
-proof fn Source.gathers_one_more(
-  self,
-  pairs: [Pair],
-  next: Pair,
-  start: Int,
-  end: Int,
-  i: Int,
-  cursor: Int,
-) {
-  require 0 <= i < @uppers.size,
-    0 <= cursor < @lowers.size,
-    @has_gathered(pairs, start, end, i, cursor)
-  require next == @uppers[i] + @lowers[cursor], start <= key_of(next) < end
-  claim @has_gathered(pairs + [next], start, end, i, cursor + 1)
-
-  prove upper_of(next) == i and @has(next)
-  prove every pair: Pair {
-    if @has(pair) and pair != next {
-      @is_passed(pair, i, cursor + 1) == @is_passed(pair, i, cursor)
-    }
-  }
-}
-
-proof fn Source.ends_item(self, pairs: [Pair], start: Int, end: Int, i: Int, cursor: Int) {
-  require 0 <= i < @uppers.size,
-    @has_gathered(pairs, start, end, i, cursor),
-    @is_cursor(cursor, @uppers[i], end)
-  claim @has_gathered(pairs, start, end, i + 1, 0)
-
-  prove every pair: Pair {
-    if @has(pair) and key_of(pair) < end {
-      @is_passed(pair, i + 1, 0) == @is_passed(pair, i, cursor)
-    }
-  }
-}
-
 spec fn Source.start_of(self, slice: Int, bucket_shift: BucketShift) -> Int {
   min(slice * (slice_buckets << bucket_shift), @keys_end)
-}
-
-proof fn Source.starts_rise(self, a: Int, b: Int, bucket_shift: BucketShift) {
-  require a <= b
-  claim @start_of(a, bucket_shift) <= @start_of(b, bucket_shift)
 }
 
 // These are the pairs of the slices from `start` up to `end`, in their buckets.
@@ -246,17 +136,6 @@ proof fn Source.sorted_ranges_join(
   require every bucket in earlier..ends.size { ends[bucket] == later_ends[bucket - earlier] + cut }
 
   claim @is_sorted_range(pairs, ends, start, end, bucket_shift)
-
-  @starts_rise(start, middle, bucket_shift)
-  @starts_rise(middle, end, bucket_shift)
-  @ranges_join(
-    pairs,
-    cut,
-    @start_of(start, bucket_shift),
-    @start_of(middle, bucket_shift),
-    @start_of(end, bucket_shift),
-  )
-  buckets_join(pairs, ends, cut, later_ends, bucket_shift, start * slice_buckets)
 }
 
 proof fn Source.makes_table(
@@ -302,8 +181,6 @@ proof fn Source.makes_table(
   prove every pair in sorted[..count] { key_of(pair) < @keys_end } by {
     prove sorted[..count].count_of(pair) > 0
   }
-
-  prove every bucket in 1..starts.size { starts[bucket] == starts[1..][bucket - 1] }
 }
 
 spec fn is_rising(items: [Int]) -> Bool {
@@ -327,10 +204,6 @@ spec fn repeats(lowers: [Int], count: Int, period: Int) -> Bool {
 proof fn comes_again(lowers: [Int], count: Int, period: Int, item: Int) {
   require is_rising(lowers), repeats(lowers, count, period), lowers.has(item)
   claim lowers.has(item + period) or item + period > lowers[lowers.size - 1]
-
-  if lowers.find(item) is some(at) {
-    if at + count < lowers.size { prove lowers[at + count] == item + period }
-  }
 }
 
 proof fn has_each_sum(source: Source, upper: [Key], lower: [Key], modulus: Int, pair: Int) {
@@ -342,14 +215,10 @@ proof fn has_each_sum(source: Source, upper: [Key], lower: [Key], modulus: Int, 
     j = lower_of(pair)
     first = ((lower[j] - modulus) << key_shift) + j
     comes_again(source.lowers, lower.size, modulus << key_shift, first)
-    if source.lowers.has(first + (modulus << key_shift)) {
-      comes_again(source.lowers, lower.size, modulus << key_shift, first + (modulus << key_shift))
-    }
 
     difference = key_of(pair) - upper[upper_of(pair)] - lower[j]
     as_product(difference, modulus)
     prove difference == -modulus or difference == 0 or difference == modulus
-    prove pair - source.uppers[upper_of(pair)] == first + ((difference + modulus) << key_shift)
   }
 }
 
@@ -465,25 +334,14 @@ proof fn scattering_sorts(from: [Pair], shift: Int, places: [u32], to: [Pair], d
 
   if digit > 0 {
     scattering_sorts(from, shift, places, to, digit - 1)
-    counts_add_up(from, shift, digit - 1, digit)
     last = from.filter(pair => digit_in(pair, shift) == digit - 1)
     prove front == to[..count_before(from, shift, digit - 1)] + last
-    prove every pair: Pair {
-      last.count_of(pair)
-        == if digit_in(pair, shift) == digit - 1 { from.count_of(pair) } else { 0 }
-    }
   }
 }
 
 proof fn rising_digits_end_at_counts(pairs: [Pair], shift: Int, at: Int, digit: Int) {
   require digits_rise(pairs, shift), 0 <= at < pairs.size
   claim (at < count_before(pairs, shift, digit)) == (digit_in(pairs[at], shift) < digit)
-
-  if digit_in(pairs[at], shift) < digit {
-    prove count_before(pairs[..at + 1], shift, digit) == at + 1
-  } else {
-    prove count_before(pairs[at..], shift, digit) == 0
-  }
 }
 
 proof fn digit_is_bucket(pair: Pair, bucket_shift: BucketShift, slice: Int) {
@@ -492,9 +350,7 @@ proof fn digit_is_bucket(pair: Pair, bucket_shift: BucketShift, slice: Int) {
   claim digit_in(pair, key_shift + bucket_shift)
     == bucket_of(pair, bucket_shift) - slice * slice_buckets
 
-  prove pair >> (key_shift + bucket_shift) == pair >> key_shift >> bucket_shift by {
-    cases bucket_shift
-  }
+  prove pair >> (key_shift + bucket_shift) == pair >> key_shift >> bucket_shift
 }
 
 // Whether they've been sorted in full or only by their buckets, the pairs end where they were
@@ -515,8 +371,6 @@ proof fn slice_is_bucketed(
 
   claim are_bucketed(pairs, ends, bucket_shift, slice * slice_buckets)
 
-  permutation_size(pairs, counted)
-  prove is_slice(pairs, bucket_shift, slice)
   prove every pair in pairs {
     digit_in(pair, shift) == bucket_of(pair, bucket_shift) - slice * slice_buckets
   } by {
@@ -526,12 +380,9 @@ proof fn slice_is_bucketed(
   if is_sorted(pairs) {
     prove every j, pair in pairs {
       every i in 0..j { digit_in(pairs[i], shift) <= digit_in(pair, shift) }
-    } by {
-      buckets_rise(pairs[i], pair, bucket_shift)
     }
   }
 
-  prove every digit, end in ends { end == count_before(pairs, shift, digit + 1) }
   prove every at, pair in pairs {
     every digit, end in ends { (at < end) == (digit_in(pair, shift) <= digit) }
   } by {

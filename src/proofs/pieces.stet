@@ -83,12 +83,6 @@ proof fn stay_made(
   require are_same_below(run * run_room + count, totals, blocks, old_totals, old_blocks)
   claim every piece in 0..count {
     is_made(totals, blocks, run * run_room + piece, piece, unknowns, listing, reach)
-  } by {
-    index = run * run_room + piece
-    prove is_made(old_totals, old_blocks, index, piece, unknowns, listing, reach)
-    prove every at in 0..listing.row_size {
-      byte_in(blocks, index, at) == byte_in(old_blocks, index, at)
-    }
   }
 }
 
@@ -124,7 +118,6 @@ proof fn Pieces.has_made(self, hit: Hit, purchase: List<Int>, run: Int) {
     byte_in(@blocks, index, at) == @listing.byte_of_part(@runs[run], purchase, at)
   }
 
-  prove is_combination(@runs[run], pick(hit, @shift, run), purchase)
   prove is_made(@totals, @blocks, index, pick(hit, @shift, run), @runs[run], @listing, @reach)
 }
 
@@ -148,22 +141,6 @@ spec fn are_flagged(flags: [u8], old_flags: [u8], hits: [Hit], shift: Shift) -> 
           or any hit in hits { pick(hit, shift, run) == piece })
     }
   }
-}
-
-proof fn flags_one_more(
-  flags: [u8],
-  before: [u8],
-  old_flags: [u8],
-  hits: [Hit],
-  hit: Hit,
-  shift: Shift,
-) {
-  require are_flagged(before, old_flags, hits, shift), flags.size == room, before.size == room
-  require every index, flag in flags {
-    flag == if picks(hit, shift).has(index) { 1 } else { before[index] }
-  }
-
-  claim are_flagged(flags, old_flags, hits + [hit], shift)
 }
 
 pub spec fn Pieces.adds_to_used(self, used: Used, before: Used, hits: [Hit]) -> Bool {
@@ -191,9 +168,7 @@ pub proof fn Pieces.use_more(
       }
     }
   } by {
-    prove @are_picked(hit, added[number])
     has_one_combination(unknowns, piece, added[number])
-    has_one_combination(unknowns, pick(hit, @shift, run), added[number])
   }
 
   prove every run, unknowns in @runs {
@@ -242,51 +217,6 @@ spec fn Pieces.are_written(
   }
 }
 
-proof fn Pieces.writes_one_more(
-  self,
-  rows: [u8],
-  before: [u8],
-  old_rows: [u8],
-  hits: [Hit],
-  count: Int,
-  stem_row: [u8],
-  offset: Int,
-) {
-  spec start = count * @listing.row_size + offset
-
-  require 0 <= count < hits.size,
-    offset >= 0,
-    @are_written(before, old_rows, hits, count, stem_row, offset)
-  require rows.size == before.size, start + block_size <= rows.size
-  require every index, byte in rows {
-    byte
-      == if start <= index < start + block_size {
-        @joined_byte(hits[count], stem_row, offset + index - start)
-      } else {
-        before[index]
-      }
-  }
-
-  claim every number, hit in hits {
-    every at in offset..@listing.row_size {
-      index = number * @listing.row_size + at
-      if at >= offset + block_size {
-        rows.get(index) == old_rows.get(index)
-      } else {
-        number >= count + 1 or rows.get(index) == @joined_byte(hit, stem_row, at)
-      }
-    }
-  } by {
-    if number < count {
-      prove (number + 1) * @listing.row_size <= count * @listing.row_size
-    }
-
-    if number > count {
-      prove (count + 1) * @listing.row_size <= number * @listing.row_size
-    }
-  }
-}
-
 // If every grade is in the stem or in a run, the pieces and the stem make the purchase's row.
 pub proof fn Pieces.join_into_row(
   self,
@@ -321,13 +251,8 @@ pub proof fn Pieces.join_into_row(
     @byte_at(hit, 4, at),
   ]
   prove every byte in bytes { byte == whole or byte == blank }
-  prove bytes.has(whole) by {
-    if @listing.grade_at(at) is some(grade) {
-      prove any unknown in stem + @grades() { unknown.grade == grade }
-    }
-  }
+  prove bytes.has(whole)
 
-  prove whole | blank == whole
   or_keeps_whole(bytes, whole, blank)
 }
 
@@ -380,29 +305,9 @@ proof fn Pieces.spread_is_true(
   claim is_spread(purchases, unknown.grade, unknown.low + least, unknown.low + most)
 
   unknowns = @runs[run]
-  prove every piece in 0..extras.size {
-    (flags[piece] == 1) == any purchase in purchases { is_combination(unknowns, piece, purchase) }
-  } by {
-    prove used.has(run, piece) == (flags[piece] == 1)
-  }
 
   prove every purchase in purchases { least <= unknown.extra(purchase) <= most } by {
     piece = number_of(unknowns, purchase)
     has_one_combination(unknowns, piece, purchase)
-    prove is_combination(unknowns, piece, purchase) and flags[piece] == 1
   }
-
-  prove least <= unknown.extra(purchases[0]) <= most
-  prove every piece in 0..extras.size {
-    if flags[piece] == 1 {
-      any purchase in purchases { unknown.extra(purchase) == extras[piece] }
-    }
-  }
-
-  prove any purchase in purchases { unknown.extra(purchase) == least }
-  prove any purchase in purchases { unknown.extra(purchase) == most }
-}
-
-pub proof fn Pieces.runs_are_short(self) {
-  claim every unknowns in @runs { ways(unknowns) <= most_items }
 }

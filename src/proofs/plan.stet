@@ -20,7 +20,6 @@ proof fn Level.strides_to(self, remainder: Remainder, purchase: [Int], first: In
 
   @is_not_ruled_out(remainder, purchase)
   @sieve.strides_between(remainder.paid, remainder.weight, first, @unknown.extra(purchase))
-  least_remainder(@unknown.extra(purchase), first, @sieve.stride)
 }
 
 // A candidate is some strides from the first, and is kept if no more than those are skipped.
@@ -32,9 +31,6 @@ proof fn Candidates.counts_strides(self, n: Int, count: Int) {
   claim if count <= strides {
     @first + count * @stride <= n and divides(@stride, n - (@first + count * @stride))
   }
-
-  as_product(n - @first, @stride)
-  is_multiple(n - (@first + count * @stride), @stride, strides - count)
 }
 
 // If a candidate leads to a purchase, the next grade's first quantity is in range there.
@@ -60,7 +56,6 @@ proof fn Level.is_not_dead_end(
   candidates.counts_strides(extra, 0)
   paid_left = remainder.paid - @unknown.price * extra
   weight_left = remainder.weight - @unknown.unit_weight * extra
-  first_and_rest(@later, purchase, paid_left, weight_left)
   next.sieve.passes_purchase(@later[1..], purchase, paid_left, weight_left)
 
   units = @later[0].extra(purchase)
@@ -75,7 +70,4 @@ proof fn Level.is_not_dead_end(
     next.displaced + next.drift,
     strides,
   )
-  is_multiple(units - units % stride, stride, units / stride)
-  combine(stride, start + strides * next.drift - units, 1, units - units % stride, 1)
-  least_remainder(start + strides * next.drift, units % stride, stride)
 }

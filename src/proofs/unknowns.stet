@@ -20,7 +20,6 @@ proof fn lows_are_least(grades: [Grade], purchase: [Int], count: Int, size: Int)
   if size > 0 {
     lows_are_least(grades, purchase, min(count, size - 1), size - 1)
     last = grades[size - 1]
-    prove 0 <= last.price * last.low <= last.price * purchase[size - 1]
     prove 0 <= last.unit_weight * last.low <= last.unit_weight * purchase[size - 1]
   }
 }
@@ -83,12 +82,6 @@ proof fn in_grade_order(
       one_is_within_sums(unknowns, purchase, at)
     }
   }
-
-  if makes_up(unknowns, purchase, total.paid, total.weight) {
-    prove every i, grade in grades { grade.low <= purchase[i] <= grade.high } by {
-      prove 0 <= unknowns[i].extra(purchase) <= unknowns[i].span
-    }
-  }
 }
 
 // The order of the unknowns makes no difference.
@@ -107,9 +100,6 @@ pub proof fn still_restates(
   prove every purchase: List<Int> {
     makes_up(after, purchase, total.paid, total.weight)
       == makes_up(before, purchase, total.paid, total.weight)
-  } by {
-    permutation_sum(after, before, unknown => unknown.price * unknown.extra(purchase))
-    permutation_sum(after, before, unknown => unknown.unit_weight * unknown.extra(purchase))
   }
 }
 
@@ -153,19 +143,9 @@ pub proof fn same_sums(unknowns: [Unknown], a: [Int], b: [Int]) {
 pub proof fn same_purchase(order: [Unknown], total: Remainder, a: [Int], b: [Int]) {
   require is_order(order, total), a.size == order.size, b.size == order.size, agree(order, a, b)
   claim a == b
-
-  prove every grade in 0..order.size { a[grade] == b[grade] } by {
-    prove any unknown in order { unknown.grade == grade }
-  }
 }
 
 pub proof fn weighs_at_most_spans(unknowns: [Unknown], purchase: [Int]) {
   require are_in_range(unknowns, purchase)
   claim weight_of(unknowns, purchase) <= unknowns.sum(unknown => unknown.unit_weight * unknown.span)
-
-  sum_le(
-    unknowns,
-    unknown => unknown.unit_weight * unknown.extra(purchase),
-    unknown => unknown.unit_weight * unknown.span,
-  )
 }

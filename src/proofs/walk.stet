@@ -78,8 +78,6 @@ proof fn changes_one(before: Place, after: Place, levels: [Level]) {
   claim after.order[last.depth].extra(after.purchase) == last.candidates.first
   claim every depth in 0..last.depth {
     after.order[depth].extra(after.purchase) == after.order[depth].extra(before.purchase)
-  } by {
-    prove after.order[depth].grade != after.order[last.depth].grade
   }
 }
 
@@ -103,8 +101,6 @@ proof fn stays_sound(before: Place, after: Place, levels: [Level], left: Remaind
   }
 
   prove after.leaves(last.depth, last.remainder)
-  prove after.leaves(last.depth + 1, left)
-  prove after.has_tried(last.depth + 1)
 }
 
 proof fn passes_only_the_tried(before: Place, after: Place, levels: [Level], purchase: List<Int>) {
@@ -139,8 +135,4 @@ proof fn passes_only_the_tried(before: Place, after: Place, levels: [Level], pur
     prove after.is_before(purchase)
       == (after.untried.size == count and after.untried[count - 1].candidates.has(extra))
   }
-}
-
-pub proof fn Walk.has_order(self) {
-  claim is_order(@place.order, @place.total) and @place.purchase.size == @place.order.size
 }

@@ -31,11 +31,6 @@ spec fn Window.ends_after_its_keys(self, table: Pairs, keying: Keying) -> Bool {
   }
 }
 
-proof fn in_range_is_in_window(keying: Keying, base: Int, hit: Hit) {
-  require has_pivots_in_range(keying, hit)
-  claim base <= key_of(pair_for(hit, base)) <= base + keying.widest by { cases keying.shift }
-}
-
 proof fn none_outside(table: Pairs, keying: Keying, base: Int, from: Int, to: Int, hit: Hit) {
   require 0 <= from <= to
   require every at, pair in table.sorted {
@@ -43,12 +38,6 @@ proof fn none_outside(table: Pairs, keying: Keying, base: Int, from: Int, to: In
   }
 
   claim hits_from(table, keying, base, from, hit) == hits_from(table, keying, base, to, hit)
-
-  if has_pivots_in_range(keying, hit) {
-    in_range_is_in_window(keying, base, hit)
-    between = table.sorted[min(from, table.sorted.size)..min(to, table.sorted.size)]
-    prove between.count(other => other == pair_for(hit, base)) == 0
-  }
 }
 
 spec fn last_in_range(keying: Keying) -> Int { ((keying.widest + 1) << key_shift) - 1 }
@@ -67,14 +56,11 @@ proof fn top_bits_tell(keying: Keying, found: Int) {
   require has_narrow_pivots(keying), -(1 << 62) <= found <= 1 << 62
   claim ((found | (last_in_range(keying) - found)) & top_bits_of(keying) == 0)
     == is_in_range(keying, found)
-  claim if is_in_range(keying, found) { 0 <= found < 1 << middle_shift } by { cases keying.shift }
+  claim if is_in_range(keying, found) { 0 <= found < 1 << middle_shift }
 
   (rest, top_bits) = (last_in_range(keying) - found, top_bits_of(keying))
-  prove 0 <= keying.widest < 1 << 28 by { cases keying.shift }
   prove ((found | rest) & top_bits == 0) == (found & top_bits == 0 and rest & top_bits == 0) by bits
-  top_bits_are_clear(keying, found)
   top_bits_are_clear(keying, rest)
-  prove rest >> key_shift == keying.widest - (found >> key_shift)
   both_halves_tell(keying, found >> key_shift)
 }
 
@@ -85,16 +71,12 @@ spec fn is_in_lower_half(keying: Keying, key: Int) -> Bool {
 
 proof fn top_bits_are_clear(keying: Keying, n: Int) {
   require Int.min_value() <= n <= Int.max_value()
-  claim (n & top_bits_of(keying) == 0) == is_in_lower_half(keying, n >> key_shift) by {
-    cases keying.shift
-  }
+  claim (n & top_bits_of(keying) == 0) == is_in_lower_half(keying, n >> key_shift)
 }
 
 proof fn both_halves_tell(keying: Keying, key: Int) {
   claim (is_in_lower_half(keying, key) and is_in_lower_half(keying, keying.widest - key))
-      == (key >= 0 and keying.has_in_range(key)) by {
-    cases keying.shift
-  }
+    == (key >= 0 and keying.has_in_range(key))
 }
 
 proof fn sets_middle(found: Int, middle: Int) {
@@ -109,16 +91,14 @@ spec fn lanes_below(mask: u8, lane: Int) -> Int {
 // Each lane in a mask comes after as many others as are below it.
 proof fn lanes_are_listed(mask: u8, lane: Int) {
   require 0 <= lane < lanes, (mask >> lane) & 1 == 1
-  claim lanes_in_mask[mask][lanes_below(mask, lane)] == lane by { cases mask }
+  claim lanes_in_mask[mask][lanes_below(mask, lane)] == lane
 }
 
 proof fn counts_lanes(mask: u8, lane: Int) {
   require 0 <= lane < lanes
-  claim lanes_below(mask, lane + 1) == lanes_below(mask, lane) + Int((mask >> lane) & 1) by {
-    cases lane
-  }
+  claim lanes_below(mask, lane + 1) == lanes_below(mask, lane) + Int((mask >> lane) & 1)
 
-  claim 0 <= lanes_below(mask, lane) <= lane by { cases lane }
+  claim 0 <= lanes_below(mask, lane) <= lane
 }
 
 proof fn keeps_lanes(
@@ -158,10 +138,4 @@ proof fn keeps_lanes(
 spec fn hits_among(pairs: [Int], keying: Keying, base: Int, middle: Int, hit: Hit) -> Int {
   if middle_of(hit) != middle or not has_pivots_in_range(keying, hit) { return 0 }
   pairs.count(other => other == pair_for(hit, base))
-}
-
-spec fn Window.is_around(self, base: Int, table: Pairs, keying: Keying) -> Bool {
-  @base == base and every at, pair in table.sorted {
-    if base <= key_of(pair) <= base + keying.widest { @start <= at < @end }
-  }
 }
