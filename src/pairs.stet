@@ -1,5 +1,4 @@
 // Every pair of an item from one list and an item from another, sorted by the sum of their keys.
-import arrays
 import parallel
 import ./euclid { Modulus }
 import ./keys { Key }
@@ -251,7 +250,7 @@ fn Source.sort_range(
       edit spare[..count],
     )
     proof @holds_in_any_order(gathered, sorted[size..size + count], slice_start, slice_end)
-    bucket_ends.extend(arrays.map(ends, bucket_end => bucket_end + u32(size)))
+    bucket_ends.extend(ends.map(bucket_end => bucket_end + u32(size)))
     proof @sorted_ranges_join(
       sorted[..size + count],
       bucket_ends,

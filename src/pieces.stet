@@ -2,7 +2,6 @@
 //
 // A piece is a row with only those grades filled in. Every digit has the one bit that a space has,
 // so the bitwise or of some pieces is a row with all of their quantities.
-import arrays
 import ./combinations {
   extras_in, extras_of, has_one_combination, is_combination, number_of, sums_of, ways,
 }
@@ -58,11 +57,11 @@ pub type Pieces {
   pub readonly reach: Remainder,  // The most that the runs can cost and weigh together.
   pub readonly shift: Shift,
   // For each grade of each run, its extra units in each piece.
-  extras: [List<List<u16>>; run_count],
+  extras: List<List<List<u16>>>,
   totals: List<Total>,
   blocks: List<List<Block>>,  // The first block of every piece, then the second, and so on.
 }
-  claim has_room(@totals, @blocks, @listing)
+  claim has_room(@totals, @blocks, @listing) and @extras.size == run_count
   claim every run, unknowns in @runs {
     ways(unknowns) <= most_items
       and are_extras(@extras[run], unknowns)
@@ -80,7 +79,7 @@ pub fn Pieces.new(
     and result.reach == reach
     and result.shift == shift
 
-  extras = arrays.map(runs, unknowns => extras_for(unknowns))
+  extras = runs.map(unknowns => extras_for(unknowns))
   var totals = List<Total>.filled(room, 0)
   var blocks = List.filled_by(blocks_in_row(listing), _ => List.filled(room, [u8(0); block_size]))
   for run, unknowns in runs {
