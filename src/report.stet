@@ -47,6 +47,11 @@ fn list_purchases(notebook: Notebook, limit: Steps) -> Listed fails io.Error {
   claim if succeeds { is_part_of_list(notebook, result.tally.purchases) }
   claim if succeeds and result.is_finished { is_whole_list(notebook, result.tally.purchases) }
 
+  // A lookup's rows have this notebook's columns, as the heading does.
+  claim before output.list(lookup, _, heading, _) {
+    lookup.pieces.listing.is_for(notebook) and heading == lookup.pieces.listing.heading
+  }
+
   // The list is only partial if the search took every step that it was allowed.
   claim before list_by_steps(search, _) { search.steps_left == limit }
   claim if succeeds and not result.is_finished {
