@@ -59,24 +59,34 @@ If a search would be long, and is sure to finish within its limit (src/effort.st
 - Every combination of the last few grades goes in a table (src/pairs.stet), sorted by a key that extended Euclid makes from its cost and weight (src/keys.stet).
 - The entries that can complete a purchase then lie together, and their keys give the quantities of one more grade, or two with a total weight (src/windows.stet).
 - A row is joined from pieces of text that were made ahead of time (src/pieces.stet), and the cores take turns to write (src/output.stet).
+- Each turn ends by handing in a tally of its rows, and those are joined end to end (src/share.stet).
 
 A search that might reach its limit goes step by step. So does one whose last ranges are over about 4,000 wide, whose greatest scaled cost times its greatest weight, if any, passes 2^60, or whose rows are over 1,024 bytes.
 
 `bench/load.py PROGRAM…` times builds on twenty notebooks of 7 to 12 unknown grades, and compares their output. Their 11 million purchases take about 0.3 s and at most 6 MB with lookups, and 45 s step by step.
 
 ## What's proved, checked and tested
-**Checked on every purchase.**
-- The step-by-step search checks a purchase against both scaled totals and every range before it's listed. It's proved that this check accepts exactly the purchases that fit, and that only those reach the code that prints that search's rows.
-- A lookup lists a purchase only if its pieces add up to both scaled totals, and pieces are only made for quantities in range. That check is tested, and not proved.
+`stet prove --list-claims` prints the claims. Those in src/main.stet and src/report.stet are the ones that the others lead up to, `fits` in src/notebook.stet says what a possible purchase is, and src/proofs/ has the longer lemmas. Apart from the last item below, the proofs are about runs that don't stop with a panic or lose their output.
 
-**Proved.** The first two are about the step-by-step search, and not a lookup.
-- The verdict is unique, complete or none only when the search has nothing left to try, and is partial otherwise. Unique means that exactly one purchase was tallied.
-- A quantity is judged certain only when the search has nothing left to try and every tallied purchase has that quantity. One that varies gets its true least and greatest values among them.
-- Once a figure has been read, scaling it is exact, and is refused only if the result doesn't fit in 64 bits.
+**Proved,** for a lookup as well as the step-by-step search, unless one is named.
+- Every listed purchase matches both scaled totals and every range, and none is listed twice.
+- Unless the verdict is `PARTIAL LIST`, every possible purchase is listed. So the strides, bounds and jumps skip none, and nor do a lookup's keys, table and windows. For a lookup on several cores, this rests on the check below.
+- `None` means that no purchase is possible, `Unique` that just one is, and `Complete` gives their true number. The list is partial only if the search had no steps left.
+- A quantity is called `certain` only if the list is whole and every possible purchase has it. In a whole list, one that `varies` gets its true least and greatest values. In a partial list, those are of the listed purchases.
+- A row has its purchase's quantities in decimal, in the notebook's order, with only spaces between.
+- The step-by-step search prints the heading and a row for each purchase that it tallies, and nothing else. A lookup hands just those rows to the code that waits for a core's turn to write, and its proof stops there.
+- One summary is printed, which is of that tally. The verdict's first words, and the figures and remark for each grade, are the right ones.
+- After a report, the exit code is 3 if the list is partial, and otherwise 0 if a purchase is possible and 1 if none is. It's 101 or 141 if the report couldn't be written, and 2 if the notebook is refused.
+- A line that's accepted has its figures and its range read exactly. The money is then scaled exactly by one power of ten, and the weights by another. Reading or scaling a figure is refused only if it's malformed or doesn't fit in 64 bits.
+- Reading a notebook, planning and taking the search's steps, and filling in that search's rows never overflow or panic, on any input. That leaves out running out of memory, or of stack in two shallow recursions.
+
+**Checked on every run of a lookup.** Each core's turn has to begin at the place in the walk where the last one ended, and the turns have to reach from the walk's start to its end. Otherwise the program stops with 101, before any verdict. It's proved that turns which pass this cover every purchase once. That they always pass is only tested, with several cores in different orders.
 
 **Only tested.**
-- The search misses no purchase and repeats none. It's compared with trying every combination, on generated notebooks with small and huge figures. The words unique, complete, none and certain rely on this.
-- A lookup gives the same rows, verdict and quantities as the search. The two are compared on generated notebooks, and with several cores taking turns in different orders.
-- A lookup is only used where the search would have finished within its limit.
-- The arithmetic doesn't overflow. That's also checked at run time, so an overflow would stop the program and not give a wrong answer.
-- Reading the notebook, tallying each listed purchase, the printed digits and words, and the exit codes.
+- The cores write each batch of a lookup's rows to standard output, in turn and under one heading. The rows come in the same order as the search's.
+- A lookup is only used where the search would have finished within its limit. A mistake there would give a whole list in place of a partial one.
+- A lookup, the estimates that choose one, the columns' widths and the count of purchases don't overflow or index out of range. That's also checked at run time, so it would stop the program and not give a wrong answer.
+- Cutting the input into lines, choosing the least power of ten, accepting every good notebook and refusing each bad one with the right message.
+- The heading's names, the alignment of the summary, the rest of the verdict's words, and the exit code for a bad option or an unreadable file.
+
+The tests also compare the search with trying every combination, and a lookup with the search, on generated notebooks with small and huge figures.
