@@ -63,7 +63,7 @@ If a search would be long, and is sure to finish within its limit (src/effort.st
 
 A search that might reach its limit goes step by step. So does one whose last ranges are over about 4,000 wide, whose greatest scaled cost times its greatest weight, if any, passes 2^60, or whose rows are over 1,024 bytes.
 
-`bench/load.py PROGRAM…` times builds on twenty notebooks of 7 to 12 unknown grades, and compares their output. Their 11 million purchases take about 0.3 s and at most 6 MB with lookups, and 45 s step by step.
+`bench/load.py PROGRAM…` times builds on twenty notebooks of 7 to 12 unknown grades, and compares their output. Their 11 million purchases take about 0.3 s and up to about 6 MB with lookups, and 45 s step by step.
 
 ## What's proved, checked and tested
 `stet prove --list-claims` prints the claims. Those in src/main.stet and src/report.stet are the ones that the others lead up to, `fits` in src/notebook.stet says what a possible purchase is, and src/proofs/ has the longer lemmas. Apart from the last item below, the proofs are about runs that don't stop with a panic or lose their output.
