@@ -61,6 +61,15 @@ test "unit weights are given for every grade or for none" {
   }
 }
 
+// A range that's typed with a space in it looks like a quantity and a unit weight.
+test "so they are with no total weight" {
+  white = "grade white 42.50 {each("89 130", "80.. 110")}"
+  expect read_notebook("paid 7645\n{white}\ngrade grey 37.50 40..140") fails Mistake {
+    line: 3,
+    problem: :missing_unit_weight,
+  }
+}
+
 test "a notebook needs an amount paid and a grade" {
   expect read_notebook(each("", "grade a 1 ?")) fails Mistake { line: none, problem: :no_paid }
   expect read_notebook("paid 1") fails Mistake { line: none, problem: :no_grades }
