@@ -182,6 +182,12 @@ fn read_range(text: Str) -> Range {
 
 fn Draft.scaled(self) -> Notebook {
   claim if succeeds { @has_ranges_of(result) }
+
+  // A spare number on one grade's line is never dropped as a unit weight that isn't needed.
+  claim if succeeds {
+    every a in @entries, b in @entries { (a.unit_weight is none) == (b.unit_weight is none) }
+  }
+
   claim if succeeds {
     any places: Size { @has_money_of(result, places) }
   }
