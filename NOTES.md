@@ -20,6 +20,6 @@
 - A number is digits with an optional point between them. Signs and commas are refused, since 1,200 means different things in different places.
 - The prices and the amount paid are scaled by one power of ten, and the weights by another. A figure that then passes 2^63 - 1 is refused, with its line.
 - A price or a unit weight may be 0. A grade that adds to neither total needs an upper end to its range, or there would be endless purchases.
-- Unit weights are ignored if there's no total weight.
+- Unit weights are ignored if there's no total weight, but still have to be given for every grade or for none.
 - Two grades can't have the same name, even in different case, and a name can't have control characters.
 - A range such as 89..119 in the summary gives the least and greatest values found. Not every number between them need be possible.

@@ -198,6 +198,11 @@ fn Draft.scaled(self) -> Notebook {
 
   paid = @paid else fail Mistake { line: none, problem: :no_paid }
   if @entries.is_empty() { fail Mistake { line: none, problem: :no_grades } }
+  if @entries.any(entry => entry.unit_weight is not none)
+      and @entries.first_where(entry => entry.unit_weight is none) is some(entry) {
+    fail Mistake { line: entry.line, problem: :missing_unit_weight }
+  }
+
   money = common_scale(paid, @entries, entry => entry.price)
   weights = @scaled_weights()
 
@@ -258,10 +263,6 @@ data Scaled { total: Amount, per_unit: List<Amount>, places: Size = 0 }
 
 fn Draft.scaled_weights(self) -> Scaled {
   weight = @weight else return Scaled { total: 0, per_unit: List<Amount>.filled(@entries.size, 0) }
-  if @entries.any(entry => entry.unit_weight is not none)
-      and @entries.first_where(entry => entry.unit_weight is none) is some(entry) {
-    fail Mistake { line: entry.line, problem: :missing_unit_weight }
-  }
 
   // With no unit weights, each quantity is itself a weight.
   common_scale(weight, @entries, entry => entry.unit_weight else Figure { digits: 1, places: 0 })

@@ -23,7 +23,8 @@ test "each way to write a quantity" {
 
 test "a unit weighs 1 unless the notebook says, and nothing if there's no total weight" {
   expect unit_weights("paid 1\nweight 3.5\ngrade a 1 ?\ngrade b 1 ?") == [10, 10]
-  expect unit_weights("paid 1\ngrade a 1 ? 25\ngrade b 1 ?") == [0, 0]
+  expect unit_weights("paid 1\ngrade a 1 ? 25\ngrade b 1 ? 50") == [0, 0]
+  expect unit_weights("paid 1\ngrade a 1 ?\ngrade b 1 ?") == [0, 0]
 }
 
 test "comments, blank lines, CR LF, a byte-order mark and the lines' order change nothing" {
