@@ -33,6 +33,24 @@ awk 'BEGIN {
 grep -q '^Unique' out
 test "$(grep -c ' 1  certain$' out)" -eq 50000
 
+# The bounds leave this search a few seconds of steps, and a generous limit mustn't add minutes.
+cat > bales <<'END'
+paid 754393.21
+weight 783646.0
+grade g0 22.00 120..140 25.0
+grade g1 100.00 298..4298 76.0
+grade g2 20.43 203..2076 47.3
+grade g3 28.48 80..90 25.0
+grade g4 31.00 201..1233 50.0
+grade g5 23.00 105..163 50.0
+grade g6 51.00 280..295 4.6
+grade g7 20.00 190..200 75.7
+grade g8 18.75 156..4156 48.8
+grade g9 89.00 293..1853 71.7
+END
+timeout 60 "$PROGRAM" --limit 1000000000000 bales > out
+grep -qx 'Complete: the search finished, and 4958 purchases fit.' out
+
 # A search that would take hours stops soon after its output is lost.
 list() { timeout 60 "$PROGRAM" --limit 1000000000000 flood 2> err && echo 0 > code || echo $? > code; }
 list | head -n 1 > out
