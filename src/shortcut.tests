@@ -1,4 +1,5 @@
 import random
+import ./lookup { Lister }
 import ./notebook { Amount, Notebook }
 import ./samples { Scale, Weighing, grade, random_notebook }
 
@@ -64,4 +65,48 @@ test "it decides on any notebook without a panic" (seed: u32, weighing: Weighing
   }
 
   _ = for_search(Search(notebook, Int.max_value() >> rng.between(43, 63)), Listing(notebook))
+}
+
+// It's close to the dearest purchase of its weight, with dear grades at the top of their ranges and
+// cheap ones at the bottom. So the bounds rule out nearly every combination, however wide those
+// are.
+fn lopsided_notebook(edit rng: random.Rng, weighing: Weighing) -> Notebook {
+  var notebook = random_notebook(edit rng, weighing, :large, rng.between(6, 9), 0)
+  (wide, dear) = (1 << rng.between(6, 12), rng.below(6000))
+  for edit grade in notebook.grades {
+    span = rng.between(1, if rng.chance(0.6) { wide } else { 9 })
+    from_end = min(rng.below(9), span)
+    is_dear = grade.price > if weighing is :by_the_bale { grade.unit_weight } else { dear }
+    extra = if is_dear { span - from_end } else { from_end }
+    grade.high += span
+    notebook.paid += grade.price * extra
+    notebook.weight += grade.unit_weight * extra
+  }
+
+  notebook
+}
+
+// The choice rests on estimates, so the seeds are fixed: this says how good they are as a rule.
+test "a shortcut is never far longer than the search that it stands in for" {
+  set_time_limit(120s)
+  var rng = random.new(each(0..100))
+  notebook = lopsided_notebook(edit rng, each(Weighing.all))
+  limit = 200_000
+  var search = Search(notebook, limit)
+  while search.advance() is :found {}
+  if not search.is_finished() { return }
+
+  start = Search(notebook, Int.max_value())
+  lookup = for_search(start, Listing(notebook)) else return
+  search_time = Work.start.time + Work.step.time * F64(limit - search.steps_left)
+  expect lookup_time_taken(lookup, start) < 6.0 * search_time
+}
+
+// Counts the work for every stem, where `lookup_time` only estimates it.
+fn lookup_time_taken(lookup: Lookup, search: Search) -> F64 {
+  var lister = Lister(lookup, search.walk, 0)
+  _ = lister.list(lookup, 0, Int.max_value(), _ => {})
+
+  // A lister counts each window as 32 bytes of rows.
+  Work.window.time * F64(lister.work(lookup) - lister.rows.written_size) / 32.0
 }
