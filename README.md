@@ -61,7 +61,7 @@ If a search would be long, and is sure to finish within its limit (src/effort.st
 - A row is joined from pieces of text that were made ahead of time (src/pieces.stet), and the cores take turns to write (src/output.stet).
 - Each turn ends by handing in a tally of its rows, and those are joined end to end (src/share.stet).
 
-A search that might reach its limit goes step by step. So does one whose last ranges are over about 4,000 wide, whose greatest scaled cost times its greatest weight, if any, passes 2^60, or whose rows are over 1,024 bytes.
+A search that might reach its limit goes step by step. So does one whose last ranges are over about 4,000 wide, whose greatest scaled cost times its greatest weight, if any, passes 2^60, or whose rows are over 1,024 bytes. And so does one whose bounds rule out so much that a lookup would be slower, going by a sample of its branches (src/trial.stet).
 
 `bench/load.py PROGRAM…` times builds on twenty notebooks of 7 to 12 unknown grades, and compares their output. Their 11 million purchases take about 0.3 s and up to about 6 MB with lookups, and 45 s step by step.
 
@@ -85,6 +85,7 @@ A search that might reach its limit goes step by step. So does one whose last ra
 **Only tested.**
 - The cores write each batch of a lookup's rows to standard output, in turn and under one heading. The rows come in the same order as the search's.
 - A lookup is only used where the search would have finished within its limit. A mistake there would give a whole list in place of a partial one.
+- A lookup is seldom much slower than the search. That rests on estimates, which can't change the answer.
 - A lookup, the estimates that choose one, the columns' widths and the count of purchases don't overflow or index out of range. That's also checked at run time, so it would stop the program and not give a wrong answer.
 - Cutting the input into lines, choosing the least power of ten, accepting every good notebook and refusing each bad one with the right message.
 - The heading's names, the alignment of the summary, the rest of the verdict's words, and the exit code for a bad option or an unreadable file.

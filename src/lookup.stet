@@ -81,6 +81,14 @@ pub fn Lookup.new(listing: Listing, place: Place, layout: Layout) -> Lookup? {
   }
 }
 
+// Returns how many of each would be looked at, for a stem that leaves this remainder.
+pub fn Lookup.windows_and_pairs(self, remainder: Remainder) -> (Int, Int) {
+  key = @keying.key(remainder.paid, remainder.weight) else return (0, 0)
+  var windows = Windows(@middle_keys.size)
+  windows.open(key, @middle_keys, @keying, @table)
+  (@middle_keys.size, windows.pairs_left())
+}
+
 // Pairs are looked at, and rows made, this many at a time, so that they stay in the nearest cache.
 const most_hits = 512
 

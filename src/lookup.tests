@@ -82,6 +82,17 @@ test "so it does where one window has more hits than are taken at a time" {
   expect expect_plain_outcome(Notebook { grades, paid: 20, weight: 0 }, 1) == 4
 }
 
+test "a stem's windows hold a pair for each of its purchases, and few others" {
+  notebook = Notebook { grades: List.filled(5, samples.grade(1, 0, 9)), paid: 20, weight: 0 }
+  place = Search(notebook, 0).walk.place
+  layout = Layout { middle: 1, pivots: 2, upper: 3, lower: 4 }
+  lookup = Lookup.new(Listing(notebook), place, layout) else panic("the figures are modest")
+
+  // There are 633 ways for four digits to add up to 20.
+  (windows, pairs) = lookup.windows_and_pairs(Remainder { paid: 20, weight: 0 })
+  expect windows == 10 and 633 <= pairs < 800
+}
+
 // Every grade is bought up to `span` times, and the totals are those of one such purchase.
 fn notebook_of(edit rng: random.Rng, figures: [(Amount, Amount)], span: Amount) -> Notebook {
   var paid = 0, weight = 0

@@ -1,4 +1,5 @@
 // Works out, before the search starts, all that each of its levels needs to rule quantities out.
+import random
 import ./bounds { Bound, Interval, are_bounds_for, stays_within_totals }
 import ./euclid { Modulus, is_hit, wide_mod }
 import ./multiples { combine, divides, is_multiple, quotient }
@@ -79,6 +80,8 @@ pub spec fn Candidates.are_among(self, others: Candidates) -> Bool {
     if @has(n) { others.has(n) }
   }
 }
+
+fn Candidates.last_index(self) -> Amount { (@most - @first) / @stride }
 
 // Leaves out the first `count` of them.
 fn Candidates.skip(self, count: Amount) -> Candidates? {
@@ -242,6 +245,28 @@ pub fn Level.after_first(self, candidates: Candidates, remainder: Remainder) -> 
   @skip_dead_ends(try candidates.skip(1), remainder)
 }
 
+// Estimates how many of the candidates will be tried. The first is never jumped over.
+pub fn Level.likely_count(self, candidates: Candidates) -> F64 {
+  others = F64(candidates.last_index())
+  next = @lookahead else return 1.0 + others
+  1.0 + others * (F64(next.span) + 1.0) / F64(next.sieve.stride)
+}
+
+// Returns what's left by one of the candidates that will be tried, chosen at random.
+pub fn Level.try_any(
+  self,
+  candidates: Candidates,
+  remainder: Remainder,
+  edit rng: random.Rng,
+) -> Remainder {
+  proved require @can_afford(candidates, remainder)
+  claim result.weight <= remainder.weight
+
+  later = candidates.skip(rng.between(0, candidates.last_index())) else panic("it's among them")
+  chosen = @skip_dead_ends(later, remainder) else candidates
+  remainder.after(@unknown, chosen.first)
+}
+
 fn Level.skip_dead_ends(self, candidates: Candidates, remainder: Remainder) -> Candidates? {
   proved require @can_afford(candidates, remainder)
   claim every purchase: List<Int> {
@@ -259,7 +284,7 @@ fn Level.skip_dead_ends(self, candidates: Candidates, remainder: Remainder) -> C
 
   // This is only none where a lattice outgrew 64 bits. The candidates are then tried one by one.
   start = next.sieve.first(remainder.after(@unknown, candidates.first)) else return candidates
-  last = (candidates.most - candidates.first) / candidates.stride
+  last = candidates.last_index()
   prove every purchase: List<Int> {
     extra = @unknown.extra(purchase)
     if @can_complete(remainder, purchase) and candidates.has(extra) {

@@ -9,7 +9,9 @@ import ./listing { Listing }
 import ./lookup { Lookup }
 import ./pieces { blocks_in_row }
 import ./search { Search }
-import ./unknowns { Unknown }
+import ./trial
+import ./unknowns { Remainder, Unknown }
+import ./walk { Walk }
 
 // These keep a lookup's memory to a few tens of megabytes.
 const most_pairs = 1 << 20
@@ -25,8 +27,12 @@ table Work  | time: F64 {
   candidate | 1.0  // Looking at a pair in a window.
 }
 
-// The search's estimate leaves out its bounds, so a lookup has to seem this many times quicker.
+// The estimates leave out the bounds, so a lookup has to seem this many times quicker.
 const margin = 8.0
+
+// A trial allows for the bounds, but not for a lookup's cores or its cheaper rows. So it only drops
+// a lookup that seems this many times slower.
+const trial_margin = 3.0
 
 data Plan { layout: Layout, time: F64 }
 
@@ -58,12 +64,30 @@ pub fn for_search(search: Search, listing: Listing) -> Lookup? {
   finish = effort.finish_within(levels, search.steps_left)
   if finish is :perhaps_not { return none }
   lookup = try Lookup.new(listing, search.walk.place, best.layout)
+  if loses_trial(lookup, best.layout, search.walk) { return none }
   if finish is :if_purchases_at_most(most) {
     // If there are too many, the time spent counting is lost, so it's kept far below the search's.
     if not lookup.has_at_most(min(most, search.steps_left / 30), search.walk) { return none }
   }
 
   lookup
+}
+
+// The bounds may leave the search only a step or two after each stem, where a lookup still looks
+// through every window.
+fn loses_trial(lookup: Lookup, layout: Layout, walk: Walk) -> Bool {
+  stages = trial.stages_of(walk)[layout.middle - 1..]
+  stems = stages[0]
+  if stems.remainders.is_empty() { return false }
+
+  sample_time = stems.remainders.sum(remainder => stem_time(lookup, remainder))
+  search_time = Work.step.time * stages.sum(stage => stage.steps)
+  stems.steps * sample_time / F64(stems.remainders.size) > trial_margin * search_time
+}
+
+fn stem_time(lookup: Lookup, remainder: Remainder) -> F64 {
+  (windows, candidates) = lookup.windows_and_pairs(remainder)
+  Work.window.time * F64(windows) + Work.candidate.time * F64(candidates)
 }
 
 // Leaves out the time to start. Returns none if there can't be a lookup with this layout.

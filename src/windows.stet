@@ -63,6 +63,11 @@ pub fn Windows.new(middles: Size) -> Windows {
 
 pub fn Windows.is_finished(self) -> Bool { @next == @all.size }
 
+// How many pairs are still to be looked at.
+pub fn Windows.pairs_left(self) -> Int {
+  @all[@next..].sum(window => Int(window.end) - Int(window.start))
+}
+
 pub proof fn Windows.leave_nothing(self, keying: Keying, table: Pairs, hit: Hit) {
   claim @times_left(keying, table, hit) >= 0
   claim if @is_finished() { @times_left(keying, table, hit) == 0 }
