@@ -51,6 +51,23 @@ END
 timeout 60 "$PROGRAM" --limit 1000000000000 bales > out
 grep -qx 'Complete: the search finished, and 4958 purchases fit.' out
 
+# This search finds one purchase at once, and then goes on for hours. The row reaches a file while
+# it's still running, so stopping it loses nothing.
+awk 'BEGIN {
+  for (i = 1; i <= 45; i++) {
+    price = 1000000000000 + (i * i * i * 7919 % 999983) * 1000003 + i * i * 104729 % 999979
+    printf "grade g%d %.0f 0..1\n", i, price
+    if (i > 22) paid += price
+  }
+  printf "paid %.0f\n", paid
+}' > lots
+: > out
+timeout 60 "$PROGRAM" --limit 100000000000 lots > out &
+for _ in $(seq 200); do [ -s out ] && break; sleep 0.1; done
+kill $!
+wait $! 2> /dev/null || true
+test "$(sed -n 2p out | tr -d ' ')" = 000000000000000000000011111111111111111111111
+
 # A search that would take hours stops soon after its output is lost.
 list() { timeout 60 "$PROGRAM" --limit 1000000000000 flood 2> err && echo 0 > code || echo $? > code; }
 list | head -n 1 > out
