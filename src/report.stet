@@ -85,6 +85,11 @@ fn list_by_steps(edit search: Search, listing: Listing) -> Tally fails io.Error 
     }
   }
 
+  // However few rows there are, they aren't held back for long.
+  claim if succeeds {
+    old search.steps_left - search.steps_left <= 4096 * Stdout.flush.calls.size
+  }
+
   var tally = Tally.empty(), row = listing.blank_row()
   while search.advance() is :found {
     invariant search.notebook == old search.notebook and listing.has_blank_gaps(row)
