@@ -9,8 +9,8 @@ import ./output
 import ./search { Search, Steps }
 import ./shortcut
 
-// A search stops within this many rows of losing its output.
-const rows_between_flushes = 4096
+// A row reaches its reader within this many steps, or else the search stops for lost output.
+const steps_between_flushes = 4096
 
 pub fn write(notebook: Notebook, limit: Steps) -> Verdict fails io.Error {
   claim if succeeds { result.is_true_of(notebook) }
@@ -91,16 +91,25 @@ fn list_by_steps(edit search: Search, listing: Listing) -> Tally fails io.Error 
   }
 
   var tally = Tally.empty(), row = listing.blank_row()
-  while search.advance() is :found {
+  while not search.is_finished() and search.steps_left > 0 {
     invariant search.notebook == old search.notebook and listing.has_blank_gaps(row)
     invariant tally.purchases == search.found
     invariant io.printed() == listing.table_of(tally.purchases)
+    invariant old search.steps_left - search.steps_left <= 4096 * Stdout.flush.calls.size
 
-    if tally.count == 0 { Stdout.write(listing.heading) }
-    listing.write_row(edit row, search.notebook, search.purchase())
-    Stdout.write(row)
-    tally.add(search.purchase())
-    if tally.count % rows_between_flushes == 0 { flush() }
+    steps_kept = max(search.steps_left - steps_between_flushes, 0)
+    while search.advance(steps_kept) is :found {
+      invariant search.notebook == old search.notebook and listing.has_blank_gaps(row)
+      invariant tally.purchases == search.found and search.steps_left >= steps_kept
+      invariant io.printed() == listing.table_of(tally.purchases)
+
+      if tally.count == 0 { Stdout.write(listing.heading) }
+      listing.write_row(edit row, search.notebook, search.purchase())
+      Stdout.write(row)
+      tally.add(search.purchase())
+    }
+
+    flush()
   }
 
   tally

@@ -39,18 +39,20 @@ pub fn Search.purchase(self) -> [Int] { @walk.place.purchase }
 
 pub fn Search.is_finished(self) -> Bool { @walk.is_finished() }
 
-// Runs until the next purchase. A search that ends on its last allowed step has finished.
-pub fn Search.advance(edit self) -> Progress {
+// Runs until the next purchase, or until it only has the steps that it's to keep for later. A
+// search that ends on its last allowed step has finished.
+pub fn Search.advance(edit self, steps_kept: Steps = 0) -> Progress {
+  claim @steps_left >= min(old @steps_left, steps_kept)
   claim @notebook == old @notebook
   claim if result is :found { fits(@notebook, @purchase()) }
   claim @found == if result is :found { old @found + [@purchase()] } else { old @found }
   claim if result is :finished { @is_finished() and is_whole_list(@notebook, @found) }
-  claim if result is :out_of_steps { @steps_left == 0 and not @is_finished() }
+  claim if result is :out_of_steps { @steps_left <= steps_kept and not @is_finished() }
   claim never panics except ["deep recursion"]
   claim terminates
 
   while not @is_finished() {
-    if @steps_left == 0 { return :out_of_steps }
+    if @steps_left <= steps_kept { return :out_of_steps }
     @steps_left -= 1
 
     if @walk.step().is_last_level {

@@ -75,6 +75,22 @@ test "a limit cuts the list short, and says so, until it's enough" (seed: u32, w
   }
 }
 
+test "a search that keeps steps for later goes on where it stopped" (
+  seed: u32,
+  weighing: Weighing,
+) {
+  var rng = random.new(seed)
+  notebook = random_notebook(edit rng, weighing, :small, 4, 4)
+  var search = Search(notebook, 1_000_000), purchases = List<List<Int>>()
+  while not search.is_finished() {
+    steps_kept = search.steps_left - rng.between(1, 5)
+    while search.advance(steps_kept) is :found { purchases.push(search.purchase()) }
+    expect search.is_finished() or search.steps_left == steps_kept
+  }
+
+  expect run(notebook) == Run { purchases, ending: :finished, steps: 1_000_000 - search.steps_left }
+}
+
 test "a quantity can be the largest number" {
   top = Int.max_value()
   expect run(Notebook { grades: [grade(1, 0, top)], paid: top, weight: 0 }).purchases == [[top]]
