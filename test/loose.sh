@@ -54,3 +54,15 @@ if [ -e /dev/full ]; then
   test "$(cat code)" = 101
   grep -q 'the output is incomplete' err
 fi
+
+# So they do where each core has hundreds of millions of rows to make before its turn would end.
+printf 'paid 2000\ngrade a 1 ..3\n' > flood
+for name in b c d e; do echo "grade $name 1 ..1000" >> flood; done
+list() { "$PROGRAM" --limit 1000000000000000 flood 2> err && echo 0 > code || echo $? > code; }
+list | head -n 1 > out
+test "$(cat code)" = 141 -a ! -s err
+if [ -e /dev/full ]; then
+  list > /dev/full
+  test "$(cat code)" = 101
+  test "$(cat err)" = 'quantities: the output is incomplete: "standard output": the disk is full'
+fi
