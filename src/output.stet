@@ -72,6 +72,9 @@ fn take_turns(lookup: Lookup, walk: Walk, heading: Str, pace: Pace) {
     turn = Turns.claim_stems(count)
     work_before = lister.work(lookup)
     share = lister.list(lookup, turn.first_stem, turn.first_stem + count, rows => {
+      // A core only goes on to make more rows if these have been written.
+      claim if succeeds { print_rows(rows) returned _ }
+
       if waiter.wait_for(turn) { print_rows(rows, heading, edit has_written) }
     })
 
