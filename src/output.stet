@@ -75,11 +75,13 @@ fn take_turns(lookup: Lookup, walk: Walk, heading: Str, pace: Pace) {
       // A core only goes on to make more rows if these have been written.
       claim if succeeds { print_rows(rows) returned _ }
 
-      if waiter.wait_for(turn) { print_rows(rows, heading, edit has_written) }
+      waiter.wait_for(turn)
+      print_rows(rows, heading, edit has_written)
     })
 
     // A turn that starts just after the last stem has none, but its share reaches the walk's end.
-    if lister.stems_walked < turn.first_stem or not waiter.wait_for(turn) { break }
+    if lister.stems_walked < turn.first_stem { break }
+    waiter.wait_for(turn)
     Turns.hand_in(share)
     end_turn()
     count =
@@ -101,16 +103,19 @@ fn print_rows(rows: [u8], heading: Str, edit has_written: Bool) {
 // busy, so a core then goes to sleep sooner.
 type Waiter { looks: Size, most_looks: Size }
 
-// Returns false if another core has failed.
-fn Waiter.wait_for(edit self, turn: Turn) -> Bool {
+// Fails if another core has, since the turn will then never come. It's that core's failure which is
+// reported.
+fn Waiter.wait_for(edit self, turn: Turn) {
   for look in 0..=@looks {
     if not turn.has_come() { continue }
     if look > 0 { @looks = min(2 * @looks, @most_looks) }
-    return true
+    return
   }
 
   @looks = max(@looks / 2, @most_looks / 16)
-  turn_ended.wait_until(forever, () => turn.has_come())
+  if not turn_ended.wait_until(forever, () => turn.has_come()) {
+    fail io.Error { path: "standard output", reason: :canceled }
+  }
 }
 
 fn end_turn() {
