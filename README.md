@@ -36,7 +36,7 @@ The notebook comes from standard input, or from a file that you name. Its lines 
 | `grade white 42.50 80..130` | A one-word name, the price of a unit, and the quantity. Write `57` if it's legible, `80..130`, `80..` or `..130` for a range that includes its ends, or `?` for anything from 0 up. |
 | `grade white 1062.50 3..9 25` | The same, with the weight of a unit, such as a bale. Give one for every grade or for none. With none, the quantities themselves add up to the total weight. |
 
-`--limit STEPS` sets the work limit. A step is trying one quantity of one grade, and the default of ten million takes up to about a second. A large search is often far quicker under a generous limit, such as `--limit 1000000000000`, which lets it use a lookup (see below). If the limit stops the search, the verdict below the rows is `PARTIAL LIST`, and nothing is called unique or certain.
+`--limit STEPS` sets the work limit. A step is trying one quantity of one grade, and the default of ten million takes about a second, or longer if it lists millions of long rows. A large search is often far quicker under a generous limit, such as `--limit 1000000000000`, which lets it use a lookup (see below). If the limit stops the search, the verdict below the rows is `PARTIAL LIST`, and nothing is called unique or certain.
 
 | Exit code | Meaning |
 |-|-|
@@ -74,16 +74,18 @@ A search that might reach its limit goes step by step. So does one whose last ra
 - `None` means that no purchase is possible, `Unique` that just one is, and `Complete` gives their true number. The list is partial only if the search had no steps left.
 - A quantity is called `certain` only if the list is whole and every possible purchase has it. In a whole list, one that `varies` gets its true least and greatest values. In a partial list, those are of the listed purchases.
 - A row has its purchase's quantities in decimal, in the notebook's order, with only spaces between.
-- The step-by-step search prints the heading and a row for each purchase that it tallies, and nothing else. A lookup hands just those rows to the code that waits for a core's turn to write, and its proof stops there.
+- The step-by-step search prints the heading and a row for each purchase that it tallies, and nothing else. It flushes its output at least once for every 4,096 steps that it takes.
+- A lookup makes just those rows, in batches. A core that's given a batch writes it, or else stops.
 - One summary is printed, which is of that tally. The verdict's first words, and the figures and remark for each grade, are the right ones.
 - After a report, the exit code is 3 if the list is partial, and otherwise 0 if a purchase is possible and 1 if none is. It's 101 or 141 if the report couldn't be written, and 2 if the notebook is refused.
 - A line that's accepted has its figures and its range read exactly. The money is then scaled exactly by one power of ten, and the weights by another. Reading or scaling a figure is refused only if it's malformed or doesn't fit in 64 bits.
+- A notebook is only accepted if every grade has a unit weight, or none has.
 - Reading a notebook, planning and taking the search's steps, and filling in that search's rows never overflow or panic, on any input. That leaves out running out of memory, or of stack in two shallow recursions.
 
 **Checked on every run of a lookup.** Each core's turn has to begin at the place in the walk where the last one ended, and the turns have to reach from the walk's start to its end. Otherwise the program stops with 101, before any verdict. It's proved that turns which pass this cover every purchase once. That they always pass is only tested, with several cores in different orders.
 
 **Only tested.**
-- The cores write each batch of a lookup's rows to standard output, in turn and under one heading. The rows come in the same order as the search's.
+- Each batch of a lookup's rows is passed to a core's writing code, and the batches come out in turn and under one heading. The rows come in the same order as the search's.
 - A lookup is only used where the search would have finished within its limit. A mistake there would give a whole list in place of a partial one.
 - A lookup is seldom much slower than the search. That rests on estimates, which can't change the answer.
 - A lookup, the estimates that choose one, the columns' widths and the count of purchases don't overflow or index out of range. That's also checked at run time, so it would stop the program and not give a wrong answer.
