@@ -52,7 +52,6 @@ pub fn values_of(unknowns: [Unknown], rates: [Int]) -> List<Int> {
 
     later = values.size
     values.reserve(later * unknown.span)
-    proof starts_with_none(unknowns[position..], rates[position..])
     for index in 0..later * unknown.span {
       invariant values.size == later + index
 

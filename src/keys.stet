@@ -59,7 +59,6 @@ fn Pivots.common_divisor(self, shift: Shift, unknowns: [Unknown]) -> Modulus {
   var divisor: Modulus = @determinant().abs()
   for unknown in unknowns {
     common = divisor.gcd(wide_mod(@mix(shift, unknown.price, unknown.unit_weight), divisor))
-    proof by_remainder(divisor, common)
     proof through(common, divisor, @exact_determinant())
     divisor = common
   }

@@ -153,10 +153,7 @@ pub fn Sieve.first(self, remainder: Remainder) -> Amount? {
 
   units = try @by_price.solve(paid)
   if @later.weight_step == 1 {
-    proof {
-      is_multiple(@surplus(paid, weight, units), 1, @surplus(paid, weight, units))
-      @after_periods(paid, weight, units, 0, 0)
-    }
+    proof { @after_periods(paid, weight, units, 0, 0) }
 
     return units
   }

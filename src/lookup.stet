@@ -169,7 +169,6 @@ pub fn Lister.list<E>(
   while @stems_walked < end and not @walk.is_finished() {
     // It has listed just the purchases that the walk has passed since the share began.
     invariant lie_between(listed.purchases, from, @walk.place)
-    invariant @is_for(lookup) and listed.is_true_for(lookup)
     invariant @rows.added() == (old @rows).added() + lookup.pieces.listing.rows_of(listed.purchases)
 
     step = @walk.step()

@@ -291,7 +291,6 @@ simd fn Pieces.write_blocks(self, hits: [Hit], block: Size, stem_row: [u8], edit
     invariant @are_written(rows, old rows, hits, number, stem_row, offset)
 
     text = joined(start, pieces, picks(hit, shift))
-    prove every k, byte in text { byte == @joined_byte(hit, stem_row, offset + k) }
     rows[at..at + block_size].copy_from(text)
     at += row_size
   }

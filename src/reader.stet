@@ -208,8 +208,6 @@ fn Draft.scaled(self) -> Notebook {
 
   var grades = List<Grade>()
   for index, entry in @entries {
-    invariant grades.size == index
-
     price = money.per_unit[index]
     unit_weight = weights.per_unit[index]
     if price == 0 and unit_weight == 0 and entry.range.high is none {

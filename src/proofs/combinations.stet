@@ -1,12 +1,5 @@
 part of combinations
 
-proof fn starts_with_none(unknowns: [Unknown], rates: [Int]) {
-  require unknowns.size > 0, rates.size == unknowns.size
-  claim every number in 0..ways(unknowns[1..]) {
-    worth(rates, extras_in(unknowns, number)) == worth(rates[1..], extras_in(unknowns[1..], number))
-  }
-}
-
 proof fn one_more_unit(unknowns: [Unknown], rates: [Int], number: Int) {
   require unknowns.size > 0, rates.size == unknowns.size, number >= 0
 

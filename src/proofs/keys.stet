@@ -7,8 +7,6 @@ proof fn Keying.undoes_unit(self, paid: Int, weight: Int, reduced: Int, residue:
 
   combine(@modulus, @unit * @inverse - 1, residue, residue * @inverse - key, -@unit)
   combine(@modulus, key * @unit - residue, 1, reduced - residue, -1)
-  times = quotient(key * @unit - reduced, @modulus)
-  is_multiple(key * @unit * @divisor - reduced * @divisor, @modulus * @divisor, times)
 }
 
 // Keys add up as their sums do.

@@ -49,8 +49,6 @@ proof fn swaps_make_up(before: Lattice, unknown: Unknown, found: Bezout) {
   claim unknown.unit_weight - b * skew == found.x * swap
     and before.skew - a * skew == -found.y * swap
   claim if swap == 0 { 0 <= skew <= max(before.skew, unknown.unit_weight) }
-
-  prove found.divisor * (a * found.x + b * found.y - 1) == 0
 }
 
 proof fn widens_by_price(before: Lattice, unknown: Unknown, found: Bezout, after: Lattice) {

@@ -218,7 +218,6 @@ proof fn has_each_sum(source: Source, upper: [Key], lower: [Key], modulus: Int, 
 
     difference = key_of(pair) - upper[upper_of(pair)] - lower[j]
     as_product(difference, modulus)
-    prove difference == -modulus or difference == 0 or difference == modulus
   }
 }
 
@@ -344,15 +343,6 @@ proof fn rising_digits_end_at_counts(pairs: [Pair], shift: Int, at: Int, digit: 
   claim (at < count_before(pairs, shift, digit)) == (digit_in(pairs[at], shift) < digit)
 }
 
-proof fn digit_is_bucket(pair: Pair, bucket_shift: BucketShift, slice: Int) {
-  require key_shift + bucket_shift < 64
-  require slice * slice_buckets <= bucket_of(pair, bucket_shift) < (slice + 1) * slice_buckets
-  claim digit_in(pair, key_shift + bucket_shift)
-    == bucket_of(pair, bucket_shift) - slice * slice_buckets
-
-  prove pair >> (key_shift + bucket_shift) == pair >> key_shift >> bucket_shift
-}
-
 // Whether they've been sorted in full or only by their buckets, the pairs end where they were
 // counted to.
 proof fn slice_is_bucketed(
@@ -373,8 +363,6 @@ proof fn slice_is_bucketed(
 
   prove every pair in pairs {
     digit_in(pair, shift) == bucket_of(pair, bucket_shift) - slice * slice_buckets
-  } by {
-    digit_is_bucket(pair, bucket_shift, slice)
   }
 
   if is_sorted(pairs) {
