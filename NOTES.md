@@ -1,11 +1,8 @@
 # Notes
 
 ## Open questions about the spec
-- **What does the total weight add up?** The spec gives no weight for a unit. So a quantity is taken to be a weight itself, such as whole kilograms, and the quantities add up to the total. For bales or sacks, a notebook can give each grade a unit weight.
-- **Was the amount paid rounded?** The spec says "exact", so it's taken as written. A total that the buyer rounded may fit nothing, or fit a purchase that wasn't the real one.
 - **Should unit weights be refused if there's no total weight?** They're ignored, so that the `weight` line can be left out for a second try. But if every range is typed with a space, as in `grade white 42.50 80 130`, each is read as a quantity and a unit weight. The verdict is then `None`, or even `Unique`, with no warning.
 - **Should a comment need a space before its `#`?** One starts at any `#`, and runs to the next line feed. So a quantity with a smudged digit that's typed as `5#` is read as a legible 5, and a line that follows a comment after only a carriage return is lost. Both could be refused instead.
-- **Should the work limit count a lookup's work?** It counts the steps that the step-by-step search would take, so that no answer changed when the lookup was added. Some notebooks therefore get a partial list at the default limit, though a lookup could finish them in milliseconds.
 
 ## Rules that must always hold
 1. Every listed purchase costs exactly what I paid, weighs exactly what I noted, and keeps each quantity in its range.
@@ -16,9 +13,11 @@
 6. My figures are never rounded. One that can't be held exactly is refused.
 
 ## Other rules that a user would notice
+- With no unit weights, a quantity is itself a weight, such as whole kilograms, and the quantities add up to the total weight.
+- The amount paid is exact, as written. A total that the buyer rounded may fit nothing, or fit a purchase that wasn't the real one.
 - Rows are printed as they're found, even to a file or a pipe, or a batch at a time by a lookup. So a search that's interrupted leaves its rows, with no verdict. They come in an order that repeats from run to run but isn't sorted. The columns keep the notebook's order.
 - A search that ends on its last allowed step has finished, and isn't partial. A legible quantity takes a step too.
-- The limit counts the step-by-step search's steps, even where a lookup does far less work. So the output is the same with or without one, and on any number of cores.
+- The limit counts the step-by-step search's steps, even where a lookup stands in for it. So the output is the same with or without one, and on any number of cores, and a list may be partial though a lookup could finish it quickly.
 - A number is digits with an optional point between them. Signs and commas are refused, since 1,200 means different things in different places.
 - The prices and the amount paid are scaled by one power of ten, and the weights by another. A figure that then passes 2^63 - 1 is refused, with its line.
 - A price or a unit weight may be 0. A grade that adds to neither total needs an upper end to its range, or there would be endless purchases.
