@@ -33,6 +33,7 @@ The notebook comes from standard input, or from a file that you name. Its lines 
 |-|-|
 | `paid 9205.35` | The exact amount paid. |
 | `weight 245` | The exact total weight, if it's known. |
+| `weight ?` | The total weight is unknown, so any unit weights go unused. A notebook has at most one `weight` line. |
 | `grade white 42.50 80..130` | A one-word name, the price of a unit, and the quantity. Write `57` if it's legible, `80..130`, `80..` or `..130` for a range that includes its ends, or `?` for anything from 0 up. |
 | `grade white 1062.50 3..9 25` | The same, with the weight of a unit, such as a bale. Give one for every grade or for none. With none, the quantities themselves add up to the total weight. |
 

@@ -20,6 +20,10 @@ fn run(arguments: Str, input: Str = "") -> CommandResult {
   outcome
 }
 
+fn refusal(message: Str) -> CommandResult {
+  CommandResult { exit_code: 2, stderr: "quantities: {message}\n" }
+}
+
 test "it lists the purchases, and says which quantities they share" with scenarios {
   stdout = """
     white  grey  brown
@@ -50,6 +54,30 @@ test "a total weight can settle it" with scenarios {
 
     """
   expect run(each("", "-"), "{may}\nweight 245") == CommandResult { stdout }
+}
+
+test "the total weight can be given as unknown" with scenarios {
+  input = """
+    paid 9899.50
+    grade white 1062.50 3..9 25
+    grade grey 937.50 1..9 25
+    grade brown 1418.50 ? 50
+    weight ?
+    """
+  stdout = """
+    white  grey  brown
+        4     3      2
+
+    Unique: the search finished, and only one purchase fits.
+
+    white  4  certain
+    grey   3  certain
+    brown  2  certain
+
+    """
+  expect run("", input) == CommandResult { stdout }
+  expect run("", "weight ?\n{may}") == run("may")
+  expect run("", "weight ?\n{may}\nweight 245") == refusal("line 6: this total was already given")
 }
 
 test "decimals that a float would get wrong add up exactly" with scenarios {

@@ -1,7 +1,7 @@
 // Reads a notebook from its text. The lines may come in any order, and a # starts a comment.
 //
 //   paid AMOUNT
-//   weight AMOUNT                              (optional)
+//   weight AMOUNT                              (optional, and ? if it's unknown)
 //   grade NAME PRICE QUANTITY [UNIT-WEIGHT]    (one or more)
 import unicode
 import ./figure { Figure, are_digits, is_worth, parse_whole }
@@ -30,13 +30,14 @@ pub table Problem     | message: Str {
 pub data Mistake { line: Int?, problem: Problem }
 
 data Total { line: Int, figure: Figure }
+type Weight = left_out | unknown | known(Total)
 data Entry { line: Int, name: Text, price: Figure, range: Range, unit_weight: Figure? }
 data Range { low: Amount, high: Amount? } where low <= (high else low)
 
 // The notebook as it was written. It can't be scaled until every figure has been seen.
 type Draft {
   paid: Total? = none,
-  weight: Total? = none,
+  weight: Weight = :left_out,
   entries: List<Entry> = [],
   name_keys: Set<Text> = Set(),
 }
@@ -59,8 +60,14 @@ fn Draft.add_line(edit self, line: Int, bytes: [u8]) {
   text = bytes.cut('#').0.utf8() else fail Problem.not_utf8
   match text.words().list() {
     [] => {}
-    ["paid", amount] => set_total(edit @paid, line, amount)
-    ["weight", amount] => set_total(edit @weight, line, amount)
+    ["paid", amount] => {
+      if @paid is not none { fail Problem.repeated_total }
+      @paid = read_total(line, amount)
+    }
+    ["weight", amount] => {
+      if @weight is not :left_out { fail Problem.repeated_total }
+      @weight = if amount == "?" { :unknown } else { :known(read_total(line, amount)) }
+    }
     ["paid" | "weight", ..] => fail Problem.bad_total
     ["grade", name, price, range] => @add_grade(line, name, price, range, none)
     ["grade", name, price, range, unit_weight] => @add_grade(line, name, price, range, unit_weight)
@@ -81,7 +88,7 @@ spec fn Draft.has_added(self, before: Draft, words: [List<u8>]) -> Bool {
       @paid == before.paid
     })
     and (if is_weight {
-      before.weight is none and @weight is some(weight) and is_written(words[1], weight.figure)
+      before.weight is :left_out and @weight.is_written(words[1])
     } else {
       @weight == before.weight
     })
@@ -92,6 +99,14 @@ spec fn Draft.has_added(self, before: Draft, words: [List<u8>]) -> Bool {
     } else {
       @entries == before.entries
     }
+}
+
+spec fn Weight.is_written(self, text: [u8]) -> Bool {
+  match self {
+    :left_out => false
+    :unknown => text == "?"
+    :known(total) => is_written(text, total.figure)
+  }
 }
 
 spec fn Entry.is_written(self, words: [List<u8>]) -> Bool {
@@ -106,13 +121,10 @@ spec fn is_written(text: [u8], figure: Figure) -> Bool {
   is_worth(text, figure.digits, figure.places)
 }
 
-fn set_total(edit total: Total?, line: Int, amount: Str) {
-  claim if succeeds {
-    old total is none and total is some(given) and is_written(amount, given.figure)
-  }
+fn read_total(line: Int, amount: Str) -> Total {
+  claim if succeeds { is_written(amount, result.figure) }
 
-  if total is not none { fail Problem.repeated_total }
-  total = Total { line, figure: read_figure(amount) }
+  Total { line, figure: read_figure(amount) }
 }
 
 fn Draft.add_grade(edit self, line: Int, name: Str, price: Str, range: Str, unit_weight: Str?) {
@@ -244,7 +256,7 @@ spec fn Draft.has_money_of(self, notebook: Notebook, places: Int) -> Bool {
 }
 
 spec fn Draft.has_weights_of(self, notebook: Notebook, places: Int) -> Bool {
-  weight = @weight
+  :known(weight) = @weight
     else return notebook.weight == 0 and every grade in notebook.grades { grade.unit_weight == 0 }
   weight.figure.scales_to(notebook.weight, places) and every at, entry in @entries {
     notebook.grades.get(at) is some(grade)
@@ -260,7 +272,8 @@ spec fn Draft.has_weights_of(self, notebook: Notebook, places: Int) -> Bool {
 data Scaled { total: Amount, per_unit: List<Amount>, places: Size = 0 }
 
 fn Draft.scaled_weights(self) -> Scaled {
-  weight = @weight else return Scaled { total: 0, per_unit: List<Amount>.filled(@entries.size, 0) }
+  :known(weight) = @weight
+    else return Scaled { total: 0, per_unit: List<Amount>.filled(@entries.size, 0) }
 
   // With no unit weights, each quantity is itself a weight.
   common_scale(weight, @entries, entry => entry.unit_weight else Figure { digits: 1, places: 0 })

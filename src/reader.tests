@@ -27,6 +27,22 @@ test "a unit weighs 1 unless the notebook says, and nothing if there's no total 
   expect unit_weights("paid 1\ngrade a 1 ?\ngrade b 1 ?") == [0, 0]
 }
 
+test "an unknown total weight is as good as none, with unit weights or without" {
+  unit_weight = each("", "25", "0.0000000000000000000000001")
+  expect read_notebook("paid 1\nweight ?\ngrade a 1 ? {unit_weight}\ngrade b 2 3..4 {unit_weight}")
+    == read_notebook("paid 1\ngrade a 1 ?\ngrade b 2 3..4")
+  expect read_notebook("paid 1\nweight ?\ngrade a 0 ? {unit_weight}") fails Mistake {
+    line: 3,
+    problem: :unbounded,
+  }
+}
+
+test "it counts as the one weight line, and the amount paid can't be unknown" {
+  weights = "weight {each("?", "245")}\nweight {each("?", "245")}"
+  expect read_notebook("paid 1\n{weights}") fails Mistake { line: 3, problem: :repeated_total }
+  expect read_notebook("paid ?\ngrade a 1 ?") fails Mistake { line: 1, problem: :bad_number }
+}
+
 test "comments, blank lines, CR LF, a byte-order mark and the lines' order change nothing" {
   expect read_notebook("\u{feff}# May\r\n\r\n\tgrade  a 2 ? # smudged\r\npaid 4\r\n")
     == read_notebook("paid 4\ngrade a 2 ?")
@@ -42,10 +58,10 @@ fn expect_mistake(third_line: [u8], problem: Problem) {
 test "a mistake is reported with its line" {
   expect_mistake([0xff], :not_utf8)
   expect_mistake("wieght 4", :unknown_line)
-  expect_mistake(each("weight", "weight 4 kg"), :bad_total)
+  expect_mistake(each("weight", "weight 4 kg", "weight ? 4"), :bad_total)
   expect_mistake(each("grade b 1", "grade b 1 2 3 4"), :bad_grade)
   expect_mistake("grade \u{1b}[2J 1 ?", :bad_name)
-  expect_mistake(each("weight 1,200", "grade b -1 ?", "grade b 1 ? x"), :bad_number)
+  expect_mistake(each("weight 1,200", "weight 24?", "grade b -1 ?", "grade b 1 ? x"), :bad_number)
   expect_mistake("grade b 1 {each("1.5", "..", "1...3", "1-3", "-1..3", "1..2..3")}", :bad_quantity)
   expect_mistake("grade b 1 5..4", :backward_range)
   expect_mistake(each("weight 9223372036854775808", "grade b 1 ..9223372036854775808"), :too_large)
@@ -56,10 +72,9 @@ test "a mistake is reported with its line" {
 }
 
 test "unit weights are given for every grade or for none" {
-  expect read_notebook("paid 1\nweight 1\ngrade a 1 ?\ngrade b 1 ? 25") fails Mistake {
-    line: 3,
-    problem: :missing_unit_weight,
-  }
+  expect read_notebook(
+    "paid 1\nweight {each("1", "?")}\ngrade a 1 ?\ngrade b 1 ? 25"
+  ) fails Mistake { line: 3, problem: :missing_unit_weight }
 }
 
 // A range that's typed with a space in it looks like a quantity and a unit weight.
