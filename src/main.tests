@@ -135,6 +135,18 @@ test "bad input is refused with a reason" with scenarios {
   expect run("may --limit -1").exit_code == 2
 }
 
+test "ranges that are typed with a space aren't taken for unit weights" with scenarios {
+  [white, grey, brown] = each(["80.. 110", "40.. 140", "40.. 60"], ["80 130", "40 140", "40 60"])
+  input = """
+    paid 9205.35
+    grade white 42.50 {white}
+    grade grey 37.50 {grey}
+    grade brown 28.37 {brown}
+    """
+  expect run("", input)
+    == refusal("line 2: unit weights need a weight line, and a range has no spaces")
+}
+
 // It has twenty grades, each bought once or not at all, and is long enough to get a lookup.
 fn twenty_lots(paid: Int) -> Text {
   grades = List.filled_by(20, lot => "grade g{lot} {1_000_000_000 + 3.pow(lot)} 0..1")
