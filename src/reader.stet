@@ -200,6 +200,15 @@ fn Draft.scaled(self) -> Notebook {
     every a in @entries, b in @entries { (a.unit_weight is none) == (b.unit_weight is none) }
   }
 
+  // A unit weight is left unused only if the buyer wrote "weight ?".
+  claim if succeeds and @weight is not :unknown {
+    every at, entry in @entries {
+      if entry.unit_weight is some(figure) {
+        any places: Size { figure.scales_to(result.grades[at].unit_weight, places) }
+      }
+    }
+  }
+
   claim if succeeds {
     any places: Size { @has_money_of(result, places) }
   }
