@@ -1,7 +1,6 @@
 # Notes
 
 ## Open questions about the spec
-- **Should unit weights be refused if there's no total weight?** They're ignored, so that the `weight` line can be left out for a second try. But if every range is typed with a space, as in `grade white 42.50 80 130`, each is read as a quantity and a unit weight. The verdict is then `None`, or even `Unique`, with no warning.
 - **Should a comment need a space before its `#`?** One starts at any `#`, and runs to the next line feed. So a quantity with a smudged digit that's typed as `5#` is read as a legible 5, and a line that follows a comment after only a carriage return is lost. Both could be refused instead.
 
 ## Rules that must always hold
@@ -11,6 +10,7 @@
 4. If the work limit stops the search, the list is clearly marked as partial.
 5. A quantity is called certain only if it's the same in every possible purchase.
 6. My figures are never rounded. One that can't be held exactly is refused.
+7. A unit weight is left unused only when I've written `weight ?`.
 
 ## Other rules that a user would notice
 - With no unit weights, a quantity is itself a weight, such as whole kilograms, and the quantities add up to the total weight.
@@ -21,6 +21,6 @@
 - A number is digits with an optional point between them. Signs and commas are refused, since 1,200 means different things in different places.
 - The prices and the amount paid are scaled by one power of ten, and the weights by another. A figure that then passes 2^63 - 1 is refused, with its line.
 - A price or a unit weight may be 0. A grade that adds to neither total needs an upper end to its range, or there would be endless purchases.
-- Unit weights are ignored if there's no total weight, but still have to be given for every grade or for none.
+- Unit weights with no `weight` line are refused at the first grade's line. If only some grades have one, the refusal names the first that has none, whatever the `weight` line says.
 - Two grades can't have the same name, even in different case, and a name can't have control characters.
 - A range such as 89..119 in the summary gives the least and greatest values found. Not every number between them need be possible.

@@ -35,7 +35,9 @@ The notebook comes from standard input, or from a file that you name. Its lines 
 | `weight 245` | The exact total weight, if it's known. |
 | `weight ?` | The total weight is unknown, so any unit weights go unused. A notebook has at most one `weight` line. |
 | `grade white 42.50 80..130` | A one-word name, the price of a unit, and the quantity. Write `57` if it's legible, `80..130`, `80..` or `..130` for a range that includes its ends, or `?` for anything from 0 up. |
-| `grade white 1062.50 3..9 25` | The same, with the weight of a unit, such as a bale. Give one for every grade or for none. With none, the quantities themselves add up to the total weight. |
+| `grade white 1062.50 3..9 25` | The same, with the weight of a unit, such as a bale. Give one for every grade or for none. They need a `weight` line, even if it's `weight ?`. With none, the quantities themselves add up to the total weight. |
+
+A range has no spaces, and that slip can't always be caught. If there's a `weight` line, even `weight ?`, then `80 130` on every grade can't be told from 80 bales of 130, and is read that way. Likewise `80.. 110` is read as 80 or more bales of 110.
 
 `--limit STEPS` sets the work limit. A step is trying one quantity of one grade, and the default of ten million takes about a second, or longer if it lists millions of long rows. A large search is often far quicker under a generous limit, such as `--limit 1000000000000`, which lets it use a lookup (see below). If the limit stops the search, the verdict below the rows is `PARTIAL LIST`, and nothing is called unique or certain.
 
@@ -80,7 +82,7 @@ A search that might reach its limit goes step by step. So does one whose last ra
 - One summary is printed, which is of that tally. The verdict's first words, and the figures and remark for each grade, are the right ones.
 - After a report, the exit code is 3 if the list is partial, and otherwise 0 if a purchase is possible and 1 if none is. It's 101 or 141 if the report couldn't be written, and 2 if the notebook is refused.
 - A line that's accepted has its figures and its range read exactly. The money is then scaled exactly by one power of ten, and the weights by another. Reading or scaling a figure is refused only if it's malformed or doesn't fit in 64 bits.
-- A notebook is only accepted if every grade has a unit weight, or none has.
+- A notebook is only accepted if every grade has a unit weight, or none has. They're left unused only after `weight ?`.
 - Reading a notebook, planning and taking the search's steps, and filling in that search's rows never overflow or panic, on any input. That leaves out running out of memory, or of stack in two shallow recursions.
 
 **Checked on every run of a lookup.** Each core's turn has to begin at the place in the walk where the last one ended, and the turns have to reach from the walk's start to its end. Otherwise the program stops with 101, before any verdict. It's proved that turns which pass this cover every purchase once. That they always pass is only tested, with several cores in different orders.

@@ -1,7 +1,7 @@
 // Reads a notebook from its text. The lines may come in any order, and a # starts a comment.
 //
 //   paid AMOUNT
-//   weight AMOUNT                              (optional, and ? if it's unknown)
+//   weight AMOUNT                              (or ?, and optional without unit weights)
 //   grade NAME PRICE QUANTITY [UNIT-WEIGHT]    (one or more)
 import unicode
 import ./figure { Figure, are_digits, is_worth, parse_whole }
@@ -21,6 +21,7 @@ pub table Problem     | message: Str {
   repeated_total      | "this total was already given"
   repeated_grade      | "this grade was already given"
   missing_unit_weight | "other grades have a unit weight, so this one needs one too"
+  no_weight_line      | "unit weights need a weight line, and a range has no spaces"
   unbounded           | "neither total limits a free grade, so its range needs an upper end"
   no_paid             | "the notebook needs a line like: paid 1200.50"
   no_grades           | "the notebook needs a line like: grade white 42.50 40..60"
@@ -218,10 +219,14 @@ fn Draft.scaled(self) -> Notebook {
   }
 
   paid = @paid else fail Mistake { line: none, problem: :no_paid }
-  if @entries.is_empty() { fail Mistake { line: none, problem: :no_grades } }
+  first = @entries.first() else fail Mistake { line: none, problem: :no_grades }
   if @entries.any(entry => entry.unit_weight is not none)
       and @entries.first_where(entry => entry.unit_weight is none) is some(entry) {
     fail Mistake { line: entry.line, problem: :missing_unit_weight }
+  }
+
+  if first.unit_weight is not none and @weight is :left_out {
+    fail Mistake { line: first.line, problem: :no_weight_line }
   }
 
   money = common_scale(paid, @entries, entry => entry.price)

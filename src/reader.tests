@@ -23,7 +23,7 @@ test "each way to write a quantity" {
 
 test "a unit weighs 1 unless the notebook says, and nothing if there's no total weight" {
   expect unit_weights("paid 1\nweight 3.5\ngrade a 1 ?\ngrade b 1 ?") == [10, 10]
-  expect unit_weights("paid 1\ngrade a 1 ? 25\ngrade b 1 ? 50") == [0, 0]
+  expect unit_weights("paid 1\nweight ?\ngrade a 1 ? 25\ngrade b 1 ? 50") == [0, 0]
   expect unit_weights("paid 1\ngrade a 1 ?\ngrade b 1 ?") == [0, 0]
 }
 
@@ -83,6 +83,18 @@ test "so they are with no total weight" {
   expect read_notebook("paid 7645\n{white}\ngrade grey 37.50 40..140") fails Mistake {
     line: 3,
     problem: :missing_unit_weight,
+  }
+}
+
+test "unit weights need a weight line, and the first grade's line is named" {
+  expect read_notebook("paid 1\n\ngrade a 1 ? 25\ngrade b {each(0, 1)} ? 50") fails Mistake {
+    line: 3,
+    problem: :no_weight_line,
+  }
+
+  expect read_notebook("paid 1\ngrade a 1 80 130") fails Mistake {
+    line: 2,
+    problem: :no_weight_line,
   }
 }
 
