@@ -147,6 +147,15 @@ test "ranges that are typed with a space aren't taken for unit weights" with sce
     == refusal("line 2: unit weights need a weight line, and a range has no spaces")
 }
 
+test "a smudged digit that's typed as # doesn't cut its figure short" with scenarios {
+  reason = "a comment needs a space before its #"
+  quantity = "paid 9205.35\ngrade white 42.50 14#\ngrade grey 37.50 ?\ngrade brown 28.37 40..60\n"
+  expect run("", quantity) == refusal("line 2: {reason}")
+
+  grades = "grade white 42.50 80..130\ngrade grey 37.50 40..140\ngrade brown 28.37 40..60"
+  expect run("", "{grades}\npaid 9205.3#\n") == refusal("line 4: {reason}")
+}
+
 // It has twenty grades, each bought once or not at all, and is long enough to get a lookup.
 fn twenty_lots(paid: Int) -> Text {
   grades = List.filled_by(20, lot => "grade g{lot} {1_000_000_000 + 3.pow(lot)} 0..1")
