@@ -56,7 +56,7 @@ pub fn read_notebook(input: [u8]) -> Notebook {
 }
 
 fn Draft.add_line(edit self, line: Int, bytes: [u8]) {
-  claim if succeeds { @has_added(old self, bytes.cut('#').0.word_list()) }
+  claim if succeeds { @has_added(old self, outside_comment(bytes).word_list()) }
 
   text = bytes.cut('#').0.utf8() else fail Problem.not_utf8
   match text.words().list() {
@@ -75,6 +75,14 @@ fn Draft.add_line(edit self, line: Int, bytes: [u8]) {
     ["grade", ..] => fail Problem.bad_grade
     else => fail Problem.unknown_line
   }
+}
+
+// A comment begins only at the start of a line, or after a space or a tab, so it never cuts a word.
+spec fn outside_comment(line: [u8]) -> [u8] {
+  start = range_list(0, line.size)
+    .first_where(at => { line[at] == '#' and (at == 0 or line[at - 1] is ' ' | '\t') })
+
+  line[..start else line.size]
 }
 
 // It has taken in just what a line with these words says.
