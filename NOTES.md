@@ -1,7 +1,7 @@
 # Notes
 
 ## Open questions about the spec
-- **Should a comment need a space before its `#`?** One starts at any `#`, and runs to the next line feed. So a quantity with a smudged digit that's typed as `5#` is read as a legible 5, and a line that follows a comment after only a carriage return is lost. Both could be refused instead.
+- **Should a carriage return end a comment?** One runs to the next line feed, so a line that follows it after only a carriage return is lost.
 
 ## Rules that must always hold
 1. Every listed purchase costs exactly what I paid, weighs exactly what I noted, and keeps each quantity in its range.
@@ -22,5 +22,5 @@
 - The prices and the amount paid are scaled by one power of ten, and the weights by another. A figure that then passes 2^63 - 1 is refused, with its line.
 - A price or a unit weight may be 0. A grade that adds to neither total needs an upper end to its range, or there would be endless purchases.
 - Unit weights with no `weight` line are refused at the first grade's line. If only some grades have one, the refusal names the first that has none, whatever the `weight` line says.
-- Two grades can't have the same name, even in different case, and a name can't have control characters.
+- Two grades can't have the same name, even in different case, and a name can't have control characters or a `#`.
 - A range such as 89..119 in the summary gives the least and greatest values found. Not every number between them need be possible.

@@ -1,4 +1,4 @@
-// Reads a notebook from its text. The lines may come in any order, and a # starts a comment.
+// Reads a notebook from its text. The lines may come in any order, and may end with a # comment.
 //
 //   paid AMOUNT
 //   weight AMOUNT                              (or ?, and optional without unit weights)
@@ -9,6 +9,7 @@ import ./notebook { Amount, Grade, Notebook }
 
 pub table Problem     | message: Str {
   not_utf8            | "this isn't UTF-8 text"
+  unspaced_comment    | "a comment needs a space before its #"
   unknown_line        | "a line has to begin with paid, weight or grade"
   bad_total           | "expected one number after the first word"
   bad_grade           | "expected grade NAME PRICE QUANTITY, and perhaps a unit weight"
@@ -58,7 +59,7 @@ pub fn read_notebook(input: [u8]) -> Notebook {
 fn Draft.add_line(edit self, line: Int, bytes: [u8]) {
   claim if succeeds { @has_added(old self, outside_comment(bytes).word_list()) }
 
-  text = bytes.cut('#').0.utf8() else fail Problem.not_utf8
+  text = strip_comment(bytes).utf8() else fail Problem.not_utf8
   match text.words().list() {
     [] => {}
     ["paid", amount] => {
@@ -77,12 +78,24 @@ fn Draft.add_line(edit self, line: Int, bytes: [u8]) {
   }
 }
 
-// A comment begins only at the start of a line, or after a space or a tab, so it never cuts a word.
-spec fn outside_comment(line: [u8]) -> [u8] {
-  start = range_list(0, line.size)
-    .first_where(at => { line[at] == '#' and (at == 0 or line[at - 1] is ' ' | '\t') })
+// A # that doesn't begin a comment may stand for a smudged digit, so it's refused.
+fn strip_comment(line: [u8]) -> [u8] {
+  claim if succeeds { result == outside_comment(line) }
+  claim fails == outside_comment(line).has('#')
 
-  line[..start else line.size]
+  at = line.find('#') else return line
+  if at > 0 and line[at - 1] is not ' ' | '\t' { fail Problem.unspaced_comment }
+  prove begins_comment(line, range_list(0, line.size)[at])
+  line[..at]
+}
+
+spec fn outside_comment(line: [u8]) -> [u8] {
+  line[..range_list(0, line.size).find_where(at => begins_comment(line, at)) else line.size]
+}
+
+// A comment begins only at the start of a line, or after a space or a tab, so it never cuts a word.
+spec fn begins_comment(line: [u8], at: Int) -> Bool {
+  line.get(at) == '#' and (at == 0 or line[at - 1] is ' ' | '\t')
 }
 
 // It has taken in just what a line with these words says.

@@ -71,6 +71,24 @@ test "a mistake is reported with its line" {
   expect_mistake("grade b 0 3..", :unbounded)
 }
 
+test "a comment begins a line or follows a space or a tab, and may hold anything" {
+  comment = concat(["#", each("", "#", "lot#7 # 8#".bytes, [0xff])])
+  space = each(" ", "\t")
+  expect read_notebook(concat([comment, "\npaid 4", space, comment, "\ngrade a 2 ?"]))
+    == read_notebook("paid 4\ngrade a 2 ?")
+}
+
+test "a first # that comes straight after anything else is refused" {
+  expect_mistake(
+    each("weight 2#5", "weight ?#", "grade b 1 4..# # torn", "grade lot#7 1 ?"),
+    :unspaced_comment,
+  )
+  expect_mistake(
+    concat(["weight 2 ", each("\u{c}".bytes, "\u{a0}", [0xff]), "# kg"]),
+    :unspaced_comment,
+  )
+}
+
 test "unit weights are given for every grade or for none" {
   expect read_notebook(
     "paid 1\nweight {each("1", "?")}\ngrade a 1 ?\ngrade b 1 ? 25"
