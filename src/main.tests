@@ -156,6 +156,20 @@ test "a smudged digit that's typed as # doesn't cut its figure short" with scena
   expect run("", "{grades}\npaid 9205.3#\n") == refusal("line 4: {reason}")
 }
 
+test "a carriage return ends a line, even after a comment" with scenarios {
+  grades = "grade white 42.50 80..130\ngrade grey 37.50 40..140\ngrade brown 28.37 40..60\n"
+  input = each(
+    "paid 9205.35 # cash\rweight 245\n{grades}",
+    "#lot#7\rpaid 9205.35\t#cash#\r\nweight 245 #\r{grades.replace("\n", "\r")}",
+  )
+  expect run("", input) == run("", "{may}\nweight 245")
+}
+
+test "each kind of line end counts as one when a line is named" with scenarios {
+  input = "# page 7\rpaid 9205.35\r\n\rgrade white 42.50 80..130\ngrade grey 37.50 140..40\r"
+  expect run("", input) == refusal("line 5: the range ends below its start")
+}
+
 // It has twenty grades, each bought once or not at all, and is long enough to get a lookup.
 fn twenty_lots(paid: Int) -> Text {
   grades = List.filled_by(20, lot => "grade g{lot} {1_000_000_000 + 3.pow(lot)} 0..1")
