@@ -47,13 +47,34 @@ type Draft {
 pub fn read_notebook(input: [u8]) -> Notebook {
   claim never panics
 
+  read_draft(input.strip_prefix("\u{feff}") else input).scaled()
+}
+
+fn read_draft(text: [u8]) -> Draft {
+  claim if succeeds { result.has_read(lines_of(text)) }
+
   var draft = Draft {}, line = 0
-  for bytes in (input.strip_prefix("\u{feff}") else input).split('\n') {
+  for bytes in text.split('\n') {
     line += 1
     draft.add_line(line, bytes) catch problem { fail Mistake { line, problem } }
   }
 
-  draft.scaled()
+  draft
+}
+
+// A line ends at a line feed, a carriage return, or a carriage return and line feed together.
+spec fn lines_of(text: [u8]) -> List<List<u8>> {
+  end = text.find_where(byte => byte is '\n' | '\r') else return [text]
+  [text[..end]] + lines_of(text[end + if text[end..].starts_with("\r\n") { 2 } else { 1 }..])
+}
+
+// It has taken in each of these lines in turn, and nothing else.
+spec fn Draft.has_read(self, lines: [List<u8>]) -> Bool {
+  last = lines.last() else return @paid is none and @weight is :left_out and @entries.size == 0
+  any before: Draft {
+    before.has_read(lines[..lines.size - 1])
+      and @has_added(before, outside_comment(last).word_list())
+  }
 }
 
 fn Draft.add_line(edit self, line: Int, bytes: [u8]) {

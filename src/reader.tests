@@ -121,6 +121,41 @@ test "a notebook needs an amount paid and a grade" {
   expect read_notebook("paid 1") fails Mistake { line: none, problem: :no_grades }
 }
 
+table Line       | text: Str {
+  blank          | ""
+  comment        | "# May"
+  weight         | "weight 7"
+  unknown_weight | "weight ? # torn"
+  white          | "grade white 2 1..4\t#"
+  grey           | "grade grey 3 ?"
+  bales          | "grade brown 5 ? 25"
+  smudged        | "grade fawn 7 1#"
+  unfinished     | "grade cream"
+}
+
+table LineEnd     | text: Str {
+  line_feed       | "\n"
+  carriage_return | "\r"
+  both            | "\r\n"
+}
+
+type Outcome = accepted(Notebook) | refused(Mistake)
+
+fn outcome_of(text: Str) -> Outcome {
+  Outcome.accepted(read_notebook(text)) catch mistake { :refused(mistake) }
+}
+
+test "the answer or the refusal is the same with any line ends" (lines: List<(LineEnd, Line)>) {
+  var plain = "paid 20", mixed = "paid 20"
+  for (end, line) in lines {
+    // A line feed here would join the carriage return before it, and make one line end of two.
+    if mixed.ends_with("\r") and end is :line_feed { mixed.add(" ") }
+    plain.add("\n{line.text}")
+    mixed.add("{end.text}{line.text}")
+    expect outcome_of(mixed) == outcome_of(plain)
+  }
+}
+
 test "a damaged notebook is read or refused, with no panic" (position: u8, byte: u8) {
   var input = copy sample.bytes
   input[position % input.size] = byte
