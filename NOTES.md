@@ -1,7 +1,7 @@
 # Notes
 
 ## Open questions about the spec
-- **Should a carriage return end a comment?** One runs to the next line feed, so a line that follows it after only a carriage return is lost.
+None.
 
 ## Rules that must always hold
 1. Every listed purchase costs exactly what I paid, weighs exactly what I noted, and keeps each quantity in its range.
@@ -11,6 +11,8 @@
 5. A quantity is called certain only if it's the same in every possible purchase.
 6. My figures are never rounded. One that can't be held exactly is refused.
 7. A unit weight is left unused only when I've written `weight ?`.
+8. Everything that I type outside a comment is read, or the notebook is refused. No line, and no part of a figure, is dropped.
+9. A notebook gives the same answer, or the same refusal, whichever line ends it has.
 
 ## Other rules that a user would notice
 - With no unit weights, a quantity is itself a weight, such as whole kilograms, and the quantities add up to the total weight.
@@ -18,6 +20,7 @@
 - Rows are printed as they're found, even to a file or a pipe, or a batch at a time by a lookup. So a search that's interrupted leaves its rows, with no verdict. They come in an order that repeats from run to run but isn't sorted. The columns keep the notebook's order.
 - A search that ends on its last allowed step has finished, and isn't partial. A legible quantity takes a step too.
 - The limit counts the step-by-step search's steps, even where a lookup stands in for it. So the output is the same with or without one, and on any number of cores, and a list may be partial though a lookup could finish it quickly.
+- When a message names a line, a carriage return and the line feed straight after it count as one line end. Any other of either counts as one by itself.
 - A number is digits with an optional point between them. Signs and commas are refused, since 1,200 means different things in different places.
 - The prices and the amount paid are scaled by one power of ten, and the weights by another. A figure that then passes 2^63 - 1 is refused, with its line.
 - A price or a unit weight may be 0. A grade that adds to neither total needs an upper end to its range, or there would be endless purchases.

@@ -27,7 +27,7 @@ It prints:
 
 Add the line `weight 245`, and only the second purchase fits, so the verdict is `Unique`.
 
-The notebook comes from standard input, or from a file that you name. Its lines may be in any order. A `#` starts a comment at the start of a line, or after a space or a tab. If a line's first `#` comes straight after anything else, as in `14#`, the notebook is refused.
+The notebook comes from standard input, or from a file that you name. Its lines may be in any order, and each may end with a line feed, a carriage return, or a carriage return and line feed together. A `#` starts a comment at the start of a line, or after a space or a tab. If a line's first `#` comes straight after anything else, as in `14#`, the notebook is refused.
 
 | Line | Meaning |
 |-|-|
@@ -81,7 +81,8 @@ A search that might reach its limit goes step by step. So does one whose last ra
 - A lookup makes just those rows, in batches. A core that's given a batch writes it, or else stops.
 - One summary is printed, which is of that tally. The verdict's first words, and the figures and remark for each grade, are the right ones.
 - After a report, the exit code is 3 if the list is partial, and otherwise 0 if a purchase is possible and 1 if none is. It's 101 or 141 if the report couldn't be written, and 2 if the notebook is refused.
-- A line that's accepted has its figures and its range read exactly, and only a comment is left out, which never cuts a word. The money is then scaled exactly by one power of ten, and the weights by another. Reading or scaling a figure is refused only if it's malformed or doesn't fit in 64 bits.
+- If a notebook is accepted, every line of it has been read, whichever line ends it has. Only comments and a leading byte-order mark are left out, and a comment never cuts a word.
+- A line that's accepted has its figures and its range read exactly. The money is then scaled exactly by one power of ten, and the weights by another. Reading or scaling a figure is refused only if it's malformed or doesn't fit in 64 bits.
 - A notebook is only accepted if every grade has a unit weight, or none has. They're left unused only after `weight ?`.
 - Reading a notebook, planning and taking the search's steps, and filling in that search's rows never overflow or panic, on any input. That leaves out running out of memory, or of stack in two shallow recursions.
 
@@ -92,7 +93,7 @@ A search that might reach its limit goes step by step. So does one whose last ra
 - A lookup is only used where the search would have finished within its limit. A mistake there would give a whole list in place of a partial one.
 - A lookup is seldom much slower than the search. That rests on estimates, which can't change the answer.
 - A lookup, the estimates that choose one, the columns' widths and the count of purchases don't overflow or index out of range. That's also checked at run time, so it would stop the program and not give a wrong answer.
-- Cutting the input into lines, choosing the least power of ten, accepting every good notebook and refusing each bad one with the right message.
+- Choosing the least power of ten, accepting every good notebook, and refusing each bad one with the right message and line number, whichever line ends it has.
 - The heading's names, the alignment of the summary, the rest of the verdict's words, and the exit code for a bad option or an unreadable file.
 
 The tests also compare the search with trying every combination, and a lookup with the search, on generated notebooks with small and huge figures.

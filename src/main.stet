@@ -12,7 +12,7 @@ import ./search { Steps }
 // "paid AMOUNT", an optional "weight AMOUNT", and "grade NAME PRICE QUANTITY [UNIT-WEIGHT]" for
 // each grade. A QUANTITY is written like 57, 40..60, 40.., ..60 or ?. It has no spaces. Unit
 // weights need a weight line, which is "weight ?" if the total weight is unknown. A # begins a
-// comment at the start of a line, or after a space or a tab.
+// comment at the start of a line, or after a space or a tab. A line may end with LF, CR or CR LF.
 data Options {
   notebook: cli.FileOrDash?,  // the file to read, or else standard input
   limit: Steps = 10_000_000,  // stop after trying this many quantities

@@ -46,6 +46,11 @@ type Draft {
 
 pub fn read_notebook(input: [u8]) -> Notebook {
   claim never panics
+  claim if succeeds {
+    any Draft.scaled(draft) returned notebook {
+      notebook == result and draft.has_read(lines_of(input.strip_prefix("\u{feff}") else input))
+    }
+  }
 
   read_draft(input.strip_prefix("\u{feff}") else input).scaled()
 }
@@ -53,13 +58,28 @@ pub fn read_notebook(input: [u8]) -> Notebook {
 fn read_draft(text: [u8]) -> Draft {
   claim if succeeds { result.has_read(lines_of(text)) }
 
-  var draft = Draft {}, line = 0
-  for bytes in text.split('\n') {
-    line += 1
-    draft.add_line(line, bytes) catch problem { fail Mistake { line, problem } }
-  }
+  var draft = Draft {}, line = 0, rest = text
+  spec var done = List<List<u8>>()
+  loop {
+    invariant line + rest.size <= text.size
+    invariant draft.has_read(done) and done + lines_of(rest) == lines_of(text)
 
-  draft
+    line += 1
+    (bytes, after) = cut_line(rest)
+    draft.add_line(line, bytes) catch problem { fail Mistake { line, problem } }
+    spec done = done + [bytes]
+    rest = after else return draft
+  }
+}
+
+const line_ends = ascii_set("\r\n")
+
+// Returns the first line, and what follows its end, if it has one.
+fn cut_line(text: [u8]) -> ([u8], [u8]?) {
+  claim lines_of(text) == [result.0] + if result.1 is some(rest) { lines_of(rest) } else { [] }
+
+  end = text.find_in(line_ends) else return (text, none)
+  (text[..end], text[end..].strip_prefix("\r\n") else text[end + 1..])
 }
 
 // A line ends at a line feed, a carriage return, or a carriage return and line feed together.
