@@ -33,6 +33,9 @@ awk 'BEGIN {
 grep -q '^Unique' out
 test "$(grep -c ' 1  certain$' out)" -eq 50000
 
+# It has the same answer with a comment on every line, and no line feed at all.
+awk '{ printf "%s # checked\r", $0 }' long | "$PROGRAM" | cmp - out
+
 # The bounds leave this search a few seconds of steps, and a generous limit mustn't add minutes.
 cat > bales <<'END'
 paid 754393.21
