@@ -83,7 +83,7 @@ A search that might reach its limit goes step by step. So does one whose last ra
 - After a report, the exit code is 3 if the list is partial, and otherwise 0 if a purchase is possible and 1 if none is. It's 101 or 141 if the report couldn't be written, and 2 if the notebook is refused.
 - If a notebook is accepted, every line of it has been read, whichever line ends it has. Only comments and a leading byte-order mark are left out, and a comment never cuts a word.
 - A line that's accepted has its figures and its range read exactly. The money is then scaled exactly by one power of ten, and the weights by another. Reading or scaling a figure is refused only if it's malformed or doesn't fit in 64 bits.
-- A notebook is only accepted if every grade has a unit weight, or none has. They're left unused only after `weight ?`.
+- A notebook is only accepted if every grade has a unit weight, or none has. Unit weights are left unused only if it says `weight ?`.
 - Reading a notebook, planning and taking the search's steps, and filling in that search's rows never overflow or panic, on any input. That leaves out running out of memory, or of stack in two shallow recursions.
 
 **Checked on every run of a lookup.** Each core's turn has to begin at the place in the walk where the last one ended, and the turns have to reach from the walk's start to its end. Otherwise the program stops with 101, before any verdict. It's proved that turns which pass this cover every purchase once. That they always pass is only tested, with several cores in different orders.
