@@ -55,3 +55,41 @@ pub fn Reading.allows(self, quantity: Amount) -> Bool {
 
   rest == 0
 }
+
+// Returns the least quantity that it allows, from this one up.
+pub fn Reading.least_from(self, from: Amount) -> Amount? {
+  // The least that the digits up to each place can be. One that's too large carries to the left.
+  var floors = [0; most_places], floor = from
+  for at, place in reverse @places {
+    floors[at] = floor
+    floor = floor / 10 + Int(digit_from(place, floor % 10) is none)
+  }
+
+  if floor > 0 { return none }
+  var quantity = 0
+  for at, place in @places {
+    digit =
+      digit_from(place, max(floors[at] - 10 * quantity, 0)) else panic("it would have carried")
+    quantity = 10 * quantity + digit
+  }
+
+  quantity
+}
+
+fn digit_from(place: Digits, from: Amount) -> Int? {
+  if from > 9 or place >> from == 0 { none } else { from + (place >> from).trailing_zeros() }
+}
+
+// Counts the quantities that it allows, up to and including this one.
+pub fn Reading.count_up_to(self, most: Amount) -> Amount {
+  var count = 1, all = 1, rest = most
+  for place in reverse @places {
+    digit = rest % 10
+    smaller = (place & ((1 << digit) - 1)).count_ones()
+    count = smaller * all + if has_digit(place, digit) { count } else { 0 }
+    all *= place.count_ones()
+    rest /= 10
+  }
+
+  if rest > 0 { all } else { count }
+}

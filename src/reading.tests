@@ -28,3 +28,16 @@ test "any other form is refused" {
   expect Reading.parse(each("", "[]", "1[]", "[?]", "[1", "1]", "[[1]]", "[1-3]")) fails :malformed
   expect Reading.parse(each("1..4", "1.5", "-1", "1,2", "1*", "x", "\u{661}")) fails :malformed
 }
+
+test "a jump carries past the places that have no digit large enough" {
+  reading = Reading.parse("[17]?[38]")
+  expect [0, 103, 104, 109, 199, 700, 798].map(from => reading.least_from(from) else -1)
+    == [103, 103, 108, 113, 703, 703, 798]
+  expect reading.least_from(each(799, 1103, Int.max_value())) is none
+}
+
+test "the longest reading is jumped through and counted at once" {
+  reading = Reading.parse("?".repeat(18))
+  expect reading.least_from(0) == 10.pow(17) and reading.least_from(10.pow(18)) is none
+  expect reading.count_up_to(Int.max_value()) == 9 * 10.pow(17)
+}

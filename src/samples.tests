@@ -1,6 +1,8 @@
 // Notebooks for other modules' tests.
 import random
 import ./notebook { Amount, Grade, Notebook }
+import ./reading { Reading }
+import ./readings { Readings }
 
 pub fn grade(price: Amount, low: Amount, high: Amount, unit_weight: Amount = 0) -> Grade {
   Grade { name: "", price, unit_weight, low, high }
@@ -49,4 +51,25 @@ pub fn random_notebook(
   // A notebook can't hold a larger total than this.
   top = Int.max_value()
   Notebook { grades, paid: Int(min(paid, top)), weight: Int(min(weight, top)) }
+}
+
+pub fn seen(texts: [Text]) -> Readings {
+  Readings { list: texts.map(text => Reading.parse(text) catch _ { panic("it's well formed") }) }
+}
+
+// Returns a reading of this quantity, with some of its digits lost or in doubt.
+pub fn smudged(edit rng: random.Rng, quantity: Amount) -> Text {
+  digits = "{quantity}"
+  var text = ""
+  for at, digit in digits.bytes {
+    least = Int(at == 0 and digits.size > 1)
+    match rng.below(4) {
+      0 if digits.size > 1 => text.add("?")
+      1 => text.add("[{rng.between(least, 9)}{Char(digit)}]")
+      2 => text.add("[{Char(digit)}{rng.between(least, 9)}{rng.between(least, 9)}]")
+      else => text.push_char(Char(digit))
+    }
+  }
+
+  text
 }

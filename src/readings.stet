@@ -1,0 +1,58 @@
+// What can still be read of one grade's quantity. It has to match at least one of the readings, if
+// there are any.
+import ./notebook { Amount }
+import ./reading { Reading }
+
+pub data Readings { list: List<Reading> = [] }
+
+pub fn Readings.are_given(self) -> Bool { not @list.is_empty() }
+
+pub fn Readings.allow(self, quantity: Amount) -> Bool {
+  not @are_given() or @list.any(reading => reading.allows(quantity))
+}
+
+// Returns the least quantity from `low` to `high` that they allow.
+pub fn Readings.least_in(self, low: Amount, high: Amount) -> Amount? {
+  if not @are_given() {
+    return if low <= high { low } else { none }
+  }
+
+  var least: Amount? = none
+  for reading in @list {
+    if reading.least_from(low) is some(quantity) and quantity <= (least else high) {
+      least = quantity
+    }
+  }
+
+  least
+}
+
+// Returns the least and the greatest, which is found by halving the range.
+pub fn Readings.ends_in(self, low: Amount, high: Amount) -> (Amount, Amount)? {
+  least = try @least_in(low, high)
+  var greatest = least, ceiling = high
+  while greatest < ceiling {
+    middle = ceiling - (ceiling - greatest) / 2
+    if @least_in(middle, ceiling) is some(quantity) {
+      greatest = quantity
+    } else {
+      ceiling = middle - 1
+    }
+  }
+
+  (least, greatest)
+}
+
+// They rule out at least this many of the quantities above `low`, up to `high`. They may rule out
+// more, if they overlap.
+pub fn Readings.ruled_out(self, low: Amount, high: Amount) -> Amount {
+  require low <= high
+
+  if not @are_given() { return 0 }
+  var left = high - low
+  for reading in @list {
+    left = max(left - (reading.count_up_to(high) - reading.count_up_to(low)), 0)
+  }
+
+  left
+}
