@@ -128,7 +128,7 @@ pub fn Sieve.new(unknown: Unknown, later: Lattice) -> Sieve {
   }
 
   points = Lattice { paid_step, skew: later.skew, weight_step }
-  Sieve { unknown, later: points, by_price, by_weight, stride }
+  Sieve { unknown: copy unknown, later: points, by_price, by_weight, stride }
 }
 
 // Returns the least quantity that passes, which is below `stride`. The others follow at that

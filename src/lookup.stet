@@ -161,7 +161,7 @@ pub fn Lister.list<E>(
   }
 
   while @stems_walked < start and not @walk.is_finished() {
-    if @walk.step().is_last_level { @stems_walked += 1 }
+    if @walk.step().is_complete { @stems_walked += 1 }
   }
 
   from = copy @walk.place
@@ -172,7 +172,7 @@ pub fn Lister.list<E>(
     invariant @rows.added() == (old @rows).added() + lookup.pieces.listing.rows_of(listed.purchases)
 
     step = @walk.step()
-    if not step.is_last_level { continue }
+    if not step.is_complete { continue }
     @list_stem(lookup, step.remainder, edit listed, write)
     @stems_walked += 1
     @stems_listed += 1

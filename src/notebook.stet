@@ -2,6 +2,7 @@
 //
 // Every figure here is a whole number. Prices share one scale with the amount paid, and unit
 // weights share another with the total weight.
+import ./readings { Readings }
 
 pub type Amount = Int where it >= 0
 
@@ -11,6 +12,7 @@ pub data Grade {
   unit_weight: Amount,
   low: Amount,  // The plausible quantities, including both ends.
   high: Amount,
+  readings: Readings = Readings {},
 } where low <= high
 
 // Returns the most units that cost and weigh no more than this, whatever the range says.
@@ -27,6 +29,7 @@ pub spec fn fits(notebook: Notebook, purchase: [Int]) -> Bool {
   grades = notebook.grades
   purchase.size == grades.size
     and (every i, grade in grades { grade.low <= purchase[i] <= grade.high })
+    and (every i, grade in grades { grade.readings.are_matched_by(purchase[i]) })
     and range_list(0, grades.size).sum(i => grades[i].price * purchase[i]) == notebook.paid
     and range_list(0, grades.size).sum(i => grades[i].unit_weight * purchase[i]) == notebook.weight
 }
@@ -57,6 +60,7 @@ pub fn Notebook.allows(self, purchase: [Int]) -> Bool {
 
     quantity = purchase[i]
     if quantity < grade.low or quantity > grade.high { return false }
+    if not grade.readings.allow(quantity) { return false }
     paid += i128(grade.price) * quantity
     weight += i128(grade.unit_weight) * quantity
 

@@ -1,3 +1,5 @@
+import ./samples { seen }
+
 fn two_grades(paid: Amount, weight: Amount) -> Notebook {
   white = Grade { name: "white", price: 7, unit_weight: 2, low: 1, high: 5 }
   grey = Grade { name: "grey", price: 5, unit_weight: 3, low: 0, high: 4 }
@@ -14,6 +16,14 @@ test "a range includes its ends, and nothing past them" {
   expect two_grades(7, 2).allows([1, 0]) and two_grades(55, 22).allows([5, 4])
   expect not two_grades(5, 3).allows([0, 1])
   expect not two_grades(32, 17).allows([1, 5])
+}
+
+test "a quantity has to match one of its readings" {
+  var notebook = two_grades(29, 13)
+  notebook.grades[1].readings = seen(["1", "[34]"])
+  expect notebook.allows([2, 3])
+  notebook.grades[0].readings = seen(["1", "[34]"])
+  expect not notebook.allows([2, 3])
 }
 
 test "a purchase has one quantity for each grade" {

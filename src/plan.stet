@@ -18,16 +18,20 @@ pub type Level {
   pub readonly later: ProofOnly<List<Unknown>>,
   pub readonly total: ProofOnly<Remainder>,  // What the whole search has to make up.
 }
+  claim @unknown.is_within(@total)
   claim @sieve.unknown == @unknown and @sieve.later.spans(@later)
   claim are_bounds_for(@bounds, @unknown, @later, @total)
   claim if @lookahead is some(next) { next.is_for(@unknown, @sieve.stride, @later) }
 
-// The purchase's extra units of this grade and the later ones make up the remainder.
+// The purchase's extra units of this grade and the later ones make up the remainder, and this
+// grade's quantity matches its readings.
 pub spec fn Level.can_complete(self, remainder: Remainder, purchase: [Int]) -> Bool {
   extra = @unknown.extra(purchase)
   paid_left = remainder.paid - @unknown.price * extra
   weight_left = remainder.weight - @unknown.unit_weight * extra
-  0 <= extra <= @unknown.span and makes_up(@later, purchase, paid_left, weight_left)
+  0 <= extra <= @unknown.span
+    and @unknown.readings.are_matched_by(@unknown.low + extra)
+    and makes_up(@later, purchase, paid_left, weight_left)
 }
 
 // No candidate is out of range or overspends a total, and at the last level each uses up both.
@@ -223,7 +227,7 @@ pub fn Level.candidates(self, remainder: Remainder) -> Candidates? {
     prove interval.low <= @unknown.extra(purchase) <= interval.high
   }
 
-  @skip_dead_ends(try candidates.skip(too_few), remainder)
+  @skip_dead_ends(try @skip_ruled_out(try candidates.skip(too_few)), remainder)
 }
 
 // Returns the candidates that are left once the first has been tried.
@@ -242,7 +246,7 @@ pub fn Level.after_first(self, candidates: Candidates, remainder: Remainder) -> 
 
   claim never panics except ["deep recursion"]
 
-  @skip_dead_ends(try candidates.skip(1), remainder)
+  @skip_dead_ends(try @skip_ruled_out(try candidates.skip(1)), remainder)
 }
 
 // Estimates how many of the candidates will be tried. The first is never jumped over.
@@ -265,6 +269,16 @@ pub fn Level.try_any(
   later = candidates.skip(rng.between(0, candidates.last_index())) else panic("it's among them")
   chosen = @skip_dead_ends(later, remainder) else candidates
   remainder.after(@unknown, chosen.first)
+}
+
+// Jumps to the next quantity that the readings allow, and from there to the next candidate. They
+// may rule that out too, but it's left to take a step. Jumping until the two meet could go on for
+// ever, out of the work limit's reach.
+inline fn Level.skip_ruled_out(self, candidates: Candidates) -> Candidates? {
+  if not @unknown.readings.are_given() { return candidates }
+  first = @unknown.low + candidates.first
+  allowed = try @unknown.readings.least_in(first, @unknown.low + candidates.most)
+  candidates.skip((allowed - first).ceil_div(candidates.stride))
 }
 
 fn Level.skip_dead_ends(self, candidates: Candidates, remainder: Remainder) -> Candidates? {

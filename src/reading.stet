@@ -14,6 +14,16 @@ fn has_digit(place: Digits, digit: Int) -> Bool { 0 <= digit <= 9 and (place >> 
 // The first of several places never holds 0.
 pub type Reading { places: List<Digits> } where 1 <= places.size <= most_places
 
+pub Reading is Equal
+
+pub spec fn Reading.is_matched_by(self, quantity: Int) -> Bool { spell(@places, quantity) }
+
+// Each place holds its digit of the number, which has no others.
+spec fn spell(places: [Digits], n: Int) -> Bool {
+  last = places.last() else return n == 0
+  n >= 0 and has_digit(last, n % 10) and spell(places[..places.size - 1], n / 10)
+}
+
 pub type BadReading = malformed | too_long | just_a_question_mark | leading_zero
 
 pub fn Reading.parse(text: [u8]) -> Reading {

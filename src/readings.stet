@@ -5,6 +5,10 @@ import ./reading { Reading }
 
 pub data Readings { list: List<Reading> = [] }
 
+pub spec fn Readings.are_matched_by(self, quantity: Int) -> Bool {
+  @list.size == 0 or any reading in @list { reading.is_matched_by(quantity) }
+}
+
 pub fn Readings.are_given(self) -> Bool { not @list.is_empty() }
 
 pub fn Readings.allow(self, quantity: Amount) -> Bool {

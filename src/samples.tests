@@ -57,6 +57,15 @@ pub fn seen(texts: [Text]) -> Readings {
   Readings { list: texts.map(text => Reading.parse(text) catch _ { panic("it's well formed") }) }
 }
 
+// Gives most grades a few readings, each of some quantity in its range.
+pub fn add_readings(edit rng: random.Rng, edit notebook: Notebook) {
+  for edit grade in notebook.grades {
+    (low, high) = (grade.low, grade.high)
+    texts = List.filled_by(rng.below(5), _ => smudged(edit rng, rng.between(low, high)))
+    grade.readings = seen(texts)
+  }
+}
+
 // Returns a reading of this quantity, with some of its digits lost or in doubt.
 pub fn smudged(edit rng: random.Rng, quantity: Amount) -> Text {
   digits = "{quantity}"

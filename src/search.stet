@@ -55,7 +55,7 @@ pub fn Search.advance(edit self, steps_kept: Steps = 0) -> Progress {
     if @steps_left <= steps_kept { return :out_of_steps }
     @steps_left -= 1
 
-    if @walk.step().is_last_level {
+    if @walk.step().is_complete {
       spec place = @walk.place
       prove every purchase: List<Int> {
         if place.is_at(place.order.size, purchase) { purchase == place.purchase }
@@ -64,7 +64,7 @@ pub fn Search.advance(edit self, steps_kept: Steps = 0) -> Progress {
       }
 
       if not @notebook.allows(@walk.place.purchase) {
-        panic("the last level only offers a quantity that fits")
+        panic("a step is only complete if its purchase fits")
       }
 
       @found = proof_only(@found + [@walk.place.purchase])

@@ -1,6 +1,6 @@
 import random
 import ./notebook { Amount, Grade }
-import ./samples { Scale, Weighing, grade, random_notebook }
+import ./samples { Scale, Weighing, add_readings, grade, random_notebook, seen }
 
 data Run { purchases: List<List<Int>>, ending: Progress, steps: Int }
 
@@ -16,12 +16,14 @@ fn run(notebook: Notebook, limit: Steps = 1_000_000) -> Run {
   }
 }
 
-// The plain version tries every combination, and shares no code with the search.
+// The plain version tries every combination, and shares no code with the search, except to ask
+// whether the readings allow a quantity. readings.tests has a plain version of that.
 fn every_purchase(grades: [Grade], paid: i128, weight: i128) -> List<List<Int>> {
   if paid < 0 or weight < 0 { return [] }
   grade = grades.first() else return if paid == 0 and weight == 0 { [[]] } else { [] }
   var purchases = List<List<Int>>()
   for quantity in grade.low..=grade.high {
+    if not grade.readings.allow(quantity) { continue }
     paid_left = paid - i128(grade.price) * quantity
     weight_left = weight - i128(grade.unit_weight) * quantity
     for rest in every_purchase(grades[1..], paid_left, weight_left) {
@@ -45,6 +47,19 @@ test "finds just what the plain version does" (seed: u32, weighing: Weighing, sc
   }
 }
 
+test "so it does with readings, however they overlap" (
+  seed: u32,
+  weighing: Weighing,
+  scale: Scale,
+) {
+  var rng = random.new(seed)
+  for (size, span) in [(1, 9), (2, 150), (3, 40), (4, 15), (6, 2)] {
+    var notebook = random_notebook(edit rng, weighing, scale, size, span)
+    add_readings(edit rng, edit notebook)
+    expect_plain_answer(notebook)
+  }
+}
+
 test "so it does with more grades than have measures of their own" {
   var rng = random.new(each(0..4))
   expect_plain_answer(random_notebook(edit rng, each(Weighing.all), :small, 20, 1))
@@ -65,7 +80,8 @@ test "so it does with any figures at all" (figures: [(Amount, Amount, Few); 4]) 
 
 test "a limit cuts the list short, and says so, until it's enough" (seed: u32, weighing: Weighing) {
   var rng = random.new(seed)
-  notebook = random_notebook(edit rng, weighing, :small, 4, 4)
+  var notebook = random_notebook(edit rng, weighing, :small, 4, 4)
+  if each(false, true) { add_readings(edit rng, edit notebook) }
   whole = run(notebook)
   expect run(notebook, whole.steps) == whole
   for limit in 0..whole.steps {
@@ -146,4 +162,17 @@ test "a stride beyond 64 bits loses no purchase" {
   ]
   notebook = Notebook { grades, paid: 3 + 4 * price, weight: 3 + 5 * unit_weight }
   expect run(notebook).purchases.sorted() == [[0, 0, 1, 4, 5], [1, 1, 0, 4, 5]]
+}
+
+test "it jumps over the quantities that the readings rule out" {
+  smudged = Grade { ..grade(1, 0, 1 << 60), readings: seen(["7", "[12]000000000000"]) }
+  found = run(Notebook { grades: [smudged, grade(1, 0, 1 << 60)], paid: 1 << 60, weight: 0 })
+  expect found.purchases.map(purchase => purchase[0]) == [7, 10.pow(12), 2 * 10.pow(12)]
+  expect found.steps == 6
+}
+
+test "the limit stops it where the prices only offer quantities that the readings rule out" {
+  odd = Grade { ..grade(1, 0, 1 << 60), readings: seen(["?".repeat(17) + "[13579]"]) }
+  notebook = Notebook { grades: [odd, grade(2, 0, 1 << 60)], paid: 1 << 61, weight: 0 }
+  expect run(notebook, 1000) == Run { purchases: [], ending: :out_of_steps, steps: 1000 }
 }

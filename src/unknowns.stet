@@ -1,6 +1,7 @@
 // Restates a notebook for the search. The low end of each range is taken as already bought, so what
 // is unknown is how many extra units of each grade there were, counting from 0.
 import ./notebook { Amount, Grade, Notebook, fits }
+import ./readings { Readings }
 
 part proofs/unknowns
 
@@ -13,12 +14,19 @@ pub data Unknown {
   unit_weight: Amount,
   low: Amount = 0,
   span: Amount,  // The most extra units, which never cost or weigh more than the whole remainder.
+  readings: Readings = Readings {},
 }
 
 pub spec fn Unknown.extra(self, purchase: [Int]) -> Int { (purchase.get(@grade) else 0) - @low }
 
 pub spec fn are_in_range(unknowns: [Unknown], purchase: [Int]) -> Bool {
   every unknown in unknowns { 0 <= unknown.extra(purchase) <= unknown.span }
+}
+
+pub spec fn match_readings(unknowns: [Unknown], purchase: [Int]) -> Bool {
+  every unknown in unknowns {
+    unknown.readings.are_matched_by(unknown.low + unknown.extra(purchase))
+  }
 }
 
 pub spec fn cost_of(unknowns: [Unknown], purchase: [Int]) -> Int {
@@ -41,7 +49,9 @@ pub spec fn agree(unknowns: [Unknown], a: [Int], b: [Int]) -> Bool {
 }
 
 pub spec fn solves(order: [Unknown], total: Remainder, purchase: [Int]) -> Bool {
-  purchase.size == order.size and makes_up(order, purchase, total.paid, total.weight)
+  purchase.size == order.size
+    and makes_up(order, purchase, total.paid, total.weight)
+    and match_readings(order, purchase)
 }
 
 // There's one unknown for each grade.
@@ -122,12 +132,13 @@ pub fn unknowns_of(notebook: Notebook, remainder: Remainder) -> List<Unknown> {
       unit_weight: grade.unit_weight,
       low: grade.low,
       span,
+      readings: grade.readings,
     })
   }
 
   prove every purchase: List<Int> {
     if is_remainder_of(notebook, remainder) and purchase.size == unknowns.size {
-      fits(notebook, purchase) == makes_up(unknowns, purchase, remainder.paid, remainder.weight)
+      fits(notebook, purchase) == solves(unknowns, remainder, purchase)
     }
   } by {
     in_grade_order(notebook, unknowns, remainder, purchase)

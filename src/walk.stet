@@ -2,7 +2,8 @@
 import ./multiples { is_multiple }
 import ./plan { Candidates, Level, are_levels_for }
 import ./unknowns {
-  Remainder, Unknown, agree, first_and_rest, is_order, makes_up, same_sums, solves, splits,
+  Remainder, Unknown, agree, first_and_rest, is_order, makes_up, match_readings, same_sums, solves,
+  splits,
 }
 
 part proofs/walk
@@ -39,9 +40,11 @@ pub spec fn Place.is_at(self, levels: Int, purchase: [Int]) -> Bool {
     and agree(@order[..levels], purchase, @purchase)
 }
 
-// The quantities that were tried at the first few levels are in range, and leave this much.
+// The quantities that were tried at the first few levels are in range, match their readings, and
+// leave this much.
 pub spec fn Place.leaves(self, levels: Int, remainder: Remainder) -> Bool {
   0 <= levels <= @order.size
+    and match_readings(@order[..levels], @purchase)
     and makes_up(
       @order[..levels],
       @purchase,
@@ -59,8 +62,9 @@ pub fn Place.is_end(self) -> Bool {
   @untried.is_empty()
 }
 
-// Some extra units of a grade were tried, and left this remainder for the later levels.
-pub data Step { remainder: Remainder, is_last_level: Bool }
+// Some extra units of a grade were tried, and left this remainder for the later levels. The step is
+// complete if it was at the last level, and the readings allow its quantity.
+pub data Step { remainder: Remainder, is_complete: Bool }
 
 pub type Walk { pub readonly levels: List<Level>, pub readonly place: Place }
   claim are_levels_for(@levels, @place.order, @place.total)
@@ -111,24 +115,29 @@ pub fn Walk.step(edit self) -> Step {
 
   // The only solutions that it passes are those that it stops at, at its last level.
   claim every purchase: List<Int> {
-    if result.is_last_level and @place.is_at(@levels.size, purchase) {
+    if result.is_complete and @place.is_at(@levels.size, purchase) {
       (old @place).is_before(purchase) and not @place.is_before(purchase)
     } else {
       @place.is_before(purchase) == (old @place).is_before(purchase)
     }
   }
 
-  claim if result.is_last_level { @place.leaves(@levels.size, result.remainder) }
-  claim if result.is_last_level and @levels.size == @place.order.size {
+  claim if result.is_complete { @place.leaves(@levels.size, result.remainder) }
+  claim if result.is_complete and @levels.size == @place.order.size {
     result.remainder.paid == 0 and result.remainder.weight == 0
   }
 
   claim never panics except ["deep recursion"]
 
   (depth, remainder) = @place.try_next(@levels)
+  unknown = @levels[depth].unknown
+  if not unknown.readings.allow(@place.purchase[unknown.grade]) {
+    return Step { remainder, is_complete: false }
+  }
+
   is_last_level = depth == @levels.size - 1
   if not is_last_level { @place.enter(@levels, depth + 1, remainder) }
-  Step { remainder, is_last_level }
+  Step { remainder, is_complete: is_last_level }
 }
 
 // Tries the deepest branch's first quantity, and returns its depth and what that leaves.

@@ -7,7 +7,7 @@ test "a walk over the first levels stops there, with what's left for the others"
   var steps = List<(List<Int>, Int, Bool)>()
   while not walk.is_finished() {
     step = walk.step()
-    steps.push((walk.place.purchase, step.remainder.paid, step.is_last_level))
+    steps.push((walk.place.purchase, step.remainder.paid, step.is_complete))
   }
 
   expect steps == [
