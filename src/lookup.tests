@@ -2,7 +2,7 @@ import random
 import ./findings { Findings }
 import ./notebook { Amount, Notebook }
 import ./reader
-import ./samples { Scale, Weighing, random_notebook }
+import ./samples { Scale, Weighing, add_readings, random_notebook }
 import ./search { Search }
 
 data Outcome { rows: List<u8>, findings: Findings }
@@ -59,6 +59,14 @@ test "every layout gives what the search does" (seed: u32, weighing: Weighing, s
   var notebook = random_notebook(edit rng, weighing, scale, size, span)
   name_size = 1 << rng.below(7)
   for edit grade in notebook.grades { grade.name = "n".repeat(1 + rng.below(name_size)) }
+  _ = expect_plain_outcome(notebook, 1 << rng.below(10))
+}
+
+test "so it does with readings, in the stem or in any run" (seed: u32, weighing: Weighing) {
+  var rng = random.new(seed)
+  (size, span) = rng.choice([(2, 300), (3, 40), (4, 15), (6, 5)]) else panic("there are 4")
+  var notebook = random_notebook(edit rng, weighing, each(:tiny, :small), size, span)
+  add_readings(edit rng, edit notebook)
   _ = expect_plain_outcome(notebook, 1 << rng.below(10))
 }
 

@@ -9,7 +9,10 @@ import ./findings { Spread, is_spread }
 import ./keys { Shift, most_shift }
 import ./listing { Listing }
 import ./pairs { key_shift, most_items, position_bits }
-import ./unknowns { Remainder, Unknown, agree, are_in_range, cost_of, modest_bits, weight_of }
+import ./unknowns {
+  Remainder, Unknown, agree, are_allowed, are_in_range, cost_of, match_readings, modest_bits,
+  weight_of,
+}
 
 part proofs/pieces
 
@@ -41,6 +44,10 @@ const room = run_count * run_room
 // do, as long as they stay within the reach.
 pub type Total = Int where 0 <= it < 1 << modest_bits
 
+// A piece that the readings rule out has this in place of its total, so no row with it adds up.
+const out_of_reach = 1 << modest_bits
+type PieceTotal = Int where 0 <= it <= out_of_reach
+
 pub fn total_of(sum: Remainder, reach: Remainder) -> Total {
   require sum.paid <= reach.paid, sum.weight <= reach.weight
 
@@ -58,7 +65,7 @@ pub type Pieces {
   pub readonly shift: Shift,
   // For each grade of each run, its extra units in each piece.
   extras: List<List<List<u16>>>,
-  totals: List<Total>,
+  totals: List<PieceTotal>,
   blocks: List<List<Block>>,  // The first block of every piece, then the second, and so on.
 }
   claim has_room(@totals, @blocks, @listing) and @extras.size == run_count
@@ -80,7 +87,7 @@ pub fn Pieces.new(
     and result.shift == shift
 
   extras = runs.map(unknowns => extras_for(unknowns))
-  var totals = List<Total>.filled(room, 0)
+  var totals = List<PieceTotal>.filled(room, 0)
   var blocks = List.filled_by(blocks_in_row(listing), _ => List.filled(room, [u8(0); block_size]))
   for run, unknowns in runs {
     invariant every done in 0..run {
@@ -101,7 +108,7 @@ fn extras_for(unknowns: [Unknown]) -> List<List<u16>> {
 }
 
 fn make_run(
-  edit totals: [Total],
+  edit totals: [PieceTotal],
   edit blocks: [List<Block>],
   run: Size,
   unknowns: [Unknown],
@@ -127,7 +134,8 @@ fn make_run(
     }
 
     spec (totals_before, blocks_before) = (totals, blocks)
-    store(edit totals, edit blocks, run * run_room + piece, total_of(sum, reach), row)
+    total = if are_allowed(unknowns, quantities) { total_of(sum, reach) } else { out_of_reach }
+    store(edit totals, edit blocks, run * run_room + piece, total, row)
     prove is_made(totals, blocks, run * run_room + piece, piece, unknowns, listing, reach)
     proof stay_made(
       totals, blocks, totals_before, blocks_before, run, piece, unknowns, listing, reach,
@@ -146,7 +154,13 @@ fn fill_in(edit quantities: [Int], unknowns: [Unknown], extras: [List<u16>], pie
   }
 }
 
-fn store(edit totals: [Total], edit blocks: [List<Block>], index: Size, total: Total, row: [u8]) {
+fn store(
+  edit totals: [PieceTotal],
+  edit blocks: [List<Block>],
+  index: Size,
+  total: PieceTotal,
+  row: [u8],
+) {
   proved require totals.size == room, index < room, row.size == blocks.size * block_size
   proved require every pieces in blocks { pieces.size == room }
   claim every pieces in blocks { pieces.size == room }

@@ -29,6 +29,10 @@ pub spec fn match_readings(unknowns: [Unknown], purchase: [Int]) -> Bool {
   }
 }
 
+pub fn are_allowed(unknowns: [Unknown], purchase: [Int]) -> Bool {
+  unknowns.all(unknown => unknown.readings.allow(purchase[unknown.grade]))
+}
+
 pub spec fn cost_of(unknowns: [Unknown], purchase: [Int]) -> Int {
   unknowns.sum(unknown => unknown.price * unknown.extra(purchase))
 }

@@ -1,6 +1,6 @@
 part of pieces
 
-spec fn has_room(totals: [Total], blocks: [List<Block>], listing: Listing) -> Bool {
+spec fn has_room(totals: [PieceTotal], blocks: [List<Block>], listing: Listing) -> Bool {
   totals.size == room
     and blocks.size == blocks_in_row(listing)
     and every pieces in blocks { pieces.size == room }
@@ -21,7 +21,7 @@ spec fn byte_in(blocks: [List<Block>], index: Int, at: Int) -> u8 {
 
 // The total and the text that are kept at this index are those of this combination.
 spec fn is_made(
-  totals: [Total],
+  totals: [PieceTotal],
   blocks: [List<Block>],
   index: Int,
   piece: Int,
@@ -42,7 +42,7 @@ spec fn is_made(
 }
 
 spec fn are_made(
-  totals: [Total],
+  totals: [PieceTotal],
   blocks: [List<Block>],
   run: Int,
   count: Int,
@@ -57,9 +57,9 @@ spec fn are_made(
 
 spec fn are_same_below(
   end: Int,
-  totals: [Total],
+  totals: [PieceTotal],
   blocks: [List<Block>],
-  old_totals: [Total],
+  old_totals: [PieceTotal],
   old_blocks: [List<Block>],
 ) -> Bool {
   blocks.size == old_blocks.size and every index in 0..end {
@@ -69,9 +69,9 @@ spec fn are_same_below(
 }
 
 proof fn stay_made(
-  totals: [Total],
+  totals: [PieceTotal],
   blocks: [List<Block>],
-  old_totals: [Total],
+  old_totals: [PieceTotal],
   old_blocks: [List<Block>],
   run: Int,
   count: Int,
