@@ -42,7 +42,9 @@ fn most_tried(levels: [Level], sample: Int) -> List<Int> {
   // Each level is entered at most once for each quantity that's tried at the one before.
   var entries: List<Int> = [1]
   for depth, level in levels {
-    others = if is_settled(levels, depth) { 0 } else { level.unknown.span / level.sieve.stride }
+    // From one try to the next is at least a stride, and passes a quantity that the readings allow.
+    further = min(level.unknown.span / level.sieve.stride, level.unknown.further_choices())
+    others = if is_settled(levels, depth) { 0 } else { further }
     var tried = entries[depth].saturating_mul(others.saturating_add(1))
     if always_jumps and (level.looks_ahead() or level.sieve.stride > 1) {
       sieved = depth + 1 + Int(level.looks_ahead())
@@ -57,10 +59,12 @@ fn most_tried(levels: [Level], sample: Int) -> List<Int> {
 
 // Returns how many of the last levels take just one step for each purchase, or fewer. If the totals
 // settle the last grades, then the sieve and the bounds before them leave no dead end.
+// Readings do leave some.
 fn exact_levels(levels: [Level]) -> Size {
   unknowns = levels.map(level => level.unknown).filter(unknown => unknown.span > 0)
   settled = pivot_count(unknowns)
   if unknowns.size <= settled or not has_exact_lattices(levels) { return 0 }
+  if unknowns.last_items(settled + 1).any(unknown => unknown.readings.are_given()) { return 0 }
   if Pivots.of(unknowns.last_items(settled)).determinant() == 0 { 0 } else { settled + 1 }
 }
 
@@ -96,7 +100,7 @@ pub fn likely_steps(levels: [Level]) -> List<F64> {
   var passing = List<F64>(), count = 1.0
   for depth, level in levels {
     if not is_settled(levels, depth) {
-      count *= (F64(level.unknown.span) + 1.0) / F64(level.sieve.stride)
+      count *= (F64(level.unknown.further_choices()) + 1.0) / F64(level.sieve.stride)
     }
 
     passing.push(count)

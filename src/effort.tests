@@ -1,6 +1,6 @@
 import random
 import ./notebook { Notebook }
-import ./samples { Scale, Weighing, grade, random_notebook }
+import ./samples { Scale, Weighing, add_readings, grade, random_notebook }
 import ./search { Search }
 
 fn expect_enough_steps(notebook: Notebook) {
@@ -23,6 +23,15 @@ test "no search takes more steps than its bound" (seed: u32, weighing: Weighing,
   var rng = random.new(seed)
   for (size, span) in [(1, 9), (2, 30), (3, 80), (4, 12), (6, 4), (10, 1)] {
     expect_enough_steps(random_notebook(edit rng, weighing, scale, size, span))
+  }
+}
+
+test "nor does one with readings" (seed: u32, weighing: Weighing, scale: Scale) {
+  var rng = random.new(seed)
+  for (size, span) in [(1, 9), (2, 300), (3, 80), (4, 20), (6, 4), (10, 1)] {
+    var notebook = random_notebook(edit rng, weighing, scale, size, span)
+    add_readings(edit rng, edit notebook)
+    expect_enough_steps(notebook)
   }
 }
 

@@ -2,6 +2,7 @@
 //
 // The last two grades, or three with a total weight, are solved with no wasted step. The work is
 // roughly the product of the candidates for the others, so those with the fewest go first.
+// Only the quantities that match a grade's readings count.
 import ./bounds { inner_grades }
 import ./unknowns { Unknown }
 
@@ -9,7 +10,7 @@ pub fn arrange(edit unknowns: [Unknown]) {
   claim is_permutation(unknowns, old unknowns)
   claim never panics
 
-  unknowns.sort_by(unknown => unknown.span)
+  unknowns.sort_by(unknown => unknown.further_choices())
   for start in max(unknowns.size - inner_grades, 0)..unknowns.size {
     rest = unknowns[start..]
     counts = List.filled_by(rest.size, index => further_candidates(rest, index))
@@ -28,5 +29,5 @@ fn further_candidates(unknowns: [Unknown], index: Size) -> Int {
   }
 
   stride = if divisor == 0 { 1 } else { divisor / divisor.gcd(unknowns[index].price) }
-  unknowns[index].span.ceil_div(stride)
+  unknowns[index].further_choices().ceil_div(stride)
 }

@@ -21,6 +21,15 @@ test "a wide range comes early if the other prices leave it few candidates" {
   expect order_of([(4250, 50), (3750, 100), (3100, 40), (2837, 200)])[0] == 3
 }
 
+test "so does one whose readings leave it few, but not before a known quantity" {
+  var unknowns = [(40, 0), (900, each(891, 900)), (0, 0)].map(((span, ruled_out)) => {
+    Unknown { grade: 0, price: 1, unit_weight: 0, span, ruled_out }
+  })
+
+  arrange(edit unknowns)
+  expect unknowns.map(unknown => unknown.span) == [0, 900, 40]
+}
+
 test "every grade is taken once" (grades: List<(Amount, Amount)>) {
   expect order_of(grades).sorted() == List.filled_by(grades.size, index => index)
 }

@@ -251,7 +251,7 @@ pub fn Level.after_first(self, candidates: Candidates, remainder: Remainder) -> 
 
 // Estimates how many of the candidates will be tried. The first is never jumped over.
 pub fn Level.likely_count(self, candidates: Candidates) -> F64 {
-  others = F64(candidates.last_index())
+  others = F64(candidates.last_index()) * @unknown.share_allowed()
   next = @lookahead else return 1.0 + others
   1.0 + others * (F64(next.span) + 1.0) / F64(next.sieve.stride)
 }

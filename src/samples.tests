@@ -60,7 +60,7 @@ pub fn seen(texts: [Text]) -> Readings {
 // Gives most grades a few readings, each of some quantity in its range.
 pub fn add_readings(edit rng: random.Rng, edit notebook: Notebook) {
   for edit grade in notebook.grades {
-    (low, high) = (grade.low, grade.high)
+    (low, high) = (grade.low, min(grade.high, 10.pow(18) - 1))
     texts = List.filled_by(rng.below(5), _ => smudged(edit rng, rng.between(low, high)))
     grade.readings = seen(texts)
   }

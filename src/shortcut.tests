@@ -1,7 +1,7 @@
 import random
 import ./lookup { Lister }
 import ./notebook { Amount, Notebook }
-import ./samples { Scale, Weighing, grade, random_notebook }
+import ./samples { Scale, Weighing, add_readings, grade, random_notebook, seen }
 
 // Every grade is bought by the kilo, in the middle of its range.
 fn by_the_kilo(prices: [Amount], span: Amount) -> Notebook {
@@ -22,6 +22,13 @@ const cashmere: List<Amount> = [3751, 11861, 5387, 2520, 11059, 4918, 10806, 605
 test "a long search has a shortcut, unless it might reach its limit" {
   expect has_shortcut(cashmere, 10)
   expect not has_shortcut(cashmere, 10, limit: 11.pow(4))
+}
+
+test "readings don't cost a long search its shortcut, wherever their grade comes in the order" {
+  var notebook = by_the_kilo(cashmere + [9318], 10)
+  notebook.grades[0].high = each(10, 40)
+  notebook.grades[0].readings = seen(["[13579]", "?[13579]"])
+  expect for_search(Search(notebook, 10_000_000), Listing(notebook)) is not none
 }
 
 test "a short search has none" { expect not has_shortcut(cashmere[..4], 10) }
@@ -64,6 +71,7 @@ test "it decides on any notebook without a panic" (seed: u32, weighing: Weighing
     if rng.chance(0.2) { grade.high = Int.max_value() >> rng.below(56) }
   }
 
+  if each(false, true) { add_readings(edit rng, edit notebook) }
   _ = for_search(Search(notebook, Int.max_value() >> rng.between(43, 63)), Listing(notebook))
 }
 

@@ -15,7 +15,15 @@ pub data Unknown {
   low: Amount = 0,
   span: Amount,  // The most extra units, which never cost or weigh more than the whole remainder.
   readings: Readings = Readings {},
-}
+  ruled_out: Amount = 0,  // The readings rule out at least this many of the units from 1 to `span`.
+} where ruled_out <= span
+
+// No more than this many quantities above the lowest are in range and match the readings. It's only
+// 0 if the span is, so that a search's order still begins with the known quantities.
+pub fn Unknown.further_choices(self) -> Amount { max(@span - @ruled_out, min(@span, 1)) }
+
+// Roughly what share of the quantities in range match the readings.
+pub fn Unknown.share_allowed(self) -> F64 { (F64(@further_choices()) + 1.0) / (F64(@span) + 1.0) }
 
 pub spec fn Unknown.extra(self, purchase: [Int]) -> Int { (purchase.get(@grade) else 0) - @low }
 
@@ -137,6 +145,7 @@ pub fn unknowns_of(notebook: Notebook, remainder: Remainder) -> List<Unknown> {
       low: grade.low,
       span,
       readings: grade.readings,
+      ruled_out: grade.readings.ruled_out(grade.low, grade.low + span),
     })
   }
 
