@@ -3,14 +3,17 @@
 //   paid AMOUNT
 //   weight AMOUNT                              (or ?, and optional without unit weights)
 //   grade NAME PRICE QUANTITY [UNIT-WEIGHT]    (one or more)
+//   seen NAME READING [or READING]...          (at most one for each grade)
 import unicode
 import ./figure { Figure, are_digits, is_worth, parse_whole }
 import ./notebook { Amount, Grade, Notebook }
+import ./reading { BadReading, Reading }
+import ./readings { Readings }
 
 pub table Problem     | message: Str {
   not_utf8            | "this isn't UTF-8 text"
   unspaced_comment    | "a comment needs a space before its #"
-  unknown_line        | "a line has to begin with paid, weight or grade"
+  unknown_line        | "a line has to begin with paid, weight, grade or seen"
   bad_total           | "expected one number after the first word"
   bad_grade           | "expected grade NAME PRICE QUANTITY, and perhaps a unit weight"
   bad_name            | "a name can't have control characters"
@@ -24,6 +27,16 @@ pub table Problem     | message: Str {
   missing_unit_weight | "other grades have a unit weight, so this one needs one too"
   no_weight_line      | "unit weights need a weight line, and a range has no spaces"
   unbounded           | "neither total limits a free grade, so its range needs an upper end"
+  no_reading          | "expected seen NAME READING, as in: seen white 1?4"
+  missing_or          | "two readings need the word or between them"
+  stray_or            | "the word or needs a reading on each side"
+  bad_reading         | "write a reading with a digit, a ? or digits in brackets for each place, like 1?4 or [38]6"
+  long_reading        | "a reading can't have more than 18 places"
+  bare_question_mark  | "a reading can't be just ?, so write [0123456789] if you mean any one digit"
+  leading_zero        | "a reading of two or more places can't have a 0 in its first"
+  repeated_seen       | "this grade already has a seen line, so join its readings with or"
+  no_such_grade       | "no grade has this name"
+  outside_range       | "these readings allow no quantity in the grade's range"
   no_paid             | "the notebook needs a line like: paid 1200.50"
   no_grades           | "the notebook needs a line like: grade white 42.50 40..60"
 }
@@ -35,6 +48,7 @@ data Total { line: Int, figure: Figure }
 type Weight = left_out | unknown | known(Total)
 data Entry { line: Int, name: Text, price: Figure, range: Range, unit_weight: Figure? }
 data Range { low: Amount, high: Amount? } where low <= (high else low)
+data Seen { line: Int, name: Text, readings: Readings }
 
 // The notebook as it was written. It can't be scaled until every figure has been seen.
 type Draft {
@@ -42,6 +56,7 @@ type Draft {
   weight: Weight = :left_out,
   entries: List<Entry> = [],
   name_keys: Set<Text> = Set(),
+  seen: Map<Text, Seen> = Map(),  // By the key of the name.
 }
 
 pub fn read_notebook(input: [u8]) -> Notebook {
@@ -101,7 +116,8 @@ fn Draft.add_line(edit self, line: Int, bytes: [u8]) {
   claim if succeeds { @has_added(old self, outside_comment(bytes).word_list()) }
 
   text = strip_comment(bytes).utf8() else fail Problem.not_utf8
-  match text.words().list() {
+  words = text.words().list()
+  match words {
     [] => {}
     ["paid", amount] => {
       if @paid is not none { fail Problem.repeated_total }
@@ -115,6 +131,8 @@ fn Draft.add_line(edit self, line: Int, bytes: [u8]) {
     ["grade", name, price, range] => @add_grade(line, name, price, range, none)
     ["grade", name, price, range, unit_weight] => @add_grade(line, name, price, range, unit_weight)
     ["grade", ..] => fail Problem.bad_grade
+    ["seen", name, _, ..] => @add_seen(line, name, words[2..])
+    ["seen", ..] => fail Problem.no_reading
     else => fail Problem.unknown_line
   }
 }
@@ -217,6 +235,34 @@ fn Draft.add_grade(edit self, line: Int, name: Str, price: Str, range: Str, unit
   })
 }
 
+fn Draft.add_seen(edit self, line: Int, name: Str, words: [Str]) {
+  key = unicode.name_key(name)
+  if @seen.has(key) { fail Problem.repeated_seen }
+  @seen[key] = Seen { line, name, readings: read_readings(words) }
+}
+
+fn read_readings(words: [Str]) -> Readings {
+  var list = List<Reading>()
+  for at, word in words {
+    if at % 2 == 1 {
+      if word != "or" { fail Problem.missing_or }
+    } else {
+      if word == "or" { fail Problem.stray_or }
+      list.push(Reading.parse(word) catch bad { fail problem_of(bad) })
+    }
+  }
+
+  if words.size % 2 == 0 { fail Problem.stray_or }
+  Readings { list }
+}
+
+table problem_of(bad: BadReading) -> Problem {
+  :malformed            => :bad_reading
+  :too_long             => :long_reading
+  :just_a_question_mark => :bare_question_mark
+  :leading_zero         => :leading_zero
+}
+
 fn read_figure(text: Str) -> Figure {
   Figure.parse(text) catch bad {
     fail if bad is :too_large { Problem.too_large } else { Problem.bad_number }
@@ -281,6 +327,10 @@ fn Draft.scaled(self) -> Notebook {
   }
 
   paid = @paid else fail Mistake { line: none, problem: :no_paid }
+  for key, seen in @seen {
+    if not @name_keys.has(key) { fail Mistake { line: seen.line, problem: :no_such_grade } }
+  }
+
   first = @entries.first() else fail Mistake { line: none, problem: :no_grades }
   if @entries.any(entry => entry.unit_weight is not none)
       and @entries.first_where(entry => entry.unit_weight is none) is some(entry) {
@@ -298,17 +348,26 @@ fn Draft.scaled(self) -> Notebook {
   for index, entry in @entries {
     price = money.per_unit[index]
     unit_weight = weights.per_unit[index]
-    if price == 0 and unit_weight == 0 and entry.range.high is none {
+    seen = if @seen.is_empty() { none } else { @seen.get(unicode.name_key(entry.name)) }
+    if price == 0 and unit_weight == 0 and entry.range.high is none and seen is none {
       fail Mistake { line: entry.line, problem: :unbounded }
     }
 
     // Either total keeps a quantity within 64 bits, so an open range loses nothing by ending there.
     high = entry.range.high else Int.max_value()
-    grades.push(Grade { name: entry.name, price, unit_weight, low: entry.range.low, high })
+    grade = Grade { name: entry.name, price, unit_weight, low: entry.range.low, high }
+    grades.push(if seen is some(legible) { narrowed(grade, legible) } else { grade })
   }
 
   notebook = Notebook { grades, paid: money.total, weight: weights.total }
   notebook
+}
+
+// Brings the range's ends in to quantities that the readings allow, so that the bounds are tight.
+fn narrowed(grade: Grade, seen: Seen) -> Grade {
+  (low, high) = seen.readings.ends_in(grade.low, grade.high)
+    else fail Mistake { line: seen.line, problem: :outside_range }
+  Grade { ..grade, low, high, readings: seen.readings }
 }
 
 spec fn Draft.has_ranges_of(self, notebook: Notebook) -> Bool {

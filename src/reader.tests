@@ -1,3 +1,5 @@
+import ./samples
+
 const sample = "paid 100.5\nweight 7\ngrade white 42.50 1..2 2.5\ngrade grey 0.125 ? 1\n"
 
 fn range_of(text: Str) -> (Int, Int) {
@@ -116,6 +118,42 @@ test "unit weights need a weight line, and the first grade's line is named" {
   }
 }
 
+test "a seen line narrows its grade's range, wherever it stands and in any case" {
+  seen = "seen {each("écru", "ÉCRU")}\t1?4 or [38]6 # a blot"
+  grades = "grade grey 1 ?\ngrade Écru 2 40..130"
+  notebook = read_notebook(each("{seen}\rpaid 1\n{grades}", "paid 1\n{grades}\r\n{seen}"))
+  expect notebook.grades[0] == read_notebook("paid 1\n{grades}").grades[0]
+  expect notebook.grades[1] == Grade {
+    name: "Écru",
+    price: 2,
+    unit_weight: 0,
+    low: 86,
+    high: 124,
+    readings: samples.seen(["1?4", "[38]6"]),
+  }
+}
+
+test "it works with each way to write a quantity, and limits a free grade" {
+  ranges = ["54", "40..60", "40..", "..60", "?"].map(text => range_of("{text}\nseen a ?4"))
+  expect ranges == [(54, 54), (44, 54), (44, 94), (14, 54), (14, 94)]
+  expect read_notebook("paid 0\ngrade or 0 8..\nseen or 7 or 12").grades[0].high == 12
+}
+
+test "a bad seen line is refused with its reason" {
+  expect_mistake(each("seen", "seen a", "seen 1?4", "seen a # 1?4"), :no_reading)
+  expect_mistake("seen a {each("69 86", "1 or 2 3", "1 OR 2")}", :missing_or)
+  expect_mistake("seen a {each("or", "or 5", "5 or", "5 or or 6", "5 or 6 or")}", :stray_or)
+  expect_mistake("seen a {each("1..4", "[3 8]6", "5or6", "5 or x")}", :bad_reading)
+  expect_mistake("seen a {"?".repeat(19)}", :long_reading)
+  expect_mistake("seen a {each("?", "5 or ?")}", :bare_question_mark)
+  expect_mistake("seen a {each("04", "5 or [06]4")}", :leading_zero)
+  expect_mistake("seen a 1#4", :unspaced_comment)
+  expect_mistake("seen b 5\nseen c 5\ngrade free 0 ?", :no_such_grade)
+  expect_mistake("seen b 2?4 or 7?\ngrade b 1 {each("80..130", "205..213", "57")}", :outside_range)
+  expect read_notebook("paid 1\nseen a 5") fails Mistake { line: 2, problem: :no_such_grade }
+  expect read_notebook("seen a 5\nseen A 5") fails Mistake { line: 2, problem: :repeated_seen }
+}
+
 test "a notebook needs an amount paid and a grade" {
   expect read_notebook(each("", "grade a 1 ?")) fails Mistake { line: none, problem: :no_paid }
   expect read_notebook("paid 1") fails Mistake { line: none, problem: :no_grades }
@@ -130,6 +168,7 @@ table Line       | text: Str {
   grey           | "grade grey 3 ?"
   bales          | "grade brown 5 ? 25"
   smudged        | "grade fawn 7 1#"
+  seen           | "seen Grey [24] or 1? # a blot"
   unfinished     | "grade cream"
 }
 
@@ -157,7 +196,7 @@ test "the answer or the refusal is the same with any line ends" (lines: List<(Li
 }
 
 test "a damaged notebook is read or refused, with no panic" (position: u8, byte: u8) {
-  var input = copy sample.bytes
+  var input = concat([sample, each("", "seen grey [38]6 or 10?")])
   input[position % input.size] = byte
   _ = read_notebook(input) catch Mistake(_) {}
 }
