@@ -13,6 +13,11 @@ import ./search { Steps }
 // each grade. A QUANTITY is written like 57, 40..60, 40.., ..60 or ?. It has no spaces. Unit
 // weights need a weight line, which is "weight ?" if the total weight is unknown. A # begins a
 // comment at the start of a line, or after a space or a tab. A line may end with LF, CR or CR LF.
+//
+// If some digits of a quantity can still be read, add "seen NAME READING", with any further
+// readings each after "or", as in "seen grey [38]6 or 10?". A READING has a place for each digit,
+// which is a digit, ? for any digit, or digits in brackets for any of those. The quantity has to be
+// in its range, and match at least one reading.
 data Options {
   notebook: cli.FileOrDash?,  // the file to read, or else standard input
   limit: Steps = 10_000_000,  // stop after trying this many quantities

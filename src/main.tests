@@ -308,3 +308,9 @@ test "eight grades with a lost digit each finish within the default limit" with 
     """
   expect run("", input) == CommandResult { stdout }
 }
+
+test "a reading on a grade's line is refused, and the message points to seen" with scenarios {
+  outcome = run("", may.replace("80..130", "1?4"))
+  expect outcome.exit_code == 2 and outcome.stderr.starts_with("quantities: line 2: ")
+  expect outcome.stderr.ends_with("put a reading like 1?4 on a seen line\n")
+}

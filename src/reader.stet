@@ -19,6 +19,7 @@ pub table Problem     | message: Str {
   bad_name            | "a name can't have control characters"
   bad_number          | "write a number like 1200 or 42.50, with no sign or commas"
   bad_quantity        | "write a quantity in whole numbers, like 57, 40..60, 40.., ..60 or ?"
+  smudged_quantity    | "write a quantity in whole numbers, like 57, 40..60, 40.., ..60 or ?, and put a reading like 1?4 on a seen line"
   backward_range      | "the range ends below its start"
   too_large           | "a number has too many digits for 64 bits"
   too_large_to_scale  | "a number is too large for 64 bits, at the decimal places that others have"
@@ -293,6 +294,7 @@ fn read_range(text: Str) -> Range {
   if text == "?" { return Range { low: 0, high: none } }
   if text == "" or text == ".." { fail Problem.bad_quantity }
   (start, after_dots) = text.cut_text("..")
+  if after_dots is none and (text.has('?') or text.has('[')) { fail Problem.smudged_quantity }
   end = after_dots else start
   low = if start.is_empty() { 0 } else { read_quantity(start) }
   if end.is_empty() { return Range { low, high: none } }

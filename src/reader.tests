@@ -65,6 +65,7 @@ test "a mistake is reported with its line" {
   expect_mistake("grade \u{1b}[2J 1 ?", :bad_name)
   expect_mistake(each("weight 1,200", "weight 24?", "grade b -1 ?", "grade b 1 ? x"), :bad_number)
   expect_mistake("grade b 1 {each("1.5", "..", "1...3", "1-3", "-1..3", "1..2..3")}", :bad_quantity)
+  expect_mistake("grade b 1 {each("1?4", "??", "[38]6")}", :smudged_quantity)
   expect_mistake("grade b 1 5..4", :backward_range)
   expect_mistake(each("weight 9223372036854775808", "grade b 1 ..9223372036854775808"), :too_large)
   expect_mistake("grade b 922337203685477581 ?", :too_large_to_scale)
