@@ -22,7 +22,7 @@ test "a wide range comes early if the other prices leave it few candidates" {
 }
 
 test "so does one whose readings leave it few, but not before a known quantity" {
-  var unknowns = [(40, 0), (900, each(891, 900)), (0, 0)].map(((span, ruled_out)) => {
+  var unknowns = [(40, 0), (900, each(891, 899)), (0, 0)].map(((span, ruled_out)) => {
     Unknown { grade: 0, price: 1, unit_weight: 0, span, ruled_out }
   })
 

@@ -34,6 +34,7 @@ pub fn Readings.least_in(self, low: Amount, high: Amount) -> Amount? {
 // Returns the least and the greatest, which is found by halving the range.
 pub fn Readings.ends_in(self, low: Amount, high: Amount) -> (Amount, Amount)? {
   least = try @least_in(low, high)
+  if not @are_given() { return (least, high) }
   var greatest = least, ceiling = high
   while greatest < ceiling {
     middle = ceiling - (ceiling - greatest) / 2

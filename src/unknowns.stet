@@ -18,9 +18,8 @@ pub data Unknown {
   ruled_out: Amount = 0,  // The readings rule out at least this many of the units from 1 to `span`.
 } where ruled_out <= span
 
-// No more than this many quantities above the lowest are in range and match the readings. It's only
-// 0 if the span is, so that a search's order still begins with the known quantities.
-pub fn Unknown.further_choices(self) -> Amount { max(@span - @ruled_out, min(@span, 1)) }
+// No more than this many quantities above the lowest are in range and match the readings.
+pub fn Unknown.further_choices(self) -> Amount { @span - @ruled_out }
 
 // Roughly what share of the quantities in range match the readings.
 pub fn Unknown.share_allowed(self) -> F64 { (F64(@further_choices()) + 1.0) / (F64(@span) + 1.0) }
@@ -137,7 +136,7 @@ pub fn unknowns_of(notebook: Notebook, remainder: Remainder) -> List<Unknown> {
         and unknown.is_within(remainder)
     }
 
-    span = min(grade.high - grade.low, grade.most_within(remainder.paid, remainder.weight))
+    span = span_of(grade, remainder)
     unknowns.push(Unknown {
       grade: index,
       price: grade.price,
@@ -158,6 +157,14 @@ pub fn unknowns_of(notebook: Notebook, remainder: Remainder) -> List<Unknown> {
   }
 
   unknowns
+}
+
+// A span ends on a quantity that the readings allow, or else is 0. So the bounds are tight, and
+// only a grade with no span has no further choices.
+fn span_of(grade: Grade, remainder: Remainder) -> Amount {
+  most = min(grade.high - grade.low, grade.most_within(remainder.paid, remainder.weight))
+  (_, greatest) = grade.readings.ends_in(grade.low, grade.low + most) else return 0
+  greatest - grade.low
 }
 
 pub fn Remainder.after(self, unknown: Unknown, units: Int) -> Remainder {

@@ -1,4 +1,5 @@
 import ./notebook { Grade }
+import ./samples { seen }
 
 fn two_grades(paid: Amount, weight: Amount) -> Notebook {
   white = Grade { name: "white", price: 7, unit_weight: 1, low: 2, high: 100 }
@@ -15,6 +16,14 @@ test "the low ends are taken off both totals" {
 test "a span is cut to what the tighter total leaves room for" {
   unknowns = unknowns_of(two_grades(50, 20), Remainder { paid: 35, weight: 15 })
   expect unknowns.map(unknown => unknown.span) == [5, 5]
+}
+
+test "and then to the last quantity that its readings allow" {
+  var notebook = two_grades(50, 20)
+  notebook.grades[0].readings = seen(["[25]", "9?"])
+  notebook.grades[1].readings = seen([each("1", "9?"), "8?"])
+  unknowns = unknowns_of(notebook, Remainder { paid: 35, weight: 15 })
+  expect unknowns.map(unknown => (unknown.span, unknown.further_choices())) == [(3, 1), (0, 0)]
 }
 
 fn with_spans(spans: [Amount]) -> List<Unknown> {
