@@ -107,7 +107,7 @@ pub fn Walk.first_levels(self, count: Size) -> Walk {
 
 pub fn Walk.is_finished(self) -> Bool { @place.is_end() }
 
-pub fn Walk.step(edit self) -> Step {
+pub inline fn Walk.step(edit self) -> Step {
   require not @is_finished()
   claim @levels == old @levels
     and @place.order == old @place.order
