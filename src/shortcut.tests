@@ -98,7 +98,18 @@ fn lopsided_notebook(edit rng: random.Rng, weighing: Weighing) -> Notebook {
 test "a shortcut is never far longer than the search that it stands in for" {
   set_time_limit(120s)
   var rng = random.new(each(0..100))
-  notebook = lopsided_notebook(edit rng, each(Weighing.all))
+  expect_no_long_shortcut(lopsided_notebook(edit rng, each(Weighing.all)))
+}
+
+test "nor is it where the readings save the search much of its work" {
+  set_time_limit(120s)
+  var rng = random.new(each(0..40))
+  var notebook = random_notebook(edit rng, each(Weighing.all), :large, 9, 4 << rng.below(6))
+  add_readings(edit rng, edit notebook)
+  expect_no_long_shortcut(notebook)
+}
+
+fn expect_no_long_shortcut(notebook: Notebook) {
   limit = 200_000
   var search = Search(notebook, limit)
   while search.advance() is :found {}

@@ -80,3 +80,24 @@ if [ -e /dev/full ]; then
   test "$(cat code)" = 101
   grep -q 'the output is incomplete' err
 fi
+
+# Eight grades with a lost digit each finish within the default limit, even with no total weight.
+echo 'paid 82248.88' > smudged
+printf 'grade %s %s ?\nseen %s %s\n' a 42.53 a '1?4' b 58.19 b '?72' c 47.81 c '9?' d 39.07 d '2?5' \
+  e 71.42 e '34?' f 37.56 f '?63' g 28.37 g '?7' h 83.64 h '1?1' >> smudged
+"$PROGRAM" smudged > out
+grep -qx 'Complete: the search finished, and 5 purchases fit.' out
+grep -qx '134  272  96  215  348  163  57  181' out
+
+# The prices only offer even quantities, and the reading allows 45 * 10^16 odd ones.
+printf 'paid 2000000000000000000\ngrade a 1 ?\ngrade b 2 ?\nseen a ?????????????????[13579]\n' > odd
+timeout 60 "$PROGRAM" odd > out && exit 1
+grep -q '^PARTIAL LIST' out
+
+# A notebook may have very many seen lines, and a line very many readings.
+awk '$1 == "grade" { print "seen", $2, "[01] or ??????????????????"; $4 = "?" } { print }' long > seen
+timeout 60 "$PROGRAM" seen > out
+test "$(grep -c ' 1  certain$' out)" -eq 50000
+printf 'paid 999999\ngrade a 1 ?\nseen a 0' > many
+seq -f ' or %.0f?' 99999 | tr -d '\n' >> many
+timeout 60 "$PROGRAM" many | grep -qx 'a  999999  certain'
