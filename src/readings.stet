@@ -6,23 +6,42 @@ import ./reading { Reading }
 pub data Readings { list: List<Reading> = [] }
 
 pub spec fn Readings.are_matched_by(self, quantity: Int) -> Bool {
+  opaque
   @list.size == 0 or any reading in @list { reading.is_matched_by(quantity) }
 }
 
-pub fn Readings.are_given(self) -> Bool { not @list.is_empty() }
+pub fn Readings.are_given(self) -> Bool {
+  claim every quantity: Int { result or @are_matched_by(quantity) }
+
+  not @list.is_empty()
+}
 
 pub fn Readings.allow(self, quantity: Amount) -> Bool {
+  claim result == @are_matched_by(quantity)
+
   not @are_given() or @list.any(reading => reading.allows(quantity))
 }
 
 // Returns the least quantity from `low` to `high` that they allow.
 pub fn Readings.least_in(self, low: Amount, high: Amount) -> Amount? {
+  claim if result is some(least) { low <= least <= high and @are_matched_by(least) }
+  claim every quantity in low..=high {
+    if @are_matched_by(quantity) { result is some(least) and least <= quantity }
+  }
+
+  claim never panics
+
   if not @are_given() {
     return if low <= high { low } else { none }
   }
 
   var least: Amount? = none
-  for reading in @list {
+  for at, reading in @list {
+    invariant if least is some(found) { low <= found <= high and @are_matched_by(found) }
+    invariant every done in @list[..at], quantity in low..=high {
+      if done.is_matched_by(quantity) { least is some(found) and found <= quantity }
+    }
+
     if reading.least_from(low) is some(quantity) and quantity <= (least else high) {
       least = quantity
     }
@@ -33,10 +52,27 @@ pub fn Readings.least_in(self, low: Amount, high: Amount) -> Amount? {
 
 // Returns the least and the greatest, which is found by halving the range.
 pub fn Readings.ends_in(self, low: Amount, high: Amount) -> (Amount, Amount)? {
+  claim if result is some((least, greatest)) {
+    low <= least <= greatest <= high and @are_matched_by(least) and @are_matched_by(greatest)
+  }
+
+  claim every quantity in low..=high {
+    if @are_matched_by(quantity) {
+      result is some((least, greatest)) and least <= quantity <= greatest
+    }
+  }
+
+  claim never panics
+  claim terminates
+
   least = try @least_in(low, high)
   if not @are_given() { return (least, high) }
   var greatest = least, ceiling = high
   while greatest < ceiling {
+    invariant least <= greatest <= ceiling <= high and @are_matched_by(greatest)
+    invariant every quantity in low..=high { quantity <= ceiling or not @are_matched_by(quantity) }
+    decreases ceiling - greatest
+
     middle = ceiling - (ceiling - greatest) / 2
     if @least_in(middle, ceiling) is some(quantity) {
       greatest = quantity
@@ -52,10 +88,13 @@ pub fn Readings.ends_in(self, low: Amount, high: Amount) -> (Amount, Amount)? {
 // more, if they overlap.
 pub fn Readings.ruled_out(self, low: Amount, high: Amount) -> Amount {
   require low <= high
+  claim result <= high - low
+  claim never panics
 
   if not @are_given() { return 0 }
   var left = high - low
   for reading in @list {
+    proof reading.counts_rise(low + 1, high + 1)
     left = max(left - (reading.count_up_to(high) - reading.count_up_to(low)), 0)
   }
 
