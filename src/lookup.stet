@@ -18,8 +18,8 @@ import ./pieces {
 import ./row_buffer { RowBuffer }
 import ./share { Share, lie_between }
 import ./unknowns {
-  Remainder, Unknown, agree, are_in_range, cost_of, is_order, makes_up, modest_reach, same_purchase,
-  same_sums, splits, sums_are_amounts, weighs_at_most_spans, weight_of,
+  Remainder, Unknown, agree, are_in_range, cost_of, is_order, makes_up, match_readings,
+  modest_reach, same_purchase, same_sums, splits, sums_are_amounts, weighs_at_most_spans, weight_of,
 }
 import ./walk { Place, Walk }
 import ./windows {

@@ -11,7 +11,7 @@ import ./listing { Listing }
 import ./pairs { key_shift, most_items, position_bits }
 import ./unknowns {
   Remainder, Unknown, agree, are_allowed, are_in_range, cost_of, match_readings, modest_bits,
-  weight_of,
+  same_sums, weight_of,
 }
 
 part proofs/pieces
@@ -134,6 +134,14 @@ fn make_run(
     }
 
     spec (totals_before, blocks_before) = (totals, blocks)
+    prove every purchase: List<Int> {
+      if is_combination(unknowns, piece, purchase) {
+        match_readings(unknowns, purchase) == match_readings(unknowns, quantities)
+      }
+    } by {
+      same_sums(unknowns, quantities, purchase)
+    }
+
     total = if are_allowed(unknowns, quantities) { total_of(sum, reach) } else { out_of_reach }
     store(edit totals, edit blocks, run * run_room + piece, total, row)
     prove is_made(totals, blocks, run * run_room + piece, piece, unknowns, listing, reach)

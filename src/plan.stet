@@ -275,10 +275,27 @@ pub fn Level.try_any(
 // may rule that out too, but it's left to take a step. Jumping until the two meet could go on for
 // ever, out of the work limit's reach.
 inline fn Level.skip_ruled_out(self, candidates: Candidates) -> Candidates? {
+  proved require candidates.most <= @unknown.span
+  claim every n: Int {
+    if candidates.has(n) and @unknown.readings.are_matched_by(@unknown.low + n) {
+      result is some(rest) and rest.has(n)
+    }
+  }
+
+  claim if result is some(rest) { rest.are_among(candidates) }
+
+  proof is_multiple(0, candidates.stride, 0)
   if not @unknown.readings.are_given() { return candidates }
   first = @unknown.low + candidates.first
   allowed = try @unknown.readings.least_in(first, @unknown.low + candidates.most)
-  candidates.skip((allowed - first).ceil_div(candidates.stride))
+  ruled_out = (allowed - first).ceil_div(candidates.stride)
+  prove every n: Int {
+    if candidates.has(n) and n >= allowed - @unknown.low { ruled_out <= candidates.strides_to(n) }
+  } by {
+    candidates.counts_strides(n, 0)
+  }
+
+  candidates.skip(ruled_out)
 }
 
 fn Level.skip_dead_ends(self, candidates: Candidates, remainder: Remainder) -> Candidates? {

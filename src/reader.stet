@@ -7,7 +7,7 @@
 import unicode
 import ./figure { Figure, are_digits, is_worth, parse_whole }
 import ./notebook { Amount, Grade, Notebook }
-import ./reading { BadReading, Reading }
+import ./reading { BadReading, Reading, is_reading_of }
 import ./readings { Readings }
 
 pub table Problem     | message: Str {
@@ -59,6 +59,9 @@ type Draft {
   name_keys: Set<Text> = Set(),
   seen: Map<Text, Seen> = Map(),  // By the key of the name.
 }
+  claim every key in @name_keys {
+    any entry in @entries { unicode.name_key(entry.name) == key }
+  }
 
 pub fn read_notebook(input: [u8]) -> Notebook {
   claim never panics
@@ -106,7 +109,8 @@ spec fn lines_of(text: [u8]) -> List<List<u8>> {
 
 // It has taken in each of these lines in turn, and nothing else.
 spec fn Draft.has_read(self, lines: [List<u8>]) -> Bool {
-  last = lines.last() else return @paid is none and @weight is :left_out and @entries.size == 0
+  last = lines.last()
+    else return @paid is none and @weight is :left_out and @entries.size == 0 and @seen.size == 0
   any before: Draft {
     before.has_read(lines[..lines.size - 1])
       and @has_added(before, outside_comment(last).word_list())
@@ -163,7 +167,15 @@ spec fn Draft.has_added(self, before: Draft, words: [List<u8>]) -> Bool {
   is_paid = words.size == 2 and words[0] == "paid"
   is_weight = words.size == 2 and words[0] == "weight"
   is_grade = 4 <= words.size <= 5 and words[0] == "grade"
-  (words.size == 0 or is_paid or is_weight or is_grade)
+  is_seen = words.size >= 3 and words[0] == "seen"
+  (words.size == 0 or is_paid or is_weight or is_grade or is_seen)
+    and (if is_seen {
+      any seen: Seen {
+        seen.is_written(words[1], words[2..]) and @has_added_seen(before, seen)
+      }
+    } else {
+      @seen == before.seen
+    })
     and (if is_paid {
       before.paid is none and @paid is some(paid) and is_written(words[1], paid.figure)
     } else {
@@ -181,6 +193,30 @@ spec fn Draft.has_added(self, before: Draft, words: [List<u8>]) -> Bool {
     } else {
       @entries == before.entries
     }
+}
+
+spec fn Draft.has_added_seen(self, before: Draft, seen: Seen) -> Bool {
+  key = unicode.name_key(seen.name)
+  not before.seen.has(key)
+    and @seen.get(key) == seen
+    and every other: Text { other == key or @seen.get(other) == before.seen.get(other) }
+}
+
+spec fn Seen.is_written(self, name: [u8], words: [List<u8>]) -> Bool {
+  @name == name and words.size == 2 * @readings.list.size - 1 and are_written(words, @readings.list)
+}
+
+// Every other word is one of these readings, and the words between them are "or".
+spec fn are_written(words: [List<u8>], list: [Reading]) -> Bool {
+  list.size == (words.size + 1) / 2 and every at, word in words {
+    if at % 2 == 1 {
+      word == "or"
+    } else {
+      every quantity: Int {
+        list[at / 2].is_matched_by(quantity) == is_reading_of(word, quantity)
+      }
+    }
+  }
 }
 
 spec fn Weight.is_written(self, text: [u8]) -> Bool {
@@ -210,7 +246,7 @@ fn read_total(line: Int, amount: Str) -> Total {
 }
 
 fn Draft.add_grade(edit self, line: Int, name: Str, price: Str, range: Str, unit_weight: Str?) {
-  claim @paid == old @paid and @weight == old @weight
+  claim @paid == old @paid and @weight == old @weight and @seen == old @seen
   claim if succeeds {
     @entries.last() is some(entry)
       and @entries == old @entries + [entry]
@@ -226,7 +262,6 @@ fn Draft.add_grade(edit self, line: Int, name: Str, price: Str, range: Str, unit
   if name.chars.any(char => char.is_unsafe_to_print()) { fail Problem.bad_name }
   key = unicode.name_key(name)
   if @name_keys.has(key) { fail Problem.repeated_grade }
-  @name_keys.add(key)
   @entries.push(Entry {
     line,
     name,
@@ -234,17 +269,30 @@ fn Draft.add_grade(edit self, line: Int, name: Str, price: Str, range: Str, unit
     range: read_range(range),
     unit_weight: unit_weight.map(text => read_figure(text)),
   })
+
+  @name_keys.add(key)
 }
 
 fn Draft.add_seen(edit self, line: Int, name: Str, words: [Str]) {
+  claim @paid == old @paid and @weight == old @weight and @entries == old @entries
+  claim if succeeds {
+    any seen: Seen {
+      seen.is_written(name, words) and @has_added_seen(old self, seen)
+    }
+  }
+
   key = unicode.name_key(name)
   if @seen.has(key) { fail Problem.repeated_seen }
   @seen[key] = Seen { line, name, readings: read_readings(words) }
 }
 
 fn read_readings(words: [Str]) -> Readings {
+  claim if succeeds { words.size % 2 == 1 and are_written(words, result.list) }
+
   var list = List<Reading>()
   for at, word in words {
+    invariant are_written(words[..at], list)
+
     if at % 2 == 1 {
       if word != "or" { fail Problem.missing_or }
     } else {
@@ -306,6 +354,13 @@ fn read_range(text: Str) -> Range {
 fn Draft.scaled(self) -> Notebook {
   claim if succeeds { @has_ranges_of(result) }
 
+  // No seen line goes unused.
+  claim if succeeds {
+    every key, _ in @seen {
+      any entry in @entries { unicode.name_key(entry.name) == key }
+    }
+  }
+
   // A spare number on one grade's line is never dropped as a unit weight that isn't needed.
   claim if succeeds {
     every a in @entries, b in @entries { (a.unit_weight is none) == (b.unit_weight is none) }
@@ -348,6 +403,10 @@ fn Draft.scaled(self) -> Notebook {
 
   var grades = List<Grade>()
   for index, entry in @entries {
+    invariant grades.size == index and every at, grade in grades {
+      grade.price == money.per_unit[at] and grade.unit_weight == weights.per_unit[at]
+    }
+
     price = money.per_unit[index]
     unit_weight = weights.per_unit[index]
     seen = if @seen.is_empty() { none } else { @seen.get(unicode.name_key(entry.name)) }
@@ -362,25 +421,47 @@ fn Draft.scaled(self) -> Notebook {
   }
 
   notebook = Notebook { grades, paid: money.total, weight: weights.total }
+  prove @has_money_of(notebook, money.places)
+  prove @has_weights_of(notebook, weights.places)
   notebook
 }
 
 // Brings the range's ends in to quantities that the readings allow, so that the bounds are tight.
 fn narrowed(grade: Grade, seen: Seen) -> Grade {
+  claim if succeeds { is_narrowed(result, grade.low, grade.high, seen.readings) }
+  claim fails
+    == every quantity in grade.low..=grade.high { not seen.readings.are_matched_by(quantity) }
+
   (low, high) = seen.readings.ends_in(grade.low, grade.high)
     else fail Mistake { line: seen.line, problem: :outside_range }
   Grade { ..grade, low, high, readings: seen.readings }
 }
 
 spec fn Draft.has_ranges_of(self, notebook: Notebook) -> Bool {
-  notebook.grades.size == @entries.size
-    and every at, entry in @entries { entry.has_range_of(notebook.grades[at]) }
+  notebook.grades.size == @entries.size and every at, entry in @entries {
+    entry.has_range_of(notebook.grades[at], @seen.get(unicode.name_key(entry.name)))
+  }
 }
 
-spec fn Entry.has_range_of(self, grade: Grade) -> Bool {
+// A range is as it was written, except that its ends may leave out what the readings rule out.
+spec fn Entry.has_range_of(self, grade: Grade, seen: Seen?) -> Bool {
+  (low, high) = (@range.low, @range.high else Int.max_value())
   grade.name == @name
-    and grade.low == @range.low
-    and grade.high == (@range.high else Int.max_value())
+    and if seen is some(legible) {
+      is_narrowed(grade, low, high, legible.readings)
+    } else {
+      grade.low == low and grade.high == high and grade.readings.list.size == 0
+    }
+}
+
+spec fn is_narrowed(grade: Grade, low: Int, high: Int, readings: Readings) -> Bool {
+  grade.readings == readings
+    and low <= grade.low
+    and grade.high <= high
+    and readings.are_matched_by(grade.low)
+    and every quantity in low..=high {
+      if readings.are_matched_by(quantity) { grade.low <= quantity <= grade.high }
+    }
 }
 
 // The amount paid and every price are exactly what was written, in units of 10^-places.

@@ -37,6 +37,8 @@ pub spec fn match_readings(unknowns: [Unknown], purchase: [Int]) -> Bool {
 }
 
 pub fn are_allowed(unknowns: [Unknown], purchase: [Int]) -> Bool {
+  claim result == match_readings(unknowns, purchase)
+
   unknowns.all(unknown => unknown.readings.allow(purchase[unknown.grade]))
 }
 
@@ -162,6 +164,8 @@ pub fn unknowns_of(notebook: Notebook, remainder: Remainder) -> List<Unknown> {
 // A span ends on a quantity that the readings allow, or else is 0. So the bounds are tight, and
 // only a grade with no span has no further choices.
 fn span_of(grade: Grade, remainder: Remainder) -> Amount {
+  claim is_span_of(grade, remainder, result)
+
   most = min(grade.high - grade.low, grade.most_within(remainder.paid, remainder.weight))
   (_, greatest) = grade.readings.ends_in(grade.low, grade.low + most) else return 0
   greatest - grade.low

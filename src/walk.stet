@@ -144,7 +144,8 @@ pub inline fn Walk.step(edit self) -> Step {
 inline fn Place.try_next(edit self, levels: [Level]) -> (Size, Remainder) {
   proved require @untried.size > 0, are_levels_for(levels, @order, @total), @is_sound(levels)
   claim @order == old @order and @total == old @total and @is_sound(levels)
-  claim result.0 < levels.size and @has_tried(result.0 + 1) and @leaves(result.0 + 1, result.1)
+  claim result.0 < levels.size and @has_tried(result.0 + 1)
+  claim if @matches_at(result.0) { @leaves(result.0 + 1, result.1) }
   claim if result.0 + 1 == @order.size { result.1.paid == 0 and result.1.weight == 0 }
   claim every purchase: List<Int> {
     if @is_at(result.0 + 1, purchase) {

@@ -111,6 +111,7 @@ proof fn Lookup.splits_at_stem(self, place: Place, remainder: Remainder, purchas
   claim place.is_at(@stem.size, purchase)
     == (purchase.size == place.order.size
       and agree(@stem, purchase, place.purchase)
+      and match_readings(@pieces.grades(), purchase)
       and makes_up(@pieces.grades(), purchase, remainder.paid, remainder.weight))
 
   splits(place.order, @stem.size, purchase)

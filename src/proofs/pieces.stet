@@ -19,6 +19,14 @@ spec fn byte_in(blocks: [List<Block>], index: Int, at: Int) -> u8 {
   block[at % block_size]
 }
 
+spec fn kept_total(unknowns: [Unknown], purchase: [Int], reach: Remainder) -> Int {
+  if match_readings(unknowns, purchase) {
+    total_for(unknowns, purchase, reach)
+  } else {
+    out_of_reach
+  }
+}
+
 // The total and the text that are kept at this index are those of this combination.
 spec fn is_made(
   totals: [PieceTotal],
@@ -33,7 +41,7 @@ spec fn is_made(
   every purchase: List<Int> {
     if is_combination(unknowns, piece, purchase) {
       totals.get(index) is some(total)
-        and total == total_for(unknowns, purchase, reach)
+        and total == kept_total(unknowns, purchase, reach)
         and every at in 0..listing.row_size {
           byte_in(blocks, index, at) == listing.byte_of_part(unknowns, purchase, at)
         }
@@ -107,13 +115,15 @@ pub proof fn Pieces.sums_of_runs(self, purchase: [Int]) {
       + weight_of(@runs[4], purchase)
   claim are_in_range(@grades(), purchase)
     == every unknowns in @runs { are_in_range(unknowns, purchase) }
+  claim match_readings(@grades(), purchase)
+    == every unknowns in @runs { match_readings(unknowns, purchase) }
 }
 
 proof fn Pieces.has_made(self, hit: Hit, purchase: List<Int>, run: Int) {
   require 0 <= run < run_count, @are_picked(hit, purchase)
 
   spec index = run * run_room + pick(hit, @shift, run)
-  claim @total_at(hit, run) == total_for(@runs[run], purchase, @reach)
+  claim @total_at(hit, run) == kept_total(@runs[run], purchase, @reach)
   claim every at in 0..@listing.row_size {
     byte_in(@blocks, index, at) == @listing.byte_of_part(@runs[run], purchase, at)
   }
@@ -123,11 +133,15 @@ proof fn Pieces.has_made(self, hit: Hit, purchase: List<Int>, run: Int) {
 
 pub proof fn Pieces.add_up(self, hit: Hit, purchase: List<Int>) {
   require @are_picked(hit, purchase)
-  claim @total_of_hit(hit) == total_for(@grades(), purchase, @reach)
+  claim if match_readings(@grades(), purchase) {
+    @total_of_hit(hit) == total_for(@grades(), purchase, @reach)
+  } else {
+    @total_of_hit(hit) >= out_of_reach
+  }
 
   @sums_of_runs(purchase)
   prove every run in 0..run_count {
-    @total_at(hit, run) == total_for(@runs[run], purchase, @reach)
+    @total_at(hit, run) == kept_total(@runs[run], purchase, @reach)
   } by {
     @has_made(hit, purchase, run)
   }

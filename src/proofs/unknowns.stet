@@ -28,7 +28,16 @@ spec fn Unknown.stands_for(self, grade: Grade, total: Remainder) -> Bool {
   @price == grade.price
     and @unit_weight == grade.unit_weight
     and @low == grade.low
-    and @span == min(grade.high - grade.low, grade.most_within(total.paid, total.weight))
+    and @readings == grade.readings
+    and is_span_of(grade, total, @span)
+}
+
+// It leaves out only the extra units that the range, the totals or the readings do.
+spec fn is_span_of(grade: Grade, total: Remainder, span: Int) -> Bool {
+  most = min(grade.high - grade.low, grade.most_within(total.paid, total.weight))
+  span <= most and every quantity in grade.low..=grade.low + most {
+    if grade.readings.are_matched_by(quantity) { quantity <= grade.low + span }
+  }
 }
 
 // A purchase is its low ends and its extra units.
@@ -74,7 +83,7 @@ proof fn in_grade_order(
 
   require purchase.size == grades.size, every quantity in purchase { quantity <= Int.max_value() }
 
-  claim fits(notebook, purchase) == makes_up(unknowns, purchase, total.paid, total.weight)
+  claim fits(notebook, purchase) == solves(unknowns, total, purchase)
 
   sums_split(grades, unknowns, total, purchase, grades.size)
   if fits(notebook, purchase) {
@@ -100,6 +109,10 @@ pub proof fn still_restates(
   prove every purchase: List<Int> {
     makes_up(after, purchase, total.paid, total.weight)
       == makes_up(before, purchase, total.paid, total.weight)
+  }
+
+  prove every purchase: List<Int> {
+    match_readings(after, purchase) == match_readings(before, purchase)
   }
 }
 
@@ -131,6 +144,8 @@ pub proof fn splits(unknowns: [Unknown], at: Int, purchase: [Int]) {
   claim weight_of(unknowns, purchase) == weight_of(front, purchase) + weight_of(back, purchase)
   claim are_in_range(unknowns, purchase)
     == (are_in_range(front, purchase) and are_in_range(back, purchase))
+  claim match_readings(unknowns, purchase)
+    == (match_readings(front, purchase) and match_readings(back, purchase))
 }
 
 pub proof fn same_sums(unknowns: [Unknown], a: [Int], b: [Int]) {
@@ -138,6 +153,7 @@ pub proof fn same_sums(unknowns: [Unknown], a: [Int], b: [Int]) {
   claim cost_of(unknowns, a) == cost_of(unknowns, b)
     and weight_of(unknowns, a) == weight_of(unknowns, b)
   claim are_in_range(unknowns, a) == are_in_range(unknowns, b)
+  claim match_readings(unknowns, a) == match_readings(unknowns, b)
 }
 
 pub proof fn same_purchase(order: [Unknown], total: Remainder, a: [Int], b: [Int]) {

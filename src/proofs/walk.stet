@@ -20,6 +20,11 @@ spec fn Place.is_past(self, branch: Branch) -> Bool {
   branch.depth < @order.size and @order[branch.depth].extra(@purchase) < branch.candidates.first
 }
 
+spec fn Place.matches_at(self, depth: Int) -> Bool {
+  @order.get(depth) is some(unknown)
+    and unknown.readings.are_matched_by(unknown.low + unknown.extra(@purchase))
+}
+
 spec fn Place.has_tried(self, levels: Int) -> Bool {
   every branch in @untried { branch.depth < levels and @is_past(branch) }
 }
@@ -91,9 +96,8 @@ proof fn stays_sound(before: Place, after: Place, levels: [Level], left: Remaind
   require left.paid == last.remainder.paid - unknown.price * last.candidates.first
   require left.weight == last.remainder.weight - unknown.unit_weight * last.candidates.first
 
-  claim after.is_sound(levels)
-    and after.has_tried(last.depth + 1)
-    and after.leaves(last.depth + 1, left)
+  claim after.is_sound(levels) and after.has_tried(last.depth + 1)
+  claim if after.matches_at(last.depth) { after.leaves(last.depth + 1, left) }
 
   changes_one(before, after, levels)
   prove every branch in before.untried { after.leaves(branch.depth, branch.remainder) } by {
