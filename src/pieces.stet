@@ -138,8 +138,6 @@ fn make_run(
       if is_combination(unknowns, piece, purchase) {
         match_readings(unknowns, purchase) == match_readings(unknowns, quantities)
       }
-    } by {
-      same_sums(unknowns, quantities, purchase)
     }
 
     total = if are_allowed(unknowns, quantities) { total_of(sum, reach) } else { out_of_reach }

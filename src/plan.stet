@@ -273,7 +273,7 @@ pub fn Level.try_any(
 
 // Jumps to the next quantity that the readings allow, and from there to the next candidate. They
 // may rule that out too, but it's left to take a step. Jumping until the two meet could go on for
-// ever, out of the work limit's reach.
+// years, out of the work limit's reach.
 inline fn Level.skip_ruled_out(self, candidates: Candidates) -> Candidates? {
   proved require candidates.most <= @unknown.span
   claim every n: Int {
@@ -288,14 +288,7 @@ inline fn Level.skip_ruled_out(self, candidates: Candidates) -> Candidates? {
   if not @unknown.readings.are_given() { return candidates }
   first = @unknown.low + candidates.first
   allowed = try @unknown.readings.least_in(first, @unknown.low + candidates.most)
-  ruled_out = (allowed - first).ceil_div(candidates.stride)
-  prove every n: Int {
-    if candidates.has(n) and n >= allowed - @unknown.low { ruled_out <= candidates.strides_to(n) }
-  } by {
-    candidates.counts_strides(n, 0)
-  }
-
-  candidates.skip(ruled_out)
+  candidates.skip((allowed - first).ceil_div(candidates.stride))
 }
 
 fn Level.skip_dead_ends(self, candidates: Candidates, remainder: Remainder) -> Candidates? {

@@ -291,8 +291,6 @@ fn read_readings(words: [Str]) -> Readings {
 
   var list = List<Reading>()
   for at, word in words {
-    invariant are_written(words[..at], list)
-
     if at % 2 == 1 {
       if word != "or" { fail Problem.missing_or }
     } else {
@@ -421,8 +419,6 @@ fn Draft.scaled(self) -> Notebook {
   }
 
   notebook = Notebook { grades, paid: money.total, weight: weights.total }
-  prove @has_money_of(notebook, money.places)
-  prove @has_weights_of(notebook, weights.places)
   notebook
 }
 

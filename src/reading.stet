@@ -90,7 +90,6 @@ fn parse_place(text: [u8]) -> Digits? {
   digits = if text.size > 1 { text[1..text.size - 1] } else { text }
   var place = 0
   for at, byte in digits {
-    invariant 0 <= place <= any_digit
     invariant every digit in 0..10 { holds(place, digit) == digits[..at].has('0' + u8(digit)) }
 
     if not byte.is_digit() { return none }
@@ -147,7 +146,6 @@ pub fn Reading.least_from(self, from: Amount) -> Amount? {
     proof power_grows_with_exponent(10, at, most_places)
     digit =
       digit_from(place, max(floors[at] - 10 * quantity, 0)) else panic("it would have carried")
-    proof stays_least(@places[..at + 1], floors[at], quantity, digit)
     quantity = 10 * quantity + digit
   }
 

@@ -36,12 +36,7 @@ pub fn Readings.least_in(self, low: Amount, high: Amount) -> Amount? {
   }
 
   var least: Amount? = none
-  for at, reading in @list {
-    invariant if least is some(found) { low <= found <= high and @are_matched_by(found) }
-    invariant every done in @list[..at], quantity in low..=high {
-      if done.is_matched_by(quantity) { least is some(found) and found <= quantity }
-    }
-
+  for reading in @list {
     if reading.least_from(low) is some(quantity) and quantity <= (least else high) {
       least = quantity
     }

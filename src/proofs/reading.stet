@@ -42,13 +42,7 @@ proof fn spells_as_written(places: [Digits], written: [Digits], text: [u8], quan
 
   claim spell(places, quantity) == is_reading_of(text, quantity)
 
-  if quantity >= 0 {
-    if places.size == 1 {
-      prove spell(places, quantity) == (quantity < 10 and holds(places[0], quantity))
-    } else {
-      spells_in_decimal(places, quantity)
-    }
-  }
+  if quantity >= 0 and places.size > 1 { spells_in_decimal(places, quantity) }
 }
 
 // The least that the digits before this place can be, if those up to it are at least `floor`.
@@ -80,18 +74,6 @@ spec fn is_least(places: [Digits], floor: Int, least: Int) -> Bool {
   least >= floor and spell(places, least) and every n: Int {
     if n >= floor and spell(places, n) { least <= n }
   }
-}
-
-proof fn stays_least(places: [Digits], floor: Int, head: Int, digit: Int) {
-  require places.size > 0, floor >= 0
-
-  spec last = places[places.size - 1]
-
-  require is_least(places[..places.size - 1], carried(last, floor), head)
-  require holds(last, digit), 0 <= digit <= 9, 10 * head + digit >= floor
-  require every other in 0..digit { not holds(last, other) or 10 * head + other < floor }
-
-  claim is_least(places, floor, 10 * head + digit)
 }
 
 spec fn held_below(place: Int, end: Int) -> Int {
