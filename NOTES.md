@@ -20,7 +20,7 @@ None.
 - The amount paid is exact, as written. A total that the buyer rounded may fit nothing, or fit a purchase that wasn't the real one.
 - Rows are printed as they're found, even to a file or a pipe, or a batch at a time by a lookup. So a search that's interrupted leaves its rows, with no verdict. They come in an order that repeats from run to run but isn't sorted. The columns keep the notebook's order.
 - A search that ends on its last allowed step has finished, and isn't partial. A legible quantity takes a step too.
-- The search jumps over quantities that my readings rule out. If the prices then take it to another that they rule out, that takes a step. So readings that the prices never meet can give a partial list with no rows.
+- The search jumps over quantities that my readings rule out. If the prices then take it to another that the readings rule out, that takes a step. So readings that the prices never meet can give a partial list with no rows.
 - The limit counts the step-by-step search's steps, even where a lookup stands in for it. So the output is the same with or without one, and on any number of cores, and a list may be partial though a lookup could finish it quickly.
 - When a message names a line, a carriage return and the line feed straight after it count as one line end. Any other of either counts as one by itself.
 - A number is digits with an optional point between them. Signs and commas are refused, since 1,200 means different things in different places.
@@ -29,6 +29,7 @@ None.
 - Unit weights with no `weight` line are refused at the first grade's line. If only some grades have one, the refusal names the first that has none, whatever the `weight` line says.
 - Two grades can't have the same name, even in different case, and a name can't have control characters or a `#`.
 - A reading of one place may be or include 0, as in `0` or `[06]`. A digit may repeat within brackets. `or` is in lower case.
+- A quantity on a `grade` line that has a `?` or a `[` among its digits, and isn't a range, is refused with a pointer to `seen`.
 - A reading that allows nothing in the grade's range is accepted, so long as another on its line allows something.
 - A `seen` line whose name no grade has is reported before any other fault of the notebook as a whole, except a missing `paid` line.
 - A range such as 89..119 in the summary gives the least and greatest values found. Not every number between them need be possible.

@@ -25,7 +25,7 @@ It prints:
     grey   69..103  varies
     brown       55  certain
 
-Add the line `weight 245`, and only the second purchase fits, so the verdict is `Unique`.
+Add the line `weight 245`, and only the second purchase fits, so the verdict is `Unique`. So it is with `seen white 1?4`, which says that the first and last digits of white's quantity can still be read.
 
 The notebook comes from standard input, or from a file that you name. Its lines may be in any order, and each may end with a line feed, a carriage return, or a carriage return and line feed together. A `#` starts a comment at the start of a line, or after a space or a tab. If a line's first `#` comes straight after anything else, as in `14#`, the notebook is refused.
 
@@ -36,10 +36,13 @@ The notebook comes from standard input, or from a file that you name. Its lines 
 | `weight ?` | The total weight is unknown, so any unit weights go unused. A notebook has at most one `weight` line. |
 | `grade white 42.50 80..130` | A one-word name, the price of a unit, and the quantity. Write `57` if it's legible, `80..130`, `80..` or `..130` for a range that includes its ends, or `?` for anything from 0 up. |
 | `grade white 1062.50 3..9 25` | The same, with the weight of a unit, such as a bale. Give one for every grade or for none. They need a `weight` line, even if it's `weight ?`. With none, the quantities themselves add up to the total weight. |
+| `seen grey [38]6 or 10?` | What can still be read of a grade's quantity, which has to be in its range and also match at least one reading. A grade has at most one `seen` line, and its name may differ in case. |
+
+A reading has 1 to 18 places, one for each digit of the quantity. A place is a digit, `?` for any digit, or digits in square brackets for any of those, so `[17][38]` is 13, 18, 73 or 78. A quantity has no leading zero, so `?4` is 14, 24 and so on to 94, and `04` and `[06]4` are refused. So is `?` alone: for any one digit, write `[0123456789]`. Readings may overlap, repeat or differ in length. If they allow nothing in the grade's range, the notebook is refused, but if it's the totals that rule them out, the verdict is `None`.
 
 A range has no spaces, and that slip can't always be caught. If there's a `weight` line, even `weight ?`, then `80 130` on every grade can't be told from 80 bales of 130, and is read that way. Likewise `80.. 110` is read as 80 or more bales of 110.
 
-`--limit STEPS` sets the work limit. A step is trying one quantity of one grade, and the default of ten million takes about a second, or longer if it lists millions of long rows. A large search is often far quicker under a generous limit, such as `--limit 1000000000000`, which lets it use a lookup (see below). If the limit stops the search, the verdict below the rows is `PARTIAL LIST`, and nothing is called unique or certain.
+`--limit STEPS` sets the work limit. A step is trying one quantity of one grade, and the default of ten million takes about a second, or longer if it lists millions of long rows. A step also looks at each of its grade's readings, so with a hundred on every grade it takes about 15 times as long. A large search is often far quicker under a generous limit, such as `--limit 1000000000000`, which lets it use a lookup (see below). If the limit stops the search, the verdict below the rows is `PARTIAL LIST`, and nothing is called unique or certain.
 
 | Exit code | Meaning |
 |-|-|
@@ -51,17 +54,18 @@ A range has no spaces, and that slip can't always be caught. If there's a `weigh
 | 141 | The output's reader stopped early, as `head` does. |
 
 ## How it works
-Decimals are scaled to 64-bit integers (src/figure.stet). The search takes one grade at a time (src/search.stet), starting with those that have the fewest candidates (src/order.stet). It skips quantities in three ways:
+Decimals are scaled to 64-bit integers (src/figure.stet). The search takes one grade at a time (src/search.stet), starting with those that have the fewest candidates (src/order.stet). It skips quantities in four ways:
 - The money that's left has to be a multiple of the later prices' common divisor, and a like rule holds for the weight. Extended Euclid gives the first such quantity and the stride to the next (src/lattice.stet).
 - What's left can't be more or less than the later grades can make up (src/bounds.stet).
 - Where most candidates would put the next grade out of range, more Euclid steps jump to one that doesn't (src/plan.stet).
+- A grade's readings narrow its range, and the search jumps to the next quantity that they allow (src/readings.stet). That's worked out digit by digit (src/reading.stet), so a reading's quantities are never listed.
 
 ### The lookup
 If a search would be long, and is sure to finish within its limit (src/effort.stet), a lookup stands in for it (src/shortcut.stet). It writes the same rows in the same order, on up to three cores. `STET_CORES=1` keeps it to one.
 - The first grades are walked by strides and bounds, as above (src/layout.stet).
 - Every combination of the last few grades goes in a table (src/pairs.stet), sorted by a key that extended Euclid makes from its cost and weight (src/keys.stet).
 - The entries that can complete a purchase then lie together, and their keys give the quantities of one more grade, or two with a total weight (src/windows.stet).
-- A row is joined from pieces of text that were made ahead of time (src/pieces.stet), and the cores take turns to write (src/output.stet).
+- A row is joined from pieces of text that were made ahead of time (src/pieces.stet), and the cores take turns to write (src/output.stet). A piece that the readings rule out is never part of a row.
 - Each turn ends by handing in a tally of its rows, and those are joined end to end (src/share.stet).
 
 A search that might reach its limit goes step by step. So does one whose last ranges are over about 4,000 wide, whose greatest scaled cost times its greatest weight, if any, passes 2^60, or whose rows are over 1,024 bytes. And so does one whose bounds rule out so much that a lookup would be slower, going by a sample of its branches (src/trial.stet).
@@ -72,8 +76,8 @@ A search that might reach its limit goes step by step. So does one whose last ra
 `stet prove --list-claims` prints the claims. Those in src/main.stet and src/report.stet are the ones that the others lead up to, `fits` in src/notebook.stet says what a possible purchase is, and src/proofs/ has the longer lemmas. Apart from the last item below, the proofs are about runs that don't stop with a panic or lose their output.
 
 **Proved,** for a lookup as well as the step-by-step search, unless one is named.
-- Every listed purchase matches both scaled totals and every range, and none is listed twice.
-- Unless the verdict is `PARTIAL LIST`, every possible purchase is listed. So the strides, bounds and jumps skip none, and nor do a lookup's keys, table and windows. For a lookup on several cores, this rests on the check below.
+- Every listed purchase matches both scaled totals, every range and at least one reading on each `seen` line, even in a partial list. None is listed twice, however the readings overlap.
+- Unless the verdict is `PARTIAL LIST`, every possible purchase is listed. So the strides, the bounds and both kinds of jump skip none, and nor do a lookup's keys, table and windows. For a lookup on several cores, this rests on the check below.
 - `None` means that no purchase is possible, `Unique` that just one is, and `Complete` gives their true number. The list is partial only if the search had no steps left.
 - A quantity is called `certain` only if the list is whole and every possible purchase has it. In a whole list, one that `varies` gets its true least and greatest values. In a partial list, those are of the listed purchases.
 - A row has its purchase's quantities in decimal, in the notebook's order, with only spaces between.
@@ -83,6 +87,8 @@ A search that might reach its limit goes step by step. So does one whose last ra
 - After a report, the exit code is 3 if the list is partial, and otherwise 0 if a purchase is possible and 1 if none is. It's 101 or 141 if the report couldn't be written, and 2 if the notebook is refused.
 - If a notebook is accepted, every line of it has been read, whichever line ends it has. Only comments and a leading byte-order mark are left out, and a comment never cuts a word.
 - A line that's accepted has its figures and its range read exactly. The money is then scaled exactly by one power of ten, and the weights by another. Reading or scaling a figure is refused only if it's malformed or doesn't fit in 64 bits.
+- A reading that's accepted matches just the quantities whose decimal digits fit its places as they were typed. Each `seen` line is applied to the grade with its name, and narrowing that grade's range loses no quantity that matches. A notebook is only accepted if each such line names a grade, is its only one, and allows a quantity in its range.
+- The step-by-step search takes no more steps than its limit, and each step ends, whatever the readings rule out.
 - A notebook is only accepted if every grade has a unit weight, or none has. Unit weights are left unused only if it says `weight ?`.
 - Reading a notebook, planning and taking the search's steps, and filling in that search's rows never overflow or panic, on any input. That leaves out running out of memory, or of stack in two shallow recursions.
 
@@ -91,9 +97,10 @@ A search that might reach its limit goes step by step. So does one whose last ra
 **Only tested.**
 - Each batch of a lookup's rows is passed to a core's writing code, and the batches come out in turn and under one heading. The rows come in the same order as the search's.
 - A lookup is only used where the search would have finished within its limit. A mistake there would give a whole list in place of a partial one.
+- The readings save steps, and a long one costs little time.
 - A lookup is seldom much slower than the search. That rests on estimates, which can't change the answer.
 - A lookup, the estimates that choose one, the columns' widths and the count of purchases don't overflow or index out of range. That's also checked at run time, so it would stop the program and not give a wrong answer.
-- Choosing the least power of ten, accepting every good notebook, and refusing each bad one with the right message and line number, whichever line ends it has.
+- Choosing the least power of ten, accepting every good notebook, and refusing each bad one with the right message and line number, whichever line ends it has. That includes refusing every reading of the wrong form.
 - The heading's names, the alignment of the summary, the rest of the verdict's words, and the exit code for a bad option or an unreadable file.
 
-The tests also compare the search with trying every combination, and a lookup with the search, on generated notebooks with small and huge figures.
+The tests also compare the search with trying every combination, and a lookup with the search, on generated notebooks with small and huge figures, with readings and without.
