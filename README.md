@@ -88,7 +88,6 @@ A search that might reach its limit goes step by step. So does one whose last ra
 - If a notebook is accepted, every line of it has been read, whichever line ends it has. Only comments and a leading byte-order mark are left out, and a comment never cuts a word.
 - A line that's accepted has its figures and its range read exactly. The money is then scaled exactly by one power of ten, and the weights by another. Reading or scaling a figure is refused only if it's malformed or doesn't fit in 64 bits.
 - A reading that's accepted matches just the quantities whose decimal digits fit its places as they were typed. Each `seen` line is applied to the grade with its name, and narrowing that grade's range loses no quantity that matches. A notebook is only accepted if each such line names a grade, is its only one, and allows a quantity in its range.
-- The step-by-step search takes no more steps than its limit, and each step ends, whatever the readings rule out.
 - A notebook is only accepted if every grade has a unit weight, or none has. Unit weights are left unused only if it says `weight ?`.
 - Reading a notebook, planning and taking the search's steps, and filling in that search's rows never overflow or panic, on any input. That leaves out running out of memory, or of stack in two shallow recursions.
 
@@ -97,7 +96,7 @@ A search that might reach its limit goes step by step. So does one whose last ra
 **Only tested.**
 - Each batch of a lookup's rows is passed to a core's writing code, and the batches come out in turn and under one heading. The rows come in the same order as the search's.
 - A lookup is only used where the search would have finished within its limit. A mistake there would give a whole list in place of a partial one.
-- The readings save steps, and a long one costs little time.
+- The readings save steps, a long one costs little time, and the work limit stops a search however many quantities they rule out.
 - A lookup is seldom much slower than the search. That rests on estimates, which can't change the answer.
 - A lookup, the estimates that choose one, the columns' widths and the count of purchases don't overflow or index out of range. That's also checked at run time, so it would stop the program and not give a wrong answer.
 - Choosing the least power of ten, accepting every good notebook, and refusing each bad one with the right message and line number, whichever line ends it has. That includes refusing every reading of the wrong form.
