@@ -1,24 +1,27 @@
 # Notes
 
 ## Open questions about the spec
-None.
+- What should `--brief` print if the work limit stops the search? Its ticket leaves out the verdict, and asks for `no purchase fits` if none is found. But that would break rules 3 and 4 below: figures that may be wrong would look settled once they're pasted. So for now such a run keeps the full report's two `PARTIAL LIST` lines, above any quantities, and never says `no purchase fits`.
 
 ## Rules that must always hold
 1. Every listed purchase costs exactly what I paid, weighs exactly what I noted, keeps each quantity in its range, and matches my readings. That goes for a partial list too.
 2. When the search finishes, every possible purchase has been listed and counted, and none twice, however my readings overlap.
 3. I'm told that an answer is unique, or that there's none, only after the search has finished.
-4. If the work limit stops the search, the list is clearly marked as partial.
+4. If the work limit stops the search, the list is clearly marked as partial. That goes for `--brief` too.
 5. A quantity is called certain only if it's the same in every possible purchase.
 6. My figures are never rounded. One that can't be held exactly is refused.
 7. A unit weight is left unused only when I've written `weight ?`.
 8. Everything that I type outside a comment is read, or the notebook is refused. No line, and no part of a figure, is dropped.
 9. A notebook gives the same answer, or the same refusal, whichever line ends it has.
 10. The work limit bounds the search, however many quantities my readings rule out.
+11. The figures that `--brief` gives are the ones at the foot of the full report for the same notebook.
+12. A run with `--brief` is no slower than the same run without it.
 
 ## Other rules that a user would notice
 - With no unit weights, a quantity is itself a weight, such as whole kilograms, and the quantities add up to the total weight.
 - The amount paid is exact, as written. A total that the buyer rounded may fit nothing, or fit a purchase that wasn't the real one.
 - Rows are printed as they're found, even to a file or a pipe, or a batch at a time by a lookup. So a search that's interrupted leaves its rows, with no verdict. They come in an order that repeats from run to run but isn't sorted. The columns keep the notebook's order.
+- With `--brief`, nothing is printed until the search ends. So one that's interrupted leaves nothing, and lost output is only noticed at the end.
 - A search that ends on its last allowed step has finished, and isn't partial. A legible quantity takes a step too.
 - The search jumps over quantities that my readings rule out. If the prices then take it to another that the readings rule out, that takes a step. So readings that the prices never meet can give a partial list with no rows.
 - The limit counts the step-by-step search's steps, even where a lookup stands in for it. So the output is the same with or without one, and on any number of cores, and a list may be partial though a lookup could finish it quickly.
