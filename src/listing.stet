@@ -9,6 +9,9 @@ part proofs/listing
 
 const gap = 2
 
+// A brief report has no table, so its purchases are only tallied.
+pub type Style = full | brief
+
 // `end` is where the column ends in a row.
 data Column { width: Size, end: Size }
 

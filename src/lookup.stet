@@ -10,7 +10,7 @@ import ./combinations {
 import ./findings { Tally, is_spread }
 import ./keys { Key, Keying, Pivots }
 import ./layout { Layout }
-import ./listing { Listing }
+import ./listing { Listing, Style }
 import ./pairs { Pairs, is_sum, key_of, key_shift, lower_of, most_items, position_bits, upper_of }
 import ./pieces {
   Hit, Pieces, Total, Used, blank_blocks, block_size, middle_shift, pick, run_count, total_of,
@@ -100,6 +100,8 @@ pub type Lister {
   walk: Walk,
   pub readonly stems_walked: Int = 0,
   stems_listed: Int = 0,
+  pub readonly purchases_listed: Int = 0,
+  pub readonly style: Style,
   stem_row: List<u8>,
   windows: Windows,
   hits: List<Hit>,
@@ -113,13 +115,14 @@ pub spec fn Lister.is_for(self, lookup: Lookup) -> Bool {
 }
 
 // The walk is a search's, which hasn't taken a step yet. The lister holds back this many bytes of
-// rows, or a little more.
-pub fn Lister.new(lookup: Lookup, walk: Walk, buffer_size: Size) -> Lister {
+// rows, or a little more. A brief one makes no rows.
+pub fn Lister.new(lookup: Lookup, walk: Walk, buffer_size: Size, style: Style = :full) -> Lister {
   proved require lookup.is_for(walk.place)
-  claim result.is_for(lookup)
+  claim result.is_for(lookup) and result.style == style
 
   Lister {
     walk: walk.first_levels(lookup.stem.size),
+    style,
     stem_row: blank_blocks(lookup.pieces.listing),
     windows: Windows(lookup.middle_keys.size),
     hits: List.filled(most_hits, u64(0)),
@@ -129,9 +132,11 @@ pub fn Lister.new(lookup: Lookup, walk: Walk, buffer_size: Size) -> Lister {
 
 pub fn Lister.is_finished(self) -> Bool { @walk.is_finished() }
 
-// In bytes of rows, or the time that those would take.
+// In bytes of rows, or the time that those would take. Rows count even if they aren't made, so that
+// cores share the stems out as evenly.
 pub fn Lister.work(self, lookup: Lookup) -> Int {
-  @rows.written_size + @stems_listed * window_work * (lookup.middle_keys.size + 1)
+  @purchases_listed * lookup.pieces.listing.row_size
+    + @stems_listed * window_work * (lookup.middle_keys.size + 1)
 }
 
 // What's known so far of the purchases in one share.
@@ -152,13 +157,16 @@ pub fn Lister.list<E>(
 ) -> Share {
   require start >= @stems_walked
   proved require @is_for(lookup)
-  claim if succeeds { @is_for(lookup) }
-
-  // What's tallied is just what was written.
   claim if succeeds {
-    @rows.written == (old @rows).added() + lookup.pieces.listing.rows_of(result.tally.purchases)
-      and @rows.added() == @rows.written
+    @is_for(lookup) and @style == old @style and @rows.added() == @rows.written
   }
+
+  // What's tallied is just what was written, unless nothing is to be.
+  claim if succeeds and @style is :full {
+    @rows.written == (old @rows).added() + lookup.pieces.listing.rows_of(result.tally.purchases)
+  }
+
+  claim if succeeds and @style is :brief { @rows.written == (old @rows).added() }
 
   while @stems_walked < start and not @walk.is_finished() {
     if @walk.step().is_complete { @stems_walked += 1 }
@@ -169,7 +177,11 @@ pub fn Lister.list<E>(
   while @stems_walked < end and not @walk.is_finished() {
     // It has listed just the purchases that the walk has passed since the share began.
     invariant lie_between(listed.purchases, from, @walk.place)
-    invariant @rows.added() == (old @rows).added() + lookup.pieces.listing.rows_of(listed.purchases)
+    invariant @style == old @style
+    invariant @rows.added() == match @style {
+      :full => (old @rows).added() + lookup.pieces.listing.rows_of(listed.purchases)
+      :brief => (old @rows).added()
+    }
 
     step = @walk.step()
     if not step.is_complete { continue }
@@ -178,6 +190,7 @@ pub fn Lister.list<E>(
     @stems_listed += 1
   }
 
+  @purchases_listed += listed.count
   share = Share(from, @walk.place, listed.tally(lookup, proof_only(@walk.place)))
   @rows.flush(write)
   share
@@ -195,7 +208,7 @@ fn Lister.list_stem<E>(
   proved require @is_for(lookup),
     listed.is_true_for(lookup),
     place.leaves(lookup.stem.size, remainder)
-  claim @walk == old @walk and @is_for(lookup)
+  claim @walk == old @walk and @style == old @style and @is_for(lookup)
   claim if succeeds { listed.is_true_for(lookup) }
   claim if succeeds {
     every purchase: List<Int> {
@@ -204,7 +217,8 @@ fn Lister.list_stem<E>(
     }
   }
 
-  claim if succeeds {
+  claim if @style is :brief { @rows.added() == (old @rows).added() }
+  claim if succeeds and @style is :full {
     grow_together(
       listing,
       (old @rows).added(),
@@ -233,13 +247,16 @@ fn Lister.list_stem<E>(
         == (old listed).purchases.count_of(purchase) + Int(place.is_at(lookup.stem.size, purchase))
     }
 
-    invariant grow_together(
-      listing,
-      (old @rows).added(),
-      @rows.added(),
-      (old listed).purchases,
-      listed.purchases,
-    )
+    invariant if @style is :brief { @rows.added() == (old @rows).added() }
+    invariant if @style is :full {
+      grow_together(
+        listing,
+        (old @rows).added(),
+        @rows.added(),
+        (old listed).purchases,
+        listed.purchases,
+      )
+    }
 
     spec (used_before, purchases_before, rows_before) =
       (listed.used, listed.purchases, @rows.added())
@@ -248,6 +265,8 @@ fn Lister.list_stem<E>(
     spec added = lookup.purchases_of(place, @hits[..count])
     proof lookup.pieces.use_more(listed.used, used_before, @hits[..count], purchases_before, added)
     if count == 0 { continue }
+    listed.add(@walk.place, count, proof_only(added), proof_only(lookup))
+    if @style is :brief { continue }
 
     lookup.pieces.listing.write_part(edit @stem_row, lookup.stem, @walk.place.purchase)
     @rows.flush_if_full(write)
@@ -261,7 +280,6 @@ fn Lister.list_stem<E>(
       purchases_before,
       added,
     )
-    listed.add(@walk.place, count, proof_only(added), proof_only(lookup))
   }
 
   proof lookup.ends_stem(stem, @windows)

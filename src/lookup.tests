@@ -22,12 +22,12 @@ fn by_steps(notebook: Notebook) -> Outcome {
 }
 
 // Two listers take turns at `stems` each.
-fn by_lookup(notebook: Notebook, pivots: Size, stems: Size) -> Outcome? {
+fn by_lookup(notebook: Notebook, pivots: Size, stems: Size, style: Style) -> Outcome? {
   walk = Search(notebook, 0).walk
   if walk.is_finished() { return none }
   lookup = try Lookup.new(Listing(notebook), walk.place, try Layout.at(walk.place.order, pivots))
   var so_far = Share.empty_at(walk.place)
-  var listers = List.filled(2, Lister(lookup, walk, 0)), rows = List<u8>(), turn = 0
+  var listers = List.filled(2, Lister(lookup, walk, 0, style)), rows = List<u8>(), turn = 0
   while listers.all(lister => not lister.is_finished()) {
     edit lister = listers[turn % 2]
     so_far.extend(lister.list(lookup, turn * stems, (turn + 1) * stems, part => rows.extend(part)))
@@ -45,8 +45,9 @@ fn expect_plain_outcome(notebook: Notebook, stems: Size) -> Int {
   expected = by_steps(notebook)
   var layouts = 0
   for pivots in 0..notebook.grades.size {
-    outcome = by_lookup(notebook, pivots, stems) else continue
+    outcome = by_lookup(notebook, pivots, stems, :full) else continue
     expect outcome == expected
+    expect by_lookup(notebook, pivots, stems, :brief) == Outcome { ..expected, rows: [] }
     layouts += 1
   }
 

@@ -9,6 +9,7 @@ import net { ProcessCounters }
 import serving
 import tasks
 import ./findings { Tally }
+import ./listing { Style }
 import ./lookup { Lister, Lookup }
 import ./share { Share }
 import ./walk { Walk }
@@ -47,8 +48,8 @@ fn Progress.all_shares(self) -> Share { @so_far }
 
 locked port Turns = Progress { claim_stems, is_first_row, hand_in, all_shares }
 
-// The walk is a search's, which hasn't taken a step yet.
-pub fn list(lookup: Lookup, walk: Walk, heading: Str, pace: Pace = Pace {}) -> Tally {
+// The walk is a search's, which hasn't taken a step yet. A brief list writes nothing.
+pub fn list(lookup: Lookup, walk: Walk, heading: Str, style: Style, pace: Pace = Pace {}) -> Tally {
   proved require lookup.is_for(walk.place)
   claim every purchase: List<Int> {
     if succeeds {
@@ -58,15 +59,15 @@ pub fn list(lookup: Lookup, walk: Walk, heading: Str, pace: Pace = Pace {}) -> T
 
   first = Turn { number: ProcessCounters.count(ended_turns), first_stem: 0 }
   with Turns = Progress { next: first, so_far: Share.empty_at(walk.place) } {
-    cores.each(min(cores.count(), most_cores), _ => take_turns(lookup, walk, heading, pace))
+    cores.each(min(cores.count(), most_cores), _ => take_turns(lookup, walk, heading, style, pace))
     Turns.all_shares().whole(walk.place)
   }
 }
 
-fn take_turns(lookup: Lookup, walk: Walk, heading: Str, pace: Pace) {
+fn take_turns(lookup: Lookup, walk: Walk, heading: Str, style: Style, pace: Pace) {
   proved require lookup.is_for(walk.place)
 
-  var lister = Lister(lookup, walk, 2 * pace.turn_bytes), count = 1, has_written = false
+  var lister = Lister(lookup, walk, 2 * pace.turn_bytes, style), count = 1, has_written = false
   var waiter = Waiter { looks: pace.looks, most_looks: pace.looks }
   while not lister.is_finished() {
     turn = Turns.claim_stems(count)

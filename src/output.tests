@@ -6,6 +6,7 @@ import ./reader
 import ./search { Search }
 
 fn expect_plain_output(notebook: Notebook, layout: Layout, turn_bytes: Size) {
+  style = each(Style.all)
   listing = Listing(notebook)
   var search = Search(notebook, 1_000_000), tally = Tally.empty(), row = listing.blank_row()
   walk = copy search.walk
@@ -19,16 +20,16 @@ fn expect_plain_output(notebook: Notebook, layout: Layout, turn_bytes: Size) {
 
   lookup = Lookup.new(listing, walk.place, layout) else panic("the figures are modest")
   simulate(only: [], () => {
-    listed = list(lookup, walk, listing.heading, Pace { turn_bytes, looks: 2 })
+    listed = list(lookup, walk, listing.heading, style, Pace { turn_bytes, looks: 2 })
     expect listed.findings(is_finished: true) == tally.findings(search.is_finished())
   })
 
-  expect Stdout.out == expected
+  expect Stdout.out == if style is :full { expected } else { [] }
 }
 
 with Stdout = FakeStdout.new()
 
-test "cores that take turns write just what the search would" {
+test "cores that take turns write just what the search would, or only tally it" {
   notebook = reader.read_notebook(
     "paid 150\ngrade a 3 ..4\ngrade b 5 ..5\ngrade c 7 ..6\ngrade d 11 ..7\ngrade e 13 ..8"
   )

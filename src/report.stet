@@ -48,7 +48,7 @@ fn list_purchases(notebook: Notebook, limit: Steps) -> Listed fails io.Error {
   claim if succeeds and result.is_finished { is_whole_list(notebook, result.tally.purchases) }
 
   // A lookup's rows have this notebook's columns, as the heading does.
-  claim before output.list(lookup, _, heading, _) {
+  claim before output.list(lookup, _, heading, _, _) {
     lookup.pieces.listing.is_for(notebook) and heading == lookup.pieces.listing.heading
   }
 
@@ -63,7 +63,8 @@ fn list_purchases(notebook: Notebook, limit: Steps) -> Listed fails io.Error {
   listing = Listing(notebook)
   var search = Search(notebook, limit)
   if shortcut.for_search(search, listing) is some(lookup) {
-    return Listed { tally: output.list(lookup, search.walk, listing.heading), is_finished: true }
+    tally = output.list(lookup, search.walk, listing.heading, :full)
+    return Listed { tally, is_finished: true }
   }
 
   tally = list_by_steps(edit search, listing)

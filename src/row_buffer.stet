@@ -5,7 +5,6 @@ pub type RowBuffer {
   bytes: List<u8>,  // It only grows as it's needed, and the rows are its first `size` bytes.
   size: Size = 0,
   batch_size: Size,
-  pub readonly written_size: Int = 0,
   pub readonly written: ProofOnly<List<u8>> = proof_only([]),
 }
   claim @size <= @bytes.size
@@ -53,7 +52,6 @@ pub fn RowBuffer.flush<E>(edit self, write: fn([u8]) fails E) {
   if @size == 0 { return }
   hand_over(@bytes[..@size], write)
   @written = proof_only(@written + @bytes[..@size])
-  @written_size += @size
   @size = 0
 }
 

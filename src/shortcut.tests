@@ -127,5 +127,6 @@ fn lookup_time_taken(lookup: Lookup, search: Search) -> F64 {
   _ = lister.list(lookup, 0, Int.max_value(), _ => {})
 
   // A lister counts each window as 32 bytes of rows.
-  Work.window.time * F64(lister.work(lookup) - lister.rows.written_size) / 32.0
+  row_bytes = lister.purchases_listed * lookup.pieces.listing.row_size
+  Work.window.time * F64(lister.work(lookup) - row_bytes) / 32.0
 }
