@@ -1,8 +1,9 @@
-// quantities [--limit STEPS] [NOTEBOOK]
+// quantities [--brief] [--limit STEPS] [NOTEBOOK]
 import cli
 import io
 import system
 import ./findings { Verdict }
+import ./listing { Style }
 import ./notebook { fits }
 import ./reader { Mistake }
 import ./report
@@ -18,8 +19,13 @@ import ./search { Steps }
 // readings each after "or", as in "seen grey [38]6 or 10?". A READING has a place for each digit,
 // which is a digit, ? for any digit, or digits in brackets for any of those. The quantity has to be
 // in its range, and match at least one reading.
+//
+// With --brief, each grade gets one line: its name, a tab, and a quantity like 55 or 89..119. If
+// there's no purchase, the one line is "no purchase fits". If the work limit stops the search, the
+// output begins with PARTIAL LIST.
 data Options {
   notebook: cli.FileOrDash?,  // the file to read, or else standard input
+  brief: Bool,                // print only each grade's name and quantity
   limit: Steps = 10_000_000,  // stop after trying this many quantities
 }
 
@@ -40,15 +46,18 @@ fn describe(mistake: Mistake) -> Text {
 }
 
 fn main() -> u8 {
-  // The report is on the notebook that was read, under the limit that was asked for.
+  // The report is on the notebook that was read, under the limit and in the style that were asked
+  // for.
   claim report.write.calls.size <= 1
-  claim before report.write(notebook, limit) {
+  claim before report.write(notebook, limit, style) {
     (any reader.read_notebook returned read { read == notebook })
-      and any cli.read<Options>(_, _, _, _, _) returned options { options.limit == limit }
+      and any cli.read<Options>(_, _, _, _, _) returned options {
+        options.limit == limit and options.brief == (style is :brief)
+      }
   }
 
   // The exit code follows the verdict, and only a whole report gets one of these.
-  claim every report.write(notebook, _) returned verdict {
+  claim every report.write(notebook, _, _) returned verdict {
     (result == 3) == (verdict is :partial)
       and (verdict is :partial
         or result == if any purchase: List<Int> { fits(notebook, purchase) } { 0 } else { 1 })
@@ -66,7 +75,8 @@ fn main() -> u8 {
     return io.report(bad_input, "quantities: {system.unquoted_line(describe(mistake))}")
   }
 
-  verdict = report.write(notebook, options.limit) catch e {
+  style: Style = if options.brief { :brief } else { :full }
+  verdict = report.write(notebook, options.limit, style) catch e {
     if e.reason is :closed { return closed_pipe }
     return io.report(101, "quantities: the output is incomplete: {e}")
   }

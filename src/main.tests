@@ -1,6 +1,8 @@
 // These tests run the real main on a simulated machine.
+import random
 import server/scenarios { CommandResult, run_command }
 import ./listing { Listing }
+import ./samples { Weighing }
 import ./search { Search }
 import ./shortcut
 
@@ -313,4 +315,120 @@ test "a reading on a grade's line is refused, and the message points to seen" wi
   outcome = run("", may.replace("80..130", "1?4"))
   expect outcome.exit_code == 2 and outcome.stderr.starts_with("quantities: line 2: ")
   expect outcome.stderr.ends_with("put a reading like 1?4 on a seen line\n")
+}
+
+test "--brief prints only each grade's name and quantity" with scenarios {
+  stdout = "white\t89..119\ngrey\t69..103\nbrown\t55\n"
+  expect run("--brief", may) == CommandResult { stdout }
+  expect run(each("may --brief", "--brief may", "--limit 99 --brief may"))
+    == CommandResult { stdout }
+  expect run("- --brief", "{may}\nweight 245")
+    == CommandResult { stdout: "white\t104\ngrey\t86\nbrown\t55\n" }
+}
+
+test "--brief keeps the order and the spelling of the grade lines" with scenarios {
+  input = """
+    seen GREY [38]6 or 10?
+    grade Brown 28.37 40..60
+    grade Écru 9999 ?
+    grade grey 37.50 ?
+    grade white 42.50 80..130
+    paid 9205.35
+    """
+  expect run("--brief", input)
+    == CommandResult { stdout: "Brown\t55\nÉcru\t0\ngrey\t86..103\nwhite\t89..104\n" }
+}
+
+test "--brief works with unit weights" with scenarios {
+  input = """
+    paid 11687.50
+    weight 335
+    grade white 1062.50 3..9 25
+    grade grey 1062.50 ? 40
+    grade dust 0 2..4 0
+    """
+  expect run("--brief", input) == CommandResult { stdout: "white\t7\ngrey\t4\ndust\t2..4\n" }
+}
+
+test "--brief works with a lookup" with scenarios {
+  input = """
+    paid 38177.63
+    grade white 92.53 80..130
+    grade ivory 81.27 40..90
+    grade grey 67.49 100..150
+    grade fawn 58.75 60..110
+    grade brown 48.37 120..170
+    grade black 35.00 200..250
+    """
+  notebook = reader.read_notebook(input)
+  expect shortcut.for_search(Search(notebook, 1_000_000_000_000), Listing(notebook)) is not none
+
+  stdout = "white\t80..120\nivory\t40..89\ngrey\t100..150\n"
+    + "fawn\t60..110\nbrown\t120..170\nblack\t200..250\n"
+  expect run("--limit 1000000000000 --brief", input) == CommandResult { stdout }
+}
+
+test "--brief says so if nothing fits" with scenarios {
+  expect run("--brief", each(may.replace("9205.35", "9205"), twenty_lots(10_000_029_525)))
+    == CommandResult { exit_code: 1, stdout: "no purchase fits\n" }
+}
+
+test "--brief takes no value, and changes no refusal" with scenarios {
+  expect run("--brief", "{may}\nseen black 1?4") == refusal("line 5: no grade has this name")
+  expect run("--brief june") == run("june")
+  expect run(each("may --brief=yes", "may --brief=false")).exit_code == 2
+}
+
+test "--brief still marks a partial list, and doesn't say that nothing fits" with scenarios {
+  input = "paid 10\ngrade a 1 1..2\ngrade b 1 0..5\ngrade c 1 0..9"
+  some_found = """
+    PARTIAL LIST: the search stopped at its work limit of 5 steps.
+    It had found 2 purchases, and others may fit. Narrow the ranges, or raise --limit.
+    a\t1
+    b\t0..1
+    c\t8..9
+
+    """
+  expect run("--brief --limit 5", input) == CommandResult { exit_code: 3, stdout: some_found }
+
+  none_found = """
+    PARTIAL LIST: the search stopped at its work limit of 1 step.
+    It had found 0 purchases, and others may fit. Narrow the ranges, or raise --limit.
+
+    """
+  expect run("--brief --limit 1", input) == CommandResult { exit_code: 3, stdout: none_found }
+}
+
+// Trims a full report by hand, as the buyer used to.
+fn trimmed(full: CommandResult) -> CommandResult {
+  if full.exit_code == 1 {
+    return CommandResult { ..full, stdout: "no purchase fits\n" }
+  }
+
+  (verdict, foot) = match full.stdout.split_text("\n\n").list() {
+    [_, verdict, foot] => ("{verdict}\n", foot)
+    else => (copy full.stdout, "")
+  }
+
+  var stdout: Text = if full.exit_code == 3 { verdict } else { "" }
+  for line in foot.lines() { stdout.add(line.words().list()[..2].join("\t") + "\n") }
+  CommandResult { ..full, stdout }
+}
+
+test "--brief gives the full report's figures and exit code, at any limit" (
+  seed: u32,
+  weighing: Weighing,
+) with scenarios {
+  var rng = random.new(seed)
+  notebook = samples.random_notebook(edit rng, weighing, :small, rng.between(1, 5), 9)
+  var input = "paid {notebook.paid}\nweight {notebook.weight}\n"
+  for at, grade in notebook.grades {
+    input.add("grade g{at} {grade.price} {grade.low}..{grade.high} {grade.unit_weight}\n")
+    if rng.chance(0.3) {
+      input.add("seen g{at} {samples.smudged(edit rng, grade.high)}\n")
+    }
+  }
+
+  limit = "--limit {rng.below(1 << rng.below(12))}"
+  expect run("{limit} --brief", input) == trimmed(run(limit, input))
 }

@@ -1,9 +1,10 @@
 // Runs a search and words its outcome: the purchases, then the verdict, then each grade's quantity.
+// A brief report has only the quantities.
 import io
 import system { Stdout }
 import unicode
 import ./findings { Findings, Quantity, Tally, Verdict, only_a_whole_list_settles_it }
-import ./listing { Listing }
+import ./listing { Listing, Style }
 import ./notebook { Grade, Notebook, is_part_of_list, is_whole_list }
 import ./output
 import ./search { Search, Steps }
@@ -12,7 +13,7 @@ import ./shortcut
 // A row reaches its reader within this many steps, or else the search stops for lost output.
 const steps_between_flushes = 4096
 
-pub fn write(notebook: Notebook, limit: Steps) -> Verdict fails io.Error {
+pub fn write(notebook: Notebook, limit: Steps, style: Style) -> Verdict fails io.Error {
   claim if succeeds { result.is_true_of(notebook) }
 
   // One list is printed, and then one summary, which is of that list.
@@ -21,9 +22,11 @@ pub fn write(notebook: Notebook, limit: Steps) -> Verdict fails io.Error {
     list_purchases.calls.size == 1 and print_summary.calls.size == 1
   }
 
-  claim before print_summary(findings, summed_up, stated_limit) {
+  claim before list_purchases(_, _, list_style) { list_style == style }
+  claim before print_summary(findings, summed_up, stated_limit, summary_style) {
     summed_up == notebook
       and stated_limit == limit
+      and summary_style == style
       and findings.are_true_of(notebook)
       and any list_purchases returned listed {
         findings.sum_up(listed.tally.purchases, listed.is_finished)
@@ -31,19 +34,19 @@ pub fn write(notebook: Notebook, limit: Steps) -> Verdict fails io.Error {
   }
 
   claim if succeeds {
-    every print_summary(findings, _, _) returned _ { findings.verdict == result }
+    every print_summary(findings, _, _, _) returned _ { findings.verdict == result }
   }
 
-  listed = list_purchases(notebook, limit)
+  listed = list_purchases(notebook, limit, style)
   findings = listed.tally.findings(listed.is_finished)
   proof only_a_whole_list_settles_it(findings, listed.tally, notebook, listed.is_finished)
-  print_summary(findings, notebook, limit)
+  print_summary(findings, notebook, limit, style)
   findings.verdict
 }
 
 data Listed { tally: Tally, is_finished: Bool }
 
-fn list_purchases(notebook: Notebook, limit: Steps) -> Listed fails io.Error {
+fn list_purchases(notebook: Notebook, limit: Steps, style: Style) -> Listed fails io.Error {
   claim if succeeds { is_part_of_list(notebook, result.tally.purchases) }
   claim if succeeds and result.is_finished { is_whole_list(notebook, result.tally.purchases) }
 
@@ -52,10 +55,13 @@ fn list_purchases(notebook: Notebook, limit: Steps) -> Listed fails io.Error {
     lookup.pieces.listing.is_for(notebook) and heading == lookup.pieces.listing.heading
   }
 
+  claim before output.list(_, _, _, list_style, _) { list_style == style }
+  claim before list_by_steps(_, _, list_style) { list_style == style }
+
   // The list is only partial if the search took every step that it was allowed.
-  claim before list_by_steps(search, _) { search.steps_left == limit }
+  claim before list_by_steps(search, _, _) { search.steps_left == limit }
   claim if succeeds and not result.is_finished {
-    any list_by_steps(search, _) returned _ { search.steps_left == 0 }
+    any list_by_steps(search, _, _) returned _ { search.steps_left == 0 }
   }
 
   claim if succeeds { list_by_steps.calls.size + output.list.calls.size == 1 }
@@ -63,20 +69,20 @@ fn list_purchases(notebook: Notebook, limit: Steps) -> Listed fails io.Error {
   listing = Listing(notebook)
   var search = Search(notebook, limit)
   if shortcut.for_search(search, listing) is some(lookup) {
-    tally = output.list(lookup, search.walk, listing.heading, :full)
+    tally = output.list(lookup, search.walk, listing.heading, style)
     return Listed { tally, is_finished: true }
   }
 
-  tally = list_by_steps(edit search, listing)
+  tally = list_by_steps(edit search, listing, style)
   Listed { tally, is_finished: search.is_finished() }
 }
 
-fn list_by_steps(edit search: Search, listing: Listing) -> Tally fails io.Error {
+fn list_by_steps(edit search: Search, listing: Listing, style: Style) -> Tally fails io.Error {
   proved require listing.is_for(search.notebook), search.found == []
   claim search.notebook == old search.notebook
 
-  // What's tallied is just what was printed.
-  claim if succeeds { io.printed() == listing.table_of(result.purchases) }
+  // What's tallied is just what was printed, unless nothing is to be.
+  claim if succeeds { io.printed() == table_in(style, listing, result.purchases) }
   claim if succeeds { is_part_of_list(search.notebook, result.purchases) }
   claim if succeeds {
     if search.is_finished() {
@@ -95,18 +101,21 @@ fn list_by_steps(edit search: Search, listing: Listing) -> Tally fails io.Error 
   while not search.is_finished() and search.steps_left > 0 {
     invariant search.notebook == old search.notebook and listing.has_blank_gaps(row)
     invariant tally.purchases == search.found
-    invariant io.printed() == listing.table_of(tally.purchases)
+    invariant io.printed() == table_in(style, listing, tally.purchases)
     invariant old search.steps_left - search.steps_left <= 4096 * Stdout.flush.calls.size
 
     steps_kept = max(search.steps_left - steps_between_flushes, 0)
     while search.advance(steps_kept) is :found {
       invariant search.notebook == old search.notebook and listing.has_blank_gaps(row)
       invariant tally.purchases == search.found and search.steps_left >= steps_kept
-      invariant io.printed() == listing.table_of(tally.purchases)
+      invariant io.printed() == table_in(style, listing, tally.purchases)
 
-      if tally.count == 0 { Stdout.write(listing.heading) }
-      listing.write_row(edit row, search.notebook, search.purchase())
-      Stdout.write(row)
+      if style is :full {
+        if tally.count == 0 { Stdout.write(listing.heading) }
+        listing.write_row(edit row, search.notebook, search.purchase())
+        Stdout.write(row)
+      }
+
       tally.add(search.purchase())
     }
 
@@ -116,14 +125,26 @@ fn list_by_steps(edit search: Search, listing: Listing) -> Tally fails io.Error 
   tally
 }
 
+spec fn table_in(style: Style, listing: Listing, purchases: [List<Int>]) -> [u8] {
+  if style is :full { listing.table_of(purchases) } else { [] }
+}
+
 fn flush() fails io.Error {
   if Stdout.flush() is :failed(reason) { fail io.Error { path: "standard output", reason } }
 }
 
-fn print_summary(findings: Findings, notebook: Notebook, limit: Steps) fails io.Error {
-  claim if succeeds { io.printed() == summary(findings, notebook.grades, limit) }
+fn print_summary(findings: Findings, notebook: Notebook, limit: Steps, style: Style)
+    fails io.Error {
+  claim if succeeds and style is :full { io.printed() == summary(findings, notebook.grades, limit) }
+  claim if succeeds and style is :brief {
+    io.printed() == brief_summary(findings, notebook.grades, limit)
+  }
 
-  Stdout.write(summary(findings, notebook.grades, limit))
+  match style {
+    :full => Stdout.write(summary(findings, notebook.grades, limit))
+    :brief => Stdout.write(brief_summary(findings, notebook.grades, limit))
+  }
+
   flush()
 }
 
@@ -140,6 +161,23 @@ fn summary(findings: Findings, grades: [Grade], limit: Steps) -> Text {
 
 fn quantities_text(findings: Findings, grades: [Grade]) -> Text {
   unicode.format_table(quantity_rows(findings, grades), [:left, :right])
+}
+
+// A search that was stopped keeps its verdict, or its figures would pass for settled ones.
+fn brief_summary(findings: Findings, grades: [Grade], limit: Steps) -> Text {
+  lines = if findings.count > 0 { ledger_text(findings, grades) } else { "" }
+  match findings.verdict {
+    :impossible => "no purchase fits\n"
+    :unique | :several => lines
+    :partial => verdict_text(findings.verdict, findings.count, limit) + lines
+  }
+}
+
+// It takes the names and figures from the same rows as the foot of a full report.
+fn ledger_text(findings: Findings, grades: [Grade]) -> Text {
+  var text = ""
+  for row in quantity_rows(findings, grades) { text.add("{row[0]}\t{row[1]}\n") }
+  text
 }
 
 fn verdict_text(verdict: Verdict, count: Int, limit: Steps) -> Text {
