@@ -2,6 +2,13 @@
 # Runs large searches through the built program, $PROGRAM, and checks their output with awk.
 set -eu
 
+# Checks --brief against the foot of the full report in the file out. Takes the other arguments.
+expect_brief() {
+  awk '/^(PARTIAL LIST|It had found)/; / (certain|varies|the same)/ { print $1 "\t" $2 }' out > foot
+  test -s foot
+  timeout 60 "$PROGRAM" --brief "$@" | cmp - foot
+}
+
 # There are famously 73,682 ways to make two pounds from British coins.
 echo 'paid 2' > coins
 for price in 0.01 0.02 0.05 0.10 0.20 0.50 1 2; do echo "grade p$price $price ?" >> coins; done
@@ -10,19 +17,21 @@ grep -qx 'Complete: the search finished, and 73682 purchases fit.' out
 awk 'NR == 1 { next } NF == 0 { exit }
   $1 + 2*$2 + 5*$3 + 10*$4 + 20*$5 + 50*$6 + 100*$7 + 200*$8 == 200 { print }' out > rows
 test "$(sort -u rows | wc -l)" -eq 73682
+expect_brief coins
 
 # Millions of rows reach the default work limit. Each one fits, and the stated count is right.
 printf 'paid 1000000\ngrade a 1 ?\ngrade b 2 ?\ngrade c 3 ?\ngrade d 5 ?\n' > flood
 { "$PROGRAM" flood || echo "exit code $?"; } | awk '
   NR == 1 { next }
   NF == 0 { is_past_rows = 1 }
-  is_past_rows { gsub(",", ""); print; next }
+  is_past_rows { print; next }
   $1 + 2*$2 + 3*$3 + 5*$4 == 1000000 { fitting++; next }
   { wrong++ }
   END { print "fitting", fitting, "wrong", wrong + 0 }' > out
 grep -q '^PARTIAL LIST' out
 grep -qx 'exit code 3' out
-grep -qx "fitting $(awk '/^It had found/ { print $4 }' out) wrong 0" out
+grep -qx "fitting $(awk '/^It had found/ { print $4 }' out | tr -d ,) wrong 0" out
+expect_brief flood
 
 # The search is as deep as the notebook is long.
 awk 'BEGIN {
@@ -32,6 +41,7 @@ awk 'BEGIN {
 "$PROGRAM" long > out
 grep -q '^Unique' out
 test "$(grep -c ' 1  certain$' out)" -eq 50000
+expect_brief long
 
 # It has the same answer with a comment on every line, and no line feed at all.
 awk '{ printf "%s # checked\r", $0 }' long | "$PROGRAM" | cmp - out
@@ -53,6 +63,7 @@ grade g9 89.00 293..1853 71.7
 END
 timeout 60 "$PROGRAM" --limit 1000000000000 bales > out
 grep -qx 'Complete: the search finished, and 4958 purchases fit.' out
+expect_brief --limit 1000000000000 bales
 
 # This search finds one purchase at once, and then goes on for hours. The row reaches a file while
 # it's still running, so stopping it loses nothing.

@@ -16,6 +16,12 @@ expect_checksum() {
 
   actual=$("$PROGRAM" --limit "$limit" notebook | cksum)
   [ "$actual" = "$expected" ] || { echo "$grade grades: expected $expected, got $actual"; exit 1; }
+
+  # --brief has the same figures as that report's foot, on one core or several.
+  "$PROGRAM" --limit "$limit" notebook |
+    awk '/^(PARTIAL LIST|It had found)/; /^g/ && $3 ~ /^[ctv]/ { print $1 "\t" $2 }' > foot
+  "$PROGRAM" --brief --limit "$limit" notebook | cmp - foot
+  STET_CORES=1 "$PROGRAM" --brief --limit "$limit" notebook | cmp - foot
 }
 
 expect_checksum 1000000000 '3734499822 17970587' 'paid 142074.03' \

@@ -25,6 +25,8 @@ expect_text out 'brown       55  certain'
 
 expect_exit 3 "$PROGRAM" may --limit 3
 expect_text out 'PARTIAL LIST'
+expect_exit 3 "$PROGRAM" may --limit 3 --brief
+expect_text out 'PARTIAL LIST'
 
 echo 'weight 246' >> may
 expect_exit 1 "$PROGRAM" < may
@@ -33,6 +35,8 @@ expect_text out 'None'
 if [ -e /dev/full ]; then
   expect_exit 101 sh -c '"$PROGRAM" may > /dev/full'
   expect_text err 'the output is incomplete: "standard output": the disk is full'
+  expect_exit 101 sh -c '"$PROGRAM" may --brief > /dev/full'
+  expect_text err 'the output is incomplete: "standard output": the disk is full'
 fi
 
 expect_exit 2 "$PROGRAM" missing
@@ -40,3 +44,4 @@ expect_text err 'no such file or folder'
 
 expect_exit 0 "$PROGRAM" --help
 expect_text out usage
+expect_text out --brief
