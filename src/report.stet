@@ -165,6 +165,17 @@ fn quantities_text(findings: Findings, grades: [Grade]) -> Text {
 
 // A search that was stopped keeps its verdict, or its figures would pass for settled ones.
 fn brief_summary(findings: Findings, grades: [Grade], limit: Steps) -> Text {
+  claim (result == "no purchase fits\n") == (findings.verdict is :impossible)
+  claim if findings.verdict is :partial { result.starts_with("PARTIAL LIST") }
+  claim if findings.count > 0 {
+    match findings.verdict {
+      :impossible => true
+      :unique | :several => result == ledger_text(findings, grades)
+      :partial =>
+        result == verdict_text(:partial, findings.count, limit) + ledger_text(findings, grades)
+    }
+  }
+
   lines = if findings.count > 0 { ledger_text(findings, grades) } else { "" }
   match findings.verdict {
     :impossible => "no purchase fits\n"
@@ -175,9 +186,32 @@ fn brief_summary(findings: Findings, grades: [Grade], limit: Steps) -> Text {
 
 // It takes the names and figures from the same rows as the foot of a full report.
 fn ledger_text(findings: Findings, grades: [Grade]) -> Text {
+  require findings.quantities.size == grades.size
+  claim result == ledger_lines(findings.quantities, grades, grades.size)
+  claim if grades.size > 0 { result.bytes.has('\t') }
+
   var text = ""
-  for row in quantity_rows(findings, grades) { text.add("{row[0]}\t{row[1]}\n") }
+  for at, row in quantity_rows(findings, grades) {
+    invariant text == ledger_lines(findings.quantities, grades, at)
+    invariant if at > 0 { text.bytes.has('\t') }
+
+    text.add("{row[0]}\t{row[1]}\n")
+  }
+
   text
+}
+
+// The lines for the first `count` grades.
+spec fn ledger_lines(quantities: [Quantity], grades: [Grade], count: Int) -> [u8] {
+  decreases count
+
+  if count <= 0 { return [] }
+  grade = grades.get(count - 1) else return []
+  quantity = quantities.get(count - 1) else return []
+  ledger_lines(quantities, grades, count - 1) + match quantity {
+    :certain(n) | :same_so_far(n) => "{grade.name}\t{n}\n".bytes
+    :varies(least, most) => "{grade.name}\t{least}..{most}\n".bytes
+  }
 }
 
 fn verdict_text(verdict: Verdict, count: Int, limit: Steps) -> Text {
