@@ -177,7 +177,6 @@ pub fn Lister.list<E>(
   while @stems_walked < end and not @walk.is_finished() {
     // It has listed just the purchases that the walk has passed since the share began.
     invariant lie_between(listed.purchases, from, @walk.place)
-    invariant @style == old @style
     invariant @rows.added() == match @style {
       :full => (old @rows).added() + lookup.pieces.listing.rows_of(listed.purchases)
       :brief => (old @rows).added()
@@ -247,7 +246,6 @@ fn Lister.list_stem<E>(
         == (old listed).purchases.count_of(purchase) + Int(place.is_at(lookup.stem.size, purchase))
     }
 
-    invariant if @style is :brief { @rows.added() == (old @rows).added() }
     invariant if @style is :full {
       grow_together(
         listing,

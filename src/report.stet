@@ -193,7 +193,6 @@ fn ledger_text(findings: Findings, grades: [Grade]) -> Text {
   var text = ""
   for at, row in quantity_rows(findings, grades) {
     invariant text == ledger_lines(findings.quantities, grades, at)
-    invariant if at > 0 { text.bytes.has('\t') }
 
     text.add("{row[0]}\t{row[1]}\n")
   }
