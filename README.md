@@ -44,6 +44,14 @@ A range has no spaces, and that slip can't always be caught. If there's a `weigh
 
 `--limit STEPS` sets the work limit. A step is trying one quantity of one grade, and the default of ten million takes about a second, or longer if it lists millions of long rows. A step also looks at each of its grade's readings, so with a hundred on every grade it takes about 15 times as long. A large search is often far quicker under a generous limit, such as `--limit 1000000000000`, which lets it use a lookup (see below). If the limit stops the search, the verdict below the rows is `PARTIAL LIST`, and nothing is called unique or certain.
 
+`--brief` prints only the quantities, to paste into a ledger. It may come before or after the other arguments. Each grade gets a line, in the notebook's order, with its name, one tab, and the figure from the foot of the full report. So the first example gives:
+
+    white	89..119
+    grey	69..103
+    brown	55
+
+If the search finishes with no purchase, the one line is `no purchase fits`. If the limit stops it, the two lines of the `PARTIAL LIST` verdict come first, and any figures below them are only of the purchases found so far. The search, the refusals and the exit codes are the same as without `--brief`.
+
 | Exit code | Meaning |
 |-|-|
 | 0 | The search finished, and at least one purchase fits. |
@@ -66,7 +74,7 @@ If a search would be long, and is sure to finish within its limit (src/effort.st
 - Every combination of the last few grades goes in a table (src/pairs.stet), sorted by a key that extended Euclid makes from its cost and weight (src/keys.stet).
 - The entries that can complete a purchase then lie together, and their keys give the quantities of one more grade, or two with a total weight (src/windows.stet).
 - A row is joined from pieces of text that were made ahead of time (src/pieces.stet), and the cores take turns to write (src/output.stet). A piece that the readings rule out is never part of a row.
-- Each turn ends by handing in a tally of its rows, and those are joined end to end (src/share.stet).
+- Each turn ends by handing in a tally of its rows, and those are joined end to end (src/share.stet). With `--brief`, it makes the tally and no rows.
 
 A search that might reach its limit goes step by step. So does one whose last ranges are over about 4,000 wide, whose greatest scaled cost times its greatest weight, if any, passes 2^60, or whose rows are over 1,024 bytes. And so does one whose bounds rule out so much that a lookup would be slower, going by a sample of its branches (src/trial.stet).
 
@@ -81,9 +89,10 @@ A search that might reach its limit goes step by step. So does one whose last ra
 - `None` means that no purchase is possible, `Unique` that just one is, and `Complete` gives their true number. The list is partial only if the search had no steps left.
 - A quantity is called `certain` only if the list is whole and every possible purchase has it. In a whole list, one that `varies` gets its true least and greatest values. In a partial list, those are of the listed purchases.
 - A row has its purchase's quantities in decimal, in the notebook's order, with only spaces between.
-- The step-by-step search prints the heading and a row for each purchase that it tallies, and nothing else. It flushes its output at least once for every 4,096 steps that it takes.
-- A lookup makes just those rows, in batches. A core that's given a batch writes it, or else stops.
-- One summary is printed, which is of that tally. The verdict's first words, and the figures and remark for each grade, are the right ones.
+- Without `--brief`, the step-by-step search prints the heading and a row for each purchase that it tallies, and nothing else. It flushes its output at least once for every 4,096 steps that it takes.
+- Without `--brief`, a lookup makes just those rows, in batches. A core that's given a batch writes it, or else stops.
+- One summary is printed, which is of that tally. In a full report, the verdict's first words, and the figures and remark for each grade, are the right ones.
+- With `--brief`, the step-by-step search prints no heading or row, and a lookup makes no rows. The summary is `no purchase fits` just when the search finished and none is possible, and it begins with `PARTIAL LIST` if the list is partial. If a purchase was found, the rest of it is each grade's name, a tab and its figures, a line each in the notebook's order. For a whole list those are the true least and greatest values, as in the full report.
 - After a report, the exit code is 3 if the list is partial, and otherwise 0 if a purchase is possible and 1 if none is. It's 101 or 141 if the report couldn't be written, and 2 if the notebook is refused.
 - If a notebook is accepted, every line of it has been read, whichever line ends it has. Only comments and a leading byte-order mark are left out, and a comment never cuts a word.
 - A line that's accepted has its figures and its range read exactly. The money is then scaled exactly by one power of ten, and the weights by another. Reading or scaling a figure is refused only if it's malformed or doesn't fit in 64 bits.
@@ -96,6 +105,7 @@ A search that might reach its limit goes step by step. So does one whose last ra
 **Only tested.**
 - Each batch of a lookup's rows is passed to a core's writing code, and the batches come out in turn and under one heading. The rows come in the same order as the search's.
 - A lookup is only used where the search would have finished within its limit. A mistake there would give a whole list in place of a partial one.
+- With `--brief`, a lookup prints no heading, and a partial list stops at the same purchase as without it, and so has the same figures. That it's no slower was only timed by hand.
 - The readings save steps, a long one costs little time, and the work limit stops a search however many quantities they rule out.
 - A lookup is seldom much slower than the search. That rests on estimates, which can't change the answer.
 - A lookup, the estimates that choose one, the columns' widths and the count of purchases don't overflow or index out of range. That's also checked at run time, so it would stop the program and not give a wrong answer.
