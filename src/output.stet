@@ -57,6 +57,8 @@ pub fn list(lookup: Lookup, walk: Walk, heading: Str, style: Style, pace: Pace =
     }
   }
 
+  claim before take_turns(_, _, _, core_style, _) { core_style == style }
+
   first = Turn { number: ProcessCounters.count(ended_turns), first_stem: 0 }
   with Turns = Progress { next: first, so_far: Share.empty_at(walk.place) } {
     cores.each(min(cores.count(), most_cores), _ => take_turns(lookup, walk, heading, style, pace))
@@ -66,6 +68,7 @@ pub fn list(lookup: Lookup, walk: Walk, heading: Str, style: Style, pace: Pace =
 
 fn take_turns(lookup: Lookup, walk: Walk, heading: Str, style: Style, pace: Pace) {
   proved require lookup.is_for(walk.place)
+  claim before Lister.list(working, _, _, _, _) { working.style == style }
 
   var lister = Lister(lookup, walk, 2 * pace.turn_bytes, style), count = 1, has_written = false
   var waiter = Waiter { looks: pace.looks, most_looks: pace.looks }
