@@ -81,35 +81,46 @@ A search that might reach its limit goes step by step. So does one whose last ra
 `bench/load.py PROGRAM…` times builds on twenty notebooks of 7 to 12 unknown grades, and compares their output. Their 11 million purchases take about 0.3 s and up to about 6 MB with lookups, and 45 s step by step.
 
 ## What's proved, checked and tested
-`stet prove --list-claims` prints the claims. Those in src/main.stet and src/report.stet are the ones that the others lead up to, `fits` in src/notebook.stet says what a possible purchase is, and src/proofs/ has the longer lemmas. Apart from the last item below, the proofs are about runs that don't stop with a panic or lose their output.
+`stet prove --list-claims` prints the claims. Those in src/main.stet and src/report.stet are the ones that the others lead up to, `fits` in src/notebook.stet says what a possible purchase is, and src/proofs/ has the longer lemmas. Apart from the one on crashes, the proofs are about runs that don't stop with a panic or lose their output.
 
-**Proved,** for a lookup as well as the step-by-step search, unless one is named.
-- Every listed purchase matches both scaled totals, every range and at least one reading on each `seen` line, even in a partial list. None is listed twice, however the readings overlap.
-- Unless the verdict is `PARTIAL LIST`, every possible purchase is listed. So the strides, the bounds and both kinds of jump skip none, and nor do a lookup's keys, table and windows. For a lookup on several cores, this rests on the check below.
+**Proved,** for a lookup as well as the step-by-step search, unless one is named. For a lookup, the proofs rest on the check below. They cover its verdict and the rows that it makes, but not the printing of those rows.
+
+The answer:
+- Every listed purchase matches both totals, every range and at least one reading on each `seen` line, even in a partial list. None is listed twice, however the readings overlap.
+- Unless the verdict is `PARTIAL LIST`, every possible purchase is listed.
 - `None` means that no purchase is possible, `Unique` that just one is, and `Complete` gives their true number. The list is partial only if the search had no steps left.
-- A quantity is called `certain` only if the list is whole and every possible purchase has it. In a whole list, one that `varies` gets its true least and greatest values. In a partial list, those are of the listed purchases.
+- A quantity is called `certain` only if the list is whole and every possible purchase has it. In a whole list, one that `varies` gets its true least and greatest values. In a partial list, those are of the purchases found so far.
+
+The output:
 - A row has its purchase's quantities in decimal, in the notebook's order, with only spaces between.
-- Without `--brief`, the step-by-step search prints the heading and a row for each purchase that it tallies, and nothing else. It flushes its output at least once for every 4,096 steps that it takes.
-- Without `--brief`, a lookup makes just those rows, in batches. A core that's given a batch writes it, or else stops.
-- One summary is printed, which is of that tally. In a full report, the verdict's first words, and the figures and remark for each grade, are the right ones.
-- With `--brief`, the step-by-step search prints no heading or row, and a lookup makes no rows. The summary is `no purchase fits` just when the search finished and none is possible, and it begins with `PARTIAL LIST` if the list is partial. If a purchase was found, the rest of it is each grade's name, a tab and its figures, a line each in the notebook's order. For a whole list those are the true least and greatest values, as in the full report.
-- After a report, the exit code is 3 if the list is partial, and otherwise 0 if a purchase is possible and 1 if none is. It's 101 or 141 if the report couldn't be written, and 2 if the notebook is refused.
+- In a full report, the step-by-step search prints the heading and a row for each purchase that it counts, and nothing else.
+- One summary follows, which is of the same purchases. In a full report, the verdict's first words are right, and so are the figures and the remark that are chosen for each grade.
+- With `--brief`, the step-by-step search prints no heading or row, and a lookup makes no rows for printing.
+- `--brief` says `no purchase fits` just when the search finished and none is possible, and begins with `PARTIAL LIST` if the list is partial. If a purchase was found, each grade gets a line with its name, a tab and its figures, in the notebook's order. For a whole list, those are its true least and greatest values.
+- After a report, the exit code is 3 if the list is partial, and otherwise 0 if a purchase is possible and 1 if none is. It's 2 if the notebook is refused, and 101 or 141 once a write is seen to have failed.
+
+The notebook:
 - If a notebook is accepted, every line of it has been read, whichever line ends it has. Only comments and a leading byte-order mark are left out, and a comment never cuts a word.
-- A line that's accepted has its figures and its range read exactly. The money is then scaled exactly by one power of ten, and the weights by another. Reading or scaling a figure is refused only if it's malformed or doesn't fit in 64 bits.
-- A reading that's accepted matches just the quantities whose decimal digits fit its places as they were typed. Each `seen` line is applied to the grade with its name, and narrowing that grade's range loses no quantity that matches. A notebook is only accepted if each such line names a grade, is its only one, and allows a quantity in its range.
+- Its figures and ranges are read exactly. The money is then scaled exactly by one power of ten, and the weights by another. Reading or scaling a figure is refused only if it's malformed or doesn't fit in 64 bits.
+- A reading matches just the quantities whose digits fit it as it was typed, and each `seen` line is applied to the grade with its name. A notebook is only accepted if each such line names a grade, is that grade's only one, and allows a quantity in its range.
 - A notebook is only accepted if every grade has a unit weight, or none has. Unit weights are left unused only if it says `weight ?`.
+
+Crashes:
 - Reading a notebook, planning and taking the search's steps, and filling in that search's rows never overflow or panic, on any input. That leaves out running out of memory, or of stack in two shallow recursions.
 
 **Checked on every run of a lookup.** Each core's turn has to begin at the place in the walk where the last one ended, and the turns have to reach from the walk's start to its end. Otherwise the program stops with 101, before any verdict. It's proved that turns which pass this cover every purchase once. That they always pass is only tested, with several cores in different orders.
 
 **Only tested.**
-- Each batch of a lookup's rows is passed to a core's writing code, and the batches come out in turn and under one heading. The rows come in the same order as the search's.
+- The whole file or standard input is taken as the notebook, and a write that fails is noticed.
+- A lookup's rows are all printed, once each, under one heading, and in the same order as the search's.
+- Rows are printed soon after they're found. That isn't always so: under a generous limit, the first can take minutes (see REVIEWS.md).
+- Trying one quantity uses just one step of the limit.
 - A lookup is only used where the search would have finished within its limit. A mistake there would give a whole list in place of a partial one.
 - With `--brief`, a lookup prints no heading, and a partial list stops at the same purchase as without it, and so has the same figures. That it's no slower was only timed by hand.
 - The readings save steps, a long one costs little time, and the work limit stops a search however many quantities they rule out.
 - A lookup is seldom much slower than the search. That rests on estimates, which can't change the answer.
 - A lookup, the estimates that choose one, the columns' widths and the count of purchases don't overflow or index out of range. That's also checked at run time, so it would stop the program and not give a wrong answer.
 - Choosing the least power of ten, accepting every good notebook, and refusing each bad one with the right message and line number, whichever line ends it has. That includes refusing every reading of the wrong form.
-- The heading's names, the alignment of the summary, the rest of the verdict's words, and the exit code for a bad option or an unreadable file.
+- The heading's names, laying out each grade's figures and remark at the foot of a full report, the rest of the verdict's words, and the exit code for a bad option or an unreadable file.
 
 The tests also compare the search with trying every combination, and a lookup with the search, on generated notebooks with small and huge figures, with readings and without.
