@@ -57,3 +57,42 @@ Each item was read against its claims. These parts had no claim, and README.md n
 - how soon a row is printed, since the claim only counts the flushes
 
 It also said that a lookup makes no rows with `--brief`. The claims only cover the rows that it makes for printing, so it now says that.
+
+## 2027-01-09, second review, at 063af14
+This one looked where the first didn't. One more bug was found, which is also lost time. No wrong purchase, verdict or quantity was seen, and no panic. The program hasn't changed, so the bug above still stands.
+
+### Bug: when lots share a price, the order of the lines turns an instant answer into none at all
+A buyer takes three grades from each of three herders, notes them herder by herder, and miscopies the total:
+
+    paid 32400.45
+    weight 900
+    grade white1 42.50 0..200
+    grade grey1 37.50 0..200
+    grade brown1 28.37 0..200
+    grade white2 42.50 0..200
+    grade grey2 37.50 0..200
+    grade brown2 28.37 0..200
+    grade white3 42.50 0..200
+    grade grey3 37.50 0..200
+    grade brown3 28.37 0..200
+
+- **Right answer:** `None`, at once. No amounts of white, grey and brown from 0 to 600 meet both totals, as a separate count confirmed. README.md says that the lines may be in any order. With the three white lines first, then the grey and then the brown, the program says `None` in 2 ms, and within 10,000 steps.
+- **What it did:** with the default limit, it gave `PARTIAL LIST` and 0 purchases. It said to narrow the ranges or raise the limit. With `--limit 1000000000000`, and again with `--limit 1000000000000000`, it had printed nothing when it was stopped after 8 minutes. So the buyer never learns that the total is wrong. Unlike the first review's bug, this one isn't escaped by the larger limit.
+- **How often:** 4,888 generated notebooks had 5 to 10 lots at two or three prices, most with a slightly wrong total, and finished within 0.2 s when grouped by price. With their lines shuffled, 224 took over 5 s under `--limit 1000000000000`.
+- **It also happens where purchases fit.** One notebook of 12 lots gave its whole list under the default limit in one order, and 19,436 of its 443,228 purchases in another.
+
+### For the owner to decide
+These aren't counted as bugs, but each was seen. "The example" is README.md's first.
+1. **A few more legible lines can make a run 100 times as long.** README.md says that rows of over 1,024 bytes rule out a lookup, and that goes for `--brief` too, which prints no rows. Eight grades with ranges 50 wide took 0.5 s with `--brief --limit 1000000000000` beside 120 legible lots, and 51 s beside 125.
+2. **The first row can also be late under limits far above README.md's.** One notebook of seven grades, with ranges 3,000 wide, printed it after 0.1 s with `--limit 1000000000000`, and after 11 s with `--limit 1000000000000000`. Only 9 of 62,000 generated notebooks showed such a delay, with a limit of 2^63 - 1, and none took over 12 s.
+3. **Two names that look the same can be two grades.** Add `grade white 42.50 ?` to the example, with a zero-width space (U+200B) after the name, as pasted text may have. It isn't refused as a repeat, and white becomes `80..130`.
+4. **Turkish names don't always match across case,** though README.md says that a `seen` line's name may differ in case. `seen açık` is refused for the grade `AÇIK`. With grades `sarı` and `sari`, `seen SARI` goes to the second with no warning.
+5. **`--brief` prints a name such as `=1+1` or `"white` as it stands.** The ticket asks for that, but a spreadsheet may take it for a formula, or for the start of a quoted cell. No spreadsheet was tried.
+
+### What was tried
+- 82,000 notebooks with patterned prices: tied, evenly spaced, nearly equal, round, or in proportion to a bale's weight. Many had totals near the ends of their ranges. Wherever the step-by-step search finished in a million steps, `--brief` gave the same with a lookup allowed, on one core or three, and was never much slower.
+- The ones that finished, and 39,000 more, again with a reading, a narrower range or the weight added, or with the lines shuffled. Only shuffling turned a quick answer into a partial or slow one.
+- 14,800 notebooks of up to 300 grades, with free and weightless grades, figures near 2^63 and ranges at powers of two, in short runs that looked for panics.
+- Output to pipes, sockets and terminals, blocking or not, to a reader that waits 12 s, and to the end of a file. Also stopping and continuing a run, and several cores on one CPU. The bytes were always the same.
+- A limit on a file's size, which gives 101, and signals during a lookup, which end it at once. With 8 or fewer open files allowed, a run can stop with 102, which README.md doesn't list.
+- Input that comes a byte at a time or from a terminal, 17 odd spellings of the options, and about 65 near misses in names, ranges, readings and weights.
