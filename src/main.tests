@@ -177,6 +177,17 @@ test "each kind of line end counts as one when a line is named" with scenarios {
   expect run("", input) == refusal("line 5: the range ends below its start")
 }
 
+test "a comment can't hide a line that an editor shows" with scenarios {
+  reason = "a comment can't hold a vertical tab, a form feed or a Unicode line break"
+  expect run("", "{may}\n# on the scales\u{2028}weight 245\n") == refusal("line 5: {reason}")
+  expect run("--brief", may.replace("80..130", "80..130 # smudged\u{c}seen white 1?4"))
+    == refusal("line 2: {reason}")
+}
+
+test "other comments, and a form feed outside one, are still read" with scenarios {
+  expect run("", "# Åre lot… paid in cash\n{may}\n\u{c}weight 245\n") == only(104, 86)
+}
+
 // It has twenty grades, each bought once or not at all, and is long enough to get a lookup.
 fn twenty_lots(paid: Int) -> Text {
   grades = List.filled_by(20, lot => "grade g{lot} {1_000_000_000 + 3.pow(lot)} 0..1")
