@@ -107,18 +107,21 @@ spec fn lines_of(text: [u8]) -> List<List<u8>> {
   [text[..end]] + lines_of(text[end + if text[end..].starts_with("\r\n") { 2 } else { 1 }..])
 }
 
-// It has taken in each of these lines in turn, and nothing else.
+// It has taken in each of these lines in turn, and nothing else. What it left out can't be taken
+// for a further line.
 spec fn Draft.has_read(self, lines: [List<u8>]) -> Bool {
   last = lines.last()
     else return @paid is none and @weight is :left_out and @entries.size == 0 and @seen.size == 0
   any before: Draft {
     before.has_read(lines[..lines.size - 1])
       and @has_added(before, outside_comment(last).word_list())
+      and looks_like_one_line(comment_of(last))
   }
 }
 
 fn Draft.add_line(edit self, line: Int, bytes: [u8]) {
   claim if succeeds { @has_added(old self, outside_comment(bytes).word_list()) }
+  claim if succeeds { looks_like_one_line(comment_of(bytes)) }
 
   text = strip_comment(bytes).utf8() else fail Problem.not_utf8
   words = text.words().list()
@@ -155,6 +158,17 @@ fn strip_comment(line: [u8]) -> [u8] {
 
 spec fn outside_comment(line: [u8]) -> [u8] {
   line[..range_list(0, line.size).find_where(at => begins_comment(line, at)) else line.size]
+}
+
+spec fn comment_of(line: [u8]) -> [u8] { line[outside_comment(line).size..] }
+
+// Unicode ends a line at each of these, as well as at a line feed or a carriage return.
+spec fn looks_like_one_line(text: [u8]) -> Bool {
+  not (text.contains([0x0b])
+    or text.contains([0x0c])
+    or text.contains([0xc2, 0x85])
+    or text.contains([0xe2, 0x80, 0xa8])
+    or text.contains([0xe2, 0x80, 0xa9]))
 }
 
 // A comment begins only at the start of a line, or after a space or a tab, so it never cuts a word.
