@@ -27,7 +27,7 @@ It prints:
 
 Add the line `weight 245`, and only the second purchase fits, so the verdict is `Unique`. So it is with `seen white 1?4`, which says that the first and last digits of white's quantity can still be read.
 
-The notebook comes from standard input, or from a file that you name. Its lines may be in any order, and each may end with a line feed, a carriage return, or a carriage return and line feed together. A `#` starts a comment at the start of a line, or after a space or a tab. If a line's first `#` comes straight after anything else, as in `14#`, the notebook is refused.
+The notebook comes from standard input, or from a file that you name. Its lines may be in any order, and each may end with a line feed, a carriage return, or a carriage return and line feed together. A `#` starts a comment at the start of a line, or after a space or a tab. If a line's first `#` comes straight after anything else, as in `14#`, the notebook is refused. So it is if a comment holds a vertical tab, a form feed, U+0085, U+2028 or U+2029. Those don't end a line, but some editors show what follows them as a new one.
 
 | Line | Meaning |
 |-|-|
@@ -100,7 +100,7 @@ The output:
 - After a report, the exit code is 3 if the list is partial, and otherwise 0 if a purchase is possible and 1 if none is. It's 2 if the notebook is refused, and 101 or 141 once a write is seen to have failed.
 
 The notebook:
-- If a notebook is accepted, every line of it has been read, whichever line ends it has. Only comments and a leading byte-order mark are left out, and a comment never cuts a word.
+- If a notebook is accepted, every line of it has been read, whichever line ends it has. Only comments and a leading byte-order mark are left out, and a comment never cuts a word, or holds one of the five characters that can look like a line end.
 - Its figures and ranges are read exactly. The money is then scaled exactly by one power of ten, and the weights by another. Reading or scaling a figure is refused only if it's malformed or doesn't fit in 64 bits.
 - A reading matches just the quantities whose digits fit it as it was typed, and each `seen` line is applied to the grade with its name. A notebook is only accepted if each such line names a grade, is that grade's only one, and allows a quantity in its range.
 - A notebook is only accepted if every grade has a unit weight, or none has. Unit weights are left unused only if it says `weight ?`.

@@ -13,6 +13,7 @@ import ./readings { Readings }
 pub table Problem     | message: Str {
   not_utf8            | "this isn't UTF-8 text"
   unspaced_comment    | "a comment needs a space before its #"
+  hidden_line         | "a comment can't hold a vertical tab, a form feed or a Unicode line break"
   unknown_line        | "a line has to begin with paid, weight, grade or seen"
   bad_total           | "expected one number after the first word"
   bad_grade           | "expected grade NAME PRICE QUANTITY, and perhaps a unit weight"
@@ -145,14 +146,18 @@ fn Draft.add_line(edit self, line: Int, bytes: [u8]) {
   }
 }
 
+// These don't end a line, but some editors show a new one after them.
+const line_breaks: List<Text> = ["\u{b}", "\u{c}", "\u{85}", "\u{2028}", "\u{2029}"]
+
 // A # that doesn't begin a comment may stand for a smudged digit, so it's refused.
 fn strip_comment(line: [u8]) -> [u8] {
   claim if succeeds { result == outside_comment(line) }
-  claim fails == outside_comment(line).has('#')
+  claim fails == (outside_comment(line).has('#') or not looks_like_one_line(comment_of(line)))
 
   at = line.find('#') else return line
   if at > 0 and line[at - 1] is not ' ' | '\t' { fail Problem.unspaced_comment }
   prove begins_comment(line, range_list(0, line.size)[at])
+  if line_breaks.any(line_break => line[at..].contains(line_break)) { fail Problem.hidden_line }
   line[..at]
 }
 

@@ -74,11 +74,17 @@ test "a mistake is reported with its line" {
   expect_mistake("grade b 0 3..", :unbounded)
 }
 
-test "a comment begins a line or follows a space or a tab, and may hold anything" {
-  comment = concat(["#", each("", "#", "lot#7 # 8#".bytes, [0xff])])
+test "a comment begins a line or follows a space or a tab, and needn't be UTF-8" {
+  comment = concat(["#", each("", "#", "lot#7 # 8#".bytes, [0xff], [0x85], "Å…\u{2027}\u{202a}")])
   space = each(" ", "\t")
   expect read_notebook(concat([comment, "\npaid 4", space, comment, "\ngrade a 2 ?"]))
     == read_notebook("paid 4\ngrade a 2 ?")
+}
+
+test "a comment can't hold what some editors show as a line end" {
+  line_break = each("\u{b}", "\u{c}", "\u{85}", "\u{2028}", "\u{2029}")
+  start = concat([each("#", "weight 2 # kg "), each("".bytes, [0xff], [0xe2])])
+  expect_mistake(concat([start, line_break, each("", "grade b 1 ?")]), :hidden_line)
 }
 
 test "a first # that comes straight after anything else is refused" {
