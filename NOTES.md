@@ -1,13 +1,13 @@
 # Notes
 
 ## Open questions about the spec
-- What should `--brief` print if the work limit stops the search? Its ticket leaves out the verdict, and asks for `no purchase fits` if none is found. But that would break rules 3 and 4 below: figures that may be wrong would look settled once they're pasted. So for now such a run keeps the full report's two `PARTIAL LIST` lines, above any quantities, and never says `no purchase fits`.
+None.
 
 ## Rules that must always hold
 1. Every listed purchase costs exactly what I paid, weighs exactly what I noted, keeps each quantity in its range, and matches my readings. That goes for a partial list too.
 2. When the search finishes, every possible purchase has been listed and counted, and none twice, however my readings overlap.
 3. I'm told that an answer is unique, or that there's none, only after the search has finished.
-4. If the work limit stops the search, the list is clearly marked as partial. That goes for `--brief` too.
+4. If the work limit stops the search, the list is clearly marked as partial. That goes for `--brief` too, which keeps the two `PARTIAL LIST` lines and never says `no purchase fits`.
 5. A quantity is called certain only if it's the same in every possible purchase.
 6. My figures are never rounded. One that can't be held exactly is refused.
 7. A unit weight is left unused only when I've written `weight ?`.

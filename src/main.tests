@@ -410,6 +410,18 @@ test "--brief still marks a partial list, and doesn't say that nothing fits" wit
   expect run("--brief --limit 1", input) == CommandResult { exit_code: 3, stdout: none_found }
 }
 
+test "a stopped --brief keeps both lines of its verdict" with scenarios {
+  stdout = """
+    PARTIAL LIST: the search stopped at its work limit of 3 steps.
+    It had found 1 purchase, and others may fit. Narrow the ranges, or raise --limit.
+    white\t89
+    grey\t103
+    brown\t55
+
+    """
+  expect run("--brief --limit 3", may) == CommandResult { exit_code: 3, stdout }
+}
+
 // Trims a full report by hand, as the buyer used to.
 fn trimmed(full: CommandResult) -> CommandResult {
   if full.exit_code == 1 {
