@@ -455,3 +455,30 @@ test "--brief gives the full report's figures and exit code, at any limit" (
   limit = "--limit {rng.below(1 << rng.below(12))}"
   expect run("{limit} --brief", input) == trimmed(run(limit, input))
 }
+
+// It has a delivery of white, grey and brown for each of these upper ends, one after another.
+fn deliveries(totals: Str, highs: [Int]) -> Text {
+  var text = "{totals}\n"
+  for at, high in highs {
+    for (name, price) in [("white", "42.50"), ("grey", "37.50"), ("brown", "28.37")] {
+      text.add("grade {name}{at + 1} {price} 0..{high}\n")
+    }
+  }
+
+  text
+}
+
+test "a miscopied total is ruled out, though lots share their prices" with scenarios {
+  totals = "paid 32400.45\nweight 900"
+  expect run("", deliveries(totals, [200, 200, 200]))
+    == CommandResult { exit_code: 1, stdout: "None: the search finished, and no purchase fits.\n" }
+  expect run("--brief", deliveries(totals, [200, 210, 220]))
+    == CommandResult { exit_code: 1, stdout: "no purchase fits\n" }
+}
+
+test "all the purchases of such lots are found" with scenarios {
+  input = deliveries("paid 6888.48\nweight 184", [60, 60, 60])
+  lines = [1, 2, 3].map(n => "white{n}\t0..5\ngrey{n}\t55..60\nbrown{n}\t0..4\n")
+  expect run("--brief", input) == CommandResult { stdout: lines.join("") }
+  expect run("", input).stdout.contains("Complete: the search finished, and 6615 purchases fit.")
+}
