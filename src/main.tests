@@ -2,6 +2,7 @@
 import random
 import server/scenarios { CommandResult, run_command }
 import ./listing { Listing }
+import ./notebook { Notebook }
 import ./samples { Weighing }
 import ./search { Search }
 import ./shortcut
@@ -444,16 +445,38 @@ test "--brief gives the full report's figures and exit code, at any limit" (
 ) with scenarios {
   var rng = random.new(seed)
   notebook = samples.random_notebook(edit rng, weighing, :small, rng.between(1, 5), 9)
-  var input = "paid {notebook.paid}\nweight {notebook.weight}\n"
+  input = smudged_lines(edit rng, notebook).join("\n")
+  limit = "--limit {rng.below(1 << rng.below(12))}"
+  expect run("{limit} --brief", input) == trimmed(run(limit, input))
+}
+
+// Writes a notebook out, and gives some of its grades a reading.
+fn smudged_lines(edit rng: random.Rng, notebook: Notebook) -> List<Text> {
+  var lines: List<Text> = ["paid {notebook.paid}", "weight {notebook.weight}"]
   for at, grade in notebook.grades {
-    input.add("grade g{at} {grade.price} {grade.low}..{grade.high} {grade.unit_weight}\n")
+    lines.push("grade g{at} {grade.price} {grade.low}..{grade.high} {grade.unit_weight}")
     if rng.chance(0.3) {
-      input.add("seen g{at} {samples.smudged(edit rng, grade.high)}\n")
+      lines.push("seen g{at} {samples.smudged(edit rng, grade.high)}")
     }
   }
 
-  limit = "--limit {rng.below(1 << rng.below(12))}"
-  expect run("{limit} --brief", input) == trimmed(run(limit, input))
+  lines
+}
+
+// A partial list's verdict has its number of purchases, and sorting puts the grades in one order.
+test "the order of the lines changes no verdict, count or figure, at any limit" (
+  seed: u32,
+  weighing: Weighing,
+) with scenarios {
+  var rng = random.new(seed)
+  notebook = samples.random_notebook(edit rng, weighing, each(:tiny, :small), rng.between(2, 9), 5)
+  var lines = smudged_lines(edit rng, notebook)
+  arguments = "--brief --limit {rng.below(1 << rng.below(12))}"
+  before = run(arguments, lines.join("\n"))
+  rng.shuffle(edit lines)
+  after = run(arguments, lines.join("\n"))
+  expect after.exit_code == before.exit_code
+  expect after.stdout.lines().sorted() == before.stdout.lines().sorted()
 }
 
 // It has a delivery of white, grey and brown for each of these upper ends, one after another.

@@ -53,6 +53,30 @@ pub fn random_notebook(
   Notebook { grades, paid: Int(min(paid, top)), weight: Int(min(weight, top)) }
 }
 
+// Has several lots at each of a few prices, in any order. The totals are those of a purchase with
+// each lot near one end of its range, or miscopied, so that few purchases fit or none.
+pub fn notebook_of_lots(
+  edit rng: random.Rng,
+  weighing: Weighing,
+  prices: Int,
+  span: Int,
+) -> Notebook {
+  var grades = List<Grade>(), paid = 0, weight = 0
+  for kind in random_notebook(edit rng, weighing, :large, prices, 0).grades {
+    is_high = rng.chance(0.5)
+    for _ in 0..rng.between(1, 5) {
+      high = rng.between(span / 2, span)
+      quantity = if is_high { high - rng.below(2) } else { rng.below(2) }
+      grades.push(grade(kind.price, 0, high, kind.unit_weight))
+      paid += kind.price * quantity
+      weight += kind.unit_weight * quantity
+    }
+  }
+
+  rng.shuffle(edit grades)
+  Notebook { grades, paid: paid + rng.below(2), weight }
+}
+
 pub fn seen(texts: [Text]) -> Readings {
   Readings { list: texts.map(text => Reading.parse(text) catch _ { panic("it's well formed") }) }
 }

@@ -1,6 +1,6 @@
 import random
 import ./notebook { Amount, Grade }
-import ./samples { Scale, Weighing, add_readings, grade, random_notebook, seen }
+import ./samples { Scale, Weighing, add_readings, grade, notebook_of_lots, random_notebook, seen }
 
 data Run { purchases: List<List<Int>>, ending: Progress, steps: Int }
 
@@ -175,4 +175,19 @@ test "the limit stops it where the prices only offer quantities that the reading
   odd = Grade { ..grade(1, 0, 1 << 60), readings: seen(["?".repeat(17) + "[13579]"]) }
   notebook = Notebook { grades: [odd, grade(2, 0, 1 << 60)], paid: 1 << 61, weight: 0 }
   expect run(notebook, 1000) == Run { purchases: [], ending: :out_of_steps, steps: 1000 }
+}
+
+// The harm would be for the ways to split a price's units among its lots to multiply the dead ends.
+// A purchase may take a step for each lot, and one more may be under way.
+test "lots that share prices cost few steps but those of their purchases" (
+  seed: u32,
+  weighing: Weighing,
+) {
+  var rng = random.new(seed)
+  (prices, span) = each((2, 5000), (3, 200), (4, 20))
+  notebook = notebook_of_lots(edit rng, weighing, prices + Int(weighing is not :unweighed), span)
+  limit = 10_000_000
+  var search = Search(notebook, limit), purchases = 0
+  while purchases < 1000 and search.advance() is :found { purchases += 1 }
+  expect limit - search.steps_left <= notebook.grades.size * (purchases + 1) + 10_000
 }
