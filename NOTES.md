@@ -16,13 +16,15 @@ None.
 10. The work limit bounds the search, however many quantities my readings rule out.
 11. The figures that `--brief` gives are the ones at the foot of the full report for the same notebook.
 12. A run with `--brief` is no slower than the same run without it.
+13. Under any limit, the order of my lines changes neither the verdict nor the number of purchases found.
 
 ## Other rules that a user would notice
 - With no unit weights, a quantity is itself a weight, such as whole kilograms, and the quantities add up to the total weight.
 - The amount paid is exact, as written. A total that the buyer rounded may fit nothing, or fit a purchase that wasn't the real one.
-- Rows are printed as they're found, even to a file or a pipe, or a batch at a time by a lookup. So a search that's interrupted leaves its rows, with no verdict. They come in an order that repeats from run to run but isn't sorted. The columns keep the notebook's order.
+- Rows are printed as they're found, even to a file or a pipe, or a batch at a time by a lookup. So a search that's interrupted leaves its rows, with no verdict. They come in an order that's the same under any limit and for any order of the lines, but isn't sorted. The columns keep the notebook's order.
 - With `--brief`, nothing is printed until the search ends. So one that's interrupted leaves nothing, and lost output is only noticed at the end.
 - A search that ends on its last allowed step has finished, and isn't partial. A legible quantity takes a step too.
+- A survey's steps aren't taken from the limit. It has its own allowance, which is the same number, but at least 1,000 and at most a million. If that runs out, the search goes on without it, and may find few purchases among lots that share prices.
 - The search jumps over quantities that my readings rule out. If the prices then take it to another that the readings rule out, that takes a step. So readings that the prices never meet can give a partial list with no rows.
 - The limit counts the step-by-step search's steps, even where a lookup stands in for it. So the output is the same with or without one, and on any number of cores, and a list may be partial though a lookup could finish it quickly.
 - When a message names a line, a carriage return and the line feed straight after it count as one line end. Any other of either counts as one by itself.

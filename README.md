@@ -62,11 +62,12 @@ If the search finishes with no purchase, the one line is `no purchase fits`. If 
 | 141 | The output's reader stopped early, as `head` does. |
 
 ## How it works
-Decimals are scaled to 64-bit integers (src/figure.stet). The search takes one grade at a time (src/search.stet), starting with those that have the fewest candidates (src/order.stet). It skips quantities in four ways:
+Decimals are scaled to 64-bit integers (src/figure.stet). The search takes one grade at a time (src/search.stet), starting with those that have the fewest candidates (src/order.stet). Ties go by price and then by name, never by the order of the lines. It skips quantities in five ways:
 - The money that's left has to be a multiple of the later prices' common divisor, and a like rule holds for the weight. Extended Euclid gives the first such quantity and the stride to the next (src/lattice.stet).
 - What's left can't be more or less than the later grades can make up (src/bounds.stet).
 - Where most candidates would put the next grade out of range, more Euclid steps jump to one that doesn't (src/plan.stet).
 - A grade's readings narrow its range, and the search jumps to the next quantity that they allow (src/readings.stet). That's worked out digit by digit (src/reading.stet), so a reading's quantities are never listed.
+- Lots with the same price and unit weight are pooled (src/lots.stet). Where that saves much work, a short survey first solves the notebook with each pool as one grade (src/survey.stet). The search then jumps to the quantities that leave one of those answers within reach (src/goal.stet).
 
 ### The lookup
 If a search would be long, and is sure to finish within its limit (src/effort.stet), a lookup stands in for it (src/shortcut.stet). It writes the same rows in the same order, on up to three cores. `STET_CORES=1` keeps it to one.
@@ -117,6 +118,7 @@ Crashes:
 - Trying one quantity uses just one step of the limit.
 - A lookup is only used where the search would have finished within its limit. A mistake there would give a whole list in place of a partial one.
 - With `--brief`, a lookup prints no heading, and a partial list stops at the same purchase as without it, and so has the same figures. That it's no slower was only timed by hand.
+- The order of the lines changes no verdict, count or figure, and lots that share prices cost few steps beyond those of their purchases.
 - The readings save steps, a long one costs little time, and the work limit stops a search however many quantities they rule out.
 - A lookup is seldom much slower than the search. That rests on estimates, which can't change the answer.
 - A lookup, the estimates that choose one, the columns' widths and the count of purchases don't overflow or index out of range. That's also checked at run time, so it would stop the program and not give a wrong answer.

@@ -6,6 +6,7 @@
 //   upper    every combination of these and the lower grades is in a table, sorted by its key
 //   lower
 import ./keys { pivot_count }
+import ./lots { are_alike }
 import ./pairs { most_items }
 import ./unknowns { Unknown, start_of_last_run }
 
@@ -20,8 +21,12 @@ pub data Layout { middle: Size, pivots: Size, upper: Size, lower: Size }
 pub fn Layout.at(unknowns: [Unknown], pivots: Size) -> Layout? {
   // Known quantities come first in a search's order, and stay in the stem.
   earliest = max(unknowns.count(unknown => unknown.span == 0), 1)
-  upper = pivots + pivot_count(unknowns[earliest..])
-  if pivots < earliest or upper > unknowns.size { return none }
+  if pivots < earliest or pivots >= unknowns.size { return none }
+
+  // The totals can't tell like lots apart, so only one of those can be a pivot.
+  is_alone = unknowns.get(pivots + 1) is some(next) and are_alike(unknowns[pivots], next)
+  upper = pivots + if is_alone { 1 } else { pivot_count(unknowns[earliest..]) }
+  if upper > unknowns.size { return none }
   if unknowns[pivots..upper].any(unknown => unknown.span >= most_items) { return none }
 
   // The two halves of the table are as even as they can be.

@@ -71,6 +71,12 @@ test "so it does with readings, in the stem or in any run" (seed: u32, weighing:
   _ = expect_plain_outcome(notebook, 1 << rng.below(10))
 }
 
+test "so it does with lots that share prices" (seed: u32, weighing: Weighing) {
+  var rng = random.new(seed)
+  notebook = samples.notebook_of_lots(edit rng, weighing, 3, 3)
+  _ = expect_plain_outcome(notebook, 1 << rng.below(10))
+}
+
 test "so it does for prices of cashmere, where every layout can be used" {
   notebook = reader.read_notebook("""
     paid 22860.51

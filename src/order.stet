@@ -2,13 +2,37 @@
 //
 // The last two grades, or three with a total weight, are solved with no wasted step. The work is
 // roughly the product of the candidates for the others, so those with the fewest go first.
-// Only the quantities that match a grade's readings count.
+// Only the quantities that match a grade's readings count, and like lots count as one grade.
 import ./bounds { inner_grades }
-import ./unknowns { Unknown }
+import ./lots { pools_of }
+import ./notebook { Grade }
+import ./unknowns { Remainder, Unknown }
 
-pub fn arrange(edit unknowns: [Unknown]) {
+// No two grades have the same name, so the order owes nothing to that of the notebook's lines.
+pub fn arrange(edit unknowns: [Unknown], grades: [Grade], total: Remainder) {
   claim is_permutation(unknowns, old unknowns)
   claim never panics
+
+  unknowns.sort_by(lot => {
+    (lot.span > 0, lot.price, lot.unit_weight, lot.further_choices(), grades[lot.grade].name[..])
+  })
+
+  pools = pools_of(unknowns, total)
+  var pooled = pools.map(pool => pool.unknown)
+  put_fewest_first(edit pooled)
+
+  // Known quantities are in no pool, and stay first. So their prices don't spoil any divisor.
+  var ranks = List.filled(grades.size, -1)
+  for rank, unknown in pooled {
+    pool = pools[unknown.grade]
+    for lot in unknowns[pool.start..pool.end] { ranks[lot.grade] = rank }
+  }
+
+  unknowns.sort_by(lot => ranks[lot.grade])
+}
+
+fn put_fewest_first(edit unknowns: [Unknown]) {
+  claim is_permutation(unknowns, old unknowns)
 
   unknowns.sort_by(unknown => unknown.further_choices())
   for start in max(unknowns.size - inner_grades, 0)..unknowns.size {
@@ -20,8 +44,7 @@ pub fn arrange(edit unknowns: [Unknown]) {
 }
 
 // Estimates the candidates after the first, if this grade is taken before the others. A wide range
-// has few if the other prices share a divisor that its own price lacks. Only a known quantity gets
-// 0, so those come first, and their prices don't spoil the others' divisor.
+// has few if the other prices share a divisor that its own price lacks.
 fn further_candidates(unknowns: [Unknown], index: Size) -> Int {
   var divisor = 0
   for other, unknown in unknowns {

@@ -1,4 +1,10 @@
 import ./notebook { Amount }
+import ./samples
+
+fn arrange_unnamed(edit unknowns: [Unknown]) {
+  grades = List.filled(unknowns.size, samples.grade(0, 0, 0))
+  arrange(edit unknowns, grades, Remainder { paid: Int.max_value(), weight: Int.max_value() })
+}
 
 // Takes each grade as (price, span), and returns their positions in the order chosen.
 fn order_of(grades: [(Amount, Amount)]) -> List<Int> {
@@ -9,7 +15,7 @@ fn order_of(grades: [(Amount, Amount)]) -> List<Int> {
     span: grades[grade].1,
   })
 
-  arrange(edit unknowns)
+  arrange_unnamed(edit unknowns)
   unknowns.map(unknown => Int(unknown.grade))
 }
 
@@ -22,14 +28,20 @@ test "a wide range comes early if the other prices leave it few candidates" {
 }
 
 test "so does one whose readings leave it few, but not before a known quantity" {
-  var unknowns = [(40, 0), (900, each(891, 899)), (0, 0)].map(((span, ruled_out)) => {
-    Unknown { grade: 0, price: 1, unit_weight: 0, span, ruled_out }
+  ranges = [(40, 0), (900, each(891, 899)), (0, 0)]
+  var unknowns = List.filled_by(3, grade => {
+    (span, ruled_out) = ranges[grade]
+    Unknown { grade, price: 1, unit_weight: grade, span, ruled_out }
   })
 
-  arrange(edit unknowns)
+  arrange_unnamed(edit unknowns)
   expect unknowns.map(unknown => unknown.span) == [0, 900, 40]
 }
 
 test "every grade is taken once" (grades: List<(Amount, Amount)>) {
   expect order_of(grades).sorted() == List.filled_by(grades.size, index => index)
+}
+
+test "like lots stay together, and count as one grade with all of their units" {
+  expect order_of([(7, 30), (11, 50), (7, 25), (13, 70), (7, 0)]) == [4, 1, 2, 0, 3]
 }

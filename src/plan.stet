@@ -2,6 +2,7 @@
 import random
 import ./bounds { Bound, Interval, are_bounds_for, stays_within_totals }
 import ./euclid { Modulus, is_hit, wide_mod }
+import ./goal { Goal, Goals }
 import ./multiples { combine, divides, is_multiple, quotient }
 import ./lattice { Lattice, Sieve }
 import ./notebook { Amount, Notebook }
@@ -15,6 +16,7 @@ pub type Level {
   pub readonly sieve: Sieve,
   bounds: List<Bound>,
   lookahead: Lookahead?,
+  goal: Goal?,
   pub readonly later: ProofOnly<List<Unknown>>,
   pub readonly total: ProofOnly<Remainder>,  // What the whole search has to make up.
 }
@@ -115,12 +117,12 @@ pub fn order_of(notebook: Notebook, remainder: Remainder) -> List<Unknown> {
 
   var sequence = unknowns.unknowns_of(notebook, remainder)
   spec as_written = sequence
-  order.arrange(edit sequence)
+  order.arrange(edit sequence, notebook.grades, remainder)
   proof still_restates(notebook, as_written, sequence, remainder)
   sequence
 }
 
-pub fn levels_of(sequence: [Unknown], remainder: Remainder) -> List<Level> {
+pub fn levels_of(sequence: [Unknown], remainder: Remainder, goals: Goals) -> List<Level> {
   proved require every unknown in sequence { unknown.is_within(remainder) }
   claim result.size == sequence.size and are_levels_for(result, sequence, remainder)
   claim never panics except ["deep recursion"]
@@ -151,6 +153,7 @@ pub fn levels_of(sequence: [Unknown], remainder: Remainder) -> List<Level> {
       sieve,
       bounds: replace(edit all_bounds[depth], []),
       lookahead,
+      goal: goals.get(depth),
       later: proof_only(sequence[depth + 1..]),
       total: proof_only(remainder),
     })
@@ -227,7 +230,7 @@ pub fn Level.candidates(self, remainder: Remainder) -> Candidates? {
     prove interval.low <= @unknown.extra(purchase) <= interval.high
   }
 
-  @skip_dead_ends(try @skip_ruled_out(try candidates.skip(too_few)), remainder)
+  @skip_hopeless(try candidates.skip(too_few), remainder)
 }
 
 // Returns the candidates that are left once the first has been tried.
@@ -246,7 +249,7 @@ pub fn Level.after_first(self, candidates: Candidates, remainder: Remainder) -> 
 
   claim never panics except ["deep recursion"]
 
-  @skip_dead_ends(try @skip_ruled_out(try candidates.skip(1)), remainder)
+  @skip_hopeless(try candidates.skip(1), remainder)
 }
 
 // Estimates how many of the candidates will be tried. The first is never jumped over.
@@ -267,8 +270,19 @@ pub fn Level.try_any(
   claim result.weight <= remainder.weight
 
   later = candidates.skip(rng.between(0, candidates.last_index())) else panic("it's among them")
-  chosen = @skip_dead_ends(later, remainder) else candidates
+  aimed = @skip_to_goal(later, remainder) else candidates
+  chosen = @skip_dead_ends(aimed, remainder) else candidates
   remainder.after(@unknown, chosen.first)
+}
+
+inline fn Level.skip_hopeless(self, candidates: Candidates, remainder: Remainder) -> Candidates? {
+  @skip_dead_ends(try @skip_to_goal(try @skip_ruled_out(candidates), remainder), remainder)
+}
+
+inline fn Level.skip_to_goal(self, candidates: Candidates, remainder: Remainder) -> Candidates? {
+  goal = @goal else return candidates
+  least = try goal.least_from(@unknown, remainder, candidates.first)
+  candidates.skip((least - candidates.first).ceil_div(candidates.stride))
 }
 
 // Jumps to the next quantity that the readings allow, and from there to the next candidate. They

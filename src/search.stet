@@ -1,6 +1,7 @@
 // Searches for purchases one step at a time, with a level for each grade.
 import ./notebook { Notebook, fits, is_whole_list }
 import ./plan
+import ./survey
 import ./unknowns { restates, same_purchase }
 import ./walk { Walk }
 
@@ -30,7 +31,8 @@ pub fn Search.new(take notebook: Notebook, limit: Steps) -> Search {
   claim never panics except ["deep recursion"]
 
   total = unknowns.remainder_of(notebook) else return Search { notebook, steps_left: limit }
-  walk = Walk(plan.order_of(notebook, total), total)
+  order = plan.order_of(notebook, total)
+  walk = Walk(order, total, survey.goals_of(order, total, limit))
   Search { notebook, steps_left: limit, walk }
 }
 

@@ -7,6 +7,7 @@ import ./keys { Keying, Pivots }
 import ./layout { Layout, count_of }
 import ./listing { Listing }
 import ./lookup { Lookup }
+import ./lots
 import ./pieces { blocks_in_row }
 import ./search { Search }
 import ./trial
@@ -28,7 +29,7 @@ table Work  | time: F64 {
 }
 
 // The estimates leave out the bounds, so a lookup has to seem this many times quicker.
-const margin = 8.0
+const estimate_margin = 8.0
 
 // A trial allows for the bounds, but not for a lookup's cores or its cheaper rows. So it only drops
 // a lookup that seems this many times slower.
@@ -46,7 +47,7 @@ pub fn for_search(search: Search, listing: Listing) -> Lookup? {
 
   if search.is_finished() or listing.row_size > most_row_size { return none }
   levels = search.walk.levels
-  steps = effort.likely_steps(levels)
+  (steps, margin) = likely_steps(search.walk)
   search_time = steps.sum() * Work.step.time
   if search_time < Work.start.time { return none }
 
@@ -71,6 +72,19 @@ pub fn for_search(search: Search, listing: Listing) -> Lookup? {
   }
 
   lookup
+}
+
+// Returns the steps at each level, and how many times quicker than those a lookup has to seem.
+//
+// Like lots can make millions of purchases from one lucky choice of their pools' units. The
+// divisors only tell what to expect on average, so it takes a trial to see that.
+fn likely_steps(walk: Walk) -> (List<F64>, F64) {
+  pools = lots.pools_of(walk.place.order, walk.place.total)
+  if pools.all(pool => pool.end - pool.start == 1) {
+    return (effort.likely_steps(walk.levels), estimate_margin)
+  }
+
+  (trial.stages_of(walk).map(stage => stage.steps), 1.0)
 }
 
 // The bounds may leave the search only a step or two after each stem, where a lookup still looks

@@ -47,15 +47,22 @@ test "two grades at one price aren't both taken as pivots" {
   }
 }
 
+test "a long run of like lots at the end doesn't cost a search its shortcut" {
+  others: List<Amount> = each(cashmere[..4], [11506, 11506, 11535, 11535])
+  expect has_shortcut(others + List.filled(8, Amount(11852)), 10)
+}
+
+// The dearest come last, and their round prices leave the bound on the purchases loose.
+const partly_round: List<Amount> = [3751, 5387, 11861, 12520, 13059, 14918, 16000, 16100]
+
 test "where the bound alone would pass the limit, counting the purchases can settle it" {
-  prices = cashmere[..6] + [6000, 6100]
-  notebook = by_the_kilo(prices, 10)
+  notebook = by_the_kilo(partly_round, 10)
   expect effort.finish_within(Search(notebook, 0).walk.levels, 50_000) is :if_purchases_at_most(_)
-  expect has_shortcut(prices, 10, limit: 50_000)
+  expect has_shortcut(partly_round, 10, limit: 50_000)
 }
 
 test "a list that would be partial has no shortcut, however close it comes" {
-  notebook = by_the_kilo(each(cashmere, cashmere[..6] + [6000, 6100]), 10)
+  notebook = by_the_kilo(each(cashmere, partly_round), 10)
   var search = Search(notebook, Int.max_value())
   while search.advance() is :found {}
   steps = Int.max_value() - search.steps_left

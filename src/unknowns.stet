@@ -24,6 +24,16 @@ pub fn Unknown.further_choices(self) -> Amount { @span - @ruled_out }
 // Roughly what share of the quantities in range match the readings.
 pub fn Unknown.share_allowed(self) -> F64 { (F64(@further_choices()) + 1.0) / (F64(@span) + 1.0) }
 
+// It adds to neither total.
+pub fn Unknown.is_free(self) -> Bool { @price == 0 and @unit_weight == 0 }
+
+// Returns the most units that cost and weigh no more than this, or 0 for a grade that's free.
+pub fn Unknown.units_in(self, remainder: Remainder) -> Amount {
+  if @is_free() { return 0 }
+  by_price = if @price > 0 { remainder.paid / @price } else { Int.max_value() }
+  if @unit_weight > 0 { min(by_price, remainder.weight / @unit_weight) } else { by_price }
+}
+
 pub spec fn Unknown.extra(self, purchase: [Int]) -> Int { (purchase.get(@grade) else 0) - @low }
 
 pub spec fn are_in_range(unknowns: [Unknown], purchase: [Int]) -> Bool {

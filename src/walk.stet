@@ -1,4 +1,5 @@
 // A depth-first walk over the quantities that a plan's levels offer.
+import ./goal { Goals }
 import ./multiples { is_multiple }
 import ./plan { Candidates, Level, are_levels_for }
 import ./unknowns {
@@ -77,14 +78,14 @@ pub fn Walk.empty() -> Walk {
   Walk { levels: [], place }
 }
 
-pub fn Walk.new(take order: List<Unknown>, total: Remainder) -> Walk {
+pub fn Walk.new(take order: List<Unknown>, total: Remainder, goals: Goals = Map()) -> Walk {
   require order.size > 0
   proved require is_order(order, total)
   claim result.place.order == order and result.place.total == total
   claim result.levels.size == order.size and result.is_at_start()
   claim never panics except ["deep recursion"]
 
-  levels = plan.levels_of(order, total)
+  levels = plan.levels_of(order, total, goals)
   var place = Place { purchase: List.filled(order.size, 0), order, total }
   place.enter(levels, 0, total)
   Walk { levels, place }

@@ -65,16 +65,14 @@ timeout 60 "$PROGRAM" --limit 1000000000000 bales > out
 grep -qx 'Complete: the search finished, and 4958 purchases fit.' out
 expect_brief --limit 1000000000000 bales
 
-# This search finds one purchase at once, and then goes on for hours. The row reaches a file while
+# This search finds one purchase at once, of the dearest lots, and then goes on for hours. The row reaches a file while
 # it's still running, so stopping it loses nothing.
 awk 'BEGIN {
   for (i = 1; i <= 45; i++) {
     price = 1000000000000 + (i * i * i * 7919 % 999983) * 1000003 + i * i * 104729 % 999979
     printf "grade g%d %.0f 0..1\n", i, price
-    if (i > 22) paid += price
   }
-  printf "paid %.0f\n", paid
-}' > lots
+}' | sort -k3n | awk '{ print } NR > 22 { paid += $3 } END { printf "paid %.0f\n", paid }' > lots
 : > out
 timeout 60 "$PROGRAM" --limit 100000000000 lots > out &
 for _ in $(seq 200); do [ -s out ] && break; sleep 0.1; done

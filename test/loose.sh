@@ -24,25 +24,25 @@ expect_checksum() {
   STET_CORES=1 "$PROGRAM" --brief --limit "$limit" notebook | cmp - foot
 }
 
-expect_checksum 1000000000 '3734499822 17970587' 'paid 142074.03' \
+expect_checksum 1000000000 '3507589177 17970587' 'paid 142074.03' \
   '42.01 243..293' '30.33 123..173' '101.17 361..411' '97.37 309..359' '54.39 17..67' \
   '24.64 172..222' '119.52 341..391'
 
-expect_checksum 1000000000 '2278411867 17956063' 'paid 105855.51,weight 1594' \
+expect_checksum 1000000000 '2421023195 17956063' 'paid 105855.51,weight 1594' \
   '20.93 146..196' '103.96 33..83' '111.97 78..128' '29.19 223..273' '113.38 271..321' \
   '102.69 180..230' '78.45 190..240' '20.25 241..291'
 
-expect_checksum 1000000000 '3136532892 6142803' 'paid 159331.96' \
+expect_checksum 1000000000 '3775882872 6142803' 'paid 159331.96' \
   '63.91 383..393' '118.33 255..265' '80.31 168..178' '38.66 146..156' '118.95 392..402' \
   '42.17 288..298' '37.08 164..174' '86.61 31..41' '44.13 59..69' '38.79 305..315'
 
-expect_checksum 1000000000 '2056219462 7313252' 'paid 188721.80,weight 2630' \
+expect_checksum 1000000000 '2037101642 7313252' 'paid 188721.80,weight 2630' \
   '37.51 355..365' '118.61 148..158' '53.87 64..74' '25.20 394..404' '110.59 379..389' \
   '49.18 147..157' '108.06 80..90' '60.51 128..138' '93.18 212..222' '60.99 270..280' \
   '108.15 232..242' '84.83 171..181'
 
 # This list is partial.
-expect_checksum 1000000 '732306347 267607' 'paid 188721.80,weight 2630' \
+expect_checksum 1000000 '1045545008 372886' 'paid 188721.80,weight 2630' \
   '37.51 355..365' '118.61 148..158' '53.87 64..74' '25.20 394..404' '110.59 379..389' \
   '49.18 147..157' '108.06 80..90' '60.51 128..138' '93.18 212..222' '60.99 270..280' \
   '108.15 232..242' '84.83 171..181'
