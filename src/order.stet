@@ -10,6 +10,7 @@ import ./unknowns { Remainder, Unknown }
 
 // No two grades have the same name, so the order owes nothing to that of the notebook's lines.
 pub fn arrange(edit unknowns: [Unknown], grades: [Grade], total: Remainder) {
+  proved require every unknown in unknowns { unknown.grade < grades.size }
   claim is_permutation(unknowns, old unknowns)
   claim never panics
 

@@ -2,7 +2,7 @@
 import random
 import ./bounds { Bound, Interval, are_bounds_for, stays_within_totals }
 import ./euclid { Modulus, is_hit, wide_mod }
-import ./goal { Goal, Goals }
+import ./goal { Goal, Goals, are_met }
 import ./multiples { combine, divides, is_multiple, quotient }
 import ./lattice { Lattice, Sieve }
 import ./notebook { Amount, Notebook }
@@ -16,7 +16,7 @@ pub type Level {
   pub readonly sieve: Sieve,
   bounds: List<Bound>,
   lookahead: Lookahead?,
-  goal: Goal?,
+  pub readonly goal: Goal?,
   pub readonly later: ProofOnly<List<Unknown>>,
   pub readonly total: ProofOnly<Remainder>,  // What the whole search has to make up.
 }
@@ -26,7 +26,7 @@ pub type Level {
   claim if @lookahead is some(next) { next.is_for(@unknown, @sieve.stride, @later) }
 
 // The purchase's extra units of this grade and the later ones make up the remainder, and this
-// grade's quantity matches its readings.
+// grade's quantity matches its readings and meets any goal.
 pub spec fn Level.can_complete(self, remainder: Remainder, purchase: [Int]) -> Bool {
   extra = @unknown.extra(purchase)
   paid_left = remainder.paid - @unknown.price * extra
@@ -34,6 +34,9 @@ pub spec fn Level.can_complete(self, remainder: Remainder, purchase: [Int]) -> B
   0 <= extra <= @unknown.span
     and @unknown.readings.are_matched_by(@unknown.low + extra)
     and makes_up(@later, purchase, paid_left, weight_left)
+    and if @goal is some(goal) {
+      goal.admits(@unknown.price, @unknown.unit_weight, paid_left, weight_left)
+    }
 }
 
 // No candidate is out of range or overspends a total, and at the last level each uses up both.
@@ -106,7 +109,10 @@ fn Candidates.skip(self, count: Amount) -> Candidates? {
 // These are levels for the first of the unknowns, in order.
 pub spec fn are_levels_for(levels: [Level], order: [Unknown], total: Remainder) -> Bool {
   levels.size <= order.size and every depth, level in levels {
-    level.unknown == order[depth] and level.later == order[depth + 1..] and level.total == total
+    level.unknown == order[depth]
+      and level.later == order[depth + 1..]
+      and level.total == total
+      and if level.goal is some(goal) { goal.is_met(order, total, depth) }
   }
 }
 
@@ -124,6 +130,7 @@ pub fn order_of(notebook: Notebook, remainder: Remainder) -> List<Unknown> {
 
 pub fn levels_of(sequence: [Unknown], remainder: Remainder, goals: Goals) -> List<Level> {
   proved require every unknown in sequence { unknown.is_within(remainder) }
+  proved require are_met(goals, sequence, remainder)
   claim result.size == sequence.size and are_levels_for(result, sequence, remainder)
   claim never panics except ["deep recursion"]
 
@@ -139,6 +146,7 @@ pub fn levels_of(sequence: [Unknown], remainder: Remainder, goals: Goals) -> Lis
       level.unknown == sequence[at]
         and level.later == sequence[at + 1..]
         and level.total == remainder
+        and level.goal == goals.get(at)
     }
 
     sieve = Sieve(unknown, later)
@@ -276,10 +284,30 @@ pub fn Level.try_any(
 }
 
 inline fn Level.skip_hopeless(self, candidates: Candidates, remainder: Remainder) -> Candidates? {
+  proved require @can_afford(candidates, remainder)
+  claim every purchase: List<Int> {
+    extra = @unknown.extra(purchase)
+    if @can_complete(remainder, purchase) and candidates.has(extra) {
+      result is some(rest) and rest.has(extra)
+    }
+  }
+
+  claim if result is some(rest) { rest.are_among(candidates) and @can_afford(rest, remainder) }
+
   @skip_dead_ends(try @skip_to_goal(try @skip_ruled_out(candidates), remainder), remainder)
 }
 
 inline fn Level.skip_to_goal(self, candidates: Candidates, remainder: Remainder) -> Candidates? {
+  claim every purchase: List<Int> {
+    extra = @unknown.extra(purchase)
+    if @can_complete(remainder, purchase) and candidates.has(extra) {
+      result is some(rest) and rest.has(extra)
+    }
+  }
+
+  claim if result is some(rest) { rest.are_among(candidates) }
+
+  proof is_multiple(0, candidates.stride, 0)
   goal = @goal else return candidates
   least = try goal.least_from(@unknown, remainder, candidates.first)
   candidates.skip((least - candidates.first).ceil_div(candidates.stride))

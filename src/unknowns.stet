@@ -29,9 +29,20 @@ pub fn Unknown.is_free(self) -> Bool { @price == 0 and @unit_weight == 0 }
 
 // Returns the most units that cost and weigh no more than this, or 0 for a grade that's free.
 pub fn Unknown.units_in(self, remainder: Remainder) -> Amount {
+  claim result == units_within(@price, @unit_weight, remainder.paid, remainder.weight)
+  claim @price * result <= remainder.paid and @unit_weight * result <= remainder.weight
+
   if @is_free() { return 0 }
   by_price = if @price > 0 { remainder.paid / @price } else { Int.max_value() }
   if @unit_weight > 0 { min(by_price, remainder.weight / @unit_weight) } else { by_price }
+}
+
+pub spec fn units_within(price: Int, unit_weight: Int, paid: Int, weight: Int) -> Int {
+  if price <= 0 {
+    return if unit_weight <= 0 { 0 } else { weight / unit_weight }
+  }
+
+  if unit_weight <= 0 { paid / price } else { min(paid / price, weight / unit_weight) }
 }
 
 pub spec fn Unknown.extra(self, purchase: [Int]) -> Int { (purchase.get(@grade) else 0) - @low }

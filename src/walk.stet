@@ -1,5 +1,5 @@
 // A depth-first walk over the quantities that a plan's levels offer.
-import ./goal { Goals }
+import ./goal { Goals, are_met }
 import ./multiples { is_multiple }
 import ./plan { Candidates, Level, are_levels_for }
 import ./unknowns {
@@ -80,7 +80,7 @@ pub fn Walk.empty() -> Walk {
 
 pub fn Walk.new(take order: List<Unknown>, total: Remainder, goals: Goals = Map()) -> Walk {
   require order.size > 0
-  proved require is_order(order, total)
+  proved require is_order(order, total), are_met(goals, order, total)
   claim result.place.order == order and result.place.total == total
   claim result.levels.size == order.size and result.is_at_start()
   claim never panics except ["deep recursion"]
