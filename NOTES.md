@@ -22,6 +22,7 @@ None.
 - With no unit weights, a quantity is itself a weight, such as whole kilograms, and the quantities add up to the total weight.
 - The amount paid is exact, as written. A total that the buyer rounded may fit nothing, or fit a purchase that wasn't the real one.
 - Rows are printed as they're found, even to a file or a pipe, or a batch at a time by a lookup. So a search that's interrupted leaves its rows, with no verdict. They come in an order that's the same under any limit and for any order of the lines, but isn't sorted. The columns keep the notebook's order.
+- If the default limit gives a first row at once, any larger limit gives it within about a second. While purchases are being counted for a lookup, rows keep coming, but more slowly.
 - With `--brief`, nothing is printed until the search ends. So one that's interrupted leaves nothing, and lost output is only noticed at the end.
 - A search that ends on its last allowed step has finished, and isn't partial. A legible quantity takes a step too.
 - A survey's steps aren't taken from the limit. It has its own allowance, which is the same number, but at least 1,000 and at most a million. If that runs out, the search goes on without it, and may find few purchases among lots that share prices.

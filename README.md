@@ -77,7 +77,9 @@ If a search would be long, and is sure to finish within its limit (src/effort.st
 - A row is joined from pieces of text that were made ahead of time (src/pieces.stet), and the cores take turns to write (src/output.stet). A piece that the readings rule out is never part of a row.
 - Each turn ends by handing in a tally of its rows, and those are joined end to end (src/share.stet). With `--brief`, it makes the tally and no rows.
 
-A search that might reach its limit goes step by step. So does one whose last ranges are over about 4,000 wide, whose greatest scaled cost times its greatest weight, if any, passes 2^60, or whose rows are over 1,024 bytes. And so does one whose bounds rule out so much that a lookup would be slower, going by a sample of its branches (src/trial.stet).
+Before a long lookup, the search spends a little time looking for the first row (src/report.stet). If it's only sure to finish provided that there aren't too many purchases, those are counted before the lookup prints any, and the search goes on printing rows meanwhile. With `--brief`, the lookup does that counting itself.
+
+Any other search that might reach its limit goes step by step. So does one whose last ranges are over about 4,000 wide, whose greatest scaled cost times its greatest weight, if any, passes 2^60, or whose rows are over 1,024 bytes. And so does one whose bounds rule out so much that a lookup would be slower, going by a sample of its branches (src/trial.stet).
 
 `bench/load.py PROGRAM…` times builds on twenty notebooks of 7 to 12 unknown grades, and compares their output. Their 11 million purchases take about 0.3 s and up to about 6 MB with lookups, and 45 s step by step.
 
@@ -113,8 +115,8 @@ Crashes:
 
 **Only tested.**
 - The whole file or standard input is taken as the notebook, and a write that fails is noticed.
-- A lookup's rows are all printed, once each, under one heading, and in the same order as the search's.
-- Rows are printed soon after they're found. That isn't always so: under a generous limit, the first can take minutes (see REVIEWS.md).
+- A lookup's rows are all printed, once each, even where the search printed the first few, under one heading, and in the same order as the search's.
+- Rows are printed soon after they're found. A generous limit doesn't hold up the first, and doesn't make `--brief` do its work twice.
 - Trying one quantity uses just one step of the limit.
 - A lookup is only used where the search would have finished within its limit. A mistake there would give a whole list in place of a partial one.
 - With `--brief`, a lookup prints no heading, and a partial list stops at the same purchase as without it, and so has the same figures. That it's no slower was only timed by hand.

@@ -95,12 +95,15 @@ const most_hits = 512
 // Looking through a window takes about as long as making this many bytes of rows.
 const window_work = 32
 
+pub data TooMany {}
+
 // Walks the stems, and makes the rows for the ones that it's asked to. Each core has its own.
 pub type Lister {
   walk: Walk,
   pub readonly stems_walked: Int = 0,
   stems_listed: Int = 0,
   pub readonly purchases_listed: Int = 0,
+  most_purchases: Int?,
   pub readonly style: Style,
   stem_row: List<u8>,
   windows: Windows,
@@ -115,13 +118,21 @@ pub spec fn Lister.is_for(self, lookup: Lookup) -> Bool {
 }
 
 // The walk is a search's, which hasn't taken a step yet. The lister holds back this many bytes of
-// rows, or a little more. A brief one makes no rows.
-pub fn Lister.new(lookup: Lookup, walk: Walk, buffer_size: Size, style: Style = :full) -> Lister {
+// rows, or a little more. A brief one makes no rows. It fails as soon as it has found too many
+// purchases.
+pub fn Lister.new(
+  lookup: Lookup,
+  walk: Walk,
+  buffer_size: Size,
+  style: Style = :full,
+  most_purchases: Int? = none,
+) -> Lister {
   proved require lookup.is_for(walk.place)
   claim result.is_for(lookup) and result.style == style
 
   Lister {
     walk: walk.first_levels(lookup.stem.size),
+    most_purchases,
     style,
     stem_row: blank_blocks(lookup.pieces.listing),
     windows: Windows(lookup.middle_keys.size),
@@ -264,6 +275,7 @@ fn Lister.list_stem<E>(
     proof lookup.pieces.use_more(listed.used, used_before, @hits[..count], purchases_before, added)
     if count == 0 { continue }
     listed.add(@walk.place, count, proof_only(added), proof_only(lookup))
+    if @most_purchases is some(most) and @purchases_listed + listed.count > most { fail TooMany {} }
     if @style is :brief { continue }
 
     lookup.pieces.listing.write_part(edit @stem_row, lookup.stem, @walk.place.purchase)
@@ -367,19 +379,15 @@ fn Listed.tally(self, lookup: Lookup, place: ProofOnly<Place>) -> Tally {
   Tally.of(@count, spreads, @purchases)
 }
 
-type TooMany {}
+// Goes on through the stems without writing them, for about this much work.
+pub fn Lister.count_for(edit self, lookup: Lookup, work: Int) fails TooMany {
+  proved require @is_for(lookup)
+  claim if succeeds { @is_for(lookup) }
 
-// Whether there are no more purchases than this. It stops as soon as it has found more.
-pub fn Lookup.has_at_most(self, most: Int, walk: Walk) -> Bool {
-  proved require @is_for(walk.place)
-
-  var lister = Lister(self, walk, 0), count = 0
-  _ = lister.list(self, 0, Int.max_value(), rows => {
-    count += rows.size / @pieces.listing.row_size
-    if count > most { fail TooMany {} }
-  }) catch TooMany(_) {
-    return false
+  goal = @work(lookup) + work
+  var stems = 1
+  while @work(lookup) < goal and not @is_finished() {
+    _ = @list(lookup, @stems_walked, @stems_walked + stems, _ => {})
+    stems *= 2
   }
-
-  true
 }

@@ -21,6 +21,15 @@ fn by_steps(notebook: Notebook) -> Outcome {
   Outcome { rows, findings: tally.findings(search.is_finished()) }
 }
 
+fn has_at_most(lookup: Lookup, walk: Walk, most: Int) -> Bool {
+  var counter = Lister(lookup, walk, 0, :brief, most)
+  while not counter.is_finished() {
+    counter.count_for(lookup, 5000) catch TooMany(_) { return false }
+  }
+
+  true
+}
+
 // Two listers take turns at `stems` each.
 fn by_lookup(notebook: Notebook, pivots: Size, stems: Size, style: Style) -> Outcome? {
   walk = Search(notebook, 0).walk
@@ -35,8 +44,8 @@ fn by_lookup(notebook: Notebook, pivots: Size, stems: Size, style: Style) -> Out
   }
 
   findings = so_far.whole(walk.place).findings(is_finished: true)
-  expect lookup.has_at_most(findings.count, walk)
-  expect findings.count == 0 or not lookup.has_at_most(findings.count - 1, walk)
+  expect has_at_most(lookup, walk, findings.count)
+  expect findings.count == 0 or not has_at_most(lookup, walk, findings.count - 1)
   Outcome { rows, findings }
 }
 

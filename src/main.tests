@@ -505,3 +505,23 @@ test "all the purchases of such lots are found" with scenarios {
   expect run("--brief", input) == CommandResult { stdout: lines.join("") }
   expect run("", input).stdout.contains("Complete: the search finished, and 6615 purchases fit.")
 }
+
+fn figures_of(outcome: CommandResult) -> (Int, List<Text>) {
+  (outcome.exit_code, outcome.stdout.replace("_", "").words().map(word => copy word))
+}
+
+// A name of over 1,024 bytes rules out a lookup for the rows. With these limits, it takes a count
+// of the purchases to tell whether the search would finish.
+test "a list that's close to its limit is the same with a lookup, whole or partial" with scenarios {
+  input = "paid 300\ngrade a 1 ..40\ngrade b 2 ..40\ngrade c 3 ..40\ngrade d 5 ..60"
+  notebook = reader.read_notebook(input)
+  var search = Search(notebook, Int.max_value())
+  while search.advance() is :found {}
+  limit = Int.max_value() - search.steps_left + each(-1, 0, 2000)
+  expect shortcut.for_search(Search(notebook, limit), Listing(notebook))?.most_purchases is not none
+
+  full = run("--limit {limit}", input)
+  by_steps = run("--limit {limit}", input.replace("grade a", "grade a{"_".repeat(1024)}"))
+  expect figures_of(full) == figures_of(by_steps)
+  expect run("--limit {limit} --brief", input) == trimmed(full)
+}

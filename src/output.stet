@@ -9,8 +9,8 @@ import net { ProcessCounters }
 import serving
 import tasks
 import ./findings { Tally }
-import ./listing { Style }
-import ./lookup { Lister, Lookup }
+import ./listing { Listing, Style }
+import ./lookup { Lister, Lookup, TooMany }
 import ./share { Share }
 import ./walk { Walk }
 
@@ -34,22 +34,32 @@ data Turn { number: Int, first_stem: Int }
 
 fn Turn.has_come(self) -> Bool { ProcessCounters.count(ended_turns) == @number }
 
-type Progress { next: Turn, has_rows: Bool = false, so_far: Share }
+type Progress { next: Turn, bytes_made: Int = 0, so_far: Share }
 
 fn Progress.claim_stems(edit self, count: Int) -> Turn {
   replace(edit @next, Turn { number: @next.number + 1, first_stem: @next.first_stem + count })
 }
 
-fn Progress.is_first_row(edit self) -> Bool { not replace(edit @has_rows, true) }
+// Returns where in the whole list these bytes of rows start.
+fn Progress.place_rows(edit self, size: Size) -> Int {
+  replace(edit @bytes_made, @bytes_made + size)
+}
 
 fn Progress.hand_in(edit self, take share: Share) { @so_far.extend(share) }
 
 fn Progress.all_shares(self) -> Share { @so_far }
 
-locked port Turns = Progress { claim_stems, is_first_row, hand_in, all_shares }
+locked port Turns = Progress { claim_stems, place_rows, hand_in, all_shares }
 
-// The walk is a search's, which hasn't taken a step yet. A brief list writes nothing.
-pub fn list(lookup: Lookup, walk: Walk, heading: Str, style: Style, pace: Pace = Pace {}) -> Tally {
+pub data Job {
+  style: Style,  // A brief list writes nothing.
+  // The list's first rows, which have been printed already, under its heading.
+  rows_printed: Int = 0,
+  most_purchases: Int? = none,  // It fails if there are more.
+}
+
+// The walk is a search's, which hasn't taken a step yet.
+pub fn list(lookup: Lookup, walk: Walk, job: Job, pace: Pace = Pace {}) -> Tally {
   proved require lookup.is_for(walk.place)
   claim every purchase: List<Int> {
     if succeeds {
@@ -57,20 +67,24 @@ pub fn list(lookup: Lookup, walk: Walk, heading: Str, style: Style, pace: Pace =
     }
   }
 
-  claim before take_turns(_, _, _, core_style, _) { core_style == style }
+  claim before take_turns(_, _, core_job, _) { core_job == job }
 
   first = Turn { number: ProcessCounters.count(ended_turns), first_stem: 0 }
-  with Turns = Progress { next: first, so_far: Share.empty_at(walk.place) } {
-    cores.each(min(cores.count(), most_cores), _ => take_turns(lookup, walk, heading, style, pace))
+  tally = with Turns = Progress { next: first, so_far: Share.empty_at(walk.place) } {
+    cores.each(min(cores.count(), most_cores), _ => take_turns(lookup, walk, job, pace))
     Turns.all_shares().whole(walk.place)
   }
+
+  // Each core has only counted its own.
+  if job.most_purchases is some(most) and tally.count > most { fail TooMany {} }
+  tally
 }
 
-fn take_turns(lookup: Lookup, walk: Walk, heading: Str, style: Style, pace: Pace) {
+fn take_turns(lookup: Lookup, walk: Walk, job: Job, pace: Pace) {
   proved require lookup.is_for(walk.place)
-  claim before Lister.list(working, _, _, _, _) { working.style == style }
+  claim before Lister.list(working, _, _, _, _) { working.style == job.style }
 
-  var lister = Lister(lookup, walk, 2 * pace.turn_bytes, style), count = 1, has_written = false
+  var lister = Lister(lookup, walk, 2 * pace.turn_bytes, job.style, job.most_purchases), count = 1
   var waiter = Waiter { looks: pace.looks, most_looks: pace.looks }
   while not lister.is_finished() {
     turn = Turns.claim_stems(count)
@@ -80,7 +94,7 @@ fn take_turns(lookup: Lookup, walk: Walk, heading: Str, style: Style, pace: Pace
       claim if succeeds { print_rows(rows) returned _ }
 
       waiter.wait_for(turn)
-      print_rows(rows, heading, edit has_written)
+      print_rows(rows, lookup.pieces.listing, job.rows_printed)
     })
 
     // A turn that starts just after the last stem has none, but its share reaches the walk's end.
@@ -93,14 +107,22 @@ fn take_turns(lookup: Lookup, walk: Walk, heading: Str, style: Style, pace: Pace
   }
 }
 
-fn print_rows(rows: [u8], heading: Str, edit has_written: Bool) {
+fn print_rows(rows: [u8], listing: Listing, rows_printed: Int) {
   claim if succeeds {
-    io.printed() == if Turns.is_first_row returned true { heading.bytes + rows } else { rows }
+    any Turns.place_rows(size) returned start {
+      size == rows.size
+        and io.printed()
+          == if start == 0 and rows_printed == 0 {
+            listing.heading.bytes + rows
+          } else {
+            rows[min(max(rows_printed * listing.row_size - start, 0), rows.size)..]
+          }
+    }
   }
 
-  if not has_written and Turns.is_first_row() { io.write_stdout(heading) }
-  has_written = true
-  io.write_stdout(rows)
+  start = Turns.place_rows(rows.size)
+  if start == 0 and rows_printed == 0 { io.write_stdout(listing.heading) }
+  io.write_stdout(rows[(rows_printed * listing.row_size - start).clamp(0, rows.size)..])
 }
 
 // Looking keeps other work off a CPU. If it's often in vain, the reader is slow or the CPUs are all

@@ -18,10 +18,22 @@ fn expect_plain_output(notebook: Notebook, layout: Layout, turn_bytes: Size) {
     tally.add(search.purchase())
   }
 
+  rows_printed = each(0, 1, tally.count / 2, tally.count)
+  if rows_printed > 0 {
+    expected.remove_range(0, listing.heading.size + rows_printed * listing.row_size)
+  }
+
   lookup = Lookup.new(listing, walk.place, layout) else panic("the figures are modest")
   simulate(only: [], () => {
-    listed = list(lookup, walk, listing.heading, style, Pace { turn_bytes, looks: 2 })
+    pace = Pace { turn_bytes, looks: 2 }
+    listed = list(lookup, walk, Job { style, rows_printed, most_purchases: tally.count }, pace)
     expect listed.findings(is_finished: true) == tally.findings(search.is_finished())
+    expect list(
+      lookup,
+      walk,
+      Job { style: :brief, most_purchases: tally.count - 1 },
+      pace,
+    ) fails TooMany(_)
   })
 
   expect Stdout.out == if style is :full { expected } else { [] }

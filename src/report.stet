@@ -4,20 +4,22 @@ import io
 import system { Stdout }
 import unicode
 import ./findings { Findings, Quantity, Tally, Verdict, only_a_whole_list_settles_it }
-import ./listing { Listing, Style }
+import ./listing { Style }
+import ./lookup { Lister, TooMany }
 import ./notebook { Grade, Notebook, is_part_of_list, is_whole_list }
-import ./output
+import ./output { Job }
 import ./search { Search, Steps }
-import ./shortcut
+import ./shortcut { Shortcut }
+import ./stepwise { Stepwise, batch_steps, flush }
 
-// A row reaches its reader within this many steps, or else the search stops for lost output.
-const steps_between_flushes = 4096
+// Counting this many bytes' worth of rows takes about ten times as long as a batch of steps.
+const work_between_batches = 32 << 20
 
 pub fn write(notebook: Notebook, limit: Steps, style: Style) -> Verdict fails io.Error {
   claim if succeeds { result.is_true_of(notebook) }
 
   // One list is printed, and then one summary, which is of that list.
-  claim never uses Stdout except [list_by_steps, output.list, print_summary]
+  claim never uses Stdout except [Stepwise.take_batch, output.list, print_summary]
   claim if succeeds {
     list_purchases.calls.size == 1 and print_summary.calls.size == 1
   }
@@ -50,87 +52,39 @@ fn list_purchases(notebook: Notebook, limit: Steps, style: Style) -> Listed fail
   claim if succeeds { is_part_of_list(notebook, result.tally.purchases) }
   claim if succeeds and result.is_finished { is_whole_list(notebook, result.tally.purchases) }
 
-  // A lookup's rows have this notebook's columns, as the heading does.
-  claim before output.list(lookup, _, heading, _, _) {
-    lookup.pieces.listing.is_for(notebook) and heading == lookup.pieces.listing.heading
-  }
-
-  claim before output.list(_, _, _, list_style, _) { list_style == style }
-  claim before list_by_steps(_, _, list_style) { list_style == style }
-
-  // The list is only partial if the search took every step that it was allowed.
-  claim before list_by_steps(search, _, _) { search.steps_left == limit }
-  claim if succeeds and not result.is_finished {
-    any list_by_steps(search, _, _) returned _ { search.steps_left == 0 }
-  }
-
-  claim if succeeds { list_by_steps.calls.size + output.list.calls.size == 1 }
-
-  listing = Listing(notebook)
-  var search = Search(notebook, limit)
-  if shortcut.for_search(search, listing) is some(lookup) {
-    tally = output.list(lookup, search.walk, listing.heading, style)
+  var stepwise = Stepwise(Search(notebook, limit), style)
+  if shortcut.for_search(stepwise.search, stepwise.listing) is some(found)
+      and list_by_lookup(edit stepwise, found) is some(tally) {
     return Listed { tally, is_finished: true }
   }
 
-  tally = list_by_steps(edit search, listing, style)
-  Listed { tally, is_finished: search.is_finished() }
+  while stepwise.can_go_on() { stepwise.take_batch() }
+  Listed { tally: stepwise.tally, is_finished: stepwise.search.is_finished() }
 }
 
-fn list_by_steps(edit search: Search, listing: Listing, style: Style) -> Tally fails io.Error {
-  proved require listing.is_for(search.notebook), search.found == []
-  claim search.notebook == old search.notebook
+// The search goes on printing rows for as long as a lookup would keep the buyer waiting, and the
+// lookup then prints the rest. Returns none if it's the search that has to finish the list.
+fn list_by_lookup(edit stepwise: Stepwise, shortcut: Shortcut) -> Tally? fails io.Error {
+  Shortcut { lookup, start, lead_steps, most_purchases } = shortcut
+  for _ in 0..lead_steps.ceil_div(batch_steps) {
+    if stepwise.tally.count > 0 or not stepwise.can_go_on() { break }
+    stepwise.take_batch()
+  }
 
-  // What's tallied is just what was printed, unless nothing is to be.
-  claim if succeeds { io.printed() == table_in(style, listing, result.purchases) }
-  claim if succeeds { is_part_of_list(search.notebook, result.purchases) }
-  claim if succeeds {
-    if search.is_finished() {
-      is_whole_list(search.notebook, result.purchases)
-    } else {
-      search.steps_left == 0
+  // A brief lookup can be given up halfway, but rows can't be taken back. So those are counted
+  // first.
+  if stepwise.style is :full and most_purchases is not none {
+    var counter = Lister(lookup, start, 0, :brief, most_purchases)
+    while stepwise.can_go_on() {
+      counter.count_for(lookup, work_between_batches) catch TooMany(_) { return none }
+      if counter.is_finished() { break }
+      stepwise.take_batch()
     }
   }
 
-  // However few rows there are, they aren't held back for long.
-  claim if succeeds {
-    old search.steps_left - search.steps_left <= 4096 * Stdout.flush.calls.size
-  }
-
-  var tally = Tally.empty(), row = listing.blank_row()
-  while not search.is_finished() and search.steps_left > 0 {
-    invariant search.notebook == old search.notebook and listing.has_blank_gaps(row)
-    invariant tally.purchases == search.found
-    invariant io.printed() == table_in(style, listing, tally.purchases)
-    invariant old search.steps_left - search.steps_left <= 4096 * Stdout.flush.calls.size
-
-    steps_kept = max(search.steps_left - steps_between_flushes, 0)
-    while search.advance(steps_kept) is :found {
-      invariant search.notebook == old search.notebook and listing.has_blank_gaps(row)
-      invariant tally.purchases == search.found and search.steps_left >= steps_kept
-      invariant io.printed() == table_in(style, listing, tally.purchases)
-
-      if style is :full {
-        if tally.count == 0 { Stdout.write(listing.heading) }
-        listing.write_row(edit row, search.notebook, search.purchase())
-        Stdout.write(row)
-      }
-
-      tally.add(search.purchase())
-    }
-
-    flush()
-  }
-
-  tally
-}
-
-spec fn table_in(style: Style, listing: Listing, purchases: [List<Int>]) -> [u8] {
-  if style is :full { listing.table_of(purchases) } else { [] }
-}
-
-fn flush() fails io.Error {
-  if Stdout.flush() is :failed(reason) { fail io.Error { path: "standard output", reason } }
+  if not stepwise.can_go_on() { return none }
+  job = Job { style: stepwise.style, rows_printed: stepwise.tally.count, most_purchases }
+  output.list(lookup, start, job) catch TooMany(_) { return none }
 }
 
 fn print_summary(findings: Findings, notebook: Notebook, limit: Steps, style: Style)

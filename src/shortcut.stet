@@ -9,7 +9,7 @@ import ./listing { Listing }
 import ./lookup { Lookup }
 import ./lots
 import ./pieces { blocks_in_row }
-import ./search { Search }
+import ./search { Search, Steps }
 import ./trial
 import ./unknowns { Remainder, Unknown }
 import ./walk { Walk }
@@ -37,11 +37,25 @@ const trial_margin = 3.0
 
 data Plan { layout: Layout, time: F64 }
 
+// A lookup can take seconds to reach a row that the bounds take the search straight to. So the
+// search looks for the first row, for a small share of any time that the lookup needs beyond this.
+const brief_wait = 200_000_000.0
+const lead_share = 1.0 / 32.0
+const most_lead_steps = 10_000_000
+
+pub data Shortcut {
+  lookup: Lookup,
+  start: Walk,
+  lead_steps: Steps,
+  most_purchases: Int?,  // With more than these, the search might reach its limit after all.
+}
+
 // The search mustn't have taken a step yet.
-pub fn for_search(search: Search, listing: Listing) -> Lookup? {
-  claim if result is some(lookup) {
-    lookup.is_for(search.walk.place)
-      and lookup.pieces.listing == listing
+pub fn for_search(search: Search, listing: Listing) -> Shortcut? {
+  claim if result is some(found) {
+    found.start == search.walk
+      and found.lookup.is_for(search.walk.place)
+      and found.lookup.pieces.listing == listing
       and not search.is_finished()
   }
 
@@ -62,16 +76,17 @@ pub fn for_search(search: Search, listing: Listing) -> Lookup? {
 
   best = try plans.min_by(plan => plan.time)
   if Work.start.time + margin * best.time > search_time { return none }
-  finish = effort.finish_within(levels, search.steps_left)
-  if finish is :perhaps_not { return none }
-  lookup = try Lookup.new(listing, search.walk.place, best.layout)
-  if loses_trial(lookup, best.layout, search.walk) { return none }
-  if finish is :if_purchases_at_most(most) {
-    // If there are too many, the time spent counting is lost, so it's kept far below the search's.
-    if not lookup.has_at_most(min(most, search.steps_left / 30), search.walk) { return none }
+  most_purchases: Int? = match effort.finish_within(levels, search.steps_left) {
+    :surely => none
+    :if_purchases_at_most(most) => most
+    :perhaps_not => return none
   }
 
-  lookup
+  lookup = try Lookup.new(listing, search.walk.place, best.layout)
+  time = try time_by_trial(lookup, best.layout, search.walk)
+  lead_steps =
+    (lead_share * (time - brief_wait) / Work.step.time).to_int_clamped(0, most_lead_steps)
+  Shortcut { lookup, start: search.walk, lead_steps, most_purchases }
 }
 
 // Returns the steps at each level, and how many times quicker than those a lookup has to seem.
@@ -87,16 +102,18 @@ fn likely_steps(walk: Walk) -> (List<F64>, F64) {
   (trial.stages_of(walk).map(stage => stage.steps), 1.0)
 }
 
-// The bounds may leave the search only a step or two after each stem, where a lookup still looks
-// through every window.
-fn loses_trial(lookup: Lookup, layout: Layout, walk: Walk) -> Bool {
+// Returns the time that a lookup spends on its stems, or none if the search would be quicker. The
+// bounds may leave that only a step or two after each stem, where a lookup still looks through
+// every window.
+fn time_by_trial(lookup: Lookup, layout: Layout, walk: Walk) -> F64? {
   stages = trial.stages_of(walk)[layout.middle - 1..]
   stems = stages[0]
-  if stems.remainders.is_empty() { return false }
+  if stems.remainders.is_empty() { return 0.0 }
 
   sample_time = stems.remainders.sum(remainder => stem_time(lookup, remainder))
   search_time = Work.step.time * stages.sum(stage => stage.steps)
-  stems.steps * sample_time / F64(stems.remainders.size) > trial_margin * search_time
+  time = stems.steps * sample_time / F64(stems.remainders.size)
+  if time > trial_margin * search_time { none } else { time }
 }
 
 fn stem_time(lookup: Lookup, remainder: Remainder) -> F64 {

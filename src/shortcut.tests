@@ -61,12 +61,13 @@ test "where the bound alone would pass the limit, counting the purchases can set
   expect has_shortcut(partly_round, 10, limit: 50_000)
 }
 
-test "a list that would be partial has no shortcut, however close it comes" {
-  notebook = by_the_kilo(each(cashmere, partly_round), 10)
-  var search = Search(notebook, Int.max_value())
-  while search.advance() is :found {}
+test "a list that would be partial has no shortcut, or too many purchases for it, however close it comes" {
+  notebook = by_the_kilo(each(cashmere, partly_round, [20, 21, 23, 26, 27, 29, 30]), 10)
+  var search = Search(notebook, Int.max_value()), purchases = 0
+  while search.advance() is :found { purchases += 1 }
   steps = Int.max_value() - search.steps_left
-  expect for_search(Search(notebook, steps - 1), Listing(notebook)) is none
+  found = for_search(Search(notebook, steps - 1), Listing(notebook)) else return
+  expect found.most_purchases is some(most) and purchases > most
 }
 
 // The estimates' arithmetic isn't proved to fit, and they see every notebook.
@@ -123,7 +124,7 @@ fn expect_no_long_shortcut(notebook: Notebook) {
   if not search.is_finished() { return }
 
   start = Search(notebook, Int.max_value())
-  lookup = for_search(start, Listing(notebook)) else return
+  lookup = for_search(start, Listing(notebook))?.lookup else return
   search_time = Work.start.time + Work.step.time * F64(limit - search.steps_left)
   expect lookup_time_taken(lookup, start) < 6.0 * search_time
 }
@@ -136,4 +137,19 @@ fn lookup_time_taken(lookup: Lookup, search: Search) -> F64 {
   // A lister counts each window as 32 bytes of rows.
   row_bytes = lister.purchases_listed * lookup.pieces.listing.row_size
   Work.window.time * F64(lister.work(lookup) - row_bytes) / 32.0
+}
+
+// A lookup takes seconds to pass the stems before this purchase.
+test "before a long lookup, the search has time to find a row that's close" {
+  prices = [12549, 10552, 15547, 15554, 12540, 12543, 15550, 10566]
+  grades = prices.map(price => grade(price, 0, 3000, 1))
+  notebook = Notebook { grades, paid: 113_976_533, weight: 9477 }
+  found = for_search(Search(notebook, Int.max_value()), Listing(notebook)) else panic("it's long")
+  var search = Search(notebook, found.lead_steps)
+  expect search.advance() is :found
+}
+
+test "a short lookup starts at once" {
+  notebook = by_the_kilo(cashmere, 50)
+  expect for_search(Search(notebook, Int.max_value()), Listing(notebook))?.lead_steps == 0
 }

@@ -1,0 +1,65 @@
+// Lists a search's purchases step by step, a batch of steps at a time.
+import io
+import system { Stdout }
+import ./findings { Tally }
+import ./listing { Listing, Style }
+import ./notebook { Notebook, is_part_of_list, is_whole_list }
+import ./search { Search, Steps }
+
+// A row reaches its reader within this many steps, or else the search stops for lost output.
+pub const batch_steps = 4096
+
+pub type Stepwise {
+  pub readonly search: Search,
+  pub readonly listing: Listing,
+  pub readonly style: Style,
+  pub readonly tally: Tally = Tally.empty(),
+}
+  claim @listing.is_for(@search.notebook) and @tally.purchases == @search.found
+
+pub fn Stepwise.new(take search: Search, style: Style) -> Stepwise {
+  proved require search.found == []
+
+  Stepwise { listing: Listing(search.notebook), search, style }
+}
+
+pub fn Stepwise.can_go_on(self) -> Bool { not @search.is_finished() and @search.steps_left > 0 }
+
+// The table of the purchases so far.
+pub spec fn Stepwise.table(self) -> [u8] {
+  if @style is :full { @listing.table_of(@tally.purchases) } else { [] }
+}
+
+pub fn Stepwise.take_batch(edit self) fails io.Error {
+  claim @search.notebook == old @search.notebook
+    and @listing == old @listing
+    and @style == old @style
+
+  // What's tallied is just what was printed, unless nothing is to be.
+  claim if succeeds {
+    io.printed() is some(rows) and (old self).table() + rows == @table()
+  }
+
+  // However few rows there are, they aren't held back for long.
+  claim if succeeds {
+    old @search.steps_left - @search.steps_left <= 4096 and Stdout.flush called
+  }
+
+  steps_kept = max(@search.steps_left - batch_steps, 0)
+  var row = @listing.blank_row()
+  while @search.advance(steps_kept) is :found {
+    if @style is :full {
+      if @tally.count == 0 { Stdout.write(@listing.heading) }
+      @listing.write_row(edit row, @search.notebook, @search.purchase())
+      Stdout.write(row)
+    }
+
+    @tally.add(@search.purchase())
+  }
+
+  flush()
+}
+
+pub fn flush() fails io.Error {
+  if Stdout.flush() is :failed(reason) { fail io.Error { path: "standard output", reason } }
+}
