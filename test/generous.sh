@@ -41,17 +41,18 @@ for seed in $(seq 60); do
   for zeros in 8 10 12 14 16 18; do expect_first_lines drawn 2 "$(printf "1%0${zeros}d" 0)"; done
 done
 
-# Takes a limit, and prints the seconds that --brief runs for, on all cores together.
-seconds_under() {
+# Takes a limit, and prints the milliseconds that --brief runs for, on all cores together.
+time_under() {
   ("$PROGRAM" --brief --limit "$1" six > "$1"; times) |
-    awk -F '[ms]' 'NR == 2 { print int(60 * $1 + $2) }'
+    awk -F '[ms]' 'NR == 2 { print int(60000 * $1 + 1000 * $2) }'
 }
 
-# The smaller limit is only enough if there aren't too many purchases.
-printf 'paid 259623\nweight 3346\n' > six
-for price in 98 116 43 107 52 45; do echo "grade at$price $price 0..1000" >> six; done
-smaller=$(seconds_under 1000000000000)
-larger=$(seconds_under 1000000000000000)
-test "$(wc -l < 1000000000000)" -eq 6
-cmp 1000000000000 1000000000000000
-[ "$smaller" -le $((2 * larger + 1)) ] || { echo "--brief took $smaller s, and not $larger"; exit 1; }
+# The limit is only enough if there aren't too many purchases. slow/brief.sh gives other figures.
+high=${1:-400} paid=${2:-103849} weight=${3:-1338} limit=${4:-10000000000}
+printf 'paid %s\nweight %s\n' "$paid" "$weight" > six
+for price in 98 116 43 107 52 45; do echo "grade at$price $price 0..$high" >> six; done
+larger=$(time_under "${limit}000")
+smaller=$(time_under "$limit")
+test "$(wc -l < "$limit")" -eq 6
+cmp "$limit" "${limit}000"
+[ "$smaller" -le $((2 * larger + 200)) ] || { echo "--brief took $smaller ms, not $larger"; exit 1; }
