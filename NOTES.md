@@ -17,11 +17,12 @@ None.
 11. The figures that `--brief` gives are the ones at the foot of the full report for the same notebook.
 12. A run with `--brief` is no slower than the same run without it.
 13. Under any limit, the order of my lines changes neither the verdict nor the number of purchases found.
+14. Every row in a file is a whole purchase that fits, even after SIGINT or SIGTERM.
 
 ## Other rules that a user would notice
 - With no unit weights, a quantity is itself a weight, such as whole kilograms, and the quantities add up to the total weight.
 - The amount paid is exact, as written. A total that the buyer rounded may fit nothing, or fit a purchase that wasn't the real one.
-- Rows are printed as they're found, even to a file or a pipe, or a batch at a time by a lookup. So a search that's interrupted leaves its rows, with no verdict. They come in an order that's the same under any limit and for any order of the lines, but isn't sorted. The columns keep the notebook's order.
+- Rows are printed as they're found, even to a file or a pipe, or a batch at a time by a lookup. So a search that's interrupted leaves the rows that it has printed, with no verdict, and loses the batch in hand. They come in an order that's the same under any limit and for any order of the lines, but isn't sorted. The columns keep the notebook's order.
 - If the default limit gives a first row at once, any larger limit gives it within about a second. While purchases are being counted for a lookup, rows keep coming, but more slowly.
 - With `--brief`, nothing is printed until the search ends. So one that's interrupted leaves nothing, and lost output is only noticed at the end.
 - A search that ends on its last allowed step has finished, and isn't partial. A legible quantity takes a step too.

@@ -61,6 +61,13 @@ If the search finishes with no purchase, the one line is `no purchase fits`. If 
 | 101 | The output couldn't be written, or the program found a bug in itself. |
 | 141 | The output's reader stopped early, as `head` does. |
 
+After Ctrl-C (SIGINT), SIGTERM or SIGHUP, the program finishes the write that it has begun and ends by that signal, within about a second. So a file holds only whole rows, and an unfinished search gets no verdict. A row can still be cut:
+- in a pipe or on a terminal, if its reader doesn't take the rest of a write within 0.3 s
+- in a file, if the disk fills up, or holds up a write for most of a second, or a second Ctrl-C comes during such a write
+- after SIGKILL or any other signal, or a power cut
+
+A cut row has no line end, so don't trust a last line that lacks one.
+
 ## How it works
 Decimals are scaled to 64-bit integers (src/figure.stet). The search takes one grade at a time (src/search.stet), starting with those that have the fewest candidates (src/order.stet). Ties go by price and then by name, never by the order of the lines. It skips quantities in five ways:
 - The money that's left has to be a multiple of the later prices' common divisor, and a like rule holds for the weight. Extended Euclid gives the first such quantity and the stride to the next (src/lattice.stet).
@@ -117,6 +124,7 @@ Crashes:
 - The whole file or standard input is taken as the notebook, and a write that fails is noticed.
 - A lookup's rows are all printed, once each, even where the search printed the first few, under one heading, and in the same order as the search's.
 - Rows are printed soon after they're found. A generous limit doesn't hold up the first, and doesn't make `--brief` do its work twice.
+- A signal leaves only whole rows in a file, and soon ends the run.
 - Trying one quantity uses just one step of the limit.
 - A lookup is only used where the search would have finished within its limit. A mistake there would give a whole list in place of a partial one.
 - With `--brief`, a lookup prints no heading, and a partial list stops at the same purchase as without it, and so has the same figures. That it's no slower was only timed by hand.

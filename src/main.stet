@@ -78,6 +78,7 @@ fn main() -> u8 {
   style: Style = if options.brief { :brief } else { :full }
   verdict = report.write(notebook, options.limit, style) catch e {
     if e.reason is :closed { return closed_pipe }
+    if e.reason is :canceled { return 101 }  // The signal that came ends the program in its place.
     return io.report(101, "quantities: the output is incomplete: {e}")
   }
 

@@ -11,6 +11,7 @@ import tasks
 import ./findings { Tally }
 import ./listing { Listing, Style }
 import ./lookup { Lister, Lookup, TooMany }
+import ./printer
 import ./share { Share }
 import ./walk { Walk }
 
@@ -71,7 +72,15 @@ pub fn list(lookup: Lookup, walk: Walk, job: Job, pace: Pace = Pace {}) -> Tally
 
   first = Turn { number: ProcessCounters.count(ended_turns), first_stem: 0 }
   tally = with Turns = Progress { next: first, so_far: Share.empty_at(walk.place) } {
-    cores.each(min(cores.count(), most_cores), _ => take_turns(lookup, walk, job, pace))
+    count = min(cores.count(), most_cores)
+    match job.style {
+      :brief => cores.each(count, _ => take_turns(lookup, walk, job, pace))
+      // The first core has to pass a signal on to the others, so it's left idle.
+      :full => printer.hold_signals(() => {
+        cores.each(count + 1, core => if core > 0 { take_turns(lookup, walk, job, pace) })
+      })
+    }
+
     Turns.all_shares().whole(walk.place)
   }
 
@@ -102,6 +111,7 @@ fn take_turns(lookup: Lookup, walk: Walk, job: Job, pace: Pace) {
     waiter.wait_for(turn)
     Turns.hand_in(share)
     end_turn()
+    if not tasks.yield_now() { fail printer.interrupted() }
     count =
       (count * pace.turn_bytes / max(lister.work(lookup) - work_before, 1)).clamp(1, 2 * count)
   }
@@ -121,16 +131,16 @@ fn print_rows(rows: [u8], listing: Listing, rows_printed: Int) {
   }
 
   start = Turns.place_rows(rows.size)
-  if start == 0 and rows_printed == 0 { io.write_stdout(listing.heading) }
-  io.write_stdout(rows[(rows_printed * listing.row_size - start).clamp(0, rows.size)..])
+  if start == 0 and rows_printed == 0 { printer.print_held(listing.heading) }
+  printer.print_held(rows[(rows_printed * listing.row_size - start).clamp(0, rows.size)..])
 }
 
 // Looking keeps other work off a CPU. If it's often in vain, the reader is slow or the CPUs are all
 // busy, so a core then goes to sleep sooner.
 type Waiter { looks: Size, most_looks: Size }
 
-// Fails if another core has, since the turn will then never come. It's that core's failure which is
-// reported.
+// Fails after a signal, or if another core has failed, since the turn will then never come. It's
+// that core's failure which is reported.
 fn Waiter.wait_for(edit self, turn: Turn) {
   for look in 0..=@looks {
     if not turn.has_come() { continue }
@@ -139,9 +149,7 @@ fn Waiter.wait_for(edit self, turn: Turn) {
   }
 
   @looks = max(@looks / 2, @most_looks / 16)
-  if not turn_ended.wait_until(forever, () => turn.has_come()) {
-    fail io.Error { path: "standard output", reason: :canceled }
-  }
+  if not turn_ended.wait_until(forever, () => turn.has_come()) { fail printer.interrupted() }
 }
 
 fn end_turn() {

@@ -1,3 +1,4 @@
+import sockets { FakeSignals, Signals }
 import system { FakeStdout }
 import ./layout { Layout }
 import ./listing { Listing }
@@ -39,7 +40,7 @@ fn expect_plain_output(notebook: Notebook, layout: Layout, turn_bytes: Size) {
   expect Stdout.out == if style is :full { expected } else { [] }
 }
 
-with Stdout = FakeStdout.new()
+with Stdout = FakeStdout.new(), Signals = FakeSignals.new()
 
 test "cores that take turns write just what the search would, or only tally it" {
   notebook = reader.read_notebook(

@@ -8,9 +8,10 @@ import ./listing { Style }
 import ./lookup { Lister, TooMany }
 import ./notebook { Grade, Notebook, is_part_of_list, is_whole_list }
 import ./output { Job }
+import ./printer
 import ./search { Search, Steps }
 import ./shortcut { Shortcut }
-import ./stepwise { Stepwise, batch_steps, flush }
+import ./stepwise { Stepwise, batch_steps }
 
 // Counting this many bytes' worth of rows takes about ten times as long as a batch of steps.
 const work_between_batches = 32 << 20
@@ -95,11 +96,9 @@ fn print_summary(findings: Findings, notebook: Notebook, limit: Steps, style: St
   }
 
   match style {
-    :full => Stdout.write(summary(findings, notebook.grades, limit))
-    :brief => Stdout.write(brief_summary(findings, notebook.grades, limit))
+    :full => printer.print(summary(findings, notebook.grades, limit))
+    :brief => printer.print(brief_summary(findings, notebook.grades, limit))
   }
-
-  flush()
 }
 
 fn summary(findings: Findings, grades: [Grade], limit: Steps) -> Text {

@@ -1,13 +1,16 @@
 // Lists a search's purchases step by step, a batch of steps at a time.
 import io
-import system { Stdout }
 import ./findings { Tally }
 import ./listing { Listing, Style }
 import ./notebook { Notebook, is_part_of_list, is_whole_list }
+import ./printer
 import ./search { Search, Steps }
 
 // A row reaches its reader within this many steps, or else the search stops for lost output.
 pub const batch_steps = 4096
+
+// Long rows are printed sooner.
+const most_held_bytes = 256 * 1024
 
 pub type Stepwise {
   pub readonly search: Search,
@@ -41,25 +44,23 @@ pub fn Stepwise.take_batch(edit self) fails io.Error {
   }
 
   // However few rows there are, they aren't held back for long.
-  claim if succeeds {
-    old @search.steps_left - @search.steps_left <= 4096 and Stdout.flush called
-  }
+  claim if succeeds { old @search.steps_left - @search.steps_left <= 4096 }
 
   steps_kept = max(@search.steps_left - batch_steps, 0)
-  var row = @listing.blank_row()
+  var row = @listing.blank_row(), rows = List<u8>()
   while @search.advance(steps_kept) is :found {
     if @style is :full {
-      if @tally.count == 0 { Stdout.write(@listing.heading) }
+      if @tally.count == 0 { rows.extend(@listing.heading) }
       @listing.write_row(edit row, @search.notebook, @search.purchase())
-      Stdout.write(row)
+      rows.extend(row)
     }
 
     @tally.add(@search.purchase())
+    if rows.size >= most_held_bytes {
+      printer.print(rows)
+      rows.clear()
+    }
   }
 
-  flush()
-}
-
-pub fn flush() fails io.Error {
-  if Stdout.flush() is :failed(reason) { fail io.Error { path: "standard output", reason } }
+  printer.print(rows)
 }
