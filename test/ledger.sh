@@ -10,3 +10,41 @@ printf 'grade %s %s %s\n' white 92.53 84..134 ivory 81.27 66..116 cream 73.41 35
 # Each quantity can be anything in its range.
 awk '$1 == "grade" { print $2 "\t" $4 }' book > expected
 timeout 30 "$PROGRAM" --brief --limit 1000000000000 book | cmp - expected
+
+# Takes a limit and a notebook, and prints the milliseconds that --brief runs for, on all cores.
+time_of() {
+  (timeout 60 "$PROGRAM" --brief --limit "$1" "$2" > out || true; times) |
+    awk -F '[ms]' 'NR == 2 { print int(60000 * $1 + 1000 * $2) }'
+}
+
+# Takes a number of legible lots, and how long a name is. Writes the eight grades with such names,
+# and the lots, which have various prices and are legible in each way that they can be.
+write_book() {
+  awk -v lots="$1" -v size="$2" '
+    { while (length($2) < size) $2 = $2 "_"; print }
+    END {
+      for (i = 1; i <= lots; i++) {
+        print "grade lot" i, 20 + i % 97, i % 3 == 0 ? "7" : i % 3 == 1 ? "7..7" : "?"
+        if (i % 3 == 2) print "seen lot" i, 7
+        paid += 7 * (20 + i % 97)
+      }
+      printf "paid %d.49\n", paid + 52083
+    }' eight > book
+}
+
+# Whether the list is partial or comes from a lookup, they only add about the time that it takes to
+# read them. Each lot takes a step, so with that many more the figures are the same.
+for limit in 3000000 1000000000000; do
+  write_book 0 1
+  plain=$(time_of $limit book)
+  grep '	' out > expected
+  for sizes in '300 1' '20000 1' '0 2000' '2000 200'; do
+    write_book $sizes
+    echo 'weight ? ?' | cat book - > refused
+    reading=$(time_of $limit refused 2> /dev/null)
+    taken=$(time_of $((limit + ${sizes% *})) book)
+    [ "$taken" -le $((2 * plain + 10 * reading + 200)) ] ||
+      { echo "lots and name size $sizes, limit $limit: $taken ms, and not $plain"; exit 1; }
+    grep '	' out | head -n 8 | tr -d _ | cmp - expected
+  done
+done
