@@ -50,7 +50,7 @@ A range has no spaces, and that slip can't always be caught. If there's a `weigh
     grey	69..103
     brown	55
 
-If the search finishes with no purchase, the one line is `no purchase fits`. If the limit stops it, the two lines of the `PARTIAL LIST` verdict come first, and any figures below them are only of the purchases found so far. The search, the refusals and the exit codes are the same as without `--brief`.
+If the search finishes with no purchase, the one line is `no purchase fits`. If the limit stops it, the two lines of the `PARTIAL LIST` verdict come first, and any figures below them are only of the purchases found so far. The search, the refusals and the exit codes are the same as without `--brief`. Legible lots and long names add little to its time, since the lots are set aside until the end (src/legible.stet).
 
 | Exit code | Meaning |
 |-|-|
@@ -86,7 +86,7 @@ If a search would be long, and is sure to finish within its limit (src/effort.st
 
 Before a long lookup, the search spends a little time looking for the first row (src/report.stet). If it's only sure to finish provided that there aren't too many purchases, those are counted before the lookup prints any, and the search goes on printing rows meanwhile. With `--brief`, the lookup does that counting itself.
 
-Any other search that might reach its limit goes step by step. So does one whose last ranges are over about 4,000 wide, whose greatest scaled cost times its greatest weight, if any, passes 2^60, or whose rows are over 1,024 bytes. And so does one whose bounds rule out so much that a lookup would be slower, going by a sample of its branches (src/trial.stet).
+Any other search that might reach its limit goes step by step. So does one whose last ranges are over about 4,000 wide, whose greatest scaled cost times its greatest weight, if any, passes 2^60, or whose rows are over 1,024 bytes. With `--brief`, names and legible lots don't count toward that. And so does one whose bounds rule out so much that a lookup would be slower, going by a sample of its branches (src/trial.stet).
 
 `bench/load.py PROGRAM…` times builds on twenty notebooks of 7 to 12 unknown grades, and compares their output. Their 11 million purchases take about 0.3 s and up to about 6 MB with lookups, and 45 s step by step.
 
@@ -127,7 +127,7 @@ Crashes:
 - A signal leaves only whole rows in a file, and soon ends the run.
 - Trying one quantity uses just one step of the limit.
 - A lookup is only used where the search would have finished within its limit. A mistake there would give a whole list in place of a partial one.
-- With `--brief`, a lookup prints no heading, and a partial list stops at the same purchase as without it, and so has the same figures. That it's no slower was only timed by hand.
+- With `--brief`, a lookup prints no heading, and a partial list stops at the same purchase as without it, and so has the same figures. Legible lots and long names cost it little time. That it's no slower than the full report was only timed by hand.
 - The order of the lines changes no verdict, count or figure, and lots that share prices cost few steps beyond those of their purchases.
 - The readings save steps, a long one costs little time, and the work limit stops a search however many quantities they rule out.
 - A lookup is seldom much slower than the search. That rests on estimates, which can't change the answer.

@@ -103,7 +103,8 @@ fn largest_quantity(notebook: Notebook, grade: Grade) -> Int {
   min(grade.high, grade.most_within(notebook.paid, notebook.weight))
 }
 
-pub fn Listing.new(notebook: Notebook) -> Listing {
+// A brief list's rows are never printed, so their columns leave no room for names.
+pub fn Listing.new(notebook: Notebook, style: Style = :full) -> Listing {
   claim result.is_for(notebook)
 
   var names = List<Text>(), columns = List<Column>(), start = 0
@@ -111,8 +112,9 @@ pub fn Listing.new(notebook: Notebook) -> Listing {
     invariant columns.size == at and are_side_by_side(columns)
     invariant start == if at == 0 { 0 } else { columns[at - 1].end + gap }
 
-    width = max(unicode.display_width(grade.name), "{largest_quantity(notebook, grade)}".size)
-    names.push(unicode.pad_start(grade.name, width))
+    name: Str = if style is :full { grade.name } else { "" }
+    width = max(unicode.display_width(name), "{largest_quantity(notebook, grade)}".size)
+    names.push(unicode.pad_start(name, width))
     columns.push(Column { width, end: start + width })
     start += width + gap
   }

@@ -450,6 +450,28 @@ test "--brief gives the full report's figures and exit code, at any limit" (
   expect run("{limit} --brief", input) == trimmed(run(limit, input))
 }
 
+test "so it does with legible lots among the others, at limits close to their number" (
+  seed: u32,
+  weighing: Weighing,
+) with scenarios {
+  var rng = random.new(seed)
+  var notebook = samples.random_notebook(edit rng, weighing, :small, rng.between(1, 4), 9)
+  for lot in samples.random_notebook(edit rng, weighing, :small, rng.between(1, 20), 0).grades {
+    notebook.grades.insert(rng.between(0, notebook.grades.size), lot)
+    notebook.paid += lot.price * lot.low
+    notebook.weight += lot.unit_weight * lot.low
+  }
+
+  // The totals leave this grade one quantity, though it isn't legible.
+  if rng.chance(0.5) {
+    notebook.grades.push(samples.grade(notebook.paid + 1, 0, 9, 1))
+  }
+
+  input = smudged_lines(edit rng, notebook).join("\n")
+  limit = "--limit {max(notebook.grades.size + rng.between(-6, 1 << rng.below(8)), 0)}"
+  expect run("{limit} --brief", input) == trimmed(run(limit, input))
+}
+
 // Writes a notebook out, and gives some of its grades a reading.
 fn smudged_lines(edit rng: random.Rng, notebook: Notebook) -> List<Text> {
   var lines: List<Text> = ["paid {notebook.paid}", "weight {notebook.weight}"]

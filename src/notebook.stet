@@ -15,6 +15,9 @@ pub data Grade {
   readings: Readings = Readings {},
 } where low <= high
 
+// Its range and its readings leave just one quantity.
+pub fn Grade.is_legible(self) -> Bool { @low == @high and @readings.allow(@low) }
+
 // Returns the most units that cost and weigh no more than this, whatever the range says.
 pub fn Grade.most_within(self, paid: Amount, weight: Amount) -> Amount {
   by_price = if @price > 0 { paid / @price } else { Int.max_value() }

@@ -9,13 +9,16 @@ import ./notebook { Grade }
 import ./unknowns { Remainder, Unknown }
 
 // No two grades have the same name, so the order owes nothing to that of the notebook's lines.
+// Legible lots come before all others, so the rest of the search is the same without them.
 pub fn arrange(edit unknowns: [Unknown], grades: [Grade], total: Remainder) {
   proved require every unknown in unknowns { unknown.grade < grades.size }
   claim is_permutation(unknowns, old unknowns)
   claim never panics
 
   unknowns.sort_by(lot => {
-    (lot.span > 0, lot.price, lot.unit_weight, lot.further_choices(), grades[lot.grade].name[..])
+    grade = grades[lot.grade]
+    rank = if grade.is_legible() { 0 } else if lot.span == 0 { 1 } else { 2 }
+    (rank, lot.price, lot.unit_weight, lot.further_choices(), grade.name[..])
   })
 
   pools = pools_of(unknowns, total)

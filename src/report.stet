@@ -4,6 +4,7 @@ import io
 import system { Stdout }
 import unicode
 import ./findings { Findings, Quantity, Tally, Verdict, only_a_whole_list_settles_it }
+import ./legible
 import ./listing { Style }
 import ./lookup { Lister, TooMany }
 import ./notebook { Grade, Notebook, is_part_of_list, is_whole_list }
@@ -53,7 +54,18 @@ fn list_purchases(notebook: Notebook, limit: Steps, style: Style) -> Listed fail
   claim if succeeds { is_part_of_list(notebook, result.tally.purchases) }
   claim if succeeds and result.is_finished { is_whole_list(notebook, result.tally.purchases) }
 
-  var stepwise = Stepwise(Search(notebook, limit), style)
+  // Legible lots take the first steps of a search, one each, and only a row needs them after that.
+  lots = notebook.grades.count(grade => grade.is_legible())
+  if style is :brief and lots <= limit and legible.rest_of(notebook) is some(rest) {
+    listed = list_search(Search(rest, limit, steps_taken: lots), style)
+    return Listed { ..listed, tally: legible.put_back(notebook, listed.tally) }
+  }
+
+  list_search(Search(notebook, limit), style)
+}
+
+fn list_search(take search: Search, style: Style) -> Listed fails io.Error {
+  var stepwise = Stepwise(search, style)
   if shortcut.for_search(stepwise.search, stepwise.listing) is some(found)
       and list_by_lookup(edit stepwise, found) is some(tally) {
     return Listed { tally, is_finished: true }

@@ -25,15 +25,19 @@ pub type Search {
     or (restates(@notebook, @walk.place.order, @walk.place.total)
       and @walk.levels.size == @notebook.grades.size)
 
-pub fn Search.new(take notebook: Notebook, limit: Steps) -> Search {
-  claim result.notebook == notebook and result.steps_left == limit and result.found == []
+pub fn Search.new(take notebook: Notebook, limit: Steps, steps_taken: Steps = 0) -> Search {
+  proved require steps_taken <= limit
+  claim result.notebook == notebook
+    and result.steps_left == limit - steps_taken
+    and result.found == []
   claim result.is_finished() or result.walk.is_at_start()
   claim never panics except ["deep recursion"]
 
-  total = unknowns.remainder_of(notebook) else return Search { notebook, steps_left: limit }
+  steps_left = limit - steps_taken
+  total = unknowns.remainder_of(notebook) else return Search { notebook, steps_left }
   order = plan.order_of(notebook, total)
   walk = Walk(order, total, survey.goals_of(order, total, limit))
-  Search { notebook, steps_left: limit, walk }
+  Search { notebook, steps_left, walk }
 }
 
 // It's only meaningful just after `advance` has found one.

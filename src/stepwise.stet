@@ -23,7 +23,7 @@ pub type Stepwise {
 pub fn Stepwise.new(take search: Search, style: Style) -> Stepwise {
   proved require search.found == []
 
-  Stepwise { listing: Listing(search.notebook), search, style }
+  Stepwise { listing: Listing(search.notebook, style), search, style }
 }
 
 pub fn Stepwise.can_go_on(self) -> Bool { not @search.is_finished() and @search.steps_left > 0 }
