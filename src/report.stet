@@ -22,6 +22,7 @@ pub fn write(notebook: Notebook, limit: Steps, style: Style) -> Verdict fails io
 
   // One list is printed, and then one summary, which is of that list.
   claim never uses Stdout except [Stepwise.take_batch, output.list, print_summary]
+  claim never uses Stdout except [printer.print, output.list]  // These hold off signals.
   claim if succeeds {
     list_purchases.calls.size == 1 and print_summary.calls.size == 1
   }
@@ -53,50 +54,125 @@ data Listed { tally: Tally, is_finished: Bool }
 fn list_purchases(notebook: Notebook, limit: Steps, style: Style) -> Listed fails io.Error {
   claim if succeeds { is_part_of_list(notebook, result.tally.purchases) }
   claim if succeeds and result.is_finished { is_whole_list(notebook, result.tally.purchases) }
+  claim if succeeds { list_search.calls.size == 1 }
+
+  // A full report's rows have all of this notebook's columns.
+  claim before list_search(stepwise) {
+    stepwise.style == style and (style is :brief or stepwise.search.notebook == notebook)
+  }
+
+  // The list is only partial if the search took every step that it was allowed.
+  claim before list_search(stepwise) {
+    set_aside = notebook.grades.size - stepwise.search.notebook.grades.size
+    stepwise.search.steps_left == limit - set_aside
+  }
+
+  claim if succeeds and not result.is_finished {
+    any list_search(stepwise) returned _ { stepwise.search.steps_left == 0 }
+  }
 
   // Legible lots take the first steps of a search, one each, and only a row needs them after that.
-  lots = notebook.grades.count(grade => grade.is_legible())
-  if style is :brief and lots <= limit and legible.rest_of(notebook) is some(rest) {
-    listed = list_search(Search(rest, limit, steps_taken: lots), style)
-    return Listed { ..listed, tally: legible.put_back(notebook, listed.tally) }
+  if style is :brief and legible.rest_of(notebook) is some(rest) {
+    lots = notebook.grades.size - rest.grades.size
+    if lots <= limit {
+      var stepwise = Stepwise(Search(rest, limit, steps_taken: lots), style)
+      listed = list_search(edit stepwise)
+      return Listed {
+        ..listed,
+        tally: legible.put_back(notebook, listed.tally, proof_only(stepwise.search.notebook)),
+      }
+    }
   }
 
-  list_search(Search(notebook, limit), style)
+  var stepwise = Stepwise(Search(notebook, limit), style)
+  list_search(edit stepwise)
 }
 
-fn list_search(take search: Search, style: Style) -> Listed fails io.Error {
-  var stepwise = Stepwise(search, style)
-  if shortcut.for_search(stepwise.search, stepwise.listing) is some(found)
-      and list_by_lookup(edit stepwise, found) is some(tally) {
-    return Listed { tally, is_finished: true }
+fn list_search(edit stepwise: Stepwise) -> Listed fails io.Error {
+  spec notebook = old stepwise.search.notebook
+
+  proved require stepwise.search.found == []
+  proved require stepwise.search.is_finished() or stepwise.search.walk.is_at_start()
+  claim if succeeds { is_part_of_list(notebook, result.tally.purchases) }
+  claim if succeeds {
+    if result.is_finished {
+      is_whole_list(notebook, result.tally.purchases)
+    } else {
+      stepwise.search.steps_left == 0
+    }
   }
 
-  while stepwise.can_go_on() { stepwise.take_batch() }
+  // Rows are only printed by these, which each take up the table where the last left off.
+  claim never uses Stdout except [lead_up_to, list_by_lookup, Stepwise.finish]
+  claim list_by_lookup.calls.size <= 1
+  claim if succeeds {
+    (any list_by_lookup(_, printed) returned some(tally) {
+      printed == stepwise and tally == result.tally
+    }) or (Stepwise.finish called and result.tally == stepwise.tally)
+  }
+
+  if shortcut.for_search(stepwise.search, stepwise.listing) is some(found)
+      and lead_up_to(found, edit stepwise) {
+    if list_by_lookup(found, stepwise) is some(tally) { return Listed { tally, is_finished: true } }
+  }
+
+  stepwise.finish()
   Listed { tally: stepwise.tally, is_finished: stepwise.search.is_finished() }
 }
 
-// The search goes on printing rows for as long as a lookup would keep the buyer waiting, and the
-// lookup then prints the rest. Returns none if it's the search that has to finish the list.
-fn list_by_lookup(edit stepwise: Stepwise, shortcut: Shortcut) -> Tally? fails io.Error {
-  Shortcut { lookup, start, lead_steps, most_purchases } = shortcut
-  for _ in 0..lead_steps.ceil_div(batch_steps) {
+// Prints rows step by step for as long as a lookup would keep the buyer waiting. Returns whether
+// the lookup is then to take over.
+fn lead_up_to(shortcut: Shortcut, edit stepwise: Stepwise) -> Bool fails io.Error {
+  proved require shortcut.lookup.is_for(shortcut.start.place)
+  claim stepwise.is_same_search(old stepwise)
+  claim if succeeds {
+    io.printed() is some(rows) and (old stepwise).table() + rows == stepwise.table()
+  }
+
+  for _ in 0..shortcut.lead_steps.ceil_div(batch_steps) {
     if stepwise.tally.count > 0 or not stepwise.can_go_on() { break }
     stepwise.take_batch()
   }
 
-  // A brief lookup can be given up halfway, but rows can't be taken back. So those are counted
-  // first.
-  if stepwise.style is :full and most_purchases is not none {
-    var counter = Lister(lookup, start, 0, :brief, most_purchases)
+  // Rows can't be taken back, so a lookup only prints them once it's known that there aren't too
+  // many.
+  if stepwise.style is :full and shortcut.most_purchases is some(most) {
+    var counter = Lister(shortcut.lookup, shortcut.start, 0, :brief, most)
     while stepwise.can_go_on() {
-      counter.count_for(lookup, work_between_batches) catch TooMany(_) { return none }
+      counter.count_for(shortcut.lookup, work_between_batches) catch TooMany(_) { return false }
       if counter.is_finished() { break }
       stepwise.take_batch()
     }
   }
 
-  if not stepwise.can_go_on() { return none }
-  job = Job { style: stepwise.style, rows_printed: stepwise.tally.count, most_purchases }
+  stepwise.can_go_on()
+}
+
+// Prints the rows that the search hasn't. A brief lookup counts as it goes, and returns none if
+// there are too many purchases.
+fn list_by_lookup(shortcut: Shortcut, stepwise: Stepwise) -> Tally? fails io.Error {
+  proved require shortcut.lookup.is_for(shortcut.start.place)
+
+  // Its rows have the same columns as the heading, and as any that were printed before them.
+  proved require shortcut.lookup.pieces.listing == stepwise.listing
+  claim before output.list(lookup, _, job, _) {
+    lookup.pieces.listing == stepwise.listing
+      and job.style == stepwise.style
+      and (job.style is :brief or job.rows_printed == stepwise.tally.count)
+  }
+
+  claim every purchase: List<Int> {
+    if succeeds and result is some(tally) {
+      tally.purchases.count_of(purchase) == Int(shortcut.start.place.is_before(purchase))
+    }
+  }
+
+  Shortcut { lookup, start, most_purchases, .. } = shortcut
+  job = match stepwise.style {
+    :full => Job { style: :full, rows_printed: stepwise.tally.count }
+    :brief => Job { style: :brief, most_purchases }
+  }
+
   output.list(lookup, start, job) catch TooMany(_) { return none }
 }
 
