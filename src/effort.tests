@@ -35,6 +35,13 @@ test "nor does one with readings" (seed: u32, weighing: Weighing, scale: Scale) 
   }
 }
 
+test "nor does one whose lots share prices" (seed: u32, weighing: Weighing) {
+  var rng = random.new(seed)
+  var notebook = samples.notebook_of_lots(edit rng, weighing, rng.between(2, 4), 3)
+  if each(false, true) { add_readings(edit rng, edit notebook) }
+  expect_enough_steps(notebook)
+}
+
 test "the bound allows for jumps, so it's far below the number of combinations" {
   prices = [3751, 11861, 5387, 2520, 11059, 4918, 10806, 6051, 9318, 6099, 10815, 8483]
   grades = prices.map(price => grade(price, 0, 10, 1))
