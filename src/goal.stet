@@ -1,9 +1,6 @@
 // What a run of like lots has to leave of the totals, for the later grades to make a purchase.
 import ./notebook { Amount }
-import ./unknowns {
-  Remainder, Unknown, cost_of, first_and_rest, solves, splits, sums_are_amounts, units_within,
-  weight_of,
-}
+import ./unknowns { Remainder, Unknown, cost_of, solves, units_within, weight_of }
 
 part proofs/goal
 

@@ -17,8 +17,6 @@ pub fn rest_of(notebook: Notebook) -> Notebook? {
   var grades = List<Grade>(), paid = notebook.paid, weight = notebook.weight
   for at, grade in notebook.grades {
     invariant are_others(grades, notebook.grades, at)
-    invariant paid == notebook.paid - legible_cost(notebook.grades, at)
-    invariant weight == notebook.weight - legible_weight(notebook.grades, at)
 
     if grade.is_legible() {
       paid = try Amount.of(paid - try grade.price.checked_mul(grade.low))

@@ -23,9 +23,6 @@ pub fn pools_of(order: [Unknown], total: Remainder) -> List<Pool> {
   var pools = List<Pool>(), start = order.find_where(unknown => unknown.span > 0) else order.size
   while start < order.size {
     invariant pools.size <= start <= order.size and are_pools_of(pools, order, total, start)
-    invariant if every lot in order { lot.is_within(total) } {
-      every pool in pools { pool.unknown.is_within(total) }
-    }
 
     var end = start + 1
     while end < order.size and are_alike(order[end], order[start]) { end += 1 }

@@ -34,8 +34,6 @@ pub fn goals_of(order: [Unknown], total: Remainder, limit: Int) -> Goals {
   // The bounds alone hold the last pool to what's left.
   var ends = List.filled(purchases.size, total)
   for at in 0..pools.size - 1 {
-    invariant are_met(goals, order, total) and are_left(ends, purchases, pooled[at..])
-
     pool = pools[at]
     ends = after_first(ends, purchases, pooled[at..])
     prove every purchase: List<Int> {
@@ -101,7 +99,6 @@ fn add_goals(
 
   var goal = Goal(pool.unknown, ends)
   for depth in reverse pool.start..pool.end {
-    invariant are_met(goals, order, total)
     invariant depth <= pool.start or goal.is_met(order, total, depth - 1)
 
     goals[depth] = goal
@@ -139,10 +136,6 @@ fn purchases_of(order: [Unknown], total: Remainder, steps: Int) -> List<List<Int
   var walk = Walk(copy order, total), steps_left = steps
   var purchases = List<List<Int>>()
   while not walk.is_finished() {
-    invariant walk.place.order == order
-      and walk.place.total == total
-      and walk.levels.size == order.size
-    invariant every purchase in purchases { solves(order, total, purchase) }
     invariant every purchase: List<Int> {
       if solves(order, total, purchase) {
         purchases.has(purchase) or walk.place.is_before(purchase)

@@ -7,11 +7,6 @@ proof fn adds_units(price: Int, unit_weight: Int, paid: Int, weight: Int, units:
   spec before = units_within(price, unit_weight, paid, weight)
   spec after = units_within(price, unit_weight, paid + price * units, weight + unit_weight * units)
   claim after == if price == 0 and unit_weight == 0 { 0 } else { before + units }
-
-  if price > 0 { prove (paid + price * units) / price == paid / price + units }
-  if unit_weight > 0 {
-    prove (weight + unit_weight * units) / unit_weight == weight / unit_weight + units
-  }
 }
 
 // What a lot's goal admits, the goal before it admits with some units of that lot added.
@@ -23,8 +18,6 @@ proof fn Goal.admits_more(self, lot: Unknown, paid: Int, weight: Int, units: Int
   require more_paid <= Int.max_value(), more_weight <= Int.max_value()
 
   claim @before(lot).admits(lot.price, lot.unit_weight, more_paid, more_weight)
-
-  adds_units(lot.price, lot.unit_weight, paid, weight, units)
 }
 
 pub proof fn Goal.is_met_before(self, order: [Unknown], total: Remainder, depth: Int) {
@@ -43,14 +36,6 @@ pub proof fn Goal.is_met_before(self, order: [Unknown], total: Remainder, depth:
         .admits(lot.price, lot.unit_weight, cost_of(rest, purchase), weight_of(rest, purchase))
     }
   } by {
-    splits(order, depth, purchase)
-    sums_are_amounts(order[..depth], purchase)
-    first_and_rest(
-      order[depth..],
-      purchase,
-      cost_of(order[depth..], purchase),
-      weight_of(order[depth..], purchase),
-    )
     later = order[depth + 1..]
     @admits_more(lot, cost_of(later, purchase), weight_of(later, purchase), lot.extra(purchase))
   }

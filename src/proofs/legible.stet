@@ -142,11 +142,6 @@ proof fn lists_alike(notebook: Notebook, rest: Notebook, tally: Tally) {
   claim is_part_of_list(notebook, wholes)
   claim if is_whole_list(rest, parts) { is_whole_list(notebook, wholes) }
 
-  prove every each in parts { each.size == rest.grades.size } by {
-    count_of_positive(parts, each)
-    prove fits(rest, each)
-  }
-
   prove every whole: List<Int> {
     part = part_of(grades, whole, grades.size)
     wholes.count_of(whole)

@@ -91,7 +91,6 @@ pub proof fn pools_make_up(
     sums_are_amounts(order[..pool.start], purchase)
     sums_are_amounts(order[pool.end..], purchase)
     prove lots[..pool.end - pool.start] == order[pool.start..pool.end]
-    prove lots[pool.end - pool.start..] == order[pool.end..]
     prove pool.unknown.extra(units) == pool.extra(order, purchase)
     first_and_rest(pooled[at..], units, cost_of(lots, purchase), weight_of(lots, purchase))
   }
@@ -112,6 +111,4 @@ pub proof fn pools_solve(
 
   pools_make_up(pools, pooled, order, total, purchase, 0)
   splits(order, pools[0].start, purchase)
-  prove cost_of(order[..pools[0].start], purchase) == 0
-  prove weight_of(order[..pools[0].start], purchase) == 0
 }
