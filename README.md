@@ -86,12 +86,12 @@ If a search would be long, and is sure to finish within its limit (src/effort.st
 
 Before a long lookup, the search spends a little time looking for the first row (src/report.stet). If it's only sure to finish provided that there aren't too many purchases, those are counted before the lookup prints any, and the search goes on printing rows meanwhile. With `--brief`, the lookup does that counting itself.
 
-Any other search that might reach its limit goes step by step. So does one whose last ranges are over about 4,000 wide, whose greatest scaled cost times its greatest weight, if any, passes 2^60, or whose rows are over 1,024 bytes. With `--brief`, names and legible lots don't count toward that. And so does one whose bounds rule out so much that a lookup would be slower, going by a sample of its branches (src/trial.stet).
+Any other search that might reach its limit goes step by step. So does one whose last ranges are over about 4,000 wide, whose greatest scaled cost times its greatest weight, if any, passes 2^60, or whose rows are over 1,024 bytes. And so does one whose bounds rule out so much that a lookup would be slower, going by a sample of its branches (src/trial.stet). With `--brief`, names and legible lots don't count toward a row's size.
 
 `bench/load.py PROGRAM…` times builds on twenty notebooks of 7 to 12 unknown grades, and compares their output. Their 11 million purchases take about 0.3 s and up to about 6 MB with lookups, and 45 s step by step.
 
 ## What's proved, checked and tested
-`stet prove --list-claims` prints the claims. Those in src/main.stet and src/report.stet are the ones that the others lead up to, `fits` in src/notebook.stet says what a possible purchase is, and src/proofs/ has the longer lemmas. Apart from the one on crashes, the proofs are about runs that don't stop with a panic or lose their output.
+`stet prove --list-claims` prints the claims. Those in src/main.stet and src/report.stet are the ones that the others lead up to, `fits` in src/notebook.stet says what a possible purchase is, and src/proofs/ has the longer lemmas. Apart from the one on crashes, the proofs are about runs that don't stop with a panic or a signal, or lose their output.
 
 **Proved,** for a lookup as well as the step-by-step search, unless one is named. For a lookup, the proofs rest on the check below. They cover its verdict and the rows that it makes, but not the printing of those rows.
 
@@ -125,13 +125,13 @@ Crashes:
 - A lookup's rows are all printed, once each, even where the search printed the first few, under one heading, and in the same order as the search's.
 - Rows are printed soon after they're found. A generous limit doesn't hold up the first, and doesn't make `--brief` do its work twice.
 - A signal leaves only whole rows in a file, and soon ends the run.
-- Trying one quantity uses just one step of the limit.
+- Trying one quantity uses just one step of the limit, and a survey keeps to its own allowance.
 - A lookup is only used where the search would have finished within its limit. A mistake there would give a whole list in place of a partial one.
 - With `--brief`, a lookup prints no heading, and a partial list stops at the same purchase as without it, and so has the same figures. Legible lots and long names cost it little time. That it's no slower than the full report was only timed by hand.
 - The order of the lines changes no verdict, count or figure, and lots that share prices cost few steps beyond those of their purchases.
 - The readings save steps, a long one costs little time, and the work limit stops a search however many quantities they rule out.
 - A lookup is seldom much slower than the search. That rests on estimates, which can't change the answer.
-- A lookup, the estimates that choose one, the columns' widths and the count of purchases don't overflow or index out of range. That's also checked at run time, so it would stop the program and not give a wrong answer.
+- A lookup, the estimates that choose one, the columns' widths, putting legible lots back and the count of purchases don't overflow or index out of range. That's also checked at run time, so it would stop the program and not give a wrong answer.
 - Choosing the least power of ten, accepting every good notebook, and refusing each bad one with the right message and line number, whichever line ends it has. That includes refusing every reading of the wrong form.
 - The heading's names, laying out each grade's figures and remark at the foot of a full report, the rest of the verdict's words, and the exit code for a bad option or an unreadable file.
 

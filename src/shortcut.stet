@@ -39,7 +39,7 @@ data Plan { layout: Layout, time: F64 }
 
 // A lookup can take seconds to reach a row that the bounds take the search straight to. So the
 // search looks for the first row, for a small share of any time that the lookup needs beyond this.
-const brief_wait = 200_000_000.0
+const short_wait = 200_000_000.0
 const lead_share = 1.0 / 32.0
 const most_lead_steps = 10_000_000
 
@@ -85,7 +85,7 @@ pub fn for_search(search: Search, listing: Listing) -> Shortcut? {
   lookup = try Lookup.new(listing, search.walk.place, best.layout)
   time = try time_by_trial(lookup, best.layout, search.walk)
   lead_steps =
-    (lead_share * (time - brief_wait) / Work.step.time).to_int_clamped(0, most_lead_steps)
+    (lead_share * (time - short_wait) / Work.step.time).to_int_clamped(0, most_lead_steps)
   Shortcut { lookup, start: search.walk, lead_steps, most_purchases }
 }
 
