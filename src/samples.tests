@@ -106,3 +106,14 @@ pub fn smudged(edit rng: random.Rng, quantity: Amount) -> Text {
 
   text
 }
+
+// Writes a notebook out, and gives some of its grades a reading.
+pub fn smudged_lines(edit rng: random.Rng, notebook: Notebook) -> List<Text> {
+  var lines: List<Text> = ["paid {notebook.paid}", "weight {notebook.weight}"]
+  for at, grade in notebook.grades {
+    lines.push("grade g{at} {grade.price} {grade.low}..{grade.high} {grade.unit_weight}")
+    if rng.chance(0.3) { lines.push("seen g{at} {smudged(edit rng, grade.high)}") }
+  }
+
+  lines
+}

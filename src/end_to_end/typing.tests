@@ -1,0 +1,48 @@
+// How the command takes what was typed: its refusals, comments and line ends.
+import server/scenarios { CommandResult }
+import ../main { may, may_grades, refusal, run, unique_purchase }
+
+test "bad input is refused with a reason" with scenarios {
+  expect run("june")
+    == CommandResult { exit_code: 2, stderr: "quantities: \"june\": no such file or folder\n" }
+  expect run("", "paid 5\ngrade a 1 9..3") == refusal("line 2: the range ends below its start")
+  expect run("") == refusal("the notebook needs a line like: paid 1200.50")
+  expect run("may --limit -1").exit_code == 2
+}
+
+test "ranges that are typed with a space aren't taken for unit weights" with scenarios {
+  [white, grey, brown] = each(["80.. 110", "40.. 140", "40.. 60"], ["80 130", "40 140", "40 60"])
+  input = may.replace("80..130", white).replace("40..140", grey).replace("40..60", brown)
+  expect run("", input)
+    == refusal("line 2: unit weights need a weight line, and a range has no spaces")
+}
+
+test "a smudged digit that's typed as # doesn't cut its figure short" with scenarios {
+  reason = "a comment needs a space before its #"
+  expect run("", may.replace("80..130", "14#")) == refusal("line 2: {reason}")
+  expect run("", "{may_grades}\npaid 9205.3#\n") == refusal("line 4: {reason}")
+}
+
+test "a carriage return ends a line, even after a comment" with scenarios {
+  input = each(
+    "paid 9205.35 # cash\rweight 245\n{may_grades}\n",
+    "#lot#7\rpaid 9205.35\t#cash#\r\nweight 245 #\r{may_grades.replace("\n", "\r")}\r",
+  )
+  expect run("", input) == run("", "{may}\nweight 245")
+}
+
+test "each kind of line end counts as one when a line is named" with scenarios {
+  input = "# page 7\rpaid 9205.35\r\n\rgrade white 42.50 80..130\ngrade grey 37.50 140..40\r"
+  expect run("", input) == refusal("line 5: the range ends below its start")
+}
+
+test "a comment can't hide a line that an editor shows" with scenarios {
+  reason = "a comment can't hold a vertical tab, a form feed or a Unicode line break"
+  expect run("", "{may}\n# on the scales\u{2028}weight 245\n") == refusal("line 5: {reason}")
+  expect run("--brief", may.replace("80..130", "80..130 # smudged\u{c}seen white 1?4"))
+    == refusal("line 2: {reason}")
+}
+
+test "a comment in any script, and a form feed outside a comment, are accepted" with scenarios {
+  expect run("", "# Åre lot… paid in cash\n{may}\n\u{c}weight 245\n") == unique_purchase(104, 86)
+}
