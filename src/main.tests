@@ -107,6 +107,24 @@ test "decimals that a float would get wrong add up exactly" with scenarios {
   expect run("", input).stdout.starts_with("a  b\n1  1\n\nUnique")
 }
 
+test "a rounded total is taken as exact, so a wrong quantity can be certain" with scenarios {
+  stdout = """
+    white  grey  brown
+       80   117     50
+       95   100     50
+      110    83     50
+      125    66     50
+
+    Complete: the search finished, and 4 purchases fit.
+
+    white  80..125  varies
+    grey   66..117  varies
+    brown       50  certain
+
+    """
+  expect run("", "paid 9206\n{may_grades}") == CommandResult { stdout }
+}
+
 test "the verdict is None if nothing fits" with scenarios {
   expect run("", "{may}\nweight 246") == nothing_fits
 }
@@ -127,6 +145,22 @@ test "a partial list is marked, and nothing in it is certain" with scenarios {
     """
   expect run("--limit 5", "paid 10\ngrade a 1 1..2\ngrade b 1 0..5\ngrade c 1 0..9")
     == CommandResult { exit_code: 3, stdout }
+}
+
+test "a list that's stopped after one purchase doesn't call it unique" with scenarios {
+  stdout = """
+    white  grey  brown
+       89   103     55
+
+    PARTIAL LIST: the search stopped at its work limit of 3 steps.
+    It had found 1 purchase, and others may fit. Narrow the ranges, or raise --limit.
+
+    white   89  the same so far, but may vary
+    grey   103  the same so far, but may vary
+    brown   55  the same so far, but may vary
+
+    """
+  expect run("--limit 3", may) == CommandResult { exit_code: 3, stdout }
 }
 
 test "at every limit, the answer is either whole or marked as partial" with scenarios {

@@ -1,9 +1,48 @@
 // Notebooks of many lots, which may be legible, share their prices, or be written in any order.
 import random
 import server/scenarios { CommandResult }
-import ../main { nothing_fits, run }
+import ../main { may_grades, nothing_fits, run }
 import ../samples { Weighing, smudged_lines }
 import ./brief { nothing_fits_briefly, trimmed }
+
+test "a legible lot takes one step, in a full report or a brief one" with scenarios {
+  input = "paid 9605.35\nweight 255\ngrade fawn 40.00 10\n{may_grades}"
+  whole = """
+    fawn  white  grey  brown
+      10    104    86     55
+
+    Unique: the search finished, and only one purchase fits.
+
+    fawn    10  certain
+    white  104  certain
+    grey    86  certain
+    brown   55  certain
+
+    """
+  expect run("--limit 4", input) == CommandResult { stdout: whole }
+
+  partial = """
+    PARTIAL LIST: the search stopped at its work limit of 3 steps.
+    It had found 0 purchases, and others may fit. Narrow the ranges, or raise --limit.
+
+    """
+  expect run("--brief --limit 3", input) == CommandResult { exit_code: 3, stdout: partial }
+}
+
+test "--brief puts a legible lot back in its place, among lots that share a price" with scenarios {
+  input = """
+    paid 9605.35
+    weight 255
+    grade white1 42.50 40..60
+    grade grey 37.50 40..140
+    grade fawn 40.00 10
+    grade white2 42.50 40..60
+    grade brown 28.37 40..60
+    seen white2 ?[27]
+    """
+  stdout = "white1\t47..57\ngrey\t86\nfawn\t10\nwhite2\t47..57\nbrown\t55\n"
+  expect run("--brief", input) == CommandResult { stdout }
+}
 
 test "--brief gives the full report's figures with legible lots, at limits near their number" (
   seed: u32,

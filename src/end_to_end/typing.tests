@@ -10,6 +10,31 @@ test "bad input is refused with a reason" with scenarios {
   expect run("may --limit -1").exit_code == 2
 }
 
+test "a price that's too large at the total's decimal places is refused" with scenarios {
+  expect run("", "paid 0.5\ngrade white 1 ?\ngrade grey 922337203685477581 ?\n")
+    == refusal("line 3: a number is too large for 64 bits, at the decimal places that others have")
+}
+
+test "a seen line with no grade is reported before an earlier free grade" with scenarios {
+  expect run("", "paid 9205.35\ngrade sample 0 ?\n{may_grades}\nseen black 1?4\n")
+    == refusal("line 6: no grade has this name")
+}
+
+test "names in any script line up, after a byte-order mark" with scenarios {
+  input = "\u{feff}paid 0.3\nweight 0.7\ngrade цагаан 0.1 ? 0.25\ngrade 白 0.2 ? 0.45\n"
+  stdout = """
+    цагаан  白
+         1   1
+
+    Unique: the search finished, and only one purchase fits.
+
+    цагаан  1  certain
+    白      1  certain
+
+    """
+  expect run("-", input) == CommandResult { stdout }
+}
+
 test "ranges that are typed with a space aren't taken for unit weights" with scenarios {
   [white, grey, brown] = each(["80.. 110", "40.. 140", "40.. 60"], ["80 130", "40 140", "40 60"])
   input = may.replace("80..130", white).replace("40..140", grey).replace("40..60", brown)
