@@ -1,20 +1,19 @@
 import random
 import ./notebook { Notebook }
+import ./runs { Run, run_to_end }
 import ./samples { Scale, Weighing, add_readings, grade, random_notebook }
 import ./search { Search }
 
 fn expect_enough_steps(notebook: Notebook) {
-  var search = Search(notebook, Int.max_value()), purchases = 0
-  while search.advance() is :found { purchases += 1 }
-  levels = search.walk.levels
-  steps = Int.max_value() - search.steps_left
+  Run { purchases, steps, .. } = run_to_end(notebook)
+  levels = Search(notebook, Int.max_value()).walk.levels
   for sample in [1, 100, 10_000] { expect steps <= total(most_tried(levels, sample)) }
   if steps == 0 { return }
 
   // The harm would be to promise a finish where the search's list would be partial.
   match finish_within(levels, steps - 1) {
     :surely => expect false
-    :if_purchases_at_most(most) => expect purchases > most
+    :if_purchases_at_most(most) => expect purchases.size > most
     :perhaps_not => {}
   }
 }

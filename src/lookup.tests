@@ -1,25 +1,9 @@
 import random
-import ./findings { Findings }
 import ./notebook { Amount, Notebook }
 import ./reader
+import ./runs { Answer, answer_by_steps }
 import ./samples { Scale, Weighing, add_readings, random_notebook }
 import ./search { Search }
-
-data Outcome { rows: List<u8>, findings: Findings }
-
-// The plain version is the step-by-step search.
-fn by_steps(notebook: Notebook) -> Outcome {
-  listing = Listing(notebook)
-  var search = Search(notebook, Int.max_value()), row = listing.blank_row()
-  var rows = List<u8>(), tally = Tally.empty()
-  while search.advance() is :found {
-    listing.write_row(edit row, search.notebook, search.purchase())
-    rows.extend(row)
-    tally.add(search.purchase())
-  }
-
-  Outcome { rows, findings: tally.findings(search.is_finished()) }
-}
 
 fn has_at_most(lookup: Lookup, walk: Walk, most: Int) -> Bool {
   var counter = Lister(lookup, walk, 0, :brief, most)
@@ -31,7 +15,7 @@ fn has_at_most(lookup: Lookup, walk: Walk, most: Int) -> Bool {
 }
 
 // Two listers take turns at `stems` each.
-fn by_lookup(notebook: Notebook, pivots: Size, stems: Size, style: Style) -> Outcome? {
+fn by_lookup(notebook: Notebook, pivots: Size, stems: Size, style: Style) -> Answer? {
   walk = Search(notebook, 0).walk
   if walk.is_finished() { return none }
   lookup = try Lookup.new(Listing(notebook), walk.place, try Layout.at(walk.place.order, pivots))
@@ -46,17 +30,17 @@ fn by_lookup(notebook: Notebook, pivots: Size, stems: Size, style: Style) -> Out
   findings = so_far.whole(walk.place).findings(is_finished: true)
   expect has_at_most(lookup, walk, findings.count)
   expect findings.count == 0 or not has_at_most(lookup, walk, findings.count - 1)
-  Outcome { rows, findings }
+  Answer { rows, findings }
 }
 
-// Returns how many layouts there were to compare.
-fn expect_plain_outcome(notebook: Notebook, stems: Size) -> Int {
-  expected = by_steps(notebook)
+// The plain version is the step-by-step search. Returns how many layouts there were to compare.
+fn expect_plain_answer(notebook: Notebook, stems: Size) -> Int {
+  expected = answer_by_steps(notebook)
   var layouts = 0
   for pivots in 0..notebook.grades.size {
-    outcome = by_lookup(notebook, pivots, stems, :full) else continue
-    expect outcome == expected
-    expect by_lookup(notebook, pivots, stems, :brief) == Outcome { ..expected, rows: [] }
+    answer = by_lookup(notebook, pivots, stems, :full) else continue
+    expect answer == expected
+    expect by_lookup(notebook, pivots, stems, :brief) == Answer { ..expected, rows: [] }
     layouts += 1
   }
 
@@ -69,7 +53,7 @@ test "every layout gives what the search does" (seed: u32, weighing: Weighing, s
   var notebook = random_notebook(edit rng, weighing, scale, size, span)
   name_size = 1 << rng.below(7)
   for edit grade in notebook.grades { grade.name = "n".repeat(1 + rng.below(name_size)) }
-  _ = expect_plain_outcome(notebook, 1 << rng.below(10))
+  _ = expect_plain_answer(notebook, 1 << rng.below(10))
 }
 
 test "so it does with readings, in the stem or in any run" (seed: u32, weighing: Weighing) {
@@ -77,13 +61,13 @@ test "so it does with readings, in the stem or in any run" (seed: u32, weighing:
   (size, span) = rng.choice([(2, 300), (3, 40), (4, 15), (6, 5)]) else panic("there are 4")
   var notebook = random_notebook(edit rng, weighing, each(:tiny, :small), size, span)
   add_readings(edit rng, edit notebook)
-  _ = expect_plain_outcome(notebook, 1 << rng.below(10))
+  _ = expect_plain_answer(notebook, 1 << rng.below(10))
 }
 
 test "so it does with lots that share prices" (seed: u32, weighing: Weighing) {
   var rng = random.new(seed)
   notebook = samples.notebook_of_lots(edit rng, weighing, 3, 3)
-  _ = expect_plain_outcome(notebook, 1 << rng.below(10))
+  _ = expect_plain_answer(notebook, 1 << rng.below(10))
 }
 
 test "so it does for prices of cashmere, where every layout can be used" {
@@ -97,13 +81,13 @@ test "so it does for prices of cashmere, where every layout can be used" {
     grade cream 110.59 46..55
     grade black 109.66 49..58
     """)
-  expect by_steps(notebook).findings.count > 0
-  expect expect_plain_outcome(notebook, 3) == if notebook.weight > 0 { 4 } else { 5 }
+  expect answer_by_steps(notebook).findings.count > 0
+  expect expect_plain_answer(notebook, 3) == if notebook.weight > 0 { 4 } else { 5 }
 }
 
 test "so it does where one window has more hits than are taken at a time" {
   grades = List.filled(5, samples.grade(1, 0, 9))
-  expect expect_plain_outcome(Notebook { grades, paid: 20, weight: 0 }, 1) == 4
+  expect expect_plain_answer(Notebook { grades, paid: 20, weight: 0 }, 1) == 4
 }
 
 test "a stem's windows hold a pair for each of its purchases, and few others" {
@@ -143,7 +127,7 @@ test "so it does where cost times weight is close to a lookup's limit" (seed: u3
   })
 
   notebook = notebook_of(edit rng, figures, 3)
-  layouts = expect_plain_outcome(notebook, 1)
+  layouts = expect_plain_answer(notebook, 1)
 
   // With no weight, one unknown quantity is enough for a lookup.
   if weight_bits == 0 and notebook.paid > 0 { expect layouts > 0 }
@@ -155,6 +139,6 @@ test "so it does where ranges are as wide as a hit has room for" {
   notebook = reader.read_notebook(
     "paid {4095 * (5003 + 7001 + 9001) - 5003}\n{weight}\ngrade a 5003 ..1\n{ranges}"
   )
-  expect by_steps(notebook).findings.count == 2
-  expect expect_plain_outcome(notebook, 1) > 0
+  expect answer_by_steps(notebook).findings.count == 2
+  expect expect_plain_answer(notebook, 1) > 0
 }

@@ -4,35 +4,27 @@ import ./layout { Layout }
 import ./listing { Listing }
 import ./notebook { Notebook }
 import ./reader
+import ./runs { Answer, answer_by_steps }
 import ./search { Search }
 
 fn expect_plain_output(notebook: Notebook, layout: Layout, turn_bytes: Size) {
   style = each(Style.all)
   listing = Listing(notebook)
-  var search = Search(notebook, 1_000_000), tally = Tally.empty(), row = listing.blank_row()
-  walk = copy search.walk
-  var expected = List<u8>()
-  while search.advance() is :found {
-    if tally.count == 0 { expected.extend(listing.heading) }
-    listing.write_row(edit row, search.notebook, search.purchase())
-    expected.extend(row)
-    tally.add(search.purchase())
-  }
-
-  rows_printed = each(0, 1, tally.count / 2, tally.count)
-  if rows_printed > 0 {
-    expected.remove_range(0, listing.heading.size + rows_printed * listing.row_size)
-  }
+  walk = Search(notebook, 1_000_000).walk
+  Answer { rows, findings } = answer_by_steps(notebook)
+  rows_printed = each(0, 1, findings.count / 2, findings.count)
+  heading: Str = if rows_printed == 0 and findings.count > 0 { listing.heading } else { "" }
+  expected = concat([heading, rows[rows_printed * listing.row_size..]])
 
   lookup = Lookup.new(listing, walk.place, layout) else panic("the figures are modest")
   simulate(only: [], () => {
     pace = Pace { turn_bytes, looks: 2 }
-    listed = list(lookup, walk, Job { style, rows_printed, most_purchases: tally.count }, pace)
-    expect listed.findings(is_finished: true) == tally.findings(search.is_finished())
+    listed = list(lookup, walk, Job { style, rows_printed, most_purchases: findings.count }, pace)
+    expect listed.findings(is_finished: true) == findings
     expect list(
       lookup,
       walk,
-      Job { style: :brief, most_purchases: tally.count - 1 },
+      Job { style: :brief, most_purchases: findings.count - 1 },
       pace,
     ) fails TooMany(_)
   })

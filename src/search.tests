@@ -1,20 +1,7 @@
 import random
 import ./notebook { Amount, Grade }
+import ./runs { Run, run }
 import ./samples { Scale, Weighing, add_readings, grade, notebook_of_lots, random_notebook, seen }
-
-data Run { purchases: List<List<Int>>, ending: Progress, steps: Int }
-
-fn run(notebook: Notebook, limit: Steps = 1_000_000) -> Run {
-  var search = Search(notebook, limit), purchases = List<List<Int>>()
-  loop {
-    ending = search.advance()
-    if ending is not :found {
-      return Run { purchases, ending, steps: limit - search.steps_left }
-    }
-
-    purchases.push(search.purchase())
-  }
-}
 
 // The plain version tries every combination, and shares no code with the search, except to ask
 // whether the readings allow a quantity. readings.tests has a plain version of that.

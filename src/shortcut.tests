@@ -1,6 +1,7 @@
 import random
 import ./lookup { Lister }
 import ./notebook { Amount, Notebook }
+import ./runs { Run, run, run_to_end }
 import ./samples { Scale, Weighing, add_readings, grade, random_notebook, seen }
 
 // Every grade is bought by the kilo, in the middle of its range.
@@ -63,11 +64,9 @@ test "where the bound alone would pass the limit, counting the purchases can set
 
 test "a list that would be partial has no shortcut, or too many purchases for it, however close it comes" {
   notebook = by_the_kilo(each(cashmere, partly_round, [20, 21, 23, 26, 27, 29, 30]), 10)
-  var search = Search(notebook, Int.max_value()), purchases = 0
-  while search.advance() is :found { purchases += 1 }
-  steps = Int.max_value() - search.steps_left
+  Run { purchases, steps, .. } = run_to_end(notebook)
   found = for_search(Search(notebook, steps - 1), Listing(notebook)) else return
-  expect found.most_purchases is some(most) and purchases > most
+  expect found.most_purchases is some(most) and purchases.size > most
 }
 
 // The estimates' arithmetic isn't proved to fit, and they see every notebook.
@@ -118,14 +117,12 @@ test "nor is it where the readings save the search much of its work" {
 }
 
 fn expect_no_long_shortcut(notebook: Notebook) {
-  limit = 200_000
-  var search = Search(notebook, limit)
-  while search.advance() is :found {}
-  if not search.is_finished() { return }
+  Run { ending, steps, .. } = run(notebook, 200_000)
+  if ending is not :finished { return }
 
   start = Search(notebook, Int.max_value())
   lookup = for_search(start, Listing(notebook))?.lookup else return
-  search_time = Work.start.time + Work.step.time * F64(limit - search.steps_left)
+  search_time = Work.start.time + Work.step.time * F64(steps)
   expect lookup_time_taken(lookup, start) < 6.0 * search_time
 }
 

@@ -1,4 +1,5 @@
 import ./notebook { Notebook }
+import ./runs { run_to_end }
 import ./samples { grade }
 import ./search { Search }
 
@@ -11,9 +12,7 @@ test "a trial comes close to a search's steps, whether the bounds rule out few o
     weight: prices.size * bought,
   }
 
-  var search = Search(notebook, Int.max_value())
-  estimate = stages_of(search.walk).sum(stage => stage.steps)
-  while search.advance() is :found {}
-  steps = F64(Int.max_value() - search.steps_left)
+  estimate = stages_of(Search(notebook, Int.max_value()).walk).sum(stage => stage.steps)
+  steps = F64(run_to_end(notebook).steps)
   expect steps / 2.0 < estimate < steps * 2.0
 }

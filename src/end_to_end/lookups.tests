@@ -3,6 +3,7 @@ import server/scenarios { CommandResult }
 import ../listing { Listing }
 import ../main { nothing_fits, run }
 import ../reader
+import ../runs { run_to_end }
 import ../search { Search }
 import ../shortcut
 import ./brief { nothing_fits_briefly, trimmed }
@@ -54,9 +55,7 @@ fn figures_of(outcome: CommandResult) -> (Int, List<Text>) {
 test "a list that's close to its limit is the same with a lookup, whole or partial" with scenarios {
   input = "paid 300\ngrade a 1 ..40\ngrade b 2 ..40\ngrade c 3 ..40\ngrade d 5 ..60"
   notebook = reader.read_notebook(input)
-  var search = Search(notebook, Int.max_value())
-  while search.advance() is :found {}
-  limit = Int.max_value() - search.steps_left + each(-1, 0, 2000)
+  limit = run_to_end(notebook).steps + each(-1, 0, 2000)
   expect shortcut.for_search(Search(notebook, limit), Listing(notebook))?.most_purchases is not none
 
   full = run("--limit {limit}", input)
