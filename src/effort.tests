@@ -25,7 +25,11 @@ test "no search takes more steps than its bound" (seed: u32, weighing: Weighing,
   }
 }
 
-test "nor does one with readings" (seed: u32, weighing: Weighing, scale: Scale) {
+test "no search with readings takes more steps than its bound" (
+  seed: u32,
+  weighing: Weighing,
+  scale: Scale,
+) {
   var rng = random.new(seed)
   for (size, span) in [(1, 9), (2, 300), (3, 80), (4, 20), (6, 4), (10, 1)] {
     var notebook = random_notebook(edit rng, weighing, scale, size, span)
@@ -34,14 +38,14 @@ test "nor does one with readings" (seed: u32, weighing: Weighing, scale: Scale) 
   }
 }
 
-test "nor does one whose lots share prices" (seed: u32, weighing: Weighing) {
+test "no search of like lots takes more steps than its bound" (seed: u32, weighing: Weighing) {
   var rng = random.new(seed)
   var notebook = samples.notebook_of_lots(edit rng, weighing, rng.between(2, 4), 3)
   if each(false, true) { add_readings(edit rng, edit notebook) }
   expect_enough_steps(notebook)
 }
 
-test "the bound allows for jumps, so it's far below the number of combinations" {
+test "the bound on steps allows for jumps, so it's far below the number of combinations" {
   prices = [3751, 11861, 5387, 2520, 11059, 4918, 10806, 6051, 9318, 6099, 10815, 8483]
   grades = prices.map(price => grade(price, 0, 10, 1))
   levels = Search(Notebook { grades, paid: 5 * prices.sum(), weight: 60 }, 0).walk.levels

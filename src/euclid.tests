@@ -55,7 +55,13 @@ test "the first hit is the one that counting finds, for every small sequence" {
   }
 }
 
-test "and for large ones" (a: Natural, b: Natural, modulus: Modulus, share: u8, last: u8) {
+test "the first hit is the one that counting finds, for large sequences" (
+  a: Natural,
+  b: Natural,
+  modulus: Modulus,
+  share: u8,
+  last: u8,
+) {
   window = modulus / (Int(share) + 2)
   expect first_hit(a % modulus, b % modulus, modulus, window, last)
     == first_hit_by_counting(a % modulus, b % modulus, modulus, window, last)

@@ -47,7 +47,11 @@ fn expect_plain_answer(notebook: Notebook, stems: Size) -> Int {
   layouts
 }
 
-test "every layout gives what the search does" (seed: u32, weighing: Weighing, scale: Scale) {
+test "a lookup gives the search's answer in every layout" (
+  seed: u32,
+  weighing: Weighing,
+  scale: Scale,
+) {
   var rng = random.new(seed)
   (size, span) = rng.choice([(2, 300), (3, 40), (4, 15), (6, 5), (11, 1)]) else panic("there are 5")
   var notebook = random_notebook(edit rng, weighing, scale, size, span)
@@ -56,7 +60,10 @@ test "every layout gives what the search does" (seed: u32, weighing: Weighing, s
   _ = expect_plain_answer(notebook, 1 << rng.below(10))
 }
 
-test "so it does with readings, in the stem or in any run" (seed: u32, weighing: Weighing) {
+test "a lookup gives the search's answer with readings, in the stem or in any run" (
+  seed: u32,
+  weighing: Weighing,
+) {
   var rng = random.new(seed)
   (size, span) = rng.choice([(2, 300), (3, 40), (4, 15), (6, 5)]) else panic("there are 4")
   var notebook = random_notebook(edit rng, weighing, each(:tiny, :small), size, span)
@@ -64,13 +71,16 @@ test "so it does with readings, in the stem or in any run" (seed: u32, weighing:
   _ = expect_plain_answer(notebook, 1 << rng.below(10))
 }
 
-test "so it does with lots that share prices" (seed: u32, weighing: Weighing) {
+test "a lookup gives the search's answer for lots that share prices" (
+  seed: u32,
+  weighing: Weighing,
+) {
   var rng = random.new(seed)
   notebook = samples.notebook_of_lots(edit rng, weighing, 3, 3)
   _ = expect_plain_answer(notebook, 1 << rng.below(10))
 }
 
-test "so it does for prices of cashmere, where every layout can be used" {
+test "a lookup gives the search's answer for prices of cashmere, where every layout can be used" {
   notebook = reader.read_notebook("""
     paid 22860.51
     {each("", "weight 300")}
@@ -85,7 +95,7 @@ test "so it does for prices of cashmere, where every layout can be used" {
   expect expect_plain_answer(notebook, 3) == if notebook.weight > 0 { 4 } else { 5 }
 }
 
-test "so it does where one window has more hits than are taken at a time" {
+test "a lookup gives the search's answer where a window has more hits than are taken at a time" {
   grades = List.filled(5, samples.grade(1, 0, 9))
   expect expect_plain_answer(Notebook { grades, paid: 20, weight: 0 }, 1) == 4
 }
@@ -115,7 +125,9 @@ fn notebook_of(edit rng: random.Rng, figures: [(Amount, Amount)], span: Amount) 
 }
 
 // A lookup's arithmetic isn't proved to fit, so this tries it where it has the least room.
-test "so it does where cost times weight is close to a lookup's limit" (seed: u32) {
+test "a lookup gives the search's answer where cost times weight is close to its limit" (
+  seed: u32,
+) {
   var rng = random.new(seed)
   weight_bits = rng.choice([0, rng.between(5, 55)]) else panic("there are 2")
 
@@ -133,7 +145,7 @@ test "so it does where cost times weight is close to a lookup's limit" (seed: u3
   if weight_bits == 0 and notebook.paid > 0 { expect layouts > 0 }
 }
 
-test "so it does where ranges are as wide as a hit has room for" {
+test "a lookup gives the search's answer where ranges are as wide as a hit has room for" {
   weight = each("", "weight 12284")
   ranges = "grade b 5003 ..4095\ngrade c 7001 ..4095\ngrade d 9001 ..4095"
   notebook = reader.read_notebook(

@@ -27,7 +27,7 @@ test "a wide range comes early if the other prices leave it few candidates" {
   expect order_of([(4250, 50), (3750, 100), (3100, 40), (2837, 200)])[0] == 3
 }
 
-test "so does one whose readings leave it few, but not before a known quantity" {
+test "a wide range comes early if its readings leave few quantities, but after a known one" {
   ranges = [(40, 0), (900, each(891, 899)), (0, 0)]
   var unknowns = List.filled_by(3, grade => {
     (span, ruled_out) = ranges[grade]

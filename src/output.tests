@@ -43,7 +43,7 @@ test "cores that take turns write just what the search would, or only tally it" 
 }
 
 // The walk's last steps then lead to no stem, so they fall to a turn that has no stem of its own.
-test "so they do where the walk ends in dead ends" {
+test "cores that take turns give the search's answer where the walk ends in dead ends" {
   notebook = reader.read_notebook(
     "paid 266\ngrade a 2 0..2\ngrade b 21 1..5\ngrade c 81 1..4\ngrade d 40 2..6"
   )

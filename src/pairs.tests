@@ -34,7 +34,7 @@ test "the pairs are sorted, and a run has every key that's asked for" (seed: u32
   }
 }
 
-test "so they are in a table that's large enough to be sorted in parts" {
+test "the pairs are sorted in a table that's large enough to be sorted in parts" {
   var rng = random.new(1)
   modulus = each(5000, 1 << 30)
   upper = List<Key>.filled_by(100, _ => rng.below(modulus))

@@ -17,7 +17,7 @@ test "money and weight each get their own scale" {
   expect read_notebook(sample) == Notebook { grades: [white, grey], paid: 100_500, weight: 70 }
 }
 
-test "each way to write a quantity" {
+test "a quantity can be a number, a range that's closed or open, or ?" {
   top = Int.max_value()
   expect range_of("57") == (57, 57) and range_of("40..60") == (40, 60)
   expect range_of("40..") == (40, top) and range_of("..60") == (0, 60) and range_of("?") == (0, top)
@@ -39,7 +39,7 @@ test "an unknown total weight is as good as none, with unit weights or without" 
   }
 }
 
-test "it counts as the one weight line, and the amount paid can't be unknown" {
+test "an unknown weight counts as the one weight line, and the amount paid can't be unknown" {
   weights = "weight {each("?", "245")}\nweight {each("?", "245")}"
   expect read_notebook("paid 1\n{weights}") fails Mistake { line: 3, problem: :repeated_total }
   expect read_notebook("paid ?\ngrade a 1 ?") fails Mistake { line: 1, problem: :bad_number }
@@ -105,7 +105,7 @@ test "unit weights are given for every grade or for none" {
 }
 
 // A range that's typed with a space in it looks like a quantity and a unit weight.
-test "so they are with no total weight" {
+test "unit weights are given for every grade or for none, even with no total weight" {
   white = "grade white 42.50 {each("89 130", "80.. 110")}"
   expect read_notebook("paid 7645\n{white}\ngrade grey 37.50 40..140") fails Mistake {
     line: 3,
@@ -140,7 +140,7 @@ test "a seen line narrows its grade's range, wherever it stands and in any case"
   }
 }
 
-test "it works with each way to write a quantity, and limits a free grade" {
+test "a seen line works with each way to write a quantity, and limits a free grade" {
   ranges = ["54", "40..60", "40..", "..60", "?"].map(text => range_of("{text}\nseen a ?4"))
   expect ranges == [(54, 54), (44, 54), (44, 94), (14, 54), (14, 94)]
   expect read_notebook("paid 0\ngrade or 0 8..\nseen or 7 or 12").grades[0].high == 12

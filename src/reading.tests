@@ -23,7 +23,7 @@ test "a reading has up to eighteen places, however each is written" {
   expect Reading.parse(each("?", "1", "[19]").repeat(19)) fails :too_long
 }
 
-test "any other form is refused" {
+test "a malformed reading is refused" {
   expect Reading.parse("?") fails :just_a_question_mark
   expect Reading.parse(each("", "[]", "1[]", "[?]", "[1", "1]", "[[1]]", "[1-3]")) fails :malformed
   expect Reading.parse(each("1..4", "1.5", "-1", "1,2", "1*", "x", "\u{661}")) fails :malformed

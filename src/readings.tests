@@ -13,7 +13,7 @@ fn spellings(text: Str) -> List<Text> {
   spellings(rest).flat_map(end => choices.char_list().map(digit => "{digit}{end}"))
 }
 
-test "they allow, jump to and count just the quantities that they spell" (seed: u32) {
+test "readings allow, jump to and count just the quantities that they spell" (seed: u32) {
   var rng = random.new(seed)
   texts = List.filled_by(rng.between(1, 4), _ => smudged(edit rng, rng.below(2 << rng.below(10))))
   spelled = Set.of(texts.flat_map(text => spellings(text)))

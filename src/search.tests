@@ -27,14 +27,18 @@ fn expect_plain_answer(notebook: Notebook) {
   expect found.purchases.sorted() == every_purchase(notebook.grades, notebook.paid, notebook.weight)
 }
 
-test "finds just what the plain version does" (seed: u32, weighing: Weighing, scale: Scale) {
+test "the search finds just what trying every combination does" (
+  seed: u32,
+  weighing: Weighing,
+  scale: Scale,
+) {
   var rng = random.new(seed)
   for (size, span) in [(1, 9), (2, 30), (3, 15), (4, 6), (6, 2)] {
     expect_plain_answer(random_notebook(edit rng, weighing, scale, size, span))
   }
 }
 
-test "so it does with readings, however they overlap" (
+test "the search finds just the purchases that fit, however the readings overlap" (
   seed: u32,
   weighing: Weighing,
   scale: Scale,
@@ -47,14 +51,16 @@ test "so it does with readings, however they overlap" (
   }
 }
 
-test "so it does with more grades than have measures of their own" {
+test "the search finds just the purchases that fit, with more grades than have their own measures" {
   var rng = random.new(each(0..4))
   expect_plain_answer(random_notebook(edit rng, each(Weighing.all), :small, 20, 1))
 }
 
 type Few = Int where 0 <= it <= 3
 
-test "so it does with any figures at all" (figures: [(Amount, Amount, Few); 4]) {
+test "the search finds just the purchases that fit, with any figures at all" (
+  figures: [(Amount, Amount, Few); 4],
+) {
   var grades = List<Grade>(), paid = 0, weight = 0
   for (price, unit_weight, quantity) in figures {
     grades.push(grade(price, 0, 3, unit_weight))
@@ -113,7 +119,7 @@ test "two unknown quantities take no wasted step, however wide their ranges" {
     == Run { purchases: [[123_456_789, 987_654_321]], ending: :finished, steps: 2 }
 }
 
-test "with a total weight, nor do three" (seed: u32) {
+test "with a total weight, three unknown quantities take no wasted step" (seed: u32) {
   var rng = random.new(seed)
   found = run(random_notebook(edit rng, each(:by_the_kilo, :by_the_bale), :large, 3, 1000))
   expect found.steps <= 3 * found.purchases.size
@@ -129,7 +135,7 @@ test "an odd total of even prices is ruled out without a step" {
   expect run(notebook) == Run { purchases: [], ending: :finished, steps: 0 }
 }
 
-test "it jumps over the quantities that would put the next grade out of range" {
+test "the search jumps over the quantities that would put the next grade out of range" {
   grades = [10_000_000_019, 17_320_508_077, 14_142_135_623].map(price => grade(price, 0, 100_000))
   paid = 10_000_000_019 * 31_415 + 17_320_508_077 * 92_653 + 14_142_135_623 * 58_979
   found = run(Notebook { grades, paid, weight: 0 })
@@ -151,14 +157,14 @@ test "a stride beyond 64 bits loses no purchase" {
   expect run(notebook).purchases.sorted() == [[0, 0, 1, 4, 5], [1, 1, 0, 4, 5]]
 }
 
-test "it jumps over the quantities that the readings rule out" {
+test "the search jumps over the quantities that the readings rule out" {
   smudged = Grade { ..grade(1, 0, 1 << 60), readings: seen(["7", "[12]000000000000"]) }
   found = run(Notebook { grades: [smudged, grade(1, 0, 1 << 60)], paid: 1 << 60, weight: 0 })
   expect found.purchases.map(purchase => purchase[0]) == [7, 10.pow(12), 2 * 10.pow(12)]
   expect found.steps == 6
 }
 
-test "the limit stops it where the prices only offer quantities that the readings rule out" {
+test "the limit stops a search whose prices only offer quantities that the readings rule out" {
   odd = Grade { ..grade(1, 0, 1 << 60), readings: seen(["?".repeat(17) + "[13579]"]) }
   notebook = Notebook { grades: [odd, grade(2, 0, 1 << 60)], paid: 1 << 61, weight: 0 }
   expect run(notebook, 1000) == Run { purchases: [], ending: :out_of_steps, steps: 1000 }

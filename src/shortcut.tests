@@ -32,9 +32,9 @@ test "readings don't cost a long search its shortcut, wherever their grade comes
   expect for_search(Search(notebook, 10_000_000), Listing(notebook)) is not none
 }
 
-test "a short search has none" { expect not has_shortcut(cashmere[..4], 10) }
+test "a short search has no shortcut" { expect not has_shortcut(cashmere[..4], 10) }
 
-test "nor does one whose figures or ranges are too large for a table" {
+test "a search has no shortcut if its figures or ranges are too large for a table" {
   expect not has_shortcut(cashmere.map(price => Amount(price << 42) + 1), 10)
   expect not has_shortcut(cashmere, 5000)
 }
@@ -56,7 +56,7 @@ test "a long run of like lots at the end doesn't cost a search its shortcut" {
 // The dearest come last, and their round prices leave the bound on the purchases loose.
 const partly_round: List<Amount> = [3751, 5387, 11861, 12520, 13059, 14918, 16000, 16100]
 
-test "where the bound alone would pass the limit, counting the purchases can settle it" {
+test "where the bound alone would pass the limit, counting the purchases can allow a shortcut" {
   notebook = by_the_kilo(partly_round, 10)
   expect effort.finish_within(Search(notebook, 0).walk.levels, 50_000) is :if_purchases_at_most(_)
   expect has_shortcut(partly_round, 10, limit: 50_000)
@@ -70,7 +70,7 @@ test "a list that would be partial has no shortcut, or too many purchases for it
 }
 
 // The estimates' arithmetic isn't proved to fit, and they see every notebook.
-test "it decides on any notebook without a panic" (seed: u32, weighing: Weighing, scale: Scale) {
+test "deciding on a shortcut never panics" (seed: u32, weighing: Weighing, scale: Scale) {
   var rng = random.new(seed)
   span = 1 << rng.below(7)
   var notebook = random_notebook(edit rng, weighing, scale, rng.between(1, 12), span)
@@ -108,7 +108,7 @@ test "a shortcut is never far longer than the search that it stands in for" {
   expect_no_long_shortcut(lopsided_notebook(edit rng, each(Weighing.all)))
 }
 
-test "nor is it where the readings save the search much of its work" {
+test "a shortcut is never far longer than a search whose readings save it much work" {
   set_time_limit(120s)
   var rng = random.new(each(0..40))
   var notebook = random_notebook(edit rng, each(Weighing.all), :large, 9, 4 << rng.below(6))

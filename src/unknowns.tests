@@ -18,7 +18,7 @@ test "a span is cut to what the tighter total leaves room for" {
   expect unknowns.map(unknown => unknown.span) == [5, 5]
 }
 
-test "and then to the last quantity that its readings allow" {
+test "a span is cut to the last quantity that the totals and its readings allow" {
   var notebook = two_grades(50, 20)
   notebook.grades[0].readings = seen(["[25]", "9?"])
   notebook.grades[1].readings = seen([each("1", "9?"), "8?"])
