@@ -1,6 +1,7 @@
 #!/bin/sh
 # Checks that a generous work limit costs the built program, $PROGRAM, no time.
 set -eu
+. "$(dirname "$0")/helpers.sh"
 
 # Takes a notebook, a number of lines and a limit. The same lines have to come, and soon.
 expect_first_lines() {
@@ -15,10 +16,9 @@ expect_first_lines() {
 
 mkfifo pipe
 
-echo 'paid 16229.00' > eight
-for price in 79.50 33 82 117 21.50 37 85 36; do echo "grade at$price $price 0..100" >> eight; done
-expect_first_lines eight 2 1000000000000
-expect_first_lines eight 100000 1000000000000
+loose_notebook > loose
+expect_first_lines loose 2 1000000000000
+expect_first_lines loose 100000 1000000000000
 
 # So it is for any loose notebook whose first row comes within 10,000 steps. These have 5 to 9
 # grades with ranges up to 1,000 wide, and half have a weight.
@@ -41,18 +41,6 @@ for seed in $(seq 60); do
   for zeros in 8 10 12 14 16 18; do expect_first_lines drawn 2 "$(printf "1%0${zeros}d" 0)"; done
 done
 
-# Takes a limit, and prints the milliseconds that --brief runs for, on all cores together.
-time_under() {
-  ("$PROGRAM" --brief --limit "$1" six > "$1"; times) |
-    awk -F '[ms]' 'NR == 2 { print int(60000 * $1 + 1000 * $2) }'
-}
-
-# The limit is only enough if there aren't too many purchases. slow/brief.sh gives other figures.
-high=${1:-400} paid=${2:-103849} weight=${3:-1338} limit=${4:-10000000000}
-printf 'paid %s\nweight %s\n' "$paid" "$weight" > six
-for price in 98 116 43 107 52 45; do echo "grade at$price $price 0..$high" >> six; done
-larger=$(time_under "${limit}000")
-smaller=$(time_under "$limit")
-test "$(wc -l < "$limit")" -eq 6
-cmp "$limit" "${limit}000"
-[ "$smaller" -le $((2 * larger + 200)) ] || { echo "--brief took $smaller ms, not $larger"; exit 1; }
+# slow/brief.sh makes this check on a larger notebook.
+{ echo 'paid 103849'; echo 'weight 1338'; six_grades_up_to 400; } > six
+expect_brief_to_count_once six 10000000000

@@ -1,6 +1,7 @@
 #!/bin/sh
 # Interrupts the built program, $PROGRAM, and checks what it leaves in a file.
 set -eu
+. "$(dirname "$0")/helpers.sh"
 
 # Takes a signal, its exit code, the seconds to wait before it, and then the arguments.
 interrupt() {
@@ -17,31 +18,25 @@ expect_whole_rows() {
     { echo "$1: the file ends with '$(tail -c 60 out)'"; exit 1; }
 }
 
-echo 'paid 16229.00' > eight
-set -- 79.50 33 82 117 21.50 37 85 36
-for name in white ivory cream beige fawn grey brown black; do
-  echo "grade $name $1 0..100" >> eight
-  shift
-done
-
+loose_notebook > loose
 for _ in $(seq 10); do
-  interrupt INT 130 0.05 --limit 10000000000000 eight
-  expect_whole_rows eight
+  interrupt INT 130 0.05 --limit 10000000000000 loose
+  expect_whole_rows loose
 done
 
 # So it is whenever a signal comes, and whichever way the rows are made: by the search alone, by the
 # search while purchases are counted, by a lookup, or by the search with rows longer than any buffer.
-awk '{ print } END { for (i = 1; i <= 9000; i++) print "grade legible" i, 0, 1 }' eight > wide
+awk '{ print } END { for (i = 1; i <= 9000; i++) print "grade legible" i, 0, 1 }' loose > wide
 for delay in 0.001 0.003 0.01 0.03 0.06 0.1; do
   for stop in 'INT 130' 'TERM 143'; do
-    for list in '100000000 eight' '1000000000000 eight' '100000000000000 eight' '100000000 wide'; do
+    for list in '100000000 loose' '1000000000000 loose' '100000000000000 loose' '100000000 wide'; do
       interrupt $stop $delay --limit $list
       expect_whole_rows "$list, $stop after $delay s"
     done
 
-    (export STET_CORES=1; interrupt $stop $delay --limit 100000000000000 eight)
+    (export STET_CORES=1; interrupt $stop $delay --limit 100000000000000 loose)
     expect_whole_rows "one core, $stop after $delay s"
-    interrupt $stop $delay --brief --limit 100000000000000 eight
+    interrupt $stop $delay --brief --limit 100000000000000 loose
     test ! -s out
   done
 done
@@ -53,7 +48,7 @@ for limit in 100000000 100000000000000; do
     set -- $stop
     sleep 10 < pipe &
     code=0
-    timeout --preserve-status -k 2 -s "$1" 0.3 "$PROGRAM" --limit $limit eight > pipe 2> err || code=$?
+    timeout --preserve-status -k 2 -s "$1" 0.3 "$PROGRAM" --limit $limit loose > pipe 2> err || code=$?
     kill $!
     wait $! 2> /dev/null || true
     [ "$code" = "$2" ] || { echo "stalled, $stop: the exit code was $code"; exit 1; }

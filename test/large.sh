@@ -1,10 +1,11 @@
 #!/bin/sh
 # Runs large searches through the built program, $PROGRAM, and checks their output with awk.
 set -eu
+. "$(dirname "$0")/helpers.sh"
 
 # Checks --brief against the foot of the full report in the file out. Takes the other arguments.
 expect_brief() {
-  awk '/^(PARTIAL LIST|It had found)/; / (certain|varies|the same)/ { print $1 "\t" $2 }' out > foot
+  brief_of_report < out > foot
   test -s foot
   timeout 60 "$PROGRAM" --brief "$@" | cmp - foot
 }
@@ -65,8 +66,8 @@ timeout 60 "$PROGRAM" --limit 1000000000000 bales > out
 grep -qx 'Complete: the search finished, and 4958 purchases fit.' out
 expect_brief --limit 1000000000000 bales
 
-# This search finds one purchase at once, of the dearest lots, and then goes on for hours. The row reaches a file while
-# it's still running, so stopping it loses nothing.
+# This search finds one purchase at once, of the dearest lots, and then goes on for hours. The row
+# reaches a file while it's still running, so stopping it loses nothing.
 awk 'BEGIN {
   for (i = 1; i <= 45; i++) {
     price = 1000000000000 + (i * i * i * 7919 % 999983) * 1000003 + i * i * 104729 % 999979
@@ -81,14 +82,7 @@ wait $! 2> /dev/null || true
 test "$(sed -n 2p out | tr -d ' ')" = 000000000000000000000011111111111111111111111
 
 # A search that would take hours stops soon after its output is lost.
-list() { timeout 60 "$PROGRAM" --limit 1000000000000 flood 2> err && echo 0 > code || echo $? > code; }
-list | head -n 1 > out
-test "$(cat code)" = 141 -a ! -s err
-if [ -e /dev/full ]; then
-  list > /dev/full
-  test "$(cat code)" = 101
-  grep -q 'the output is incomplete' err
-fi
+expect_lost_output_to_stop --limit 1000000000000 flood
 
 # Eight grades with a lost digit each finish within the default limit, even with no total weight.
 echo 'paid 82248.88' > smudged

@@ -2,6 +2,7 @@
 # Runs a loose notebook of each kind that bench/load.py times through the built program, $PROGRAM.
 # The checksums are of what the step-by-step search writes, so they also pin the order of the rows.
 set -eu
+. "$(dirname "$0")/helpers.sh"
 
 # Takes the work limit and the checksum, and then the totals and each grade's price and range.
 expect_checksum() {
@@ -18,8 +19,7 @@ expect_checksum() {
   [ "$actual" = "$expected" ] || { echo "$grade grades: expected $expected, got $actual"; exit 1; }
 
   # --brief has the same figures as that report's foot, on one core or several.
-  "$PROGRAM" --limit "$limit" notebook |
-    awk '/^(PARTIAL LIST|It had found)/; /^g/ && $3 ~ /^[ctv]/ { print $1 "\t" $2 }' > foot
+  "$PROGRAM" --limit "$limit" notebook | brief_of_report > foot
   "$PROGRAM" --brief --limit "$limit" notebook | cmp - foot
   STET_CORES=1 "$PROGRAM" --brief --limit "$limit" notebook | cmp - foot
 }
@@ -50,25 +50,11 @@ expect_checksum 1000000 '1045545008 372886' 'paid 188721.80,weight 2630' \
 # While several cores take turns to write, a slow reader loses nothing, and one that stops or a full
 # disk ends the program as it would with one core.
 printf 'paid 9000\ngrade a 1 ..300\ngrade b 2 ..300\ngrade c 3 ..300\ngrade d 30 ..300\n' > flood
-list() { "$PROGRAM" --limit 1000000000 flood 2> err && echo 0 > code || echo $? > code; }
-whole=$(STET_CORES=1 list | cksum)
-test "$(list | { sleep 1; cksum; })" = "$whole"
-list | head -n 1 > out
-test "$(cat code)" = 141 -a ! -s err
-if [ -e /dev/full ]; then
-  list > /dev/full
-  test "$(cat code)" = 101
-  grep -q 'the output is incomplete' err
-fi
+whole=$(STET_CORES=1 "$PROGRAM" --limit 1000000000 flood | cksum)
+test "$("$PROGRAM" --limit 1000000000 flood | { sleep 1; cksum; })" = "$whole"
+expect_lost_output_to_stop --limit 1000000000 flood
 
 # So they do where each core has hundreds of millions of rows to make before its turn would end.
 printf 'paid 2000\ngrade a 1 ..3\n' > flood
 for name in b c d e; do echo "grade $name 1 ..1000" >> flood; done
-list() { "$PROGRAM" --limit 1000000000000000 flood 2> err && echo 0 > code || echo $? > code; }
-list | head -n 1 > out
-test "$(cat code)" = 141 -a ! -s err
-if [ -e /dev/full ]; then
-  list > /dev/full
-  test "$(cat code)" = 101
-  test "$(cat err)" = 'quantities: the output is incomplete: "standard output": the disk is full'
-fi
+expect_lost_output_to_stop --limit 1000000000000000 flood
