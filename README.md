@@ -81,7 +81,7 @@ If a search would be long, and is sure to finish within its limit (src/effort.st
 - The first grades are walked by strides and bounds, as above (src/layout.stet).
 - Every combination of the last few grades goes in a table (src/pairs.stet), sorted by a key that extended Euclid makes from its cost and weight (src/keys.stet).
 - The entries that can complete a purchase then lie together, and their keys give the quantities of one more grade, or two with a total weight (src/windows.stet).
-- A row is joined from pieces of text that were made ahead of time (src/pieces.stet), and the cores take turns to write (src/output.stet). A piece that the readings rule out is never part of a row.
+- A row is joined from pieces of text that were made ahead of time (src/pieces.stet), and the cores take turns to write (src/turns.stet). A piece that the readings rule out is never part of a row.
 - Each turn ends by handing in a tally of its rows, and those are joined end to end (src/share.stet). With `--brief`, it makes the tally and no rows.
 
 Before a long lookup, the search spends a little time looking for the first row (src/report.stet). If it's only sure to finish provided that there aren't too many purchases, those are counted before the lookup prints any, and the search goes on printing rows meanwhile. With `--brief`, the lookup does that counting itself.

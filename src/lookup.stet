@@ -151,7 +151,7 @@ pub fn Lister.work(self, lookup: Lookup) -> Int {
 }
 
 // What's known so far of the purchases in one share.
-type Listed {
+type ShareSoFar {
   count: Int = 0,
   stems: Tally = Tally.empty(),  // Its spreads are only meaningful for the stem's grades.
   used: Used = Used.nothing(),
@@ -184,7 +184,7 @@ pub fn Lister.list<E>(
   }
 
   from = copy @walk.place
-  var listed = Listed {}
+  var listed = ShareSoFar {}
   while @stems_walked < end and not @walk.is_finished() {
     // It has listed just the purchases that the walk has passed since the share began.
     invariant lie_between(listed.purchases, from, @walk.place)
@@ -210,7 +210,7 @@ fn Lister.list_stem<E>(
   edit self,
   lookup: Lookup,
   remainder: Remainder,
-  edit listed: Listed,
+  edit listed: ShareSoFar,
   write: fn([u8]) fails E,
 ) {
   spec place = old @walk.place
@@ -346,7 +346,7 @@ inline fn add_rows(
 }
 
 // Adds some purchases that have the stem at this place.
-fn Listed.add(
+fn ShareSoFar.add(
   edit self,
   place: Place,
   count: Size,
@@ -367,7 +367,7 @@ fn Listed.add(
   proof lookup.keeps_stems(place, old self, self, added)
 }
 
-fn Listed.tally(self, lookup: Lookup, place: ProofOnly<Place>) -> Tally {
+fn ShareSoFar.tally(self, lookup: Lookup, place: ProofOnly<Place>) -> Tally {
   proved require @is_true_for(lookup), lookup.is_for(place), is_order(place.order, place.total)
   claim result.purchases == @purchases
 

@@ -8,7 +8,7 @@ import ./legible
 import ./listing { Style }
 import ./lookup { Lister, TooMany }
 import ./notebook { Grade, Notebook, is_part_of_list, is_whole_list }
-import ./output { Job }
+import ./turns { Job }
 import ./printer
 import ./search { Search, Steps }
 import ./shortcut { Shortcut }
@@ -21,8 +21,8 @@ pub fn write(notebook: Notebook, limit: Steps, style: Style) -> Verdict fails io
   claim if succeeds { result.is_true_of(notebook) }
 
   // One list is printed, and then one summary, which is of that list.
-  claim never uses Stdout except [Stepwise.take_batch, output.list, print_summary]
-  claim never uses Stdout except [printer.print, output.list]  // These hold off signals.
+  claim never uses Stdout except [Stepwise.take_batch, turns.run, print_summary]
+  claim never uses Stdout except [printer.print, turns.run]  // These hold off signals.
   claim if succeeds {
     list_purchases.calls.size == 1 and print_summary.calls.size == 1
   }
@@ -155,7 +155,7 @@ fn list_by_lookup(shortcut: Shortcut, stepwise: Stepwise) -> Tally? fails io.Err
 
   // Its rows have the same columns as the heading, and as any that were printed before them.
   proved require shortcut.lookup.pieces.listing == stepwise.listing
-  claim before output.list(lookup, _, job, _) {
+  claim before turns.run(lookup, _, job, _) {
     lookup.pieces.listing == stepwise.listing
       and job.style == stepwise.style
       and (job.style is :brief or job.rows_printed == stepwise.tally.count)
@@ -173,7 +173,7 @@ fn list_by_lookup(shortcut: Shortcut, stepwise: Stepwise) -> Tally? fails io.Err
     :brief => Job { style: :brief, most_purchases }
   }
 
-  output.list(lookup, start, job) catch TooMany(_) { return none }
+  turns.run(lookup, start, job) catch TooMany(_) { return none }
 }
 
 fn print_summary(findings: Findings, notebook: Notebook, limit: Steps, style: Style)

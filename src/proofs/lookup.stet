@@ -574,16 +574,22 @@ spec fn are_stems_of(
     }
 }
 
-spec fn Listed.is_true_for(self, lookup: Lookup) -> Bool {
+spec fn ShareSoFar.is_true_for(self, lookup: Lookup) -> Bool {
   @has_stems_for(lookup) and lookup.pieces.are_used_by(@used, @purchases)
 }
 
-spec fn Listed.has_stems_for(self, lookup: Lookup) -> Bool {
+spec fn ShareSoFar.has_stems_for(self, lookup: Lookup) -> Bool {
   @count == @purchases.size
     and are_stems_of(@stems.purchases, @purchases, lookup.stem, lookup.pieces.listing.grade_count())
 }
 
-proof fn Lookup.keeps_stems(self, place: Place, before: Listed, now: Listed, added: [List<Int>]) {
+proof fn Lookup.keeps_stems(
+  self,
+  place: Place,
+  before: ShareSoFar,
+  now: ShareSoFar,
+  added: [List<Int>],
+) {
   require @is_for(place), place.purchase.size == place.order.size, before.has_stems_for(self)
   require added.size > 0, every purchase in added { place.is_at(@stem.size, purchase) }
   require now.purchases == before.purchases + added,
@@ -593,7 +599,7 @@ proof fn Lookup.keeps_stems(self, place: Place, before: Listed, now: Listed, add
   prove agree(@stem, now.purchases[before.purchases.size], place.purchase)
 }
 
-proof fn Listed.has_stem_spreads(self, lookup: Lookup, place: Place) {
+proof fn ShareSoFar.has_stem_spreads(self, lookup: Lookup, place: Place) {
   require @is_true_for(lookup), @count > 0, lookup.is_for(place), is_order(place.order, place.total)
   claim @stems.spreads.size == place.order.size
     and every purchase in @purchases { purchase.size == place.order.size }

@@ -19,9 +19,9 @@ fn expect_plain_output(notebook: Notebook, layout: Layout, turn_bytes: Size) {
   lookup = Lookup.new(listing, walk.place, layout) else panic("the figures are modest")
   simulate(only: [], () => {
     pace = Pace { turn_bytes, looks: 2 }
-    listed = list(lookup, walk, Job { style, rows_printed, most_purchases: findings.count }, pace)
+    listed = run(lookup, walk, Job { style, rows_printed, most_purchases: findings.count }, pace)
     expect listed.findings(is_finished: true) == findings
-    expect list(
+    expect run(
       lookup,
       walk,
       Job { style: :brief, most_purchases: findings.count - 1 },

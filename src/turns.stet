@@ -1,8 +1,8 @@
-// Runs a lookup on several cores, and writes its rows to standard output in order.
+// Runs a lookup on several cores, which take turns so that its purchases stay in order.
 //
-// Each core claims the next few stems, makes their rows, and writes them when all the earlier stems
-// have been written. Rows never pass between cores, so they're written from the cache they were
-// made in.
+// Each core claims the next few stems and finds their purchases. When all the earlier turns have
+// ended, it passes any rows to printer.stet and hands in its tally. Rows never pass between cores,
+// so they're written from the cache they were made in.
 import cores
 import io
 import net { ProcessCounters }
@@ -35,22 +35,23 @@ data Turn { number: Int, first_stem: Int }
 
 fn Turn.has_come(self) -> Bool { ProcessCounters.count(ended_turns) == @number }
 
-type Progress { next: Turn, bytes_made: Int = 0, so_far: Share }
+// What the cores share: whose turn is to be claimed next, and what the earlier turns have made.
+type Schedule { next: Turn, bytes_made: Int = 0, so_far: Share }
 
-fn Progress.claim_stems(edit self, count: Int) -> Turn {
+fn Schedule.claim_stems(edit self, count: Int) -> Turn {
   replace(edit @next, Turn { number: @next.number + 1, first_stem: @next.first_stem + count })
 }
 
 // Returns where in the whole list these bytes of rows start.
-fn Progress.place_rows(edit self, size: Size) -> Int {
+fn Schedule.place_rows(edit self, size: Size) -> Int {
   replace(edit @bytes_made, @bytes_made + size)
 }
 
-fn Progress.hand_in(edit self, take share: Share) { @so_far.extend(share) }
+fn Schedule.hand_in(edit self, take share: Share) { @so_far.extend(share) }
 
-fn Progress.all_shares(self) -> Share { @so_far }
+fn Schedule.all_shares(self) -> Share { @so_far }
 
-locked port Turns = Progress { claim_stems, place_rows, hand_in, all_shares }
+locked port Turns = Schedule { claim_stems, place_rows, hand_in, all_shares }
 
 pub data Job {
   style: Style,  // A brief list writes nothing.
@@ -60,7 +61,7 @@ pub data Job {
 }
 
 // The walk is a search's, which hasn't taken a step yet.
-pub fn list(lookup: Lookup, walk: Walk, job: Job, pace: Pace = Pace {}) -> Tally {
+pub fn run(lookup: Lookup, walk: Walk, job: Job, pace: Pace = Pace {}) -> Tally {
   proved require lookup.is_for(walk.place)
   claim every purchase: List<Int> {
     if succeeds {
@@ -71,7 +72,7 @@ pub fn list(lookup: Lookup, walk: Walk, job: Job, pace: Pace = Pace {}) -> Tally
   claim before take_turns(_, _, core_job, _) { core_job == job }
 
   first = Turn { number: ProcessCounters.count(ended_turns), first_stem: 0 }
-  tally = with Turns = Progress { next: first, so_far: Share.empty_at(walk.place) } {
+  tally = with Turns = Schedule { next: first, so_far: Share.empty_at(walk.place) } {
     count = min(cores.count(), most_cores)
     match job.style {
       :brief => cores.each(count, _ => take_turns(lookup, walk, job, pace))
