@@ -10,7 +10,7 @@ import ./combinations {
 import ./findings { Tally, is_spread }
 import ./keys { Key, Keying, Pivots }
 import ./layout { Layout }
-import ./listing { Listing, Style }
+import ./listing { Listing }
 import ./pairs { Pairs, is_sum, key_of, key_shift, lower_of, most_items, position_bits, upper_of }
 import ./pieces {
   Hit, Pieces, Total, Used, blank_blocks, block_size, middle_shift, pick, run_count, total_of,
@@ -95,16 +95,19 @@ const most_hits = 512
 // Looking through a window takes about as long as making this many bytes of rows.
 const window_work = 32
 
+// A lister always tallies its purchases. One that only counts them fails with `TooMany` as soon as
+// it has found more than `most`.
+pub type Task = make_rows | count(most: Int?)
+
 pub data TooMany {}
 
-// Walks the stems, and makes the rows for the ones that it's asked to. Each core has its own.
+// Walks the stems, and lists the purchases of the ones that it's asked to. Each core has its own.
 pub type Lister {
   walk: Walk,
   pub readonly stems_walked: Int = 0,
   stems_listed: Int = 0,
   pub readonly purchases_listed: Int = 0,
-  most_purchases: Int?,
-  pub readonly style: Style,
+  pub readonly task: Task,
   stem_row: List<u8>,
   windows: Windows,
   hits: List<Hit>,
@@ -118,22 +121,14 @@ pub spec fn Lister.is_for(self, lookup: Lookup) -> Bool {
 }
 
 // The walk is a search's, which hasn't taken a step yet. The lister holds back this many bytes of
-// rows, or a little more. A brief one makes no rows. It fails as soon as it has found too many
-// purchases.
-pub fn Lister.new(
-  lookup: Lookup,
-  walk: Walk,
-  buffer_size: Size,
-  style: Style = :full,
-  most_purchases: Int? = none,
-) -> Lister {
+// rows, or a little more.
+pub fn Lister.new(lookup: Lookup, walk: Walk, task: Task, buffer_size: Size = 0) -> Lister {
   proved require lookup.is_for(walk.place)
-  claim result.is_for(lookup) and result.style == style
+  claim result.is_for(lookup) and result.task == task
 
   Lister {
     walk: walk.first_levels(lookup.stem.size),
-    most_purchases,
-    style,
+    task,
     stem_row: blank_blocks(lookup.pieces.listing),
     windows: Windows(lookup.middle_keys.size),
     hits: List.filled(most_hits, u64(0)),
@@ -169,15 +164,15 @@ pub fn Lister.list<E>(
   require start >= @stems_walked
   proved require @is_for(lookup)
   claim if succeeds {
-    @is_for(lookup) and @style == old @style and @rows.added() == @rows.written
+    @is_for(lookup) and @task == old @task and @rows.added() == @rows.written
   }
 
   // What's tallied is just what was written, unless nothing is to be.
-  claim if succeeds and @style is :full {
+  claim if succeeds and @task is :make_rows {
     @rows.written == (old @rows).added() + lookup.pieces.listing.rows_of(result.tally.purchases)
   }
 
-  claim if succeeds and @style is :brief { @rows.written == (old @rows).added() }
+  claim if succeeds and @task is :count(_) { @rows.written == (old @rows).added() }
 
   while @stems_walked < start and not @walk.is_finished() {
     if @walk.step().is_complete { @stems_walked += 1 }
@@ -188,9 +183,9 @@ pub fn Lister.list<E>(
   while @stems_walked < end and not @walk.is_finished() {
     // It has listed just the purchases that the walk has passed since the share began.
     invariant lie_between(listed.purchases, from, @walk.place)
-    invariant @rows.added() == match @style {
-      :full => (old @rows).added() + lookup.pieces.listing.rows_of(listed.purchases)
-      :brief => (old @rows).added()
+    invariant @rows.added() == match @task {
+      :make_rows => (old @rows).added() + lookup.pieces.listing.rows_of(listed.purchases)
+      :count(_) => (old @rows).added()
     }
 
     step = @walk.step()
@@ -218,7 +213,7 @@ fn Lister.list_stem<E>(
   proved require @is_for(lookup),
     listed.is_true_for(lookup),
     place.leaves(lookup.stem.size, remainder)
-  claim @walk == old @walk and @style == old @style and @is_for(lookup)
+  claim @walk == old @walk and @task == old @task and @is_for(lookup)
   claim if succeeds { listed.is_true_for(lookup) }
   claim if succeeds {
     every purchase: List<Int> {
@@ -227,8 +222,8 @@ fn Lister.list_stem<E>(
     }
   }
 
-  claim if @style is :brief { @rows.added() == (old @rows).added() }
-  claim if succeeds and @style is :full {
+  claim if @task is :count(_) { @rows.added() == (old @rows).added() }
+  claim if succeeds and @task is :make_rows {
     grow_together(
       listing,
       (old @rows).added(),
@@ -257,7 +252,7 @@ fn Lister.list_stem<E>(
         == (old listed).purchases.count_of(purchase) + Int(place.is_at(lookup.stem.size, purchase))
     }
 
-    invariant if @style is :full {
+    invariant if @task is :make_rows {
       grow_together(
         listing,
         (old @rows).added(),
@@ -275,8 +270,10 @@ fn Lister.list_stem<E>(
     proof lookup.pieces.use_more(listed.used, used_before, @hits[..count], purchases_before, added)
     if count == 0 { continue }
     listed.add(@walk.place, count, proof_only(added), proof_only(lookup))
-    if @most_purchases is some(most) and @purchases_listed + listed.count > most { fail TooMany {} }
-    if @style is :brief { continue }
+    if @task is :count(limit) {
+      if limit is some(most) and @purchases_listed + listed.count > most { fail TooMany {} }
+      continue
+    }
 
     lookup.pieces.listing.write_part(edit @stem_row, lookup.stem, @walk.place.purchase)
     @rows.flush_if_full(write)

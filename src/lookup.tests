@@ -6,7 +6,7 @@ import ./samples { Scale, Weighing, add_readings, random_notebook }
 import ./search { Search }
 
 fn has_at_most(lookup: Lookup, walk: Walk, most: Int) -> Bool {
-  var counter = Lister(lookup, walk, 0, :brief, most)
+  var counter = Lister(lookup, walk, :count(most))
   while not counter.is_finished() {
     counter.count_for(lookup, 5000) catch TooMany(_) { return false }
   }
@@ -15,12 +15,12 @@ fn has_at_most(lookup: Lookup, walk: Walk, most: Int) -> Bool {
 }
 
 // Two listers take turns at `stems` each.
-fn by_lookup(notebook: Notebook, pivots: Size, stems: Size, style: Style) -> Answer? {
+fn by_lookup(notebook: Notebook, pivots: Size, stems: Size, task: Task) -> Answer? {
   walk = Search(notebook, 0).walk
   if walk.is_finished() { return none }
   lookup = try Lookup.new(Listing(notebook), walk.place, try Layout.at(walk.place.order, pivots))
   var so_far = Share.empty_at(walk.place)
-  var listers = List.filled(2, Lister(lookup, walk, 0, style)), rows = List<u8>(), turn = 0
+  var listers = List.filled(2, Lister(lookup, walk, task)), rows = List<u8>(), turn = 0
   while listers.all(lister => not lister.is_finished()) {
     edit lister = listers[turn % 2]
     so_far.extend(lister.list(lookup, turn * stems, (turn + 1) * stems, part => rows.extend(part)))
@@ -38,9 +38,9 @@ fn expect_plain_answer(notebook: Notebook, stems: Size) -> Int {
   expected = answer_by_steps(notebook)
   var layouts = 0
   for pivots in 0..notebook.grades.size {
-    answer = by_lookup(notebook, pivots, stems, :full) else continue
+    answer = by_lookup(notebook, pivots, stems, :make_rows) else continue
     expect answer == expected
-    expect by_lookup(notebook, pivots, stems, :brief) == Answer { ..expected, rows: [] }
+    expect by_lookup(notebook, pivots, stems, :count(none)) == Answer { ..expected, rows: [] }
     layouts += 1
   }
 

@@ -137,7 +137,7 @@ fn lead_up_to(shortcut: Shortcut, edit stepwise: Stepwise) -> Bool fails io.Erro
   // Rows can't be taken back, so a lookup only prints them once it's known that there aren't too
   // many.
   if stepwise.style is :full and shortcut.most_purchases is some(most) {
-    var counter = Lister(shortcut.lookup, shortcut.start, 0, :brief, most)
+    var counter = Lister(shortcut.lookup, shortcut.start, :count(most))
     while stepwise.can_go_on() {
       counter.count_for(shortcut.lookup, work_between_batches) catch TooMany(_) { return false }
       if counter.is_finished() { break }
@@ -156,9 +156,10 @@ fn list_by_lookup(shortcut: Shortcut, stepwise: Stepwise) -> Tally? fails io.Err
   // Its rows have the same columns as the heading, and as any that were printed before them.
   proved require shortcut.lookup.pieces.listing == stepwise.listing
   claim before turns.run(lookup, _, job, _) {
-    lookup.pieces.listing == stepwise.listing
-      and job.style == stepwise.style
-      and (job.style is :brief or job.rows_printed == stepwise.tally.count)
+    lookup.pieces.listing == stepwise.listing and match job {
+      :print(rows_printed) => stepwise.style is :full and rows_printed == stepwise.tally.count
+      :count(_) => stepwise.style is :brief
+    }
   }
 
   claim every purchase: List<Int> {
@@ -168,9 +169,9 @@ fn list_by_lookup(shortcut: Shortcut, stepwise: Stepwise) -> Tally? fails io.Err
   }
 
   Shortcut { lookup, start, most_purchases, .. } = shortcut
-  job = match stepwise.style {
-    :full => Job { style: :full, rows_printed: stepwise.tally.count }
-    :brief => Job { style: :brief, most_purchases }
+  job: Job = match stepwise.style {
+    :full => :print(stepwise.tally.count)
+    :brief => :count(most_purchases)
   }
 
   turns.run(lookup, start, job) catch TooMany(_) { return none }

@@ -128,7 +128,7 @@ fn expect_no_long_shortcut(notebook: Notebook) {
 
 // Counts the work for every stem, where `lookup_time` only estimates it.
 fn lookup_time_taken(lookup: Lookup, search: Search) -> F64 {
-  var lister = Lister(lookup, search.walk, 0)
+  var lister = Lister(lookup, search.walk, :make_rows)
   _ = lister.list(lookup, 0, Int.max_value(), _ => {})
 
   // A lister counts each window as 32 bytes of rows.

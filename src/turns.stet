@@ -9,8 +9,8 @@ import net { ProcessCounters }
 import serving
 import tasks
 import ./findings { Tally }
-import ./listing { Listing, Style }
-import ./lookup { Lister, Lookup, TooMany }
+import ./listing { Listing }
+import ./lookup { Lister, Lookup, Task, TooMany }
 import ./printer
 import ./share { Share }
 import ./walk { Walk }
@@ -53,11 +53,15 @@ fn Schedule.all_shares(self) -> Share { @so_far }
 
 locked port Turns = Schedule { claim_stems, place_rows, hand_in, all_shares }
 
-pub data Job {
-  style: Style,  // A brief list writes nothing.
-  // The list's first rows, which have been printed already, under its heading.
-  rows_printed: Int = 0,
-  most_purchases: Int? = none,  // It fails if there are more.
+pub type Job =
+  | print(rows_printed: Int)     // Prints the rows that the search hasn't printed already.
+  | count(most_purchases: Int?)  // Prints nothing, and fails if there are more purchases.
+
+fn Job.task(self) -> Task {
+  match self {
+    :print(_) => :make_rows
+    :count(most) => :count(most)
+  }
 }
 
 // The walk is a search's, which hasn't taken a step yet.
@@ -74,10 +78,10 @@ pub fn run(lookup: Lookup, walk: Walk, job: Job, pace: Pace = Pace {}) -> Tally 
   first = Turn { number: ProcessCounters.count(ended_turns), first_stem: 0 }
   tally = with Turns = Schedule { next: first, so_far: Share.empty_at(walk.place) } {
     count = min(cores.count(), most_cores)
-    match job.style {
-      :brief => cores.each(count, _ => take_turns(lookup, walk, job, pace))
+    match job {
+      :count(_) => cores.each(count, _ => take_turns(lookup, walk, job, pace))
       // The first core has to pass a signal on to the others, so it's left idle.
-      :full => printer.hold_signals(() => {
+      :print(_) => printer.hold_signals(() => {
         cores.each(count + 1, core => if core > 0 { take_turns(lookup, walk, job, pace) })
       })
     }
@@ -86,15 +90,17 @@ pub fn run(lookup: Lookup, walk: Walk, job: Job, pace: Pace = Pace {}) -> Tally 
   }
 
   // Each core has only counted its own.
-  if job.most_purchases is some(most) and tally.count > most { fail TooMany {} }
+  if job is :count(some(most)) and tally.count > most { fail TooMany {} }
   tally
 }
 
 fn take_turns(lookup: Lookup, walk: Walk, job: Job, pace: Pace) {
   proved require lookup.is_for(walk.place)
-  claim before Lister.list(working, _, _, _, _) { working.style == job.style }
+  claim before Lister.list(working, _, _, _, _) {
+    (working.task is :make_rows) == (job is :print(_))
+  }
 
-  var lister = Lister(lookup, walk, 2 * pace.turn_bytes, job.style, job.most_purchases), count = 1
+  var lister = Lister(lookup, walk, job.task(), 2 * pace.turn_bytes), count = 1
   var waiter = Waiter { looks: pace.looks, most_looks: pace.looks }
   while not lister.is_finished() {
     turn = Turns.claim_stems(count)
@@ -103,8 +109,9 @@ fn take_turns(lookup: Lookup, walk: Walk, job: Job, pace: Pace) {
       // A core only goes on to make more rows if these have been written.
       claim if succeeds { print_rows(rows) returned _ }
 
+      :print(rows_printed) = job else panic("a lister that only counts makes no rows")
       waiter.wait_for(turn)
-      print_rows(rows, lookup.pieces.listing, job.rows_printed)
+      print_rows(rows, lookup.pieces.listing, rows_printed)
     })
 
     // A turn that starts just after the last stem has none, but its share reaches the walk's end.

@@ -8,28 +8,23 @@ import ./runs { Answer, answer_by_steps }
 import ./search { Search }
 
 fn expect_plain_output(notebook: Notebook, layout: Layout, turn_bytes: Size) {
-  style = each(Style.all)
   listing = Listing(notebook)
   walk = Search(notebook, 1_000_000).walk
   Answer { rows, findings } = answer_by_steps(notebook)
   rows_printed = each(0, 1, findings.count / 2, findings.count)
+  job = each(Job.print(rows_printed), Job.count(findings.count))
   heading: Str = if rows_printed == 0 and findings.count > 0 { listing.heading } else { "" }
   expected = concat([heading, rows[rows_printed * listing.row_size..]])
 
   lookup = Lookup.new(listing, walk.place, layout) else panic("the figures are modest")
   simulate(only: [], () => {
     pace = Pace { turn_bytes, looks: 2 }
-    listed = run(lookup, walk, Job { style, rows_printed, most_purchases: findings.count }, pace)
+    listed = run(lookup, walk, job, pace)
     expect listed.findings(is_finished: true) == findings
-    expect run(
-      lookup,
-      walk,
-      Job { style: :brief, most_purchases: findings.count - 1 },
-      pace,
-    ) fails TooMany(_)
+    expect run(lookup, walk, :count(findings.count - 1), pace) fails TooMany(_)
   })
 
-  expect Stdout.out == if style is :full { expected } else { [] }
+  expect Stdout.out == if job is :print(_) { expected } else { [] }
 }
 
 with Stdout = FakeStdout.new(), Signals = FakeSignals.new()
