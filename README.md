@@ -84,7 +84,7 @@ If a search would be long, and is sure to finish within its limit (src/effort.st
 - A row is joined from pieces of text that were made ahead of time (src/pieces.stet), and the cores take turns to write (src/turns.stet). A piece that the readings rule out is never part of a row.
 - Each turn ends by handing in a tally of its rows, and those are joined end to end (src/share.stet). With `--brief`, it makes the tally and no rows.
 
-Before a long lookup, the search spends a little time looking for the first row (src/report.stet). If it's only sure to finish provided that there aren't too many purchases, those are counted before the lookup prints any, and the search goes on printing rows meanwhile. With `--brief`, the lookup does that counting itself.
+Before a long lookup, the search spends a little time looking for the first row (src/steering.stet). If it's only sure to finish provided that there aren't too many purchases, those are counted before the lookup prints any, and the search goes on printing rows meanwhile. With `--brief`, the lookup does that counting itself.
 
 Any other search that might reach its limit goes step by step. So does one whose last ranges are over about 4,000 wide, whose greatest scaled cost times its greatest weight, if any, passes 2^60, or whose rows are over 1,024 bytes. And so does one whose bounds rule out so much that a lookup would be slower, going by a sample of its branches (src/trial.stet). With `--brief`, names and legible lots don't count toward a row's size.
 
