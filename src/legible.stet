@@ -1,7 +1,8 @@
 // Sets a notebook's legible lots aside, so that they add nothing to the cost of each purchase
 // that's found, and then puts them back in the tally.
 import ./findings { Spread, Tally, is_spread }
-import ./notebook { Amount, Grade, Notebook, fits, is_part_of_list, is_whole_list }
+import ./notebook { Grade, Notebook, fits, is_part_of_list, is_whole_list }
+import ./unknowns { Remainder }
 
 part proofs/legible
 
@@ -14,19 +15,14 @@ pub fn rest_of(notebook: Notebook) -> Notebook? {
 
   claim never panics
 
-  var grades = List<Grade>(), paid = notebook.paid, weight = notebook.weight
+  var grades = List<Grade>(), left = Remainder.all_of(notebook)
   for at, grade in notebook.grades {
     invariant are_others(grades, notebook.grades, at)
 
-    if grade.is_legible() {
-      paid = try Amount.of(paid - try grade.price.checked_mul(grade.low))
-      weight = try Amount.of(weight - try grade.unit_weight.checked_mul(grade.low))
-    } else {
-      grades.push(grade)
-    }
+    if grade.is_legible() { left = try left.after_low_end(grade) } else { grades.push(grade) }
   }
 
-  if grades.is_empty() { none } else { Notebook { grades, paid, weight } }
+  if grades.is_empty() { none } else { Notebook { grades, paid: left.paid, weight: left.weight } }
 }
 
 // Takes a tally of the rest's purchases, and returns that of the whole notebook's.

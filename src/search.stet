@@ -25,19 +25,26 @@ pub type Search {
     or (restates(@notebook, @walk.place.order, @walk.place.total)
       and @walk.levels.size == @notebook.grades.size)
 
-pub fn Search.new(take notebook: Notebook, limit: Steps, steps_taken: Steps = 0) -> Search {
-  proved require steps_taken <= limit
-  claim result.notebook == notebook
-    and result.steps_left == limit - steps_taken
-    and result.found == []
+pub fn Search.new(take notebook: Notebook, limit: Steps) -> Search {
+  claim result.notebook == notebook and result.steps_left == limit and result.found == []
   claim result.is_finished() or result.walk.is_at_start()
   claim never panics except ["deep recursion"]
 
-  steps_left = limit - steps_taken
-  total = unknowns.remainder_of(notebook) else return Search { notebook, steps_left }
+  total = unknowns.remainder_of(notebook) else return Search { notebook, steps_left: limit }
   order = plan.order_of(notebook, total)
   walk = Walk(order, total, survey.goals_of(order, total, limit))
-  Search { notebook, steps_left, walk }
+  Search { notebook, steps_left: limit, walk }
+}
+
+// Uses up some of the limit for work that was done elsewhere. Unlike a smaller limit, this leaves
+// the survey's allowance alone, and so changes none of the steps that follow.
+pub fn Search.charge(edit self, steps: Steps) {
+  proved require steps <= @steps_left
+  claim @steps_left == old @steps_left - steps
+  claim @notebook == old @notebook and @walk == old @walk and @found == old @found
+  claim never panics
+
+  @steps_left -= steps
 }
 
 // It's only meaningful just after `advance` has found one.

@@ -39,10 +39,13 @@ pub fn solve(notebook: Notebook, limit: Steps, style: Style) -> Outcome fails io
   }
 
   // Legible lots take the first steps of a search, one each, and only a row needs them after that.
+  // So a brief report sets them aside, but pays for those steps, to stop where a full one would.
   if style is :brief and legible.rest_of(notebook) is some(rest) {
     lots = notebook.grades.size - rest.grades.size
     if lots <= limit {
-      var stepwise = Stepwise(Search(rest, limit, steps_taken: lots), style)
+      var search = Search(rest, limit)
+      search.charge(lots)
+      var stepwise = Stepwise(search, style)
       outcome = search_or_look_up(edit stepwise)
       return Outcome {
         ..outcome,

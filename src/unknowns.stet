@@ -121,6 +121,17 @@ pub spec fn is_remainder_of(notebook: Notebook, total: Remainder) -> Bool {
     and total.weight == notebook.weight - weight_of_lows(notebook.grades)
 }
 
+pub fn Remainder.all_of(notebook: Notebook) -> Remainder {
+  Remainder { paid: notebook.paid, weight: notebook.weight }
+}
+
+// Takes away the least quantity in a grade's range. Returns none if that costs or weighs too much.
+pub fn Remainder.after_low_end(self, grade: Grade) -> Remainder? {
+  paid = try Amount.of(@paid - try grade.price.checked_mul(grade.low))
+  weight = try Amount.of(@weight - try grade.unit_weight.checked_mul(grade.low))
+  Remainder { paid, weight }
+}
+
 // Returns none if the low ends alone cost or weigh too much.
 pub fn remainder_of(notebook: Notebook) -> Remainder? {
   claim if result is some(total) { is_remainder_of(notebook, total) }
@@ -130,21 +141,20 @@ pub fn remainder_of(notebook: Notebook) -> Remainder? {
 
   claim never panics
 
-  var paid = notebook.paid, weight = notebook.weight
+  var left = Remainder.all_of(notebook)
   for at, grade in notebook.grades {
     prove every purchase: List<Int> {
       if fits(notebook, purchase) {
-        grade.price * grade.low <= paid and grade.unit_weight * grade.low <= weight
+        grade.price * grade.low <= left.paid and grade.unit_weight * grade.low <= left.weight
       }
     } by {
       low_ends_leave_room(notebook, purchase, at + 1)
     }
 
-    paid = try Amount.of(paid - try grade.price.checked_mul(grade.low))
-    weight = try Amount.of(weight - try grade.unit_weight.checked_mul(grade.low))
+    left = try left.after_low_end(grade)
   }
 
-  Remainder { paid, weight }
+  left
 }
 
 pub fn unknowns_of(notebook: Notebook, remainder: Remainder) -> List<Unknown> {
