@@ -1,7 +1,7 @@
 // Narrows the first of these grades, which are given as (price, unit weight, span).
 fn first_interval(grades: [(Amount, Amount, Amount)], paid: Amount, weight: Amount) -> Interval? {
   unknowns =
-    grades.map(((price, unit_weight, span)) => Unknown { grade: 0, price, unit_weight, span })
+    grades.map(((price, unit_weight, span)) => Unknown { slot: 0, price, unit_weight, span })
   remainder = Remainder { paid, weight }
   narrow(Interval { low: 0, high: unknowns[0].span }, bounds_of(unknowns, remainder)[0], remainder)
 }

@@ -27,7 +27,7 @@ pub fn pivot_count(unknowns: [Unknown]) -> Size {
 
 pub fn Pivots.of(unknowns: [Unknown]) -> Pivots {
   // The stand-in has a weight so that it differs from the first grade, but none of it is bought.
-  second = unknowns.get(1) else Unknown { grade: 0, price: 0, unit_weight: 1, span: 0 }
+  second = unknowns.get(1) else Unknown { slot: 0, price: 0, unit_weight: 1, span: 0 }
   Pivots { first: unknowns[0], second }
 }
 

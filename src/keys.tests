@@ -3,7 +3,7 @@ import random
 fn add(a: Key, b: Key, modulus: Modulus) -> Key { (a + b) % modulus }
 
 fn unknown(price: Amount, unit_weight: Amount, span: Amount) -> Unknown {
-  Unknown { grade: 0, price, unit_weight, span }
+  Unknown { slot: 0, price, unit_weight, span }
 }
 
 test "a key is the pivots' quantities side by side, and keys add up" (seed: u32, is_weighed: Bool) {

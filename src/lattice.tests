@@ -1,5 +1,5 @@
 fn unknown(price: Amount, unit_weight: Amount = 0) -> Unknown {
-  Unknown { grade: 0, price, unit_weight, span: 0 }
+  Unknown { slot: 0, price, unit_weight, span: 0 }
 }
 
 test "the stride comes from the later prices' common divisor" {

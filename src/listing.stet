@@ -174,7 +174,7 @@ pub spec fn Listing.byte_of_part(self, unknowns: [Unknown], purchase: [Int], at:
 }
 
 spec fn Listing.is_among(self, unknowns: [Unknown], at: Int) -> Bool {
-  @grade_at(at) is some(grade) and any unknown in unknowns { unknown.grade == grade }
+  @grade_at(at) is some(grade) and any unknown in unknowns { unknown.slot == grade }
 }
 
 pub spec fn Listing.shows_part(self, row: [u8], unknowns: [Unknown], purchase: [Int]) -> Bool {
@@ -197,7 +197,7 @@ pub fn Listing.write_part(self, edit row: [u8], unknowns: [Unknown], purchase: [
       if @is_among(unknowns[..position], at) { row[at] == @byte_of(purchase, at) }
     }
 
-    @write_cell(edit row, unknown.grade, purchase[unknown.grade])
+    @write_cell(edit row, unknown.slot, purchase[unknown.slot])
   }
 }
 

@@ -8,7 +8,8 @@ import ./unknowns {
 
 part proofs/lots
 
-// The lots from `start` up to `end` in some order, and the one unknown that stands for them.
+// The lots from `start` up to `end` in some order, and the one unknown that stands for them. Its
+// slot is the pool's position in the list of pools.
 pub data Pool { start: Size, end: Size, unknown: Unknown } where start < end
 
 // Pools each run of like lots. The known quantities at the start of the order are left out.
@@ -38,12 +39,12 @@ pub fn are_alike(a: Unknown, b: Unknown) -> Bool {
 }
 
 // A pool of several lots has no readings, but only as many choices as they have combinations.
-fn pooled(lots: [Unknown], grade: Size, total: Remainder) -> Unknown {
+fn pooled(lots: [Unknown], slot: Size, total: Remainder) -> Unknown {
   proved require lots.size > 0, every lot in lots { are_alike(lot, lots[0]) }
-  claim result.grade == grade and are_alike(result, lots[0]) and stands_for(result, lots, total)
+  claim result.slot == slot and are_alike(result, lots[0]) and stands_for(result, lots, total)
   claim if lots[0].is_within(total) { result.is_within(total) }
 
-  if lots.size == 1 { return Unknown { ..lots[0], grade } }
+  if lots.size == 1 { return Unknown { ..lots[0], slot } }
   var span: Amount = 0, combinations = 1
   for at, lot in lots {
     invariant span == min(lots[..at].sum(done => done.span), Int.max_value()) and combinations >= 1
@@ -67,5 +68,6 @@ fn pooled(lots: [Unknown], grade: Size, total: Remainder) -> Unknown {
     like_lots_add_up(lots, lots[0], purchase)
   }
 
-  Unknown { grade, price, unit_weight, span, ruled_out: max(span - (combinations - 1), 0) }
+  further_choices = min(combinations - 1, span)
+  Unknown { slot, price, unit_weight, span, ruled_out: span - further_choices }
 }

@@ -11,12 +11,12 @@ import ./unknowns { Remainder, Unknown }
 // No two grades have the same name, so the order owes nothing to that of the notebook's lines.
 // Legible lots come before all others, so the rest of the search is the same without them.
 pub fn arrange(edit unknowns: [Unknown], grades: [Grade], total: Remainder) {
-  proved require every unknown in unknowns { unknown.grade < grades.size }
+  proved require every unknown in unknowns { unknown.slot < grades.size }
   claim is_permutation(unknowns, old unknowns)
   claim never panics
 
   unknowns.sort_by(lot => {
-    grade = grades[lot.grade]
+    grade = grades[lot.slot]
     rank = if grade.is_legible() { 0 } else if lot.span == 0 { 1 } else { 2 }
     (rank, lot.price, lot.unit_weight, lot.further_choices(), grade.name[..])
   })
@@ -28,11 +28,11 @@ pub fn arrange(edit unknowns: [Unknown], grades: [Grade], total: Remainder) {
   // Known quantities are in no pool, and stay first. So their prices don't spoil any divisor.
   var ranks = List.filled(grades.size, -1)
   for rank, unknown in pooled {
-    pool = pools[unknown.grade]
-    for lot in unknowns[pool.start..pool.end] { ranks[lot.grade] = rank }
+    pool = pools[unknown.slot]
+    for lot in unknowns[pool.start..pool.end] { ranks[lot.slot] = rank }
   }
 
-  unknowns.sort_by(lot => ranks[lot.grade])
+  unknowns.sort_by(lot => ranks[lot.slot])
 }
 
 fn put_fewest_first(edit unknowns: [Unknown]) {

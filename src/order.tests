@@ -9,14 +9,14 @@ fn arrange_unnamed(edit unknowns: [Unknown]) {
 // Takes each grade as (price, span), and returns their positions in the order chosen.
 fn order_of(grades: [(Amount, Amount)]) -> List<Int> {
   var unknowns = List.filled_by(grades.size, grade => Unknown {
-    grade,
+    slot: grade,
     price: grades[grade].0,
     unit_weight: 0,
     span: grades[grade].1,
   })
 
   arrange_unnamed(edit unknowns)
-  unknowns.map(unknown => Int(unknown.grade))
+  unknowns.map(unknown => Int(unknown.slot))
 }
 
 test "known quantities come first, and the widest ranges last" {
@@ -31,7 +31,7 @@ test "a wide range comes early if its readings leave few quantities, but after a
   ranges = [(40, 0), (900, each(891, 899)), (0, 0)]
   var unknowns = List.filled_by(3, grade => {
     (span, ruled_out) = ranges[grade]
-    Unknown { grade, price: 1, unit_weight: grade, span, ruled_out }
+    Unknown { slot: grade, price: 1, unit_weight: grade, span, ruled_out }
   })
 
   arrange_unnamed(edit unknowns)

@@ -156,7 +156,7 @@ fn fill_in(edit quantities: [Int], unknowns: [Unknown], extras: [List<u16>], pie
   }
 
   for position, unknown in unknowns {
-    quantities[unknown.grade] = unknown.low + extras[position][piece]
+    quantities[unknown.slot] = unknown.low + extras[position][piece]
   }
 }
 
@@ -365,7 +365,7 @@ pub fn Pieces.set_spreads(
   claim every grade, spread in spreads {
     is_spread(purchases, grade, spread.least, spread.most)
       or (spread == (old spreads)[grade] and every unknowns in @runs {
-        every unknown in unknowns { unknown.grade != grade }
+        every unknown in unknowns { unknown.slot != grade }
       })
   }
 
@@ -375,14 +375,14 @@ pub fn Pieces.set_spreads(
         is_spread(purchases, grade, spread.least, spread.most)
           or (spread == (old spreads)[grade]
             and (every done in 0..run {
-              every other in @runs[done] { other.grade != grade }
+              every other in @runs[done] { other.slot != grade }
             })
-            and every done in 0..position { unknowns[done].grade != grade })
+            and every done in 0..position { unknowns[done].slot != grade })
       }
 
       extras = @extras[run][position]
       (least, most) = spread_of_flagged(extras, used.flags.chunk(run, run_room)[..extras.size])
-      spreads[unknown.grade] = Spread { least: unknown.low + least, most: unknown.low + most }
+      spreads[unknown.slot] = Spread { least: unknown.low + least, most: unknown.low + most }
       proof @spread_is_true(used, purchases, run, position, least, most)
     }
   }

@@ -19,7 +19,7 @@ test "a row has the stem's quantities, and those of each piece" {
   listing.clear(edit stem_row)
   listing.write_part(
     edit stem_row,
-    [Unknown { grade: 1, price: 1, unit_weight: 1, span: 99 }],
+    [Unknown { slot: 1, price: 1, unit_weight: 1, span: 99 }],
     [0, 8, 0, 0],
   )
   pieces.write_rows([hit(0, 5), hit(1, 0)], stem_row, edit rows)

@@ -65,7 +65,7 @@ spec fn has_sums(ends: [Remainder], later: [Unknown], purchase: [Int]) -> Bool {
 // Takes each purchase's units of the first pool from its remainder.
 fn after_first(ends: [Remainder], purchases: [List<Int>], pooled: [Unknown]) -> List<Remainder> {
   proved require pooled.size > 0, are_left(ends, purchases, pooled)
-  proved require every purchase in purchases { pooled[0].grade < purchase.size }
+  proved require every purchase in purchases { pooled[0].slot < purchase.size }
   claim are_left(result, purchases, pooled[1..])
   claim never panics
 
@@ -75,7 +75,7 @@ fn after_first(ends: [Remainder], purchases: [List<Int>], pooled: [Unknown]) -> 
 
     proof first_and_rest(pooled, purchase, ends[number].paid, ends[number].weight)
     proof sums_are_amounts(pooled[1..], purchase)
-    left.push(ends[number].after(pooled[0], purchase[pooled[0].grade] - pooled[0].low))
+    left.push(ends[number].after(pooled[0], purchase[pooled[0].slot] - pooled[0].low))
   }
 
   left

@@ -8,20 +8,26 @@ part proofs/unknowns
 // The parts of the two totals that haven't been accounted for yet.
 pub data Remainder { paid: Amount, weight: Amount }
 
+// The quantity of one grade, or of a pool of like lots that stands in for a grade (lots.stet). It's
+// called known if its span is 0.
 pub data Unknown {
-  grade: Size,  // Its position in the notebook.
+  // Where its quantity is in a purchase. That's a grade's position in the notebook, or a pool's
+  // among the pools.
+  slot: Size,
   price: Amount,
   unit_weight: Amount,
   low: Amount = 0,
   span: Amount,  // The most extra units, which never cost or weigh more than the whole remainder.
   readings: Readings = Readings {},
-  ruled_out: Amount = 0,  // The readings rule out at least this many of the units from 1 to `span`.
+  // About how many of the extras from 1 to `span` it can't have. For a grade, the readings rule out
+  // at least this many. For a pool, its lots have too few combinations to make them up.
+  ruled_out: Amount = 0,
 } where ruled_out <= span
 
-// No more than this many quantities above the lowest are in range and match the readings.
+// How many quantities above the lowest are left to choose from. A grade has at most this many.
 pub fn Unknown.further_choices(self) -> Amount { @span - @ruled_out }
 
-// Roughly what share of the quantities in range match the readings.
+// Roughly what share of the quantities in range are left to choose from.
 pub fn Unknown.share_allowed(self) -> F64 { (F64(@further_choices()) + 1.0) / (F64(@span) + 1.0) }
 
 // It adds to neither total.
@@ -45,7 +51,7 @@ pub spec fn units_within(price: Int, unit_weight: Int, paid: Int, weight: Int) -
   if unit_weight <= 0 { paid / price } else { min(paid / price, weight / unit_weight) }
 }
 
-pub spec fn Unknown.extra(self, purchase: [Int]) -> Int { (purchase.get(@grade) else 0) - @low }
+pub spec fn Unknown.extra(self, purchase: [Int]) -> Int { (purchase.get(@slot) else 0) - @low }
 
 pub spec fn are_in_range(unknowns: [Unknown], purchase: [Int]) -> Bool {
   every unknown in unknowns { 0 <= unknown.extra(purchase) <= unknown.span }
@@ -60,7 +66,7 @@ pub spec fn match_readings(unknowns: [Unknown], purchase: [Int]) -> Bool {
 pub fn are_allowed(unknowns: [Unknown], purchase: [Int]) -> Bool {
   claim result == match_readings(unknowns, purchase)
 
-  unknowns.all(unknown => unknown.readings.allow(purchase[unknown.grade]))
+  unknowns.all(unknown => unknown.readings.allow(purchase[unknown.slot]))
 }
 
 pub spec fn cost_of(unknowns: [Unknown], purchase: [Int]) -> Int {
@@ -91,10 +97,10 @@ pub spec fn solves(order: [Unknown], total: Remainder, purchase: [Int]) -> Bool 
 // There's one unknown for each grade.
 pub spec fn is_order(order: [Unknown], total: Remainder) -> Bool {
   opaque
-  order.all_distinct(unknown => unknown.grade)
-    and (every unknown in order { unknown.grade < order.size and unknown.is_within(total) })
+  order.all_distinct(unknown => unknown.slot)
+    and (every unknown in order { unknown.slot < order.size and unknown.is_within(total) })
     and every grade in 0..order.size {
-      any unknown in order { unknown.grade == grade }
+      any unknown in order { unknown.slot == grade }
     }
 }
 
@@ -164,14 +170,14 @@ pub fn unknowns_of(notebook: Notebook, remainder: Remainder) -> List<Unknown> {
   var unknowns = List<Unknown>()
   for index, grade in notebook.grades {
     invariant every i, unknown in unknowns {
-      unknown.grade == i
+      unknown.slot == i
         and unknown.stands_for(notebook.grades[i], remainder)
         and unknown.is_within(remainder)
     }
 
     span = span_of(grade, remainder)
     unknowns.push(Unknown {
-      grade: index,
+      slot: index,
       price: grade.price,
       unit_weight: grade.unit_weight,
       low: grade.low,

@@ -28,7 +28,7 @@ test "a span is cut to the last quantity that the totals and its readings allow"
 
 fn with_spans(spans: [Amount]) -> List<Unknown> {
   List.filled_by(spans.size, grade => Unknown {
-    grade,
+    slot: grade,
     price: 10.pow(spans.size - 1 - grade),
     unit_weight: 1,
     span: spans[grade],

@@ -132,7 +132,7 @@ pub inline fn Walk.step(edit self) -> Step {
 
   (depth, remainder) = @place.try_next(@levels)
   unknown = @levels[depth].unknown
-  if not unknown.readings.allow(@place.purchase[unknown.grade]) {
+  if not unknown.readings.allow(@place.purchase[unknown.slot]) {
     return Step { remainder, is_complete: false }
   }
 
@@ -167,7 +167,7 @@ inline fn Place.try_next(edit self, levels: [Level]) -> (Size, Remainder) {
   }
 
   unknown = levels[depth].unknown
-  @purchase[unknown.grade] = unknown.low + candidates.first
+  @purchase[unknown.slot] = unknown.low + candidates.first
   left = remainder.after(unknown, candidates.first)
   proof stays_sound(before, self, levels, left)
   prove every purchase: List<Int> {

@@ -74,7 +74,7 @@ spec fn purchase_with(order: [Unknown], extras: [Int]) -> [Int] {
 spec fn quantity_with(order: [Unknown], extras: [Int], grade: Int) -> Int {
   claim 0 <= result <= Int.max_value()
 
-  depth = order.find_where(unknown => unknown.grade == grade) else return 0
+  depth = order.find_where(unknown => unknown.slot == grade) else return 0
   min(max(order[depth].low + (extras.get(depth) else 0), 0), Int.max_value())
 }
 
@@ -604,25 +604,25 @@ proof fn ShareSoFar.has_stem_spreads(self, lookup: Lookup, place: Place) {
   claim @stems.spreads.size == place.order.size
     and every purchase in @purchases { purchase.size == place.order.size }
   claim every unknown in lookup.stem {
-    @stems.spreads.get(unknown.grade) is some(spread)
-      and is_spread(@purchases, unknown.grade, spread.least, spread.most)
+    @stems.spreads.get(unknown.slot) is some(spread)
+      and is_spread(@purchases, unknown.slot, spread.least, spread.most)
   }
 
   prove any other in @stems.purchases { agree(lookup.stem, @purchases[0], other) }
   prove @stems.spreads.size == place.order.size
   prove every depth, unknown in lookup.stem {
-    @stems.spreads.get(unknown.grade) is some(spread)
-      and is_spread(@purchases, unknown.grade, spread.least, spread.most)
+    @stems.spreads.get(unknown.slot) is some(spread)
+      and is_spread(@purchases, unknown.slot, spread.least, spread.most)
   } by {
-    prove place.order[depth] == unknown and unknown.grade < place.order.size
-    spread = @stems.spreads[unknown.grade]
-    prove is_spread(@stems.purchases, unknown.grade, spread.least, spread.most)
+    prove place.order[depth] == unknown and unknown.slot < place.order.size
+    spread = @stems.spreads[unknown.slot]
+    prove is_spread(@stems.purchases, unknown.slot, spread.least, spread.most)
     prove every purchase in @purchases {
-      any other in @stems.purchases { other[unknown.grade] == purchase[unknown.grade] }
+      any other in @stems.purchases { other[unknown.slot] == purchase[unknown.slot] }
     }
 
     prove every other in @stems.purchases {
-      any purchase in @purchases { other[unknown.grade] == purchase[unknown.grade] }
+      any purchase in @purchases { other[unknown.slot] == purchase[unknown.slot] }
     }
   }
 }

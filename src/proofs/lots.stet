@@ -35,7 +35,7 @@ spec fn Pool.is_of(self, order: [Unknown], total: Remainder) -> Bool {
 pub spec fn are_pools_of(pools: [Pool], order: [Unknown], total: Remainder, end: Int) -> Bool {
   (every at, pool in pools {
     pool.is_of(order, total)
-      and pool.unknown.grade == at
+      and pool.unknown.slot == at
       and pool.end == (pools.get(at + 1)?.start else end)
   })
     and every depth, unknown in order {

@@ -244,7 +244,7 @@ pub proof fn Pieces.join_into_row(
     @listing.shows_part(stem_row, stem, purchase),
     0 <= at < @listing.row_size
   require every grade in 0..@listing.grade_count() {
-    any unknown in stem + @grades() { unknown.grade == grade }
+    any unknown in stem + @grades() { unknown.slot == grade }
   }
 
   claim @joined_byte(hit, stem_row, at) == @listing.byte_of(purchase, at)
@@ -313,10 +313,10 @@ proof fn Pieces.spread_is_true(
   spec extras = @extras[run][position]
   spec flags = used.flags[run * run_room..run * run_room + extras.size]
 
-  require every purchase in purchases { unknown.grade < purchase.size }
+  require every purchase in purchases { unknown.slot < purchase.size }
   require is_spread_of_flagged(extras, flags, extras.size, least, most)
 
-  claim is_spread(purchases, unknown.grade, unknown.low + least, unknown.low + most)
+  claim is_spread(purchases, unknown.slot, unknown.low + least, unknown.low + most)
 
   unknowns = @runs[run]
 

@@ -50,7 +50,7 @@ proof fn sums_split(
 ) {
   require 0 <= size <= grades.size, unknowns.size == grades.size, purchase.size == grades.size
   require every i, unknown in unknowns {
-    unknown.grade == i and unknown.stands_for(grades[i], total)
+    unknown.slot == i and unknown.stands_for(grades[i], total)
   }
 
   decreases size
@@ -78,7 +78,7 @@ proof fn in_grade_order(
 
   require is_remainder_of(notebook, total), unknowns.size == grades.size
   require every i, unknown in unknowns {
-    unknown.grade == i and unknown.stands_for(grades[i], total)
+    unknown.slot == i and unknown.stands_for(grades[i], total)
   }
 
   require purchase.size == grades.size, every quantity in purchase { quantity <= Int.max_value() }
@@ -105,7 +105,7 @@ pub proof fn still_restates(
 
   permutation_size(after, before)
   permutation_has_same_items(after, before)
-  permutation_distinct(after, before, unknown => unknown.grade)
+  permutation_distinct(after, before, unknown => unknown.slot)
   prove every purchase: List<Int> {
     makes_up(after, purchase, total.paid, total.weight)
       == makes_up(before, purchase, total.paid, total.weight)

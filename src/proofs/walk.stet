@@ -41,7 +41,7 @@ spec fn Place.follows(self, before: Place, levels: [Level]) -> Bool {
     and @purchase.size == before.purchase.size
     and (every grade, quantity in @purchase {
       quantity
-        == if grade == unknown.grade {
+        == if grade == unknown.slot {
           unknown.low + candidates.first
         } else {
           before.purchase[grade]
