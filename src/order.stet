@@ -8,31 +8,41 @@ import ./lots { pools_of }
 import ./notebook { Grade }
 import ./unknowns { Remainder, Unknown }
 
-// No two grades have the same name, so the order owes nothing to that of the notebook's lines.
-// Legible lots come before all others, so the rest of the search is the same without them.
+// The search takes these kinds of quantity in this order. The first two are the known ones.
+type Kind =
+  | legible  // The notebook gives it. These lead, so the rest of a search is the same without them.
+  | deduced  // The notebook gives a range, but the totals leave no choice in it but the lowest.
+  | open
+
+fn kind_of(lot: Unknown, grade: Grade) -> Kind {
+  if grade.is_legible() { :legible } else if lot.span == 0 { :deduced } else { :open }
+}
+
 pub fn arrange(edit unknowns: [Unknown], grades: [Grade], total: Remainder) {
   proved require every unknown in unknowns { unknown.slot < grades.size }
   claim is_permutation(unknowns, old unknowns)
   claim never panics
 
+  // This brings like lots together. No two grades have the same name, so the order owes nothing to
+  // that of the notebook's lines.
   unknowns.sort_by(lot => {
     grade = grades[lot.slot]
-    rank = if grade.is_legible() { 0 } else if lot.span == 0 { 1 } else { 2 }
-    (rank, lot.price, lot.unit_weight, lot.further_choices(), grade.name[..])
+    (Int(kind_of(lot, grade)), lot.price, lot.unit_weight, lot.further_choices(), grade.name[..])
   })
 
+  // Known quantities are in no pool, and stay first. So their prices don't spoil any divisor.
   pools = pools_of(unknowns, total)
+  first_open = pools.first()?.start else return
   var pooled = pools.map(pool => pool.unknown)
   put_fewest_first(edit pooled)
 
-  // Known quantities are in no pool, and stay first. So their prices don't spoil any divisor.
-  var ranks = List.filled(grades.size, -1)
-  for rank, unknown in pooled {
+  var place_of_pool = List.filled(grades.size, 0)  // By each lot's slot.
+  for place, unknown in pooled {
     pool = pools[unknown.slot]
-    for lot in unknowns[pool.start..pool.end] { ranks[lot.slot] = rank }
+    for lot in unknowns[pool.start..pool.end] { place_of_pool[lot.slot] = place }
   }
 
-  unknowns.sort_by(lot => ranks[lot.slot])
+  unknowns[first_open..].sort_by(lot => place_of_pool[lot.slot])
 }
 
 fn put_fewest_first(edit unknowns: [Unknown]) {

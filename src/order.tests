@@ -1,8 +1,9 @@
-import ./notebook { Amount }
+import ./notebook { Amount, Notebook }
 import ./samples
+import ./unknowns { unknowns_of }
 
 fn arrange_unnamed(edit unknowns: [Unknown]) {
-  grades = List.filled(unknowns.size, samples.grade(0, 0, 0))
+  grades = List.filled(unknowns.size, samples.grade(0, 0, Int.max_value()))
   arrange(edit unknowns, grades, Remainder { paid: Int.max_value(), weight: Int.max_value() })
 }
 
@@ -21,6 +22,14 @@ fn order_of(grades: [(Amount, Amount)]) -> List<Int> {
 
 test "known quantities come first, and the widest ranges last" {
   expect order_of([(7, 500), (11, 3), (13, 0), (17, 40)]) == [2, 1, 3, 0]
+}
+
+test "a legible quantity comes before one that the totals settle, whatever their prices" {
+  grades = [samples.grade(3, 0, 9), samples.grade(50, 0, 9), samples.grade(70, 1, 1)]
+  total = Remainder { paid: 27, weight: 0 }
+  var unknowns = unknowns_of(Notebook { grades, paid: 97, weight: 0 }, total)
+  arrange(edit unknowns, grades, total)
+  expect unknowns.map(unknown => unknown.slot) == [2, 1, 0]
 }
 
 test "a wide range comes early if the other prices leave it few candidates" {
