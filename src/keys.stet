@@ -68,15 +68,13 @@ fn Pivots.common_divisor(self, shift: Shift, unknowns: [Unknown]) -> Modulus {
 
 // Leaves room for all that the second quantity could come out as, or it would spill into the first.
 // It also leaves a spare bit above the second's span. Of the next few shifts, it takes the one that
-// keeps the most sums apart.
+// keeps the most sums apart. Neither pivot is free, or their determinant would be 0.
 fn Pivots.best_shift(self, unknowns: [Unknown], reach: Remainder) -> Shift {
   proved require @second.span < 1 << (most_shift - 1)
   claim 2 * @second.span < 1 << result
 
   if @second.span == 0 { return 0 }
-  by_price = if @second.price > 0 { reach.paid / @second.price } else { Int.max_value() }
-  by_weight = if @second.unit_weight > 0 { reach.weight / @second.unit_weight } else { by_price }
-  bits = max(min(by_price, by_weight).bit_width(), @second.span.bit_width() + 1)
+  bits = max(@second.units_in(reach).bit_width(), @second.span.bit_width() + 1)
   least = min(bits, most_shift)
   shifts = List.filled_by(min(5, most_shift + 1 - least), extra => least + extra)
   shifts.min_by(shift => @common_divisor(shift, unknowns)) else panic("there's at least one")

@@ -18,10 +18,17 @@ pub data Grade {
 // Its range and its readings leave just one quantity.
 pub fn Grade.is_legible(self) -> Bool { @low == @high and @readings.allow(@low) }
 
-// Returns the most units that cost and weigh no more than this, whatever the range says.
+// Returns the most units at this price and unit weight that cost and weigh no more than this.
+// Returns none if they're free, since neither total limits them then.
+pub fn most_units(price: Amount, unit_weight: Amount, paid: Amount, weight: Amount) -> Amount? {
+  if price == 0 and unit_weight == 0 { return none }
+  by_price = if price > 0 { paid / price } else { Int.max_value() }
+  if unit_weight > 0 { min(by_price, weight / unit_weight) } else { by_price }
+}
+
+// The totals allow no larger quantity, whatever the range says. They allow any of a free grade.
 pub fn Grade.most_within(self, paid: Amount, weight: Amount) -> Amount {
-  by_price = if @price > 0 { paid / @price } else { Int.max_value() }
-  if @unit_weight > 0 { min(by_price, weight / @unit_weight) } else { by_price }
+  most_units(@price, @unit_weight, paid, weight) else Int.max_value()
 }
 
 // If there's no total weight, `weight` and every unit weight are 0, which any purchase satisfies.

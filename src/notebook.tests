@@ -26,6 +26,12 @@ test "a quantity has to match one of its readings" {
   expect not notebook.allows([2, 3])
 }
 
+test "the tighter total limits a grade's units, and neither limits a free grade's" {
+  expect most_units(7, 2, 29, 13) == 4 and most_units(5, 3, 29, 13) == 4
+  expect most_units(7, 0, 29, 0) == 4 and most_units(0, 3, 0, 13) == 4
+  expect most_units(0, 0, 29, 13) is none
+}
+
 test "a purchase has one quantity for each grade" {
   expect not two_grades(7, 2).allows([1]) and not two_grades(7, 2).allows([1, 0, 0])
 }

@@ -1,6 +1,6 @@
 // Restates a notebook for the search. The low end of each range is taken as already bought, so what
 // is unknown is how many extra units of each grade there were, counting from 0.
-import ./notebook { Amount, Grade, Notebook, fits }
+import ./notebook { Amount, Grade, Notebook, fits, most_units }
 import ./readings { Readings }
 
 part proofs/unknowns
@@ -33,14 +33,13 @@ pub fn Unknown.share_allowed(self) -> F64 { (F64(@further_choices()) + 1.0) / (F
 // It adds to neither total.
 pub fn Unknown.is_free(self) -> Bool { @price == 0 and @unit_weight == 0 }
 
-// Returns the most units that cost and weigh no more than this, or 0 for a grade that's free.
+// Returns how many units it takes to use up as much of this as they can. Free ones use up nothing,
+// so for those it's 0.
 pub fn Unknown.units_in(self, remainder: Remainder) -> Amount {
   claim result == units_within(@price, @unit_weight, remainder.paid, remainder.weight)
   claim @price * result <= remainder.paid and @unit_weight * result <= remainder.weight
 
-  if @is_free() { return 0 }
-  by_price = if @price > 0 { remainder.paid / @price } else { Int.max_value() }
-  if @unit_weight > 0 { min(by_price, remainder.weight / @unit_weight) } else { by_price }
+  most_units(@price, @unit_weight, remainder.paid, remainder.weight) else 0
 }
 
 pub spec fn units_within(price: Int, unit_weight: Int, paid: Int, weight: Int) -> Int {
