@@ -6,12 +6,14 @@ part proofs/goal
 
 // A remainder, as what's left after as many units of a grade as it has room for, and their number.
 // Remainders that differ by some units of that grade then sort next to each other.
-type Spot = (Amount, Amount, Amount)
+data Spot { paid: Amount, weight: Amount, units: Amount }
+
+Spot is Ordered
 
 fn spot_of(remainder: Remainder, unknown: Unknown) -> Spot {
   units = unknown.units_in(remainder)
   rest = remainder.after(unknown, units)
-  (rest.paid, rest.weight, units)
+  Spot { paid: rest.paid, weight: rest.weight, units }
 }
 
 // It's one lot's goal. The later lots of its run can take up to `slack` more units.
@@ -23,9 +25,9 @@ pub spec fn Goal.admits(self, price: Int, unit_weight: Int, paid: Int, weight: I
   opaque
   units = units_within(price, unit_weight, paid, weight)
   paid >= 0 and weight >= 0 and any end in @ends {
-    end.0 == paid - price * units
-      and end.1 == weight - unit_weight * units
-      and end.2 <= units <= end.2 + @slack
+    end.paid == paid - price * units
+      and end.weight == weight - unit_weight * units
+      and end.units <= units <= end.units + @slack
   }
 }
 
@@ -88,10 +90,11 @@ pub fn Goal.least_from(self, unknown: Unknown, remainder: Remainder, first: Amou
 
   claim never panics
 
-  (paid, weight, units) = spot_of(remainder, unknown)
-  most_left = if unknown.is_free() { 0 } else { units - first }
-  at = @ends.partition_point(end => end <= (paid, weight, most_left))
+  spot = spot_of(remainder, unknown)
+  most_left = if unknown.is_free() { 0 } else { spot.units - first }
+  if most_left < 0 { return none }
+  at = @ends.partition_point(end => end <= Spot { ..spot, units: most_left })
   end = try @ends.get(at - 1)
-  if end.0 != paid or end.1 != weight { return none }
-  max(first, units - end.2 - @slack)
+  if end.paid != spot.paid or end.weight != spot.weight { return none }
+  max(first, spot.units - end.units - @slack)
 }
