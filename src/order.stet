@@ -5,8 +5,8 @@
 // Only the quantities that match a grade's readings count, and like lots count as one grade.
 import ./bounds { inner_grades }
 import ./lots { pools_of }
-import ./notebook { Grade }
-import ./unknowns { Remainder, Unknown }
+import ./notebook { Grade, Notebook }
+import ./unknowns { Remainder, Unknown, is_remainder_of, restates, still_restates, unknowns_of }
 
 // The search takes these kinds of quantity in this order. The first two are the known ones.
 type Kind =
@@ -18,7 +18,19 @@ fn kind_of(lot: Unknown, grade: Grade) -> Kind {
   if grade.is_legible() { :legible } else if lot.span == 0 { :deduced } else { :open }
 }
 
-pub fn arrange(edit unknowns: [Unknown], grades: [Grade], total: Remainder) {
+// Returns the notebook's unknowns, in the order that a search takes them.
+pub fn order_of(notebook: Notebook, remainder: Remainder) -> List<Unknown> {
+  proved require is_remainder_of(notebook, remainder)
+  claim restates(notebook, result, remainder)
+
+  var sequence = unknowns_of(notebook, remainder)
+  spec as_written = sequence
+  arrange(edit sequence, notebook.grades, remainder)
+  proof still_restates(notebook, as_written, sequence, remainder)
+  sequence
+}
+
+fn arrange(edit unknowns: [Unknown], grades: [Grade], total: Remainder) {
   proved require every unknown in unknowns { unknown.slot < grades.size }
   claim is_permutation(unknowns, old unknowns)
   claim never panics

@@ -1,6 +1,5 @@
-import ./notebook { Amount, Notebook }
+import ./notebook { Amount }
 import ./samples
-import ./unknowns { unknowns_of }
 
 fn arrange_unnamed(edit unknowns: [Unknown]) {
   grades = List.filled(unknowns.size, samples.grade(0, 0, Int.max_value()))
@@ -8,7 +7,7 @@ fn arrange_unnamed(edit unknowns: [Unknown]) {
 }
 
 // Takes each grade as (price, span), and returns their positions in the order chosen.
-fn order_of(grades: [(Amount, Amount)]) -> List<Int> {
+fn slots_in_order(grades: [(Amount, Amount)]) -> List<Int> {
   var unknowns = List.filled_by(grades.size, grade => Unknown {
     slot: grade,
     price: grades[grade].0,
@@ -21,19 +20,17 @@ fn order_of(grades: [(Amount, Amount)]) -> List<Int> {
 }
 
 test "known quantities come first, and the widest ranges last" {
-  expect order_of([(7, 500), (11, 3), (13, 0), (17, 40)]) == [2, 1, 3, 0]
+  expect slots_in_order([(7, 500), (11, 3), (13, 0), (17, 40)]) == [2, 1, 3, 0]
 }
 
 test "a legible quantity comes before one that the totals settle, whatever their prices" {
   grades = [samples.grade(3, 0, 9), samples.grade(50, 0, 9), samples.grade(70, 1, 1)]
-  total = Remainder { paid: 27, weight: 0 }
-  var unknowns = unknowns_of(Notebook { grades, paid: 97, weight: 0 }, total)
-  arrange(edit unknowns, grades, total)
+  unknowns = order_of(Notebook { grades, paid: 97, weight: 0 }, Remainder { paid: 27, weight: 0 })
   expect unknowns.map(unknown => unknown.slot) == [2, 1, 0]
 }
 
 test "a wide range comes early if the other prices leave it few candidates" {
-  expect order_of([(4250, 50), (3750, 100), (3100, 40), (2837, 200)])[0] == 3
+  expect slots_in_order([(4250, 50), (3750, 100), (3100, 40), (2837, 200)])[0] == 3
 }
 
 test "a wide range comes early if its readings leave few quantities, but after a known one" {
@@ -48,9 +45,9 @@ test "a wide range comes early if its readings leave few quantities, but after a
 }
 
 test "every grade is taken once" (grades: List<(Amount, Amount)>) {
-  expect order_of(grades).sorted() == List.filled_by(grades.size, index => index)
+  expect slots_in_order(grades).sorted() == List.filled_by(grades.size, index => index)
 }
 
 test "like lots stay together, and count as one grade with all of their units" {
-  expect order_of([(7, 30), (11, 50), (7, 25), (13, 70), (7, 0)]) == [4, 1, 2, 0, 3]
+  expect slots_in_order([(7, 30), (11, 50), (7, 25), (13, 70), (7, 0)]) == [4, 1, 2, 0, 3]
 }

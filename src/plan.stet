@@ -5,9 +5,8 @@ import ./euclid { Modulus, is_hit, wide_mod }
 import ./goal { Goal, Goals, are_met }
 import ./multiples { combine, divides, is_multiple, quotient }
 import ./lattice { Lattice, Sieve }
-import ./notebook { Amount, Notebook }
-import ./order
-import ./unknowns { Remainder, Unknown, is_remainder_of, makes_up, restates, still_restates }
+import ./notebook { Amount }
+import ./unknowns { Remainder, Unknown, makes_up }
 
 part proofs/plan
 
@@ -114,18 +113,6 @@ pub spec fn are_levels_for(levels: [Level], order: [Unknown], total: Remainder) 
       and level.total == total
       and if level.goal is some(goal) { goal.is_met(order, total, depth) }
   }
-}
-
-// Returns the notebook's unknowns, in the order that a search takes them.
-pub fn order_of(notebook: Notebook, remainder: Remainder) -> List<Unknown> {
-  proved require is_remainder_of(notebook, remainder)
-  claim restates(notebook, result, remainder)
-
-  var sequence = unknowns.unknowns_of(notebook, remainder)
-  spec as_written = sequence
-  order.arrange(edit sequence, notebook.grades, remainder)
-  proof still_restates(notebook, as_written, sequence, remainder)
-  sequence
 }
 
 pub fn levels_of(sequence: [Unknown], remainder: Remainder, goals: Goals) -> List<Level> {

@@ -1,6 +1,6 @@
 // Searches for purchases one step at a time, with a level for each grade.
 import ./notebook { Notebook, fits, is_whole_list }
-import ./plan
+import ./order { order_of }
 import ./survey
 import ./unknowns { restates, same_purchase }
 import ./walk { Walk }
@@ -31,7 +31,7 @@ pub fn Search.new(take notebook: Notebook, limit: Steps) -> Search {
   claim never panics except ["deep recursion"]
 
   total = unknowns.remainder_of(notebook) else return Search { notebook, steps_left: limit }
-  order = plan.order_of(notebook, total)
+  order = order_of(notebook, total)
   walk = Walk(order, total, survey.goals_of(order, total, limit))
   Search { notebook, steps_left: limit, walk }
 }
