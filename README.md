@@ -72,7 +72,7 @@ A cut row has no line end, so don't trust a last line that lacks one.
 Decimals are scaled to 64-bit integers (src/figure.stet). The search takes one grade at a time (src/search.stet), starting with those that have the fewest candidates (src/order.stet). Ties go by price and then by name, never by the order of the lines. It skips quantities in five ways:
 - The money that's left has to be a multiple of the later prices' common divisor, and a like rule holds for the weight. Extended Euclid gives the first such quantity and the stride to the next (src/lattice.stet).
 - What's left can't be more or less than the later grades can make up (src/bounds.stet).
-- Where most candidates would put the next grade out of range, more Euclid steps jump to one that doesn't (src/plan.stet).
+- Where most candidates would put the next grade out of range, more Euclid steps jump to one that doesn't (src/candidates.stet).
 - A grade's readings narrow its range, and the search jumps to the next quantity that they allow (src/readings.stet). That's worked out digit by digit (src/reading.stet), so a reading's quantities are never listed.
 - Lots with the same price and unit weight are pooled (src/lots.stet). Where that saves much work, a short survey first solves the notebook with each pool as one grade (src/survey.stet). The search then jumps to the quantities that leave one of those answers within reach (src/goal.stet).
 

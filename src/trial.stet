@@ -1,6 +1,7 @@
 // Follows a random sample of a walk's branches, to see how much of it the bounds leave.
 import random
-import ./plan { Candidates, Level }
+import ./candidates { Candidates }
+import ./plan { Level }
 import ./unknowns { Remainder }
 import ./walk { Walk }
 
@@ -17,27 +18,27 @@ data Branch { remainder: Remainder, candidates: Candidates }
 pub fn stages_of(walk: Walk) -> List<Stage> {
   levels = walk.levels
   var rng = random.new(0), stages = List.filled(levels.size, Stage {}), branch_count = 1.0
-  candidates = levels[0].candidates(walk.place.total) else return stages
+  candidates = Candidates.at(levels[0], walk.place.total) else return stages
   var sample: List<Branch> = [Branch { remainder: walk.place.total, candidates }]
   for depth, level in levels {
     invariant every branch in sample {
       branch.remainder.weight <= walk.place.total.weight
         and if levels.get(depth) is some(owner) {
-          owner.can_afford(branch.candidates, branch.remainder)
+          branch.candidates.are_affordable(owner, branch.remainder)
         }
     }
 
-    counts = sample.map(branch => level.likely_count(branch.candidates))
+    counts = sample.map(branch => branch.likely_count(level))
     edit stage = stages[depth]
     stage.steps = branch_count * counts.sum() / F64(counts.size)
     next = levels.get(depth + 1) else break
     var deeper = List<Branch>(), draws = 0
     while deeper.size < sample_size and draws < most_draws {
       branch = sample[rng.weighted(counts) else panic("each count is at least 1")]
-      remainder = level.try_any(branch.candidates, branch.remainder, edit rng)
+      remainder = branch.try_any(level, edit rng)
       draws += 1
       if draws <= sample_size { stage.remainders.push(remainder) }
-      if next.candidates(remainder) is some(found) {
+      if Candidates.at(next, remainder) is some(found) {
         deeper.push(Branch { remainder, candidates: found })
       }
     }
@@ -48,4 +49,22 @@ pub fn stages_of(walk: Walk) -> List<Stage> {
   }
 
   stages
+}
+
+// Estimates how many of the candidates will be tried. The first is never jumped over.
+fn Branch.likely_count(self, level: Level) -> F64 {
+  others = F64(@candidates.last_index()) * level.unknown.share_allowed()
+  next = level.lookahead else return 1.0 + others
+  1.0 + others * (F64(next.span) + 1.0) / F64(next.sieve.stride)
+}
+
+// Returns what's left by one of the candidates that will be tried, chosen at random.
+fn Branch.try_any(self, level: Level, edit rng: random.Rng) -> Remainder {
+  proved require @candidates.are_affordable(level, @remainder)
+  claim result.weight <= @remainder.weight
+
+  later = @candidates.skip(rng.between(0, @candidates.last_index())) else panic("it's among them")
+  aimed = later.skip_to_goal(level, @remainder) else @candidates
+  chosen = aimed.skip_dead_ends(level, @remainder) else @candidates
+  @remainder.after(level.unknown, chosen.first)
 }

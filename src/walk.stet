@@ -1,7 +1,8 @@
 // A depth-first walk over the quantities that a plan's levels offer.
+import ./candidates { Candidates }
 import ./goal { Goals, are_met }
 import ./multiples { is_multiple }
-import ./plan { Candidates, Level, are_levels_for }
+import ./plan { Level, are_levels_for }
 import ./unknowns {
   Remainder, Unknown, agree, first_and_rest, is_order, makes_up, match_readings, same_sums, solves,
   splits,
@@ -160,7 +161,7 @@ inline fn Place.try_next(edit self, levels: [Level]) -> (Size, Remainder) {
   Branch { depth, remainder, candidates } = @untried[@untried.size - 1]
   prove levels[depth].leaves_enough(remainder, candidates.first)
     and candidates.first <= @order[depth].span
-  if levels[depth].after_first(candidates, remainder) is some(rest) {
+  if candidates.after_first(levels[depth], remainder) is some(rest) {
     @untried[@untried.size - 1].candidates = rest
   } else {
     _ = @untried.pop()
@@ -199,6 +200,6 @@ fn Place.enter(edit self, levels: [Level], depth: Size, remainder: Remainder) {
     before.completes(levels, depth, remainder, purchase)
   }
 
-  candidates = levels[depth].candidates(remainder) else return
+  candidates = Candidates.at(levels[depth], remainder) else return
   @untried.push(Branch { depth, remainder, candidates })
 }

@@ -9,7 +9,7 @@ spec fn Place.is_sound(self, levels: [Level]) -> Bool {
     and (every branch in @untried {
       branch.depth < levels.size
         and @leaves(branch.depth, branch.remainder)
-        and levels[branch.depth].can_afford(branch.candidates, branch.remainder)
+        and branch.candidates.are_affordable(levels[branch.depth], branch.remainder)
     })
     and every j, deeper in @untried {
       every i in 0..j { @untried[i].depth < deeper.depth and @is_past(@untried[i]) }
@@ -54,7 +54,7 @@ spec fn Place.follows(self, before: Place, levels: [Level]) -> Bool {
         and @untried[last].remainder == remainder
         and @untried[last].candidates.first > candidates.first
         and @untried[last].candidates.are_among(candidates)
-        and levels[depth].can_afford(@untried[last].candidates, remainder)))
+        and @untried[last].candidates.are_affordable(levels[depth], remainder)))
     and every purchase: List<Int> {
       extra = unknown.extra(purchase)
       if levels[depth].can_complete(remainder, purchase)
