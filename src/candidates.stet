@@ -49,6 +49,21 @@ pub spec fn Candidates.are_affordable(self, level: Level, remainder: Remainder) 
     and every n in @first..=@most { level.leaves_enough(remainder, n) }
 }
 
+// Each of these that can lead to a purchase is still among those that are left.
+pub spec fn Candidates.lose_no_purchase(
+  self,
+  left: Candidates?,
+  level: Level,
+  remainder: Remainder,
+) -> Bool {
+  every purchase: List<Int> {
+    extra = level.unknown.extra(purchase)
+    if level.can_complete(remainder, purchase) and @has(extra) {
+      left is some(rest) and rest.has(extra)
+    }
+  }
+}
+
 // Includes every quantity that can lead to a purchase, and usually few others.
 pub fn Candidates.at(level: Level, remainder: Remainder) -> Candidates? {
   proved require remainder.weight <= level.total.weight
@@ -104,8 +119,8 @@ pub fn Candidates.at(level: Level, remainder: Remainder) -> Candidates? {
     prove interval.low <= level.unknown.extra(purchase) <= interval.high
   }
 
-  others = try candidates.skip(too_few)
-  others.skip_hopeless(level, remainder)
+  in_bounds = try candidates.skip(too_few)
+  in_bounds.skip_hopeless(level, remainder)
 }
 
 // Returns the candidates that are left once the first has been tried.
@@ -130,13 +145,7 @@ pub fn Candidates.after_first(self, level: Level, remainder: Remainder) -> Candi
 
 inline fn Candidates.skip_hopeless(self, level: Level, remainder: Remainder) -> Candidates? {
   proved require @are_affordable(level, remainder)
-  claim every purchase: List<Int> {
-    extra = level.unknown.extra(purchase)
-    if level.can_complete(remainder, purchase) and @has(extra) {
-      result is some(rest) and rest.has(extra)
-    }
-  }
-
+  claim @lose_no_purchase(result, level, remainder)
   claim if result is some(rest) {
     rest.are_among(self) and rest.are_affordable(level, remainder)
   }
@@ -147,16 +156,10 @@ inline fn Candidates.skip_hopeless(self, level: Level, remainder: Remainder) -> 
 }
 
 pub inline fn Candidates.skip_to_goal(self, level: Level, remainder: Remainder) -> Candidates? {
-  claim every purchase: List<Int> {
-    extra = level.unknown.extra(purchase)
-    if level.can_complete(remainder, purchase) and @has(extra) {
-      result is some(rest) and rest.has(extra)
-    }
-  }
-
+  claim @lose_no_purchase(result, level, remainder)
   claim if result is some(rest) { rest.are_among(self) }
 
-  proof is_multiple(0, @stride, 0)
+  proof @are_among_themselves()
   goal = level.goal else return self
   least = try goal.least_from(level.unknown, remainder, @first)
   @skip((least - @first).ceil_div(@stride))
@@ -175,7 +178,7 @@ inline fn Candidates.skip_ruled_out(self, level: Level) -> Candidates? {
 
   claim if result is some(rest) { rest.are_among(self) }
 
-  proof is_multiple(0, @stride, 0)
+  proof @are_among_themselves()
   if not level.unknown.readings.are_given() { return self }
   first = level.unknown.low + @first
   allowed = try level.unknown.readings.least_in(first, level.unknown.low + @most)
@@ -184,18 +187,12 @@ inline fn Candidates.skip_ruled_out(self, level: Level) -> Candidates? {
 
 pub fn Candidates.skip_dead_ends(self, level: Level, remainder: Remainder) -> Candidates? {
   proved require @are_affordable(level, remainder)
-  claim every purchase: List<Int> {
-    extra = level.unknown.extra(purchase)
-    if level.can_complete(remainder, purchase) and @has(extra) {
-      result is some(rest) and rest.has(extra)
-    }
-  }
-
+  claim @lose_no_purchase(result, level, remainder)
   claim if result is some(rest) {
     rest.are_among(self) and rest.are_affordable(level, remainder)
   }
 
-  proof is_multiple(0, @stride, 0)
+  proof @are_among_themselves()
   next = level.lookahead else return self
   prove level.leaves_enough(remainder, @first)
 
