@@ -1,7 +1,8 @@
 // Decides whether a lookup stands in for the step-by-step search, and with which layout.
 //
-// It only does if the search would surely have finished within its work limit. So the choice
-// changes how long an answer takes, and never the answer.
+// It only does if the search would have finished within its work limit. Where that depends on how
+// many purchases there are, the shortcut says how many it's good for, and its user has to count
+// them. So the choice changes how long an answer takes, and never the answer.
 import ./effort
 import ./keys { Keying, Pivots }
 import ./layout { Layout, count_of }
@@ -35,8 +36,6 @@ const estimate_margin = 8.0
 // a lookup that seems this many times slower.
 const trial_margin = 3.0
 
-data Plan { layout: Layout, time: F64 }
-
 // A lookup can take seconds to reach a row that the bounds take the search straight to. So the
 // search looks for the first row, for a small share of any time that the lookup needs beyond this.
 const short_wait = 200_000_000.0
@@ -60,46 +59,62 @@ pub fn for_search(search: Search, listing: Listing) -> Shortcut? {
   }
 
   if search.is_finished() or listing.row_size > most_row_size { return none }
-  levels = search.walk.levels
-  (steps, margin) = likely_steps(search.walk)
-  search_time = steps.sum() * Work.step.time
-  if search_time < Work.start.time { return none }
-
-  order = search.walk.place.order
-  var plans = List<Plan>()
-  for pivots in reverse 0..order.size {
-    if count_of(order[min(pivots + 2, order.size)..]) > F64(most_pairs) { break }
-    layout = Layout.at(order, pivots) else continue
-    time = lookup_time(order, layout, steps, blocks_in_row(listing)) else continue
-    plans.push(Plan { layout, time })
-  }
-
-  best = try plans.min_by(plan => plan.time)
-  if Work.start.time + margin * best.time > search_time { return none }
-  most_purchases: Int? = match effort.finish_within(levels, search.steps_left) {
+  layout = try quickest_layout(search.walk, listing)
+  most_purchases: Int? = match effort.finish_within(search.walk.levels, search.steps_left) {
     :surely => none
     :if_purchases_at_most(most) => most
     :perhaps_not => return none
   }
 
-  lookup = try Lookup.new(listing, search.walk.place, best.layout)
-  time = try time_by_trial(lookup, best.layout, search.walk)
-  lead_steps =
-    (lead_share * (time - short_wait) / Work.step.time).to_int_clamped(0, most_lead_steps)
-  Shortcut { lookup, start: search.walk, lead_steps, most_purchases }
+  lookup = try Lookup.new(listing, search.walk.place, layout)
+  time = try time_by_trial(lookup, layout, search.walk)
+  Shortcut { lookup, start: search.walk, lead_steps: lead_steps_before(time), most_purchases }
 }
 
-// Returns the steps at each level, and how many times quicker than those a lookup has to seem.
-//
-// Like lots can make millions of purchases from one lucky choice of their pools' units. The
-// divisors only tell what to expect on average, so it takes a trial to see that.
-fn likely_steps(walk: Walk) -> (List<F64>, F64) {
-  pools = lots.pools_of(walk.place.order, walk.place.total)
-  if pools.all(pool => pool.end - pool.start == 1) {
-    return (effort.likely_steps(walk.levels), estimate_margin)
+data TimedLayout { layout: Layout, time: F64 }
+
+// Returns none if no layout seems enough quicker than the search.
+fn quickest_layout(walk: Walk, listing: Listing) -> Layout? {
+  Forecast { steps, margin } = forecast_of(walk)
+  search_time = steps.sum() * Work.step.time
+  if search_time < Work.start.time { return none }
+
+  best = try timed_layouts(walk.place.order, steps, listing).min_by(timed => timed.time)
+  if Work.start.time + margin * best.time > search_time { none } else { best.layout }
+}
+
+// Returns each layout that a lookup could have, for a search that takes these steps at its levels.
+fn timed_layouts(order: [Unknown], steps: [F64], listing: Listing) -> List<TimedLayout> {
+  var layouts = List<TimedLayout>()
+  for pivots in reverse 0..order.size {
+    if count_of(order[min(pivots + 2, order.size)..]) > F64(most_pairs) { break }
+    layout = Layout.at(order, pivots) else continue
+    time = lookup_time(order, layout, steps, blocks_in_row(listing)) else continue
+    layouts.push(TimedLayout { layout, time })
   }
 
-  (trial.stages_of(walk).map(stage => stage.steps), 1.0)
+  layouts
+}
+
+data Forecast {
+  steps: List<F64>,  // About how many the search takes at each level.
+  margin: F64,       // A lookup has to seem this many times quicker than those.
+}
+
+// Like lots can make millions of purchases from one lucky choice of their pools' units. The
+// divisors only tell what to expect on average, so it takes a trial to see that.
+fn forecast_of(walk: Walk) -> Forecast {
+  pools = lots.pools_of(walk.place.order, walk.place.total)
+  if pools.all(pool => pool.end - pool.start == 1) {
+    return Forecast { steps: effort.likely_steps(walk.levels), margin: estimate_margin }
+  }
+
+  Forecast { steps: trial.stages_of(walk).map(stage => stage.steps), margin: 1.0 }
+}
+
+// Returns how long the search may look for the first row, before a lookup that takes this time.
+fn lead_steps_before(time: F64) -> Steps {
+  (lead_share * (time - short_wait) / Work.step.time).to_int_clamped(0, most_lead_steps)
 }
 
 // Returns the time that a lookup spends on its stems, or none if the search would be quicker. The
