@@ -67,12 +67,12 @@ type Draft {
 pub fn read_notebook(input: [u8]) -> Notebook {
   claim never panics
   claim if succeeds {
-    any Draft.scaled(draft) returned notebook {
+    any Draft.to_notebook(draft) returned notebook {
       notebook == result and draft.has_read(lines_of(input.strip_prefix("\u{feff}") else input))
     }
   }
 
-  read_draft(input.strip_prefix("\u{feff}") else input).scaled()
+  read_draft(input.strip_prefix("\u{feff}") else input).to_notebook()
 }
 
 fn read_draft(text: [u8]) -> Draft {
@@ -368,7 +368,9 @@ fn read_range(text: Str) -> Range {
   Range { low, high }
 }
 
-fn Draft.scaled(self) -> Notebook {
+// Refuses the faults that only show in the notebook as a whole, scales its figures, and then makes
+// each grade. That order decides which of several faults is reported.
+fn Draft.to_notebook(self) -> Notebook {
   claim if succeeds { @has_ranges_of(result) }
 
   // No seen line goes unused.
@@ -401,19 +403,9 @@ fn Draft.scaled(self) -> Notebook {
   }
 
   paid = @paid else fail Mistake { line: none, problem: :no_paid }
-  for key, seen in @seen {
-    if not @name_keys.has(key) { fail Mistake { line: seen.line, problem: :no_such_grade } }
-  }
-
-  first = @entries.first() else fail Mistake { line: none, problem: :no_grades }
-  if @entries.any(entry => entry.unit_weight is not none)
-      and @entries.first_where(entry => entry.unit_weight is none) is some(entry) {
-    fail Mistake { line: entry.line, problem: :missing_unit_weight }
-  }
-
-  if first.unit_weight is not none and @weight is :left_out {
-    fail Mistake { line: first.line, problem: :no_weight_line }
-  }
+  @check_seen_names()
+  if @entries.is_empty() { fail Mistake { line: none, problem: :no_grades } }
+  @check_unit_weights()
 
   money = common_scale(paid, @entries, entry => entry.price)
   weights = @scaled_weights()
@@ -424,21 +416,43 @@ fn Draft.scaled(self) -> Notebook {
       grade.price == money.per_unit[at] and grade.unit_weight == weights.per_unit[at]
     }
 
-    price = money.per_unit[index]
-    unit_weight = weights.per_unit[index]
-    seen = if @seen.is_empty() { none } else { @seen.get(unicode.name_key(entry.name)) }
-    if price == 0 and unit_weight == 0 and entry.range.high is none and seen is none {
-      fail Mistake { line: entry.line, problem: :unbounded }
-    }
-
-    // Either total keeps a quantity within 64 bits, so an open range loses nothing by ending there.
-    high = entry.range.high else Int.max_value()
-    grade = Grade { name: entry.name, price, unit_weight, low: entry.range.low, high }
-    grades.push(if seen is some(legible) { narrowed(grade, legible) } else { grade })
+    grades.push(entry.to_grade(money.per_unit[index], weights.per_unit[index], @seen_for(entry)))
   }
 
-  notebook = Notebook { grades, paid: money.total, weight: weights.total }
-  notebook
+  Notebook { grades, paid: money.total, weight: weights.total }
+}
+
+fn Draft.check_seen_names(self) {
+  for key, seen in @seen {
+    if not @name_keys.has(key) { fail Mistake { line: seen.line, problem: :no_such_grade } }
+  }
+}
+
+// Either no grade has a unit weight, or all do and there's a weight line.
+fn Draft.check_unit_weights(self) {
+  first = @entries.first_where(entry => entry.unit_weight is not none) else return
+  if @entries.first_where(entry => entry.unit_weight is none) is some(entry) {
+    fail Mistake { line: entry.line, problem: :missing_unit_weight }
+  }
+
+  if @weight is :left_out { fail Mistake { line: first.line, problem: :no_weight_line } }
+}
+
+// A name's key takes time to work out, and most notebooks have no seen line.
+fn Draft.seen_for(self, entry: Entry) -> read Seen? {
+  if @seen.is_empty() { none } else { @seen.get(unicode.name_key(entry.name)) }
+}
+
+// Takes its price and unit weight as they've been scaled.
+fn Entry.to_grade(self, price: Amount, unit_weight: Amount, seen: read Seen?) -> Grade {
+  if price == 0 and unit_weight == 0 and @range.high is none and seen is none {
+    fail Mistake { line: @line, problem: :unbounded }
+  }
+
+  // Either total keeps a quantity within 64 bits, so an open range loses nothing by ending there.
+  high = @range.high else Int.max_value()
+  grade = Grade { name: @name, price, unit_weight, low: @range.low, high }
+  if seen is some(legible) { narrowed(grade, legible) } else { grade }
 }
 
 // Brings the range's ends in to quantities that the readings allow, so that the bounds are tight.
