@@ -40,8 +40,7 @@ pub fn Lattice.including(self, unknown: Unknown) -> Lattice {
   found = bezout(@paid_step, unknown.price)
   Bezout { divisor, x, y } = found
   if divisor == 0 {
-    wider = Lattice { weight_step: @weight_step.gcd(unknown.unit_weight) }
-    return wider
+    return Lattice { weight_step: @weight_step.gcd(unknown.unit_weight) }
   }
 
   // Swapping the new grade for the same money's worth of the others changes the weight by this.
@@ -77,8 +76,7 @@ fn common_step(step: Amount, swap_weight: i128) -> Amount {
   }
 
   // A step beyond 64 bits is replaced by 1. Extra points only mean that more quantities are tried.
-  common = Int.of(swap_weight.abs()) else 1
-  common
+  Int.of(swap_weight.abs()) else 1
 }
 
 // Picks out the quantities of one grade that leave a point of the later grades' lattice.
