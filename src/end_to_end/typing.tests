@@ -71,3 +71,22 @@ test "a comment can't hide a line that an editor shows" with scenarios {
 test "a comment in any script, and a form feed outside a comment, are accepted" with scenarios {
   expect run("", "# Åre lot… paid in cash\n{may}\n\u{c}weight 245\n") == unique_purchase(104, 86)
 }
+
+test "names are matched without Turkish rules for case" with scenarios {
+  expect run("", "paid 5\ngrade AÇIK 1 ?\nseen açık 5") == refusal("line 3: no grade has this name")
+  expect run("--brief", "paid 5\ngrade sarı 1 ?\ngrade sari 1 ?\nseen SARI 4")
+    == CommandResult { stdout: "sarı\t1\nsari\t4\n" }
+}
+
+test "names that differ by an invisible character are two grades" with scenarios {
+  expect run("--brief", "paid 5\ngrade white 1 ?\ngrade white\u{200b} 1 ?")
+    == CommandResult { stdout: "white\t0..5\nwhite\u{200b}\t0..5\n" }
+}
+
+test "a file that's cut short in its last line may still be read" with scenarios {
+  input = may.replace("grade grey 37.50 40..140\n", "") + "\ngrade grey 37.50 86..140\n"
+  expect run("--brief", input)
+    == CommandResult { stdout: "white\t89..104\nbrown\t55\ngrey\t86..103\n" }
+  expect run("--brief", input.trim_suffix("..140\n"))
+    == CommandResult { stdout: "white\t104\nbrown\t55\ngrey\t86\n" }
+}
