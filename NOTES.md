@@ -37,8 +37,3 @@
 - Rows are printed as they're found, even to a file or a pipe, or a batch at a time by a lookup. So an interrupted search keeps the rows that it has printed, and loses the batch in hand.
 - If the default limit gives a first row at once, any larger limit gives it within about a second. While purchases are being counted for a lookup, rows keep coming, but more slowly.
 - With `--brief`, nothing is printed until the search ends. So one that's interrupted leaves nothing, and lost output is only noticed at the end.
-
-### Reading the answer
-- The amount paid is exact, as written. A total that the buyer rounded may fit nothing, or fit a purchase that wasn't the real one.
-- With no unit weights, a quantity is itself a weight, such as whole kilograms.
-- A range such as 89..119 in the summary gives the least and greatest values found. Not every number between them need be possible.
