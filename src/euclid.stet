@@ -93,6 +93,7 @@ pub fn Congruence.solve(self, target: Int) -> Int? {
   claim every n: Int {
     if @is_solved_by(target, n) { result is not none }
   } by {
+    // A solution means that the common divisor divides the target.
     if @is_solved_by(target, n) { @divides_target(target, n) }
   }
 

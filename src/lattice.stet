@@ -143,6 +143,8 @@ pub fn Sieve.first(self, remainder: Remainder) -> Amount? {
   claim never panics
 
   Remainder { paid, weight } = remainder
+
+  // Any quantity that passes puts the money right, so if none does that, none passes.
   prove every n: Amount {
     if @passes(paid, weight, n) { @by_price.is_solved_by(paid, n) }
   } by {

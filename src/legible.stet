@@ -16,9 +16,7 @@ pub fn rest_of(notebook: Notebook) -> Notebook? {
   claim never panics
 
   var grades = List<Grade>(), left = Remainder.all_of(notebook)
-  for at, grade in notebook.grades {
-    invariant are_others(grades, notebook.grades, at)
-
+  for grade in notebook.grades {
     if grade.is_legible() { left = try left.after_low_end(grade) } else { grades.push(grade) }
   }
 

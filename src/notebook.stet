@@ -85,6 +85,9 @@ pub proof fn no_quantity_passes_its_totals(notebook: Notebook, purchase: List<In
   require fits(notebook, purchase), 0 <= at < purchase.size
   claim purchase[at] <= notebook.grades[at].most_within(notebook.paid, notebook.weight)
 
+  // No grade costs more than the whole purchase.
   prove notebook.grades[at].price * purchase[at] <= notebook.paid
+
+  // Nor does one weigh more.
   prove notebook.grades[at].unit_weight * purchase[at] <= notebook.weight
 }

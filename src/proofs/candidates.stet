@@ -28,12 +28,8 @@ proof fn is_on_stride(level: Level, remainder: Remainder, purchase: [Int], first
 }
 
 // A skip that has nothing to do returns the candidates as they are. That the first is one of them
-// needs 0 to be a multiple of the stride, which the prover can't see, since `divides` is opaque.
-proof fn Candidates.are_among_themselves(self) {
-  claim @are_among(self)
-
-  is_multiple(0, @stride, 0)
-}
+// needs 0 to be a multiple of the stride, which a function's proof doesn't work out for itself.
+pub proof fn Candidates.are_among_themselves(self) { claim @are_among(self) }
 
 // A candidate is some strides from the first, and is kept if no more than those are skipped.
 proof fn Candidates.counts_strides(self, n: Int, count: Int) {

@@ -206,7 +206,7 @@ proof fn unpacks(
   claim pick(hit, keying.shift, 0) == middle
     and pick(hit, keying.shift, 3) == upper
     and pick(hit, keying.shift, 4) == lower
-  claim pick(hit, keying.shift, 1) == first by { cases keying.shift }
+  claim pick(hit, keying.shift, 1) == first
   claim pick(hit, keying.shift, 2) == second
 
   prove 0 <= key < 1 << 28 and keying.has_in_range(key)
@@ -276,15 +276,6 @@ proof fn Lookup.picks_pieces(self, stem: Stem, hit: Hit) {
   base = base_for(@middle_keys[middle_of(hit)], stem.key, @keying.modulus)
   repacks(@keying, hit, base)
   (upper, lower) = (pick(hit, shift, 3), pick(hit, shift, 4))
-  unpacks(
-    @keying,
-    pick(hit, shift, 0),
-    pick(hit, shift, 1),
-    pick(hit, shift, 2),
-    upper,
-    lower,
-    base,
-  )
   key = pick(hit, shift, 1) * (1 << shift) + pick(hit, shift, 2)
   pair = pair_for(hit, base)
   prove key_of(pair) == base + key and upper_of(pair) == upper and lower_of(pair) == lower

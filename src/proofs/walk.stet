@@ -120,17 +120,21 @@ proof fn passes_only_the_tried(before: Place, after: Place, levels: [Level], pur
   }
 
   changes_one(before, after, levels)
-  is_multiple(0, last.candidates.stride, 0)
+  last.candidates.are_among_themselves()
   extra = before.order[last.depth].extra(purchase)
   prove every i in 0..count - 1 {
     after.leads_to(after.untried[i], purchase) == before.leads_to(before.untried[i], purchase)
   }
 
   prove after.is_at(last.depth, purchase) == before.is_at(last.depth, purchase)
+
+  // The walk is now at just the purchases that have the quantity which was tried.
   prove after.is_at(last.depth + 1, purchase)
     == (before.is_at(last.depth, purchase) and extra == last.candidates.first)
   if before.is_at(last.depth, purchase) {
     before.completes(levels, last.depth, last.remainder, purchase)
+
+    // Only the deepest branch leads to this purchase, both before the step and after it.
     prove every i in 0..count - 1 { not before.leads_to(before.untried[i], purchase) } by {
       prove before.is_past(before.untried[i]) and before.untried[i].depth < last.depth
     }
