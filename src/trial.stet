@@ -63,7 +63,10 @@ fn Branch.try_any(self, level: Level, edit rng: random.Rng) -> Remainder {
   proved require @candidates.are_affordable(level, @remainder)
   claim result.weight <= @remainder.weight
 
-  later = @candidates.skip(rng.between(0, @candidates.last_index())) else panic("it's among them")
+  // `between` can't draw from all 2^63 of the numbers from 0 up.
+  last = @candidates.last_index()
+  index = if last < Int.max_value() { rng.between(0, last) } else { Int(rng.next() >> 1) }
+  later = @candidates.skip(index) else panic("it's among them")
   aimed = later.skip_to_goal(level, @remainder) else @candidates
   chosen = aimed.skip_dead_ends(level, @remainder) else @candidates
   @remainder.after(level.unknown, chosen.first)

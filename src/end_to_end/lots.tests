@@ -106,3 +106,16 @@ test "all the purchases of lots that share their prices are found" with scenario
   expect run("--brief", input) == CommandResult { stdout: lines.join("") }
   expect run("", input).stdout.contains("Complete: the search finished, and 6615 purchases fit.")
 }
+
+test "like lots can each have any quantity up to the largest number" with scenarios {
+  input = "paid 9223372036854775807\ngrade a 1 ?\ngrade b 1 ?"
+  stdout = """
+    PARTIAL LIST: the search stopped at its work limit of 4 steps.
+    It had found 2 purchases, and others may fit. Narrow the ranges, or raise --limit.
+    a\t0..1
+    b\t9223372036854775806..9223372036854775807
+
+    """
+  expect run("--brief --limit 4", input) == CommandResult { exit_code: 3, stdout }
+  expect trimmed(run("--limit 4", input)) == CommandResult { exit_code: 3, stdout }
+}
