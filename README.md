@@ -175,7 +175,7 @@ NOTES.md has the rules that must always hold. Run `stet prove --thorough` for th
 
 `stet prove --list-claims` prints the claims. Those in src/main.stet, src/report.stet and src/steering.stet are the ones that the others lead up to. `fits` in src/notebook.stet says what a possible purchase is, and src/proofs/ has the longer lemmas.
 
-A run reads the notebook (src/reader.stet), and scales its decimals to 64-bit integers (src/figure.stet). It then finds the purchases by the search or a lookup (src/steering.stet), and words the summary (src/report.stet). Everything is printed through src/printer.stet. With `--brief`, grades whose quantities are legible are set aside until the end (src/legible.stet).
+A run reads the notebook (src/reader.stet), and scales its decimals to 64-bit integers (src/figure.stet). It then finds the purchases by the search or a lookup (src/steering.stet), and words the summary (src/report.stet). The rows and the summary are printed through src/printer.stet. With `--brief`, grades whose quantities are legible are set aside until the end (src/legible.stet).
 
 ### The search
 The search takes one grade at a time (src/search.stet), starting with those that have the fewest candidates (src/order.stet). Ties go by price and then by name, never by the order of the lines. What each grade needs is worked out first (src/plan.stet), and each step then skips quantities in five ways (src/candidates.stet):
